@@ -1,0 +1,100 @@
+// Which technician does each job, and when. Times are minutes, as `workshop.clock_at` describes.
+import ./ids { LaptopId, PersonId }
+import ./workshop { JobMinutes, Technician, Timings, Workshop, minute_of, minutes_per_day }
+
+pub type Job = set_up(PersonId) | wipe(LaptopId) | hand_over(PersonId)
+
+pub fn Job.minutes(self, timings: Timings) -> JobMinutes {
+  match self {
+    :set_up(_) => timings.set_up
+    :wipe(_) => timings.wipe_start
+    :hand_over(_) => timings.hand_over
+  }
+}
+
+// `technician` is a position in the workshop's list.
+pub data Slot { technician: Size, start: Int, end: Int }
+
+pub fn Slot.day(self) -> Int { @start.floor_div(minutes_per_day) }
+
+fn Slot.clashes_with(self, other: Slot) -> Bool {
+  @technician == other.technician and @start < other.end and other.start < @end
+}
+
+spec fn is_within_hours(start: Int, end: Int, technician: Technician) -> Bool {
+  midnight = start.floor_div(minutes_per_day) * minutes_per_day
+  midnight + minute_of(technician.from) <= start and end <= midnight + minute_of(technician.to)
+}
+
+pub type Timetable { pub readonly workshop: Workshop, pub readonly slots: Map<Job, Slot> }
+  // No technician has two jobs at once.
+  claim every job, slot in @slots {
+    every other_job, other in @slots { job == other_job or not slot.clashes_with(other) }
+  }
+  // Every job gets its full time, within one technician's hours on one day.
+  claim every job, slot in @slots {
+    slot.end - slot.start == job.minutes(@workshop.timings)
+      and slot.technician < @workshop.technicians.size
+      and is_within_hours(slot.start, slot.end, @workshop.technicians[slot.technician])
+  }
+
+// No technician's day has room for a job of this length.
+pub data NoTime { minutes: Int }
+
+pub fn Timetable.new(workshop: Workshop) -> Timetable { Timetable { workshop, slots: Map() } }
+
+// Gives the job to whichever technician can start it soonest, at `ready` or later.
+pub fn Timetable.book(edit self, job: Job, ready: Int) -> Slot {
+  claim if succeeds { result.start >= ready and @slots.get(job) == result }
+  claim fails
+    == @workshop.technicians.all(it => it.shift_minutes() < job.minutes(@workshop.timings))
+
+  minutes = job.minutes(@workshop.timings)
+  var soonest: Slot? = none
+  for index, technician in @workshop.technicians {
+    if technician.shift_minutes() < minutes { continue }
+    slot = @first_gap(index, ready, minutes)
+    if soonest is some(found) and found.start <= slot.start { continue }
+    soonest = slot
+  }
+
+  booked = soonest else fail NoTime { minutes }
+  @slots[job] = booked
+  booked
+}
+
+fn Timetable.first_gap(self, technician: Size, ready: Int, minutes: JobMinutes) -> Slot {
+  require technician < @workshop.technicians.size
+  require @workshop.technicians[technician].shift_minutes() >= minutes
+
+  var earliest = ready
+  loop {
+    start = next_start(@workshop.technicians[technician], earliest, minutes)
+    slot = Slot { technician, start, end: start + minutes }
+    earliest = @end_of_clash(slot) else return slot
+  }
+}
+
+fn Timetable.end_of_clash(self, wanted: Slot) -> Int? {
+  for _, slot in @slots {
+    if slot.clashes_with(wanted) { return slot.end }
+  }
+
+  none
+}
+
+// The first minute from `earliest` on at which a job would begin and end within someone's hours.
+fn next_start(technician: Technician, earliest: Int, minutes: JobMinutes) -> Int {
+  midnight = earliest.floor_div(minutes_per_day) * minutes_per_day
+  opening = midnight + minute_of(technician.from)
+  start = max(earliest, opening)
+  if start + minutes <= midnight + minute_of(technician.to) {
+    start
+  } else {
+    opening + minutes_per_day
+  }
+}
+
+pub fn Timetable.day_count(self) -> Size {
+  @slots.values().map(slot => slot.day() + 1).max() else 0
+}
