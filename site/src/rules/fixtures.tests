@@ -1,0 +1,68 @@
+// Small fleets for tests, in which a laptop is good enough if it has enough memory.
+import time { Date }
+import ./fleet { Fleet }
+import ./ids { LaptopId, ModelId, PersonId, RoleId }
+import ./records { Budget, Laptop, Model, Person, Price, Role, Year }
+import ./specs { Gigabytes, Needs, Specs }
+import ./workshop { Technician, Workshop, on_the_hour }
+
+pub const monday = Date { year: 2027, month: 1, day: 11 }
+
+pub fn with_memory(memory: Gigabytes) -> Specs {
+  Specs { system: :windows, processor: :standard, memory, storage: 256 }
+}
+
+pub fn empty_fleet(budget: Budget) -> Fleet {
+  sam = Technician { name: "Sam", from: on_the_hour(9), to: on_the_hour(17) }
+  var fleet = Fleet(Workshop { first_day: monday, technicians: [sam] })
+  fleet.policy.budget = budget
+  fleet
+}
+
+pub fn add_model(edit fleet: Fleet, name: Str, memory: Gigabytes, price: Price) {
+  fleet.save_model(none, Model { name, specs: with_memory(memory), price })
+}
+
+// They get a role of their own, and their laptop's tag is their name with "-1" after it.
+pub fn add_person(edit fleet: Fleet, name: Str, needs: Needs, has: Specs?, year: Year = 2024) {
+  role = fleet.save_role(none, Role { name: "{name}'s role", needs })
+  holder = fleet.save_person(none, Person { name, role })
+  if has is some(specs) {
+    fleet.save_laptop(none, Laptop {
+      tag: "{name}-1",
+      model: "Old {specs.memory}",
+      specs,
+      year,
+      holder,
+    })
+  }
+}
+
+pub fn add_spare(edit fleet: Fleet, tag: Str, specs: Specs) {
+  fleet.save_laptop(none, Laptop { tag, model: "Old {specs.memory}", specs, year: 2024 })
+}
+
+// One Big can help all three: Eve's laptop suits Ana, and Ana's suits Sal, whose own is worn out.
+pub fn office(budget: Budget) -> Fleet {
+  var fleet = empty_fleet(budget)
+  add_model(edit fleet, "Small", 8, 800)
+  add_model(edit fleet, "Big", 32, 2000)
+  add_person(edit fleet, "Sal", Needs { memory: 8 }, with_memory(4), year: 2021)
+  add_person(edit fleet, "Eve", Needs { memory: 32 }, with_memory(16))
+  add_person(edit fleet, "Ana", Needs { memory: 16 }, with_memory(8))
+  fleet
+}
+
+pub fn person_named(fleet: Fleet, name: Str) -> PersonId {
+  fleet.people.keys().first_where(id => fleet.people[id].name == name) else panic("no such person")
+}
+
+pub fn role_of(fleet: Fleet, name: Str) -> RoleId { fleet.people[person_named(fleet, name)].role }
+
+pub fn laptop_tagged(fleet: Fleet, tag: Str) -> LaptopId {
+  fleet.laptops.keys().first_where(id => fleet.laptops[id].tag == tag) else panic("no such laptop")
+}
+
+pub fn model_named(fleet: Fleet, name: Str) -> ModelId {
+  fleet.models.keys().first_where(id => fleet.models[id].name == name) else panic("no such model")
+}

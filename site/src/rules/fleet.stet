@@ -1,0 +1,154 @@
+// Everything that a plan is made from, and the ways in which it can be edited.
+import unicode
+import ./ids { LaptopId, ModelId, PersonId, RoleId }
+import ./records { Laptop, Model, Person, Policy, Role, Source, Standing }
+import ./workshop { Workshop }
+
+pub type Fleet {
+  pub readonly roles: Map<RoleId, Role> = Map(),
+  pub readonly people: Map<PersonId, Person> = Map(),
+  pub readonly laptops: Map<LaptopId, Laptop> = Map(),
+  pub readonly models: Map<ModelId, Model> = Map(),
+  pub policy: Policy = Policy {},
+  pub workshop: Workshop,
+}
+  // Everyone has a role, every holder is a known person, and nobody holds two laptops.
+  claim every _, person in @people { @roles.has(person.role) }
+  claim every _, laptop in @laptops {
+    if laptop.holder is some(holder) { @people.has(holder) }
+  }
+  claim every id, laptop in @laptops {
+    every other_id, other in @laptops {
+      id == other_id or laptop.holder is none or laptop.holder != other.holder
+    }
+  }
+  // Whatever has been promised is in the fleet or for sale.
+  claim every _, person in @people {
+    match person.standing {
+      :promised(:new(model)) => @models.has(model)
+      :promised(:used(laptop)) => @laptops.has(laptop)
+      else => true
+    }
+  }
+
+pub type Refusal = name_taken(Text) | role_in_use | already_promised(to: Text) | missing
+
+pub fn Refusal.message(self) -> Text {
+  match self {
+    :name_taken(name) => "“{name}” is already in the list. Add something to tell the two apart."
+    :role_in_use => "Some people still have this role. Give them another first."
+    :already_promised(name) => "That laptop is already promised to {name}."
+    :missing => "Something that this refers to has been removed."
+  }
+}
+
+pub fn Fleet.new(workshop: Workshop) -> Fleet { Fleet { workshop } }
+
+pub fn is_same_name(a: Str, b: Str) -> Bool { unicode.name_key(a) == unicode.name_key(b) }
+
+fn unused_number(taken: [Int]) -> Int { (taken.max() else 0) + 1 }
+
+pub fn Fleet.knows(self, source: Source) -> Bool {
+  match source {
+    :new(model) => @models.has(model)
+    :used(laptop) => @laptops.has(laptop)
+  }
+}
+
+// Each `save` replaces the record that has this id, or adds one if the id is none.
+pub fn Fleet.save_role(edit self, id: RoleId?, role: Role) -> ignorable RoleId {
+  if @roles.any((other_id, other) => id != other_id and is_same_name(other.name, role.name)) {
+    fail Refusal.name_taken(role.name)
+  }
+
+  saved = id else RoleId(unused_number(@roles.map((taken, _) => Int(taken))))
+  @roles[saved] = role
+  saved
+}
+
+pub fn Fleet.save_model(edit self, id: ModelId?, model: Model) -> ignorable ModelId {
+  if @models.any((other_id, other) => id != other_id and is_same_name(other.name, model.name)) {
+    fail Refusal.name_taken(model.name)
+  }
+
+  saved = id else ModelId(unused_number(@models.map((taken, _) => Int(taken))))
+  @models[saved] = model
+  saved
+}
+
+pub fn Fleet.save_person(edit self, id: PersonId?, person: Person) -> ignorable PersonId {
+  if not @roles.has(person.role) { fail Refusal.missing }
+  if person.standing is :promised(source) and not @knows(source) { fail Refusal.missing }
+  for other_id, other in @people {
+    if id == other_id { continue }
+    if is_same_name(other.name, person.name) { fail Refusal.name_taken(person.name) }
+    if person.standing is :promised(:used(_)) and other.standing == person.standing {
+      fail Refusal.already_promised(other.name)
+    }
+  }
+
+  saved = id else PersonId(unused_number(@people.map((taken, _) => Int(taken))))
+  @people[saved] = person
+  saved
+}
+
+// If the holder had another laptop, that one goes into stock.
+pub fn Fleet.save_laptop(edit self, id: LaptopId?, laptop: Laptop) -> ignorable LaptopId {
+  if @laptops.any((other_id, other) => id != other_id and is_same_name(other.tag, laptop.tag)) {
+    fail Refusal.name_taken(laptop.tag)
+  }
+
+  if laptop.holder is some(holder) {
+    if not @people.has(holder) { fail Refusal.missing }
+    @take_back_from(holder)
+  }
+
+  saved = id else LaptopId(unused_number(@laptops.map((taken, _) => Int(taken))))
+  @laptops[saved] = laptop
+  saved
+}
+
+pub fn Fleet.set_standing(edit self, id: PersonId, standing: Standing) {
+  person = @people.get(id) else fail Refusal.missing
+  @save_person(id, Person { ..person, standing })
+}
+
+pub fn Fleet.laptop_of(self, person: PersonId) -> LaptopId? {
+  for id, laptop in @laptops {
+    if laptop.holder == person { return id }
+  }
+
+  none
+}
+
+fn Fleet.take_back_from(edit self, person: PersonId) {
+  if @laptop_of(person) is some(id) { @laptops[id].holder = none }
+}
+
+pub fn Fleet.remove_role(edit self, id: RoleId) {
+  if @people.any((_, person) => person.role == id) { fail Refusal.role_in_use }
+  @roles.retain((other, _) => other != id)
+}
+
+// Their laptop goes into stock.
+pub fn Fleet.remove_person(edit self, id: PersonId) {
+  @take_back_from(id)
+  @people.retain((other, _) => other != id)
+}
+
+pub fn Fleet.remove_laptop(edit self, id: LaptopId) {
+  @loosen_promises_of(:used(id))
+  @laptops.retain((other, _) => other != id)
+}
+
+pub fn Fleet.remove_model(edit self, id: ModelId) {
+  @loosen_promises_of(:new(id))
+  @models.retain((other, _) => other != id)
+}
+
+// Someone who was promised a laptop that has gone is still owed one.
+fn Fleet.loosen_promises_of(edit self, source: Source) {
+  for _, edit person in @people {
+    if person.standing == :promised(source) { person.standing = :promised_any }
+  }
+}
