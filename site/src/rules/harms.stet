@@ -1,0 +1,60 @@
+// What must never happen to someone during a rollout. These are worded from their side, minute by
+// minute, and are proved to follow from the rules on Plan.
+import ./ids { LaptopId, PersonId }
+import ./plan { Plan }
+
+spec fn has_been_handed(plan: Plan, person: PersonId, minute: Int) -> Bool {
+  plan.moves.has(person)
+    and plan.timetable.slots.get(:hand_over(person)) is some(slot)
+    and slot.end <= minute
+}
+
+spec fn is_being_used_by(plan: Plan, laptop: LaptopId, recipient: PersonId, minute: Int) -> Bool {
+  plan.moves.get(recipient) == some(:used(laptop))
+    and plan.timetable.slots.get(:hand_over(recipient)) is some(slot)
+    and slot.start <= minute
+}
+
+spec fn wipe_has_begun(plan: Plan, laptop: LaptopId, minute: Int) -> Bool {
+  plan.timetable.slots.get(:wipe(laptop)) is some(slot) and slot.start <= minute
+}
+
+// If my laptop is being erased, or someone else has it, then I already have another.
+pub proof fn nobody_is_left_without(
+  plan: Plan,
+  me: PersonId,
+  mine: LaptopId,
+  other: PersonId,
+  minute: Int,
+) {
+  require plan.fleet.laptops.get(mine) is some(laptop) and laptop.holder == me
+  claim if wipe_has_begun(plan, mine, minute) or is_being_used_by(plan, mine, other, minute) {
+    has_been_handed(plan, me, minute) and plan.moves.get(me) != some(:used(mine))
+  }
+}
+
+// Nobody gets a laptop while its last user's files may still be on it.
+pub proof fn no_files_are_passed_on(
+  plan: Plan,
+  laptop: LaptopId,
+  recipient: PersonId,
+  minute: Int,
+) {
+  claim if is_being_used_by(plan, laptop, recipient, minute) {
+    timings = plan.fleet.workshop.timings
+    wipe_has_begun(plan, laptop, minute - timings.wipe_start - timings.wipe_run)
+  }
+}
+
+// If I can't be disturbed, my laptop is neither erased nor given away.
+pub proof fn the_excluded_keep_their_laptops(
+  plan: Plan,
+  me: PersonId,
+  mine: LaptopId,
+  other: PersonId,
+  minute: Int,
+) {
+  require plan.fleet.people.get(me) is some(person) and person.standing == :excluded
+  require plan.fleet.laptops.get(mine) is some(laptop) and laptop.holder == me
+  claim not wipe_has_begun(plan, mine, minute) and plan.moves.get(other) != some(:used(mine))
+}

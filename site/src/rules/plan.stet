@@ -1,0 +1,175 @@
+// A plan, and the rules that every plan keeps. The planner only makes proposals. `approve` is the
+// one way to turn a proposal into a Plan, and a Plan is all that the page shows or exports.
+import ./fit { can_be_reused, price_of, suits }
+import ./fleet { Fleet }
+import ./ids { LaptopId, PersonId }
+import ./records { Laptop, Money, Person, Source }
+import ./timetable { Job, Timetable }
+
+// The laptop that each person will be handed. Anyone who isn't listed is left as they are.
+pub type Moves = Map<PersonId, Source>
+
+pub type Plan {
+  pub readonly fleet: Fleet,
+  pub readonly moves: Moves,
+  pub readonly timetable: Timetable,
+}
+  claim @timetable.workshop == @fleet.workshop
+  // Every new assignment meets that person's needs.
+  claim every person, source in @moves { suits(@fleet, source, person) }
+  // Purchases stay within the budget.
+  claim @moves.values().sum(source => price_of(@fleet, source).units) <= @fleet.policy.budget.units
+  // No laptop is handed to two people.
+  claim every person, source in @moves {
+    every other, theirs in @moves { person == other or source is :new(_) or source != theirs }
+  }
+  // A new laptop is set up before its handover, and a reused one has had its whole wiping time.
+  claim every person, source in @moves {
+    match source {
+      :new(_) => follows(@timetable, :set_up(person), 0, :hand_over(person))
+      :used(laptop) =>
+        follows(@timetable, :wipe(laptop), @fleet.workshop.timings.wipe_run, :hand_over(person))
+    }
+  }
+  // Someone's laptop is wiped if they get a replacement, and only once they have it.
+  claim every id, laptop in @fleet.laptops {
+    if laptop.holder is some(holder) and (@moves.has(holder) or @timetable.slots.has(:wipe(id))) {
+      @moves.has(holder) and follows(@timetable, :hand_over(holder), 0, :wipe(id))
+    }
+  }
+  // Nothing that's faulty or due for retirement is passed on.
+  claim every _, source in @moves {
+    if source is :used(id) {
+      @fleet.laptops.has(id) and can_be_reused(@fleet, @fleet.laptops[id])
+    }
+  }
+  // Someone who is excluded is left alone, and a promise is never met with something else.
+  claim every id, person in @fleet.people {
+    match person.standing {
+      :excluded => not @moves.has(id)
+      :promised(source) => not @moves.has(id) or @moves.get(id) == source
+      :open | :promised_any => true
+    }
+  }
+
+// Both jobs are booked, and the second starts at least `wait` minutes after the first has ended.
+spec fn follows(timetable: Timetable, first: Job, wait: Int, second: Job) -> Bool {
+  timetable.slots.has(first)
+    and timetable.slots.has(second)
+    and timetable.slots[first].end + wait <= timetable.slots[second].start
+}
+
+pub type Breach =
+  | wrong_workshop
+  | unsuitable
+  | over_budget
+  | given_twice
+  | not_ready
+  | taken_early
+  | worn_out
+  | against_wishes
+
+pub fn approve(fleet: Fleet, moves: Moves, timetable: Timetable) -> Plan {
+  claim if succeeds {
+    result.fleet == fleet and result.moves == moves and result.timetable == timetable
+  }
+
+  if timetable.workshop != fleet.workshop { fail Breach.wrong_workshop }
+  if not moves.all((person, source) => suits(fleet, source, person)) { fail Breach.unsuitable }
+  if cost_of(fleet, moves) > fleet.policy.budget { fail Breach.over_budget }
+  if moves.any((person, source) => is_given_twice(moves, person, source)) {
+    fail Breach.given_twice
+  }
+
+  if not moves.all((person, source) => is_ready(timetable, person, source)) {
+    fail Breach.not_ready
+  }
+
+  if not fleet.laptops.all((id, laptop) => is_taken_in_turn(moves, timetable, id, laptop)) {
+    fail Breach.taken_early
+  }
+
+  if moves.any((_, source) => source is :used(id) and not can_be_reused(fleet, fleet.laptops[id])) {
+    fail Breach.worn_out
+  }
+
+  if not fleet.people.all((id, person) => respects(person, moves.get(id))) {
+    fail Breach.against_wishes
+  }
+
+  Plan { fleet, moves, timetable }
+}
+
+pub fn cost_of(fleet: Fleet, moves: Moves) -> Money {
+  Money.units(moves.values().sum(source => price_of(fleet, source).units))
+}
+
+fn is_given_twice(moves: Moves, person: PersonId, source: Source) -> Bool {
+  source is :used(_) and moves.any((other, theirs) => other != person and theirs == source)
+}
+
+fn is_ready(timetable: Timetable, person: PersonId, source: Source) -> Bool {
+  handover = timetable.slots.get(:hand_over(person)) else return false
+  match source {
+    :new(_) => timetable.slots.get(:set_up(person)) is some(set_up) and set_up.end <= handover.start
+    :used(laptop) => {
+      wipe = timetable.slots.get(:wipe(laptop)) else return false
+      wipe.end + timetable.workshop.timings.wipe_run <= handover.start
+    }
+  }
+}
+
+fn is_taken_in_turn(moves: Moves, timetable: Timetable, id: LaptopId, laptop: Laptop) -> Bool {
+  holder = laptop.holder else return true
+  wipe = timetable.slots.get(:wipe(id)) else return not moves.has(holder)
+  replacement = timetable.slots.get(:hand_over(holder)) else return false
+  moves.has(holder) and replacement.end <= wipe.start
+}
+
+fn respects(person: Person, given: Source?) -> Bool {
+  source = given else return true
+  match person.standing {
+    :excluded => false
+    :promised(promised) => source == promised
+    :open | :promised_any => true
+  }
+}
+
+pub fn Plan.cost(self) -> Money {
+  claim result <= @fleet.policy.budget
+
+  cost_of(@fleet, @moves)
+}
+
+pub fn recipient_of(moves: Moves, laptop: LaptopId) -> PersonId? {
+  for person, source in moves {
+    if source == :used(laptop) { return person }
+  }
+
+  none
+}
+
+pub type Fate = owned(PersonId) | in_stock | retired
+
+// Someone ends with a laptop if they're handed it, or if they had it and are handed nothing.
+spec fn Plan.ends_with(self, person: PersonId, id: LaptopId) -> Bool {
+  @moves.get(person) == some(:used(id))
+    or (not @moves.has(person)
+      and @fleet.laptops.get(id) is some(laptop)
+      and laptop.holder == person)
+}
+
+// Where one of today's laptops is once all the work is done.
+pub fn Plan.fate(self, id: LaptopId) -> Fate {
+  require @fleet.laptops.has(id)
+
+  // The owner that's named is the only one, and a laptop that's in stock or retired has none.
+  claim every person: PersonId { (result == :owned(person)) == @ends_with(person, id) }
+  claim if result == :retired { @timetable.slots.has(:wipe(id)) }
+
+  if recipient_of(@moves, id) is some(recipient) { return :owned(recipient) }
+  laptop = @fleet.laptops[id]
+  holder = laptop.holder else return :in_stock
+  if not @moves.has(holder) { return :owned(holder) }
+  if can_be_reused(@fleet, laptop) { :in_stock } else { :retired }
+}

@@ -1,0 +1,66 @@
+import ./fixtures { add_person, laptop_tagged, model_named, office, person_named }
+import ./specs { Needs }
+
+const team = office(2000)
+const eve = person_named(team, "Eve")
+const ana = person_named(team, "Ana")
+const sal = person_named(team, "Sal")
+const eves = laptop_tagged(team, "Eve-1")
+const anas = laptop_tagged(team, "Ana-1")
+const sals = laptop_tagged(team, "Sal-1")
+const big = Source.new(model_named(team, "Big"))
+
+// Eve gets a Big, and Sal gets hers.
+const moves: Moves = Map.of_pairs([(eve, big), (sal, :used(eves))])
+
+// Eve's handover ends at 10:15. If her laptop's wipe starts then, it's over at 13:30.
+fn booked(wipe_at: Int = 10 * 60 + 15, second_handover_at: Int = 13 * 60 + 30) -> Timetable {
+  var timetable = Timetable(team.workshop)
+  _ = timetable.book(:wipe(eves), wipe_at)
+  _ = timetable.book(:set_up(eve), 0)
+  _ = timetable.book(:hand_over(eve), 0)
+  handover = timetable.book(:hand_over(sal), second_handover_at)
+  _ = timetable.book(:wipe(sals), handover.end)
+  timetable
+}
+
+fn moves_with(person: PersonId, source: Source) -> Moves {
+  var changed = moves
+  changed[person] = source
+  changed
+}
+
+test "a proposal that only just keeps the rules is approved" {
+  plan = approve(team, moves, booked())
+  expect plan.cost() == 2000
+  expect [eves, anas, sals].map(id => plan.fate(id)) == [:owned(sal), :owned(ana), :retired]
+}
+
+test "a handover can't be a minute early" {
+  expect approve(team, moves, booked(second_handover_at: 13 * 60 + 29)) fails :not_ready
+}
+
+test "a laptop can't be wiped before its holder has another" {
+  expect approve(team, moves, booked(wipe_at: 0)) fails :taken_early
+}
+
+test "the budget can't be a cent short" {
+  expect approve(office(1999.99), moves, booked()) fails :over_budget
+}
+
+test "a laptop has to suit its recipient, and can have only one" {
+  expect approve(team, moves_with(ana, :used(sals)), booked()) fails :unsuitable
+  expect approve(team, moves_with(ana, :used(eves)), booked()) fails :given_twice
+}
+
+test "a laptop that has reached its retirement age isn't passed on" {
+  var strict = team
+  strict.policy.retire_age = 3
+  expect approve(strict, moves, booked()) fails :worn_out
+}
+
+test "exclusions and promises are respected" {
+  var decided = team
+  decided.set_standing(sal, each(:excluded, :promised(big)))
+  expect approve(decided, moves, booked()) fails :against_wishes
+}
