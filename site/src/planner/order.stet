@@ -1,0 +1,50 @@
+// Two people can't swap laptops, since one would have to give theirs up first. To rule out every
+// such loop, the planner puts people in an order, and lets laptops move only forward in it.
+import ./market { Market }
+
+pub fn without_loops(market: Market, order: [Size]) -> Market {
+  var rank = List.filled(market.takers.size, 0)
+  for position, taker in order { rank[taker] = position }
+
+  var ordered = copy market
+  for edit lot in ordered.lots {
+    holder = lot.holder else continue
+    lot.offers.retain(offer => rank[holder] <= rank[offer.taker])
+  }
+
+  ordered
+}
+
+// An order that rules out only offers that are part of a loop. It's the reverse of the order in
+// which a depth-first search leaves people, so a loop opens where the search enters it. The search
+// starts from `first`, and then from whoever is cheapest to help.
+pub fn passing_order(market: Market, first: [Size]) -> List<Size> {
+  var is_seen = List.filled(market.takers.size, false), left = List<Size>()
+  for root in first + cheapest_first(market) {
+    if is_seen[root] { continue }
+    var path: List<Size> = [root]
+    while path.last() is some(taker) {
+      is_seen[taker] = true
+      own = market.takers[taker].own
+      if own is some(lot)
+          and market.lots[lot].offers.first_where(it => not is_seen[it.taker]) is some(next) {
+        path.push(next.taker)
+      } else {
+        left.push(taker)
+        path.pop()
+      }
+    }
+  }
+
+  left.reversed()
+}
+
+fn cheapest_first(market: Market) -> List<Size> {
+  var prices = market.takers.map(taker => taker.purchase?.price else Int.max_value())
+  for lot in market.lots {
+    if lot.holder is not none { continue }
+    for offer in lot.offers { prices[offer.taker] = 0 }
+  }
+
+  List<Size>.filled_by(prices.size, taker => taker).sorted_by(taker => prices[taker])
+}

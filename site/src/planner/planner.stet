@@ -1,0 +1,30 @@
+// Makes a plan for a fleet.
+import ../rules/fit
+import ../rules/fleet { Fleet }
+import ../rules/plan { Moves, Plan, approve }
+import ../rules/timetable { NoTime }
+import ./chains { chains_of }
+import ./market { Market }
+import ./schedule { schedule }
+import ./search { best_moves }
+
+// Where it makes no difference, the plan keeps to `last_moves`.
+pub fn make_plan(fleet: Fleet, last_moves: Moves = Map()) -> Plan fails NoTime {
+  claim if succeeds { result.fleet == fleet }
+
+  moves = best_moves(fleet, Market(fleet, last_moves), last_moves)
+  timetable = schedule(fleet.workshop, chains_of(fleet, moves))
+  approve(fleet, moves, timetable) catch _ {
+    panic("the planner proposed a plan that breaks a rule")
+  }
+}
+
+// Those whose laptop was already fine don't count, even if they get a better one.
+pub fn count_helped(fleet: Fleet, moves: Moves) -> Int {
+  moves.count((person, _) => fit.is_in_need(fleet, person))
+}
+
+// How many people the same money and stock would help if nobody's old laptop were passed on.
+pub fn count_helped_without_chains(fleet: Fleet) -> Int {
+  count_helped(fleet, best_moves(fleet, Market(fleet, Map()).without_hand_me_downs(), Map()))
+}

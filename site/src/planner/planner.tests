@@ -1,0 +1,83 @@
+import ../rules/fixtures {
+  add_model, add_person, add_spare, empty_fleet, laptop_tagged, model_named, office, person_named,
+  with_memory,
+}
+import ../rules/records { Person }
+import ../rules/specs { Needs, Specs }
+
+// Each chain, as its first laptop and then its people.
+fn outline(team: Fleet) -> List<Text> {
+  chains_of(team, make_plan(team).moves).map(chain => {
+    start: Text = match chain.links[0].gets {
+      :new(model) => team.models[model].name
+      :used(laptop) => team.laptops[laptop].tag
+    }
+
+    "{start}: {chain.links.map(link => team.people[link.person].name).join(" ")}"
+  })
+}
+
+test "one purchase helps three people, and no more is bought than is needed" {
+  expect outline(office(each(2000, 9000))) == ["Big: Eve Ana Sal"]
+  expect count_helped_without_chains(office(2000)) == 1
+}
+
+test "a smaller budget buys what it can" {
+  expect outline(office(1999.99)) == ["Small: Sal"]
+  expect outline(office(799.99)) == []
+  expect outline(empty_fleet(5000)) == []
+}
+
+test "a laptop in stock starts a chain for nothing" {
+  var team = office(0)
+  add_spare(edit team, "Spare", with_memory(16))
+  expect outline(team) == ["Spare: Ana Sal"]
+}
+
+test "a chain goes round someone who is excluded" {
+  var team = office(2000)
+  team.set_standing(person_named(team, "Ana"), :excluded)
+  expect outline(team) == ["Big: Eve Sal"]
+}
+
+test "a promise is kept even if fewer people are helped" {
+  var team = office(2000)
+  team.set_standing(person_named(team, "Sal"), :promised(:new(model_named(team, "Big"))))
+  expect outline(team) == ["Big: Sal"]
+  team.set_standing(person_named(team, "Sal"), :promised(:used(laptop_tagged(team, "Eve-1"))))
+  expect outline(team) == ["Big: Eve Sal"]
+}
+
+test "one urgent person comes before three others" {
+  var team = office(2000)
+  add_person(edit team, "Newt", Needs { memory: 32 }, none)
+  newt = person_named(team, "Newt")
+  expect outline(team) == ["Big: Eve Ana Sal"]
+  team.save_person(newt, Person { ..team.people[newt], is_urgent: true })
+  expect outline(team) == ["Big: Newt"]
+}
+
+test "two people who want each other's laptops can't swap, but one purchase helps both" {
+  var team = empty_fleet(0)
+  add_model(edit team, "Small", 8, 800)
+  add_person(edit team, "Mo", Needs { system: :mac }, with_memory(8))
+  add_person(edit team, "Wen", Needs { system: :windows }, Specs { ..with_memory(8), system: :mac })
+  expect outline(team) == []
+  team.policy.budget = 800
+  expect outline(team) == ["Small: Wen Mo"]
+}
+
+test "someone whose laptop is fine is moved up only if that frees it for someone else" {
+  var team = empty_fleet(0)
+  add_spare(edit team, "Spare", with_memory(16))
+  add_person(edit team, "Cy", Needs { memory: 8 }, Specs { ..with_memory(8), is_light: true })
+  expect outline(team) == []
+  add_person(edit team, "Tia", Needs { is_light: true }, with_memory(8))
+  expect outline(team) == ["Spare: Cy Tia"]
+}
+
+test "with no technicians there's no plan" {
+  var team = office(2000)
+  team.workshop.technicians = []
+  expect make_plan(team) fails NoTime { minutes: 45 }
+}
