@@ -1,0 +1,124 @@
+import ../rules/fit
+import ../rules/ids { PersonId }
+import ../rules/plan { Plan, cost_of }
+import ../rules/records { Source }
+import ./planner { make_plan }
+import ./random_fleets { random_fleet }
+
+// A slow, plain planner to compare with, which tries every way of handing out the laptops.
+
+fn all_sources(team: Fleet) -> List<Source> {
+  team.models.map((id, _) => Source.new(id)) + team.laptops.map((id, _) => Source.used(id))
+}
+
+fn may_have(team: Fleet, person: PersonId, source: Source) -> Bool {
+  if not fit.suits(team, source, person) { return false }
+  if source is :used(id) {
+    if team.laptops[id].holder == person or not fit.can_be_reused(team, team.laptops[id]) {
+      return false
+    }
+
+    if team.people.any((other, it) => other != person and it.standing == :promised(source)) {
+      return false
+    }
+  }
+
+  match team.people[person].standing {
+    :excluded => false
+    :promised(promised) => source == promised
+    :open | :promised_any => {
+      own = Source.used(team.laptop_of(person) else return true)
+      not fit.suits(team, own, person)
+        or fit.hardware_of(team, source).improves_on(fit.hardware_of(team, own))
+    }
+  }
+}
+
+// Whether following this person's laptop back leads to a purchase or to stock.
+fn has_a_start(team: Fleet, moves: Moves, person: PersonId) -> Bool {
+  var at = person
+  for _ in 0..moves.size {
+    :used(laptop) = (moves.get(at) else return false) else return true
+    at = team.laptops[laptop].holder else return true
+  }
+
+  false
+}
+
+// Promises kept, urgent people helped and people helped, which matter in that order.
+fn score(team: Fleet, moves: Moves) -> (Int, Int, Int) {
+  helped = moves.keys().filter(person => fit.is_in_need(team, person))
+  kept = moves.count((person, _) => team.people[person].standing.is_promise())
+  (kept, helped.count(person => team.people[person].is_urgent), helped.size)
+}
+
+fn best_score(team: Fleet, undecided: [PersonId], moves: Moves) -> (Int, Int, Int) {
+  if cost_of(team, moves) > team.policy.budget { return (0, 0, 0) }
+  person = undecided.first() else {
+    return if moves.all((id, _) => has_a_start(team, moves, id)) {
+      score(team, moves)
+    } else {
+      (0, 0, 0)
+    }
+  }
+
+  var best = best_score(team, undecided[1..], moves)
+  for source in all_sources(team) {
+    if not may_have(team, person, source) or (source is :used(_) and moves.values().has(source)) {
+      continue
+    }
+
+    var more = moves
+    more[person] = source
+    best = max(best, best_score(team, undecided[1..], more))
+  }
+
+  best
+}
+
+test "on small fleets the search nearly always does as well as trying everything" {
+  set_time_limit(120s)
+  var people_missed = 0
+  for seed in u32(0)..3000 {
+    team = random_fleet(seed, 6)
+    (found, best) =
+      (score(team, make_plan(team).moves), best_score(team, team.people.keys(), Map()))
+    expect (found.0, found.1) == (best.0, best.1) and found.2 <= best.2
+    people_missed += best.2 - found.2
+  }
+
+  // The search isn't exhaustive, and in one of these fleets it helps one person fewer than it
+  // could.
+  expect people_missed <= 1
+}
+
+fn is_to_be_had(plan: Plan, source: Source) -> Bool {
+  match source {
+    :new(id) => plan.cost() + plan.fleet.models[id].price <= plan.fleet.policy.budget
+    :used(id) => plan.fate(id) == :in_stock
+  }
+}
+
+test "nobody waits while there's money or a spare laptop for them" (seed: u32, people: u8) {
+  team = random_fleet(seed, people % 25)
+  made = make_plan(team)
+  expect made.moves.all((person, source) => may_have(team, person, source))
+  for id, person in team.people {
+    if made.moves.has(id) or not (fit.is_in_need(team, id) or person.standing.is_promise()) {
+      continue
+    }
+
+    expect not all_sources(team)
+      .any(source => may_have(team, id, source) and is_to_be_had(made, source))
+  }
+}
+
+test "pinning what a plan already does never makes it worse" (seed: u32, pinned: [u8]) {
+  var team = random_fleet(seed, 16)
+  moves = make_plan(team).moves
+  for index, person in moves.keys() {
+    if pinned.has(u8(index)) { team.set_standing(person, :promised(moves[person])) }
+  }
+
+  expect score(team, make_plan(team, last_moves: moves).moves) >= score(team, moves)
+}
