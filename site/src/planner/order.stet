@@ -1,18 +1,17 @@
 // Two people can't swap laptops, since one would have to give theirs up first. To rule out every
 // such loop, the planner puts people in an order, and lets laptops move only forward in it.
-import ./market { Market }
+import ./market { Lot, Market }
 
 pub fn without_loops(market: Market, order: [Size]) -> Market {
   var rank = List.filled(market.takers.size, 0)
   for position, taker in order { rank[taker] = position }
 
-  var ordered = copy market
-  for edit lot in ordered.lots {
-    holder = lot.holder else continue
-    lot.offers.retain(offer => rank[holder] <= rank[offer.taker])
-  }
+  lots = market.lots.map(lot => {
+    earliest = lot.holder.map(holder => rank[holder]) else 0
+    Lot { ..lot, offers: lot.offers.filter(offer => rank[offer.taker] >= earliest) }
+  })
 
-  ordered
+  Market { ..market, lots }
 }
 
 // An order that rules out only offers that are part of a loop. It's the reverse of the order in
