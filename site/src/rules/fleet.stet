@@ -1,4 +1,5 @@
 // Everything that a plan is made from, and the ways in which it can be edited.
+import json { Json }
 import unicode
 import ./ids { LaptopId, ModelId, PersonId, RoleId }
 import ./records { Laptop, Model, Person, Policy, Role, Source, Standing }
@@ -30,6 +31,8 @@ pub type Fleet {
       else => true
     }
   }
+
+pub Fleet is Json
 
 pub type Refusal = name_taken(Text) | role_in_use | already_promised(to: Text) | missing
 

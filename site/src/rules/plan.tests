@@ -1,5 +1,4 @@
 import ./fixtures { add_person, laptop_tagged, model_named, office, person_named }
-import ./specs { Needs }
 
 const team = office(2000)
 const eve = person_named(team, "Eve")

@@ -1,0 +1,18 @@
+// Opens the page on a fleet that a test has made.
+import json
+import test_tabs { BrowserTab, becomes_true, css, open_blank_tab }
+import ./document { Document }
+import ./rules/fleet { Fleet }
+
+pub fn open_with(team: Fleet) -> BrowserTab {
+  tab = open_blank_tab()
+  tab.store(:local, "hand-me-downs", json.encode(Document { fleet: team }))
+  tab.visit("/")
+  wait_for_plan(tab)
+  tab
+}
+
+// Plans are made in a worker, so one arrives a moment after the change that asked for it.
+pub fn wait_for_plan(tab: BrowserTab) {
+  expect becomes_true(10s, () => tab.count(css("main[aria-busy=false]")) == 1)
+}

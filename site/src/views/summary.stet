@@ -1,0 +1,84 @@
+// The top of the first screen: how many people the plan helps, and the budget that decides it.
+import ../reports/outcomes { Outcome }
+import ../reports/words
+import ../rules/plan { Plan }
+import ../rules/records { Budget }
+import ../state
+
+pub view Summary(plan: Plan, helped_without_chains: Int) {
+  live in_need = outcomes.people_in_need(plan)
+  live helped = @in_need.count(((_, outcome)) => outcome is :new | :reused)
+  live bought = plan.moves.count((_, source) => source is :new(_))
+
+  <section class="summary">
+    <div class="stack">
+      <hgroup>
+        <h1>{headline(@bought, @helped, @in_need.size)}</h1>
+        if @helped > helped_without_chains {
+          <p>
+            "Without passing old laptops along, the same budget would help {helped_without_chains}."
+          </p>
+        }
+      </hgroup>
+      <div class="crowd" aria-hidden="true">
+        for (id, outcome) in @in_need key id {
+          <span
+            class="figure is-{outcome.name}"
+            data-tip="{plan.fleet.people[id].name}: {outcome.label}"
+          ></span>
+        }
+      </div>
+      <ul class="legend">
+        for outcome in Outcome.all {
+          count = @in_need.count(((_, theirs)) => theirs == outcome)
+          if count > 0 {
+            <li class="is-{outcome.name}">"{outcome.label} " <b>{count}</b></li>
+          }
+        }
+      </ul>
+    </div>
+    <Figures plan={plan}/>
+  </section>
+}
+
+fn headline(bought: Int, helped: Int, in_need: Int) -> Text {
+  share = "{helped} of {in_need.with_noun("person", "people")}"
+  match bought {
+    _ if in_need == 0 => "Everyone has the laptop that they need"
+    0 => "Buying nothing helps {share}"
+    1 => "1 new laptop helps {share}"
+    else => "{bought} new laptops help {share}"
+  }
+}
+
+view Figures(plan: Plan) {
+  live dates = outcomes.dates_of(plan)
+
+  fn set_budget(budget: Budget) { state.change(fleet => fleet.policy.budget = budget) }
+
+  <div class="figures">
+    <label for="budget">"Budget"</label>
+    <div class="input">
+      <input
+        id="budget"
+        inputmode="decimal"
+        required
+        value={state.current.policy.budget}
+        on.change={set_budget(value)}
+      />
+      <span>{state.current.policy.currency.code}</span>
+    </div>
+    <dl>
+      <dt>"Spent"</dt>
+      <dd>{words.money(plan.fleet, plan.cost())}</dd>
+      <dt>"Left over"</dt>
+      <dd>{words.money(plan.fleet, plan.fleet.policy.budget - plan.cost())}</dd>
+      if @dates.last() is some(last_day) {
+        <dt>"Working days"</dt>
+        <dd>{@dates.size}</dd>
+        <dt>"Finished on"</dt>
+        <dd>{words.short_date(last_day)}</dd>
+      }
+    </dl>
+  </div>
+}
