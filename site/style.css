@@ -43,3 +43,8 @@ main { padding: 1.25rem var(--page-margin) 4rem }
   border-radius: 50%;
   background: var(--tone);
 }
+
+/* A title, with its controls at the end of the line. */
+.heading { display: flex; flex-wrap: wrap; align-items: center; gap: 0.5rem }
+.heading > :first-child { flex: 1 1 14rem; margin: 0 }
+.heading input[type="search"] { width: 15rem }

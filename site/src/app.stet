@@ -2,6 +2,7 @@ import icons { Icon }
 import site
 import widgets/tooltips
 import ./state
+import ./views/chain_list { ChainList }
 import ./views/summary { Summary }
 
 const config = site.Config { base: "./" }
@@ -14,6 +15,7 @@ view Page() {
     <main aria-busy={state.is_planning}>
       if state.answer is :ready(proposal) {
         <Summary plan={proposal.plan} helped_without_chains={proposal.helped_without_chains}/>
+        <ChainList plan={proposal.plan}/>
       }
     </main>
     <tooltips.Tooltips/>

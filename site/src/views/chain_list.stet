@@ -1,0 +1,121 @@
+// Draws each chain as a line that runs from a purchase, through people, to stock or retirement.
+import avatar { Avatar }
+import icons { Icon }
+import text_search
+import ../planner/chains { Chain, Link, chains_of }
+import ../reports/outcomes
+import ../reports/words
+import ../rules/fit
+import ../rules/fleet { Fleet }
+import ../rules/ids { LaptopId }
+import ../rules/plan { Plan }
+import ../rules/records { Source }
+
+pub view ChainList(plan: Plan) {
+  var search = ""
+  live all = chains_of(plan.fleet, plan.moves)
+
+  if @all.is_empty() { return }
+  <section class="stack">
+    <header class="heading">
+      <h2>{@all.size.with_noun("chain", "chains")}</h2>
+      <input
+        type="search"
+        aria-label="Find in the chains"
+        placeholder="Find a person, role or tag"
+        value={edit @search}
+      />
+    </header>
+    <div class="chains">
+      for index, chain in @all if mentions(plan.fleet, chain, @search) key chain.links[0].person {
+        <ChainCard plan={plan} chain={chain} number={index + 1}/>
+      }
+    </div>
+    if not @all.any(chain => mentions(plan.fleet, chain, @search)) {
+      <p class="empty">"No chain has “{@search}” in it."</p>
+    }
+  </section>
+}
+
+fn mentions(fleet: Fleet, chain: Chain, search: Str) -> Bool {
+  chain.links.any(link => {
+    person = fleet.people[link.person]
+    old_laptop = link.hands_in.map(id => words.laptop_name(fleet, :used(id))) else ""
+    texts = [
+      person.name,
+      fleet.roles[person.role].name,
+      words.laptop_name(fleet, link.gets),
+      old_laptop,
+    ]
+    texts.any(text => text_search.contains(text, search.trim()))
+  })
+}
+
+view ChainCard(plan: Plan, chain: Chain, number: Int) {
+  first = chain.links[0].gets
+
+  <article class="chain" aria-label="Chain {number}">
+    <header>
+      <h3>"Chain {number}"</h3>
+      <span class="muted">{chain.links.size.with_noun("person", "people")}</span>
+    </header>
+    <ol>
+      <li class={if first is :new(_) { "is-new" } else { "is-reused" }}>
+        <div class="stop terminus">
+          if first is :new(_) {
+            <span class="mark"><Icon name={icons.shopping_cart}/></span>
+            <b>{words.money(plan.fleet, fit.price_of(plan.fleet, first))}</b>
+          } else {
+            <span class="mark"><Icon name={icons.archive}/></span>
+            <b>"Stock"</b>
+          }
+        </div>
+      </li>
+      for link in chain.links key link.person { <Handover plan={plan} link={link}/> }
+      if chain.links.last()?.hands_in is some(laptop) { <Ending plan={plan} laptop={laptop}/> }
+    </ol>
+  </article>
+}
+
+view Handover(plan: Plan, link: Link) {
+  person = plan.fleet.people[link.person]
+
+  <li class={if link.gets is :new(_) { "is-new" } else { "is-reused" }}>
+    <Arrow fleet={plan.fleet} source={link.gets}/>
+    <div class="stop">
+      <Avatar name={person.name}/>
+      <b>{person.name}</b>
+      <small>{plan.fleet.roles[person.role].name}</small>
+      if outcomes.handover_date(plan, link.person) is some(day) {
+        <small>{words.short_date(day)}</small>
+      }
+      <span class="flags">
+        if person.is_urgent { <span class="badge danger">"Urgent"</span> }
+      </span>
+    </div>
+  </li>
+}
+
+view Ending(plan: Plan, laptop: LaptopId) {
+  <li class="is-fine ending">
+    <Arrow fleet={plan.fleet} source={:used(laptop)}/>
+    <div class="stop terminus">
+      if plan.fate(laptop) == :retired {
+        <span class="mark"><Icon name={icons.recycle}/></span>
+        <small>"Retired"</small>
+      } else {
+        <span class="mark"><Icon name={icons.archive}/></span>
+        <small>"To stock"</small>
+      }
+    </div>
+  </li>
+}
+
+view Arrow(fleet: Fleet, source: Source) {
+  <div class="arrow">
+    <span>{words.model_name(fleet, source)}</span>
+    <small>
+      if source is :used(id) { {fleet.laptops[id].tag} } else { "new" }
+    </small>
+  </div>
+}

@@ -1,0 +1,34 @@
+import test_tabs { BrowserTab, css }
+import ../pages { open_with }
+import ../rules/fixtures { add_spare, office, person_named, with_memory }
+
+with test_tabs
+
+fn drawn(tab: BrowserTab) -> Text {
+  tab.texts(css(".stop > b, .stop > small, .arrow > *")).join("|")
+}
+
+test "a chain shows each laptop, who gets it and when" {
+  expect drawn(open_with(office(2000)))
+    == "$2,000"
+      + "|Big|new|Eve|Eve's role|Mon, Jan 11"
+      + "|Old 16|Eve-1|Ana|Ana's role|Mon, Jan 11"
+      + "|Old 8|Ana-1|Sal|Sal's role|Tue, Jan 12"
+      + "|Old 4|Sal-1|Retired"
+}
+
+test "a chain can start and end in stock" {
+  var team = office(0)
+  add_spare(edit team, "Spare", with_memory(16))
+  team.set_standing(person_named(team, "Sal"), :excluded)
+  expect drawn(open_with(team))
+    == "Stock|Old 16|Spare|Ana|Ana's role|Mon, Jan 11|Old 8|Ana-1|To stock"
+}
+
+test "the search finds a chain by a name or a tag" {
+  tab = open_with(office(2000))
+  tab.type("Find in the chains", each("ana ", "sal-1"))
+  expect tab.count(css(".chain")) == 1
+  tab.type("Find in the chains", "Zed")
+  expect tab.count(css(".chain")) == 0 and tab.is_visible("No chain has “Zed” in it.")
+}
