@@ -48,3 +48,5 @@ main { padding: 1.25rem var(--page-margin) 4rem }
 .heading { display: flex; flex-wrap: wrap; align-items: center; gap: 0.5rem }
 .heading > :first-child { flex: 1 1 14rem; margin: 0 }
 .heading input[type="search"] { width: 15rem }
+
+.screen { display: grid; grid-template-columns: minmax(0, 1fr); gap: 1.5rem }

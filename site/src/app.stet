@@ -4,6 +4,7 @@ import widgets/tooltips
 import ./state
 import ./views/chain_list { ChainList }
 import ./views/summary { Summary }
+import ./views/waiting { WaitingList }
 
 const config = site.Config { base: "./" }
 
@@ -12,10 +13,11 @@ view Page() {
     <header class="top">
       <div class="name"><Icon name={icons.laptop}/>"Hand-Me-Down Chains"</div>
     </header>
-    <main aria-busy={state.is_planning}>
+    <main class="screen" aria-busy={state.is_planning}>
       if state.answer is :ready(proposal) {
         <Summary plan={proposal.plan} helped_without_chains={proposal.helped_without_chains}/>
         <ChainList plan={proposal.plan}/>
+        <WaitingList plan={proposal.plan}/>
       }
     </main>
     <tooltips.Tooltips/>

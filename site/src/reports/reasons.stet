@@ -1,0 +1,68 @@
+// Says why a plan has nothing for someone.
+import locale
+import ../planner/market { cheapest_model_for }
+import ../rules/fit
+import ../rules/fleet { Fleet }
+import ../rules/ids { ModelId, PersonId }
+import ../rules/plan { Plan }
+import ../rules/records { Source }
+import ./words
+
+// What's wrong with the laptop that someone has now, if anything.
+pub fn complaints(fleet: Fleet, person: PersonId) -> List<Text> {
+  own = fleet.laptop_of(person) else return ["No laptop"]
+  shortfalls(fleet, :used(own), person)
+}
+
+fn shortfalls(fleet: Fleet, source: Source, person: PersonId) -> List<Text> {
+  aspects = fit.hardware_of(fleet, source).shortfalls(fit.needs_of(fleet, person))
+  aspects.map(aspect => aspect.complaint)
+}
+
+pub fn unkept_promises(plan: Plan) -> List<PersonId> {
+  claim every id, person in plan.fleet.people {
+    result.has(id) == (person.standing.is_promise() and not plan.moves.has(id))
+  }
+
+  people = plan.fleet.people
+  people.keys().filter(id => people[id].standing.is_promise() and not plan.moves.has(id))
+}
+
+pub fn why_nothing_for(plan: Plan, person: PersonId) -> Text {
+  if plan.fleet.people[person].standing is :promised(source) {
+    why_not(plan, person, source)
+  } else if cheapest_model_for(plan.fleet, person) is some(model) {
+    too_expensive(plan, model)
+  } else if fit.is_in_need(plan.fleet, person) {
+    "No model for sale meets their needs, and no hand-me-down is free."
+  } else {
+    "No model for sale improves on the laptop that they have."
+  }
+}
+
+fn why_not(plan: Plan, person: PersonId, promised: Source) -> Text {
+  faults = shortfalls(plan.fleet, promised, person)
+  if not faults.is_empty() {
+    return "It doesn't meet their needs: {locale.list(faults).lower_ascii()}."
+  }
+
+  laptop = match promised {
+    :new(model) => return too_expensive(plan, model)
+    :used(id) => plan.fleet.laptops[id]
+  }
+
+  if laptop.holder == person { return "They have it already." }
+  if not fit.can_be_reused(plan.fleet, laptop) { return "It's too old to be passed on." }
+  holder = plan.fleet.people[laptop.holder else return "It's promised to someone else too."]
+  if holder.standing == :excluded {
+    "{holder.name} has it, and is excluded."
+  } else {
+    "{holder.name} has it, and would need a replacement first."
+  }
+}
+
+fn too_expensive(plan: Plan, id: ModelId) -> Text {
+  model = plan.fleet.models[id]
+  left = words.money(plan.fleet, plan.fleet.policy.budget - plan.cost())
+  "A new {model.name} costs {words.money(plan.fleet, model.price)}, and {left} is left."
+}

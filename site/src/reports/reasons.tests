@@ -1,0 +1,42 @@
+import messages
+import ../planner/planner { make_plan }
+import ../rules/fixtures {
+  add_person, laptop_tagged, model_named, office, person_named, with_memory,
+}
+import ../rules/records { Standing }
+import ../rules/specs { Needs }
+
+with messages.Intl = messages.English {}
+
+fn why(take team: Fleet, name: Str, promise: Standing) -> Text {
+  person = person_named(team, name)
+  team.set_standing(person, promise)
+  made = make_plan(team)
+  expect unkept_promises(made) == [person]
+  why_nothing_for(made, person)
+}
+
+test "a new laptop may be unsuitable or too expensive" {
+  team = office(1000)
+  (small, big) = (model_named(team, "Small"), model_named(team, "Big"))
+  expect why(team, "Eve", :promised(:new(small))) == "It doesn't meet their needs: low memory."
+  expect why(team, "Eve", :promised(:new(big))) == "A new Big costs $2,000, and $200 is left."
+}
+
+test "a hand-me-down may not be free to give" {
+  var team = office(1000)
+  eves = Standing.promised(:used(laptop_tagged(team, "Eve-1")))
+  expect why(team, "Ana", eves) == "Eve has it, and would need a replacement first."
+  team.set_standing(person_named(team, "Eve"), :excluded)
+  expect why(team, "Ana", eves) == "Eve has it, and is excluded."
+  team.policy.retire_age = 3
+  expect why(team, "Ana", eves) == "It's too old to be passed on."
+}
+
+test "there may be nothing to buy" {
+  var team = office(9000)
+  add_person(edit team, "Mo", Needs { system: :mac }, none)
+  add_person(edit team, "Cy", Needs {}, with_memory(64))
+  expect why(team, "Mo", :promised_any).starts_with("No model for sale meets their needs")
+  expect why(team, "Cy", :promised_any).starts_with("No model for sale improves")
+}
