@@ -50,3 +50,6 @@ main { padding: 1.25rem var(--page-margin) 4rem }
 .heading input[type="search"] { width: 15rem }
 
 .screen { display: grid; grid-template-columns: minmax(0, 1fr); gap: 1.5rem }
+
+dialog.modal { width: min(40rem, 100vw - 1.5rem); max-width: none }
+.verdict { margin: 0; font-size: 1.05rem }

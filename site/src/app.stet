@@ -3,6 +3,7 @@ import site
 import widgets/tooltips
 import ./state
 import ./views/chain_list { ChainList }
+import ./views/dialogs { OpenDialog }
 import ./views/summary { Summary }
 import ./views/waiting { WaitingList }
 
@@ -20,6 +21,7 @@ view Page() {
         <WaitingList plan={proposal.plan}/>
       }
     </main>
+    <OpenDialog/>
     <tooltips.Tooltips/>
   </div>
 }

@@ -16,3 +16,8 @@ pub fn open_with(team: Fleet) -> BrowserTab {
 pub fn wait_for_plan(tab: BrowserTab) {
   expect becomes_true(10s, () => tab.count(css("main[aria-busy=false]")) == 1)
 }
+
+pub fn headline(tab: BrowserTab) -> Text {
+  wait_for_plan(tab)
+  tab.texts(css("h1")).join("|")
+}

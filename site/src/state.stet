@@ -1,4 +1,5 @@
 // The document, which is saved in the browser, and the plan that follows it.
+import calls
 import locale
 import storage
 import worker
@@ -48,10 +49,11 @@ fn propose(saved: Document) -> Answer {
   })
 }
 
-pub fn change(make_change: pure fn(edit Fleet) fails Refusal) fails Refusal {
+// If the change is refused, nothing is saved, and the form that asked for it shows why.
+pub fn change(make_change: pure fn(edit Fleet) fails Refusal) {
   @store.read_again()
   var changed = @current
-  make_change(edit changed)
+  make_change(edit changed) catch refusal { fail calls.invalid(refusal.message()) }
   if changed == @current { return }
   last_moves = @latest?.moves else @store.value.last_moves
   @store.set(Document { ..@store.value, fleet: changed, last_moves })

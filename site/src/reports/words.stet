@@ -2,7 +2,8 @@
 import locale
 import time { Date }
 import ../rules/fleet { Fleet }
-import ../rules/records { Money, Source }
+import ../rules/records { Money, Source, Standing }
+import ../rules/specs { Aspect, Hardware, Needs }
 
 // Whole amounts have no decimals.
 pub fn money(fleet: Fleet, amount: Money) -> Text {
@@ -29,5 +30,49 @@ pub fn laptop_name(fleet: Fleet, source: Source) -> Text {
   match source {
     :new(id) => "a new {fleet.models[id].name}"
     :used(id) => "{fleet.laptops[id].tag} ({fleet.laptops[id].model})"
+  }
+}
+
+// Such as "LT-104 (Lark 13) from Ana".
+pub fn laptop_and_origin(fleet: Fleet, source: Source) -> Text {
+  :used(id) = source else return laptop_name(fleet, source)
+  holder = fleet.laptops[id].holder else return "{laptop_name(fleet, source)} from stock"
+  "{laptop_name(fleet, source)} from {fleet.people[holder].name}"
+}
+
+pub fn standing(fleet: Fleet, decided: Standing) -> Text {
+  match decided {
+    :open => ""
+    :excluded => "Excluded"
+    :promised_any => "Promised any suitable laptop"
+    :promised(source) => "Promised {laptop_name(fleet, source)}"
+  }
+}
+
+pub fn feature(hardware: Hardware, aspect: Aspect) -> Text {
+  match aspect {
+    :condition => if hardware.is_faulty { "Faulty" } else { "Working" }
+    :system => hardware.specs.system.label
+    :processor => hardware.specs.processor.label
+    :memory => "{hardware.specs.memory} GB"
+    :storage => "{hardware.specs.storage} GB"
+    :graphics => if hardware.specs.has_graphics { "Graphics card" } else { "Built in" }
+    :weight => if hardware.specs.is_light { "Light" } else { "Heavy" }
+    :age => if hardware.age == 0 { "New" } else { hardware.age.with_noun("year", "years") }
+  }
+}
+
+// The least that will do, or none if anything will.
+pub fn need(needs: Needs, aspect: Aspect) -> Text? {
+  match aspect {
+    :condition => "Working"
+    :system => "{(try needs.system).label}"
+    :processor if needs.processor != :basic => "{needs.processor.label}"
+    :memory if needs.memory > 0 => "{needs.memory} GB"
+    :storage if needs.storage > 0 => "{needs.storage} GB"
+    :graphics if needs.has_graphics => "Graphics card"
+    :weight if needs.is_light => "Light"
+    :age => "Up to {(try needs.max_age).with_noun("year", "years")}"
+    else => none
   }
 }

@@ -29,6 +29,7 @@ li:first-child { flex: none }
   overflow-wrap: anywhere;
 }
 
+button.stop:hover { background: var(--secondary) }
 .stop b { font-size: 0.85rem; font-weight: 600 }
 .terminus { width: auto; min-width: 3.4rem }
 small { color: var(--muted-foreground); font-size: 0.75rem }

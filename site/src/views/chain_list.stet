@@ -10,6 +10,7 @@ import ../rules/fleet { Fleet }
 import ../rules/ids { LaptopId }
 import ../rules/plan { Plan }
 import ../rules/records { Source }
+import ./dialogs
 
 pub view ChainList(plan: Plan) {
   var search = ""
@@ -18,7 +19,12 @@ pub view ChainList(plan: Plan) {
   if @all.is_empty() { return }
   <section class="stack">
     <header class="heading">
-      <h2>{@all.size.with_noun("chain", "chains")}</h2>
+      <hgroup>
+        <h2>{@all.size.with_noun("chain", "chains")}</h2>
+        <p>
+          "Each old laptop is wiped before it moves on. Choose a person to pin a promise or to exclude them."
+        </p>
+      </hgroup>
       <input
         type="search"
         aria-label="Find in the chains"
@@ -82,7 +88,11 @@ view Handover(plan: Plan, link: Link) {
 
   <li class={if link.gets is :new(_) { "is-new" } else { "is-reused" }}>
     <Arrow fleet={plan.fleet} source={link.gets}/>
-    <div class="stop">
+    <button
+      class="plain stop"
+      aria-label="Open {person.name}"
+      on.click={dialogs.open(:details(link.person))}
+    >
       <Avatar name={person.name}/>
       <b>{person.name}</b>
       <small>{plan.fleet.roles[person.role].name}</small>
@@ -90,9 +100,12 @@ view Handover(plan: Plan, link: Link) {
         <small>{words.short_date(day)}</small>
       }
       <span class="flags">
+        if person.standing.is_promise() {
+          <span class="badge primary" data-tip="Promised"><Icon name={icons.pin}/></span>
+        }
         if person.is_urgent { <span class="badge danger">"Urgent"</span> }
       </span>
-    </div>
+    </button>
   </li>
 }
 

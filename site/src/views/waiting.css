@@ -12,6 +12,7 @@
   text-align: start;
 }
 
+.waiter:hover { border-color: var(--tone) }
 .waiter :global(.avatar) { grid-row: span 3; align-self: start; width: 2.5rem; height: 2.5rem; border: 2px dashed var(--tone); font-size: 0.85rem }
 .who { display: flex; flex-wrap: wrap; align-items: baseline; gap: 0 0.5rem }
 .complaints { color: var(--warning); font-size: 0.8rem; font-weight: 600 }

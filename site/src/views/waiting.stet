@@ -3,6 +3,7 @@ import avatar { Avatar }
 import ../reports/outcomes
 import ../reports/reasons
 import ../rules/plan { Plan }
+import ./dialogs
 
 pub view WaitingList(plan: Plan) {
   live waiting = plan.fleet.people.keys().filter(id => outcomes.outcome_of(plan, id) == :waiting)
@@ -13,7 +14,11 @@ pub view WaitingList(plan: Plan) {
     <div class="waiting">
       for id in @waiting key id {
         person = plan.fleet.people[id]
-        <div class="waiter is-waiting">
+        <button
+          class="plain waiter is-waiting"
+          aria-label="Open {person.name}"
+          on.click={dialogs.open(:details(id))}
+        >
           <Avatar name={person.name}/>
           <span class="who">
             <b>{person.name}</b>
@@ -22,7 +27,7 @@ pub view WaitingList(plan: Plan) {
           </span>
           <span class="complaints">{reasons.complaints(plan.fleet, id).join(" · ")}</span>
           <small>{reasons.why_nothing_for(plan, id)}</small>
-        </div>
+        </button>
       }
     </div>
   </section>

@@ -1,0 +1,119 @@
+// What the plan does for one person, with the buttons that promise them something or exclude them.
+import icons { Icon }
+import text_search
+import widgets/combobox
+import ../reports/outcomes
+import ../reports/reasons
+import ../reports/words
+import ../rules/fit
+import ../rules/fleet { Fleet }
+import ../rules/ids { PersonId }
+import ../rules/plan { Plan }
+import ../rules/records { Source, Standing }
+import ../state
+import ./comparison { Comparison }
+import ./dialogs
+import ./modal { Modal }
+
+const max_suggestions = 100
+
+fn decide(id: PersonId, standing: Standing) {
+  state.change(fleet => fleet.set_standing(id, standing))
+  dialogs.close()
+}
+
+pub view PersonDetails(id: PersonId) {
+  live planned: Source? = state.latest?.moves.get(id)
+
+  person = state.current.people.get(id) else return
+
+  <Modal title={person.name}>
+    if state.latest is some(latest) and latest.fleet.people.has(id) {
+      <p class="verdict">{verdict(latest, id)}</p>
+    }
+    <Comparison fleet={state.current} person={id} planned={@planned}/>
+    if person.standing != :excluded { <PromisePicker id={id}/> }
+    <div class="row">
+      if person.standing.is_promise() {
+        <span class="badge primary">
+          <Icon name={icons.pin}/>{words.standing(state.current, person.standing)}
+        </span>
+        <button on.click={decide(id, :open)}>"Release the promise"</button>
+      } else if @planned is some(source) {
+        <button class="primary" on.click={decide(id, :promised(source))}>
+          <Icon name={icons.pin}/>"Pin this laptop"
+        </button>
+      }
+      if person.standing == :excluded {
+        <button class="primary" on.click={decide(id, :open)}>"Include again"</button>
+      } else {
+        <button class="end" on.click={decide(id, :excluded)}>
+          <Icon name={icons.bell_off}/>"Exclude"
+        </button>
+      }
+    </div>
+  </Modal>
+}
+
+fn verdict(plan: Plan, id: PersonId) -> Text {
+  standing = plan.fleet.people[id].standing
+  if plan.moves.get(id) is some(source) and outcomes.handover_date(plan, id) is some(day) {
+    "Gets {words.laptop_and_origin(plan.fleet, source)} on {words.short_date(day)}."
+  } else if standing == :excluded {
+    "Can't be disturbed, so the plan leaves them as they are."
+  } else if standing.is_promise() {
+    "The promise isn't kept. {reasons.why_nothing_for(plan, id)}"
+  } else if fit.is_in_need(plan.fleet, id) {
+    "Still waiting. {reasons.why_nothing_for(plan, id)}"
+  } else {
+    "Keeps their laptop, which meets their needs."
+  }
+}
+
+data Choice { label: Text, standing: Standing }
+
+view PromisePicker(id: PersonId) {
+  var typed = ""
+  live matches = choices_for(state.current, id, @typed)
+
+  <label>
+    "Promise them a laptop"
+    <combobox.Combobox
+      placeholder="Search those that meet their needs"
+      text={@typed}
+      options={@matches}
+      on.input={@typed = value}
+      on.pick={decide(id, value.standing)}
+    >
+      view row(choice) { {choice.label} }
+    </combobox.Combobox>
+  </label>
+}
+
+fn choices_for(fleet: Fleet, person: PersonId, typed: Str) -> List<Choice> {
+  sources =
+    fleet.models.map((id, _) => Source.new(id)) + fleet.laptops.map((id, _) => Source.used(id))
+  var choices: List<Choice> = [Choice { label: "any suitable laptop", standing: :promised_any }]
+  for source in sources {
+    if not can_be_promised(fleet, source, person) { continue }
+    choices.push(Choice {
+      label: words.laptop_and_origin(fleet, source),
+      standing: :promised(source),
+    })
+  }
+
+  choices.retain(choice => text_search.contains(choice.label, typed.trim()))
+  choices.truncate(max_suggestions)
+  choices
+}
+
+fn can_be_promised(fleet: Fleet, source: Source, person: PersonId) -> Bool {
+  if not fit.suits(fleet, source, person) { return false }
+  :used(id) = source else return true
+  if not fit.can_be_reused(fleet, fleet.laptops[id]) or fit.promised_to(fleet, id) is not none {
+    return false
+  }
+
+  holder = fleet.laptops[id].holder else return true
+  holder != person and fleet.people[holder].standing != :excluded
+}
