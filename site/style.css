@@ -53,3 +53,7 @@ main { padding: 1.25rem var(--page-margin) 4rem }
 
 dialog.modal { width: min(40rem, 100vw - 1.5rem); max-width: none }
 .verdict { margin: 0; font-size: 1.05rem }
+
+/* An alert with a sentence and then its buttons. */
+.notice { display: flex; flex-flow: row wrap; align-items: center; gap: 0.5rem }
+.notice p { flex: 1 1 16rem; margin: 0 }

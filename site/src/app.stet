@@ -3,6 +3,7 @@ import site
 import widgets/tooltips
 import ./state
 import ./views/chain_list { ChainList }
+import ./views/decisions { Decisions, UnkeptPromises }
 import ./views/dialogs { OpenDialog }
 import ./views/summary { Summary }
 import ./views/waiting { WaitingList }
@@ -16,7 +17,9 @@ view Page() {
     </header>
     <main class="screen" aria-busy={state.is_planning}>
       if state.answer is :ready(proposal) {
+        <UnkeptPromises plan={proposal.plan}/>
         <Summary plan={proposal.plan} helped_without_chains={proposal.helped_without_chains}/>
+        <Decisions/>
         <ChainList plan={proposal.plan}/>
         <WaitingList plan={proposal.plan}/>
       }

@@ -11,6 +11,7 @@
 }
 
 .chain header { display: flex; align-items: center; gap: 0.6rem; min-height: 1.75rem; font-size: 0.8rem }
+.chain header button { margin-inline: auto -0.5rem; color: var(--muted-foreground) }
 h3 { margin: 0; font-size: 0.85rem }
 ol { display: flex; flex-wrap: wrap; margin: 0; padding: 0; list-style: none }
 li { display: flex; flex: 1 1 auto; align-items: start; margin: 0 }

@@ -10,6 +10,7 @@ import ../rules/fleet { Fleet }
 import ../rules/ids { LaptopId }
 import ../rules/plan { Plan }
 import ../rules/records { Source }
+import ../state
 import ./dialogs
 
 pub view ChainList(plan: Plan) {
@@ -64,6 +65,7 @@ view ChainCard(plan: Plan, chain: Chain, number: Int) {
     <header>
       <h3>"Chain {number}"</h3>
       <span class="muted">{chain.links.size.with_noun("person", "people")}</span>
+      <PinButton fleet={plan.fleet} chain={chain} number={number}/>
     </header>
     <ol>
       <li class={if first is :new(_) { "is-new" } else { "is-reused" }}>
@@ -81,6 +83,28 @@ view ChainCard(plan: Plan, chain: Chain, number: Int) {
       if chain.links.last()?.hands_in is some(laptop) { <Ending plan={plan} laptop={laptop}/> }
     </ol>
   </article>
+}
+
+view PinButton(fleet: Fleet, chain: Chain, number: Int) {
+  is_pinned = chain.links.all(link => fleet.people[link.person].standing == :promised(link.gets))
+  verb = if is_pinned { "Unpin" } else { "Pin" }
+
+  <button
+    class="ghost small end"
+    aria-label="{verb} chain {number}"
+    on.click={set_pinned(chain, not is_pinned)}
+  >
+    <Icon name={if is_pinned { icons.pin_off } else { icons.pin }}/>
+    {verb}
+  </button>
+}
+
+fn set_pinned(chain: Chain, is_pinned: Bool) {
+  state.change(
+    fleet => for link in chain.links {
+      fleet.set_standing(link.person, if is_pinned { :promised(link.gets) } else { :open })
+    }
+  )
 }
 
 view Handover(plan: Plan, link: Link) {
