@@ -3,9 +3,12 @@ import calls
 import locale
 import storage
 import worker
+import extra/undo { History }
+import widgets/toasts
 import ./document { Document }
 import ./example { example_fleet }
 import ./planner/planner
+import ./reports/difference { describe_difference }
 import ./rules/fleet { Fleet, Refusal }
 import ./rules/plan { Plan }
 import ./rules/workshop { StartDate }
@@ -14,9 +17,14 @@ pub data Proposal { plan: Plan, helped_without_chains: Int }
 pub type Answer = pending | ready(Proposal) | no_time(minutes: Int)
 
 var first_visit = Document { fleet: example_fleet(next_monday()), is_example: true }
-live store = storage.slot("hand-me-downs", @first_visit)
+var history = History<Document>.new(max_steps: 100)
+
+// Undo would erase what another tab has done, so that tab's change ends the history.
+live store = storage.slot("hand-me-downs", @first_visit, on.outside_change: @history.clear())
 
 pub live current = @store.value.fleet
+pub live can_undo = @history.can_undo()
+pub live can_redo = @history.can_redo()
 
 // While a new plan is being made, this is still the last one, with the fleet that it was made for.
 pub var answer = Answer.pending
@@ -34,7 +42,12 @@ task replan {
 
   @is_planning = true
   saved = copy @store.value
-  @answer = (await worker.run(() => propose(saved))) else propose(saved)
+  fresh = (await worker.run(() => propose(saved))) else propose(saved)
+  if @latest is some(before) and fresh is :ready(after) {
+    if describe_difference(before, after.plan) is some(text) { toasts.show(text) }
+  }
+
+  @answer = fresh
   @is_planning = false
 }
 
@@ -56,5 +69,20 @@ pub fn change(make_change: pure fn(edit Fleet) fails Refusal) {
   make_change(edit changed) catch refusal { fail calls.invalid(refusal.message()) }
   if changed == @current { return }
   last_moves = @latest?.moves else @store.value.last_moves
-  @store.set(Document { ..@store.value, fleet: changed, last_moves })
+  save(Document { ..@store.value, fleet: changed, last_moves })
+}
+
+pub fn save(next: Document) {
+  @history.record(@store.value)
+  @store.set(next)
+}
+
+pub fn go_back() {
+  var saved = copy @store.value
+  if @history.undo(edit saved) { @store.set(saved) }
+}
+
+pub fn go_forward() {
+  var saved = copy @store.value
+  if @history.redo(edit saved) { @store.set(saved) }
 }

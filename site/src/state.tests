@@ -1,0 +1,53 @@
+import test_tabs { css, open_tab }
+import ./pages { headline, open_with, wait_for_plan }
+import ./rules/fixtures { office }
+
+with test_tabs
+
+test "a change says who gained or lost, and can be undone and redone" {
+  tab = open_with(office(2000))
+  expect tab.is_disabled("Undo")
+  tab.type("Budget", "900")
+  tab.press("enter")
+  wait_for_plan(tab)
+  expect tab.is_visible("The plan now helps 1 for $800. Now waiting: Eve and Ana.")
+
+  tab.click("Undo")
+  expect headline(tab) == "1 new laptop helps 3 of 3 people"
+  expect tab.is_visible("The plan now helps 3 for $2,000. No longer waiting: Eve and Ana.")
+  expect tab.is_disabled("Undo")
+  tab.click("Redo")
+  expect headline(tab) == "1 new laptop helps 1 of 3 people"
+}
+
+test "the keyboard undoes and redoes" {
+  tab = open_with(office(2000))
+  tab.click("Pin chain 1")
+  tab.press("ctrl+z")
+  expect tab.count(css(".decision")) == 0
+  tab.press("ctrl+shift+z")
+  expect tab.count(css(".decision")) == 3
+}
+
+test "of two quick changes, the plan follows the later" {
+  tab = open_with(office(2000))
+  for budget in ["0", "900"] {
+    tab.type("Budget", budget)
+    tab.press("enter")
+  }
+
+  expect headline(tab) == "1 new laptop helps 1 of 3 people"
+}
+
+test "two tabs keep each other's changes, and neither can undo the other's" {
+  first = open_with(office(2000))
+  second = open_tab("/")
+  wait_for_plan(second)
+  first.click("Open Ana")
+  second.click("Open Sal")
+  first.click("Exclude")
+  second.click("Exclude")
+  expect headline(first) == "1 new laptop helps 1 of 3 people"
+  expect first.texts(css(".decision b")) == ["Sal", "Ana"]
+  expect first.is_disabled("Undo")
+}
