@@ -24,6 +24,13 @@
 .top .name { display: flex; flex: 1; align-items: center; gap: 0.55rem; font-size: 1.1rem; font-weight: 700 }
 .top .name svg { width: 1.5rem; height: 1.5rem; color: var(--primary-text) }
 
+.top [role="tablist"] { flex-basis: 100%; border: 0; box-shadow: none }
+
+/* Most plans take no time, so the page only looks busy if one is slow to come. */
+.planning { display: flex; align-items: center; gap: 0.5rem; animation: appear 0.2s 0.4s backwards }
+main[aria-busy="true"] { opacity: 0.6; transition: opacity 0.2s 0.4s }
+@keyframes appear { from { opacity: 0 } }
+
 main { padding: 1.25rem var(--page-margin) 4rem }
 
 /* New is violet, reused is green and waiting is amber, in every drawing on the page. */
@@ -49,7 +56,7 @@ main { padding: 1.25rem var(--page-margin) 4rem }
 .heading > :first-child { flex: 1 1 14rem; margin: 0 }
 .heading input[type="search"] { width: 15rem }
 
-.screen { display: grid; grid-template-columns: minmax(0, 1fr); gap: 1.5rem }
+.screen { display: grid; grid-template-columns: minmax(0, 1fr); gap: 1.5rem; margin: 0; padding: 0 }
 
 dialog.modal { width: min(40rem, 100vw - 1.5rem); max-width: none }
 .verdict { margin: 0; font-size: 1.05rem }
@@ -57,3 +64,14 @@ dialog.modal { width: min(40rem, 100vw - 1.5rem); max-width: none }
 /* An alert with a sentence and then its buttons. */
 .notice { display: flex; flex-flow: row wrap; align-items: center; gap: 0.5rem }
 .notice p { flex: 1 1 16rem; margin: 0 }
+
+.panel { padding: 1rem 1.25rem; border: 1px solid var(--border); border-radius: 0.85rem; background: var(--card) }
+.two-lines { display: grid; padding-block: 0.25rem }
+.two-lines small { color: var(--muted-foreground) }
+.grand-total { margin: 1rem 0 0; font-size: 1.1rem; text-align: end }
+
+@media print {
+  .top, .heading button, .heading input, .notice button, .screen-only { display: none }
+  main { padding: 0 }
+  .screen { display: block }
+}

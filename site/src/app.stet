@@ -4,11 +4,8 @@ import widgets/shortcuts
 import widgets/toasts
 import widgets/tooltips
 import ./state
-import ./views/chain_list { ChainList }
-import ./views/decisions { Decisions, UnkeptPromises }
 import ./views/dialogs { OpenDialog }
-import ./views/summary { Summary }
-import ./views/waiting { WaitingList }
+import ./views/screens { ScreenTabs, ShownScreen }
 
 const config = site.Config { base: "./" }
 
@@ -32,6 +29,9 @@ view Page() {
   <div class="app" on.keydown={press(event)}>
     <header class="top">
       <div class="name"><Icon name={icons.laptop}/>"Hand-Me-Down Chains"</div>
+      if state.is_planning {
+        <span class="planning muted"><span class="spinner"></span>"Planning…"</span>
+      }
       <button
         class="ghost icon"
         aria-label="Undo"
@@ -50,16 +50,9 @@ view Page() {
       >
         <Icon name={icons.redo_2}/>
       </button>
+      <ScreenTabs/>
     </header>
-    <main class="screen" aria-busy={state.is_planning}>
-      if state.answer is :ready(proposal) {
-        <UnkeptPromises plan={proposal.plan}/>
-        <Summary plan={proposal.plan} helped_without_chains={proposal.helped_without_chains}/>
-        <Decisions/>
-        <ChainList plan={proposal.plan}/>
-        <WaitingList plan={proposal.plan}/>
-      }
-    </main>
+    <main aria-busy={state.is_planning}><ShownScreen/></main>
     <OpenDialog/>
     <toasts.ToastList/>
     <tooltips.Tooltips/>

@@ -3,7 +3,7 @@ import locale
 import time { Date }
 import ../rules/fleet { Fleet }
 import ../rules/records { Money, Source, Standing }
-import ../rules/specs { Aspect, Hardware, Needs }
+import ../rules/specs { Aspect, Hardware, Needs, Specs }
 
 // Whole amounts have no decimals.
 pub fn money(fleet: Fleet, amount: Money) -> Text {
@@ -75,4 +75,11 @@ pub fn need(needs: Needs, aspect: Aspect) -> Text? {
     :age => "Up to {(try needs.max_age).with_noun("year", "years")}"
     else => none
   }
+}
+
+pub fn specs_line(has: Specs) -> Text {
+  var line = "{has.system.label} · {has.processor.label} · {has.memory} GB / {has.storage} GB"
+  if has.has_graphics { line += " · Graphics card" }
+  if has.is_light { line += " · Light" }
+  line
 }

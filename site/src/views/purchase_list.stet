@@ -1,0 +1,56 @@
+import browser
+import icons { Icon }
+import extra/data_table { column }
+import ../reports/purchases
+import ../reports/words
+import ../rules/plan { Plan }
+
+pub view PurchaseList(plan: Plan) {
+  live orders = purchases.orders_of(plan)
+  live columns = [
+    column("model", "Model"),
+    column("recipients", "For", sortable: false, cell_class: "wrap"),
+    column("quantity", "Quantity"),
+    column("price", "Price"),
+    column("total", "Total"),
+  ]
+  live table = data_table.table(
+    @orders,
+    order => order.model,
+    @columns,
+    default_sort: "-total",
+    is_paged: false,
+  )
+
+  <section class="stack">
+    <header class="heading">
+      <h1>"Purchase list"</h1>
+      <button
+        disabled={@orders.is_empty()}
+        on.click={Files.download(File([purchases.to_csv(plan)], "purchase-list.csv"))}
+      >
+        <Icon name={icons.download}/>"Download CSV"
+      </button>
+      <button disabled={@orders.is_empty()} on.click={Window.print()}>
+        <Icon name={icons.printer}/>"Print"
+      </button>
+    </header>
+    <div class="panel">
+      <data_table.Table table={@table} label="Purchase list" empty="This plan buys nothing.">
+        view cell(order, field) {
+          match field {
+            "model" => <div class="two-lines"><b>{order.model}</b><small>{order.specs}</small></div>
+            "price" => "{words.money(plan.fleet, order.price)}"
+            "total" => "{words.money(plan.fleet, order.total)}"
+            else => "{@table.cell_text(order, field)}"
+          }
+        }
+      </data_table.Table>
+      <p class="grand-total">
+        "{@orders.sum(order => order.quantity).with_noun("laptop", "laptops")} for "
+        <b>{words.money(plan.fleet, plan.cost())}</b>
+        " of a {words.money(plan.fleet, plan.fleet.policy.budget)} budget"
+      </p>
+    </div>
+  </section>
+}

@@ -1,0 +1,40 @@
+import test_tabs { BrowserTab, css }
+import ../pages { open_with }
+import ../rules/fixtures { add_model, add_person, office }
+import ../rules/specs { Needs }
+
+with test_tabs
+
+fn open_purchases() -> BrowserTab {
+  var team = office(4000)
+  add_model(edit team, "Tiny", 4, 499.95)
+  for name in ["Kit", "Lou"] { add_person(edit team, name, Needs {}, none) }
+  tab = open_with(team)
+  tab.click("Purchases")
+  tab
+}
+
+test "the purchase list has a line for each model that's bought" {
+  tab = open_purchases()
+  expect tab.texts(css("td b")) == ["Big", "Tiny"]
+  expect tab.texts(css("td + td"))
+    == ["Eve", "1", "$2,000", "$2,000", "Kit, Lou", "2", "$499.95", "$999.90"]
+  expect tab.texts(css(".grand-total")) == ["3 laptops for $2,999.90 of a $4,000 budget"]
+}
+
+test "the purchase list can be downloaded" {
+  tab = open_purchases()
+  tab.click("Download CSV")
+  expect tab.downloads()[0].body.starts_with("\u{feff}")
+  expect tab.downloads()[0].text().lines() == [
+    "Model,Specs,Quantity,Price (USD),Total (USD),For",
+    "Big,Windows · Standard · 32 GB / 256 GB,1,2000.00,2000.00,Eve",
+    `Tiny,Windows · Standard · 4 GB / 256 GB,2,499.95,999.90,"Kit, Lou"`,
+  ]
+}
+
+test "with no budget there's nothing to buy" {
+  tab = open_with(office(0))
+  tab.click("Purchases")
+  expect tab.is_visible("This plan buys nothing.") and tab.is_disabled("Download CSV")
+}

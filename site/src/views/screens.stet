@@ -1,0 +1,62 @@
+// The row of tabs, and the screen that each one shows.
+import widgets/tabs
+import ../state { Proposal }
+import ./chain_list { ChainList }
+import ./decisions { Decisions, UnkeptPromises }
+import ./purchase_list { PurchaseList }
+import ./summary { Summary }
+import ./waiting { WaitingList }
+
+pub table Screen | label: Str {
+  chains         | "Chains"
+  purchases      | "Purchases"
+}
+
+var shown = Screen.chains
+
+pub fn show(screen: Screen) { @shown = screen }
+
+pub view ScreenTabs() {
+  <tabs.Tabs
+    id="screens"
+    aria-label="Screens"
+    items={Screen.all}
+    selected={@shown}
+    on.select={show(value)}
+  >
+    view label(screen) { {screen.label} }
+  </tabs.Tabs>
+}
+
+pub view ShownScreen() {
+  <tabs.Panel id="screens" class="screen">
+    match @shown {
+      :chains => <WithPlan content={ChainsScreen}/>
+      :purchases => <WithPlan content={PurchasesScreen}/>
+    }
+  </tabs.Panel>
+}
+
+view WithPlan(content: view(Proposal)) {
+  match state.answer {
+    :pending => <p class="empty">"Working out a plan…"</p>
+    :no_time(minutes) => <div class="alert danger notice" role="alert">
+      <p>"There's no plan, because no technician's day has room for a {minutes}-minute job."</p>
+    </div>
+    :ready(proposal) => {
+      <UnkeptPromises plan={proposal.plan}/>
+      content(proposal)
+    }
+  }
+}
+
+view ChainsScreen(proposal: Proposal) {
+  <Summary plan={proposal.plan} helped_without_chains={proposal.helped_without_chains}/>
+  <Decisions/>
+  <ChainList plan={proposal.plan}/>
+  <WaitingList plan={proposal.plan}/>
+}
+
+view PurchasesScreen(proposal: Proposal) {
+  <PurchaseList plan={proposal.plan}/>
+}
