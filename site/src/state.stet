@@ -11,6 +11,7 @@ import ./planner/planner
 import ./reports/difference { describe_difference }
 import ./rules/fleet { Fleet, Refusal }
 import ./rules/plan { Plan }
+import ./rules/records { Budget }
 import ./rules/workshop { StartDate }
 
 pub data Proposal { plan: Plan, helped_without_chains: Int }
@@ -71,6 +72,8 @@ pub fn change(make_change: pure fn(edit Fleet) fails Refusal) {
   last_moves = @latest?.moves else @store.value.last_moves
   save(Document { ..@store.value, fleet: changed, last_moves })
 }
+
+pub fn set_budget(budget: Budget) { change(fleet => fleet.policy.budget = budget) }
 
 pub fn save(next: Document) {
   @history.record(@store.value)

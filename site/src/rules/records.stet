@@ -3,9 +3,11 @@ import ./ids { LaptopId, ModelId, PersonId, RoleId }
 import ./specs { Needs, Specs, Years }
 import ./workshop { Name }
 
+pub const max_budget: Money = 1_000_000_000
+
 pub type Money = Decimal(2)
 pub type Price = Money where 0 <= it <= 100_000, "Enter a price from 0 to 100,000."
-pub type Budget = Money where 0 <= it <= 1_000_000_000, "Enter an amount from 0 to a billion."
+pub type Budget = Money where 0 <= it <= max_budget, "Enter an amount from 0 to a billion."
 pub type Year = Int where 1980 <= it <= 2999, "Enter a year, such as 2024."
 
 pub table Currency | code: Str {

@@ -1,6 +1,7 @@
 // The row of tabs, and the screen that each one shows.
 import widgets/tabs
 import ../state { Proposal }
+import ./budget_chart { BudgetChart }
 import ./chain_list { ChainList }
 import ./decisions { Decisions, UnkeptPromises }
 import ./purchase_list { PurchaseList }
@@ -59,4 +60,5 @@ view ChainsScreen(proposal: Proposal) {
 
 view PurchasesScreen(proposal: Proposal) {
   <PurchaseList plan={proposal.plan}/>
+  <BudgetChart plan={proposal.plan}/>
 }

@@ -2,7 +2,6 @@
 import ../reports/outcomes { Outcome }
 import ../reports/words
 import ../rules/plan { Plan }
-import ../rules/records { Budget }
 import ../state
 
 pub view Summary(plan: Plan, helped_without_chains: Int) {
@@ -54,8 +53,6 @@ fn headline(bought: Int, helped: Int, in_need: Int) -> Text {
 view Figures(plan: Plan) {
   live dates = outcomes.dates_of(plan)
 
-  fn set_budget(budget: Budget) { state.change(fleet => fleet.policy.budget = budget) }
-
   <div class="figures">
     <label for="budget">"Budget"</label>
     <div class="input">
@@ -64,7 +61,7 @@ view Figures(plan: Plan) {
         inputmode="decimal"
         required
         value={state.current.policy.budget}
-        on.change={set_budget(value)}
+        on.change={state.set_budget(value)}
       />
       <span>{state.current.policy.currency.code}</span>
     </div>
