@@ -65,7 +65,16 @@ dialog.modal { width: min(40rem, 100vw - 1.5rem); max-width: none }
 .notice { display: flex; flex-flow: row wrap; align-items: center; gap: 0.5rem }
 .notice p { flex: 1 1 16rem; margin: 0 }
 
-.panel { padding: 1rem 1.25rem; border: 1px solid var(--border); border-radius: 0.85rem; background: var(--card) }
+.heading > button:not(.primary, .ghost, :hover) { background: var(--card); box-shadow: inset 0 0 0 1px var(--border) }
+
+.panel {
+  --background: var(--card);
+  padding: 1rem 1.25rem;
+  border: 1px solid var(--border);
+  border-radius: 0.85rem;
+  background: var(--card);
+}
+
 .two-lines { display: grid; padding-block: 0.25rem }
 .two-lines small { color: var(--muted-foreground) }
 .grand-total { margin: 1rem 0 0; font-size: 1.1rem; text-align: end }

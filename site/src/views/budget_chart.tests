@@ -18,5 +18,5 @@ test "each bar shows what its budget would do, and choosing one plans with it" w
 
   tab.click("$800 helps 1")
   wait_for_plan(tab)
-  expect tab.texts(css(".grand-total")) == ["1 laptop for $800 of a $800 budget"]
+  expect tab.texts(css(".grand-total")) == ["1 laptop for $800, out of $800"]
 }

@@ -14,13 +14,7 @@ pub view PurchaseList(plan: Plan) {
     column("price", "Price"),
     column("total", "Total"),
   ]
-  live table = data_table.table(
-    @orders,
-    order => order.model,
-    @columns,
-    default_sort: "-total",
-    is_paged: false,
-  )
+  live table = data_table.table(@orders, order => order.model, @columns, default_sort: "-total")
 
   <section class="stack">
     <header class="heading">
@@ -46,10 +40,11 @@ pub view PurchaseList(plan: Plan) {
           }
         }
       </data_table.Table>
+      if @table.page_count > 1 { <data_table.Footer table={@table}/> }
       <p class="grand-total">
         "{@orders.sum(order => order.quantity).with_noun("laptop", "laptops")} for "
         <b>{words.money(plan.fleet, plan.cost())}</b>
-        " of a {words.money(plan.fleet, plan.fleet.policy.budget)} budget"
+        ", out of {words.money(plan.fleet, plan.fleet.policy.budget)}"
       </p>
     </div>
   </section>

@@ -19,7 +19,7 @@ test "the purchase list has a line for each model that's bought" {
   expect tab.texts(css("td b")) == ["Big", "Tiny"]
   expect tab.texts(css("td + td"))
     == ["Eve", "1", "$2,000", "$2,000", "Kit, Lou", "2", "$499.95", "$999.90"]
-  expect tab.texts(css(".grand-total")) == ["3 laptops for $2,999.90 of a $4,000 budget"]
+  expect tab.texts(css(".grand-total")) == ["3 laptops for $2,999.90, out of $4,000"]
 }
 
 test "the purchase list can be downloaded" {

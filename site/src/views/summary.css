@@ -22,7 +22,7 @@ hgroup p { font-size: 1.05rem }
 .figures { display: grid; gap: 0.4rem; align-content: start }
 .figures .input { height: 2.75rem }
 .figures input { font-size: 1.25rem; font-weight: 600 }
-dl { display: grid; grid-template-columns: 1fr auto; gap: 0.45rem; margin: 0.6rem 0 0 }
+dl { display: grid; grid-template-columns: 1fr auto; align-items: baseline; gap: 0.45rem; margin: 0.6rem 0 0 }
 dt { color: var(--muted-foreground); font-weight: 400 }
 dd { margin: 0; font-weight: 600; text-align: end; font-variant-numeric: tabular-nums }
 
