@@ -34,8 +34,9 @@ main[aria-busy="true"] { opacity: 0.6; transition: opacity 0.2s 0.4s }
 main { padding: 1.25rem var(--page-margin) 4rem }
 
 /* New is violet, reused is green and waiting is amber, in every drawing on the page. */
-.is-new { --tone: light-dark(#4f46c8, #a5a0ff) }
-.is-reused { --tone: light-dark(#0b7d68, #4fd1b5) }
+.is-new, .job-set_up { --tone: light-dark(#4f46c8, #a5a0ff) }
+.is-reused, .job-wipe { --tone: light-dark(#0b7d68, #4fd1b5) }
+.job-hand_over { --tone: light-dark(#c2366f, #ff8fbb) }
 .is-waiting { --tone: light-dark(#b45f06, #f3b25c) }
 .is-excluded, .is-fine { --tone: light-dark(#6f6a62, #a8a39b) }
 

@@ -7,10 +7,12 @@ import ./decisions { Decisions, UnkeptPromises }
 import ./purchase_list { PurchaseList }
 import ./summary { Summary }
 import ./waiting { WaitingList }
+import ./work_sheets { WorkSheets }
 
 pub table Screen | label: Str {
   chains         | "Chains"
   purchases      | "Purchases"
+  sheets         | "Work sheets"
 }
 
 var shown = Screen.chains
@@ -34,6 +36,7 @@ pub view ShownScreen() {
     match @shown {
       :chains => <WithPlan content={ChainsScreen}/>
       :purchases => <WithPlan content={PurchasesScreen}/>
+      :sheets => <WithPlan content={SheetsScreen}/>
     }
   </tabs.Panel>
 }
@@ -62,3 +65,5 @@ view PurchasesScreen(proposal: Proposal) {
   <PurchaseList plan={proposal.plan}/>
   <BudgetChart plan={proposal.plan}/>
 }
+
+view SheetsScreen(proposal: Proposal) { <WorkSheets plan={proposal.plan}/> }

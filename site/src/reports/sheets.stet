@@ -1,0 +1,94 @@
+// A plan's timetable as work sheets, with one for each technician on each day that they have work.
+import time { Date }
+import ../rules/ids { LaptopId, PersonId }
+import ../rules/plan { Plan }
+import ../rules/timetable { Job, Slot }
+import ../rules/workshop { clock_at, minutes_per_day }
+import ./outcomes
+import ./spreadsheet
+import ./words
+
+pub table Kind | label: Str {
+  set_up       | "Set up"
+  wipe         | "Wipe"
+  hand_over    | "Hand over"
+}
+
+// `start` and `end` are minutes since that day's midnight.
+pub data Entry { start: Int, end: Int, kind: Kind, title: Text, note: Text }
+pub data Sheet { position: Size, technician: Text, entries: List<Entry> }
+pub data Workday { number: Int, date: Date, sheets: List<Sheet> }
+
+pub fn workdays_of(plan: Plan) -> List<Workday> {
+  var days = List<Workday>()
+  for day, date in outcomes.dates_of(plan) {
+    var sheets = List<Sheet>()
+    for position, technician in plan.fleet.workshop.technicians {
+      theirs =
+        plan.timetable.slots.filter((_, slot) => slot.day() == day and slot.technician == position)
+      entries =
+        theirs.map((job, slot) => entry_for(plan, job, slot)).sorted_by(entry => entry.start)
+      if not entries.is_empty() {
+        sheets.push(Sheet { position, technician: technician.name, entries })
+      }
+    }
+
+    days.push(Workday { number: day + 1, date, sheets })
+  }
+
+  days
+}
+
+fn entry_for(plan: Plan, job: Job, slot: Slot) -> Entry {
+  (kind, (title, note)) = match job {
+    :set_up(person) => (Kind.set_up, describe_set_up(plan, person))
+    :wipe(laptop) => (Kind.wipe, describe_wipe(plan, laptop, slot))
+    :hand_over(person) => (Kind.hand_over, describe_handover(plan, person))
+  }
+
+  midnight = slot.day() * minutes_per_day
+  Entry { start: slot.start - midnight, end: slot.end - midnight, kind, title, note }
+}
+
+fn describe_set_up(plan: Plan, person: PersonId) -> (Text, Text) {
+  laptop = words.laptop_name(plan.fleet, plan.moves[person])
+  ("Set up {laptop}", "It's for {plan.fleet.people[person].name}.")
+}
+
+fn describe_wipe(plan: Plan, laptop: LaptopId, slot: Slot) -> (Text, Text) {
+  done = slot.end + plan.fleet.workshop.timings.wipe_run
+  overnight = if done >= (slot.day() + 1) * minutes_per_day { " the next day" } else { "" }
+  afterward: Text = match plan.fate(laptop) {
+    :owned(person) => "it goes to {plan.fleet.people[person].name}"
+    :in_stock => "put it in stock"
+    :retired => "retire it"
+  }
+
+  title = "Wipe {words.laptop_name(plan.fleet, :used(laptop))}"
+  (title, "It runs until {clock(done)}{overnight}. Then {afterward}.")
+}
+
+fn describe_handover(plan: Plan, person: PersonId) -> (Text, Text) {
+  title =
+    "Give {plan.fleet.people[person].name} {words.laptop_name(plan.fleet, plan.moves[person])}"
+  own = plan.fleet.laptop_of(person) else return (title, "There's nothing to collect.")
+  (title, "Then collect {words.laptop_name(plan.fleet, :used(own))}.")
+}
+
+pub fn clock(minute: Int) -> Text {
+  "{clock_at(minute).hour.zero_pad(2)}:{clock_at(minute).minute.zero_pad(2)}"
+}
+
+pub fn to_csv(days: [Workday]) -> Text {
+  var rows = List<List<Text>>()
+  for day in days {
+    for sheet in day.sheets {
+      for entry in sheet.entries {
+        (start, end) = (clock(entry.start), clock(entry.end))
+        rows.push(["{day.date}", sheet.technician, start, end, entry.title, entry.note])
+      }
+    }
+  }
+
+  spreadsheet.write(["Date", "Technician", "Start", "End", "Job", "Note"], rows)
+}

@@ -1,0 +1,70 @@
+import test_tabs { BrowserTab, css }
+import ../pages { open_with }
+import ../rules/fixtures { office }
+import ../rules/fleet { Fleet }
+import ../rules/workshop { Technician, on_the_hour }
+
+with test_tabs
+
+fn open_sheets(take team: Fleet) -> BrowserTab {
+  team.workshop.technicians = [
+    Technician { name: "Sam", from: on_the_hour(9), to: on_the_hour(12) },
+    Technician { name: "Lee", from: on_the_hour(13), to: on_the_hour(17) },
+  ]
+  tab = open_with(team)
+  tab.click("Work sheets")
+  tab
+}
+
+test "each technician has a sheet for each day that they have work" {
+  tab = open_sheets(office(2000))
+  expect tab.texts(css(".work-sheet :is(h2, time, b, small)")) == [
+    "Monday, January 11, 2027 · Sam",
+    "09:00–09:45",
+    "Set up a new Big",
+    "It's for Eve.",
+    "09:45–10:15",
+    "Give Eve a new Big",
+    "Then collect Eve-1 (Old 16).",
+    "10:15–10:30",
+    "Wipe Eve-1 (Old 16)",
+    "It runs until 13:30. Then it goes to Ana.",
+    "Monday, January 11, 2027 · Lee",
+    "13:30–14:00",
+    "Give Ana Eve-1 (Old 16)",
+    "Then collect Ana-1 (Old 8).",
+    "14:00–14:15",
+    "Wipe Ana-1 (Old 8)",
+    "It runs until 17:15. Then it goes to Sal.",
+    "Tuesday, January 12, 2027 · Sam",
+    "09:00–09:30",
+    "Give Sal Ana-1 (Old 8)",
+    "Then collect Sal-1 (Old 4).",
+    "09:30–09:45",
+    "Wipe Sal-1 (Old 4)",
+    "It runs until 12:45. Then retire it.",
+  ]
+}
+
+test "one day can be chosen, to print or download" {
+  tab = open_sheets(office(2000))
+  tab.type("Day", "Tue, Jan 12")
+  expect tab.texts(css(".work-sheet header .muted")) == ["Day 2 of 2, 2 jobs"]
+  tab.click("Download CSV")
+  expect tab.downloads()[0].text().lines() == [
+    "Date,Technician,Start,End,Job,Note",
+    "2027-01-12,Sam,09:00,09:30,Give Sal Ana-1 (Old 8),Then collect Sal-1 (Old 4).",
+    "2027-01-12,Sam,09:30,09:45,Wipe Sal-1 (Old 4),It runs until 12:45. Then retire it.",
+  ]
+}
+
+test "a wipe that runs overnight says so" {
+  var team = office(2000)
+  team.workshop.timings.wipe_run = 20 * 60
+  expect open_sheets(team).is_visible("It runs until 06:30 the next day. Then it goes to Ana.")
+}
+
+test "a plan with no handovers has no sheets" {
+  tab = open_sheets(office(0))
+  expect tab.count(css(".work-sheet")) == 0 and tab.is_disabled("Print")
+}
