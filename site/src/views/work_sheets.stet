@@ -4,6 +4,7 @@ import locale
 import ../reports/sheets { Sheet, Workday, clock }
 import ../reports/words
 import ../rules/plan { Plan }
+import ./timeline { Timeline }
 
 pub view WorkSheets(plan: Plan) {
   // This is none for all the days. A shorter plan may not have the day that was chosen.
@@ -33,6 +34,8 @@ pub view WorkSheets(plan: Plan) {
   </header>
   if @days.is_empty() {
     <p class="empty">"This plan has no handovers, so there's no work to do."</p>
+  } else {
+    <Timeline days={@days} chosen={@only} on.choose={@chosen = value}/>
   }
   for day in @shown key day.number {
     <div class="sheets">

@@ -68,3 +68,22 @@ test "a plan with no handovers has no sheets" {
   tab = open_sheets(office(0))
   expect tab.count(css(".work-sheet")) == 0 and tab.is_disabled("Print")
 }
+
+test "the timeline puts each job at its time, and chooses a day" {
+  tab = open_sheets(office(2000))
+  lane = tab.bounding_boxes(css(".lane"))[0]
+
+  // The last job ends at 14:15, so the lanes run from 9:00 to 15:00.
+  pixels_per_minute = lane.width / 360.0
+  blocks = tab.bounding_boxes(css(".block"))
+  expect blocks.map(it => "{((it.x - lane.x) / pixels_per_minute).round()}").join(" ")
+    == "0 45 75 270 300 0 30"
+  expect blocks.map(it => "{(it.width / pixels_per_minute).round()}").join(" ")
+    == "45 30 15 30 15 30 15"
+  expect tab.texts(css(".scale small")).join(" ") == "9:00 10:00 11:00 12:00 13:00 14:00"
+
+  tab.click("Show only Mon, Jan 11")
+  expect tab.count(css(".work-sheet")) == 2
+  tab.click("Show only Mon, Jan 11")
+  expect tab.count(css(".work-sheet")) == 3
+}
