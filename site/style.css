@@ -60,6 +60,10 @@ main { padding: 1.25rem var(--page-margin) 4rem }
 .screen { display: grid; grid-template-columns: minmax(0, 1fr); gap: 1.5rem; margin: 0; padding: 0 }
 
 dialog.modal { width: min(40rem, 100vw - 1.5rem); max-width: none }
+.fields { display: grid; grid-template-columns: repeat(auto-fit, minmax(min(100%, 14rem), 1fr)); align-items: start; gap: 1rem }
+.fields > * { margin: 0 }
+.fields > :is(footer, .form-error, .whole-row) { grid-column: 1 / -1 }
+.fields .remove { margin-inline-end: auto }
 .verdict { margin: 0; font-size: 1.05rem }
 
 /* An alert with a sentence and then its buttons. */

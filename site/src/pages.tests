@@ -1,6 +1,6 @@
 // Opens the page on a fleet that a test has made.
 import json
-import test_tabs { BrowserTab, becomes_true, css, open_blank_tab }
+import test_tabs { BrowserTab, becomes_true, css, in_row, open_blank_tab }
 import ./document { Document }
 import ./rules/fleet { Fleet }
 
@@ -20,4 +20,10 @@ pub fn wait_for_plan(tab: BrowserTab) {
 pub fn headline(tab: BrowserTab) -> Text {
   wait_for_plan(tab)
   tab.texts(css("h1")).join("|")
+}
+
+// The cells of the table's row that has this name in it.
+pub fn cells(tab: BrowserTab, name: Str) -> Text {
+  wait_for_plan(tab)
+  tab.texts(in_row(name, css("td"))).join("|")
 }

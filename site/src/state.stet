@@ -64,7 +64,7 @@ fn propose(saved: Document) -> Answer {
 }
 
 // If the change is refused, nothing is saved, and the form that asked for it shows why.
-pub fn change(make_change: pure fn(edit Fleet) fails Refusal) {
+pub fn change(make_change: fn(edit Fleet) fails Refusal) {
   @store.read_again()
   var changed = @current
   make_change(edit changed) catch refusal { fail calls.invalid(refusal.message()) }

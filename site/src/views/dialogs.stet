@@ -1,9 +1,13 @@
 // Which dialog is open. There's one at a time, and any screen can open any of them.
-import ../rules/ids { PersonId }
+import ../editors/models { ModelForm }
+import ../editors/roles { RoleForm }
+import ../rules/fleet { Fleet, Refusal }
+import ../rules/ids { ModelId, PersonId, RoleId }
 import ../state
 import ./person_details { PersonDetails }
 
-pub type Subject = details(PersonId)
+// A form with no id adds a record.
+pub type Subject = details(PersonId) | role(RoleId?) | model(ModelId?)
 
 var opened: Subject? = none
 
@@ -11,10 +15,18 @@ pub fn open(subject: Subject) { @opened = subject }
 
 pub fn close() { @opened = none }
 
+// Makes the change that a dialog was for. If that's refused, the dialog stays open.
+pub fn finish(make_change: fn(edit Fleet) fails Refusal) {
+  state.change(make_change)
+  close()
+}
+
 pub view OpenDialog() {
   subject = @opened else return
 
   match subject {
     :details(id) => if state.current.people.has(id) { <PersonDetails key={id} id={id}/> }
+    :role(id) => <RoleForm id={id}/>
+    :model(id) => <ModelForm id={id}/>
   }
 }

@@ -15,3 +15,13 @@ pub view Modal(title: Str, children: view()) {
     </div>
   </dialog.Dialog>
 }
+
+// A click outside doesn't close this one, so that a half-filled form isn't lost by accident.
+pub view FormModal(title: Str, children: view()) {
+  <dialog.AlertDialog class="modal" aria-label={title} on.close={dialogs.close()}>
+    <div class="stack">
+      <h2>{title}</h2>
+      children()
+    </div>
+  </dialog.AlertDialog>
+}

@@ -18,8 +18,7 @@ import ./modal { Modal }
 const max_suggestions = 100
 
 fn decide(id: PersonId, standing: Standing) {
-  state.change(fleet => fleet.set_standing(id, standing))
-  dialogs.close()
+  dialogs.finish(fleet => fleet.set_standing(id, standing))
 }
 
 pub view PersonDetails(id: PersonId) {

@@ -1,5 +1,7 @@
 // The row of tabs, and the screen that each one shows.
 import widgets/tabs
+import ../editors/models { ModelsScreen }
+import ../editors/roles { RolesScreen }
 import ../state { Proposal }
 import ./budget_chart { BudgetChart }
 import ./chain_list { ChainList }
@@ -13,6 +15,8 @@ pub table Screen | label: Str {
   chains         | "Chains"
   purchases      | "Purchases"
   sheets         | "Work sheets"
+  roles          | "Roles"
+  models         | "Models"
 }
 
 var shown = Screen.chains
@@ -37,6 +41,8 @@ pub view ShownScreen() {
       :chains => <WithPlan content={ChainsScreen}/>
       :purchases => <WithPlan content={PurchasesScreen}/>
       :sheets => <WithPlan content={SheetsScreen}/>
+      :roles => <RolesScreen/>
+      :models => <ModelsScreen/>
     }
   </tabs.Panel>
 }
