@@ -1,5 +1,6 @@
 // Which dialog is open. There's one at a time, and any screen can open any of them.
 import ../editors/models { ModelForm }
+import ../editors/people { PersonForm }
 import ../editors/roles { RoleForm }
 import ../rules/fleet { Fleet, Refusal }
 import ../rules/ids { ModelId, PersonId, RoleId }
@@ -7,7 +8,7 @@ import ../state
 import ./person_details { PersonDetails }
 
 // A form with no id adds a record.
-pub type Subject = details(PersonId) | role(RoleId?) | model(ModelId?)
+pub type Subject = details(PersonId) | person(PersonId?) | role(RoleId?) | model(ModelId?)
 
 var opened: Subject? = none
 
@@ -26,6 +27,7 @@ pub view OpenDialog() {
 
   match subject {
     :details(id) => if state.current.people.has(id) { <PersonDetails key={id} id={id}/> }
+    :person(id) => <PersonForm id={id}/>
     :role(id) => <RoleForm id={id}/>
     :model(id) => <ModelForm id={id}/>
   }

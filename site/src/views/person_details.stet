@@ -50,6 +50,7 @@ pub view PersonDetails(id: PersonId) {
           <Icon name={icons.bell_off}/>"Exclude"
         </button>
       }
+      <button on.click={dialogs.open(:person(id))}><Icon name={icons.pencil}/>"Edit"</button>
     </div>
   </Modal>
 }

@@ -1,6 +1,7 @@
 // The row of tabs, and the screen that each one shows.
 import widgets/tabs
 import ../editors/models { ModelsScreen }
+import ../editors/people { PeopleScreen }
 import ../editors/roles { RolesScreen }
 import ../state { Proposal }
 import ./budget_chart { BudgetChart }
@@ -15,6 +16,7 @@ pub table Screen | label: Str {
   chains         | "Chains"
   purchases      | "Purchases"
   sheets         | "Work sheets"
+  people         | "People"
   roles          | "Roles"
   models         | "Models"
 }
@@ -41,6 +43,7 @@ pub view ShownScreen() {
       :chains => <WithPlan content={ChainsScreen}/>
       :purchases => <WithPlan content={PurchasesScreen}/>
       :sheets => <WithPlan content={SheetsScreen}/>
+      :people => <PeopleScreen/>
       :roles => <RolesScreen/>
       :models => <ModelsScreen/>
     }
