@@ -82,7 +82,7 @@ dialog.modal { width: min(40rem, 100vw - 1.5rem); max-width: none }
 
 .two-lines { display: grid; padding-block: 0.25rem }
 .two-lines small { color: var(--muted-foreground) }
-.person-cell { display: flex; align-items: center; gap: 0.5rem }
+.name-cell { display: flex; align-items: center; gap: 0.5rem }
 .grand-total { margin: 1rem 0 0; font-size: 1.1rem; text-align: end }
 
 @media print {

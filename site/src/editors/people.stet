@@ -75,7 +75,7 @@ pub view PeopleScreen() {
     <DataTable table={@table} label="All the people" empty="There's nobody here yet.">
       view cell(row, field) {
         match field {
-          "name" => <span class="person-cell">
+          "name" => <span class="name-cell">
             <RowLink label={row.name} subject={:details(PersonId(row.id))}/>
             if row.is_urgent { <span class="badge danger">"Urgent"</span> }
             if row.is_promised {

@@ -18,6 +18,7 @@ pub type Fleet {
   claim every _, laptop in @laptops {
     if laptop.holder is some(holder) { @people.has(holder) }
   }
+  // allow(slow-guard): A support group looks after hundreds of laptops, and not millions.
   claim every id, laptop in @laptops {
     every other_id, other in @laptops {
       id == other_id or laptop.holder is none or laptop.holder != other.holder

@@ -1,14 +1,20 @@
 // Which dialog is open. There's one at a time, and any screen can open any of them.
+import ../editors/laptops { LaptopForm }
 import ../editors/models { ModelForm }
 import ../editors/people { PersonForm }
 import ../editors/roles { RoleForm }
 import ../rules/fleet { Fleet, Refusal }
-import ../rules/ids { ModelId, PersonId, RoleId }
+import ../rules/ids { LaptopId, ModelId, PersonId, RoleId }
 import ../state
 import ./person_details { PersonDetails }
 
 // A form with no id adds a record.
-pub type Subject = details(PersonId) | person(PersonId?) | role(RoleId?) | model(ModelId?)
+pub type Subject =
+  | details(PersonId)
+  | person(PersonId?)
+  | laptop(LaptopId?)
+  | role(RoleId?)
+  | model(ModelId?)
 
 var opened: Subject? = none
 
@@ -28,6 +34,7 @@ pub view OpenDialog() {
   match subject {
     :details(id) => if state.current.people.has(id) { <PersonDetails key={id} id={id}/> }
     :person(id) => <PersonForm id={id}/>
+    :laptop(id) => <LaptopForm id={id}/>
     :role(id) => <RoleForm id={id}/>
     :model(id) => <ModelForm id={id}/>
   }

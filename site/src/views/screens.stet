@@ -1,5 +1,6 @@
 // The row of tabs, and the screen that each one shows.
 import widgets/tabs
+import ../editors/laptops { LaptopsScreen }
 import ../editors/models { ModelsScreen }
 import ../editors/people { PeopleScreen }
 import ../editors/roles { RolesScreen }
@@ -17,6 +18,7 @@ pub table Screen | label: Str {
   purchases      | "Purchases"
   sheets         | "Work sheets"
   people         | "People"
+  laptops        | "Laptops"
   roles          | "Roles"
   models         | "Models"
 }
@@ -44,6 +46,7 @@ pub view ShownScreen() {
       :purchases => <WithPlan content={PurchasesScreen}/>
       :sheets => <WithPlan content={SheetsScreen}/>
       :people => <PeopleScreen/>
+      :laptops => <LaptopsScreen/>
       :roles => <RolesScreen/>
       :models => <ModelsScreen/>
     }
