@@ -26,6 +26,9 @@
 
 .top [role="tablist"] { flex-basis: 100%; border: 0; box-shadow: none }
 
+/* The first three tabs show the plan, and the rest are what it's made from. */
+.top [role="tab"]:nth-of-type(4) { margin-inline-start: auto }
+
 /* Most plans take no time, so the page only looks busy if one is slow to come. */
 .planning { display: flex; align-items: center; gap: 0.5rem; animation: appear 0.2s 0.4s backwards }
 main[aria-busy="true"] { opacity: 0.6; transition: opacity 0.2s 0.4s }

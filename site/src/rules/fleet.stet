@@ -3,7 +3,7 @@ import json { Json }
 import unicode
 import ./ids { LaptopId, ModelId, PersonId, RoleId }
 import ./records { Laptop, Model, Person, Policy, Role, Source, Standing }
-import ./workshop { Workshop }
+import ./workshop { Technician, Workshop }
 
 pub type Fleet {
   pub readonly roles: Map<RoleId, Role> = Map(),
@@ -110,6 +110,20 @@ pub fn Fleet.save_laptop(edit self, id: LaptopId?, laptop: Laptop) -> ignorable 
   saved = id else LaptopId(unused_number(@laptops.map((taken, _) => Int(taken))))
   @laptops[saved] = laptop
   saved
+}
+
+// A technician has no id, and is known by their name.
+pub fn Fleet.save_technician(edit self, name: Text?, technician: Technician) {
+  edit team = @workshop.technicians
+  if team.any(other => name != other.name and is_same_name(other.name, technician.name)) {
+    fail Refusal.name_taken(technician.name)
+  }
+
+  if team.find_where(other => name == other.name) is some(position) {
+    team[position] = technician
+  } else {
+    team.push(technician)
+  }
 }
 
 pub fn Fleet.set_standing(edit self, id: PersonId, standing: Standing) {

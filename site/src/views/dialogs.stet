@@ -3,6 +3,7 @@ import ../editors/laptops { LaptopForm }
 import ../editors/models { ModelForm }
 import ../editors/people { PersonForm }
 import ../editors/roles { RoleForm }
+import ../editors/technicians { TechnicianForm }
 import ../rules/fleet { Fleet, Refusal }
 import ../rules/ids { LaptopId, ModelId, PersonId, RoleId }
 import ../state
@@ -15,6 +16,7 @@ pub type Subject =
   | laptop(LaptopId?)
   | role(RoleId?)
   | model(ModelId?)
+  | technician(name: Text?)
 
 var opened: Subject? = none
 
@@ -37,5 +39,6 @@ pub view OpenDialog() {
     :laptop(id) => <LaptopForm id={id}/>
     :role(id) => <RoleForm id={id}/>
     :model(id) => <ModelForm id={id}/>
+    :technician(name) => <TechnicianForm name={name}/>
   }
 }

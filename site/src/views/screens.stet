@@ -4,6 +4,7 @@ import ../editors/laptops { LaptopsScreen }
 import ../editors/models { ModelsScreen }
 import ../editors/people { PeopleScreen }
 import ../editors/roles { RolesScreen }
+import ../editors/settings { SettingsScreen }
 import ../state { Proposal }
 import ./budget_chart { BudgetChart }
 import ./chain_list { ChainList }
@@ -21,6 +22,7 @@ pub table Screen | label: Str {
   laptops        | "Laptops"
   roles          | "Roles"
   models         | "Models"
+  settings       | "Time and settings"
 }
 
 var shown = Screen.chains
@@ -49,6 +51,7 @@ pub view ShownScreen() {
       :laptops => <LaptopsScreen/>
       :roles => <RolesScreen/>
       :models => <ModelsScreen/>
+      :settings => <SettingsScreen/>
     }
   </tabs.Panel>
 }
@@ -58,6 +61,7 @@ view WithPlan(content: view(Proposal)) {
     :pending => <p class="empty">"Working out a plan…"</p>
     :no_time(minutes) => <div class="alert danger notice" role="alert">
       <p>"There's no plan, because no technician's day has room for a {minutes}-minute job."</p>
+      <button class="small" on.click={show(:settings)}>"Change the hours"</button>
     </div>
     :ready(proposal) => {
       <UnkeptPromises plan={proposal.plan}/>

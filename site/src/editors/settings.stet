@@ -1,0 +1,130 @@
+// Who does the work, when, how long it takes, and when a laptop is too old to pass on.
+import icons { Icon }
+import locale
+import time { Date }
+import ../rules/records { Currency }
+import ../rules/workshop { JobMinutes }
+import ../state { change }
+import ./parts { Heading }
+import ./technicians { Technicians }
+
+pub view SettingsScreen() {
+  <Heading
+    title="Time and settings"
+    about="The handovers are fitted into these hours, from Monday to Friday."
+  ></Heading>
+  <div class="settings">
+    <Technicians/>
+    <Calendar/>
+    <JobTimes/>
+    <FleetPolicy/>
+  </div>
+}
+
+view Calendar() {
+  live days_off = state.current.workshop.days_off
+
+  fn add_day_off(day: Date) {
+    if not @days_off.has(day) { change(fleet => fleet.workshop.days_off.push(day)) }
+  }
+
+  <section class="panel stack">
+    <h2>"Calendar"</h2>
+    <div class="fields">
+      <label>
+        "First day"
+        <input
+          type="date"
+          value={state.current.workshop.first_day}
+          on.change={change(fleet => fleet.workshop.first_day = value)}
+        />
+        <small>"The new laptops have arrived by then."</small>
+      </label>
+      <form
+        class="day-off"
+        on.submit={
+          add_day_off(form)
+          form.reset()
+        }
+      >
+        <label>"A day off" <input type="date" name="day"/></label>
+        <button>"Add"</button>
+      </form>
+    </div>
+    <div class="row" tabindex="-1">
+      for day in @days_off.sorted() key day {
+        <button
+          class="small"
+          aria-label="Remove {locale.date(day)}"
+          on.click={change(fleet => fleet.workshop.days_off.retain(other => other != day))}
+        >
+          "Off on {locale.date(day)}"
+          <Icon name={icons.x}/>
+        </button>
+      }
+    </div>
+  </section>
+}
+
+view JobTimes() {
+  live timings = state.current.workshop.timings
+
+  <section class="panel stack">
+    <h2>"Minutes for each job"</h2>
+    <div class="fields">
+      <MinutesField
+        label="Setting up a new laptop"
+        minutes={@timings.set_up}
+        on.change={change(fleet => fleet.workshop.timings.set_up = value)}
+      />
+      <MinutesField
+        label="Handing over, and moving files"
+        minutes={@timings.hand_over}
+        on.change={change(fleet => fleet.workshop.timings.hand_over = value)}
+      />
+      <MinutesField
+        label="Starting a wipe"
+        minutes={@timings.wipe_start}
+        on.change={change(fleet => fleet.workshop.timings.wipe_start = value)}
+      />
+      <label>
+        "The wipe, which runs by itself"
+        <input
+          inputmode="numeric"
+          value={@timings.wipe_run}
+          on.change={change(fleet => fleet.workshop.timings.wipe_run = value)}
+        />
+      </label>
+    </div>
+  </section>
+}
+
+view MinutesField(label: Str, minutes: JobMinutes, on.change: JobMinutes) {
+  <label>{label} <input inputmode="numeric" value={minutes} on.change={on.change(value)}/></label>
+}
+
+view FleetPolicy() {
+  live policy = state.current.policy
+
+  <section class="panel stack">
+    <h2>"Policy"</h2>
+    <div class="fields">
+      <label>
+        "Retirement age (years)"
+        <input
+          inputmode="numeric"
+          value={@policy.retire_age}
+          on.change={change(fleet => fleet.policy.retire_age = value)}
+        />
+        <small>"A laptop this old isn't passed on."</small>
+      </label>
+      <label>
+        "Currency"
+        <select value={@policy.currency} on.change={change(fleet => fleet.policy.currency = value)}>
+          for currency in Currency.all { <option value={currency.name}>{currency.code}</option> }
+        </select>
+        <small>"Prices aren't converted."</small>
+      </label>
+    </div>
+  </section>
+}
