@@ -67,6 +67,7 @@ dialog.modal { width: min(40rem, 100vw - 1.5rem); max-width: none }
 .fields > * { margin: 0 }
 .fields > :is(footer, .form-error, .whole-row) { grid-column: 1 / -1 }
 .fields .remove { margin-inline-end: auto }
+.pasted { min-height: 9rem; max-height: 16rem; font: 0.8rem ui-monospace, monospace; white-space: pre }
 .verdict { margin: 0; font-size: 1.05rem }
 
 /* An alert with a sentence and then its buttons. */

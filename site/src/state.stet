@@ -24,6 +24,7 @@ var history = History<Document>.new(max_steps: 100)
 live store = storage.slot("hand-me-downs", @first_visit, on.outside_change: @history.clear())
 
 pub live current = @store.value.fleet
+pub live is_example = @store.value.is_example
 pub live can_undo = @history.can_undo()
 pub live can_redo = @history.can_redo()
 
@@ -33,7 +34,7 @@ pub var is_planning = true
 
 pub live latest: Plan? = if @answer is :ready(proposal) { proposal.plan } else { none }
 
-fn next_monday() -> StartDate {
+pub fn next_monday() -> StartDate {
   monday = locale.local_date(Clock.now())?.monday().plus_days(7) else panic("the clock is wrong")
   StartDate(monday)
 }

@@ -10,7 +10,7 @@ import ../rules/records { Laptop }
 import ../state
 import ../views/dialogs
 import ../views/modal { FormModal }
-import ./parts { AddButton, FormButtons, Heading, RowLink, SpecsFields }
+import ./parts { AddButton, FormButtons, Heading, ImportButton, RowLink, SpecsFields }
 
 data Row {
   id: Int,
@@ -64,6 +64,7 @@ pub view LaptopsScreen() {
   live table = data_table.table(@rows, row => "{row.id}", @columns, default_sort: "tag")
 
   <Heading title="Laptops" about="Every laptop ends up with one person, in stock or retired.">
+    <ImportButton/>
     <AddButton label="Add a laptop" on.click={dialogs.open(:laptop(none))}/>
   </Heading>
   if state.latest is some(made) { <Totals plan={made}/> }

@@ -16,6 +16,10 @@ pub view AddButton(label: Str, ...button) {
   <button class="primary" ...><Icon name={icons.plus}/>{label}</button>
 }
 
+pub view ImportButton() {
+  <button on.click={dialogs.open(:import_rows)}><Icon name={icons.upload}/>"Import"</button>
+}
+
 // A row's name, which opens the row when any part of it is clicked.
 pub view RowLink(label: Str, subject: dialogs.Subject) {
   <button class="link row-link" on.click={dialogs.open(subject)}>{label}</button>

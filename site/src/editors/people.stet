@@ -13,7 +13,7 @@ import ../rules/workshop { Name }
 import ../state
 import ../views/dialogs
 import ../views/modal { FormModal }
-import ./parts { AddButton, FormButtons, Heading, RowLink }
+import ./parts { AddButton, FormButtons, Heading, ImportButton, RowLink }
 
 data Row {
   id: Int,
@@ -65,6 +65,7 @@ pub view PeopleScreen() {
     title="People"
     about="Choose someone to edit them, promise them a laptop or exclude them."
   >
+    <ImportButton/>
     if state.current.roles.is_empty() {
       <AddButton label="Add a role first" on.click={dialogs.open(:role(none))}/>
     } else {

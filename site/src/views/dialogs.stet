@@ -4,6 +4,7 @@ import ../editors/models { ModelForm }
 import ../editors/people { PersonForm }
 import ../editors/roles { RoleForm }
 import ../editors/technicians { TechnicianForm }
+import ../files/import_form { ImportForm }
 import ../rules/fleet { Fleet, Refusal }
 import ../rules/ids { LaptopId, ModelId, PersonId, RoleId }
 import ../state
@@ -17,6 +18,7 @@ pub type Subject =
   | role(RoleId?)
   | model(ModelId?)
   | technician(name: Text?)
+  | import_rows
 
 var opened: Subject? = none
 
@@ -40,5 +42,6 @@ pub view OpenDialog() {
     :role(id) => <RoleForm id={id}/>
     :model(id) => <ModelForm id={id}/>
     :technician(name) => <TechnicianForm name={name}/>
+    :import_rows => <ImportForm/>
   }
 }

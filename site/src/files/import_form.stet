@@ -1,0 +1,100 @@
+// Brings in people and laptops from a spreadsheet, by pasting or from a file.
+import browser
+import calls
+import locale
+import uploads
+import widgets/toasts
+import ../document { Document }
+import ../example { example_fleet }
+import ../rules/fleet { Fleet }
+import ../state
+import ../views/dialogs
+import ../views/modal { FormModal }
+import ./inventory
+
+pub view ImportForm() {
+  var rows = ""
+  var replaces = state.is_example
+
+  action load(file: File) {
+    restart if running
+
+    @rows = (await Files.read_text(file))
+      else return toasts.show("That file isn't UTF-8 text.", kind: :error)
+  }
+
+  <FormModal title="Import people and laptops">
+    <form on.submit={import_rows(@rows, @replaces)}>
+      <p>
+        "The first row names the columns: "
+        <b>"Person, Role, Tag, Model, Year, System, Processor, Memory, Storage"</b>
+        ", and if you like, Graphics, Light, Faulty and Urgent. "
+        "Leave Person blank for a laptop in stock. "
+        <button type="button" class="link" on.click={download_sample()}>"Download a sample"</button>
+      </p>
+      // This is outside the drop zone, which could take the picture that Excel copies with its
+      // cells.
+      <textarea
+        class="pasted"
+        aria-label="Rows"
+        autofocus
+        placeholder="Paste from a spreadsheet"
+        value={edit @rows}
+      ></textarea>
+      <uploads.DropZone class="row" on.files={for file in value { load(file) }}>
+        <uploads.FileButton
+          accept=".csv,.tsv,.txt"
+          multiple={false}
+          on.files={for file in value { load(file) }}
+        >
+          "Choose a file"
+        </uploads.FileButton>
+        <span class="muted">"or drop a CSV file here"</span>
+      </uploads.DropZone>
+      <label>
+        <input type="checkbox" checked={edit @replaces}/>
+        "Replace the people and laptops that are here"
+      </label>
+      <footer>
+        <button type="button" on.click={dialogs.close()}>"Cancel"</button>
+        <button class="primary" disabled={@rows.is_blank()}>"Import the rows"</button>
+      </footer>
+    </form>
+  </FormModal>
+}
+
+fn download_sample() {
+  Files.download(File([inventory.to_csv(example_fleet(state.next_monday()))], "sample.csv"))
+}
+
+fn import_rows(rows: Str, replaces: Bool) {
+  start = if replaces { without_inventory(state.current) } else { copy state.current }
+  imported = inventory.with_rows(start, rows) catch problem { fail calls.invalid(problem.message) }
+  if replaces {
+    state.save(Document { fleet: imported })
+  } else {
+    state.change(fleet => fleet = imported)
+  }
+
+  dialogs.close()
+
+  (people, laptops) = (imported.people.size, imported.laptops.size)
+  toasts.show(
+    "The fleet has {people.with_noun("person", "people")} and {laptops.with_noun("laptop", "laptops")}."
+  )
+  new_roles = imported.roles.filter((id, _) => not start.roles.has(id)).map((_, role) => role.name)
+  if not new_roles.is_empty() {
+    toasts.show(
+      "Under Roles, enter the needs of {locale.list(new_roles)}.",
+      kind: :warning,
+      duration: 0s,
+    )
+  }
+}
+
+fn without_inventory(take fleet: Fleet) -> Fleet {
+  for id in fleet.people.keys() { fleet.remove_person(id) }
+  for id in fleet.laptops.keys() { fleet.remove_laptop(id) }
+
+  fleet
+}

@@ -1,0 +1,41 @@
+import test_tabs { BrowserTab, css }
+import ../pages { cells, open_with }
+import ../rules/fixtures { office }
+
+with test_tabs
+
+fn open_import() -> BrowserTab {
+  tab = open_with(office(0))
+  tab.click("People")
+  tab.click("Import")
+  tab
+}
+
+test "pasted rows are added, with a reminder about a new role" {
+  tab = open_import()
+  tab.paste("Rows", "Person\tRole\nKit\tSales")
+  tab.click("Import the rows")
+  expect cells(tab, "Kit") == "Kit|Sales||No laptop|Still waiting|"
+  expect tab.is_visible("The fleet has 4 people and 3 laptops.")
+  expect tab.is_visible("Under Roles, enter the needs of Sales.")
+}
+
+test "a dropped file can replace everyone, as one step to undo" {
+  tab = open_import()
+  tab.add_file("staff.csv", "text/csv", "Person,Role\nKit,Sales".bytes)
+  tab.drop_files(css(".drop-zone"), ["staff.csv"])
+  tab.click("Replace the people and laptops that are here")
+  tab.click("Import the rows")
+  expect tab.texts(css(".row-link")) == ["Kit"]
+  tab.click("Undo")
+  expect tab.texts(css(".row-link")) == ["Ana", "Eve", "Sal"]
+}
+
+test "one bad row stops the whole import" {
+  tab = open_import()
+  tab.paste("Rows", "Person,Role\nKit,Sales\nLou,")
+  tab.click("Import the rows")
+  expect tab.is_visible("Line 3: Role is missing.")
+  tab.click("Cancel")
+  expect tab.texts(css(".row-link")) == ["Ana", "Eve", "Sal"]
+}
