@@ -1,8 +1,10 @@
 import icons { Icon }
 import site
+import widgets/dialog
 import widgets/shortcuts
 import widgets/toasts
 import widgets/tooltips
+import ./files/file_menu { FileMenu }
 import ./state
 import ./views/dialogs { OpenDialog }
 import ./views/screens { ScreenTabs, ShownScreen }
@@ -50,10 +52,12 @@ view Page() {
       >
         <Icon name={icons.redo_2}/>
       </button>
+      <FileMenu/>
       <ScreenTabs/>
     </header>
     <main aria-busy={state.is_planning}><ShownScreen/></main>
     <OpenDialog/>
+    <dialog.ConfirmDialog/>
     <toasts.ToastList/>
     <tooltips.Tooltips/>
   </div>

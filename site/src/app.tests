@@ -1,5 +1,5 @@
 import test_tabs { css, open_tab }
-import ./pages { wait_for_plan }
+import ./pages { headline, wait_for_plan }
 
 with test_tabs
 
@@ -7,4 +7,37 @@ test "a first visit shows a plan for the example company" {
   tab = open_tab("/")
   wait_for_plan(tab)
   expect tab.texts(css("h1")) == ["20 new laptops help 54 of 60 people"]
+}
+
+test "a newcomer can go from an empty fleet to a plan" {
+  tab = open_tab("/")
+  wait_for_plan(tab)
+  tab.click("Plan for your own fleet")
+  wait_for_plan(tab)
+  tab.click("Enter the people")
+  tab.click("Add a role first")
+  tab.type("Name", "Sales")
+  tab.click("Save")
+  tab.click("Add a person")
+  tab.type("Name", "Kit")
+  tab.type("Role", "Sales")
+  tab.click("Save")
+  tab.click("Models")
+  tab.click("Add a model")
+  tab.type("Name", "Wren")
+  tab.type("Price (USD)", "900")
+  tab.click("Save")
+  tab.click("Chains")
+  expect headline(tab) == "Buying nothing helps 0 of 1 person"
+  tab.type("Budget", "900")
+  tab.press("enter")
+  expect headline(tab) == "1 new laptop helps 1 of 1 person"
+}
+
+test "the page says so if what was saved can't be read" {
+  tab = open_tab("/")
+  tab.store(:local, "hand-me-downs", "nonsense")
+  tab.reload()
+  wait_for_plan(tab)
+  expect tab.has_text(css(".alert.warning"), "can't be read")
 }

@@ -23,6 +23,9 @@ var history = History<Document>.new(max_steps: 100)
 // Undo would erase what another tab has done, so that tab's change ends the history.
 live store = storage.slot("hand-me-downs", @first_visit, on.outside_change: @history.clear())
 
+pub live whole = @store.value
+pub live has_saved_work = @store.found is not none
+pub live is_unreadable = @store.is_unreadable
 pub live current = @store.value.fleet
 pub live is_example = @store.value.is_example
 pub live can_undo = @history.can_undo()

@@ -12,6 +12,7 @@ import ./decisions { Decisions, UnkeptPromises }
 import ./purchase_list { PurchaseList }
 import ./summary { Summary }
 import ./waiting { WaitingList }
+import ./welcome { ExampleNotice, FirstSteps }
 import ./work_sheets { WorkSheets }
 
 pub table Screen | label: Str {
@@ -71,6 +72,12 @@ view WithPlan(content: view(Proposal)) {
 }
 
 view ChainsScreen(proposal: Proposal) {
+  <ExampleNotice/>
+  if proposal.plan.fleet.people.is_empty() {
+    <FirstSteps/>
+    return
+  }
+
   <Summary plan={proposal.plan} helped_without_chains={proposal.helped_without_chains}/>
   <Decisions/>
   <ChainList plan={proposal.plan}/>

@@ -1,0 +1,78 @@
+// Saves the whole document to a file, opens one, or starts again.
+import browser
+import icons { Icon }
+import json
+import uploads
+import widgets/dialog
+import widgets/menus { MenuItem }
+import widgets/toasts
+import ../document { Document }
+import ../example { blank_fleet, example_fleet }
+import ../state
+import ./inventory
+
+pub view FileMenu() {
+  <uploads.FileButton
+    class="ghost"
+    aria-label="Open a saved copy"
+    accept=".json"
+    multiple={false}
+    on.files={for file in value { open_copy(file) }}
+  >
+    <Icon name={icons.folder_open}/>
+    <span class="wide-only">"Open"</span>
+  </uploads.FileButton>
+  <button class="ghost" aria-label="Save a copy" on.click={save_copy()}>
+    <Icon name={icons.save}/>
+    <span class="wide-only">"Save a copy"</span>
+  </button>
+  <menus.Menu class="ghost icon" aria-label="More">
+    view label() { <Icon name={icons.ellipsis}/> }
+    <MenuItem on.click={download_inventory()}>"Download the inventory as CSV"</MenuItem>
+    <MenuItem on.click={start_afresh()}>"Start with an empty fleet"</MenuItem>
+    <MenuItem on.click={load_example()}>"Load the example"</MenuItem>
+  </menus.Menu>
+}
+
+fn save_copy() {
+  Files.download(File([json.encode(state.whole)], "laptop-plan.json"))
+}
+
+fn download_inventory() {
+  Files.download(File([inventory.to_csv(state.current)], "inventory.csv"))
+}
+
+action open_copy(file: File) {
+  queue if running
+
+  if await Files.read_text(file) is some(text) and json.try_decode<Document>(text) is some(opened) {
+    replace_with(opened)
+  } else {
+    toasts.show("That isn't a copy that this page saved, or it has been damaged.", kind: :error)
+  }
+}
+
+pub fn start_afresh() {
+  replace_with(Document { fleet: blank_fleet(state.next_monday()) })
+}
+
+fn load_example() {
+  replace_with(Document { fleet: example_fleet(state.next_monday()), is_example: true })
+}
+
+action replace_with(next: Document) {
+  skip if running
+
+  if state.has_saved_work {
+    detail = "Undo can bring it back, but only until this tab is closed or reloaded."
+    is_sure = await dialog.confirm(
+      "Replace the fleet that's here?",
+      detail: detail,
+      accept: "Replace",
+      is_destructive: true,
+    )
+    if not is_sure { return }
+  }
+
+  state.save(next)
+}

@@ -1,0 +1,40 @@
+import test_tabs { BrowserTab, css }
+import ../pages { headline, open_with }
+import ../rules/fixtures { office }
+
+with test_tabs
+
+fn open_file(tab: BrowserTab, text: Str) {
+  tab.add_file("plan.json", "application/json", text.bytes)
+  tab.type(css("input[type=file]"), "plan.json")
+}
+
+test "a saved copy brings back the fleet and its promises" {
+  tab = open_with(office(2000))
+  tab.click("Pin chain 1")
+  tab.click("Save a copy")
+  tab.click("More")
+  tab.click("Load the example")
+  tab.click("Replace")
+  expect headline(tab) == "20 new laptops help 54 of 60 people"
+
+  open_file(tab, tab.downloads()[0].text())
+  tab.click("Replace")
+  expect headline(tab) == "1 new laptop helps 3 of 3 people" and tab.count(css(".decision")) == 3
+}
+
+test "a file in which someone holds two laptops, or that isn't JSON, is refused" {
+  tab = open_with(office(2000))
+  good = json.encode(Document { fleet: office(0) })
+  open_file(tab, each("hello", good.replace(`"holder":2`, `"holder":1`)))
+  expect tab.is_visible("That isn't a copy that this page saved, or it has been damaged.")
+  expect tab.is_disabled("Undo")
+}
+
+test "starting again asks first" {
+  tab = open_with(office(2000))
+  tab.click("More")
+  tab.click("Start with an empty fleet")
+  tab.click("Cancel")
+  expect headline(tab) == "1 new laptop helps 3 of 3 people"
+}
