@@ -8,7 +8,7 @@
 }
 
 @media screen {
-  body { background: light-dark(#f6f4ef, var(--sidebar)) }
+  :root, body { background: light-dark(#f6f4ef, var(--sidebar)) }
 }
 
 .top {
@@ -40,8 +40,10 @@ main { padding: 1.25rem var(--page-margin) 4rem }
 .is-new, .job-set_up { --tone: light-dark(#4f46c8, #a5a0ff) }
 .is-reused, .job-wipe { --tone: light-dark(#0b7d68, #4fd1b5) }
 .job-hand_over { --tone: light-dark(#c2366f, #ff8fbb) }
-.is-waiting { --tone: light-dark(#b45f06, #f3b25c) }
+.is-waiting { --tone: light-dark(#ab5800, #f3b25c) }
 .is-excluded, .is-fine { --tone: light-dark(#6f6a62, #a8a39b) }
+
+.toned { color: var(--tone); font-weight: 600 }
 
 .legend { display: flex; flex-wrap: wrap; gap: 0.3rem 1.4rem; margin: 0; padding: 0; list-style: none }
 .legend li { margin: 0 }
@@ -76,18 +78,18 @@ dialog.modal { width: min(40rem, 100vw - 1.5rem); max-width: none }
 
 .heading > button:not(.primary, .ghost, :hover) { background: var(--card); box-shadow: inset 0 0 0 1px var(--border) }
 
-.panel {
-  --background: var(--card);
-  padding: 1rem 1.25rem;
-  border: 1px solid var(--border);
-  border-radius: 0.85rem;
-  background: var(--card);
-}
+.card { padding: 1rem 1.25rem; border: 1px solid var(--border); border-radius: 0.85rem; box-shadow: none }
+.stats > div { padding-top: 0; border: 0 }
 
 .two-lines { display: grid; padding-block: 0.25rem }
 .two-lines small { color: var(--muted-foreground) }
 .name-cell { display: flex; align-items: center; gap: 0.5rem }
 .grand-total { margin: 1rem 0 0; font-size: 1.1rem; text-align: end }
+
+@media (max-width: 40rem) {
+  .comparison :is(th, td) { padding-inline: 0.3rem; font-size: 0.8rem }
+  .comparison :is(th, td, th *, td *) { white-space: normal }
+}
 
 @media print {
   .top, .heading button, .heading input, .notice button, .screen-only { display: none }

@@ -1,5 +1,7 @@
 import test_tabs { css, open_tab }
-import ./pages { headline, wait_for_plan }
+import ./rules/fixtures { office }
+import ./views/screens { Screen }
+import ./pages { headline, open_with, wait_for_plan }
 
 with test_tabs
 
@@ -40,4 +42,13 @@ test "the page says so if what was saved can't be read" {
   tab.reload()
   wait_for_plan(tab)
   expect tab.has_text(css(".alert.warning"), "can't be read")
+}
+
+test "every screen fits a phone" {
+  tab = open_with(office(2000))
+  tab.resize(360, 800)
+  for screen in Screen.all {
+    tab.click(screen.label)
+    expect not tab.overflows_horizontally(css("html"))
+  }
 }

@@ -68,7 +68,7 @@ pub view LaptopsScreen() {
     <AddButton label="Add a laptop" on.click={dialogs.open(:laptop(none))}/>
   </Heading>
   if state.latest is some(made) { <Totals plan={made}/> }
-  <div class="panel">
+  <div class="card">
     <DataTable table={@table} label="All the laptops" empty="There are no laptops yet.">
       view cell(row, field) {
         match field {
@@ -87,7 +87,7 @@ pub view LaptopsScreen() {
 view Totals(plan: Plan) {
   live totals = tally_of(plan)
 
-  <div class="panel">
+  <div class="card">
     <dl class="stats">
       <div><dt>"Laptops today"</dt><dd>{plan.fleet.laptops.size}</dd></div>
       <div><dt>"To buy"</dt><dd>{@totals.bought}</dd></div>

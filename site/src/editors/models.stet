@@ -43,7 +43,7 @@ pub view ModelsScreen() {
   >
     <AddButton label="Add a model" on.click={dialogs.open(:model(none))}/>
   </Heading>
-  <div class="panel">
+  <div class="card">
     <DataTable table={@table} label="Models for sale" empty="There's nothing to buy yet.">
       view cell(row, field) {
         match field {

@@ -2,7 +2,7 @@
 import fields
 import icons { Icon }
 import extra/data_table { DataTable, column }
-import ../reports/outcomes
+import ../reports/outcomes { Outcome }
 import ../reports/reasons
 import ../reports/words
 import ../rules/fleet { Fleet }
@@ -23,7 +23,7 @@ data Row {
   role: Text,
   has: Text,
   complaints: Text,
-  outcome: Text = "",
+  outcome: Outcome? = none,
   gets: Text = "",
 }
 
@@ -41,12 +41,15 @@ fn row_for(fleet: Fleet, latest: Plan?, id: PersonId, person: Person) -> Row {
   }
 
   if latest is some(made) and made.fleet.people.has(id) {
-    row.outcome = outcomes.outcome_of(made, id).label
+    row.outcome = outcomes.outcome_of(made, id)
     row.gets = made.moves.get(id).map(source => words.laptop_name(made.fleet, source)) else ""
   }
 
   row
 }
+
+const outcome_options =
+  Outcome.all.map(it => data_table.FilterOption { value: it.name, label: it.label })
 
 pub view PeopleScreen() {
   live rows =
@@ -56,7 +59,7 @@ pub view PeopleScreen() {
     column("role", "Works as", filter: true),
     column("has", "Has"),
     column("complaints", "What's wrong", cell_class: "wrap"),
-    column("outcome", "Plan", filter: true),
+    column("outcome", "Plan", options: outcome_options),
     column("gets", "Gets"),
   ]
   live table = data_table.table(@rows, row => "{row.id}", @columns, default_sort: "name")
@@ -72,7 +75,7 @@ pub view PeopleScreen() {
       <AddButton label="Add a person" on.click={dialogs.open(:person(none))}/>
     }
   </Heading>
-  <div class="panel">
+  <div class="card">
     <DataTable table={@table} label="All the people" empty="There's nobody here yet.">
       view cell(row, field) {
         match field {
@@ -83,7 +86,10 @@ pub view PeopleScreen() {
               <span class="badge primary"><Icon name={icons.pin}/>"Promised"</span>
             }
           </span>
-          "complaints" => <span class="warning">{row.complaints}</span>
+          "outcome" => if row.outcome is some(outcome) {
+            <b class="toned is-{outcome.name}">{outcome.label}</b>
+          }
+          "complaints" => <span class="muted">{row.complaints}</span>
           else => "{@table.cell_text(row, field)}"
         }
       }

@@ -58,7 +58,7 @@ pub view RolesScreen() {
   >
     <AddButton label="Add a role" on.click={dialogs.open(:role(none))}/>
   </Heading>
-  <div class="panel">
+  <div class="card">
     <DataTable table={@table} label="Roles and their needs" empty="There are no roles yet.">
       view cell(row, field) {
         match field {

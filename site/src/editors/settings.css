@@ -5,3 +5,4 @@
 }
 
 .day-off { display: grid; grid-template-columns: 1fr auto; align-items: end; gap: 0.5rem }
+.day-off button { align-self: end }

@@ -28,7 +28,7 @@ view Calendar() {
     if not @days_off.has(day) { change(fleet => fleet.workshop.days_off.push(day)) }
   }
 
-  <section class="panel stack">
+  <section class="card stack">
     <h2>"Calendar"</h2>
     <div class="fields">
       <label>
@@ -69,7 +69,7 @@ view Calendar() {
 view JobTimes() {
   live timings = state.current.workshop.timings
 
-  <section class="panel stack">
+  <section class="card stack">
     <h2>"Minutes for each job"</h2>
     <div class="fields">
       <MinutesField
@@ -106,7 +106,7 @@ view MinutesField(label: Str, minutes: JobMinutes, on.change: JobMinutes) {
 view FleetPolicy() {
   live policy = state.current.policy
 
-  <section class="panel stack">
+  <section class="card stack">
     <h2>"Policy"</h2>
     <div class="fields">
       <label>

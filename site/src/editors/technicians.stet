@@ -22,7 +22,7 @@ pub view Technicians() {
   live columns = [column("name", "Who"), column("hours", "Free for this work")]
   live table = data_table.table(@rows, row => row.name, @columns)
 
-  <section class="panel stack">
+  <section class="card stack">
     <header class="heading">
       <h2>"Technicians"</h2>
       <AddButton label="Add a technician" on.click={dialogs.open(:technician(none))}/>

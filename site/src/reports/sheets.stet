@@ -14,8 +14,8 @@ pub table Kind | label: Str {
   hand_over    | "Hand over"
 }
 
-// `start` and `end` are minutes since that day's midnight.
-pub data Entry { start: Int, end: Int, kind: Kind, title: Text, note: Text }
+// `start` and `end` are minutes since that day's midnight. `subject` is a name or a tag.
+pub data Entry { start: Int, end: Int, kind: Kind, subject: Text, title: Text, note: Text }
 pub data Sheet { position: Size, technician: Text, entries: List<Entry> }
 pub data Workday { number: Int, date: Date, sheets: List<Sheet> }
 
@@ -46,8 +46,13 @@ fn entry_for(plan: Plan, job: Job, slot: Slot) -> Entry {
     :hand_over(person) => (Kind.hand_over, describe_handover(plan, person))
   }
 
+  subject = match job {
+    :set_up(person) | :hand_over(person) => plan.fleet.people[person].name
+    :wipe(laptop) => plan.fleet.laptops[laptop].tag
+  }
+
   midnight = slot.day() * minutes_per_day
-  Entry { start: slot.start - midnight, end: slot.end - midnight, kind, title, note }
+  Entry { start: slot.start - midnight, end: slot.end - midnight, kind, subject, title, note }
 }
 
 fn describe_set_up(plan: Plan, person: PersonId) -> (Text, Text) {

@@ -19,3 +19,8 @@
 .bar b { position: absolute; inset: auto 0 100% }
 .base { flex: 1; background: var(--tone) }
 small { color: var(--muted-foreground) }
+
+@media (max-width: 40rem) {
+  .trial { flex-basis: 1.4rem; padding-inline: 2px; font-size: 0.8rem }
+  small { justify-self: center; height: 2.8rem; text-align: start; writing-mode: vertical-lr }
+}

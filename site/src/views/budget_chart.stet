@@ -22,7 +22,7 @@ pub view BudgetChart(plan: Plan) {
   }
 
   if @in_need == 0 { return }
-  <section class="panel stack screen-only">
+  <section class="card stack screen-only">
     <header class="heading">
       <hgroup>
         <h2>"What another budget would do"</h2>

@@ -73,7 +73,16 @@ small { color: var(--muted-foreground); font-size: 0.75rem }
 @media screen and (max-width: 40rem) {
   .chain { flex-basis: 100% }
   ol, li { display: block }
-  .stop { display: flex; flex-wrap: wrap; align-items: center; gap: 0 0.55rem; width: 100%; padding: 0.2rem 0 }
+  .stop {
+    display: flex;
+    flex-wrap: wrap;
+    align-items: center;
+    justify-content: start;
+    gap: 0 0.55rem;
+    width: 100%;
+    padding: 0.2rem 0;
+  }
+
   .mark, .stop :global(.avatar) { margin: 0 }
   .flags { position: static }
   .arrow { display: flex; gap: 0.5rem; min-height: 2rem; padding-inline: 3.05rem 0 }

@@ -29,7 +29,7 @@ pub view PurchaseList(plan: Plan) {
         <Icon name={icons.printer}/>"Print"
       </button>
     </header>
-    <div class="panel">
+    <div class="card">
       <data_table.Table table={@table} label="Purchase list" empty="This plan buys nothing.">
         view cell(order, field) {
           match field {

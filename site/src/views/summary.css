@@ -19,6 +19,8 @@ hgroup p { font-size: 1.05rem }
 .figure::before { width: 55%; aspect-ratio: 1; border-radius: 50% }
 .figure::after { width: 100%; aspect-ratio: 4 / 3; border-radius: 0.6rem 0.6rem 0.15rem 0.15rem }
 
+.key { display: flex; flex-wrap: wrap; gap: 0.3rem 1.4rem }
+
 .figures { display: grid; gap: 0.4rem; align-content: start }
 .figures .input { height: 2.75rem }
 .figures input { font-size: 1.25rem; font-weight: 600 }

@@ -27,14 +27,19 @@ pub view Summary(plan: Plan, helped_without_chains: Int) {
           ></span>
         }
       </div>
-      <ul class="legend">
-        for outcome in Outcome.all {
-          count = @in_need.count(((_, theirs)) => theirs == outcome)
-          if count > 0 {
-            <li class="is-{outcome.name}">"{outcome.label} " <b>{count}</b></li>
+      <div class="key">
+        <ul class="legend">
+          for outcome in Outcome.all {
+            count = @in_need.count(((_, theirs)) => theirs == outcome)
+            if count > 0 {
+              <li class="is-{outcome.name}">"{outcome.label} " <b>{count}</b></li>
+            }
           }
+        </ul>
+        if @in_need.any(((_, outcome)) => outcome == :waiting) {
+          <a href="#waiting">"See who is waiting, and why"</a>
         }
-      </ul>
+      </div>
     </div>
     <Figures plan={plan}/>
   </section>

@@ -18,14 +18,31 @@ small { color: var(--muted-foreground) }
 .day:hover { background: var(--muted) }
 .day[aria-pressed="true"] { background: var(--selected) }
 .day small { grid-column: 2; overflow: hidden; text-overflow: ellipsis; white-space: nowrap }
-.lane { position: relative; height: 1.15rem; border-radius: 3px; background: var(--secondary) }
+.lane { position: relative; height: 1.5rem; border-radius: 4px; background: var(--muted) }
 
 .block {
   position: absolute;
   inset-block: 0;
   border-inline: 1px solid var(--card);
   border-radius: 4px;
-  background: var(--tone);
+  background: color-mix(in srgb, var(--tone) 16%, var(--card));
+  box-shadow: inset 0 -3px var(--tone);
+  container-type: inline-size;
+}
+
+/* A word that doesn't fit wraps out of sight, which leaves the first name. */
+.block span {
+  display: block;
+  height: 1.35rem;
+  white-space: normal;
+  overflow: hidden;
+  padding-inline: 0.25rem;
+  font-size: 0.7rem;
+  line-height: 1.35rem;
+}
+
+@container (max-width: 2.5rem) {
+  .block span { display: none }
 }
 
 .legend { justify-content: end; margin-top: 0.5rem }

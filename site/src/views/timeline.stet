@@ -21,7 +21,7 @@ pub view Timeline(days: List<Workday>, chosen: Int?, on.choose: Int?) {
   live hours = hours_of(days)
   live label_step = (@hours.last - @hours.first).ceil_div(max_hour_labels)
 
-  <section class="panel timeline screen-only" aria-label="Timeline">
+  <section class="card timeline screen-only" aria-label="Timeline">
     <div class="scale" aria-hidden="true">
       for offset in 0..@hours.last - @hours.first if offset % @label_step == 0 {
         <small style.left="{@hours.percent(60 * offset)}%">
@@ -57,5 +57,7 @@ view Block(entry: Entry, hours: Hours) {
     style.left="{hours.percent(entry.start - 60 * hours.first)}%"
     style.width="{hours.percent(entry.end - entry.start)}%"
     data-tip="{clock(entry.start)} {entry.title}"
-  ></span>
+  >
+    <span>{entry.subject}</span>
+  </span>
 }

@@ -9,7 +9,7 @@ pub view WaitingList(plan: Plan) {
   live waiting = plan.fleet.people.keys().filter(id => outcomes.outcome_of(plan, id) == :waiting)
 
   if @waiting.is_empty() { return }
-  <section class="stack">
+  <section id="waiting" class="stack">
     <h2>"{@waiting.size} still waiting"</h2>
     <div class="waiting">
       for id in @waiting key id {

@@ -52,7 +52,7 @@ pub view WorkSheets(plan: Plan) {
 }
 
 view WorkSheet(day: Workday, day_count: Int, sheet: Sheet) {
-  <article class="panel work-sheet">
+  <article class="card work-sheet">
     <header>
       <h2>"{locale.date(day.date, :full)} · {sheet.technician}"</h2>
       <span class="muted">
