@@ -6,11 +6,12 @@
 // makes the purchase that does the most good for its price.
 import ../rules/plan { Moves }
 import ./market { Market, Offer }
+import ./order { Bid, forward_bids }
 
 // What a taker would end up with: a lot, a purchase for which `paid` was paid, or neither.
 data Holding { lot: Size? = none, paid: Int? = none, value: Int = 0 }
 
-pub type Allocation { holdings: List<Holding> }
+pub type Allocation { order: List<Size>, bids: List<List<Bid>>, holdings: List<Holding> }
 
 // What comes of freeing a lot. `first` is who takes it, or none if it's best left in stock.
 // `refund` is the price of the purchase that the ripple's last person no longer needs.
@@ -23,10 +24,11 @@ type Aim = help | save
 type Start = buy_for(Size) | release(Size)
 data Step { start: Start, aim: Aim, gain: Int, cost: Int }
 
-// Buys for those in `opening` first, as far as the money goes. The market must have no loops, which
-// `order.without_loops` sees to.
-pub fn allocate(market: Market, opening: [Size]) -> Allocation {
-  var allocation = Allocation { holdings: market.takers.map(taker => Holding { lot: taker.own }) }
+// Buys for those in `opening` first, as far as the money goes. Laptops only move forward in
+// `order`.
+pub fn allocate(market: Market, take order: List<Size>, opening: [Size]) -> Allocation {
+  holdings = market.takers.map(taker => Holding { lot: taker.own })
+  var allocation = Allocation { bids: forward_bids(market, order), order, holdings }
   for taker in opening {
     purchase = market.takers[taker].purchase else continue
     if allocation.spent() + purchase.price > market.budget { continue }
@@ -52,22 +54,26 @@ fn Allocation.spent(self) -> Int { @holdings.sum(holding => holding.paid else 0)
 // true.
 fn Allocation.ripples(self, market: Market, aim: Aim) -> List<Ripple> {
   var best = List.filled(market.lots.size, Ripple {})
+
+  // What would follow if each taker were given something, as it was when their bids were last read.
+  var last_read = List<Ripple?>.filled(@holdings.size, none)
   var has_changed = true
   while has_changed {
     has_changed = false
-    for index, lot in market.lots {
-      for offer in lot.offers {
-        holding = @holdings[offer.taker]
-        if aim == :help and holding.paid is not none { continue }
-        var gain = offer.value - holding.value, refund = holding.paid
-        if holding.lot is some(freed) {
-          gain += best[freed].gain
-          refund = best[freed].refund
-        }
-
-        if best[index].is_beaten_by(gain, refund) {
-          best[index] = Ripple { first: offer, gain, refund }
-          has_changed = true
+    for taker in reverse @order {
+      holding = @holdings[taker]
+      if aim == :help and holding.paid is not none { continue }
+      onward = holding.lot.map(lot => best[lot]) else Ripple { refund: holding.paid }
+      if last_read[taker] == onward { continue }
+      (last_read[taker], has_changed) = (onward, true)
+      for bid in @bids[taker] {
+        gain = bid.value - holding.value + onward.gain
+        if best[bid.lot].is_beaten_by(gain, onward.refund) {
+          best[bid.lot] = Ripple {
+            first: Offer { taker, value: bid.value },
+            gain,
+            refund: onward.refund,
+          }
         }
       }
     }

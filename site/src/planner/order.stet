@@ -1,17 +1,26 @@
 // Two people can't swap laptops, since one would have to give theirs up first. To rule out every
 // such loop, the planner puts people in an order, and lets laptops move only forward in it.
-import ./market { Lot, Market }
+import ./market { Market }
 
-pub fn without_loops(market: Market, order: [Size]) -> Market {
+// An offer, as its taker sees it.
+pub data Bid { lot: Size, value: Int }
+
+// For each taker, the offers of lots that are in stock, are their own, or come from someone
+// earlier.
+pub fn forward_bids(market: Market, order: [Size]) -> List<List<Bid>> {
   var rank = List.filled(market.takers.size, 0)
   for position, taker in order { rank[taker] = position }
 
-  lots = market.lots.map(lot => {
+  var bids = List.filled(market.takers.size, List<Bid>())
+  for index, lot in market.lots {
     earliest = lot.holder.map(holder => rank[holder]) else 0
-    Lot { ..lot, offers: lot.offers.filter(offer => rank[offer.taker] >= earliest) }
-  })
+    for offer in lot.offers {
+      if rank[offer.taker] < earliest { continue }
+      bids[offer.taker].push(Bid { lot: index, value: offer.value })
+    }
+  }
 
-  Market { ..market, lots }
+  bids
 }
 
 // An order that rules out only offers that are part of a loop. It's the reverse of the order in

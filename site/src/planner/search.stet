@@ -5,7 +5,7 @@ import ../rules/plan { Moves }
 import ./allocation { Allocation, allocate }
 import ./chains { chains_of }
 import ./market { Market }
-import ./order { passing_order, without_loops }
+import ./order { passing_order }
 
 // Roughly how many offers the search may look at. A large fleet gets fewer fresh starts.
 const effort = 3_000_000
@@ -13,7 +13,7 @@ const effort = 3_000_000
 pub fn best_moves(fleet: Fleet, market: Market, last_moves: Moves) -> Moves {
   var best = resume(fleet, market, last_moves)
   for opening in openings(market) {
-    found = allocate(without_loops(market, passing_order(market, opening)), opening)
+    found = allocate(market, passing_order(market, opening), opening)
     if found.value() > best.value() { best = found }
   }
 
@@ -36,7 +36,7 @@ fn resume(fleet: Fleet, market: Market, moves: Moves) -> Allocation {
   }
 
   others = passing_order(market, served).filter(taker => not served.has(taker))
-  allocate(without_loops(market, served + others), buyers)
+  allocate(market, served + others, buyers)
 }
 
 // The purchase with the best value for money can leave too little for a better one. So besides an
