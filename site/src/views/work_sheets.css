@@ -27,7 +27,9 @@ time { color: var(--muted-foreground); font-variant-numeric: tabular-nums }
 /* On paper, each sheet has its own page, and each job has a box to tick. */
 @media print {
   .sheets { display: block }
-  .work-sheet { padding: 0; border: 0 }
+  .work-sheet { padding: 0; border: 0; line-height: 1.2 }
+  .work-sheet small { line-height: 1.2 }
+  .two-lines { padding-block: 0.1rem }
   .sheets + .sheets .work-sheet, .work-sheet + .work-sheet { break-before: page }
   .tick { width: 1rem; height: 1rem; border: 1.5px solid; background: none }
 }
