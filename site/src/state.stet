@@ -79,7 +79,14 @@ pub fn change(make_change: fn(edit Fleet) fails Refusal) {
 
 pub fn set_budget(budget: Budget) { change(fleet => fleet.policy.budget = budget) }
 
-pub fn save(next: Document) {
+// The last plan goes at once, since its ids mean other people in another document.
+pub fn switch_to(next: Document) {
+  if next == @store.value { return }
+  @answer = :pending
+  save(next)
+}
+
+fn save(next: Document) {
   @history.record(@store.value)
   @store.set(next)
 }

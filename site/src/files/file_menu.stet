@@ -74,5 +74,5 @@ action replace_with(next: Document) {
     if not is_sure { return }
   }
 
-  state.save(next)
+  state.switch_to(next)
 }

@@ -38,3 +38,10 @@ test "starting again asks first" {
   tab.click("Cancel")
   expect headline(tab) == "1 new laptop helps 3 of 3 people"
 }
+
+test "opening a copy of what's already here keeps its plan" {
+  tab = open_with(office(2000))
+  open_file(tab, json.encode(Document { fleet: office(2000) }))
+  tab.click("Replace")
+  expect headline(tab) == "1 new laptop helps 3 of 3 people"
+}

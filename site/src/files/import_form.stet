@@ -71,7 +71,7 @@ fn import_rows(rows: Str, replaces: Bool) {
   start = if replaces { without_inventory(state.current) } else { copy state.current }
   imported = inventory.with_rows(start, rows) catch problem { fail calls.invalid(problem.message) }
   if replaces {
-    state.save(Document { fleet: imported })
+    state.switch_to(Document { fleet: imported })
   } else {
     state.change(fleet => fleet = imported)
   }

@@ -1,9 +1,9 @@
 import browser
-import icons { Icon }
 import extra/data_table { column }
 import ../reports/purchases
 import ../reports/words
 import ../rules/plan { Plan }
+import ./export_buttons { ExportButtons }
 
 pub view PurchaseList(plan: Plan) {
   live orders = purchases.orders_of(plan)
@@ -19,15 +19,10 @@ pub view PurchaseList(plan: Plan) {
   <section class="stack">
     <header class="heading">
       <h1>"Purchase list"</h1>
-      <button
-        disabled={@orders.is_empty()}
-        on.click={Files.download(File([purchases.to_csv(plan)], "purchase-list.csv"))}
-      >
-        <Icon name={icons.download}/>"Download CSV"
-      </button>
-      <button disabled={@orders.is_empty()} on.click={Window.print()}>
-        <Icon name={icons.printer}/>"Print"
-      </button>
+      <ExportButtons
+        is_empty={@orders.is_empty()}
+        on.download={Files.download(File([purchases.to_csv(plan)], "purchase-list.csv"))}
+      />
     </header>
     <div class="card">
       <data_table.Table table={@table} label="Purchase list" empty="This plan buys nothing.">

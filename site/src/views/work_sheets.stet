@@ -1,9 +1,9 @@
 import browser
-import icons { Icon }
 import locale
 import ../reports/sheets { Sheet, Workday, clock }
 import ../reports/words
 import ../rules/plan { Plan }
+import ./export_buttons { ExportButtons }
 import ./timeline { Timeline }
 
 pub view WorkSheets(plan: Plan) {
@@ -25,12 +25,7 @@ pub view WorkSheets(plan: Plan) {
         <option value="{day.number}">{words.short_date(day.date)}</option>
       }
     </select>
-    <button disabled={@days.is_empty()} on.click={download()}>
-      <Icon name={icons.download}/>"Download CSV"
-    </button>
-    <button disabled={@days.is_empty()} on.click={Window.print()}>
-      <Icon name={icons.printer}/>"Print"
-    </button>
+    <ExportButtons is_empty={@days.is_empty()} on.download={download()}/>
   </header>
   if @days.is_empty() {
     <p class="empty">"This plan has no handovers, so there's no work to do."</p>
