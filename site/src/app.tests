@@ -52,3 +52,10 @@ test "every screen fits a phone" {
     expect not tab.overflows_horizontally(css("html"))
   }
 }
+
+test "no run of clicks and typing breaks a screen" {
+  set_time_limit(5m)
+  tab = open_with(office(2000))
+  tab.click(each(Screen.all).label)
+  tab.run_random_steps(25)
+}

@@ -35,3 +35,11 @@ test "a budget that isn't an amount changes nothing" {
   wait_for_plan(tab)
   expect tab.texts(css("h1")) == ["1 new laptop helps 3 of 3 people"]
 }
+
+test "a budget can be typed with a comma" {
+  tab = open_with(office(0))
+  tab.type("Budget", "2,000")
+  tab.press("enter")
+  wait_for_plan(tab)
+  expect tab.texts(css("h1")) == ["1 new laptop helps 3 of 3 people"]
+}
