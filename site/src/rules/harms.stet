@@ -1,7 +1,8 @@
-// What must never happen to someone during a rollout. These are worded from their side, minute by
-// minute, and are proved to follow from the rules on Plan.
+// What must never happen to someone during a rollout. These are worded from their side, and are
+// proved to follow from the rules on Plan.
 import ./ids { LaptopId, PersonId }
 import ./plan { Plan }
+import ./specs { Hardware }
 
 spec fn has_been_handed(plan: Plan, person: PersonId, minute: Int) -> Bool {
   plan.moves.has(person)
@@ -57,4 +58,20 @@ pub proof fn the_excluded_keep_their_laptops(
   require plan.fleet.people.get(me) is some(person) and person.standing == :excluded
   require plan.fleet.laptops.get(mine) is some(laptop) and laptop.holder == me
   claim not wipe_has_begun(plan, mine, minute) and plan.moves.get(other) != some(:used(mine))
+}
+
+// What I'm handed is judged by my own role, and by that very laptop's specs, age and condition.
+pub proof fn nobody_gets_too_little(plan: Plan, me: PersonId) {
+  require plan.fleet.people.has(me)
+
+  spec needs = plan.fleet.roles[plan.fleet.people[me].role].needs
+  claim match plan.moves.get(me) {
+    some(:new(id)) => Hardware { specs: plan.fleet.models[id].specs }.meets(needs)
+    some(:used(id)) => {
+      laptop = plan.fleet.laptops[id]
+      age = plan.fleet.workshop.first_day.year - laptop.year
+      Hardware { specs: laptop.specs, age, is_faulty: laptop.is_faulty }.meets(needs)
+    }
+    none => true
+  }
 }
