@@ -60,6 +60,12 @@ pub proof fn the_excluded_keep_their_laptops(
   claim not wipe_has_begun(plan, mine, minute) and plan.moves.get(other) != some(:used(mine))
 }
 
+// If I can't be disturbed, no technician is sent to me, or sets anything up for me.
+pub proof fn the_excluded_get_no_visit(plan: Plan, me: PersonId) {
+  require plan.fleet.people.get(me) is some(person) and person.standing == :excluded
+  claim not plan.timetable.slots.has(:hand_over(me)) and not plan.timetable.slots.has(:set_up(me))
+}
+
 // What I'm handed is judged by my own role, and by that very laptop's specs, age and condition.
 pub proof fn nobody_gets_too_little(plan: Plan, me: PersonId) {
   require plan.fleet.people.has(me)

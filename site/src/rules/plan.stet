@@ -51,6 +51,16 @@ pub type Plan {
       :open | :promised_any => true
     }
   }
+  // There's no job but those that the moves call for.
+  claim every job, _ in @timetable.slots {
+    match job {
+      :set_up(person) => @moves.get(person) is some(:new(_))
+      :hand_over(person) => @moves.has(person)
+      :wipe(id) => @fleet.laptops.has(id) and any person, source in @moves {
+        source == :used(id) or @fleet.laptops[id].holder == person
+      }
+    }
+  }
 
 // Both jobs are booked, and the second starts at least `wait` minutes after the first has ended.
 spec fn follows(timetable: Timetable, first: Job, wait: Int, second: Job) -> Bool {
@@ -68,6 +78,7 @@ pub type Breach =
   | taken_early
   | worn_out
   | against_wishes
+  | needless_job
 
 pub fn approve(fleet: Fleet, moves: Moves, timetable: Timetable) -> Plan {
   claim if succeeds {
@@ -95,6 +106,10 @@ pub fn approve(fleet: Fleet, moves: Moves, timetable: Timetable) -> Plan {
 
   if not fleet.people.all((id, person) => respects(person, moves.get(id))) {
     fail Breach.against_wishes
+  }
+
+  if not timetable.slots.all((job, _) => is_called_for(fleet, moves, job)) {
+    fail Breach.needless_job
   }
 
   Plan { fleet, moves, timetable }
@@ -132,6 +147,17 @@ fn respects(person: Person, given: Source?) -> Bool {
     :excluded => false
     :promised(promised) => source == promised
     :open | :promised_any => true
+  }
+}
+
+fn is_called_for(fleet: Fleet, moves: Moves, job: Job) -> Bool {
+  match job {
+    :set_up(person) => moves.get(person) is some(:new(_))
+    :hand_over(person) => moves.has(person)
+    :wipe(id) => {
+      laptop = fleet.laptops.get(id) else return false
+      moves.has(laptop.holder else return recipient_of(moves, id) is not none)
+    }
   }
 }
 

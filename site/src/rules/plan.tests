@@ -1,4 +1,4 @@
-import ./fixtures { add_person, laptop_tagged, model_named, office, person_named }
+import ./fixtures { add_spare, laptop_tagged, model_named, office, person_named, with_memory }
 
 const team = office(2000)
 const eve = person_named(team, "Eve")
@@ -62,4 +62,32 @@ test "exclusions and promises are respected" {
   var decided = team
   decided.set_standing(sal, each(:excluded, :promised(big)))
   expect approve(decided, moves, booked()) fails :against_wishes
+}
+
+fn booked_with(jobs: [Job]) -> Timetable {
+  var timetable = booked()
+  for job in jobs { _ = timetable.book(job, 0) }
+
+  timetable
+}
+
+test "no work can be booked for someone who is excluded" {
+  var decided = team
+  decided.set_standing(ana, :excluded)
+  expect approve(decided, moves, booked()) succeeds
+  expect approve(decided, moves, booked_with([:set_up(ana), :hand_over(ana)])) fails :needless_job
+}
+
+test "every job has to be one that a move calls for" {
+  var stocked = team
+  add_spare(edit stocked, "Spare", with_memory(8))
+  job: Job = each(
+    :set_up(ana),
+    :hand_over(ana),
+    :set_up(sal),
+    :wipe(laptop_tagged(stocked, "Spare")),
+    :hand_over(PersonId(99)),
+    :wipe(LaptopId(99)),
+  )
+  expect approve(stocked, moves, booked_with([job])) fails :needless_job
 }
