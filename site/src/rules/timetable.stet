@@ -37,13 +37,16 @@ pub type Timetable { pub readonly workshop: Workshop, pub readonly slots: Map<Jo
       and slot.technician < @workshop.technicians.size
       and is_within_hours(slot.start, slot.end, @workshop.technicians[slot.technician])
   }
+  // No job is before the first day, where no work sheet would show it.
+  claim every _, slot in @slots { slot.start >= 0 }
 
 // No technician's day has room for a job of this length.
 pub data NoTime { minutes: Int }
 
 pub fn Timetable.new(workshop: Workshop) -> Timetable { Timetable { workshop, slots: Map() } }
 
-// Gives the job to whichever technician can start it soonest, at `ready` or later.
+// Gives the job to whichever technician can start it soonest, at `ready` or later. Nobody works
+// before the first day.
 pub fn Timetable.book(edit self, job: Job, ready: Int) -> Slot {
   claim if succeeds { result.start >= ready and @slots.get(job) == result }
   claim fails
@@ -67,7 +70,7 @@ fn Timetable.first_gap(self, technician: Size, ready: Int, minutes: JobMinutes) 
   require technician < @workshop.technicians.size
   require @workshop.technicians[technician].shift_minutes() >= minutes
 
-  var earliest = ready
+  var earliest = max(ready, 0)
   loop {
     start = next_start(@workshop.technicians[technician], earliest, minutes)
     slot = Slot { technician, start, end: start + minutes }
@@ -96,5 +99,7 @@ fn next_start(technician: Technician, earliest: Int, minutes: JobMinutes) -> Int
 }
 
 pub fn Timetable.day_count(self) -> Size {
+  claim every _, slot in @slots { 0 <= slot.day() < result }
+
   @slots.values().map(slot => slot.day() + 1).max() else 0
 }

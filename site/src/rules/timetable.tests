@@ -32,6 +32,13 @@ test "a job goes to whoever can start it soonest" {
     == "day 0, 13:00, technician 0"
 }
 
+test "a job that's ready before the first day waits for it" {
+  var timetable = with_hours([(0, 23)])
+  ready = each(-1, -1440, -1_000_000)
+  expect timetable.book(:set_up(PersonId(1)), ready).describe() == "day 0, 0:00, technician 0"
+  expect timetable.day_count() == 1
+}
+
 test "a job is refused if nobody's day is long enough" {
   var nobody = with_hours([]), backward = with_hours([(17, 9)])
   expect nobody.book(:set_up(PersonId(1)), 0) fails NoTime { minutes: 45 }
