@@ -66,6 +66,18 @@ pub proof fn the_excluded_get_no_visit(plan: Plan, me: PersonId) {
   claim not plan.timetable.slots.has(:hand_over(me)) and not plan.timetable.slots.has(:set_up(me))
 }
 
+// If a laptop was promised to me, nobody else is ever handed it.
+pub proof fn a_promised_laptop_is_kept_for_me(
+  plan: Plan,
+  me: PersonId,
+  laptop: LaptopId,
+  other: PersonId,
+  minute: Int,
+) {
+  require plan.fleet.people.get(me) is some(person) and person.standing == :promised(:used(laptop))
+  claim other == me or not is_being_used_by(plan, laptop, other, minute)
+}
+
 // What I'm handed is judged by my own role, and by that very laptop's specs, age and condition.
 pub proof fn nobody_gets_too_little(plan: Plan, me: PersonId) {
   require plan.fleet.people.has(me)

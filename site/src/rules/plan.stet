@@ -51,6 +51,12 @@ pub type Plan {
       :open | :promised_any => true
     }
   }
+  // A laptop that's promised to someone goes to nobody else.
+  claim every id, person in @fleet.people {
+    if person.standing is :promised(:used(laptop)) {
+      every other, source in @moves { other == id or source != :used(laptop) }
+    }
+  }
   // There's no job but those that the moves call for.
   claim every job, _ in @timetable.slots {
     match job {
@@ -78,6 +84,7 @@ pub type Breach =
   | taken_early
   | worn_out
   | against_wishes
+  | promised_to_another
   | needless_job
 
 pub fn approve(fleet: Fleet, moves: Moves, timetable: Timetable) -> Plan {
@@ -88,7 +95,7 @@ pub fn approve(fleet: Fleet, moves: Moves, timetable: Timetable) -> Plan {
   if timetable.workshop != fleet.workshop { fail Breach.wrong_workshop }
   if not moves.all((person, source) => suits(fleet, source, person)) { fail Breach.unsuitable }
   if cost_of(fleet, moves) > fleet.policy.budget { fail Breach.over_budget }
-  if moves.any((person, source) => is_given_twice(moves, person, source)) {
+  if moves.any((person, source) => goes_to_another(moves, person, source)) {
     fail Breach.given_twice
   }
 
@@ -108,6 +115,12 @@ pub fn approve(fleet: Fleet, moves: Moves, timetable: Timetable) -> Plan {
     fail Breach.against_wishes
   }
 
+  if fleet.people.any((id, person) => {
+    person.standing is :promised(source) and goes_to_another(moves, id, source)
+  }) {
+    fail Breach.promised_to_another
+  }
+
   if not timetable.slots.all((job, _) => is_called_for(fleet, moves, job)) {
     fail Breach.needless_job
   }
@@ -119,7 +132,8 @@ pub fn cost_of(fleet: Fleet, moves: Moves) -> Money {
   Money.units(moves.values().sum(source => price_of(fleet, source).units))
 }
 
-fn is_given_twice(moves: Moves, person: PersonId, source: Source) -> Bool {
+// Any number of people can get the same model, so this is only true of a used laptop.
+fn goes_to_another(moves: Moves, person: PersonId, source: Source) -> Bool {
   source is :used(_) and moves.any((other, theirs) => other != person and theirs == source)
 }
 

@@ -64,6 +64,19 @@ test "exclusions and promises are respected" {
   expect approve(decided, moves, booked()) fails :against_wishes
 }
 
+test "a laptop that's promised to one person can't go to another" {
+  var decided = team
+  decided.set_standing(ana, :promised(:used(eves)))
+  expect approve(decided, moves, booked()) fails :promised_to_another
+}
+
+test "a promised laptop can go to its person, and a promised model to anyone" {
+  var decided = team
+  decided.set_standing(sal, :promised(:used(eves)))
+  decided.set_standing(ana, :promised(big))
+  expect approve(decided, moves, booked()) succeeds
+}
+
 fn booked_with(jobs: [Job]) -> Timetable {
   var timetable = booked()
   for job in jobs { _ = timetable.book(job, 0) }
