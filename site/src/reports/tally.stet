@@ -7,6 +7,8 @@ pub fn tally_of(plan: Plan) -> Tally {
   // No laptop is lost, or counted twice.
   claim result.with_people + result.in_stock + result.retired
     == plan.fleet.laptops.size + result.bought
+  claim result.in_stock == plan.fleet.laptops.keys().count(id => plan.fate(id) == :in_stock)
+  claim result.retired == plan.fleet.laptops.keys().count(id => plan.fate(id) == :retired)
 
   fates = plan.fleet.laptops.keys().map(id => plan.fate(id))
   bought = plan.moves.count((_, source) => source is :new(_))

@@ -93,3 +93,18 @@ pub proof fn nobody_gets_too_little(plan: Plan, me: PersonId) {
     none => true
   }
 }
+
+// If I have a laptop today, then either I end with it, or I'm handed another and mine is erased.
+pub proof fn my_laptop_stays_or_is_erased(plan: Plan, me: PersonId, mine: LaptopId) {
+  require plan.fleet.laptops.get(mine) is some(laptop) and laptop.holder == me
+  claim (plan.fate(mine) == :owned(me)) == not plan.moves.has(me)
+  claim (plan.fate(mine) == :owned(me)) == not plan.timetable.slots.has(:wipe(mine))
+}
+
+// If I end with one of today's laptops, then I end with no other, whether used or new.
+pub proof fn nobody_ends_with_two(plan: Plan, me: PersonId, one: LaptopId, other: LaptopId) {
+  require plan.fleet.laptops.has(one) and plan.fleet.laptops.has(other)
+  require plan.fate(one) == :owned(me)
+  claim one == other or plan.fate(other) != :owned(me)
+  claim plan.moves.get(me) is not some(:new(_))
+}

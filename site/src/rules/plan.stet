@@ -207,6 +207,14 @@ pub fn Plan.fate(self, id: LaptopId) -> Fate {
   claim every person: PersonId { (result == :owned(person)) == @ends_with(person, id) }
   claim if result == :retired { @timetable.slots.has(:wipe(id)) }
 
+  // It's retired just when it's handed in, and is faulty or has reached the retirement age. So any
+  // other laptop that nobody ends with is in stock, and that includes unused stock of any age.
+  spec today = @fleet.laptops[id]
+  spec is_handed_in = today.holder is some(holder) and @moves.has(holder)
+  spec age = max(0, @fleet.workshop.first_day.year - today.year)
+  claim (result == :retired)
+    == (is_handed_in and (today.is_faulty or age >= @fleet.policy.retire_age))
+
   if recipient_of(@moves, id) is some(recipient) { return :owned(recipient) }
   laptop = @fleet.laptops[id]
   holder = laptop.holder else return :in_stock

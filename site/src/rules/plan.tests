@@ -1,4 +1,5 @@
 import ./fixtures { add_spare, laptop_tagged, model_named, office, person_named, with_memory }
+import ./records { Year }
 
 const team = office(2000)
 const eve = person_named(team, "Eve")
@@ -103,4 +104,26 @@ test "every job has to be one that a move calls for" {
     :wipe(LaptopId(99)),
   )
   expect approve(stocked, moves, booked_with([job])) fails :needless_job
+}
+
+// Sal's laptop is handed in, and nobody gets it. The rollout is in 2027, and six years is too old.
+fn fate_of_sals(year: Year, is_faulty: Bool) -> Fate {
+  var changed = team
+  changed.save_laptop(sals, Laptop { ..team.laptops[sals], year, is_faulty })
+  approve(changed, moves, booked()).fate(sals)
+}
+
+test fate_of_sals {
+  2021, false => :retired
+  2022, false => :in_stock
+  2022, true  => :retired
+  2999, false => :in_stock
+}
+
+test "a worn-out laptop stays where it is unless it's handed in" {
+  var changed = team
+  holder: PersonId? = each(some(ana), none)
+  changed.save_laptop(anas, Laptop { ..team.laptops[anas], year: 1999, is_faulty: true, holder })
+  expect approve(changed, moves, booked()).fate(anas)
+    == if holder is none { :in_stock } else { :owned(ana) }
 }
