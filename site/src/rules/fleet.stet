@@ -32,6 +32,27 @@ pub type Fleet {
       else => true
     }
   }
+  // No laptop is promised to two people.
+  claim every id, person in @people {
+    every other_id, other in @people {
+      id == other_id
+        or person.standing is not :promised(:used(_))
+        or person.standing != other.standing
+    }
+  }
+  // No name or tag is used twice, since that's all that a sheet has to tell two things apart.
+  claim every id, role in @roles {
+    every other_id, other in @roles { id == other_id or not is_same_name(role.name, other.name) }
+  }
+  claim every id, person in @people {
+    every other_id, other in @people { id == other_id or not is_same_name(person.name, other.name) }
+  }
+  claim every id, laptop in @laptops {
+    every other_id, other in @laptops { id == other_id or not is_same_name(laptop.tag, other.tag) }
+  }
+  claim every id, model in @models {
+    every other_id, other in @models { id == other_id or not is_same_name(model.name, other.name) }
+  }
 
 pub Fleet is Json
 
@@ -48,7 +69,10 @@ pub fn Refusal.message(self) -> Text {
 
 pub fn Fleet.new(workshop: Workshop) -> Fleet { Fleet { workshop } }
 
-pub fn is_same_name(a: Str, b: Str) -> Bool { unicode.name_key(a) == unicode.name_key(b) }
+pub fn is_same_name(a: Str, b: Str) -> Bool { key_of(a) is some(key) and key_of(b) == key }
+
+// This is never none. It's optional so that claims can call it (`stet doc PROVE-MORE.grows`).
+fn key_of(name: Str) -> Text? { unicode.name_key(name) }
 
 fn unused_number(taken: [Int]) -> Int { (taken.max() else 0) + 1 }
 
