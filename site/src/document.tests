@@ -33,3 +33,25 @@ test opens_after_replacing {
   `"holder":3`, `"holder":null`  => true
   `"holder":3`, `"holder":9`     => false
 }
+
+// This has every field, as the page's first version wrote it.
+const first_version = [
+  `{"fleet":{"roles":[[4,{"name":"Sales","needs":{"system":"mac","processor":"fast","memory":8,`,
+  `"storage":128,"has_graphics":false,"is_light":true,"max_age":3}}]],`,
+  `"people":[[7,{"name":"Sal","role":4,"is_urgent":true,"standing":{"promised":{"used":5}}}],`,
+  `[2,{"name":"Eve","role":4,"is_urgent":false,"standing":"excluded"}]],`,
+  `"laptops":[[5,{"tag":"LT-1","model":"Book","specs":{"system":"mac","processor":"top",`,
+  `"memory":16,"storage":256,"has_graphics":true,"is_light":false},"year":2024,`,
+  `"is_faulty":true,"holder":2}]],`,
+  `"models":[[1,{"name":"Wren","specs":{"system":"linux","processor":"basic","memory":4,`,
+  `"storage":64,"has_graphics":false,"is_light":true},"price":799.95}]],`,
+  `"policy":{"budget":2000.00,"currency":"eur","retire_age":5},`,
+  `"workshop":{"first_day":"2027-01-11","days_off":["2027-01-12"],`,
+  `"technicians":[{"name":"Sam","from":"09:00:00","to":"17:00:00"}],`,
+  `"timings":{"set_up":40,"hand_over":20,"wipe_start":10,"wipe_run":90}}},`,
+  `"last_moves":[[7,{"new":1}]],"is_example":true}`,
+].join("")
+
+test "a copy from the first version opens, and is saved again just as it was" {
+  expect json.encode(json.decode<Document>(first_version)) == first_version
+}
