@@ -1,16 +1,19 @@
-import ./rules/fixtures { laptop_tagged, office, person_named }
+import ./rules/fixtures { laptop_tagged, monday, office, person_named }
+import ./rules/workshop { Technician, on_the_hour }
 
 // Ana is promised laptop 2, which is Eve's, and Sal is promised laptop 3, which is Ana's.
 fn good_copy() -> Text {
   var team = office(2000)
   team.set_standing(person_named(team, "Ana"), :promised(:used(laptop_tagged(team, "Eve-1"))))
   team.set_standing(person_named(team, "Sal"), :promised(:used(laptop_tagged(team, "Ana-1"))))
+  team.save_technician(none, Technician { name: "Lee", from: on_the_hour(9), to: on_the_hour(13) })
+  team.workshop.days_off = [12, 13].map(day => monday.with_day(day))
   json.encode(Document { fleet: team })
 }
 
 fn opens_after_replacing(before: Str, after: Str) -> Bool {
   expect good_copy().contains(before)
-  json.try_decode<Document>(good_copy().replace(before, after)) is not none
+  read_copy(good_copy().replace(before, after)) is not none
 }
 
 // Each edit that's refused follows one like it that's harmless.
@@ -32,6 +35,12 @@ test opens_after_replacing {
   `"role":3`, `"role":9`         => false
   `"holder":3`, `"holder":null`  => true
   `"holder":3`, `"holder":9`     => false
+  `"Lee"`, `"Lou"`               => true
+  `"Lee"`, `"sam"`               => false
+  `"17:00:00"`, `"09:01:00"`     => true
+  `"17:00:00"`, `"09:00:00"`     => false
+  `"2027-01-13"`, `"2027-01-14"` => true
+  `"2027-01-13"`, `"2027-01-12"` => false
 }
 
 // This has every field, as the page's first version wrote it.
@@ -53,5 +62,5 @@ const first_version = [
 ].join("")
 
 test "a copy from the first version opens, and is saved again just as it was" {
-  expect json.encode(json.decode<Document>(first_version)) == first_version
+  expect read_copy(first_version).map(opened => json.encode(opened)) == first_version
 }

@@ -6,7 +6,7 @@ import uploads
 import widgets/dialog
 import widgets/menus { MenuItem }
 import widgets/toasts
-import ../document { Document }
+import ../document { Document, read_copy }
 import ../example { blank_fleet, example_fleet }
 import ../state
 import ./inventory
@@ -45,7 +45,7 @@ fn download_inventory() {
 action open_copy(file: File) {
   queue if running
 
-  if await Files.read_text(file) is some(text) and json.try_decode<Document>(text) is some(opened) {
+  if await Files.read_text(file) is some(text) and read_copy(text) is some(opened) {
     replace_with(opened)
   } else {
     toasts.show("That isn't a copy that this page saved, or it has been damaged.", kind: :error)

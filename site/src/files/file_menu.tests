@@ -38,6 +38,12 @@ test "a file in which two laptops have one tag is refused, and the plan stays" {
   expect headline(tab) == "1 new laptop helps 3 of 3 people" and tab.is_disabled("Undo")
 }
 
+test "a file in which a technician's hours run backward is refused" {
+  tab = open_with(office(2000))
+  open_file(tab, json.encode(Document { fleet: office(0) }).replace("17:00", "08:00"))
+  expect tab.is_visible("That isn't a copy that this page saved, or it has been damaged.")
+}
+
 test "starting again asks first" {
   tab = open_with(office(2000))
   tab.click("More")
