@@ -1,9 +1,9 @@
 import ../rules/fit
-import ../rules/ids { PersonId }
+import ../rules/ids { LaptopId, ModelId, PersonId }
 import ../rules/plan { Plan, cost_of }
 import ../rules/records { Source }
 import ./planner { make_plan }
-import ./random_fleets { random_fleet }
+import ./random_fleets { each_fleet, random_fleet, varied_fleet }
 
 // A slow, plain planner to compare with, which tries every way of handing out the laptops.
 
@@ -76,20 +76,26 @@ fn best_score(team: Fleet, undecided: [PersonId], moves: Moves) -> (Int, Int, In
   best
 }
 
+// How many more could have been helped. As many promises and urgent people are always expected.
+fn people_missed(team: Fleet) -> Int {
+  (found, best) = (score(team, make_plan(team).moves), best_score(team, team.people.keys(), Map()))
+  expect (found.0, found.1) == (best.0, best.1) and found.2 <= best.2
+  best.2 - found.2
+}
+
 test "on small fleets the search nearly always does as well as trying everything" {
   set_time_limit(120s)
-  var people_missed = 0
-  for seed in u32(0)..3000 {
-    team = random_fleet(seed, 6)
-    (found, best) =
-      (score(team, make_plan(team).moves), best_score(team, team.people.keys(), Map()))
-    expect (found.0, found.1) == (best.0, best.1) and found.2 <= best.2
-    people_missed += best.2 - found.2
-  }
+  var missed = 0
+  for seed in u32(0)..3000 { missed += people_missed(random_fleet(seed, 6)) }
 
   // The search isn't exhaustive, and in one of these fleets it helps one person fewer than it
   // could.
-  expect people_missed <= 1
+  expect missed <= 1
+}
+
+test "on these small, varied fleets the search does as well as trying everything" {
+  set_time_limit(120s)
+  for seed in u32(0)..3000 { expect people_missed(varied_fleet(seed, 6)) == 0 }
 }
 
 fn is_to_be_had(plan: Plan, source: Source) -> Bool {
@@ -100,7 +106,7 @@ fn is_to_be_had(plan: Plan, source: Source) -> Bool {
 }
 
 test "nobody waits while there's money or a spare laptop for them" (seed: u32, people: u8) {
-  team = random_fleet(seed, people % 25)
+  team = each_fleet(seed, people % 25)
   made = make_plan(team)
   expect made.moves.all((person, source) => may_have(team, person, source))
   for id, person in team.people {
@@ -114,11 +120,25 @@ test "nobody waits while there's money or a spare laptop for them" (seed: u32, p
 }
 
 test "pinning what a plan already does never makes it worse" (seed: u32, pinned: [u8]) {
-  var team = random_fleet(seed, 16)
+  var team = each_fleet(seed, 16)
   moves = make_plan(team).moves
   for index, person in moves.keys() {
     if pinned.has(u8(index)) { team.set_standing(person, :promised(moves[person])) }
   }
 
   expect score(team, make_plan(team, last_moves: moves).moves) >= score(team, moves)
+}
+
+// A saved copy can have anything as its last plan, including loops and unknown ids.
+test "any last plan leads to a plan that keeps the rules" (seed: u32, last: [(u8, Bool, u8)]) {
+  team = each_fleet(seed, 8)
+  last_moves: Moves = Map.of(
+    last,
+    ((person, is_new, id)) => (
+      PersonId(person % 10),
+      if is_new { Source.new(ModelId(id % 6)) } else { Source.used(LaptopId(id % 10)) },
+    ),
+  )
+  made = make_plan(team, last_moves: last_moves)
+  expect made.moves.all((person, source) => may_have(team, person, source))
 }
