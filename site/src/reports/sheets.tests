@@ -1,5 +1,5 @@
 import ../planner/planner { make_plan }
-import ../planner/random_fleets { random_fleet }
+import ../planner/random_fleets { each_fleet }
 import ./purchases { orders_of }
 
 // When the one job whose title or note has this text starts and ends, in minutes on the real
@@ -19,7 +19,7 @@ fn time_of(days: [Workday], text: Str) -> (Int, Int) {
 }
 
 test "as printed, each reused laptop is collected, then wiped, and only then given" (seed: u32) {
-  team = random_fleet(seed, 12)
+  team = each_fleet(seed, 12)
   made = make_plan(team)
   days = workdays_of(made)
   for person, source in made.moves {
@@ -37,7 +37,7 @@ test "as printed, each reused laptop is collected, then wiped, and only then giv
 test "the purchase list has just the laptops that the sheets set up, within the budget" (
   seed: u32,
 ) {
-  made = make_plan(random_fleet(seed, 12))
+  made = make_plan(each_fleet(seed, 12))
   entries = workdays_of(made).flat_map(day => day.sheets.flat_map(sheet => sheet.entries))
   orders = orders_of(made)
   expect orders.sum(order => order.quantity) == entries.count(entry => entry.kind == :set_up)

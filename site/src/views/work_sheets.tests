@@ -1,6 +1,9 @@
 import test_tabs { BrowserTab, css }
+import ../example { example_fleet }
 import ../pages { open_with }
-import ../rules/fixtures { office }
+import ../planner/planner { make_plan }
+import ../planner/random_fleets { varied_fleet }
+import ../rules/fixtures { monday, office }
 import ../rules/fleet { Fleet }
 import ../rules/workshop { Technician, on_the_hour }
 
@@ -44,6 +47,31 @@ test "each technician has a sheet for each day that they have work" {
     "Wipe Sal-1 (Old 4)",
     "It runs until 12:45. Then retire it.",
   ]
+}
+
+// rehearsal.tests carries out the CSV, and this ties what the page draws and downloads to that.
+test "with sixty people, the page draws and downloads every job" {
+  team = if each(true, false) { example_fleet(monday) } else { varied_fleet(1, 60) }
+  days = sheets.workdays_of(make_plan(team))
+  var headings = List<Text>(), jobs = List<Text>()
+  for day in days {
+    for sheet in day.sheets {
+      headings.push(" {day.date.day}, {day.date.year} · {sheet.technician}")
+      jobs.push("Day {day.number} of {days.size}, {sheet.entries.size.with_noun("job", "jobs")}")
+      for it in sheet.entries {
+        jobs += ["{clock(it.start)}–{clock(it.end)}", it.title, it.note]
+      }
+    }
+  }
+
+  tab = open_with(team)
+  tab.click("Work sheets")
+  expect jobs.size > 300 and tab.texts(css(".work-sheet :is(.muted, time, b, small)")) == jobs
+  drawn = tab.texts(css(".work-sheet h2"))
+  for index, heading in headings { expect drawn[index].ends_with(heading) }
+
+  tab.click("Download CSV")
+  expect tab.downloads()[0].body == sheets.to_csv(days).bytes
 }
 
 test "one day can be chosen, to print or download" {

@@ -1,0 +1,237 @@
+// Carries out the downloaded purchase list and work sheets, as a support group would, and expects
+// the README's rules at each step. It reads only those files and what was entered, and uses none of
+// the rules' code, so that it can't share their mistakes.
+import csv
+import time { Date }
+import ../example { example_fleet }
+import ../planner/planner { make_plan }
+import ../planner/random_fleets { each_fleet }
+import ../rules/fixtures { monday }
+import ../rules/fleet { Fleet }
+import ../rules/ids { LaptopId, PersonId }
+import ../rules/plan { Fate }
+import ../rules/records { Money, Source }
+import ./purchases
+import ./sheets { workdays_of }
+
+// `start` and `end` are minutes on the real calendar.
+data Line { date: Date, technician: Text, start: Int, end: Int, job: Text, note: Text }
+
+type Place = held(PersonId) | shelved | collected | wiped(done: Int, next: Fate)
+
+data Office {
+  entered: Fleet,
+  places: Map<LaptopId, Place>,
+  boxed: Map<PersonId, Source> = Map(),
+  set_up: Map<PersonId, (Source, Int)> = Map(),
+  served_at: Map<PersonId, Int> = Map(),
+  busy_until: Map<Text, Int> = Map(),
+}
+
+test "the example's sheets can be carried out" { rehearse(example_fleet(monday)) }
+
+test "the sheets for sixty people can be carried out" (seed: u32) {
+  set_time_limit(120s)
+  rehearse(each_fleet(seed, 60))
+}
+
+test "the sheets for a few people can be carried out" (seed: u32, people: u8) {
+  rehearse(each_fleet(seed, people % 13))
+}
+
+fn rehearse(entered: Fleet) {
+  made = make_plan(entered)
+  var office = Office { entered, places: Map() }
+  for id, laptop in entered.laptops {
+    office.places[id] = if laptop.holder is some(holder) { :held(holder) } else { :shelved }
+  }
+
+  office.buy(rows_of(purchases.to_csv(made)))
+  for line in rows_of(sheets.to_csv(workdays_of(made)))
+      .map(row => line_of(row))
+      .sorted_by(it => it.start) {
+    office.work(line)
+  }
+
+  // Nothing is left half done, and each laptop is where the page says that it ends up.
+  expect office.boxed.is_empty() and office.set_up.is_empty()
+  expect office.served_at.keys().sorted() == made.moves.keys().sorted()
+  for id, place in office.places {
+    found: Fate? = match place {
+      :held(person) => :owned(person)
+      :shelved | :wiped(_, :in_stock) => :in_stock
+      :wiped(_, :retired) => :retired
+      :collected | :wiped(_, :owned(_)) => none
+    }
+
+    expect found == made.fate(id)
+  }
+}
+
+fn rows_of(text: Str) -> List<List<Text>> {
+  var reader = csv.reader(text, ','), rows = List<List<Text>>()
+  expect reader.next()
+  while reader.next() { rows.push(reader.row.map(cell => "{cell}")) }
+
+  rows
+}
+
+fn line_of(row: [Text]) -> Line {
+  date = Date.parse(row[0]) else panic("not a date")
+  Line {
+    date,
+    technician: row[1],
+    start: at(date, row[2]),
+    end: at(date, row[3]),
+    job: row[4],
+    note: row[5],
+  }
+}
+
+fn at(date: Date, clock: Str) -> Int {
+  [hour, minute] = [clock[..2], clock[3..5]].map(it => it.to_int() else panic("not a time"))
+    else panic("not a time")
+  (date.day_number() * 24 + hour) * 60 + minute
+}
+
+fn Office.person(self, name: Str) -> PersonId {
+  @entered.people.keys().first_where(id => @entered.people[id].name == name)
+    else panic("nobody has that name")
+}
+
+fn Office.label(self, source: Source) -> Text {
+  match source {
+    :new(id) => "a new {@entered.models[id].name}"
+    :used(id) => "{@entered.laptops[id].tag} ({@entered.laptops[id].model})"
+  }
+}
+
+fn Office.laptop_in(self, job: Str) -> Source {
+  sources = @entered.models.map((id, _) => Source.new(id))
+    + @entered.laptops.map((id, _) => Source.used(id))
+  sources.first_where(source => job.ends_with(" {@label(source)}"))
+    else panic("the job names no laptop")
+}
+
+fn Office.age(self, id: LaptopId) -> Int {
+  @entered.workshop.first_day.year - @entered.laptops[id].year
+}
+
+fn Office.is_worn_out(self, id: LaptopId) -> Bool {
+  @entered.laptops[id].is_faulty or @age(id) >= @entered.policy.retire_age
+}
+
+fn Office.buy(edit self, rows: [List<Text>]) {
+  var spent: Money = 0
+  for row in rows {
+    id = @entered.models.keys().first_where(it => @entered.models[it].name == row[0])
+      else panic("that isn't for sale")
+    (price, names) = (@entered.models[id].price, row[5].split_text(", ").list())
+    expect row[2..5] == ["{names.size}", "{price}", "{price * names.size}"]
+    for name in names {
+      person = @person(name)
+      expect not @boxed.has(person)
+      @boxed[person] = :new(id)
+      spent += price
+    }
+  }
+
+  expect spent <= @entered.policy.budget
+}
+
+fn Office.work(edit self, line: Line) {
+  timings = @entered.workshop.timings
+  source = @laptop_in(line.job)
+  if line.job.starts_with("Set up ") {
+    @occupy(line, timings.set_up)
+    person = @person(line.note["It's for ".size..line.note.size - 1])
+    expect @boxed.swap_remove(person) == source
+    @set_up[person] = (source, line.end)
+  } else if line.job.starts_with("Wipe ") and source is :used(id) {
+    @occupy(line, timings.wipe_start)
+    @wipe(line, id)
+  } else {
+    @occupy(line, timings.hand_over)
+    name = line.job.strip_prefix("Give ")?.strip_suffix(" {@label(source)}")
+      else panic("an unknown kind of job")
+    @hand_over(line, @person(name), source)
+  }
+}
+
+// The job has its full time, on a working day, with a technician who is there and free.
+fn Office.occupy(edit self, line: Line, minutes: Int) {
+  shop = @entered.workshop
+  technician =
+    shop.technicians.first_where(it => it.name == line.technician) else panic("no such technician")
+  expect line.end - line.start == minutes
+  expect line.date >= shop.first_day
+    and line.date.weekday() <= 5
+    and not shop.days_off.has(line.date)
+  expect at(line.date, "{technician.from}") <= line.start
+    and line.end <= at(line.date, "{technician.to}")
+  expect (@busy_until.get(line.technician) else 0) <= line.start
+  @busy_until[line.technician] = line.end
+}
+
+fn Office.wipe(edit self, line: Line, id: LaptopId) {
+  expect @places[id] is :shelved | :collected
+  if @entered.laptops[id].holder is some(holder) { expect @served_at[holder] <= line.start }
+
+  done = line.end + @entered.workshop.timings.wipe_run
+  (until, some(then)) = line.note["It runs until ".size..line.note.size - 1].cut_text(". Then ")
+    else panic("the note doesn't say what comes next")
+  expect at(line.date, until) + (if until.ends_with(" the next day") { 24 * 60 } else { 0 }) == done
+  next: Fate = match then {
+    "retire it" => :retired
+    "put it in stock" => :in_stock
+    else => :owned(@person(then["it goes to ".size..]))
+  }
+
+  expect (next == :retired) == @is_worn_out(id)
+  expect @places[id] == :collected or next is :owned(_)
+  @places[id] = :wiped(done, next)
+}
+
+fn Office.hand_over(edit self, line: Line, person: PersonId, source: Source) {
+  expect not @served_at.has(person)
+  @expect_to_suit(person, source)
+  @expect_to_be_allowed(person, source)
+  if @places.keys().first_where(id => @places[id] == :held(person)) is some(own) {
+    expect line.note == "Then collect {@label(:used(own))}."
+    @places[own] = :collected
+  } else {
+    expect line.note == "There's nothing to collect."
+  }
+
+  if source is :used(id) {
+    expect @places[id] is :wiped(done, next) and done <= line.start and next == :owned(person)
+    @places[id] = :held(person)
+  } else {
+    expect @set_up.swap_remove(person) is some((model, done))
+      and model == source
+      and done <= line.start
+  }
+
+  @served_at[person] = line.end
+}
+
+fn Office.expect_to_suit(self, person: PersonId, source: Source) {
+  needs = @entered.roles[@entered.people[person].role].needs
+  (has, age) = match source {
+    :new(id) => (@entered.models[id].specs, 0)
+    :used(id) => (@entered.laptops[id].specs, @age(id))
+  }
+
+  expect needs.system is none or needs.system == has.system
+  expect Int(has.processor) >= Int(needs.processor)
+  expect has.memory >= needs.memory and has.storage >= needs.storage
+  expect has.has_graphics >= needs.has_graphics and has.is_light >= needs.is_light
+  expect age <= (needs.max_age else age)
+}
+
+fn Office.expect_to_be_allowed(self, person: PersonId, source: Source) {
+  standing = @entered.people[person].standing
+  expect standing is :open | :promised_any or standing == :promised(source)
+  expect source is :new(_)
+    or @entered.people.all((id, other) => id == person or other.standing != :promised(source))
+}
