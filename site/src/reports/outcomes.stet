@@ -31,6 +31,9 @@ pub fn people_in_need(plan: Plan) -> List<(PersonId, Outcome)> {
 }
 
 pub fn dates_of(plan: Plan) -> List<Date> {
+  // Every job has a date.
+  claim every _, slot in plan.timetable.slots { 0 <= slot.day() < result.size }
+
   plan.fleet.workshop.working_days(plan.timetable.day_count())
 }
 

@@ -34,6 +34,8 @@ pub fn on_the_hour(hour: time.Hour) -> TimeOfDay { TimeOfDay { hour, minute: 0, 
 // A timetable counts minutes from the midnight that begins its first day, and has only working
 // days. This is what the clock says at one of those minutes.
 pub fn clock_at(minute: Int) -> TimeOfDay {
+  claim result.hour * 60 + result.minute == minute.floor_mod(24 * 60)
+
   TimeOfDay.from_ms_since_midnight(minute.floor_mod(minutes_per_day) * 60_000)
 }
 
@@ -45,6 +47,18 @@ pub fn Workshop.is_open_on(self, day: Date) -> Bool {
 
 // The dates of a timetable's first `count` days.
 pub fn Workshop.working_days(self, count: Size) -> List<Date> {
+  claim result.size == count
+  claim every date in result {
+    date.day_number() >= @first_day.day_number() and date.weekday() <= 5 and not @days_off.has(date)
+  }
+
+  // No wait is shorter on the calendar than in the timetable, so a wipe still gets its whole time.
+  claim every later in 0..count {
+    every earlier in 0..later {
+      result[later].day_number() - result[earlier].day_number() >= later - earlier
+    }
+  }
+
   var days = List<Date>(), day: Date = @first_day
   while days.size < count {
     if @is_open_on(day) { days.push(day) }
