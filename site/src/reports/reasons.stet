@@ -21,7 +21,7 @@ fn shortfalls(fleet: Fleet, source: Source, person: PersonId) -> List<Text> {
 
 pub fn unkept_promises(plan: Plan) -> List<PersonId> {
   claim every id, person in plan.fleet.people {
-    result.has(id) == (person.standing.is_promise() and not plan.moves.has(id))
+    result.has(id) == (person.standing is :promised_any | :promised(_) and not plan.moves.has(id))
   }
 
   people = plan.fleet.people

@@ -248,6 +248,10 @@ pub fn Fleet.set_standing(edit self, id: PersonId, standing: Standing) {
 }
 
 pub fn Fleet.laptop_of(self, person: PersonId) -> LaptopId? {
+  claim every id: LaptopId {
+    (result == id) == (@laptops.get(id) is some(laptop) and laptop.holder == person)
+  }
+
   for id, laptop in @laptops {
     if laptop.holder == person { return id }
   }

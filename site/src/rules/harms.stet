@@ -3,6 +3,7 @@
 import ./ids { LaptopId, PersonId }
 import ./plan { Plan }
 import ./specs { Hardware }
+import ./timetable { Job }
 
 spec fn has_been_handed(plan: Plan, person: PersonId, minute: Int) -> Bool {
   plan.moves.has(person)
@@ -107,4 +108,54 @@ pub proof fn nobody_ends_with_two(plan: Plan, me: PersonId, one: LaptopId, other
   require plan.fate(one) == :owned(me)
   claim one == other or plan.fate(other) != :owned(me)
   claim plan.moves.get(me) is not some(:new(_))
+}
+
+// I'm never handed a laptop that's faulty, or that should have been retired.
+pub proof fn nobody_gets_a_worn_out_laptop(plan: Plan, me: PersonId, id: LaptopId) {
+  require plan.moves.get(me) == some(:used(id))
+  claim plan.fleet.laptops.get(id) is some(laptop)
+    and not laptop.is_faulty
+    and plan.fleet.workshop.first_day.year < laptop.year + plan.fleet.policy.retire_age
+}
+
+// If I pay the listed price for each new laptop that's handed out, I stay within my budget.
+pub proof fn the_bill_fits_the_budget(plan: Plan) {
+  spec bill = plan.moves.values().sum(source => {
+    if source is :new(id) and plan.fleet.models.get(id) is some(model) {
+      model.price.units
+    } else {
+      0
+    }
+  })
+
+  claim every _, source in plan.moves {
+    if source is :new(id) { plan.fleet.models.has(id) }
+  }
+
+  claim bill <= plan.fleet.policy.budget.units
+  claim bill == plan.cost().units
+}
+
+// If I'm a technician, I never have to be in two places at once.
+pub proof fn no_technician_is_double_booked(plan: Plan, job: Job, other: Job, minute: Int) {
+  require plan.timetable.slots.get(job) is some(slot) and slot.start <= minute < slot.end
+  require plan.timetable.slots.get(other) is some(slot) and slot.start <= minute < slot.end
+  claim job == other
+    or plan.timetable.slots[job].technician != plan.timetable.slots[other].technician
+}
+
+// Nor do I have to hurry a job, come in early or stay late.
+pub proof fn no_technician_is_short_of_time(plan: Plan, job: Job) {
+  require plan.timetable.slots.has(job)
+
+  spec slot = plan.timetable.slots[job]
+  spec me = plan.fleet.workshop.technicians[slot.technician]
+  claim slot.end - slot.start == match job {
+    :set_up(_) => plan.fleet.workshop.timings.set_up
+    :wipe(_) => plan.fleet.workshop.timings.wipe_start
+    :hand_over(_) => plan.fleet.workshop.timings.hand_over
+  }
+
+  claim (slot.day() * 24 + me.from.hour) * 60 + me.from.minute <= slot.start
+  claim slot.end <= (slot.day() * 24 + me.to.hour) * 60 + me.to.minute
 }

@@ -16,6 +16,11 @@ pub table Processor | label: Str | rank: Int {
   top               | "Top"      | 4
 }
 
+// The processors are listed from the slowest up, as the editors offer them.
+claim every one: Processor {
+  every other: Processor { (one.rank < other.rank) == (Int(one) < Int(other)) }
+}
+
 pub data Specs {
   system: System,
   processor: Processor,
