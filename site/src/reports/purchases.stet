@@ -1,7 +1,9 @@
 // What a plan buys.
 import fields
+import ../rules/fit { price_of }
+import ../rules/ids { ModelId }
 import ../rules/plan { Plan }
-import ../rules/records { Money }
+import ../rules/records { Money, Source }
 import ./spreadsheet
 import ./words
 
@@ -17,18 +19,78 @@ pub data Order {
 pub Order is fields.Fields
 
 pub fn orders_of(plan: Plan) -> List<Order> {
-  plan.fleet.models.filter_map((id, model) => {
+  // The lines add up to the plan's cost, and so to no more than the budget.
+  claim result.sum(order => order.total.units) == plan.cost().units
+  claim every order in result { order.total.units == order.price.units * order.quantity }
+
+  var orders = List<Order>()
+  ids = plan.fleet.models.keys()
+  for at, id in ids {
+    invariant orders.sum(order => order.total.units) == ids[..at].sum(done => spent_on(plan, done))
+
+    model = plan.fleet.models[id]
+    quantity = plan.moves.values().count(source => source == :new(id))
+    if quantity == 0 { continue }
     buyers = plan.fleet.people.filter((person, _) => plan.moves.get(person) == some(:new(id)))
-    if buyers.is_empty() { return none }
-    Order {
+    orders.push(Order {
       model: model.name,
       specs: words.specs_line(model.specs),
       recipients: buyers.map((_, person) => person.name).join(", "),
-      quantity: buyers.size,
+      quantity,
       price: model.price,
-      total: model.price * buyers.size,
-    }
-  })
+      total: model.price * quantity,
+    })
+  }
+
+  proof cost_by_model(plan)
+  orders
+}
+
+spec fn spent_on(plan: Plan, id: ModelId) -> Int {
+  price_of(plan.fleet, :new(id)).units * plan.moves.values().count(source => source == :new(id))
+}
+
+spec fn share_of(plan: Plan, id: ModelId, source: Source) -> Int {
+  if source == :new(id) { price_of(plan.fleet, source).units } else { 0 }
+}
+
+// Adding up model by model gives the same as adding up person by person.
+proof fn cost_by_model(plan: Plan) {
+  spec ids = plan.fleet.models.keys()
+  spec sources = plan.moves.values()
+  claim ids.sum(id => spent_on(plan, id))
+    == sources.sum(source => price_of(plan.fleet, source).units)
+
+  prove every id in ids {
+    spent_on(plan, id) == sources.sum(source => share_of(plan, id, source))
+  } by {
+    shares_of_model(plan, id, sources)
+  }
+
+  prove every source in sources {
+    price_of(plan.fleet, source).units == ids.sum(id => share_of(plan, id, source))
+  } by {
+    shares_of_source(plan, ids, source)
+  }
+
+  sum_by_rows_or_columns(
+    ids,
+    sources,
+    (id, source) => share_of(plan, id, source),
+    id => spent_on(plan, id),
+    source => price_of(plan.fleet, source).units,
+  )
+}
+
+proof fn shares_of_model(plan: Plan, id: ModelId, sources: [Source]) {
+  claim sources.sum(source => share_of(plan, id, source))
+    == price_of(plan.fleet, :new(id)).units * sources.count(source => source == :new(id))
+}
+
+proof fn shares_of_source(plan: Plan, ids: [ModelId], source: Source) {
+  require ids.all_distinct(id => id)
+  claim ids.sum(id => share_of(plan, id, source))
+    == if source is :new(model) and ids.has(model) { price_of(plan.fleet, source).units } else { 0 }
 }
 
 pub fn to_csv(plan: Plan) -> Text {
