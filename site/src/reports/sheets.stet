@@ -20,26 +20,68 @@ pub data Sheet { position: Size, technician: Text, entries: List<Entry> }
 pub data Workday { number: Int, date: Date, sheets: List<Sheet> }
 
 pub fn workdays_of(plan: Plan) -> List<Workday> {
-  var days = List<Workday>()
-  for day, date in outcomes.dates_of(plan) {
-    var sheets = List<Sheet>()
-    for position, technician in plan.fleet.workshop.technicians {
-      theirs =
-        plan.timetable.slots.filter((_, slot) => slot.day() == day and slot.technician == position)
-      entries =
-        theirs.map((job, slot) => entry_for(plan, job, slot)).sorted_by(entry => entry.start)
-      if not entries.is_empty() {
-        sheets.push(Sheet { position, technician: technician.name, entries })
-      }
-    }
-
-    days.push(Workday { number: day + 1, date, sheets })
+  // No job is left off the sheets.
+  claim every _, slot in plan.timetable.slots {
+    0 <= slot.day() < result.size and is_listed(slot, result[slot.day()].sheets)
   }
 
-  days
+  dates = outcomes.dates_of(plan)
+  List.filled_by(dates.size, day => Workday {
+    number: day + 1,
+    date: dates[day],
+    sheets: sheets_for(plan, day),
+  })
+}
+
+// The slot's technician has a sheet, with an entry at just that time.
+spec fn is_listed(slot: Slot, sheets: [Sheet]) -> Bool {
+  any sheet in sheets {
+    sheet.position == slot.technician and has_entry_at(slot, sheet.entries)
+  }
+}
+
+spec fn has_entry_at(slot: Slot, entries: [Entry]) -> Bool {
+  any entry in entries { is_at(slot, entry) }
+}
+
+spec fn is_at(slot: Slot, entry: Entry) -> Bool {
+  midnight = slot.day() * 24 * 60
+  midnight + entry.start == slot.start and midnight + entry.end == slot.end
+}
+
+fn sheets_for(plan: Plan, day: Int) -> List<Sheet> {
+  claim every _, slot in plan.timetable.slots {
+    if slot.day() == day { is_listed(slot, result) }
+  }
+
+  var sheets = List<Sheet>()
+  for position, technician in plan.fleet.workshop.technicians {
+    invariant every _, slot in plan.timetable.slots {
+      if slot.day() == day and slot.technician < position { is_listed(slot, sheets) }
+    }
+
+    entries = entries_for(plan, day, position)
+    if not entries.is_empty() {
+      sheets.push(Sheet { position, technician: technician.name, entries })
+    }
+  }
+
+  sheets
+}
+
+fn entries_for(plan: Plan, day: Int, technician: Size) -> List<Entry> {
+  claim every _, slot in plan.timetable.slots {
+    if slot.day() == day and slot.technician == technician { has_entry_at(slot, result) }
+  }
+
+  theirs =
+    plan.timetable.slots.filter((_, slot) => slot.day() == day and slot.technician == technician)
+  theirs.map((job, slot) => entry_for(plan, job, slot)).sorted_by(entry => entry.start)
 }
 
 fn entry_for(plan: Plan, job: Job, slot: Slot) -> Entry {
+  claim is_at(slot, result)
+
   (kind, (title, note)) = match job {
     :set_up(person) => (Kind.set_up, describe_set_up(plan, person))
     :wipe(laptop) => (Kind.wipe, describe_wipe(plan, laptop, slot))
