@@ -1,3 +1,5 @@
+import ./planner/planner { make_plan }
+import ./planner/random_fleets { each_fleet }
 import ./rules/fixtures { laptop_tagged, monday, office, person_named }
 import ./rules/workshop { Technician, on_the_hour }
 
@@ -63,4 +65,15 @@ const first_version = [
 
 test "a copy from the first version opens, and is saved again just as it was" {
   expect read_copy(first_version).map(opened => json.encode(opened)) == first_version
+}
+
+test "opening a saved copy gives the same plan again" (seed: u32) {
+  var team = each_fleet(seed, 20)
+  last_moves = make_plan(team).moves
+  team.policy.budget = 5000
+  saved = Document { fleet: team, last_moves }
+  opened = read_copy(json.encode(saved)) else panic("the copy was refused")
+  expect opened == saved
+  expect make_plan(opened.fleet, last_moves: opened.last_moves)
+    == make_plan(team, last_moves: last_moves)
 }
