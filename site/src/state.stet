@@ -47,6 +47,7 @@ task replan {
 
   @is_planning = true
   saved = copy @store.value
+  if @latest is some(last) and mixes_up_people(last.fleet, saved.fleet) { @answer = :pending }
   fresh = (await worker.run(() => propose(saved))) else propose(saved)
   if @latest is some(before) and fresh is :ready(after) {
     if describe_difference(before, after.plan) is some(text) { toasts.show(text) }
@@ -54,6 +55,12 @@ task replan {
 
   @answer = fresh
   @is_planning = false
+}
+
+// Undo, or another tab, can bring in a fleet whose ids mean other people. Pinning a chain of the
+// last plan would then make promises to the wrong ones.
+fn mixes_up_people(before: Fleet, after: Fleet) -> Bool {
+  before.people.any((id, person) => after.people.get(id) is some(now) and now.name != person.name)
 }
 
 fn propose(saved: Document) -> Answer {

@@ -51,3 +51,17 @@ test "two tabs keep each other's changes, and neither can undo the other's" {
   expect first.texts(css(".decision b")) == ["Sal", "Ana"]
   expect first.is_disabled("Undo")
 }
+
+test "undoing a switch of fleets never shows the other fleet's chains" {
+  tab = open_with(office(2000))
+  tab.click("More")
+  tab.click("Load the example")
+  tab.click("Replace")
+  wait_for_plan(tab)
+  tab.click("Undo")
+  expect not tab.is_visible("Priya Nair")
+  expect headline(tab) == "1 new laptop helps 3 of 3 people"
+  tab.click("Redo")
+  expect not tab.is_visible("Eve")
+  expect headline(tab) == "20 new laptops help 54 of 60 people"
+}
