@@ -39,3 +39,10 @@ test "one bad row stops the whole import" {
   tab.click("Cancel")
   expect tab.texts(css(".row-link")) == ["Ana", "Eve", "Sal"]
 }
+
+test "the page names each column that it didn't read" {
+  tab = open_import()
+  tab.paste("Rows", "Person,Role,Urgent?,Desk,\nKit,Sales,yes,4,")
+  tab.click("Import the rows")
+  expect tab.is_visible("The import left out “Urgent?” and “Desk”, since it has no such columns.")
+}

@@ -3,11 +3,13 @@ import ../rules/fixtures { empty_fleet, laptop_tagged, monday, office, person_na
 
 const header = "Person,Role,Tag,Model,Year,System,Processor,Memory,Storage"
 
-fn problem_with(rows: Str) -> Text {
+fn problem_in(sheet: Str) -> Text {
   team = office(0)
-  _ = with_rows(team, "{header}\n{rows}") catch problem { return problem.message }
+  _ = with_rows(team, sheet) catch problem { return problem.message }
   "none"
 }
+
+fn problem_with(rows: Str) -> Text { problem_in("{header}\n{rows}") }
 
 test "what's written reads back the same" {
   company = example_fleet(monday)
@@ -52,3 +54,29 @@ test "a mistake is reported with its line" {
 }
 
 test "no cells can cause a panic" (cells: List<Text>) { _ = problem_with(cells.join(",")) }
+
+const eves_laptop = "Eve-1,Old 16,2024,Windows,Standard,16,256"
+
+test "a sheet that doesn't say who has its laptops is refused, and doesn't put them in stock" {
+  expect problem_in("{header.replace("Person", "User")}\nEve,Sales,{eves_laptop}")
+    == "The first row has no column named Person. It's needed even if every laptop is in stock."
+  expect problem_in("{header},Person\nEve,Sales,{eves_laptop},")
+    == "The first row has two columns named Person."
+}
+
+test "a laptop isn't dropped because its tag and model have other headings" {
+  expect problem_in("{header.replace("Tag,Model", "Asset,Type")}\nKit,Sales,{eves_laptop}")
+    == "Line 2: Tag is missing."
+}
+
+test "a name isn't cut short at a comma" {
+  expect problem_in("Person,Role\nLou,Sales\nSmith, Jo,Sales")
+    == "Line 3: There are more cells than headings. Put quotes round a cell that has a comma in it."
+  expect problem_in("Person,Role\nLou,Sales,,") == "none"
+}
+
+test "a no-break space doesn't hide a heading, or become part of a name" {
+  team = with_rows(office(0), "{header},Faulty\u{a0}\nEve\u{a0},Sales,{eves_laptop},yes")
+  laptop = team.laptops[laptop_tagged(team, "Eve-1")]
+  expect laptop.is_faulty and laptop.holder == person_named(team, "Eve")
+}
