@@ -1,4 +1,5 @@
 import ../example { example_fleet }
+import ../planner/random_fleets { varied_fleet }
 import ../rules/fixtures { empty_fleet, laptop_tagged, monday, office, person_named }
 
 const header = "Person,Role,Tag,Model,Year,System,Processor,Memory,Storage"
@@ -79,4 +80,57 @@ test "a no-break space doesn't hide a heading, or become part of a name" {
   team = with_rows(office(0), "{header},Faulty\u{a0}\nEve\u{a0},Sales,{eves_laptop},yes")
   laptop = team.laptops[laptop_tagged(team, "Eve-1")]
   expect laptop.is_faulty and laptop.holder == person_named(team, "Eve")
+}
+
+// What may have happened to a column of someone's spreadsheet.
+type Slip = removed | renamed | repeated_blank | padded
+
+fn table_of(team: Fleet) -> List<List<Text>> {
+  var reader = csv.reader(to_csv(team), ','), rows = List<List<Text>>()
+  while reader.next() { rows.push(reader.row.map(cell => "{cell}")) }
+
+  rows
+}
+
+fn with_slips(take rows: List<List<Text>>, slips: [(u8, Slip)]) -> List<List<Text>> {
+  for (choice, slip) in slips {
+    at = Int(choice) % rows[0].size
+    for line, edit row in rows {
+      match slip {
+        :removed => _ = row.remove(at)
+        :renamed => if line == 0 { row[at] = "Other" }
+        :repeated_blank => row.push(if line == 0 { copy row[at] } else { "" })
+        :padded => row[at] = "\u{a0}{row[at]} \u{a0}"
+      }
+    }
+  }
+
+  rows
+}
+
+test "whatever happened to its columns, a sheet is read rightly or refused" (
+  seed: u32,
+  slips: [(u8, Slip)],
+) {
+  team = varied_fleet(seed, 5)
+  made = slips[..min(slips.size, 4)]
+  original = table_of(team)
+  rows = with_slips(original, made)
+  sheet = rows.map(row => row.join("\t")).join("\n")
+  nobody = empty_fleet(0)
+  (updated, fresh) = (with_rows(team, sheet), with_rows(nobody, sheet)) catch _ {
+    expect made.any(((_, slip)) => slip != :padded)
+    return
+  }
+
+  // The sheet says nothing new, so nobody's laptop, role or urgency may change.
+  expect updated == team
+
+  // A fleet that starts empty has all that's left of the sheet, and who holds each laptop.
+  read_back = table_of(fresh)
+  for at, heading in original[0] {
+    if heading == "Person" or rows[0].any(it => unicode.trim(it) == heading) {
+      expect read_back.map(row => row[at]) == original.map(row => row[at])
+    }
+  }
 }
