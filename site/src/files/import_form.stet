@@ -69,7 +69,13 @@ fn download_sample() {
 
 fn import_rows(rows: Str, replaces: Bool) {
   start = if replaces { without_inventory(state.current) } else { copy state.current }
-  imported = inventory.with_rows(start, rows) catch problem { fail calls.invalid(problem.message) }
+  (imported, unread) = (
+    inventory.with_rows(start, rows),
+    inventory.unread_headings(rows),
+  ) catch problem {
+    fail calls.invalid(problem.message)
+  }
+
   if replaces {
     state.switch_to(Document { fleet: imported })
   } else {
@@ -84,13 +90,17 @@ fn import_rows(rows: Str, replaces: Bool) {
   )
   new_roles = imported.roles.filter((id, _) => not start.roles.has(id)).map((_, role) => role.name)
   if not new_roles.is_empty() {
-    toasts.show(
-      "Under Roles, enter the needs of {locale.list(new_roles)}.",
-      kind: :warning,
-      duration: 0s,
-    )
+    warn("Under Roles, enter the needs of {locale.list(new_roles)}.")
+  }
+
+  if not unread.is_empty() {
+    quoted = locale.list(unread.map(heading => "“{heading}”"))
+    warn("These headings aren't known, so their cells were left out: {quoted}.")
   }
 }
+
+// This stays until it's dismissed.
+fn warn(text: Str) { toasts.show(text, kind: :warning, duration: 0s) }
 
 fn without_inventory(take fleet: Fleet) -> Fleet {
   for id in fleet.people.keys() { fleet.remove_person(id) }

@@ -44,5 +44,7 @@ test "the page names each column that it didn't read" {
   tab = open_import()
   tab.paste("Rows", "Person,Role,Urgent?,Desk,\nKit,Sales,yes,4,")
   tab.click("Import the rows")
-  expect tab.is_visible("The import left out “Urgent?” and “Desk”, since it has no such columns.")
+  expect tab.is_visible(
+    "These headings aren't known, so their cells were left out: “Urgent?” and “Desk”."
+  )
 }

@@ -11,9 +11,12 @@ import ../rules/workshop { Name }
 
 const person_columns: List<Text> = ["Person", "Role", "Urgent"]
 
-const laptop_columns: List<Text> = [
-  "Tag", "Model", "Year", "System", "Processor", "Memory", "Storage", "Graphics", "Light", "Faulty",
+const required_of_laptop: List<Text> = [
+  "Tag", "Model", "Year", "System", "Processor", "Memory", "Storage",
 ]
+
+const laptop_columns: List<Text> = required_of_laptop + ["Graphics", "Light", "Faulty"]
+const all_columns: List<Text> = person_columns + laptop_columns
 
 pub fn to_csv(fleet: Fleet) -> Text {
   var rows = fleet.people.map((id, person) => {
@@ -28,7 +31,7 @@ pub fn to_csv(fleet: Fleet) -> Text {
     }
   }
 
-  spreadsheet.write(person_columns + laptop_columns, rows)
+  spreadsheet.write(all_columns, rows)
 }
 
 fn laptop_cells(laptop: Laptop) -> List<Text> {
@@ -56,10 +59,7 @@ pub data Unreadable { message: Text }
 // Returns the fleet with these rows added. A name or a tag that it already has is brought up to
 // date.
 pub fn with_rows(take fleet: Fleet, text: Str) -> Fleet fails Unreadable {
-  rows = read_rows(text) catch error {
-    fail Unreadable { message: "That can't be read as a table: {error}." }
-  }
-
+  rows = read_sheet(text).rows
   if rows.is_empty() {
     fail Unreadable { message: "There are no rows under the headings." }
   }
@@ -74,9 +74,14 @@ pub fn with_rows(take fleet: Fleet, text: Str) -> Fleet fails Unreadable {
   fleet
 }
 
+// The headings whose cells `with_rows` passes over. One may be a column that was meant to be read.
+pub fn unread_headings(text: Str) -> List<Text> fails Unreadable {
+  read_sheet(text).headings.filter(it => not it.is_empty() and column_named(it) is none)
+}
+
 fn add_row(edit fleet: Fleet, row: Row) {
   holder: PersonId? = if row.cell("Person").is_empty() { none } else { add_person(edit fleet, row) }
-  if holder is not none and row.cell("Tag").is_empty() and row.cell("Model").is_empty() { return }
+  if holder is not none and required_of_laptop.all(column => row.cell(column).is_empty()) { return }
 
   tag = row.required("Tag")
   known = fleet.laptops.keys().first_where(id => is_same_name(fleet.laptops[id].tag, tag))
@@ -106,25 +111,63 @@ fn add_person(edit fleet: Fleet, row: Row) -> PersonId {
   fleet.save_person(known, Person { name, role, is_urgent, standing: before?.standing else :open })
 }
 
-// The cells are trimmed, and their columns' names are in lower case.
+// The cells are trimmed, and are listed under their names in `all_columns`.
 data Row { line: Int, cells: Map<Text, Text> }
+data Sheet { headings: List<Text>, rows: List<Row> }
 
-fn read_rows(text: Str) -> List<Row> {
-  separator = csv.guess_separator(text)
-  repaired = csv.repair(text, separator, leniency: csv.Leniency { quotes: :allow_bare })
-  var reader = csv.reader(repaired, separator), rows = List<Row>()
-  if not reader.next() { return rows }
-  columns = reader.row.map(name => name.trim().lower_ascii())
-  while reader.next() {
-    var cells = Map<Text, Text>()
-    for index, column in columns {
-      cells[column] = csv.unescape_formula(reader.row.get(index) else "").trim()
-    }
+fn column_named(heading: Str) -> Text? {
+  all_columns.first_where(column => column.equals_no_case_ascii(heading))
+}
 
-    if cells.any((_, cell) => not cell.is_empty()) { rows.push(Row { line: reader.line, cells }) }
+fn read_sheet(text: Str) -> Sheet fails Unreadable {
+  lines = read_lines(text) catch error {
+    fail Unreadable { message: "That can't be read as a table: {error}." }
   }
 
-  rows
+  (_, headings) = lines.first() else fail Unreadable { message: "There are no headings." }
+  columns = headings.map(heading => column_named(heading))
+  check_columns(columns)
+
+  var rows = List<Row>()
+  for (line, cells) in lines[1..] {
+    var row = Row { line, cells: Map() }
+    for index, column in columns { row.cells[column else continue] = cells.get(index) else "" }
+
+    if cells[min(cells.size, columns.size)..].any(cell => not cell.is_empty()) {
+      fail row.problem(
+        "There are more cells than headings. Put quotes round a cell that has a comma in it."
+      )
+    }
+
+    if cells.any(cell => not cell.is_empty()) { rows.push(row) }
+  }
+
+  Sheet { headings, rows }
+}
+
+// Each line's number, and its cells.
+fn read_lines(text: Str) -> List<(Int, List<Text>)> {
+  separator = csv.guess_separator(text)
+  repaired = csv.repair(text, separator, leniency: csv.Leniency { quotes: :allow_bare })
+  var reader = csv.reader(repaired, separator), lines = List<(Int, List<Text>)>()
+  while reader.next() {
+    lines.push((reader.line, reader.row.map(cell => "{unicode.trim(csv.unescape_formula(cell))}")))
+  }
+
+  lines
+}
+
+fn check_columns(columns: [Text?]) {
+  // A blank Person means stock. If a missing column did too, laptops in use would be wiped.
+  if not columns.has("Person") {
+    fail Unreadable {
+      message: "The first row has no column named Person. It's needed even if every laptop is in stock.",
+    }
+  }
+
+  if all_columns.first_where(name => columns.count(it => it == name) > 1) is some(repeated) {
+    fail Unreadable { message: "The first row has two columns named {repeated}." }
+  }
 }
 
 fn Row.problem(self, message: Str) -> Unreadable {
@@ -135,7 +178,7 @@ fn Row.wrong(self, column: Str, wanted: Str) -> Unreadable {
   @problem("{column} is “{@cell(column)}”, but has to be {wanted}.")
 }
 
-fn Row.cell(self, column: Str) -> Text { @cells.get(column.lower_ascii()) else "" }
+fn Row.cell(self, column: Str) -> Text { @cells.get(column) else "" }
 
 fn Row.required(self, column: Str) -> Name {
   Name.of(@cell(column)) else fail @problem("{column} is missing.")
@@ -150,7 +193,7 @@ fn Row.check_unrepeated(self, column: Str, edit seen: Set<Text>) {
 
 // If the sheet has no such column, then what was known before still stands.
 fn Row.flag(self, column: Str, before: Bool?) -> Bool {
-  cell = @cells.get(column.lower_ascii()) else return before == true
+  cell = @cells.get(column) else return before == true
   match cell.lower_ascii() {
     "yes" | "y" | "true" | "1" | "x" => true
     "no" | "n" | "false" | "0" | "" => false

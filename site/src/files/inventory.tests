@@ -92,9 +92,9 @@ fn table_of(team: Fleet) -> List<List<Text>> {
   rows
 }
 
-fn with_slips(take rows: List<List<Text>>, slips: [(u8, Slip)]) -> List<List<Text>> {
-  for (choice, slip) in slips {
-    at = Int(choice) % rows[0].size
+fn with_slips(take rows: List<List<Text>>, slips: Map<Int, Slip>) -> List<List<Text>> {
+  for at in reverse 0..rows[0].size {
+    slip = slips.get(at) else continue
     for line, edit row in rows {
       match slip {
         :removed => _ = row.remove(at)
@@ -113,13 +113,13 @@ test "whatever happened to its columns, a sheet is read rightly or refused" (
   slips: [(u8, Slip)],
 ) {
   team = varied_fleet(seed, 5)
-  made = slips[..min(slips.size, 4)]
   original = table_of(team)
+  made = Map.of(slips[..min(slips.size, 4)], ((at, slip)) => (Int(at) % original[0].size, slip))
   rows = with_slips(original, made)
   sheet = rows.map(row => row.join("\t")).join("\n")
   nobody = empty_fleet(0)
   (updated, fresh) = (with_rows(team, sheet), with_rows(nobody, sheet)) catch _ {
-    expect made.any(((_, slip)) => slip != :padded)
+    expect made.any((_, slip) => slip != :padded)
     return
   }
 
