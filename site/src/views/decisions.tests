@@ -36,3 +36,13 @@ test "clearing an exclusion brings someone back" {
   tab.click("Clear for Eve")
   expect headline(tab) == "1 new laptop helps 3 of 3 people"
 }
+
+test "pinning a chain of the last plan doesn't undo an exclusion that was just made" {
+  tab = open_with(office(2000))
+  tab.click("Open Ana")
+  tab.click("Exclude")
+  tab.click("Pin chain 1")
+  wait_for_plan(tab)
+  expect tab.texts(css(".decision")) == ["Ana Excluded"]
+  expect tab.has_text(css("body"), "The plan was being updated, so nothing was changed.")
+}
