@@ -1,6 +1,9 @@
+import json
 import test_tabs { css, open_tab }
 import ./pages { headline, open_with, wait_for_plan }
-import ./rules/fixtures { office }
+import ./rules/fixtures { add_person, laptop_tagged, office, person_named }
+import ./rules/records { Laptop }
+import ./rules/specs { Needs }
 
 with test_tabs
 
@@ -64,4 +67,45 @@ test "undoing a switch of fleets never shows the other fleet's chains" {
   tab.click("Redo")
   expect not tab.is_visible("Eve")
   expect headline(tab) == "20 new laptops help 54 of 60 people"
+}
+
+// Eve's laptop goes to Ana in a chain, and the promise to Mo can't be kept.
+fn office_with_promises(is_pinned: Bool) -> Fleet {
+  var team = office(2000)
+  add_person(edit team, "Mo", Needs { system: :mac }, none)
+  team.set_standing(person_named(team, "Mo"), :promised_any)
+  if is_pinned {
+    for person, source in planner.make_plan(team).moves {
+      team.set_standing(person, :promised(source))
+    }
+  }
+
+  team
+}
+
+test "nothing that an outdated plan offers can change the fleet" {
+  (is_pinned, clicks) = each<(Bool, List<Text>)>(
+    (false, ["Pin chain 1"]),
+    (true, ["Unpin chain 1"]),
+    (false, ["Open Ana", "Pin this laptop"]),
+    (false, ["Release the promise to Mo"]),
+  )
+
+  var team = office_with_promises(is_pinned)
+  tab = open_with(team)
+  for button in clicks[..clicks.size - 1] { tab.click(button) }
+
+  // Another tab excludes someone, or makes an id mean another laptop.
+  eves = laptop_tagged(team, "Eve-1")
+  if each(some("Eve"), "Sal", "Mo", none) is some(name) {
+    team.set_standing(person_named(team, name), :excluded)
+  } else {
+    team.save_laptop(eves, Laptop { ..team.laptops[eves], tag: "Another" })
+  }
+
+  newest = json.encode(Document { fleet: team })
+  tab.store(:local, "hand-me-downs", newest, is_heard: each(true, false))
+  tab.click(clicks[clicks.size - 1])
+  wait_for_plan(tab)
+  expect tab.stored(:local, "hand-me-downs") == newest
 }
