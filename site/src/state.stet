@@ -57,8 +57,8 @@ task replan {
   @is_planning = false
 }
 
-// Undo, or another tab, can bring in a fleet whose ids mean other people. Pinning a chain of the
-// last plan would then make promises to the wrong ones.
+// Undo, or another tab, can bring in a fleet whose ids mean other people. The last plan would then
+// be shown as theirs.
 fn mixes_up_people(before: Fleet, after: Fleet) -> Bool {
   before.people.any((id, person) => after.people.get(id) is some(now) and now.name != person.name)
 }
@@ -82,6 +82,15 @@ pub fn change(make_change: fn(edit Fleet) fails Refusal) {
   if changed == @current { return }
   last_moves = @latest?.moves else @store.value.last_moves
   save(Document { ..@store.value, fleet: changed, last_moves })
+}
+
+// For a change that a plan offers. The last plan stays up while the next is made, and acting on it
+// could undo an exclusion, or promise a laptop whose id now means another.
+pub fn change_if_current(offered_by: Plan, make_change: fn(edit Fleet) fails Refusal) {
+  change(fleet => {
+    if fleet != offered_by.fleet { fail Refusal.outdated }
+    make_change(edit fleet)
+  })
 }
 
 pub fn set_budget(budget: Budget) { change(fleet => fleet.policy.budget = budget) }

@@ -148,7 +148,7 @@ fn repeats<Id: Key, Record, Value: Key + Copy>(
   false
 }
 
-pub type Refusal = name_taken(Text) | role_in_use | already_promised(to: Text) | missing
+pub type Refusal = name_taken(Text) | role_in_use | already_promised(to: Text) | missing | outdated
 
 pub fn Refusal.message(self) -> Text {
   match self {
@@ -156,6 +156,7 @@ pub fn Refusal.message(self) -> Text {
     :role_in_use => "Some people still have this role. Give them another first."
     :already_promised(name) => "That laptop is already promised to {name}."
     :missing => "Something that this refers to has been removed."
+    :outdated => "The plan was being updated, so nothing was changed. Try again with the new plan."
   }
 }
 

@@ -65,7 +65,7 @@ view ChainCard(plan: Plan, chain: Chain, number: Int) {
     <header>
       <h3>"Chain {number}"</h3>
       <span class="muted">{chain.links.size.with_noun("person", "people")}</span>
-      <PinButton fleet={plan.fleet} chain={chain} number={number}/>
+      <PinButton plan={plan} chain={chain} number={number}/>
     </header>
     <ol>
       <li class={if first is :new(_) { "is-new" } else { "is-reused" }}>
@@ -85,25 +85,27 @@ view ChainCard(plan: Plan, chain: Chain, number: Int) {
   </article>
 }
 
-view PinButton(fleet: Fleet, chain: Chain, number: Int) {
-  is_pinned = chain.links.all(link => fleet.people[link.person].standing == :promised(link.gets))
+view PinButton(plan: Plan, chain: Chain, number: Int) {
+  is_pinned =
+    chain.links.all(link => plan.fleet.people[link.person].standing == :promised(link.gets))
   verb = if is_pinned { "Unpin" } else { "Pin" }
 
   <button
     class="ghost small end"
     aria-label="{verb} chain {number}"
-    on.click={set_pinned(chain, not is_pinned)}
+    on.click={set_pinned(plan, chain, not is_pinned)}
   >
     <Icon name={if is_pinned { icons.pin_off } else { icons.pin }}/>
     {verb}
   </button>
 }
 
-fn set_pinned(chain: Chain, is_pinned: Bool) {
-  state.change(
+fn set_pinned(plan: Plan, chain: Chain, is_pinned: Bool) {
+  state.change_if_current(
+    plan,
     fleet => for link in chain.links {
       fleet.set_standing(link.person, if is_pinned { :promised(link.gets) } else { :open })
-    }
+    },
   )
 }
 

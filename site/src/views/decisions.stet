@@ -21,7 +21,7 @@ pub view UnkeptPromises(plan: Plan) {
       <button
         class="small"
         aria-label="Release the promise to {person.name}"
-        on.click={release([id])}
+        on.click={state.change_if_current(plan, fleet => fleet.set_standing(id, :open))}
       >
         "Release"
       </button>

@@ -21,6 +21,11 @@ fn decide(id: PersonId, standing: Standing) {
   dialogs.finish(fleet => fleet.set_standing(id, standing))
 }
 
+fn pin(plan: Plan, id: PersonId) {
+  state.change_if_current(plan, fleet => fleet.set_standing(id, :promised(plan.moves[id])))
+  dialogs.close()
+}
+
 pub view PersonDetails(id: PersonId) {
   live planned: Source? = state.latest?.moves.get(id)
 
@@ -38,8 +43,8 @@ pub view PersonDetails(id: PersonId) {
           <Icon name={icons.pin}/>{words.standing(state.current, person.standing)}
         </span>
         <button on.click={decide(id, :open)}>"Release the promise"</button>
-      } else if @planned is some(source) {
-        <button class="primary" on.click={decide(id, :promised(source))}>
+      } else if state.latest is some(latest) and latest.moves.has(id) {
+        <button class="primary" on.click={pin(latest, id)}>
           <Icon name={icons.pin}/>"Pin this laptop"
         </button>
       }
