@@ -109,3 +109,33 @@ test "nothing that an outdated plan offers can change the fleet" {
   wait_for_plan(tab)
   expect tab.stored(:local, "hand-me-downs") == newest
 }
+
+// A tab that's frozen, or in the browser's back/forward cache, isn't told of another tab's save.
+test "a tab that missed another's change doesn't erase it" {
+  tab = open_with(office(2000))
+  for budget in ["1000", "900"] {
+    tab.type("Budget", budget)
+    tab.press("enter")
+  }
+
+  tab.click("Undo")
+  last_click = each("Undo", "Redo", "Import the rows", "Save")
+  tab.click("People")
+  if last_click == "Import the rows" {
+    tab.click("Import")
+    tab.paste("Rows", "Person,Role\nKit,Sales")
+  } else if last_click == "Save" {
+    tab.click("Add a person")
+    tab.type("Name", "Kit")
+    tab.type("Role", "Eve's role")
+  }
+
+  var theirs = office(1000)
+  add_person(edit theirs, "Newt", Needs {}, none)
+  tab.store(:local, "hand-me-downs", json.encode(Document { fleet: theirs }), is_heard: false)
+  tab.click(last_click)
+  tab.reload()
+  tab.click("People")
+  expect tab.is_visible("Newt")
+  expect tab.is_visible("Kit") == (last_click is "Import the rows" | "Save")
+}
