@@ -74,10 +74,15 @@ fn propose(saved: Document) -> Answer {
   })
 }
 
+// Whatever is saved has to start from this, since a tab may have missed another's change.
+pub fn newest() -> Document {
+  @store.read_again()
+  @store.value
+}
+
 // If the change is refused, nothing is saved, and the form that asked for it shows why.
 pub fn change(make_change: fn(edit Fleet) fails Refusal) {
-  @store.read_again()
-  var changed = @current
+  var changed = newest().fleet
   make_change(edit changed) catch refusal { fail calls.invalid(refusal.message()) }
   if changed == @current { return }
   last_moves = @latest?.moves else @store.value.last_moves
@@ -97,7 +102,7 @@ pub fn set_budget(budget: Budget) { change(fleet => fleet.policy.budget = budget
 
 // The last plan goes at once, since its ids mean other people in another document.
 pub fn switch_to(next: Document) {
-  if next == @store.value { return }
+  if next == newest() { return }
   @answer = :pending
   save(next)
 }
@@ -108,11 +113,11 @@ fn save(next: Document) {
 }
 
 pub fn go_back() {
-  var saved = copy @store.value
+  var saved = newest()
   if @history.undo(edit saved) { @store.set(saved) }
 }
 
 pub fn go_forward() {
-  var saved = copy @store.value
+  var saved = newest()
   if @history.redo(edit saved) { @store.set(saved) }
 }

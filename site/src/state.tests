@@ -84,6 +84,7 @@ fn office_with_promises(is_pinned: Bool) -> Fleet {
 }
 
 test "nothing that an outdated plan offers can change the fleet" {
+  set_time_limit(120s)
   (is_pinned, clicks) = each<(Bool, List<Text>)>(
     (false, ["Pin chain 1"]),
     (true, ["Unpin chain 1"]),

@@ -68,7 +68,8 @@ fn download_sample() {
 }
 
 fn import_rows(rows: Str, replaces: Bool) {
-  start = if replaces { without_inventory(state.current) } else { copy state.current }
+  here = state.newest().fleet
+  start = if replaces { without_inventory(here) } else { here }
   (imported, unread) = (
     inventory.with_rows(start, rows),
     inventory.unread_headings(rows),
