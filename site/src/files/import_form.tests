@@ -1,5 +1,5 @@
-import test_tabs { BrowserTab, css }
-import ../pages { cells, open_with }
+import test_tabs { BrowserTab, css, open_tab }
+import ../pages { cells, open_with, wait_for_plan }
 import ../rules/fixtures { office }
 
 with test_tabs
@@ -47,4 +47,19 @@ test "the page names each column that it didn't read" {
   expect tab.is_visible(
     "These headings aren't known, so their cells were left out: “Urgent?” and “Desk”."
   )
+}
+
+test "an import doesn't erase someone who was added to the example, without asking" {
+  tab = open_tab("/")
+  wait_for_plan(tab)
+  tab.click("People")
+  tab.click("Add a person")
+  tab.type("Name", "Aaron")
+  tab.type("Role", "Sales")
+  tab.click("Save")
+  tab.click("Import")
+  tab.paste("Rows", "Person,Role\nKit,Sales")
+  tab.click("Import the rows")
+  expect tab.is_visible("Aaron")
+  expect tab.has_text(css("body"), "Their promises and exclusions go too")
 }
