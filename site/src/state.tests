@@ -1,5 +1,5 @@
 import json
-import test_tabs { css, open_tab }
+import test_tabs { BrowserTab, css, open_tab }
 import ./pages { headline, open_with, wait_for_plan }
 import ./rules/fixtures { add_person, laptop_tagged, office, person_named }
 import ./rules/records { Laptop }
@@ -139,4 +139,44 @@ test "a tab that missed another's change doesn't erase it" {
   tab.click("People")
   expect tab.is_visible("Newt")
   expect tab.is_visible("Kit") == (last_click is "Import the rows" | "Save")
+}
+
+type Replacement = blank | example | saved_copy | imported
+
+fn ask_for(tab: BrowserTab, way: Replacement) {
+  match way {
+    :blank | :example => {
+      tab.click("More")
+      tab.click(if way == :blank { "Start with an empty fleet" } else { "Load the example" })
+    }
+    :saved_copy => {
+      tab.add_file(
+        "plan.json",
+        "application/json",
+        json.encode(Document { fleet: office(0) }).bytes,
+      )
+      tab.type(css("input[type=file]"), "plan.json")
+    }
+    :imported => {
+      tab.click("People")
+      tab.click("Import")
+      tab.paste("Rows", "Person,Role\nKit,Sales")
+      tick = "Replace the people and laptops that are here"
+      if not tab.is_checked(tick) { tab.click(tick) }
+      tab.click("Import the rows")
+    }
+  }
+}
+
+test "saved work is replaced only if someone agrees, whichever way that's asked for" {
+  saved = json.encode(Document { fleet: office(2000), is_example: each(false, true) })
+  tab = open_tab("/")
+  tab.store(:local, "hand-me-downs", saved)
+  wait_for_plan(tab)
+  ask_for(tab, each(Replacement.all))
+  expect tab.stored(:local, "hand-me-downs") == saved
+
+  agrees = each(true, false)
+  if agrees { tab.click("Replace") } else { tab.press("escape") }
+  expect (tab.stored(:local, "hand-me-downs") != saved) == agrees
 }
