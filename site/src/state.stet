@@ -4,6 +4,7 @@ import locale
 import storage
 import worker
 import extra/undo { History }
+import widgets/dialog
 import widgets/toasts
 import ./document { Document }
 import ./example { example_fleet }
@@ -24,7 +25,6 @@ var history = History<Document>.new(max_steps: 100)
 live store = storage.slot("hand-me-downs", @first_visit, on.outside_change: @history.clear())
 
 pub live whole = @store.value
-pub live has_saved_work = @store.found is not none
 pub live is_unreadable = @store.is_unreadable
 pub live current = @store.value.fleet
 pub live is_example = @store.value.is_example
@@ -100,11 +100,27 @@ pub fn change_if_current(offered_by: Plan, make_change: fn(edit Fleet) fails Ref
 
 pub fn set_budget(budget: Budget) { change(fleet => fleet.policy.budget = budget) }
 
-// The last plan goes at once, since its ids mean other people in another document.
-pub fn switch_to(next: Document) {
-  if next == newest() { return }
-  @answer = :pending
-  save(next)
+// The one way to bring in another document. If that would replace someone's work, it asks first,
+// and returns false if they decline.
+pub fn switch_to(
+  next: Document,
+  question: Str = "Replace the fleet that's here?",
+  detail: Str = "Undo can bring it back, but only until this tab is closed or reloaded.",
+) -> Bool {
+  @store.read_again()
+  if @store.found is not none {
+    is_sure =
+      await dialog.confirm(question, detail: detail, accept: "Replace", is_destructive: true)
+    if not is_sure { return false }
+  }
+
+  if next != newest() {
+    // The last plan goes at once, since its ids mean other people in another document.
+    @answer = :pending
+    save(next)
+  }
+
+  true
 }
 
 fn save(next: Document) {

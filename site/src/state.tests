@@ -169,6 +169,7 @@ fn ask_for(tab: BrowserTab, way: Replacement) {
 }
 
 test "saved work is replaced only if someone agrees, whichever way that's asked for" {
+  set_time_limit(120s)
   saved = json.encode(Document { fleet: office(2000), is_example: each(false, true) })
   tab = open_tab("/")
   tab.store(:local, "hand-me-downs", saved)

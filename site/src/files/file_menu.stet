@@ -3,7 +3,6 @@ import browser
 import icons { Icon }
 import json
 import uploads
-import widgets/dialog
 import widgets/menus { MenuItem }
 import widgets/toasts
 import ../document { Document, read_copy }
@@ -63,16 +62,5 @@ fn load_example() {
 action replace_with(next: Document) {
   skip if running
 
-  if state.has_saved_work {
-    detail = "Undo can bring it back, but only until this tab is closed or reloaded."
-    is_sure = await dialog.confirm(
-      "Replace the fleet that's here?",
-      detail: detail,
-      accept: "Replace",
-      is_destructive: true,
-    )
-    if not is_sure { return }
-  }
-
-  state.switch_to(next)
+  _ = await state.switch_to(next)
 }

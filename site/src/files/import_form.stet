@@ -24,7 +24,7 @@ pub view ImportForm() {
   }
 
   <FormModal title="Import people and laptops">
-    <form on.submit={import_rows(@rows, @replaces)}>
+    <form on.submit={await import_rows(@rows, @replaces)}>
       <p>
         "The first row names the columns: "
         <b>"Person, Role, Tag, Model, Year, System, Processor, Memory, Storage"</b>
@@ -78,7 +78,13 @@ fn import_rows(rows: Str, replaces: Bool) {
   }
 
   if replaces {
-    state.switch_to(Document { fleet: imported })
+    is_replaced = await state.switch_to(
+      Document { fleet: imported },
+      question: "Replace the people and laptops that are here?",
+      detail: "Their promises and exclusions go too, even if they're in the new rows. "
+        + "Undo can bring them back, but only until this tab is closed or reloaded.",
+    )
+    if not is_replaced { return }
   } else {
     state.change(fleet => fleet = imported)
   }

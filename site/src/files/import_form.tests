@@ -26,6 +26,7 @@ test "a dropped file can replace everyone, as one step to undo" {
   tab.drop_files(css(".drop-zone"), ["staff.csv"])
   tab.click("Replace the people and laptops that are here")
   tab.click("Import the rows")
+  tab.click("Replace")
   expect tab.texts(css(".row-link")) == ["Kit"]
   tab.click("Undo")
   expect tab.texts(css(".row-link")) == ["Ana", "Eve", "Sal"]
@@ -62,4 +63,24 @@ test "an import doesn't erase someone who was added to the example, without aski
   tab.click("Import the rows")
   expect tab.is_visible("Aaron")
   expect tab.has_text(css("body"), "Their promises and exclusions go too")
+}
+
+test "the untouched example is replaced with no question" {
+  tab = open_tab("/")
+  tab.click("People")
+  tab.click("Import")
+  tab.paste("Rows", "Person,Role\nKit,Sales")
+  tab.click("Import the rows")
+  expect tab.texts(css(".row-link")) == ["Kit"]
+}
+
+test "the pasted rows are still there if a replacement is declined" {
+  tab = open_import()
+  tab.paste("Rows", "Person,Role\nKit,Sales")
+  tab.click("Replace the people and laptops that are here")
+  tab.click("Import the rows")
+  tab.press("escape")
+  tab.click("Replace the people and laptops that are here")
+  tab.click("Import the rows")
+  expect tab.texts(css(".row-link")) == ["Ana", "Eve", "Kit", "Sal"]
 }
