@@ -1,5 +1,5 @@
-import test_tabs { BrowserTab, css }
-import ../pages { headline, open_with }
+import test_tabs { BrowserTab, css, open_blank_tab }
+import ../pages { headline, open_with, wait_for_plan }
 import ../rules/fixtures { office }
 
 with test_tabs
@@ -57,4 +57,31 @@ test "opening a copy of what's already here keeps its plan" {
   open_file(tab, json.encode(Document { fleet: office(2000) }))
   tab.click("Replace")
   expect headline(tab) == "1 new laptop helps 3 of 3 people"
+}
+
+// The page's first version would have opened this, and kept it in the browser.
+fn with_a_tag_twice() -> Text {
+  json.encode(Document { fleet: office(0) }).replace("Ana-1", "Eve-1")
+}
+
+fn open_on(saved: Str) -> BrowserTab {
+  tab = open_blank_tab()
+  tab.store(:local, "hand-me-downs", saved)
+  tab.visit("/")
+  wait_for_plan(tab)
+  tab
+}
+
+test "saved work that can't be read can be downloaded, mended and opened" {
+  tab = open_on(with_a_tag_twice())
+  tab.click("Download what was saved")
+  rescued = tab.downloads()[0].text()
+  open_file(tab, rescued)
+  expect tab.is_visible(
+    "That copy has “Eve-1” twice. Change one in a text editor, and open it again."
+  )
+
+  (before, some(after)) = rescued.cut_text("Eve-1") else panic("the tag is gone")
+  open_file(tab, "{before}Eve-2{after}")
+  expect headline(tab) == "Buying nothing helps 0 of 3 people"
 }
