@@ -85,3 +85,24 @@ test "saved work that can't be read can be downloaded, mended and opened" {
   open_file(tab, "{before}Eve-2{after}")
   expect headline(tab) == "Buying nothing helps 0 of 3 people"
 }
+
+test "whatever couldn't be read can still be downloaded, whatever is done next" {
+  set_time_limit(120s)
+  saved = each(with_a_tag_twice(), "\{\"fleet\": cut sh")
+  tab = open_on(saved)
+  for button in each<List<Text>>([], ["Plan for your own fleet"], ["Pin chain 1", "Undo"]) {
+    tab.click(button)
+  }
+
+  if each(false, true) { tab.reload() }
+  tab.click("More")
+  tab.click("Download the work that couldn't be read")
+  expect tab.downloads()[0].text() == saved
+}
+
+test "that download isn't offered if everything could be read" {
+  tab = open_with(office(0))
+  tab.click("More")
+  expect tab.is_visible("Load the example")
+  expect not tab.is_visible("Download the work that couldn't be read")
+}
