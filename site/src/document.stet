@@ -2,9 +2,9 @@
 // plan.
 import json { Json }
 import unicode
-import ./rules/fleet { Fleet }
+import ./rules/fleet { Fleet, SavedFleet }
 import ./rules/plan { Moves }
-import ./rules/workshop { Workshop }
+import ./rules/workshop { Name, Workshop }
 
 // `last_moves` is the plan from before the latest change, which the next one stays close to.
 pub data Document { fleet: Fleet, last_moves: Moves = Map(), is_example: Bool = false }
@@ -19,8 +19,33 @@ pub fn read_copy(text: Str) -> Document? {
 // The rules that the settings screen keeps. With two technicians of one name, for instance, the
 // sheets would show someone with two jobs at once.
 fn could_be_entered(shop: Workshop) -> Bool {
-  names = shop.technicians.map(technician => unicode.name_key(technician.name))
-  Set.of(names).size == names.size
+  first_repeat(shop.technicians.map(technician => technician.name)) is none
     and shop.technicians.all(technician => technician.shift_minutes() > 0)
     and Set.of(shop.days_off).size == shop.days_off.size
+}
+
+data UncheckedCopy { fleet: SavedFleet }
+UncheckedCopy is Json
+
+// A name or tag that a copy has twice, so that someone can mend it.
+pub fn repeated_name_in(text: Str) -> Text? {
+  saved = (try json.try_decode<UncheckedCopy>(text)).fleet
+  lists: List<List<Name>> = [
+    saved.roles.map((_, role) => role.name),
+    saved.people.map((_, person) => person.name),
+    saved.laptops.map((_, laptop) => laptop.tag),
+    saved.models.map((_, model) => model.name),
+    saved.workshop.technicians.map(technician => technician.name),
+  ]
+
+  lists.filter_map(names => first_repeat(names)).first()
+}
+
+fn first_repeat(names: [Name]) -> Text? {
+  var seen = Set<Text>()
+  for name in names {
+    if not seen.add(unicode.name_key(name)) { return name }
+  }
+
+  none
 }

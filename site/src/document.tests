@@ -45,6 +45,20 @@ test opens_after_replacing {
   `"2027-01-13"`, `"2027-01-12"` => false
 }
 
+fn repeat_after_replacing(before: Str, after: Str) -> Text? {
+  repeated_name_in(good_copy().replace(before, after))
+}
+
+test repeat_after_replacing {
+  `"Ana"`, `"EVE"`               => "EVE"
+  `"Ana-1"`, `"eve-1"`           => "eve-1"
+  `"Big"`, `"small"`             => "small"
+  `"Ana's role"`, `"Eve's Role"` => "Eve's Role"
+  `"Lee"`, `"sam"`               => "sam"
+  `"Lee"`, `"Eve"`               => none
+  `"holder":3`, `"holder":9`     => none
+}
+
 // This has every field, as the page's first version wrote it.
 const first_version = [
   `{"fleet":{"roles":[[4,{"name":"Sales","needs":{"system":"mac","processor":"fast","memory":8,`,

@@ -15,6 +15,8 @@ import ./rules/plan { Plan }
 import ./rules/records { Budget }
 import ./rules/workshop { StartDate }
 
+const storage_key = "hand-me-downs"
+
 pub data Proposal { plan: Plan, helped_without_chains: Int }
 pub type Answer = pending | ready(Proposal) | no_time(minutes: Int)
 
@@ -22,10 +24,14 @@ var first_visit = Document { fleet: example_fleet(next_monday()), is_example: tr
 var history = History<Document>.new(max_steps: 100)
 
 // Undo would erase what another tab has done, so that tab's change ends the history.
-live store = storage.slot("hand-me-downs", @first_visit, on.outside_change: @history.clear())
+live store = storage.slot(storage_key, @first_visit, on.outside_change: @history.clear())
+
+// The slot moves a text that it can't read to this key, when it next saves.
+live set_aside = storage.slot("{storage_key}.unread", "", from_text: as_text, to_text: as_saved)
 
 pub live whole = @store.value
 pub live is_unreadable = @store.is_unreadable
+pub live has_unread_work = @store.is_unreadable or @set_aside.found is not none
 pub live current = @store.value.fleet
 pub live is_example = @store.value.is_example
 pub live can_undo = @history.can_undo()
@@ -36,6 +42,14 @@ pub var answer = Answer.pending
 pub var is_planning = true
 
 pub live latest: Plan? = if @answer is :ready(proposal) { proposal.plan } else { none }
+
+fn as_text(saved: Str) -> Text? { saved }
+
+fn as_saved(text: Text) -> Text { text }
+
+pub fn unread_work() -> Text? {
+  if @store.is_unreadable { Storage.get(:local, storage_key) } else { @set_aside.found }
+}
 
 pub fn next_monday() -> StartDate {
   monday = locale.local_date(Clock.now())?.monday().plus_days(7) else panic("the clock is wrong")

@@ -5,7 +5,7 @@ import json
 import uploads
 import widgets/menus { MenuItem }
 import widgets/toasts
-import ../document { Document, read_copy }
+import ../document { Document, read_copy, repeated_name_in }
 import ../example { blank_fleet, example_fleet }
 import ../state
 import ./inventory
@@ -28,6 +28,11 @@ pub view FileMenu() {
   <menus.Menu class="ghost icon" aria-label="More">
     view label() { <Icon name={icons.ellipsis}/> }
     <MenuItem on.click={download_inventory()}>"Download the inventory as CSV"</MenuItem>
+    if state.has_unread_work {
+      <MenuItem on.click={download_unread_work()}>
+        "Download the work that couldn't be read"
+      </MenuItem>
+    }
     <MenuItem on.click={start_afresh()}>"Start with an empty fleet"</MenuItem>
     <MenuItem on.click={load_example()}>"Load the example"</MenuItem>
   </menus.Menu>
@@ -41,11 +46,21 @@ fn download_inventory() {
   Files.download(File([inventory.to_csv(state.current)], "inventory.csv"))
 }
 
+pub fn download_unread_work() {
+  Files.download(File([state.unread_work() else return], "unread-laptop-plan.json"))
+}
+
 action open_copy(file: File) {
   queue if running
 
-  if await Files.read_text(file) is some(text) and read_copy(text) is some(opened) {
+  contents = await Files.read_text(file)
+  if contents is some(text) and read_copy(text) is some(opened) {
     replace_with(opened)
+  } else if contents is some(text) and repeated_name_in(text) is some(name) {
+    toasts.show(
+      "That copy has “{name}” twice. Change one in a text editor, and open it again.",
+      kind: :error,
+    )
   } else {
     toasts.show("That isn't a copy that this page saved, or it has been damaged.", kind: :error)
   }

@@ -34,7 +34,9 @@ test "a file in which someone holds two laptops, or that isn't JSON, is refused"
 test "a file in which two laptops have one tag is refused, and the plan stays" {
   tab = open_with(office(2000))
   open_file(tab, json.encode(Document { fleet: office(0) }).replace("Ana-1", "Eve-1"))
-  expect tab.is_visible("That isn't a copy that this page saved, or it has been damaged.")
+  expect tab.is_visible(
+    "That copy has “Eve-1” twice. Change one in a text editor, and open it again."
+  )
   expect headline(tab) == "1 new laptop helps 3 of 3 people" and tab.is_disabled("Undo")
 }
 

@@ -7,9 +7,12 @@ import ./screens { Screen }
 
 pub view ExampleNotice() {
   if state.is_unreadable {
-    <p class="alert warning" role="alert">
-      "What this browser had saved can't be read. Open a saved copy if you have one."
-    </p>
+    <div class="alert warning notice" role="alert">
+      <p>"What this browser had saved can't be read. Open a saved copy if you have one."</p>
+      <button class="small" on.click={file_menu.download_unread_work()}>
+        "Download what was saved"
+      </button>
+    </div>
   }
   if state.is_example {
     <div class="alert primary notice screen-only">
