@@ -1,6 +1,7 @@
 import test_tabs { BrowserTab, css }
 import ../pages { open_with }
-import ../rules/fixtures { add_model, add_person, office }
+import ../rules/fixtures { add_model, add_person, empty_fleet, office }
+import ../rules/records { Money }
 import ../rules/specs { Needs }
 
 with test_tabs
@@ -37,4 +38,18 @@ test "with no budget there's nothing to buy" {
   tab = open_with(office(0))
   tab.click("Purchases")
   expect tab.is_visible("This plan buys nothing.") and tab.is_disabled("Download CSV")
+}
+
+test "the printed list has every line, however many models are bought" {
+  var team = empty_fleet(1_000_000)
+  for memory in 1..=60 {
+    add_model(edit team, "Model {memory}", memory, Money.units(10_000 * memory))
+    add_person(edit team, "Person {memory}", Needs { memory }, none)
+  }
+
+  tab = open_with(team)
+  tab.click("Purchases")
+  tab.click("Price")
+  tab.set_printing(true)
+  expect tab.texts(css("td b")) == List.filled_by(60, index => "Model {index + 1}")
 }
