@@ -6,6 +6,9 @@ import ../rules/plan { Plan }
 import ./export_buttons { ExportButtons }
 
 pub view PurchaseList(plan: Plan) {
+  // There's only one page, since another wouldn't be printed. A table with no pages won't do, as it
+  // draws only the rows that are in view.
+  var query = data_table.Query { page_size: 1_000_000 }
   live orders = purchases.orders_of(plan)
   live columns = [
     column("model", "Model"),
@@ -14,7 +17,14 @@ pub view PurchaseList(plan: Plan) {
     column("price", "Price"),
     column("total", "Total"),
   ]
-  live table = data_table.table(@orders, order => order.model, @columns, default_sort: "-total")
+  live table = data_table.table(
+    @orders,
+    order => order.model,
+    @columns,
+    query: @query,
+    default_sort: "-total",
+    on.query: @query = value,
+  )
 
   <section class="stack">
     <header class="heading">
@@ -35,7 +45,6 @@ pub view PurchaseList(plan: Plan) {
           }
         }
       </data_table.Table>
-      if @table.page_count > 1 { <data_table.Footer table={@table}/> }
       <p class="grand-total">
         "{@orders.sum(order => order.quantity).with_noun("laptop", "laptops")} for "
         <b>{words.money(plan.fleet, plan.cost())}</b>
