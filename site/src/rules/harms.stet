@@ -1,5 +1,7 @@
 // What must never happen to someone during a rollout. These are worded from their side, and are
 // proved to follow from the rules on Plan.
+import ./fit { is_in_need }
+import ./fleet { Fleet }
 import ./ids { LaptopId, PersonId }
 import ./plan { Plan }
 import ./specs { Hardware }
@@ -92,6 +94,19 @@ pub proof fn nobody_gets_too_little(plan: Plan, me: PersonId) {
       Hardware { specs: laptop.specs, age, is_faulty: laptop.is_faulty }.meets(needs)
     }
     none => true
+  }
+}
+
+// I count as in need just when I have no laptop that's good enough for my role. So I'm neither
+// passed over, nor given money that someone else needed.
+pub proof fn need_is_judged_fairly(fleet: Fleet, me: PersonId) {
+  require fleet.people.has(me)
+
+  spec needs = fleet.roles[fleet.people[me].role].needs
+  claim is_in_need(fleet, me) == not any _, laptop in fleet.laptops {
+    age = max(0, fleet.workshop.first_day.year - laptop.year)
+    laptop.holder == me
+      and Hardware { specs: laptop.specs, age, is_faulty: laptop.is_faulty }.meets(needs)
   }
 }
 
