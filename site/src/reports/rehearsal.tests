@@ -11,6 +11,7 @@ import ../rules/fleet { Fleet }
 import ../rules/ids { LaptopId, PersonId }
 import ../rules/plan { Fate }
 import ../rules/records { Money, Source }
+import ../rules/specs { Specs }
 import ./purchases
 import ./sheets { workdays_of }
 
@@ -65,6 +66,9 @@ fn rehearse(entered: Fleet) {
     }
 
     expect found == made.fate(id)
+    if entered.laptops[id].holder is some(holder) and made.moves.get(holder) is some(source) {
+      office.expect_a_fair_move(holder, source, id)
+    }
   }
 }
 
@@ -194,7 +198,7 @@ fn Office.wipe(edit self, line: Line, id: LaptopId) {
 
 fn Office.hand_over(edit self, line: Line, person: PersonId, source: Source) {
   expect not @served_at.has(person)
-  @expect_to_suit(person, source)
+  expect @is_enough_for(person, source)
   @expect_to_be_allowed(person, source)
   if @places.keys().first_where(id => @places[id] == :held(person)) is some(own) {
     expect line.note == "Then collect {@label(:used(own))}."
@@ -215,18 +219,37 @@ fn Office.hand_over(edit self, line: Line, person: PersonId, source: Source) {
   @served_at[person] = line.end
 }
 
-fn Office.expect_to_suit(self, person: PersonId, source: Source) {
-  needs = @entered.roles[@entered.people[person].role].needs
-  (has, age) = match source {
+fn Office.specs_and_age(self, source: Source) -> (Specs, Int) {
+  match source {
     :new(id) => (@entered.models[id].specs, 0)
-    :used(id) => (@entered.laptops[id].specs, @age(id))
+    :used(id) => (@entered.laptops[id].specs, max(0, @age(id)))
   }
+}
 
-  expect needs.system is none or needs.system == has.system
-  expect Int(has.processor) >= Int(needs.processor)
-  expect has.memory >= needs.memory and has.storage >= needs.storage
-  expect has.has_graphics >= needs.has_graphics and has.is_light >= needs.is_light
-  expect age <= (needs.max_age else age)
+fn Office.is_enough_for(self, person: PersonId, source: Source) -> Bool {
+  needs = @entered.roles[@entered.people[person].role].needs
+  (has, age) = @specs_and_age(source)
+  (needs.system is none or needs.system == has.system)
+    and Int(has.processor) >= Int(needs.processor)
+    and has.memory >= needs.memory
+    and has.storage >= needs.storage
+    and has.has_graphics >= needs.has_graphics
+    and has.is_light >= needs.is_light
+    and age <= (needs.max_age else age)
+}
+
+// Someone whose laptop was fine loses nothing but lightness, unless they were promised that very
+// laptop. If they were promised nothing, they're disturbed only because someone else gets theirs.
+fn Office.expect_a_fair_move(self, person: PersonId, source: Source, own: LaptopId) {
+  standing = @entered.people[person].standing
+  if @entered.laptops[own].is_faulty or not @is_enough_for(person, :used(own)) { return }
+  if standing is :promised(_) { return }
+
+  ((had, old_age), (has, age)) = (@specs_and_age(:used(own)), @specs_and_age(source))
+  expect has.system == had.system and Int(has.processor) >= Int(had.processor) and age <= old_age
+  expect has.memory >= had.memory and has.storage >= had.storage
+  expect has.has_graphics >= had.has_graphics
+  expect standing == :promised_any or @places[own] is :held(_)
 }
 
 fn Office.expect_to_be_allowed(self, person: PersonId, source: Source) {
