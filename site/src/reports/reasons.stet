@@ -53,7 +53,7 @@ fn why_not(plan: Plan, person: PersonId, promised: Source) -> Text {
 
   if laptop.holder == person { return "They have it already." }
   if not fit.can_be_reused(plan.fleet, laptop) { return "It's too old to be passed on." }
-  holder = plan.fleet.people[laptop.holder else return "It's promised to someone else too."]
+  holder = plan.fleet.people[laptop.holder else panic("a promise of usable stock is always kept")]
   if holder.standing == :excluded {
     "{holder.name} has it, and is excluded."
   } else {
