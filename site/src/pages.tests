@@ -27,3 +27,10 @@ pub fn cells(tab: BrowserTab, name: Str) -> Text {
   wait_for_plan(tab)
   tab.texts(in_row(name, css("td"))).join("|")
 }
+
+// Each promise and exclusion, as the Chains screen lists it.
+pub fn decisions(tab: BrowserTab) -> List<Text> {
+  tab.click("Chains")
+  wait_for_plan(tab)
+  tab.texts(css(".decision"))
+}

@@ -1,6 +1,7 @@
+import json
 import test_tabs { BrowserTab, css, open_tab }
-import ../pages { cells, open_with, wait_for_plan }
-import ../rules/fixtures { office }
+import ../pages { cells, decisions, headline, open_with, wait_for_plan }
+import ../rules/fixtures { laptop_tagged, office, person_named, plain_office }
 
 with test_tabs
 
@@ -83,4 +84,55 @@ test "the pasted rows are still there if a replacement is declined" {
   tab.click("Replace the people and laptops that are here")
   tab.click("Import the rows")
   expect tab.texts(css(".row-link")) == ["Ana", "Eve", "Kit", "Sal"]
+}
+
+// Each of `people` is a name, a role, a tag and that laptop's memory.
+fn ask_to_replace(tab: BrowserTab, people: [Str]) {
+  rows = people.map(person => "\n{person},Old,2027,Windows,Standard,256")
+  tab.click("People")
+  tab.click("Import")
+  tab.paste("Rows", "Person,Role,Tag,Memory,Model,Year,System,Processor,Storage{rows.join("")}")
+  tick = "Replace the people and laptops that are here"
+  if not tab.is_checked(tick) { tab.click(tick) }
+  tab.click("Import the rows")
+}
+
+const respelled_office = ["SAL,Sal's role,S1,4", "ana,Ana's role,A1,8", "Eve,Eve's role,e1,16"]
+
+fn office_with_decisions() -> Fleet {
+  var team = plain_office()
+  team.set_standing(person_named(team, "Sal"), :excluded)
+  team.set_standing(person_named(team, "Ana"), :promised(:used(laptop_tagged(team, "E1"))))
+  team
+}
+
+test "replacing everyone keeps an exclusion by name, and a promised laptop by its tag" {
+  tab = open_with(office_with_decisions())
+  ask_to_replace(tab, respelled_office)
+  tab.click("Replace")
+  expect decisions(tab) == ["SAL Excluded", "ana Promised e1 (Old)"]
+  expect headline(tab) == "1 new laptop helps 2 of 3 people"
+  tab.click("Work sheets")
+  jobs = tab.texts(css(".work-sheet li"))
+  expect jobs.size == 5 and not jobs.any(job => job.contains("SAL") or job.contains("S1"))
+}
+
+test "a promise outlasts its laptop's tag, an exclusion goes with its person, and Undo has both" {
+  tab = open_with(office_with_decisions())
+  ask_to_replace(tab, ["ana,Ana's role,A1,8", "Eve,Eve's role,E2,16"])
+  tab.click("Replace")
+  expect decisions(tab) == ["ana Promised any suitable laptop"]
+  tab.click("People")
+  expect cells(tab, "ana").ends_with("|Hand-me-down|E2 (Old)")
+  tab.click("Undo")
+  expect decisions(tab) == ["Ana Promised E1 (Old 16)", "Sal Excluded"]
+}
+
+test "what another tab decides while the page is asking is kept too" {
+  tab = open_with(plain_office())
+  ask_to_replace(tab, respelled_office)
+  theirs = json.encode(Document { fleet: office_with_decisions() })
+  tab.store(:local, "hand-me-downs", theirs, is_heard: each(true, false))
+  tab.click("Replace")
+  expect decisions(tab) == ["SAL Excluded", "ana Promised e1 (Old)"]
 }

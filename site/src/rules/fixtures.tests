@@ -66,3 +66,16 @@ pub fn laptop_tagged(fleet: Fleet, tag: Str) -> LaptopId {
 pub fn model_named(fleet: Fleet, name: Str) -> ModelId {
   fleet.models.keys().first_where(id => fleet.models[id].name == name) else panic("no such model")
 }
+
+// The office with only the one model, money for one of it, and laptops from this year.
+pub fn plain_office() -> Fleet {
+  var fleet = empty_fleet(2000)
+  add_model(edit fleet, "Big", 32, 2000)
+  for (name, tag, needed) in [("Eve", "E1", 32), ("Ana", "A1", 16), ("Sal", "S1", 8)] {
+    add_person(edit fleet, name, Needs { memory: needed }, with_memory(needed / 2), year: 2027)
+    own = laptop_tagged(fleet, "{name}-1")
+    fleet.save_laptop(own, Laptop { ..fleet.laptops[own], tag })
+  }
+
+  fleet
+}
