@@ -6,7 +6,6 @@ import uploads
 import widgets/toasts
 import ../document { Document }
 import ../example { example_fleet }
-import ../rules/fleet { Fleet }
 import ../state
 import ../views/dialogs
 import ../views/modal { FormModal }
@@ -69,9 +68,8 @@ fn download_sample() {
 
 fn import_rows(rows: Str, replaces: Bool) {
   here = state.newest().fleet
-  start = if replaces { without_inventory(here) } else { here }
   (imported, unread) = (
-    inventory.with_rows(start, rows),
+    if replaces { inventory.with_only_rows(here, rows) } else { inventory.with_rows(here, rows) },
     inventory.unread_headings(rows),
   ) catch problem {
     fail calls.invalid(problem.message)
@@ -95,7 +93,7 @@ fn import_rows(rows: Str, replaces: Bool) {
   toasts.show(
     "The fleet has {people.with_noun("person", "people")} and {laptops.with_noun("laptop", "laptops")}."
   )
-  new_roles = imported.roles.filter((id, _) => not start.roles.has(id)).map((_, role) => role.name)
+  new_roles = imported.roles.filter((id, _) => not here.roles.has(id)).map((_, role) => role.name)
   if not new_roles.is_empty() {
     warn("Under Roles, enter the needs of {locale.list(new_roles)}.")
   }
@@ -108,10 +106,3 @@ fn import_rows(rows: Str, replaces: Bool) {
 
 // This stays until it's dismissed.
 fn warn(text: Str) { toasts.show(text, kind: :warning, duration: 0s) }
-
-fn without_inventory(take fleet: Fleet) -> Fleet {
-  for id in fleet.people.keys() { fleet.remove_person(id) }
-  for id in fleet.laptops.keys() { fleet.remove_laptop(id) }
-
-  fleet
-}

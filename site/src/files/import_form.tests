@@ -2,6 +2,7 @@ import json
 import test_tabs { BrowserTab, css, open_tab }
 import ../pages { cells, decisions, headline, open_with, wait_for_plan }
 import ../rules/fixtures { laptop_tagged, office, person_named, plain_office }
+import ../rules/fleet { Fleet }
 
 with test_tabs
 

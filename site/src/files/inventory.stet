@@ -3,6 +3,7 @@
 import csv
 import unicode
 import ../reports/spreadsheet
+import ../rules/decisions { keeps_decisions }
 import ../rules/fleet { Fleet, Refusal, is_same_name }
 import ../rules/ids { PersonId }
 import ../rules/records { Laptop, Person, Role, Year }
@@ -59,6 +60,10 @@ pub data Unreadable { message: Text }
 // Returns the fleet with these rows added. A name or a tag that it already has is brought up to
 // date.
 pub fn with_rows(take fleet: Fleet, text: Str) -> Fleet fails Unreadable {
+  claim if succeeds {
+    every id, person in (old fleet).people { result.people.get(id)?.standing == person.standing }
+  }
+
   rows = read_sheet(text).rows
   if rows.is_empty() {
     fail Unreadable { message: "There are no rows under the headings." }
@@ -70,6 +75,20 @@ pub fn with_rows(take fleet: Fleet, text: Str) -> Fleet fails Unreadable {
     row.check_unrepeated("Tag", edit tags)
     add_row(edit fleet, row) catch Refusal(refusal) { fail row.problem(refusal.message()) }
   }
+
+  fleet
+}
+
+// Returns the fleet with these rows in place of its people and laptops.
+pub fn with_only_rows(fleet: Fleet, text: Str) -> Fleet fails Unreadable {
+  claim if succeeds { keeps_decisions(fleet, result) }
+
+  with_rows(without_inventory(fleet), text)
+}
+
+fn without_inventory(take fleet: Fleet) -> Fleet {
+  for id in fleet.people.keys() { fleet.remove_person(id) }
+  for id in fleet.laptops.keys() { fleet.remove_laptop(id) }
 
   fleet
 }

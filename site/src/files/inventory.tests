@@ -1,3 +1,4 @@
+import random
 import ../example { example_fleet }
 import ../planner/random_fleets { varied_fleet }
 import ../rules/fixtures { empty_fleet, laptop_tagged, monday, office, person_named }
@@ -133,4 +134,62 @@ test "whatever happened to its columns, a sheet is read rightly or refused" (
       expect read_back.map(row => row[at]) == original.map(row => row[at])
     }
   }
+}
+
+// Each person's promise or exclusion, by names and tags in lower case.
+fn decided_in(team: Fleet) -> Map<Text, Text> {
+  Map.of(
+    team.people.values(),
+    person => (
+      person.name.lower_ascii(),
+      match person.standing {
+        :promised(:used(id)) => team.laptops[id].tag.lower_ascii()
+        :promised(:new(id)) => "new {team.models[id].name}"
+        :promised_any => "any"
+        :excluded => "excluded"
+        :open => ""
+      },
+    ),
+  )
+}
+
+// What may have happened to a row since the fleet was last imported.
+type Revision = same | dropped | in_capitals | retagged | without_laptop
+
+test "no import takes a promise or an exclusion from someone who stays" (
+  seed: u32,
+  revisions: [Revision],
+  replaces: Bool,
+) {
+  team = varied_fleet(seed, 30)
+  table = table_of(team)
+  var rows: List<List<Text>> = [["Newt", "Sales"]], rng = random.new(seed)
+  for index, row in table[1..] {
+    match revisions.get(index % max(1, revisions.size)) else :same {
+      :same => rows.push(row)
+      :dropped => {}
+      :in_capitals => rows.push(row.map(cell => cell.upper_ascii()))
+      :retagged if row[3] != "" => rows.push(row[..3] + ["New {index}"] + row[4..])
+      :retagged | :without_laptop => rows.push(row[..3])
+    }
+  }
+
+  rng.shuffle(edit rows)
+  sheet = (table[..1] + rows).map(row => row.join("\t")).join("\n")
+  imported = if replaces { with_only_rows(team, sheet) } else { with_rows(team, sheet) }
+
+  (names, tags) =
+    (rows.map(row => row[0].lower_ascii()), rows.filter_map(row => row.get(3)?.lower_ascii()))
+  var expected = decided_in(team)
+  if replaces {
+    expected.retain((name, _) => names.has(name))
+    lost =
+      team.laptops.map((_, laptop) => laptop.tag.lower_ascii()).filter(tag => not tags.has(tag))
+    for _, edit decided in expected {
+      if lost.has(decided) { decided = "any" }
+    }
+  }
+
+  expected["newt"] = ""
+  expect decided_in(imported) == expected
 }
