@@ -115,9 +115,10 @@ pub fn change_if_current(offered_by: Plan, make_change: fn(edit Fleet) fails Ref
 pub fn set_budget(budget: Budget) { change(fleet => fleet.policy.budget = budget) }
 
 // The one way to bring in another document. If that would replace someone's work, it asks first,
-// and returns false if they decline.
-pub fn switch_to(
-  next: Document,
+// and returns false if they decline. `make_next` is given what's saved once they have answered,
+// since another tab may have changed it meanwhile.
+pub fn switch_to<Failure>(
+  make_next: fn(Document) -> Document fails Failure,
   question: Str = "Replace the fleet that's here?",
   detail: Str = "Undo can bring it back, but only until this tab is closed or reloaded.",
 ) -> Bool {
@@ -128,7 +129,8 @@ pub fn switch_to(
     if not is_sure { return false }
   }
 
-  if next != newest() {
+  next = make_next(newest())
+  if next != @store.value {
     // The last plan goes at once, since its ids mean other people in another document.
     @answer = :pending
     save(next)

@@ -77,5 +77,5 @@ fn load_example() {
 action replace_with(next: Document) {
   skip if running
 
-  _ = await state.switch_to(next)
+  _ = await state.switch_to(_ => next)
 }

@@ -67,24 +67,36 @@ fn download_sample() {
 }
 
 fn import_rows(rows: Str, replaces: Bool) {
-  here = state.newest().fleet
-  (imported, unread) = (
-    if replaces { inventory.with_only_rows(here, rows) } else { inventory.with_rows(here, rows) },
-    inventory.unread_headings(rows),
-  ) catch problem {
+  await bring_in(rows, replaces) catch inventory.Unreadable(problem) {
     fail calls.invalid(problem.message)
   }
+}
+
+fn bring_in(rows: Str, replaces: Bool) {
+  here = state.newest().fleet
+  var imported = if replaces {
+    inventory.with_only_rows(here, rows)
+  } else {
+    inventory.with_rows(here, rows)
+  }
+
+  unread = inventory.unread_headings(rows)
 
   if replaces {
     is_replaced = await state.switch_to(
-      Document { fleet: imported },
+      saved => {
+        if saved.fleet != here { imported = inventory.with_only_rows(saved.fleet, rows) }
+        Document { fleet: imported }
+      },
       question: "Replace the people and laptops that are here?",
-      detail: "Their promises and exclusions go too, even if they're in the new rows. "
+      detail: "Anyone who is in the new rows keeps their promise or exclusion. "
+        + "If a promised laptop's tag is gone, they're promised any suitable laptop. "
+        + "Everyone else goes, with their promises and exclusions. "
         + "Undo can bring them back, but only until this tab is closed or reloaded.",
     )
     if not is_replaced { return }
   } else {
-    state.change(fleet => fleet = imported)
+    state.change(fleet => fleet = copy imported)
   }
 
   dialogs.close()

@@ -64,7 +64,11 @@ test "an import doesn't erase someone who was added to the example, without aski
   tab.paste("Rows", "Person,Role\nKit,Sales")
   tab.click("Import the rows")
   expect tab.is_visible("Aaron")
-  expect tab.has_text(css("body"), "Their promises and exclusions go too")
+  expect tab.has_text(
+    css("body"),
+    "Anyone who is in the new rows keeps their promise or exclusion.",
+  )
+  expect tab.has_text(css("body"), "Everyone else goes, with their promises and exclusions.")
 }
 
 test "the untouched example is replaced with no question" {

@@ -3,7 +3,7 @@
 import csv
 import unicode
 import ../reports/spreadsheet
-import ../rules/decisions { keeps_decisions }
+import ../rules/decisions { keeps_decisions, with_decisions_of }
 import ../rules/fleet { Fleet, Refusal, is_same_name }
 import ../rules/ids { PersonId }
 import ../rules/records { Laptop, Person, Role, Year }
@@ -71,6 +71,10 @@ pub fn with_rows(take fleet: Fleet, text: Str) -> Fleet fails Unreadable {
 
   var names = Set<Text>(), tags = Set<Text>()
   for row in rows {
+    invariant every id, person in (old fleet).people {
+      fleet.people.get(id)?.standing == person.standing
+    }
+
     row.check_unrepeated("Person", edit names)
     row.check_unrepeated("Tag", edit tags)
     add_row(edit fleet, row) catch Refusal(refusal) { fail row.problem(refusal.message()) }
@@ -83,7 +87,7 @@ pub fn with_rows(take fleet: Fleet, text: Str) -> Fleet fails Unreadable {
 pub fn with_only_rows(fleet: Fleet, text: Str) -> Fleet fails Unreadable {
   claim if succeeds { keeps_decisions(fleet, result) }
 
-  with_rows(without_inventory(fleet), text)
+  with_decisions_of(fleet, with_rows(without_inventory(fleet), text))
 }
 
 fn without_inventory(take fleet: Fleet) -> Fleet {
@@ -99,11 +103,13 @@ pub fn unread_headings(text: Str) -> List<Text> fails Unreadable {
 }
 
 fn add_row(edit fleet: Fleet, row: Row) {
+  claim every id, person in (old fleet).people { fleet.people.get(id)?.standing == person.standing }
+
   holder: PersonId? = if row.cell("Person").is_empty() { none } else { add_person(edit fleet, row) }
   if holder is not none and required_of_laptop.all(column => row.cell(column).is_empty()) { return }
 
   tag = row.required("Tag")
-  known = fleet.laptops.keys().first_where(id => is_same_name(fleet.laptops[id].tag, tag))
+  known = fleet.laptop_tagged(tag)
   before = known.map(id => fleet.laptops[id])
   year = Year.of(row.required("Year").to_int() else 0)
     else fail row.wrong("Year", "a year, such as 2024")
@@ -124,7 +130,7 @@ fn add_person(edit fleet: Fleet, row: Row) -> PersonId {
   (name, role_name) = (row.required("Person"), row.required("Role"))
   role = fleet.roles.keys().first_where(id => is_same_name(fleet.roles[id].name, role_name))
     else fleet.save_role(none, Role { name: role_name, needs: Needs {} })
-  known = fleet.people.keys().first_where(id => is_same_name(fleet.people[id].name, name))
+  known = fleet.person_named(name)
   before = known.map(id => fleet.people[id])
   is_urgent = row.flag("Urgent", before?.is_urgent)
   fleet.save_person(known, Person { name, role, is_urgent, standing: before?.standing else :open })

@@ -1,6 +1,6 @@
 // How promises and exclusions last through changes that touch many people at once.
 import ./fleet { Fleet, is_same_name }
-import ./records { Standing }
+import ./records { Person, Standing }
 
 // Everyone whose name is in both fleets has the promise or exclusion that they had.
 pub spec fn keeps_decisions(earlier: Fleet, later: Fleet) -> Bool {
@@ -21,4 +21,36 @@ spec fn means_the_same(earlier: Fleet, was: Standing, later: Fleet, now: Standin
     or any id, laptop in later.laptops {
       is_same_name(laptop.tag, tag) and now == :promised(:used(id))
     }
+}
+
+// `later` has the same models, but people and laptops that were entered afresh. So their ids mean
+// nothing in `earlier`, and nothing has been decided about them yet.
+pub fn with_decisions_of(earlier: Fleet, later: Fleet) -> Fleet {
+  claim keeps_decisions(earlier, result)
+
+  var carried = later
+  for id, person in later.people {
+    invariant identical(carried.laptops, later.laptops)
+    invariant every other, now in carried.people {
+      later.people.get(other)?.name == now.name
+        and (_rest.has(other) or every _, was in earlier.people {
+          if is_same_name(was.name, now.name) {
+            means_the_same(earlier, was.standing, later, now.standing)
+          }
+        })
+    }
+
+    was = earlier.people[earlier.person_named(person.name) else continue]
+    standing = carried_over(earlier, was.standing, later)
+    carried.save_person(id, Person { ..person, standing }) catch _ {
+      panic("a promise that held in one fleet was refused in the other")
+    }
+  }
+
+  carried
+}
+
+fn carried_over(earlier: Fleet, standing: Standing, later: Fleet) -> Standing {
+  :promised(:used(promised)) = standing else return standing
+  :promised(:used(later.laptop_tagged(earlier.laptops[promised].tag) else return :promised_any))
 }

@@ -248,6 +248,28 @@ pub fn Fleet.set_standing(edit self, id: PersonId, standing: Standing) {
   @save_person(id, Person { ..person, standing })
 }
 
+pub fn Fleet.person_named(self, name: Str) -> PersonId? {
+  claim every id, person in @people { (result == id) == is_same_name(person.name, name) }
+  claim if result is some(id) { @people.has(id) }
+
+  for id, person in @people {
+    if is_same_name(person.name, name) { return id }
+  }
+
+  none
+}
+
+pub fn Fleet.laptop_tagged(self, tag: Str) -> LaptopId? {
+  claim every id, laptop in @laptops { (result == id) == is_same_name(laptop.tag, tag) }
+  claim if result is some(id) { @laptops.has(id) }
+
+  for id, laptop in @laptops {
+    if is_same_name(laptop.tag, tag) { return id }
+  }
+
+  none
+}
+
 pub fn Fleet.laptop_of(self, person: PersonId) -> LaptopId? {
   claim every id: LaptopId {
     (result == id) == (@laptops.get(id) is some(laptop) and laptop.holder == person)
