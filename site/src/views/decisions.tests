@@ -1,6 +1,6 @@
-import test_tabs { css }
-import ../pages { headline, open_with, wait_for_plan }
-import ../rules/fixtures { office, person_named }
+import test_tabs { BrowserTab, css, role }
+import ../pages { decisions, headline, open_with, wait_for_plan }
+import ../rules/fixtures { laptop_tagged, office, person_named, plain_office }
 
 with test_tabs
 
@@ -45,4 +45,79 @@ test "pinning a chain of the last plan doesn't undo an exclusion that was just m
   wait_for_plan(tab)
   expect tab.texts(css(".decision")) == ["Ana Excluded"]
   expect tab.has_text(css("body"), "The plan was being updated, so nothing was changed.")
+}
+
+fn press(tab: BrowserTab, button: Str) {
+  wait_for_plan(tab)
+  tab.click(button)
+}
+
+fn promise(tab: BrowserTab, name: Str, choice: Str) {
+  press(tab, "Open {name}")
+  tab.press_in("Promise them a laptop", "down")
+  tab.click(role(:option, choice))
+}
+
+type Interlude = reload | saved_copy | edited | imported | replaced
+
+// None of these is about promises, so none may change what Unpin does.
+fn go_through(tab: BrowserTab, interlude: Interlude) {
+  match interlude {
+    :reload => tab.reload()
+    :saved_copy => {
+      tab.click("Save a copy")
+      tab.click("Clear all")
+      tab.add_file("plan.json", "application/json", tab.downloads()[0].text().bytes)
+      tab.type(css("input[type=file]"), "plan.json")
+      tab.click("Replace")
+    }
+    :edited => {
+      press(tab, "Open Sal")
+      tab.click("Edit")
+      tab.click("Urgent: help them before others")
+      tab.click("Save")
+    }
+    :imported | :replaced => {
+      tab.click("More")
+      tab.click("Download the inventory as CSV")
+      tab.click("People")
+      tab.click("Import")
+      tab.paste("Rows", tab.downloads()[0].text())
+      if interlude == :replaced { tab.click("Replace the people and laptops that are here") }
+      tab.click("Import the rows")
+      if interlude == :replaced { tab.click("Replace") }
+      tab.click("Chains")
+    }
+  }
+}
+
+test "Unpin leaves the promises that were made before Pin" {
+  set_time_limit(120s)
+  var team = plain_office()
+  team.set_standing(person_named(team, "Sal"), :promised_any)
+  team.set_standing(person_named(team, "Ana"), :promised(:used(laptop_tagged(team, "E1"))))
+  tab = open_with(team)
+  tab.click("Pin chain 1")
+  go_through(tab, each(Interlude.all))
+  press(tab, "Unpin chain 1")
+  expect decisions(tab) == ["Ana Promised E1 (Old 16)", "Sal Promised any suitable laptop"]
+}
+
+test "Unpin leaves a promise that was changed after Pin" {
+  tab = open_with(plain_office())
+  tab.click("Pin chain 1")
+  promise(tab, "Sal", "any suitable laptop")
+  promise(tab, "Sal", "A1 (Old 8) from Ana")
+  press(tab, "Unpin chain 1")
+  expect decisions(tab) == ["Sal Promised A1 (Old 8)"]
+}
+
+test "Unpin releases a whole chain that was promised one by one" {
+  tab = open_with(plain_office())
+  promise(tab, "Eve", "a new Big")
+  promise(tab, "Ana", "E1 (Old 16) from Eve")
+  promise(tab, "Sal", "A1 (Old 8) from Ana")
+  expect decisions(tab).size == 3
+  press(tab, "Unpin chain 1")
+  expect decisions(tab) == []
 }
