@@ -31,6 +31,8 @@ fn follow(fleet: Fleet, moves: Moves, first: PersonId) -> Chain {
   Chain { links }
 }
 
+pub fn Chain.moves(self) -> Moves { Map.of(@links, link => (link.person, link.gets)) }
+
 fn Chain.is_urgent(self, fleet: Fleet) -> Bool {
   @links.any(link => fleet.people[link.person].is_urgent)
 }

@@ -1,5 +1,6 @@
 // How promises and exclusions last through changes that touch many people at once.
 import ./fleet { Fleet, is_same_name }
+import ./plan { Moves }
 import ./records { Person, Standing }
 
 // Everyone whose name is in both fleets has the promise or exclusion that they had.
@@ -53,4 +54,17 @@ pub fn with_decisions_of(earlier: Fleet, later: Fleet) -> Fleet {
 fn carried_over(earlier: Fleet, standing: Standing, later: Fleet) -> Standing {
   :promised(:used(promised)) = standing else return standing
   :promised(:used(later.laptop_tagged(earlier.laptops[promised].tag) else return :promised_any))
+}
+
+// `chain` has the laptop that each of a chain's people gets.
+pub fn is_pinned(fleet: Fleet, chain: Moves) -> Bool {
+  chain.all((id, source) => fleet.people.get(id)?.standing == :promised(source))
+}
+
+pub fn pin(edit fleet: Fleet, chain: Moves) {
+  for id, source in chain { fleet.set_standing(id, :promised(source)) }
+}
+
+pub fn unpin(edit fleet: Fleet, chain: Moves) {
+  for id, _ in chain { fleet.set_standing(id, :open) }
 }

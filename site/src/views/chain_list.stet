@@ -5,6 +5,7 @@ import text_search
 import ../planner/chains { Chain, Link, chains_of }
 import ../reports/outcomes
 import ../reports/words
+import ../rules/decisions
 import ../rules/fit
 import ../rules/fleet { Fleet }
 import ../rules/ids { LaptopId }
@@ -86,8 +87,7 @@ view ChainCard(plan: Plan, chain: Chain, number: Int) {
 }
 
 view PinButton(plan: Plan, chain: Chain, number: Int) {
-  is_pinned =
-    chain.links.all(link => plan.fleet.people[link.person].standing == :promised(link.gets))
+  is_pinned = decisions.is_pinned(plan.fleet, chain.moves())
   verb = if is_pinned { "Unpin" } else { "Pin" }
 
   <button
@@ -101,12 +101,11 @@ view PinButton(plan: Plan, chain: Chain, number: Int) {
 }
 
 fn set_pinned(plan: Plan, chain: Chain, is_pinned: Bool) {
-  state.change_if_current(
-    plan,
-    fleet => for link in chain.links {
-      fleet.set_standing(link.person, if is_pinned { :promised(link.gets) } else { :open })
-    },
-  )
+  state.change_if_current(plan, fleet => if is_pinned {
+    decisions.pin(edit fleet, chain.moves())
+  } else {
+    decisions.unpin(edit fleet, chain.moves())
+  })
 }
 
 view Handover(plan: Plan, link: Link) {
