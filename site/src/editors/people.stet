@@ -101,7 +101,8 @@ pub view PersonForm(id: PersonId?) {
   live saved: Person? = if id is some(known) { state.current.people.get(known) } else { none }
 
   fn save(name: Name, role: RoleId, is_urgent: Bool) {
-    person = Person { name: name.trim(), role, is_urgent, standing: @saved?.standing else :open }
+    before = @saved else Person { name, role }
+    person = Person { ..before, name: name.trim(), role, is_urgent }
     dialogs.finish(fleet => fleet.save_person(id, person))
   }
 

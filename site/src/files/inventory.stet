@@ -131,9 +131,9 @@ fn add_person(edit fleet: Fleet, row: Row) -> PersonId {
   role = fleet.roles.keys().first_where(id => is_same_name(fleet.roles[id].name, role_name))
     else fleet.save_role(none, Role { name: role_name, needs: Needs {} })
   known = fleet.person_named(name)
-  before = known.map(id => fleet.people[id])
-  is_urgent = row.flag("Urgent", before?.is_urgent)
-  fleet.save_person(known, Person { name, role, is_urgent, standing: before?.standing else :open })
+  before = known.map(id => fleet.people[id]) else Person { name, role }
+  is_urgent = row.flag("Urgent", before.is_urgent)
+  fleet.save_person(known, Person { ..before, name, role, is_urgent })
 }
 
 // The cells are trimmed, and are listed under their names in `all_columns`.

@@ -1,7 +1,7 @@
 // How promises and exclusions last through changes that touch many people at once.
-import ./fleet { Fleet, is_same_name }
+import ./fleet { Fleet, Refusal, is_same_name }
 import ./plan { Moves }
-import ./records { Person, Standing }
+import ./records { BeforePin, Person, Source, Standing }
 
 // Everyone whose name is in both fleets has the promise or exclusion that they had.
 pub spec fn keeps_decisions(earlier: Fleet, later: Fleet) -> Bool {
@@ -43,7 +43,8 @@ pub fn with_decisions_of(earlier: Fleet, later: Fleet) -> Fleet {
 
     was = earlier.people[earlier.person_named(person.name) else continue]
     standing = carried_over(earlier, was.standing, later)
-    carried.save_person(id, Person { ..person, standing }) catch _ {
+    before_pin = if standing is :promised(_) { was.before_pin } else { none }
+    carried.save_person(id, Person { ..person, standing, before_pin }) catch _ {
       panic("a promise that held in one fleet was refused in the other")
     }
   }
@@ -61,10 +62,78 @@ pub fn is_pinned(fleet: Fleet, chain: Moves) -> Bool {
   chain.all((id, source) => fleet.people.get(id)?.standing == :promised(source))
 }
 
+// Promises each person their laptop, and notes what they had, unless it's promised to them already.
 pub fn pin(edit fleet: Fleet, chain: Moves) {
-  for id, source in chain { fleet.set_standing(id, :promised(source)) }
+  claim if succeeds {
+    every id, was in (old fleet).people { is_after_pin(was, chain.get(id), fleet.people.get(id)) }
+  }
+
+  for id, source in chain {
+    invariant every other, was in (old fleet).people {
+      is_after_pin(
+        was,
+        if _rest.has(other) { none } else { chain.get(other) },
+        fleet.people.get(other),
+      )
+    }
+
+    person = fleet.people.get(id) else fail Refusal.missing
+    if person.standing == :promised(source) { continue }
+    before_pin =
+      BeforePin.all.first_where(it => it.standing == person.standing) else fail Refusal.outdated
+    fleet.save_person(id, Person { ..person, standing: :promised(source), before_pin })
+  }
 }
 
+spec fn is_after_pin(was: Person, gets: Source?, now: Person?) -> Bool {
+  if gets is some(source) and was.standing != :promised(source) {
+    now?.standing == :promised(source) and now?.before_pin?.standing == was.standing
+  } else {
+    now == was
+  }
+}
+
+// Takes away what pinning added to the chain. If that was nothing, it releases everyone in it.
 pub fn unpin(edit fleet: Fleet, chain: Moves) {
-  for id, _ in chain { fleet.set_standing(id, :open) }
+  require is_pinned(fleet, chain)
+
+  // No exclusion is lifted, and nobody outside the chain is touched.
+  claim every id, was in (old fleet).people {
+    if was.standing == :excluded or not chain.has(id) { fleet.people.get(id) == was }
+  }
+
+  // If pinning added to the chain, whoever it didn't promise anything keeps their promise.
+  spec was_added_to = any id, was in (old fleet).people {
+    chain.has(id) and was.before_pin is not none
+  }
+
+  claim if succeeds {
+    every id, was in (old fleet).people {
+      if chain.has(id) {
+        fleet.people.get(id)?.standing == after_unpin(was, was_added_to)
+      }
+    }
+  }
+
+  has_pins = chain.any((id, _) => fleet.people[id].before_pin is not none)
+  prove has_pins == was_added_to
+  for id, _ in chain {
+    invariant every other, was in (old fleet).people {
+      if chain.has(other) and not _rest.has(other) {
+        fleet.people.get(other)?.standing == after_unpin(was, was_added_to)
+      } else {
+        fleet.people.get(other) == was
+      }
+    }
+
+    if fleet.people[id].before_pin is some(before) {
+      fleet.set_standing(id, before.standing)
+    } else if not has_pins {
+      fleet.set_standing(id, :open)
+    }
+  }
+}
+
+spec fn after_unpin(was: Person, was_added_to: Bool) -> Standing {
+  if was_added_to { was.before_pin?.standing else was.standing } else { :open }
 }

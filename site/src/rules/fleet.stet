@@ -244,8 +244,13 @@ pub fn Fleet.save_technician(edit self, name: Text?, technician: Technician) {
 }
 
 pub fn Fleet.set_standing(edit self, id: PersonId, standing: Standing) {
+  claim if succeeds { @people.get(id)?.standing == standing } else { identical(self, old self) }
+  claim every other: PersonId {
+    other == id or @people.get(other) == (old @people).get(other)
+  }
+
   person = @people.get(id) else fail Refusal.missing
-  @save_person(id, Person { ..person, standing })
+  @save_person(id, person.with_standing(standing))
 }
 
 pub fn Fleet.person_named(self, name: Str) -> PersonId? {
@@ -310,6 +315,6 @@ pub fn Fleet.remove_model(edit self, id: ModelId) {
 // Someone who was promised a laptop that has gone is still owed one.
 fn Fleet.loosen_promises_of(edit self, source: Source) {
   for _, edit person in @people {
-    if person.standing == :promised(source) { person.standing = :promised_any }
+    if person.standing == :promised(source) { person = person.with_standing(:promised_any) }
   }
 }

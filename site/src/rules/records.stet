@@ -40,7 +40,25 @@ pub type Standing = open | excluded | promised_any | promised(Source)
 
 pub fn Standing.is_promise(self) -> Bool { self is :promised_any | :promised(_) }
 
-pub data Person { name: Name, role: RoleId, is_urgent: Bool = false, standing: Standing = :open }
+// The standings that pinning a chain can turn into a promise of a certain laptop.
+pub table BeforePin | standing: Standing {
+  open              | :open
+  promised_any      | :promised_any
+}
+
+// `before_pin` is none unless their promise was made by pinning a chain, and hasn't changed since.
+pub data Person {
+  name: Name,
+  role: RoleId,
+  is_urgent: Bool = false,
+  standing: Standing = :open,
+  before_pin: BeforePin? = none,
+}
+
+// Whatever replaces a pinned promise is no longer Unpin's to take away.
+pub fn Person.with_standing(self, standing: Standing) -> Person {
+  Person { ..self, standing, before_pin: none }
+}
 
 // A laptop that's handed in at `retire_age` or older is retired, and not passed on.
 pub data Policy { budget: Budget = 0, currency: Currency = :usd, retire_age: Years = 6 }
