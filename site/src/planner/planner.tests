@@ -1,8 +1,8 @@
 import ../rules/fixtures {
-  add_model, add_person, add_spare, empty_fleet, laptop_tagged, model_named, office, person_named,
-  with_memory,
+  add_model, add_person, add_spare, crossed_fleet, empty_fleet, laptop_tagged, model_named, office,
+  person_named, with_everyone_promised, with_memory,
 }
-import ../rules/records { Person }
+import ../rules/records { Budget, Person }
 import ../rules/specs { Needs, Specs }
 
 // Each chain, as its first laptop and then its people.
@@ -65,6 +65,22 @@ test "two people who want each other's laptops can't swap, but one purchase help
   expect outline(team) == []
   team.policy.budget = 800
   expect outline(team) == ["Small: Wen Mo"]
+}
+
+test "the dearer purchase is made in each loop where it starts the longer chain" {
+  team = each(with_everyone_promised(crossed_fleet(1, 2400)), crossed_fleet(1, 2400))
+  expect outline(team).sorted() == [
+    "Mac Light: Mac seller 1 Mac engineer 1 Mac recruit 1",
+    "Windows Light: Windows seller 1 Windows engineer 1 Windows recruit 1",
+  ]
+}
+
+test "that holds however many of each person there are, and whatever the last plan was" {
+  (copies, budget) = each<(Int, Budget)>((5, 12_000), (50, 120_000))
+  last_moves = make_plan(crossed_fleet(copies, each<Budget>(0, 2200))).moves
+  made = make_plan(crossed_fleet(copies, budget), last_moves: last_moves)
+  expect made.moves.count((_, source) => source is :new(_)) == 2 * copies
+  expect count_helped(made.fleet, made.moves) == 6 * copies and made.cost() == budget
 }
 
 test "someone whose laptop is fine is moved up only if that frees it for someone else" {

@@ -3,7 +3,7 @@ import time { Date }
 import ./fleet { Fleet }
 import ./ids { LaptopId, ModelId, PersonId, RoleId }
 import ./records { Budget, Laptop, Model, Person, Price, Role, Year }
-import ./specs { Gigabytes, Needs, Specs }
+import ./specs { Gigabytes, Needs, Specs, System }
 import ./workshop { Technician, Workshop, on_the_hour }
 
 pub const monday = Date { year: 2027, month: 1, day: 11 }
@@ -76,6 +76,32 @@ pub fn plain_office() -> Fleet {
     own = laptop_tagged(fleet, "{name}-1")
     fleet.save_laptop(own, Laptop { ..fleet.laptops[own], tag })
   }
+
+  fleet
+}
+
+// On each of two systems, engineers and sellers could use each other's laptops. A Heavy is cheaper,
+// but only a Light starts a chain that reaches the recruit too.
+pub fn crossed_fleet(copies: Int, budget: Budget) -> Fleet {
+  var fleet = empty_fleet(budget)
+  for (system, name) in [(System.windows, "Windows"), (System.mac, "Mac")] {
+    heavy = Specs { ..with_memory(32), system }
+    light = Specs { ..with_memory(16), system, is_light: true }
+    fleet.save_model(none, Model { name: "{name} Heavy", specs: heavy, price: 1000 })
+    fleet.save_model(none, Model { name: "{name} Light", specs: light, price: 1200 })
+    sales = Needs { system, memory: 16, is_light: true }
+    for number in 1..=copies {
+      add_person(edit fleet, "{name} engineer {number}", Needs { system, memory: 32 }, light, year: 2027)
+      add_person(edit fleet, "{name} seller {number}", sales, heavy, year: 2027)
+      add_person(edit fleet, "{name} recruit {number}", sales, none)
+    }
+  }
+
+  fleet
+}
+
+pub fn with_everyone_promised(take fleet: Fleet) -> Fleet {
+  for id in fleet.people.keys() { fleet.set_standing(id, :promised_any) }
 
   fleet
 }

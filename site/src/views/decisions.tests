@@ -1,6 +1,8 @@
 import test_tabs { BrowserTab, css, role }
 import ../pages { decisions, headline, open_with, wait_for_plan }
-import ../rules/fixtures { laptop_tagged, office, person_named, plain_office }
+import ../rules/fixtures {
+  crossed_fleet, laptop_tagged, office, person_named, plain_office, with_everyone_promised,
+}
 
 with test_tabs
 
@@ -26,6 +28,13 @@ test "a promise that the budget no longer covers is flagged until it's released"
   tab.click("Release the promise to Eve")
   wait_for_plan(tab)
   expect tab.count(css(".alert.danger")) == 0
+}
+
+test "no promise is called unaffordable when the dearer models would keep them all" {
+  tab = open_with(with_everyone_promised(crossed_fleet(1, 2400)))
+  expect tab.texts(css(".alert.danger p")) == []
+  expect headline(tab) == "2 new laptops help 6 of 6 people"
+  expect tab.texts(css(".figures dd"))[0] == "$2,400"
 }
 
 test "clearing an exclusion brings someone back" {
