@@ -1,7 +1,10 @@
 import ../rules/fit
+import ../rules/fixtures { empty_fleet, with_everyone_promised }
 import ../rules/ids { LaptopId, ModelId, PersonId }
 import ../rules/plan { Plan, cost_of }
-import ../rules/records { Source }
+import ../rules/records { Money, Source }
+import ../rules/specs { System }
+import ./looped_fleets { add_crossed_team, ringed_fleet }
 import ./planner { make_plan }
 import ./random_fleets { each_fleet, random_fleet, varied_fleet }
 
@@ -96,6 +99,67 @@ test "on small fleets the search nearly always does as well as trying everything
 test "on these small, varied fleets the search does as well as trying everything" {
   set_time_limit(120s)
   for seed in u32(0)..3000 { expect people_missed(varied_fleet(seed, 6)) == 0 }
+}
+
+fn count_waiting(team: Fleet, moves: Moves) -> Int {
+  team.people.count((id, _) => fit.is_in_need(team, id) and not moves.has(id))
+}
+
+test "the least money that can help everyone in rings of roles does, promised or not" {
+  set_time_limit(120s)
+  (most, fleets) = each<(Int, u32)>((1, 200), (3, 200), (8, 40), (40, 4))
+  var missed = List<u32>()
+  for seed in 0..fleets {
+    drawn = ringed_fleet(seed, most)
+    team = if seed % 2 == 0 { drawn } else { with_everyone_promised(drawn) }
+    if count_waiting(team, make_plan(team).moves) > 0 { missed.push(seed) }
+  }
+
+  expect missed == []
+}
+
+// The least that helps everyone in need, by trying everything. It's none if nothing does.
+fn least_cost(team: Fleet, undecided: [PersonId], moves: Moves) -> Money? {
+  person = undecided.first() else {
+    return if moves.all((id, _) => has_a_start(team, moves, id)) {
+      cost_of(team, moves)
+    } else {
+      none
+    }
+  }
+
+  var costs = List<Money?>()
+  if not fit.is_in_need(team, person) { costs.push(least_cost(team, undecided[1..], moves)) }
+  for source in all_sources(team) {
+    if not may_have(team, person, source) or (source is :used(_) and moves.values().has(source)) {
+      continue
+    }
+
+    var more = moves
+    more[person] = source
+    costs.push(least_cost(team, undecided[1..], more))
+  }
+
+  costs.filter_map(cost => cost).min()
+}
+
+test "the least money that can help each of three crossed teams helps them all together" {
+  set_time_limit(120s)
+  var missed = List<u32>()
+  for seed in u32(0)..400 {
+    var company = empty_fleet(0)
+    for system in System.all {
+      var team = empty_fleet(0)
+      add_crossed_team(edit team, seed, system)
+      add_crossed_team(edit company, seed, system)
+      company.policy.budget += least_cost(team, team.people.keys(), Map())
+        else panic("one model suits everyone")
+    }
+
+    if count_waiting(company, make_plan(company).moves) > 0 { missed.push(seed) }
+  }
+
+  expect missed == []
 }
 
 fn is_to_be_had(plan: Plan, source: Source) -> Bool {

@@ -91,7 +91,13 @@ pub fn crossed_fleet(copies: Int, budget: Budget) -> Fleet {
     fleet.save_model(none, Model { name: "{name} Light", specs: light, price: 1200 })
     sales = Needs { system, memory: 16, is_light: true }
     for number in 1..=copies {
-      add_person(edit fleet, "{name} engineer {number}", Needs { system, memory: 32 }, light, year: 2027)
+      add_person(
+        edit fleet,
+        "{name} engineer {number}",
+        Needs { system, memory: 32 },
+        light,
+        year: 2027,
+      )
       add_person(edit fleet, "{name} seller {number}", sales, heavy, year: 2027)
       add_person(edit fleet, "{name} recruit {number}", sales, none)
     }
