@@ -6,12 +6,16 @@
 // makes the purchase that does the most good for its price.
 import ../rules/plan { Moves }
 import ./market { Market, Offer }
-import ./order { Bid, forward_bids }
+import ./order { Bid, forward_bids, ranks_in }
 
 // What a taker would end up with: a lot, a purchase for which `paid` was paid, or neither.
 data Holding { lot: Size? = none, paid: Int? = none, value: Int = 0 }
 
-pub type Allocation { order: List<Size>, bids: List<List<Bid>>, holdings: List<Holding> }
+pub type Allocation {
+  pub readonly order: List<Size>,
+  bids: List<List<Bid>>,
+  holdings: List<Holding>,
+}
 
 // What comes of freeing a lot. `first` is who takes it, or none if it's best left in stock.
 // `refund` is the price of the purchase that the ripple's last person no longer needs.
@@ -123,6 +127,26 @@ fn Allocation.apply(edit self, market: Market, start: Start, ripples: [Ripple]) 
   while freed is some(lot) and ripples[lot].first is some(offer) {
     freed = replace(edit @holdings[offer.taker], Holding { lot, value: offer.value }).lot
   }
+}
+
+// Those whose laptop would do some good if it could go to someone earlier in the order, with the
+// most promising first.
+pub fn Allocation.held_back(self, market: Market) -> List<Size> {
+  rank = ranks_in(@order)
+  var gains = List.filled(@order.size, 0)
+  for ripples in Aim.all.map(aim => @ripples(market, aim)) {
+    for lot in market.lots {
+      holder = lot.holder else continue
+      for offer in lot.offers {
+        if rank[offer.taker] >= rank[holder] { continue }
+        holding = @holdings[offer.taker]
+        onward = holding.lot.map(freed => ripples[freed].gain) else 0
+        gains[holder] = max(gains[holder], offer.value - holding.value + onward)
+      }
+    }
+  }
+
+  @order.filter(taker => gains[taker] > 0).sorted_by(taker => -gains[taker])
 }
 
 pub fn Allocation.moves(self, market: Market) -> Moves {

@@ -76,6 +76,17 @@ pub fn Market.without_hand_me_downs(self) -> Market {
   market
 }
 
+// The same model would be bought for both, and the same people could use either one's laptop.
+pub fn Market.are_alike(self, one: Size, other: Size) -> Bool {
+  @takers[one].purchase?.model == @takers[other].purchase?.model
+    and @heirs_of(one) == @heirs_of(other)
+}
+
+fn Market.heirs_of(self, holder: Size) -> List<Size> {
+  own = @takers[holder].own else return []
+  @lots[own].offers.map(offer => offer.taker).filter(taker => taker != holder)
+}
+
 // What one person would accept. If their laptop is fine, then `to_beat` describes it.
 type Wish {
   person: PersonId,

@@ -2,15 +2,15 @@
 // such loop, the planner puts people in an order, and lets laptops move only forward in it.
 import ./market { Market }
 
+const whole_share = 1_000_000
+
 // An offer, as its taker sees it.
 pub data Bid { lot: Size, value: Int }
 
 // For each taker, the offers of lots that are in stock, are their own, or come from someone
 // earlier.
 pub fn forward_bids(market: Market, order: [Size]) -> List<List<Bid>> {
-  var rank = List.filled(market.takers.size, 0)
-  for position, taker in order { rank[taker] = position }
-
+  rank = ranks_in(order)
   var bids = List.filled(market.takers.size, List<Bid>())
   for index, lot in market.lots {
     earliest = lot.holder.map(holder => rank[holder]) else 0
@@ -21,6 +21,14 @@ pub fn forward_bids(market: Market, order: [Size]) -> List<List<Bid>> {
   }
 
   bids
+}
+
+// Each taker's position in the order.
+pub fn ranks_in(order: [Size]) -> List<Int> {
+  var rank = List.filled(order.size, 0)
+  for position, taker in order { rank[taker] = position }
+
+  rank
 }
 
 // An order that rules out only offers that are part of a loop. It's the reverse of the order in
@@ -45,6 +53,20 @@ pub fn passing_order(market: Market, first: [Size]) -> List<Size> {
   }
 
   left.reversed()
+}
+
+// Those who can be bought a laptop, by how small a share of the hand-me-downs they'd get if each
+// were split among all who could use it. Where too few go round, someone needs a purchase anyway,
+// so opening a loop there costs nothing more, even if theirs is the dearer model.
+pub fn worst_supplied_first(market: Market) -> List<Size> {
+  var shares = List.filled(market.takers.size, 0)
+  for lot in market.lots {
+    rivals = lot.offers.filter(offer => lot.holder != offer.taker)
+    for offer in rivals { shares[offer.taker] += whole_share / rivals.size }
+  }
+
+  buyers = cheapest_first(market).filter(taker => market.takers[taker].purchase is not none)
+  buyers.sorted_by(taker => shares[taker])
 }
 
 fn cheapest_first(market: Market) -> List<Size> {
