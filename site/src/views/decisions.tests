@@ -37,6 +37,27 @@ test "no promise is called unaffordable when the dearer models would keep them a
   expect tab.texts(css(".figures dd"))[0] == "$2,400"
 }
 
+test "wherever an unkept promise is explained, the page says that it doesn't try every plan" {
+  tab = open_with(with_everyone_promised(crossed_fleet(1, 2399)))
+  expect headline(tab) == "2 new laptops help 5 of 6 people"
+  expect tab.texts(css(".figures dd"))[0] == "$2,200"
+  reason =
+    "A new Mac Light costs $1,200, and $199 is left. The page tries many plans, but not every one."
+  expect tab.texts(css(".alert.danger p"))
+    == ["The promise to Mac recruit 1 isn't kept. Promised any suitable laptop. {reason}"]
+  expect tab.texts(css(".waiter small")) == [reason]
+  tab.click("Open Mac recruit 1")
+  expect tab.texts(css(".verdict")) == ["The promise isn't kept. {reason}"]
+}
+
+test "it doesn't say so if the promised laptop is ruled out" {
+  var team = plain_office()
+  team.set_standing(person_named(team, "Ana"), :promised(:used(laptop_tagged(team, "E1"))))
+  team.set_standing(person_named(team, "Eve"), :excluded)
+  expect open_with(team).texts(css(".alert.danger p"))
+    == ["The promise to Ana isn't kept. Promised E1 (Old 16). Eve has it, and is excluded."]
+}
+
 test "clearing an exclusion brings someone back" {
   var team = office(2000)
   team.set_standing(person_named(team, "Eve"), :excluded)
