@@ -1,5 +1,6 @@
 import messages
 import ../planner/planner { make_plan }
+import ../planner/random_fleets { each_fleet }
 import ../rules/fixtures {
   add_person, laptop_tagged, model_named, office, person_named, with_memory,
 }
@@ -39,4 +40,26 @@ test "there may be nothing to buy" {
   add_person(edit team, "Cy", Needs {}, with_memory(64))
   expect why(team, "Mo", :promised_any).starts_with("No model for sale meets their needs")
   expect why(team, "Cy", :promised_any).starts_with("No model for sale improves")
+}
+
+const caveat = " The page tries many plans, but not every one."
+
+// Whether no plan could give them the laptop that they were promised.
+fn is_ruled_out(team: Fleet, person: PersonId) -> Bool {
+  :promised(source) = team.people[person].standing else return false
+  if not fit.suits(team, source, person) { return true }
+  :used(id) = source else return false
+  laptop = team.laptops[id]
+  fit.age_of(team, laptop) >= team.policy.retire_age
+    or laptop.holder == person
+    or (laptop.holder is some(holder) and team.people[holder].standing == :excluded)
+}
+
+test "every unkept promise comes with the caveat, unless its laptop is ruled out" (seed: u32) {
+  made = make_plan(each_fleet(seed, 20))
+  for id, person in made.fleet.people {
+    if made.moves.has(id) { continue }
+    expect why_nothing_for(made, id).ends_with(caveat)
+      == (person.standing.is_promise() and not is_ruled_out(made.fleet, id))
+  }
 }
