@@ -154,7 +154,7 @@ test "the least money that can help each of three crossed teams nearly always he
     if count_waiting(company, make_plan(company).moves) > 0 { missed.push(seed) }
   }
 
-  // The search isn't exhaustive. In each of these, a team's best chain also runs through one or two
+  // The search isn't exhaustive. In each of these, a team's best chain also runs through several
   // of the others, and putting one kind of person first doesn't reach it.
   expect missed == [41, 134, 200, 376]
 }

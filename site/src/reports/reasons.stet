@@ -29,9 +29,20 @@ pub fn unkept_promises(plan: Plan) -> List<PersonId> {
 }
 
 pub fn why_nothing_for(plan: Plan, person: PersonId) -> Text {
-  if plan.fleet.people[person].standing is :promised(source) {
-    why_not(plan, person, source)
-  } else if cheapest_model_for(plan.fleet, person) is some(model) {
+  standing = plan.fleet.people[person].standing
+  if not standing.is_promise() { return why_no_laptop(plan, person) }
+  reason = if standing is :promised(source) {
+    if why_ruled_out(plan.fleet, person, source) is some(certain) { return certain }
+    why_out_of_reach(plan, source)
+  } else {
+    why_no_laptop(plan, person)
+  }
+
+  "{reason} The page tries many plans, but not every one."
+}
+
+fn why_no_laptop(plan: Plan, person: PersonId) -> Text {
+  if cheapest_model_for(plan.fleet, person) is some(model) {
     too_expensive(plan, model)
   } else if fit.is_in_need(plan.fleet, person) {
     "No model for sale meets their needs, and no hand-me-down is free."
@@ -40,24 +51,28 @@ pub fn why_nothing_for(plan: Plan, person: PersonId) -> Text {
   }
 }
 
-fn why_not(plan: Plan, person: PersonId, promised: Source) -> Text {
-  faults = shortfalls(plan.fleet, promised, person)
+// What would stop any plan from giving them this laptop.
+fn why_ruled_out(fleet: Fleet, person: PersonId, promised: Source) -> Text? {
+  faults = shortfalls(fleet, promised, person)
   if not faults.is_empty() {
     return "It doesn't meet their needs: {locale.list(faults).lower_ascii()}."
   }
 
-  laptop = match promised {
-    :new(model) => return too_expensive(plan, model)
-    :used(id) => plan.fleet.laptops[id]
-  }
-
+  :used(id) = promised else return none
+  laptop = fleet.laptops[id]
   if laptop.holder == person { return "They have it already." }
-  if not fit.can_be_reused(plan.fleet, laptop) { return "It's too old to be passed on." }
-  holder = plan.fleet.people[laptop.holder else panic("a promise of usable stock is always kept")]
-  if holder.standing == :excluded {
-    "{holder.name} has it, and is excluded."
-  } else {
-    "{holder.name} has it, and would need a replacement first."
+  if not fit.can_be_reused(fleet, laptop) { return "It's too old to be passed on." }
+  holder = fleet.people[try laptop.holder]
+  if holder.standing == :excluded { "{holder.name} has it, and is excluded." } else { none }
+}
+
+fn why_out_of_reach(plan: Plan, promised: Source) -> Text {
+  match promised {
+    :new(model) => too_expensive(plan, model)
+    :used(id) => {
+      holder = plan.fleet.laptops[id].holder else panic("a promise of usable stock is always kept")
+      "{plan.fleet.people[holder].name} has it, and would need a replacement first."
+    }
   }
 }
 

@@ -9,6 +9,8 @@ import ../rules/specs { Needs }
 
 with messages.Intl = messages.English {}
 
+const caveat = " The page tries many plans, but not every one."
+
 fn why(take team: Fleet, name: Str, promise: Standing) -> Text {
   person = person_named(team, name)
   team.set_standing(person, promise)
@@ -21,13 +23,14 @@ test "a new laptop may be unsuitable or too expensive" {
   team = office(1000)
   (small, big) = (model_named(team, "Small"), model_named(team, "Big"))
   expect why(team, "Eve", :promised(:new(small))) == "It doesn't meet their needs: low memory."
-  expect why(team, "Eve", :promised(:new(big))) == "A new Big costs $2,000, and $200 is left."
+  expect why(team, "Eve", :promised(:new(big)))
+    == "A new Big costs $2,000, and $200 is left.{caveat}"
 }
 
 test "a hand-me-down may not be free to give" {
   var team = office(1000)
   eves = Standing.promised(:used(laptop_tagged(team, "Eve-1")))
-  expect why(team, "Ana", eves) == "Eve has it, and would need a replacement first."
+  expect why(team, "Ana", eves) == "Eve has it, and would need a replacement first.{caveat}"
   team.set_standing(person_named(team, "Eve"), :excluded)
   expect why(team, "Ana", eves) == "Eve has it, and is excluded."
   team.policy.retire_age = 3
@@ -41,8 +44,6 @@ test "there may be nothing to buy" {
   expect why(team, "Mo", :promised_any).starts_with("No model for sale meets their needs")
   expect why(team, "Cy", :promised_any).starts_with("No model for sale improves")
 }
-
-const caveat = " The page tries many plans, but not every one."
 
 // Whether no plan could give them the laptop that they were promised.
 fn is_ruled_out(team: Fleet, person: PersonId) -> Bool {

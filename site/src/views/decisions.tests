@@ -23,7 +23,7 @@ test "a promise that the budget no longer covers is flagged until it's released"
   tab = open_with(team)
   expect tab.texts(css(".alert.danger p")) == [
     "The promise to Eve isn't kept. Promised any suitable laptop. "
-      + "A new Big costs $2,000, and $200 is left.",
+      + "A new Big costs $2,000, and $200 is left. The page tries many plans, but not every one.",
   ]
   tab.click("Release the promise to Eve")
   wait_for_plan(tab)
