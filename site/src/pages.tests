@@ -28,6 +28,17 @@ pub fn cells(tab: BrowserTab, name: Str) -> Text {
   tab.texts(in_row(name, css("td"))).join("|")
 }
 
+// Each of `people` is a name, a role, a tag and that laptop's memory.
+pub fn import_people(tab: BrowserTab, people: [Str], replaces: Bool) {
+  rows = people.map(person => "\n{person},Old,2027,Windows,Standard,256")
+  tab.click("People")
+  tab.click("Import")
+  tab.paste("Rows", "Person,Role,Tag,Memory,Model,Year,System,Processor,Storage{rows.join("")}")
+  tick = "Replace the people and laptops that are here"
+  if tab.is_checked(tick) != replaces { tab.click(tick) }
+  tab.click("Import the rows")
+}
+
 // Each promise and exclusion, as the Chains screen lists it.
 pub fn decisions(tab: BrowserTab) -> List<Text> {
   tab.click("Chains")

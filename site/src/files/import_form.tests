@@ -1,6 +1,6 @@
 import json
 import test_tabs { BrowserTab, css, open_tab }
-import ../pages { cells, decisions, headline, open_with, wait_for_plan }
+import ../pages { cells, decisions, headline, import_people, open_with, wait_for_plan }
 import ../rules/fixtures { laptop_tagged, office, person_named, plain_office }
 import ../rules/fleet { Fleet }
 
@@ -91,17 +91,6 @@ test "the pasted rows are still there if a replacement is declined" {
   expect tab.texts(css(".row-link")) == ["Ana", "Eve", "Kit", "Sal"]
 }
 
-// Each of `people` is a name, a role, a tag and that laptop's memory.
-fn ask_to_replace(tab: BrowserTab, people: [Str]) {
-  rows = people.map(person => "\n{person},Old,2027,Windows,Standard,256")
-  tab.click("People")
-  tab.click("Import")
-  tab.paste("Rows", "Person,Role,Tag,Memory,Model,Year,System,Processor,Storage{rows.join("")}")
-  tick = "Replace the people and laptops that are here"
-  if not tab.is_checked(tick) { tab.click(tick) }
-  tab.click("Import the rows")
-}
-
 const respelled_office = ["SAL,Sal's role,S1,4", "ana,Ana's role,A1,8", "Eve,Eve's role,e1,16"]
 
 fn office_with_decisions() -> Fleet {
@@ -113,7 +102,7 @@ fn office_with_decisions() -> Fleet {
 
 test "replacing everyone keeps an exclusion by name, and a promised laptop by its tag" {
   tab = open_with(office_with_decisions())
-  ask_to_replace(tab, respelled_office)
+  import_people(tab, respelled_office, replaces: true)
   tab.click("Replace")
   expect decisions(tab) == ["SAL Excluded", "ana Promised e1 (Old)"]
   expect headline(tab) == "1 new laptop helps 2 of 3 people"
@@ -124,7 +113,7 @@ test "replacing everyone keeps an exclusion by name, and a promised laptop by it
 
 test "a promise outlasts its laptop's tag, an exclusion goes with its person, and Undo has both" {
   tab = open_with(office_with_decisions())
-  ask_to_replace(tab, ["ana,Ana's role,A1,8", "Eve,Eve's role,E2,16"])
+  import_people(tab, ["ana,Ana's role,A1,8", "Eve,Eve's role,E2,16"], replaces: true)
   tab.click("Replace")
   expect decisions(tab) == ["ana Promised any suitable laptop"]
   tab.click("People")
@@ -135,7 +124,7 @@ test "a promise outlasts its laptop's tag, an exclusion goes with its person, an
 
 test "what another tab decides while the page is asking is kept too" {
   tab = open_with(plain_office())
-  ask_to_replace(tab, respelled_office)
+  import_people(tab, respelled_office, replaces: true)
   theirs = json.encode(Document { fleet: office_with_decisions() })
   tab.store(:local, "hand-me-downs", theirs, is_heard: each(true, false))
   tab.click("Replace")
