@@ -1,5 +1,8 @@
-import test_tabs { BrowserTab, css, open_tab }
+import json
+import test_tabs { BrowserTab, css, open_blank_tab, open_tab }
+import ../document { Document }
 import ../pages { import_people, wait_for_plan }
+import ../rules/fixtures { plain_office }
 
 with test_tabs
 
@@ -46,4 +49,52 @@ test "a fleet that began empty has no such notice" {
   expect screens_with_notice(tab) == 0
   tab.click("People")
   expect tab.is_visible("Eve")
+}
+
+type Deed = replace_rows | add_rows | change_budget | reopen_copy | dismiss_notice | start_empty
+
+fn carry_out(tab: BrowserTab, deed: Deed) {
+  match deed {
+    :replace_rows => import_people(tab, own_people, replaces: true)
+    :add_rows => import_people(tab, own_people, replaces: false)
+    :change_budget => if tab.is_visible("Budget") { set_budget(tab, "900") }
+    :reopen_copy => {
+      tab.click("Save a copy")
+      saved = tab.downloads().last() else panic("nothing was saved")
+      carry_out(tab, :start_empty)
+      tab.add_file("plan.json", "application/json", saved.text().bytes)
+      tab.type(css("input[type=file]"), "plan.json")
+    }
+    :dismiss_notice => if tab.is_visible(dismiss) { tab.click(dismiss) }
+    :start_empty => {
+      tab.click("More")
+      tab.click("Start with an empty fleet")
+    }
+  }
+
+  if deed is :replace_rows | :reopen_copy | :start_empty { tab.click("Replace") }
+}
+
+test "after any import into the example, the notice stays just until it's dismissed or replaced" {
+  set_time_limit(5m)
+
+  // A small fleet stands in for the example, since it's planned at every step.
+  tab = open_blank_tab()
+  tab.store(:local, "hand-me-downs", json.encode(Document {
+    fleet: plain_office(),
+    is_example: true,
+  }))
+
+  tab.visit("/")
+
+  var is_unchecked = true
+  for deed in [
+    each<Deed>(:replace_rows, :add_rows),
+    each(Deed.all),
+    each<Deed>(:replace_rows, :add_rows, :reopen_copy),
+  ] {
+    carry_out(tab, deed)
+    if deed is :dismiss_notice | :start_empty { is_unchecked = false }
+    expect screens_with_notice(tab) == (if is_unchecked { 3 } else { 0 })
+  }
 }
