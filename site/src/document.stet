@@ -6,9 +6,23 @@ import ./rules/fleet { Fleet, SavedFleet }
 import ./rules/plan { Moves }
 import ./rules/workshop { Name, Workshop }
 
+// The notice that the roles, models, budget and technicians came from the example.
+pub type Notice = shown | dismissed
+
 // `last_moves` is the plan from before the latest change, which the next one stays close to.
-pub data Document { fleet: Fleet, last_moves: Moves = Map(), is_example: Bool = false }
+// `leftovers_notice` is none unless rows have been imported into the example.
+pub data Document {
+  fleet: Fleet,
+  last_moves: Moves = Map(),
+  is_example: Bool = false,
+  leftovers_notice: Notice? = none,
+}
+
 pub Document is Json
+
+pub fn Document.notice_after_import(self) -> Notice? {
+  if @is_example and @leftovers_notice is none { :shown } else { @leftovers_notice }
+}
 
 // This is none unless the text is a document that the editors could have made.
 pub fn read_copy(text: Str) -> Document? {

@@ -34,6 +34,7 @@ pub live is_unreadable = @store.is_unreadable
 pub live has_unread_work = @store.is_unreadable or @set_aside.found is not none
 pub live current = @store.value.fleet
 pub live is_example = @store.value.is_example
+pub live has_unchecked_leftovers = @store.value.leftovers_notice == :shown
 pub live can_undo = @history.can_undo()
 pub live can_redo = @history.can_redo()
 
@@ -96,11 +97,15 @@ pub fn newest() -> Document {
 
 // If the change is refused, nothing is saved, and the form that asked for it shows why.
 pub fn change(make_change: fn(edit Fleet) fails Refusal) {
-  var changed = newest().fleet
+  change_document(saved => make_change(edit saved.fleet))
+}
+
+pub fn change_document(make_change: fn(edit Document) fails Refusal) {
+  var changed = newest()
   make_change(edit changed) catch refusal { fail calls.invalid(refusal.message()) }
-  if changed == @current { return }
-  last_moves = @latest?.moves else @store.value.last_moves
-  save(Document { ..@store.value, fleet: changed, last_moves })
+  if changed == @store.value { return }
+  if changed.fleet != @current and @latest is some(last) { changed.last_moves = last.moves }
+  save(changed)
 }
 
 // For a change that a plan offers. The last plan stays up while the next is made, and acting on it
@@ -113,6 +118,12 @@ pub fn change_if_current(offered_by: Plan, make_change: fn(edit Fleet) fails Ref
 }
 
 pub fn set_budget(budget: Budget) { change(fleet => fleet.policy.budget = budget) }
+
+pub fn dismiss_leftovers_notice() {
+  change_document(saved => if saved.leftovers_notice == :shown {
+    saved.leftovers_notice = :dismissed
+  })
+}
 
 // The one way to bring in another document. If that would replace someone's work, it asks first,
 // and returns false if they decline. `make_next` is given what's saved once they have answered,

@@ -12,7 +12,7 @@ import ./decisions { Decisions, UnkeptPromises }
 import ./purchase_list { PurchaseList }
 import ./summary { Summary }
 import ./waiting { WaitingList }
-import ./welcome { ExampleNotice, FirstSteps }
+import ./welcome { ExampleNotice, FirstSteps, LeftoversNotice }
 import ./work_sheets { WorkSheets }
 
 pub table Screen | label: Str {
@@ -58,6 +58,7 @@ pub view ShownScreen() {
 }
 
 view WithPlan(content: view(Proposal)) {
+  <LeftoversNotice/>
   match state.answer {
     :pending => <p class="empty">"Working out a plan…"</p>
     :no_time(minutes) => <div class="alert danger notice" role="alert">

@@ -26,6 +26,23 @@ pub view ExampleNotice() {
   }
 }
 
+// This is printed too, so that a purchase list with made-up prices says so.
+pub view LeftoversNotice() {
+  if not state.has_unchecked_leftovers { return }
+  <div class="alert warning notice" role="status">
+    <p>
+      "The roles, models, budget and technicians came from the made-up example, and need checking."
+    </p>
+    <button
+      class="small"
+      aria-label="Dismiss the notice about the example"
+      on.click={state.dismiss_leftovers_notice()}
+    >
+      "Dismiss"
+    </button>
+  </div>
+}
+
 table Step | title: Str          | about: Str                                     | screen: Screen {
   roles    | "Enter the roles"   | "What's the least that each job needs?"        | :roles
   models   | "Enter the models"  | "What could you buy, and for how much?"        | :models

@@ -98,3 +98,12 @@ test "after any import into the example, the notice stays just until it's dismis
     expect screens_with_notice(tab) == (if is_unchecked { 3 } else { 0 })
   }
 }
+
+test "the notice is printed with the purchase list, without its button" {
+  tab = open_tab("/")
+  import_people(tab, own_people, replaces: true)
+  tab.click("Purchases")
+  wait_for_plan(tab)
+  tab.set_printing(true)
+  expect tab.is_visible(notice) and not tab.is_visible(dismiss)
+}
