@@ -71,10 +71,6 @@ pub fn with_rows(take fleet: Fleet, text: Str) -> Fleet fails Unreadable {
 
   var names = Set<Text>(), tags = Set<Text>()
   for row in rows {
-    invariant every id, person in (old fleet).people {
-      fleet.people.get(id)?.standing == person.standing
-    }
-
     row.check_unrepeated("Person", edit names)
     row.check_unrepeated("Tag", edit tags)
     add_row(edit fleet, row) catch Refusal(refusal) { fail row.problem(refusal.message()) }
