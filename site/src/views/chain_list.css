@@ -10,6 +10,9 @@
   break-inside: avoid;
 }
 
+/* Alone on a row, this would be one long arrow. */
+.chain.single { max-width: 34rem }
+
 .chain header { display: flex; align-items: center; gap: 0.6rem; min-height: 1.75rem; font-size: 0.8rem }
 .chain header button { margin-inline: auto -0.5rem; color: var(--muted-foreground) }
 h3 { margin: 0; font-size: 0.85rem }
@@ -71,7 +74,7 @@ small { color: var(--muted-foreground); font-size: 0.75rem }
 
 /* On a phone, the line runs down the card. */
 @media screen and (max-width: 40rem) {
-  .chain { flex-basis: 100% }
+  .chain, .chain.single { flex-basis: 100%; max-width: none }
   ol, li { display: block }
   .stop {
     display: flex;

@@ -62,7 +62,7 @@ fn mentions(fleet: Fleet, chain: Chain, search: Str) -> Bool {
 view ChainCard(plan: Plan, chain: Chain, number: Int) {
   first = chain.links[0].gets
 
-  <article class="chain" aria-label="Chain {number}">
+  <article class="chain" class.single={chain.links.size == 1} aria-label="Chain {number}">
     <header>
       <h3>"Chain {number}"</h3>
       <span class="muted">{chain.links.size.with_noun("person", "people")}</span>

@@ -1,6 +1,7 @@
 import test_tabs { BrowserTab, css }
+import ../example { example_fleet }
 import ../pages { open_with }
-import ../rules/fixtures { add_spare, office, person_named, with_memory }
+import ../rules/fixtures { add_spare, monday, office, person_named, with_memory }
 
 with test_tabs
 
@@ -31,4 +32,12 @@ test "the search finds a chain by a name or a tag" {
   expect tab.count(css(".chain")) == 1
   tab.type("Find in the chains", "Zed")
   expect tab.count(css(".chain")) == 0 and tab.is_visible("No chain has “Zed” in it.")
+}
+
+test "a one-person chain doesn't stretch across the page" {
+  tab = open_with(example_fleet(monday))
+  tab.resize(1280, 800)
+  expect tab.texts(css(".chain header .muted"))[2..4] == ["1 person", "4 people"]
+  cards = tab.bounding_boxes(css(".chain"))
+  expect cards[3].width > 1200.0 and cards[2].width < 600.0
 }
