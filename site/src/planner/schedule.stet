@@ -13,12 +13,14 @@ pub fn schedule(workshop: Workshop, chains: [Chain]) -> Timetable {
 }
 
 fn book_chain(edit timetable: Timetable, chain: Chain) {
-  wipe_run = timetable.workshop.timings.wipe_run
   var freed_at = 0
   for link in chain.links {
     ready = match link.gets {
       :new(_) => timetable.book(:set_up(link.person), freed_at).end
-      :used(laptop) => timetable.book(:wipe(laptop), freed_at).end + wipe_run
+      :used(laptop) => {
+        wipe = timetable.book(:wipe(laptop), freed_at)
+        timetable.workshop.end_of_wipe(wipe.end)
+      }
     }
 
     freed_at = timetable.book(:hand_over(link.person), ready).end

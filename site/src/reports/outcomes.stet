@@ -3,6 +3,7 @@ import time { Date }
 import ../rules/fit
 import ../rules/ids { PersonId }
 import ../rules/plan { Plan }
+import ../rules/workshop { day_of }
 
 pub table Outcome | label: Str {
   new             | "New laptop"
@@ -30,14 +31,23 @@ pub fn people_in_need(plan: Plan) -> List<(PersonId, Outcome)> {
   in_need.map(id => (id, outcome_of(plan, id))).sorted_by(((_, outcome)) => Int(outcome))
 }
 
-pub fn dates_of(plan: Plan) -> List<Date> {
-  // Every job has a date.
-  claim every _, slot in plan.timetable.slots { 0 <= slot.day() < result.size }
+// The days that have a job, in order, and any working day between them on which a wipe ends.
+pub fn days_of(plan: Plan) -> List<Int> {
+  claim every _, booking in plan.jobs { result.has(booking.day()) }
 
-  plan.fleet.workshop.working_days(plan.timetable.day_count())
+  var days = List<Int>()
+  last = plan.jobs.values().map(booking => booking.day()).max() else return days
+  for _, booking in plan.jobs {
+    if not days.has(booking.day()) { days.push(booking.day()) }
+    over = day_of(booking.over_at)
+    if not days.has(over) and over < last and plan.fleet.workshop.is_open_on(over) {
+      days.push(over)
+    }
+  }
+
+  days.sorted()
 }
 
 pub fn handover_date(plan: Plan, person: PersonId) -> Date? {
-  slot = try plan.timetable.slots.get(:hand_over(person))
-  plan.fleet.workshop.working_days(slot.day() + 1).last()
+  plan.fleet.workshop.date_of((try plan.jobs.get(:hand_over(person))).day())
 }

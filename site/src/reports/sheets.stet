@@ -2,8 +2,8 @@
 import time { Date }
 import ../rules/ids { LaptopId, PersonId }
 import ../rules/plan { Plan }
-import ../rules/timetable { Job, Slot }
-import ../rules/workshop { clock_at, minutes_per_day }
+import ../rules/timetable { Booking, Job }
+import ../rules/workshop { clock_at, day_of, minutes_per_day }
 import ./outcomes
 import ./spreadsheet
 import ./words
@@ -16,75 +16,81 @@ pub table Kind | label: Str {
 
 // `start` and `end` are minutes since that day's midnight. `subject` is a name or a tag.
 pub data Entry { start: Int, end: Int, kind: Kind, subject: Text, title: Text, note: Text }
-pub data Sheet { position: Size, technician: Text, entries: List<Entry> }
+pub data Sheet { technician: Text, entries: List<Entry> }
 pub data Workday { number: Int, date: Date, sheets: List<Sheet> }
 
 pub fn workdays_of(plan: Plan) -> List<Workday> {
-  // No job is left off the sheets.
-  claim every _, slot in plan.timetable.slots {
-    0 <= slot.day() < result.size and is_listed(slot, result[slot.day()].sheets)
+  // No job is left off the sheets, or put under another date.
+  claim every _, booking in plan.jobs {
+    any day in result {
+      day.date.day_number() == plan.fleet.workshop.first_day.day_number() + booking.day()
+        and is_listed(booking, day.sheets)
+    }
   }
 
-  dates = outcomes.dates_of(plan)
-  List.filled_by(dates.size, day => Workday {
-    number: day + 1,
-    date: dates[day],
-    sheets: sheets_for(plan, day),
+  days = outcomes.days_of(plan)
+  List.filled_by(days.size, index => Workday {
+    number: index + 1,
+    date: plan.fleet.workshop.date_of(days[index]),
+    sheets: sheets_for(plan, days[index]),
   })
 }
 
-// The slot's technician has a sheet, with an entry at just that time.
-spec fn is_listed(slot: Slot, sheets: [Sheet]) -> Bool {
+// The job's technician has a sheet, with an entry at just that time.
+spec fn is_listed(booking: Booking, sheets: [Sheet]) -> Bool {
   any sheet in sheets {
-    sheet.position == slot.technician and has_entry_at(slot, sheet.entries)
+    sheet.technician == booking.technician and has_entry_at(booking, sheet.entries)
   }
 }
 
-spec fn has_entry_at(slot: Slot, entries: [Entry]) -> Bool {
-  any entry in entries { is_at(slot, entry) }
+spec fn has_entry_at(booking: Booking, entries: [Entry]) -> Bool {
+  any entry in entries { is_at(booking, entry) }
 }
 
-spec fn is_at(slot: Slot, entry: Entry) -> Bool {
-  midnight = slot.day() * 24 * 60
-  midnight + entry.start == slot.start and midnight + entry.end == slot.end
+spec fn is_at(booking: Booking, entry: Entry) -> Bool {
+  midnight = booking.day() * 24 * 60
+  midnight + entry.start == booking.start and midnight + entry.end == booking.end
 }
 
 fn sheets_for(plan: Plan, day: Int) -> List<Sheet> {
-  claim every _, slot in plan.timetable.slots {
-    if slot.day() == day { is_listed(slot, result) }
+  claim every _, booking in plan.jobs {
+    if booking.day() == day { is_listed(booking, result) }
   }
 
-  var sheets = List<Sheet>()
-  for position, technician in plan.fleet.workshop.technicians {
-    invariant every _, slot in plan.timetable.slots {
-      if slot.day() == day and slot.technician < position { is_listed(slot, sheets) }
-    }
-
-    entries = entries_for(plan, day, position)
-    if not entries.is_empty() {
-      sheets.push(Sheet { position, technician: technician.name, entries })
-    }
-  }
-
-  sheets
+  technicians_on(plan, day)
+    .map(technician => Sheet { technician, entries: entries_for(plan, day, technician) })
 }
 
-fn entries_for(plan: Plan, day: Int, technician: Size) -> List<Entry> {
-  claim every _, slot in plan.timetable.slots {
-    if slot.day() == day and slot.technician == technician { has_entry_at(slot, result) }
+// Those who have a job that day, in the order in which they were entered.
+fn technicians_on(plan: Plan, day: Int) -> List<Text> {
+  claim every _, booking in plan.jobs {
+    if booking.day() == day { result.has(booking.technician) }
   }
 
-  theirs =
-    plan.timetable.slots.filter((_, slot) => slot.day() == day and slot.technician == technician)
-  theirs.map((job, slot) => entry_for(plan, job, slot)).sorted_by(entry => entry.start)
+  var names = List<Text>()
+  for _, booking in plan.jobs {
+    if booking.day() == day and not names.has(booking.technician) { names.push(booking.technician) }
+  }
+
+  team = plan.fleet.workshop.technicians
+  names.sorted_by(name => team.find_where(it => it.name == name) else team.size)
 }
 
-fn entry_for(plan: Plan, job: Job, slot: Slot) -> Entry {
-  claim is_at(slot, result)
+fn entries_for(plan: Plan, day: Int, technician: Str) -> List<Entry> {
+  claim every _, booking in plan.jobs {
+    if booking.day() == day and booking.technician == technician { has_entry_at(booking, result) }
+  }
+
+  theirs = plan.jobs.filter((_, it) => it.day() == day and it.technician == technician)
+  theirs.map((job, booking) => entry_for(plan, job, booking)).sorted_by(entry => entry.start)
+}
+
+fn entry_for(plan: Plan, job: Job, booking: Booking) -> Entry {
+  claim is_at(booking, result)
 
   (kind, (title, note)) = match job {
     :set_up(person) => (Kind.set_up, describe_set_up(plan, person))
-    :wipe(laptop) => (Kind.wipe, describe_wipe(plan, laptop, slot))
+    :wipe(laptop) => (Kind.wipe, describe_wipe(plan, laptop, booking))
     :hand_over(person) => (Kind.hand_over, describe_handover(plan, person))
   }
 
@@ -93,8 +99,8 @@ fn entry_for(plan: Plan, job: Job, slot: Slot) -> Entry {
     :wipe(laptop) => plan.fleet.laptops[laptop].tag
   }
 
-  midnight = slot.day() * minutes_per_day
-  Entry { start: slot.start - midnight, end: slot.end - midnight, kind, subject, title, note }
+  midnight = booking.day() * minutes_per_day
+  Entry { start: booking.start - midnight, end: booking.end - midnight, kind, subject, title, note }
 }
 
 fn describe_set_up(plan: Plan, person: PersonId) -> (Text, Text) {
@@ -102,9 +108,8 @@ fn describe_set_up(plan: Plan, person: PersonId) -> (Text, Text) {
   ("Set up {laptop}", "It's for {plan.fleet.people[person].name}.")
 }
 
-fn describe_wipe(plan: Plan, laptop: LaptopId, slot: Slot) -> (Text, Text) {
-  done = slot.end + plan.fleet.workshop.timings.wipe_run
-  overnight = if done >= (slot.day() + 1) * minutes_per_day { " the next day" } else { "" }
+fn describe_wipe(plan: Plan, laptop: LaptopId, booking: Booking) -> (Text, Text) {
+  overnight = if day_of(booking.over_at) > booking.day() { " the next day" } else { "" }
   afterward: Text = match plan.fate(laptop) {
     :owned(person) => "it goes to {plan.fleet.people[person].name}"
     :in_stock => "put it in stock"
@@ -112,7 +117,7 @@ fn describe_wipe(plan: Plan, laptop: LaptopId, slot: Slot) -> (Text, Text) {
   }
 
   title = "Wipe {words.laptop_name(plan.fleet, :used(laptop))}"
-  (title, "It runs until {clock(done)}{overnight}. Then {afterward}.")
+  (title, "It runs until {clock(booking.over_at)}{overnight}. Then {afterward}.")
 }
 
 fn describe_handover(plan: Plan, person: PersonId) -> (Text, Text) {

@@ -4,17 +4,23 @@ import ./fit { can_be_reused, price_of, suits }
 import ./fleet { Fleet }
 import ./ids { LaptopId, PersonId }
 import ./records { Laptop, Money, Person, Source }
-import ./timetable { Job, Timetable }
+import ./timetable { Booking, Job, Timetable }
 
 // The laptop that each person will be handed. Anyone who isn't listed is left as they are.
 pub type Moves = Map<PersonId, Source>
+
+pub type Jobs = Map<Job, Booking>
 
 pub type Plan {
   pub readonly fleet: Fleet,
   pub readonly moves: Moves,
   pub readonly timetable: Timetable,
+  pub readonly jobs: Jobs,
 }
   claim @timetable.workshop == @fleet.workshop
+  // The jobs are just those in the timetable.
+  claim every job, _ in @jobs { @timetable.slots.has(job) }
+  claim every job, _ in @timetable.slots { is_as_booked(@jobs, @timetable, job) }
   // Every new assignment meets that person's needs.
   claim every person, source in @moves { suits(@fleet, source, person) }
   // Purchases stay within the budget.
@@ -26,15 +32,14 @@ pub type Plan {
   // A new laptop is set up before its handover, and a reused one has had its whole wiping time.
   claim every person, source in @moves {
     match source {
-      :new(_) => follows(@timetable, :set_up(person), 0, :hand_over(person))
-      :used(laptop) =>
-        follows(@timetable, :wipe(laptop), @fleet.workshop.timings.wipe_run, :hand_over(person))
+      :new(_) => follows(@jobs, :set_up(person), :hand_over(person))
+      :used(laptop) => follows(@jobs, :wipe(laptop), :hand_over(person))
     }
   }
   // Someone's laptop is wiped if they get a replacement, and only once they have it.
   claim every id, laptop in @fleet.laptops {
-    if laptop.holder is some(holder) and (@moves.has(holder) or @timetable.slots.has(:wipe(id))) {
-      @moves.has(holder) and follows(@timetable, :hand_over(holder), 0, :wipe(id))
+    if laptop.holder is some(holder) and (@moves.has(holder) or @jobs.has(:wipe(id))) {
+      @moves.has(holder) and follows(@jobs, :hand_over(holder), :wipe(id))
     }
   }
   // Nothing that's faulty or due for retirement is passed on.
@@ -68,11 +73,20 @@ pub type Plan {
     }
   }
 
-// Both jobs are booked, and the second starts at least `wait` minutes after the first has ended.
-spec fn follows(timetable: Timetable, first: Job, wait: Int, second: Job) -> Bool {
-  timetable.slots.has(first)
-    and timetable.slots.has(second)
-    and timetable.slots[first].end + wait <= timetable.slots[second].start
+// The job has its slot's technician and times, and if it's a wipe, its whole time to run.
+spec fn is_as_booked(jobs: Jobs, timetable: Timetable, job: Job) -> Bool {
+  slot = timetable.slots[job]
+  run = if job is :wipe(_) { timetable.workshop.timings.wipe_run } else { 0 }
+  jobs.get(job) is some(booking)
+    and booking.technician == timetable.workshop.technicians[slot.technician].name
+    and booking.start == slot.start
+    and booking.end == slot.end
+    and booking.over_at >= slot.end + run
+}
+
+// Both jobs are booked, and the second starts only once the first is over.
+spec fn follows(jobs: Jobs, first: Job, second: Job) -> Bool {
+  jobs.has(first) and jobs.has(second) and jobs[first].over_at <= jobs[second].start
 }
 
 pub type Breach =
@@ -99,11 +113,10 @@ pub fn approve(fleet: Fleet, moves: Moves, timetable: Timetable) -> Plan {
     fail Breach.given_twice
   }
 
-  if not moves.all((person, source) => is_ready(timetable, person, source)) {
-    fail Breach.not_ready
-  }
+  jobs = jobs_in(timetable)
+  if not moves.all((person, source) => is_ready(jobs, person, source)) { fail Breach.not_ready }
 
-  if not fleet.laptops.all((id, laptop) => is_taken_in_turn(moves, timetable, id, laptop)) {
+  if not fleet.laptops.all((id, laptop) => is_taken_in_turn(moves, jobs, id, laptop)) {
     fail Breach.taken_early
   }
 
@@ -125,7 +138,14 @@ pub fn approve(fleet: Fleet, moves: Moves, timetable: Timetable) -> Plan {
     fail Breach.needless_job
   }
 
-  Plan { fleet, moves, timetable }
+  Plan { fleet, moves, timetable, jobs }
+}
+
+fn jobs_in(timetable: Timetable) -> Jobs {
+  var jobs: Jobs = Map()
+  for job, _ in timetable.slots { jobs[job] = timetable.booking(job) }
+
+  jobs
 }
 
 pub fn cost_of(fleet: Fleet, moves: Moves) -> Money {
@@ -137,22 +157,25 @@ fn goes_to_another(moves: Moves, person: PersonId, source: Source) -> Bool {
   source is :used(_) and moves.any((other, theirs) => other != person and theirs == source)
 }
 
-fn is_ready(timetable: Timetable, person: PersonId, source: Source) -> Bool {
-  handover = timetable.slots.get(:hand_over(person)) else return false
+fn is_ready(jobs: Jobs, person: PersonId, source: Source) -> Bool {
+  handover = jobs.get(:hand_over(person)) else return false
+  preparation = jobs.get(preparation_of(person, source)) else return false
+  preparation.over_at <= handover.start
+}
+
+// The job that makes a laptop ready for someone.
+pub fn preparation_of(person: PersonId, source: Source) -> Job {
   match source {
-    :new(_) => timetable.slots.get(:set_up(person)) is some(set_up) and set_up.end <= handover.start
-    :used(laptop) => {
-      wipe = timetable.slots.get(:wipe(laptop)) else return false
-      wipe.end + timetable.workshop.timings.wipe_run <= handover.start
-    }
+    :new(_) => :set_up(person)
+    :used(laptop) => :wipe(laptop)
   }
 }
 
-fn is_taken_in_turn(moves: Moves, timetable: Timetable, id: LaptopId, laptop: Laptop) -> Bool {
+fn is_taken_in_turn(moves: Moves, jobs: Jobs, id: LaptopId, laptop: Laptop) -> Bool {
   holder = laptop.holder else return true
-  wipe = timetable.slots.get(:wipe(id)) else return not moves.has(holder)
-  replacement = timetable.slots.get(:hand_over(holder)) else return false
-  moves.has(holder) and replacement.end <= wipe.start
+  wipe = jobs.get(:wipe(id)) else return not moves.has(holder)
+  replacement = jobs.get(:hand_over(holder)) else return false
+  moves.has(holder) and replacement.over_at <= wipe.start
 }
 
 fn respects(person: Person, given: Source?) -> Bool {
@@ -205,7 +228,7 @@ pub fn Plan.fate(self, id: LaptopId) -> Fate {
 
   // The owner that's named is the only one, and a laptop that's in stock or retired has none.
   claim every person: PersonId { (result == :owned(person)) == @ends_with(person, id) }
-  claim if result == :retired { @timetable.slots.has(:wipe(id)) }
+  claim if result == :retired { @jobs.has(:wipe(id)) }
 
   // It's retired just when it's handed in, and is faulty or has reached the retirement age. So any
   // other laptop that nobody ends with is in stock, and that includes unused stock of any age.

@@ -1,6 +1,8 @@
 // Which technician does each job, and when. Times are minutes, as `workshop.clock_at` describes.
 import ./ids { LaptopId, PersonId }
-import ./workshop { JobMinutes, Technician, Timings, Workshop, minute_of, minutes_per_day }
+import ./workshop {
+  JobMinutes, Name, Technician, Timings, Workshop, day_of, minute_of, minutes_per_day,
+}
 
 pub type Job = set_up(PersonId) | wipe(LaptopId) | hand_over(PersonId)
 
@@ -15,7 +17,12 @@ pub fn Job.minutes(self, timings: Timings) -> JobMinutes {
 // `technician` is a position in the workshop's list.
 pub data Slot { technician: Size, start: Int, end: Int }
 
-pub fn Slot.day(self) -> Int { @start.floor_div(minutes_per_day) }
+pub fn Slot.day(self) -> Int { day_of(@start) }
+
+// A job as it's written on a sheet. `over_at` is its end, or for a wipe, when that has run.
+pub data Booking { technician: Name, start: Int, end: Int, over_at: Int }
+
+pub fn Booking.day(self) -> Int { day_of(@start) }
 
 fn Slot.clashes_with(self, other: Slot) -> Bool {
   @technician == other.technician and @start < other.end and other.start < @end
@@ -37,8 +44,8 @@ pub type Timetable { pub readonly workshop: Workshop, pub readonly slots: Map<Jo
       and slot.technician < @workshop.technicians.size
       and is_within_hours(slot.start, slot.end, @workshop.technicians[slot.technician])
   }
-  // No job is before the first day, where no work sheet would show it.
-  claim every _, slot in @slots { slot.start >= 0 }
+  // No job is before the first day, or on a weekend or a day off.
+  claim every _, slot in @slots { slot.start >= 0 and @workshop.is_open_on(slot.day()) }
 
 // No technician's day has room for a job of this length.
 pub data NoTime { minutes: Int }
@@ -72,7 +79,7 @@ fn Timetable.first_gap(self, technician: Size, ready: Int, minutes: JobMinutes) 
 
   var earliest = max(ready, 0)
   loop {
-    start = next_start(@workshop.technicians[technician], earliest, minutes)
+    start = next_start(@workshop, @workshop.technicians[technician], earliest, minutes)
     slot = Slot { technician, start, end: start + minutes }
     earliest = @end_of_clash(slot) else return slot
   }
@@ -87,19 +94,26 @@ fn Timetable.end_of_clash(self, wanted: Slot) -> Int? {
 }
 
 // The first minute from `earliest` on at which a job would begin and end within someone's hours.
-fn next_start(technician: Technician, earliest: Int, minutes: JobMinutes) -> Int {
-  midnight = earliest.floor_div(minutes_per_day) * minutes_per_day
-  opening = midnight + minute_of(technician.from)
-  start = max(earliest, opening)
-  if start + minutes <= midnight + minute_of(technician.to) {
-    start
-  } else {
-    opening + minutes_per_day
-  }
+fn next_start(
+  workshop: Workshop,
+  technician: Technician,
+  earliest: Int,
+  minutes: JobMinutes,
+) -> Int {
+  today = day_of(earliest)
+  is_too_late = earliest + minutes > today * minutes_per_day + minute_of(technician.to)
+  day = workshop.first_open_from(if is_too_late { today + 1 } else { today })
+  max(earliest, day * minutes_per_day + minute_of(technician.from))
 }
 
-pub fn Timetable.day_count(self) -> Size {
-  claim every _, slot in @slots { 0 <= slot.day() < result }
+pub fn Timetable.booking(self, job: Job) -> Booking {
+  require @slots.has(job)
 
-  @slots.values().map(slot => slot.day() + 1).max() else 0
+  slot = @slots[job]
+  Booking {
+    technician: @workshop.technicians[slot.technician].name,
+    start: slot.start,
+    end: slot.end,
+    over_at: if job is :wipe(_) { @workshop.end_of_wipe(slot.end) } else { slot.end },
+  }
 }

@@ -17,12 +17,16 @@ fn Slot.describe(self) -> Text {
   "day {@day()}, {clock_at(@start).hour}:{clock_at(@start).minute.zero_pad(2)}, technician {@technician}"
 }
 
-test "a job that would run past closing waits for the next day, and a shorter one fills the gap" {
+fn days_in(timetable: Timetable) -> Set<Int> {
+  Set.of(timetable.slots.map((_, slot) => slot.day()))
+}
+
+test "a job that would run past closing waits for the next working day, and a shorter one fills the gap" {
   var timetable = with_hours([(9, 10)])
   expect timetable.book(:set_up(PersonId(1)), 0).describe() == "day 0, 9:00, technician 0"
-  expect timetable.book(:hand_over(PersonId(1)), 0).describe() == "day 1, 9:00, technician 0"
+  expect timetable.book(:hand_over(PersonId(1)), 0).describe() == "day 3, 9:00, technician 0"
   expect timetable.book(:wipe(LaptopId(1)), 0).describe() == "day 0, 9:45, technician 0"
-  expect timetable.day_count() == 2
+  expect days_in(timetable) == Set.of([0, 3])
 }
 
 test "a job goes to whoever can start it soonest" {
@@ -36,7 +40,7 @@ test "a job that's ready before the first day waits for it" {
   var timetable = with_hours([(0, 23)])
   ready = each(-1, -1440, -1_000_000)
   expect timetable.book(:set_up(PersonId(1)), ready).describe() == "day 0, 0:00, technician 0"
-  expect timetable.day_count() == 1
+  expect days_in(timetable) == Set.of([0])
 }
 
 test "a job is refused if nobody's day is long enough" {
@@ -47,5 +51,12 @@ test "a job is refused if nobody's day is long enough" {
 
 test "weekends and days off aren't working days" {
   shop = Workshop { first_day: friday, days_off: [Date { year: 2027, month: 1, day: 12 }] }
-  expect shop.working_days(3).map(day => "{day}") == ["2027-01-08", "2027-01-11", "2027-01-13"]
+  expect [0, 1, 4].map(day => "{shop.date_of(shop.first_open_from(day))}")
+    == ["2027-01-08", "2027-01-11", "2027-01-13"]
+}
+
+test "a wipe's time over a weekend doesn't count" {
+  shop = Workshop { first_day: friday }
+  expect shop.end_of_wipe(20 * 60 + 59) == 23 * 60 + 59
+  expect shop.end_of_wipe(21 * 60) == 3 * 24 * 60
 }

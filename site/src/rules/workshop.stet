@@ -31,8 +31,8 @@ pub fn minute_of(time_of_day: TimeOfDay) -> Int { time_of_day.hour * 60 + time_o
 
 pub fn on_the_hour(hour: time.Hour) -> TimeOfDay { TimeOfDay { hour, minute: 0, second: 0, ms: 0 } }
 
-// A timetable counts minutes from the midnight that begins its first day, and has only working
-// days. This is what the clock says at one of those minutes.
+// A timetable counts minutes from the midnight that begins its first day. This is what the clock
+// says at one of those minutes.
 pub fn clock_at(minute: Int) -> TimeOfDay {
   claim result.hour * 60 + result.minute == minute.floor_mod(24 * 60)
 
@@ -41,29 +41,32 @@ pub fn clock_at(minute: Int) -> TimeOfDay {
 
 pub fn Technician.shift_minutes(self) -> Int { minute_of(@to) - minute_of(@from) }
 
-pub fn Workshop.is_open_on(self, day: Date) -> Bool {
-  day.weekday() <= 5 and not @days_off.has(day)
+// Days are counted from the first day, which is day 0.
+pub fn day_of(minute: Int) -> Int { minute.floor_div(minutes_per_day) }
+
+pub fn Workshop.date_of(self, day: Int) -> Date {
+  claim result.day_number() == @first_day.day_number() + day
+
+  @first_day.plus_days(day) else panic("a rollout ends before the year 9999")
 }
 
-// The dates of a timetable's first `count` days.
-pub fn Workshop.working_days(self, count: Size) -> List<Date> {
-  claim result.size == count
-  claim every date in result {
-    date.day_number() >= @first_day.day_number() and date.weekday() <= 5 and not @days_off.has(date)
-  }
+pub fn Workshop.is_open_on(self, day: Int) -> Bool {
+  @first_day.plus_days(day) is some(date) and date.weekday() <= 5 and not @days_off.has(date)
+}
 
-  // No wait is shorter on the calendar than in the timetable, so a wipe still gets its whole time.
-  claim every later in 0..count {
-    every earlier in 0..later {
-      result[later].day_number() - result[earlier].day_number() >= later - earlier
-    }
-  }
+pub fn Workshop.first_open_from(self, day: Int) -> Int {
+  claim result >= day and @is_open_on(result)
 
-  var days = List<Date>(), day: Date = @first_day
-  while days.size < count {
-    if @is_open_on(day) { days.push(day) }
-    day = day.plus_days(1) else panic("a rollout ends before the year 9999")
-  }
+  var open = day
+  while not @is_open_on(open) { open += 1 }
 
-  days
+  open
+}
+
+// When a wipe that's left running at this minute is over. A weekend or a day off doesn't count.
+pub fn Workshop.end_of_wipe(self, left_at: Int) -> Int {
+  claim result >= left_at + @timings.wipe_run
+
+  end = left_at + @timings.wipe_run
+  end + (@first_open_from(day_of(end)) - day_of(end)) * minutes_per_day
 }

@@ -56,7 +56,7 @@ fn headline(bought: Int, helped: Int, in_need: Int) -> Text {
 }
 
 view Figures(plan: Plan) {
-  live dates = outcomes.dates_of(plan)
+  live days = outcomes.days_of(plan)
 
   <div class="figures">
     <label for="budget">"Budget"</label>
@@ -75,11 +75,11 @@ view Figures(plan: Plan) {
       <dd>{words.money(plan.fleet, plan.cost())}</dd>
       <dt>"Left over"</dt>
       <dd>{words.money(plan.fleet, plan.fleet.policy.budget - plan.cost())}</dd>
-      if @dates.last() is some(last_day) {
+      if @days.last() is some(last_day) {
         <dt>"Working days"</dt>
-        <dd>{@dates.size}</dd>
+        <dd>{@days.size}</dd>
         <dt>"Finished on"</dt>
-        <dd>{words.short_date(last_day)}</dd>
+        <dd>{words.short_date(plan.fleet.workshop.date_of(last_day))}</dd>
       }
     </dl>
   </div>

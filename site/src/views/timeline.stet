@@ -37,7 +37,7 @@ pub view Timeline(days: List<Workday>, chosen: Int?, on.choose: Int?) {
         on.click={on.choose(if chosen == day.number { none } else { day.number })}
       >
         <b>{words.short_date(day.date)}</b>
-        for sheet in day.sheets key sheet.position {
+        for sheet in day.sheets key sheet.technician {
           <small>{sheet.technician}</small>
           <span class="lane">
             for entry in sheet.entries key entry.start { <Block entry={entry} hours={@hours}/> }

@@ -34,7 +34,7 @@ pub view WorkSheets(plan: Plan) {
   }
   for day in @shown key day.number {
     <div class="sheets">
-      for sheet in day.sheets key sheet.position {
+      for sheet in day.sheets key sheet.technician {
         <WorkSheet day={day} day_count={@days.size} sheet={sheet}/>
       }
       if day.sheets.is_empty() {
