@@ -156,7 +156,7 @@ pub fn Allocation.moves(self, market: Market) -> Moves {
     if holding.paid is not none and taker.purchase is some(purchase) {
       moves[taker.id] = :new(purchase.model)
     } else if holding.lot is some(lot) and taker.own != lot {
-      moves[taker.id] = :used(market.lots[lot].id)
+      moves[taker.id] = market.lots[lot].source
     }
   }
 

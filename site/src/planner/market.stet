@@ -1,8 +1,9 @@
 // Turns a fleet into plain numbers: who could be given which laptop, and what that would be worth.
 import ../rules/fit
 import ../rules/fleet { Fleet }
-import ../rules/ids { LaptopId, ModelId, PersonId }
+import ../rules/ids { ModelId, PersonId }
 import ../rules/plan { Moves }
+import ../rules/progress { Progress }
 import ../rules/records { Source, Standing }
 import ../rules/specs { Hardware, Needs }
 
@@ -24,13 +25,15 @@ pub data Taker { id: PersonId, own: Size?, purchase: Purchase? }
 // The cheapest model that would do for a taker.
 pub data Purchase { model: ModelId, price: Int, value: Int }
 
-// A laptop that may be passed on. `holder` and `taker` are positions among the market's takers.
-pub data Lot { id: LaptopId, holder: Size?, offers: List<Offer> = [] }
+// A laptop that may be passed on, or one that's already bought. `holder` and `taker` are positions
+// among the market's takers.
+pub data Lot { source: Source, holder: Size?, offers: List<Offer> = [] }
 pub data Offer { taker: Size, value: Int }
 
+// `budget` is what's left to spend.
 pub data Market { takers: List<Taker>, lots: List<Lot>, budget: Int }
 
-pub fn Market.new(fleet: Fleet, last_moves: Moves) -> Market {
+pub fn Market.new(fleet: Fleet, last_moves: Moves, progress: Progress = Progress {}) -> Market {
   people = fleet.people.keys().filter(id => fleet.people[id].standing != :excluded)
   wishes = people.map(id => Wish(fleet, id, last_moves.get(id)))
   var lots = List<Lot>()
@@ -38,8 +41,10 @@ pub fn Market.new(fleet: Fleet, last_moves: Moves) -> Market {
     if not fit.can_be_reused(fleet, laptop) { continue }
     var holder: Size? = none
     if laptop.holder is some(person) { holder = people.find(person) else continue }
-    lots.push(Lot { id, holder, offers: offers_for(fleet, id, holder, wishes) })
+    lots.push(lot_of(fleet, :used(id), holder, wishes))
   }
+
+  for laptop in progress.bought { lots.push(lot_of(fleet, :new(laptop.model), none, wishes)) }
 
   takers = wishes.map(wish => Taker {
     id: wish.person,
@@ -47,23 +52,23 @@ pub fn Market.new(fleet: Fleet, last_moves: Moves) -> Market {
     purchase: wish.cheapest_purchase(fleet),
   })
 
-  Market { takers, lots, budget: fleet.policy.budget.units }
+  Market { takers, lots, budget: (fleet.policy.budget - progress.spent()).units }
 }
 
-fn offers_for(fleet: Fleet, laptop: LaptopId, holder: Size?, wishes: [Wish]) -> List<Offer> {
-  hardware = fit.hardware_of(fleet, :used(laptop))
-  promised_to = fit.promised_to(fleet, laptop)
+fn lot_of(fleet: Fleet, source: Source, holder: Size?, wishes: [Wish]) -> Lot {
+  hardware = fit.hardware_of(fleet, source)
+  promised_to: PersonId? = if source is :used(id) { fit.promised_to(fleet, id) } else { none }
   var offers = List<Offer>()
   for taker, wish in wishes {
     if holder == taker {
       // Its holder can always go back to keeping it.
       offers.push(Offer { taker, value: 0 })
     } else if promised_to is none or promised_to == wish.person {
-      offers.push(Offer { taker, value: wish.value_of(:used(laptop), hardware) else continue })
+      offers.push(Offer { taker, value: wish.value_of(source, hardware) else continue })
     }
   }
 
-  offers
+  Lot { source, holder, offers }
 }
 
 // The same market if nobody's old laptop were passed on. Those in stock can still be used.

@@ -8,7 +8,8 @@ fn offers_in(team: Fleet) -> List<Text> {
   market.lots.map(lot => {
     others = lot.offers.filter(offer => lot.holder != offer.taker)
     names = others.map(offer => team.people[market.takers[offer.taker].id].name)
-    "{team.laptops[lot.id].tag}: {names.join(" ")}"
+    :used(id) = lot.source else panic("nothing has been bought")
+    "{team.laptops[id].tag}: {names.join(" ")}"
   })
 }
 

@@ -2,6 +2,7 @@
 import ../rules/fit
 import ../rules/fleet { Fleet }
 import ../rules/plan { Moves, Plan, approve }
+import ../rules/progress { Bought, Progress }
 import ../rules/timetable { NoTime }
 import ./chains { chains_of }
 import ./market { Market }
@@ -9,12 +10,13 @@ import ./schedule { schedule }
 import ./search { best_moves }
 
 // Where it makes no difference, the plan keeps to `last_moves`.
-pub fn make_plan(fleet: Fleet, last_moves: Moves = Map()) -> Plan fails NoTime {
-  claim if succeeds { result.fleet == fleet }
+pub fn make_plan(fleet: Fleet, last_moves: Moves = Map(), progress: Progress = Progress {}) -> Plan
+    fails NoTime {
+  claim if succeeds { result.fleet == fleet and result.progress == progress }
 
-  moves = best_moves(fleet, Market(fleet, last_moves), last_moves)
+  moves = best_moves(fleet, Market(fleet, last_moves, progress: progress), last_moves)
   timetable = schedule(fleet.workshop, chains_of(fleet, moves))
-  approve(fleet, moves, timetable) catch _ {
+  approve(fleet, moves, timetable, progress: progress) catch _ {
     panic("the planner proposed a plan that breaks a rule")
   }
 }
@@ -24,7 +26,9 @@ pub fn count_helped(fleet: Fleet, moves: Moves) -> Int {
   moves.count((person, _) => fit.is_in_need(fleet, person))
 }
 
-// How many people the same money and stock would help if nobody's old laptop were passed on.
-pub fn count_helped_without_chains(fleet: Fleet) -> Int {
-  count_helped(fleet, best_moves(fleet, Market(fleet, Map()).without_hand_me_downs(), Map()))
+// How many people the same money, purchases and stock would help if nobody's old laptop were passed
+// on.
+pub fn count_helped_without_chains(fleet: Fleet, bought: [Bought] = []) -> Int {
+  market = Market(fleet, Map(), progress: Progress { bought })
+  count_helped(fleet, best_moves(fleet, market.without_hand_me_downs(), Map()))
 }

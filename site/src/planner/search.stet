@@ -76,10 +76,12 @@ fn groups_to_move(market: Market, take takers: List<Size>) -> List<List<Size>> {
 fn resume(fleet: Fleet, market: Market, moves: Moves) -> Allocation {
   known = moves.filter((person, source) => fleet.people.has(person) and fleet.knows(source))
   var served = List<Size>(), buyers = List<Size>()
+  var on_hand = market.lots.map(lot => lot.source)
   for link in chains_of(fleet, known).flat_map(chain => chain.links) {
     taker = market.takers.find_where(it => it.id == link.person) else continue
     served.push(taker)
-    if link.gets is :new(_) { buyers.push(taker) }
+    if link.gets is :used(_) { continue }
+    if on_hand.find(link.gets) is some(bought) { on_hand.swap_remove(bought) } else { buyers.push(taker) }
   }
 
   others = passing_order(market, served).filter(taker => not served.has(taker))

@@ -18,9 +18,10 @@ pub data Order {
 
 pub Order is fields.Fields
 
+// What's still to buy.
 pub fn orders_of(plan: Plan) -> List<Order> {
-  // The lines add up to the plan's cost, and so to no more than the budget.
-  claim result.sum(order => order.total.units) == plan.cost().units
+  // With what's spent, the lines add up to the plan's cost, and so to no more than the budget.
+  claim result.sum(order => order.total.units) + plan.progress.spent().units == plan.cost().units
   claim every order in result { order.total.units == order.price.units * order.quantity }
 
   var orders = List<Order>()
@@ -29,9 +30,9 @@ pub fn orders_of(plan: Plan) -> List<Order> {
     invariant orders.sum(order => order.total.units) == ids[..at].sum(done => spent_on(plan, done))
 
     model = plan.fleet.models[id]
-    quantity = plan.moves.values().count(source => source == :new(id))
+    quantity = plan.to_buy.values().count(source => source == :new(id))
     if quantity == 0 { continue }
-    buyers = plan.fleet.people.filter((person, _) => plan.moves.get(person) == some(:new(id)))
+    buyers = plan.fleet.people.filter((person, _) => plan.to_buy.get(person) == some(:new(id)))
     orders.push(Order {
       model: model.name,
       specs: words.specs_line(model.specs),
@@ -47,7 +48,7 @@ pub fn orders_of(plan: Plan) -> List<Order> {
 }
 
 spec fn spent_on(plan: Plan, id: ModelId) -> Int {
-  price_of(plan.fleet, :new(id)).units * plan.moves.values().count(source => source == :new(id))
+  price_of(plan.fleet, :new(id)).units * plan.to_buy.values().count(source => source == :new(id))
 }
 
 spec fn share_of(plan: Plan, id: ModelId, source: Source) -> Int {
@@ -57,7 +58,7 @@ spec fn share_of(plan: Plan, id: ModelId, source: Source) -> Int {
 // Adding up model by model gives the same as adding up person by person.
 proof fn cost_by_model(plan: Plan) {
   spec ids = plan.fleet.models.keys()
-  spec sources = plan.moves.values()
+  spec sources = plan.to_buy.values()
   claim ids.sum(id => spent_on(plan, id))
     == sources.sum(source => price_of(plan.fleet, source).units)
 

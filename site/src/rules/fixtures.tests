@@ -80,6 +80,13 @@ pub fn plain_office() -> Fleet {
   fleet
 }
 
+// The plain office, as the ticket about carrying on has it.
+pub fn march_office() -> Fleet {
+  var fleet = plain_office()
+  fleet.workshop.first_day = Date { year: 2027, month: 3, day: 8 }
+  fleet
+}
+
 // On each of two systems, engineers and sellers could use each other's laptops. A Heavy is cheaper,
 // but only a Light starts a chain that reaches the recruit too.
 pub fn crossed_fleet(copies: Int, budget: Budget) -> Fleet {

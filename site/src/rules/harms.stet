@@ -133,9 +133,11 @@ pub proof fn nobody_gets_a_worn_out_laptop(plan: Plan, me: PersonId, id: LaptopI
     and plan.fleet.workshop.first_day.year < laptop.year + plan.fleet.policy.retire_age
 }
 
-// If I pay the listed price for each new laptop that's handed out, I stay within my budget.
+// Each new laptop that's handed out is one that I've paid for, or is on my list. If I pay the
+// listed price for those too, I stay within my budget.
 pub proof fn the_bill_fits_the_budget(plan: Plan) {
-  spec bill = plan.moves.values().sum(source => {
+  spec paid = plan.progress.bought.sum(laptop => laptop.price.units)
+  spec bill = paid + plan.to_buy.values().sum(source => {
     if source is :new(id) and plan.fleet.models.get(id) is some(model) {
       model.price.units
     } else {
@@ -143,8 +145,12 @@ pub proof fn the_bill_fits_the_budget(plan: Plan) {
     }
   })
 
-  claim every _, source in plan.moves {
-    if source is :new(id) { plan.fleet.models.has(id) }
+  claim every person, source in plan.moves {
+    if source is :new(id) {
+      plan.fleet.models.has(id)
+        and (plan.to_buy.get(person) == source)
+          != any laptop in plan.bought { laptop.model == id and laptop.person == person }
+    }
   }
 
   claim bill <= plan.fleet.policy.budget.units

@@ -3,6 +3,7 @@
 import ./fit { can_be_reused, price_of, suits }
 import ./fleet { Fleet }
 import ./ids { LaptopId, PersonId }
+import ./progress { Bought, Progress, are_same_purchases, has_one_for }
 import ./records { Laptop, Money, Person, Source }
 import ./timetable { Booking, Job, Timetable }
 
@@ -11,11 +12,15 @@ pub type Moves = Map<PersonId, Source>
 
 pub type Jobs = Map<Job, Booking>
 
+// `bought` says who gets each laptop that has been paid for, and `to_buy` has the other new ones.
 pub type Plan {
   pub readonly fleet: Fleet,
+  pub readonly progress: Progress,
   pub readonly moves: Moves,
   pub readonly timetable: Timetable,
   pub readonly jobs: Jobs,
+  pub readonly bought: List<Bought>,
+  pub readonly to_buy: Moves,
 }
   claim @timetable.workshop == @fleet.workshop
   // The jobs are just those in the timetable.
@@ -23,8 +28,13 @@ pub type Plan {
   claim every job, _ in @timetable.slots { is_as_booked(@jobs, @timetable, job) }
   // Every new assignment meets that person's needs.
   claim every person, source in @moves { suits(@fleet, source, person) }
+  // What was paid stands, and any new laptop that it doesn't cover is still to buy.
+  claim are_same_purchases(@bought, @progress.bought)
+  claim every person: PersonId { @to_buy.get(person) == unpaid(@moves, @bought, person) }
   // Purchases stay within the budget.
-  claim @moves.values().sum(source => price_of(@fleet, source).units) <= @fleet.policy.budget.units
+  claim @progress.bought.sum(laptop => laptop.price.units)
+      + @to_buy.values().sum(source => price_of(@fleet, source).units)
+    <= @fleet.policy.budget.units
   // No laptop is handed to two people.
   claim every person, source in @moves {
     every other, theirs in @moves { person == other or source is :new(_) or source != theirs }
@@ -73,6 +83,11 @@ pub type Plan {
     }
   }
 
+spec fn unpaid(moves: Moves, bought: [Bought], person: PersonId) -> Source? {
+  source = try moves.get(person)
+  if source is :new(_) and not has_one_for(bought, person, source) { source } else { none }
+}
+
 // The job has its slot's technician and times, and if it's a wipe, its whole time to run.
 spec fn is_as_booked(jobs: Jobs, timetable: Timetable, job: Job) -> Bool {
   slot = timetable.slots[job]
@@ -101,14 +116,24 @@ pub type Breach =
   | promised_to_another
   | needless_job
 
-pub fn approve(fleet: Fleet, moves: Moves, timetable: Timetable) -> Plan {
+pub fn approve(
+  fleet: Fleet,
+  moves: Moves,
+  timetable: Timetable,
+  progress: Progress = Progress {},
+) -> Plan {
   claim if succeeds {
-    result.fleet == fleet and result.moves == moves and result.timetable == timetable
+    result.fleet == fleet
+      and result.moves == moves
+      and result.timetable == timetable
+      and result.progress == progress
   }
 
   if timetable.workshop != fleet.workshop { fail Breach.wrong_workshop }
   if not moves.all((person, source) => suits(fleet, source, person)) { fail Breach.unsuitable }
-  if cost_of(fleet, moves) > fleet.policy.budget { fail Breach.over_budget }
+  bought = progress.shared_out(moves)
+  to_buy = still_to_buy(moves, bought)
+  if progress.spent() + cost_of(fleet, to_buy) > fleet.policy.budget { fail Breach.over_budget }
   if moves.any((person, source) => goes_to_another(moves, person, source)) {
     fail Breach.given_twice
   }
@@ -138,7 +163,7 @@ pub fn approve(fleet: Fleet, moves: Moves, timetable: Timetable) -> Plan {
     fail Breach.needless_job
   }
 
-  Plan { fleet, moves, timetable, jobs }
+  Plan { fleet, progress, moves, timetable, jobs, bought, to_buy }
 }
 
 fn jobs_in(timetable: Timetable) -> Jobs {
@@ -148,6 +173,11 @@ fn jobs_in(timetable: Timetable) -> Jobs {
   jobs
 }
 
+pub fn still_to_buy(moves: Moves, bought: [Bought]) -> Moves {
+  moves.filter((person, source) => source is :new(_) and not has_one_for(bought, person, source))
+}
+
+// At the present prices.
 pub fn cost_of(fleet: Fleet, moves: Moves) -> Money {
   Money.units(moves.values().sum(source => price_of(fleet, source).units))
 }
@@ -198,10 +228,11 @@ fn is_called_for(fleet: Fleet, moves: Moves, job: Job) -> Bool {
   }
 }
 
+// What's spent, and what's still to spend.
 pub fn Plan.cost(self) -> Money {
   claim result <= @fleet.policy.budget
 
-  cost_of(@fleet, @moves)
+  @progress.spent() + cost_of(@fleet, @to_buy)
 }
 
 pub fn recipient_of(moves: Moves, laptop: LaptopId) -> PersonId? {
