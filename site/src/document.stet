@@ -2,23 +2,59 @@
 // plan.
 import json { Json }
 import unicode
+import ./rules/conflicts { conflict_between }
 import ./rules/fleet { Fleet, SavedFleet }
-import ./rules/plan { Moves }
+import ./rules/plan { Moves, Plan }
+import ./rules/progress { Progress }
+import ./rules/recording { carried_forward }
 import ./rules/workshop { Name, Workshop }
 
 // The notice that the roles, models, budget and technicians came from the example.
 pub type Notice = shown | dismissed
 
 // `last_moves` is the plan from before the latest change, which the next one stays close to.
-// `leftovers_notice` is none unless rows have been imported into the example.
+// `leftovers_notice` is none unless rows have been imported into the example, and `progress`
+// is none until some is recorded.
 pub data Document {
   fleet: Fleet,
   last_moves: Moves = Map(),
   is_example: Bool = false,
   leftovers_notice: Notice? = none,
+  progress: Progress? = none,
 }
 
 pub Document is Json
+
+pub fn Document.so_far(self) -> Progress { @progress else Progress {} }
+
+pub fn Document.is_planned_by(self, plan: Plan) -> Bool {
+  plan.fleet == @fleet and plan.progress == @so_far()
+}
+
+// The document after an edit or an import. The next plan stays close to the one that's shown,
+// unless that one was made for another document.
+pub fn Document.with_fleet(self, fleet: Fleet, shown: Plan?) -> Document {
+  if fleet == @fleet { return self }
+  var progress = @so_far(), last_moves = @last_moves
+  if conflict_between(fleet, progress) is some(refusal) { fail refusal }
+  if shown is some(plan) and @is_planned_by(plan) {
+    (progress, last_moves) = (carried_forward(plan), plan.moves)
+  }
+
+  progress.is_settled = false
+  Document { ..self, fleet, last_moves, progress: unless_empty(progress) }
+}
+
+// The document after a step of progress in this plan.
+pub fn Document.with_progress(self, progress: Progress, plan: Plan) -> Document {
+  require @is_planned_by(plan)
+
+  Document { ..self, last_moves: plan.moves, progress: unless_empty(progress) }
+}
+
+fn unless_empty(progress: Progress) -> Progress? {
+  if progress.is_empty() { none } else { progress }
+}
 
 pub fn Document.notice_after_import(self) -> Notice? {
   if @is_example and @leftovers_notice is none { :shown } else { @leftovers_notice }

@@ -22,6 +22,42 @@ pub fn headline(tab: BrowserTab) -> Text {
   tab.texts(css("h1")).join("|")
 }
 
+pub fn go_to(tab: BrowserTab, screen: Str) {
+  tab.click(screen)
+  wait_for_plan(tab)
+}
+
+pub fn set_budget(tab: BrowserTab, budget: Str) {
+  go_to(tab, "Chains")
+  tab.type("Budget", budget)
+  tab.press("enter")
+  wait_for_plan(tab)
+}
+
+pub fn exclude(tab: BrowserTab, name: Str) {
+  go_to(tab, "Chains")
+  tab.click("Open {name}")
+  tab.click("Exclude")
+  wait_for_plan(tab)
+}
+
+// Changes one field of the record that has this name on that screen.
+pub fn change_field(tab: BrowserTab, screen: Str, name: Str, field: Str, value: Str) {
+  go_to(tab, screen)
+  tab.click(name)
+  tab.type(field, value)
+  tab.click("Save")
+  wait_for_plan(tab)
+}
+
+// The lines under "bought" or "to-buy" on Purchases.
+pub fn purchases(tab: BrowserTab, part: Str) -> Text {
+  go_to(tab, "Purchases")
+  tab.texts(css(".{part} :is(td b, td + td)")).join("|")
+}
+
+pub fn saved_text(tab: BrowserTab) -> Text? { tab.stored(:local, "hand-me-downs") }
+
 // The cells of the table's row that has this name in it.
 pub fn cells(tab: BrowserTab, name: Str) -> Text {
   wait_for_plan(tab)

@@ -12,6 +12,7 @@ import ./planner/planner
 import ./reports/difference { describe_difference }
 import ./rules/fleet { Fleet, Refusal }
 import ./rules/plan { Plan }
+import ./rules/progress { Progress }
 import ./rules/records { Budget }
 import ./rules/workshop { StartDate }
 
@@ -43,6 +44,7 @@ pub var answer = Answer.pending
 pub var is_planning = true
 
 pub live latest: Plan? = if @answer is :ready(proposal) { proposal.plan } else { none }
+pub live is_outdated = @latest is not some(plan) or not @whole.is_planned_by(plan)
 
 fn as_text(saved: Str) -> Text? { saved }
 
@@ -79,13 +81,17 @@ fn mixes_up_people(before: Fleet, after: Fleet) -> Bool {
 }
 
 fn propose(saved: Document) -> Answer {
-  made = planner.make_plan(saved.fleet, last_moves: saved.last_moves) catch refusal {
+  made = planner.make_plan(
+    saved.fleet,
+    last_moves: saved.last_moves,
+    progress: saved.so_far(),
+  ) catch refusal {
     return :no_time(refusal.minutes)
   }
 
   :ready(Proposal {
     plan: made,
-    helped_without_chains: planner.count_helped_without_chains(saved.fleet),
+    helped_without_chains: planner.count_helped_without_chains(saved.fleet, bought: made.bought),
   })
 }
 
@@ -97,14 +103,17 @@ pub fn newest() -> Document {
 
 // If the change is refused, nothing is saved, and the form that asked for it shows why.
 pub fn change(make_change: fn(edit Fleet) fails Refusal) {
-  change_document(saved => make_change(edit saved.fleet))
+  change_document(saved => {
+    var fleet = copy saved.fleet
+    make_change(edit fleet)
+    saved = saved.with_fleet(fleet, @latest)
+  })
 }
 
 pub fn change_document(make_change: fn(edit Document) fails Refusal) {
   var changed = newest()
   make_change(edit changed) catch refusal { fail calls.invalid(refusal.message()) }
   if changed == @store.value { return }
-  if changed.fleet != @current and @latest is some(last) { changed.last_moves = last.moves }
   save(changed)
 }
 
@@ -112,9 +121,23 @@ pub fn change_document(make_change: fn(edit Document) fails Refusal) {
 // could undo an exclusion, or promise a laptop whose id now means another.
 pub fn change_if_current(offered_by: Plan, make_change: fn(edit Fleet) fails Refusal) {
   change(fleet => {
-    if fleet != offered_by.fleet { fail Refusal.outdated }
+    if not @whole.is_planned_by(offered_by) { fail Refusal.outdated }
     make_change(edit fleet)
   })
+}
+
+// A step of progress needs no search, so its plan is shown at once, and the next step needn't wait.
+pub fn record(step: fn(Plan) -> Progress fails Refusal) {
+  change_document(saved => {
+    shown = @latest else fail Refusal.outdated
+    if not saved.is_planned_by(shown) { fail Refusal.outdated }
+    saved = saved.with_progress(step(shown), shown)
+  })
+
+  if edit @answer is :ready(proposal)
+      and planner.carry_on(@current, @whole.last_moves, @whole.so_far()) is some(next) {
+    proposal.plan = next
+  }
 }
 
 pub fn set_budget(budget: Budget) { change(fleet => fleet.policy.budget = budget) }

@@ -86,7 +86,11 @@ fn bring_in(rows: Str, replaces: Bool) {
     is_replaced = await state.switch_to(
       saved => {
         if saved.fleet != here { imported = inventory.with_only_rows(saved.fleet, rows) }
-        Document { fleet: imported, leftovers_notice: saved.notice_after_import() }
+        Document {
+          fleet: imported,
+          leftovers_notice: saved.notice_after_import(),
+          progress: saved.progress,
+        }
       },
       question: "Replace the people and laptops that are here?",
       detail: "Anyone who is in the new rows keeps their promise or exclusion. "
@@ -97,7 +101,7 @@ fn bring_in(rows: Str, replaces: Bool) {
     if not is_replaced { return }
   } else {
     state.change_document(saved => {
-      saved.fleet = copy imported
+      saved = saved.with_fleet(imported, state.latest)
       saved.leftovers_notice = saved.notice_after_import()
     })
   }

@@ -14,11 +14,24 @@ pub fn make_plan(fleet: Fleet, last_moves: Moves = Map(), progress: Progress = P
     fails NoTime {
   claim if succeeds { result.fleet == fleet and result.progress == progress }
 
+  if progress.is_settled and carry_on(fleet, last_moves, progress) is some(kept) { return kept }
   moves = best_moves(fleet, Market(fleet, last_moves, progress: progress), last_moves)
   timetable = schedule(fleet.workshop, chains_of(fleet, moves))
   approve(fleet, moves, timetable, progress: progress) catch _ {
     panic("the planner proposed a plan that breaks a rule")
   }
+}
+
+// A plan with just these moves, if they still keep the rules. It's quick, since there's no search.
+pub fn carry_on(fleet: Fleet, moves: Moves, progress: Progress) -> Plan? {
+  claim if result is some(plan) { plan.fleet == fleet and plan.progress == progress }
+
+  if not moves.all((person, source) => fleet.people.has(person) and fleet.knows(source)) {
+    return none
+  }
+
+  timetable = schedule(fleet.workshop, chains_of(fleet, moves)) catch _ { return none }
+  approve(fleet, moves, timetable, progress: progress) catch _ { return none }
 }
 
 // Those whose laptop was already fine don't count, even if they get a better one.

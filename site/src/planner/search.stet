@@ -81,7 +81,11 @@ fn resume(fleet: Fleet, market: Market, moves: Moves) -> Allocation {
     taker = market.takers.find_where(it => it.id == link.person) else continue
     served.push(taker)
     if link.gets is :used(_) { continue }
-    if on_hand.find(link.gets) is some(bought) { on_hand.swap_remove(bought) } else { buyers.push(taker) }
+    if on_hand.find(link.gets) is some(bought) {
+      on_hand.swap_remove(bought)
+    } else {
+      buyers.push(taker)
+    }
   }
 
   others = passing_order(market, served).filter(taker => not served.has(taker))

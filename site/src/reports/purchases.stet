@@ -1,7 +1,7 @@
 // What a plan buys.
 import fields
 import ../rules/fit { price_of }
-import ../rules/ids { ModelId }
+import ../rules/ids { ModelId, PersonId }
 import ../rules/plan { Plan }
 import ../rules/records { Money, Source }
 import ./spreadsheet
@@ -92,6 +92,30 @@ proof fn shares_of_source(plan: Plan, ids: [ModelId], source: Source) {
   require ids.all_distinct(id => id)
   claim ids.sum(id => share_of(plan, id, source))
     == if source is :new(model) and ids.has(model) { price_of(plan.fleet, source).units } else { 0 }
+}
+
+// What's bought, with a line for each price that was paid for a model.
+pub fn receipts_of(plan: Plan) -> List<Order> {
+  var batches = Map<(ModelId, Int), List<PersonId?>>()
+  for laptop in plan.bought {
+    batches.get_or_insert((laptop.model, laptop.price.units), []).push(laptop.person)
+  }
+
+  batches.map((batch, people) => {
+    (model, price) = (plan.fleet.models[batch.0], Money.units(batch.1))
+    var recipients: List<Text> =
+      plan.fleet.people.filter((id, _) => people.has(id)).map((_, person) => person.name)
+    spares = people.count(person => person is none)
+    if spares > 0 { recipients.push("{spares} spare") }
+    Order {
+      model: model.name,
+      specs: words.specs_line(model.specs),
+      recipients: recipients.join(", "),
+      quantity: people.size,
+      price,
+      total: price * people.size,
+    }
+  })
 }
 
 pub fn to_csv(plan: Plan) -> Text {

@@ -5,14 +5,7 @@ import ../rules/fleet { Fleet }
 import ../rules/records { Money, Source, Standing }
 import ../rules/specs { Aspect, Hardware, Needs, Specs }
 
-// Whole amounts have no decimals.
-pub fn money(fleet: Fleet, amount: Money) -> Text {
-  locale.money(
-    amount,
-    fleet.policy.currency.code,
-    decimals: if amount.units % 100 == 0 { 0 } else { 2 },
-  )
-}
+pub fn money(fleet: Fleet, amount: Money) -> Text { fleet.policy.currency.write(amount) }
 
 pub fn short_date(day: Date) -> Text {
   "{locale.date(day, :short_weekday)}, {locale.date(day, :month_and_day)}"

@@ -2,7 +2,7 @@
 import json { Json }
 import unicode
 import ./ids { LaptopId, ModelId, PersonId, RoleId }
-import ./records { Laptop, Model, Person, Policy, Role, Source, Standing }
+import ./records { Currency, Laptop, Model, Money, Person, Policy, Role, Source, Standing }
 import ./workshop { Technician, Workshop }
 
 pub type Fleet {
@@ -148,7 +148,14 @@ fn repeats<Id: Key, Record, Value: Key + Copy>(
   false
 }
 
-pub type Refusal = name_taken(Text) | role_in_use | already_promised(to: Text) | missing | outdated
+pub type Refusal =
+  | name_taken(Text)
+  | role_in_use
+  | already_promised(to: Text)
+  | missing
+  | outdated
+  | below_spent(Money, Currency)
+  | model_bought
 
 pub fn Refusal.message(self) -> Text {
   match self {
@@ -157,6 +164,9 @@ pub fn Refusal.message(self) -> Text {
     :already_promised(name) => "That laptop is already promised to {name}."
     :missing => "Something that this refers to has been removed."
     :outdated => "The plan was being updated, so nothing was changed. Try again with the new plan."
+    :below_spent(spent, currency) =>
+      "The budget can't be less than the {currency.write(spent)} that's already spent."
+    :model_bought => "Laptops of this model have been bought, so it can't be removed."
   }
 }
 

@@ -7,7 +7,11 @@ import ./records { Money, Price, Source }
 // A laptop that has been paid for. `person` is who it's meant for, or none if it's spare.
 pub data Bought { model: ModelId, price: Price, person: PersonId? = none }
 
-pub data Progress { bought: List<Bought> = [] }
+// `is_settled` is true from a step of progress until the next edit. Meanwhile the last plan's moves
+// stand, since a new search might find others.
+pub data Progress { bought: List<Bought> = [], is_settled: Bool = false }
+
+pub fn Progress.is_empty(self) -> Bool { @bought.is_empty() }
 
 pub fn Progress.spent(self) -> Money { Money.units(@bought.sum(laptop => laptop.price.units)) }
 

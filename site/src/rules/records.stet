@@ -1,4 +1,5 @@
 // The things that a support group enters: roles, people, laptops and the models for sale.
+import locale
 import ./ids { LaptopId, ModelId, PersonId, RoleId }
 import ./specs { Needs, Specs, Years }
 import ./workshop { Name }
@@ -17,6 +18,11 @@ pub table Currency | code: Str {
   cad              | "CAD"
   aud              | "AUD"
   chf              | "CHF"
+}
+
+// Whole amounts have no decimals.
+pub fn Currency.write(self, amount: Money) -> Text {
+  locale.money(amount, @code, decimals: if amount.units % 100 == 0 { 0 } else { 2 })
 }
 
 pub data Role { name: Name, needs: Needs }

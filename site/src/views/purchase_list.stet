@@ -1,15 +1,68 @@
 import browser
+import icons { Icon }
 import extra/data_table { column }
-import ../reports/purchases
+import ../reports/purchases { Order }
 import ../reports/words
-import ../rules/plan { Plan }
+import ../rules/fleet { Fleet }
+import ../rules/plan { Plan, cost_of }
+import ../rules/recording
+import ../state
 import ./export_buttons { ExportButtons }
 
 pub view PurchaseList(plan: Plan) {
+  live orders = purchases.orders_of(plan)
+  live has_bought = not plan.bought.is_empty()
+  live left = plan.fleet.policy.budget - plan.progress.spent()
+
+  <section class="stack">
+    <header class="heading">
+      <h1>"Purchase list"</h1>
+      <button
+        disabled={@orders.is_empty() or state.is_outdated}
+        on.click={state.record(recording.mark_as_bought)}
+      >
+        <Icon name={icons.check}/>"Mark as bought"
+      </button>
+      <ExportButtons
+        is_empty={@orders.is_empty()}
+        on.download={Files.download(File([purchases.to_csv(plan)], "purchase-list.csv"))}
+      />
+    </header>
+    <div class="card to-buy">
+      if @has_bought { <h2>"Still to buy"</h2> }
+      <Orders
+        fleet={plan.fleet}
+        orders={@orders}
+        label="Purchase list"
+        empty={if @has_bought { "There's nothing left to buy." } else { "This plan buys nothing." }}
+      />
+      <p class="grand-total">
+        "{plan.to_buy.size.with_noun("laptop", "laptops")} for "
+        <b>{words.money(plan.fleet, cost_of(plan.fleet, plan.to_buy))}</b>
+        ", out of {words.money(plan.fleet, @left)}"
+        if @has_bought { " left" }
+      </p>
+    </div>
+    if @has_bought { <Receipts plan={plan}/> }
+  </section>
+}
+
+view Receipts(plan: Plan) {
+  <div class="card bought">
+    <h2>"Bought"</h2>
+    <Orders fleet={plan.fleet} orders={purchases.receipts_of(plan)} label="Bought" empty=""/>
+    <p class="grand-total">
+      "{plan.bought.size.with_noun("laptop", "laptops")} bought, with "
+      <b>{words.money(plan.fleet, plan.progress.spent())}</b>
+      " spent out of {words.money(plan.fleet, plan.fleet.policy.budget)}"
+    </p>
+  </div>
+}
+
+view Orders(fleet: Fleet, orders: List<Order>, label: Str, empty: Str) {
   // There's only one page, since another wouldn't be printed. A table with no pages won't do, as it
   // draws only the rows that are in view.
   var query = data_table.Query { page_size: 1_000_000 }
-  live orders = purchases.orders_of(plan)
   live columns = [
     column("model", "Model"),
     column("recipients", "For", sortable: false, cell_class: "wrap"),
@@ -18,38 +71,22 @@ pub view PurchaseList(plan: Plan) {
     column("total", "Total"),
   ]
   live table = data_table.table(
-    @orders,
-    order => order.model,
+    orders,
+    order => "{order.model} at {order.price}",
     @columns,
     query: @query,
     default_sort: "-total",
     on.query: @query = value,
   )
 
-  <section class="stack">
-    <header class="heading">
-      <h1>"Purchase list"</h1>
-      <ExportButtons
-        is_empty={@orders.is_empty()}
-        on.download={Files.download(File([purchases.to_csv(plan)], "purchase-list.csv"))}
-      />
-    </header>
-    <div class="card">
-      <data_table.Table table={@table} label="Purchase list" empty="This plan buys nothing.">
-        view cell(order, field) {
-          match field {
-            "model" => <div class="two-lines"><b>{order.model}</b><small>{order.specs}</small></div>
-            "price" => "{words.money(plan.fleet, order.price)}"
-            "total" => "{words.money(plan.fleet, order.total)}"
-            else => "{@table.cell_text(order, field)}"
-          }
-        }
-      </data_table.Table>
-      <p class="grand-total">
-        "{@orders.sum(order => order.quantity).with_noun("laptop", "laptops")} for "
-        <b>{words.money(plan.fleet, plan.cost())}</b>
-        ", out of {words.money(plan.fleet, plan.fleet.policy.budget)}"
-      </p>
-    </div>
-  </section>
+  <data_table.Table table={@table} label={label} empty={empty}>
+    view cell(order, field) {
+      match field {
+        "model" => <div class="two-lines"><b>{order.model}</b><small>{order.specs}</small></div>
+        "price" => "{words.money(fleet, order.price)}"
+        "total" => "{words.money(fleet, order.total)}"
+        else => "{@table.cell_text(order, field)}"
+      }
+    }
+  </data_table.Table>
 }

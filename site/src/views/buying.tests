@@ -1,0 +1,70 @@
+import test_tabs { BrowserTab, css }
+import ../pages {
+  change_field, exclude, go_to, headline, open_with, purchases, saved_text, set_budget,
+  wait_for_plan,
+}
+import ../rules/fixtures { add_person, march_office }
+import ../rules/specs { Needs }
+
+with test_tabs
+
+// The ticket's case 4 starts here.
+fn after_a_price_rise() -> BrowserTab {
+  tab = open_with(march_office())
+  go_to(tab, "Purchases")
+  tab.click("Mark as bought")
+  change_field(tab, "Models", "Big", "Price (USD)", "2500")
+  tab
+}
+
+test "what's bought keeps its price, and is no longer to buy" {
+  tab = after_a_price_rise()
+  if each(false, true) { tab.reload() }
+  expect purchases(tab, "bought") == "Big|Eve|1|$2,000|$2,000" and purchases(tab, "to-buy") == ""
+  expect tab.texts(css(".grand-total"))
+    == ["0 laptops for $0, out of $0 left", "1 laptop bought, with $2,000 spent out of $2,000"]
+  expect tab.is_disabled("Download CSV") and tab.is_disabled("Mark as bought")
+  go_to(tab, "Chains")
+  expect headline(tab) == "1 new laptop helps 3 of 3 people"
+}
+
+test "a budget below what's spent is refused, and so is removing a bought model" {
+  tab = after_a_price_rise()
+  before = saved_text(tab)
+  set_budget(tab, "1999")
+  expect tab.has_text(css("body"), "can't be less than the $2,000 that's already spent")
+  go_to(tab, "Models")
+  tab.click("Big")
+  tab.click("Remove")
+  expect tab.has_text(css("body"), "Laptops of this model have been bought")
+  expect saved_text(tab) == before
+}
+
+test "a bought laptop goes to someone else, and is spare if nobody gets it" {
+  tab = after_a_price_rise()
+  exclude(tab, "Eve")
+  expect tab.texts(css(".arrow > *, button.stop > b")).join("|")
+    == "Big|new|Ana|Old 8|A1|Sal|Old 4|S1"
+  expect purchases(tab, "bought") == "Big|Ana|1|$2,000|$2,000"
+  for name in ["Ana", "Sal"] { exclude(tab, name) }
+
+  expect purchases(tab, "bought") == "Big|1 spare|1|$2,000|$2,000"
+  go_to(tab, "Work sheets")
+  expect tab.is_visible("This plan has no handovers, so there's no work to do.")
+}
+
+test "a model that was bought at two prices has a line for each, and a purchase can be undone" {
+  var team = march_office()
+  add_person(edit team, "Newt", Needs { memory: 32 }, none)
+  tab = open_with(team)
+  go_to(tab, "Purchases")
+  tab.click("Mark as bought")
+  change_field(tab, "Models", "Big", "Price (USD)", "2500")
+  set_budget(tab, "4500")
+  expect purchases(tab, "to-buy") == "Big|Newt|1|$2,500|$2,500"
+  tab.click("Mark as bought")
+  expect purchases(tab, "bought") == "Big|Newt|1|$2,500|$2,500|Big|Eve|1|$2,000|$2,000"
+  tab.click("Undo")
+  wait_for_plan(tab)
+  expect purchases(tab, "bought") == "Big|Eve|1|$2,000|$2,000"
+}
