@@ -90,10 +90,16 @@ view Totals(plan: Plan) {
   <div class="card">
     <dl class="stats">
       <div><dt>"Laptops today"</dt><dd>{plan.fleet.laptops.size}</dd></div>
-      <div><dt>"To buy"</dt><dd>{@totals.bought}</dd></div>
+      if @totals.bought > 0 {
+        <div><dt>"New, and bought"</dt><dd>{@totals.bought}</dd></div>
+      }
+      <div><dt>"To buy"</dt><dd>{@totals.to_buy}</dd></div>
       <div><dt>"End with someone"</dt><dd>{@totals.with_people}</dd></div>
       <div><dt>"End in stock"</dt><dd>{@totals.in_stock}</dd></div>
       <div><dt>"To retire"</dt><dd>{@totals.retired}</dd></div>
+      if @totals.spare > 0 {
+        <div><dt>"New, and spare"</dt><dd>{@totals.spare}</dd></div>
+      }
     </dl>
   </div>
 }

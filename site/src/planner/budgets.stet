@@ -1,6 +1,6 @@
-// Tries a range of budgets, from nothing up to enough for everyone who can be helped.
+// Tries a range of budgets, from what's spent up to enough for everyone who can be helped.
 import ../rules/fleet { Fleet }
-import ../rules/plan { Moves, cost_of }
+import ../rules/plan { Moves, Plan, cost_of, still_to_buy }
 import ../rules/records { Budget, Money, max_budget }
 import ./market { Market }
 import ./planner { count_helped, count_helped_without_chains }
@@ -10,22 +10,37 @@ const max_steps = 12
 
 pub data Trial { budget: Budget, helped: Int, helped_without_chains: Int }
 
-pub fn try_budgets(take fleet: Fleet, last_moves: Moves) -> List<Trial> {
+// The plan's own budget is among them.
+pub fn try_budgets(plan: Plan) -> List<Trial> {
+  var fleet = copy plan.fleet
   fleet.policy.budget = max_budget
-  enough = cost_of(fleet, best_moves(fleet, Market(fleet, last_moves), last_moves)).units
-  step = round_step(enough)
+  most = moves_for(fleet, plan)
+  spent = plan.progress.spent().units
+  more = cost_of(fleet, still_to_buy(most, plan.progress.shared_out(most))).units
+  var budgets = Set.of([spent, plan.fleet.policy.budget.units])
+  if more > 0 {
+    step = round_step(more)
+    for number in spent.ceil_div(step)..=(spent + more).ceil_div(step) {
+      budgets.add(number * step)
+    }
+  }
+
   var trials = List<Trial>()
-  for number in 0..=enough.ceil_div(step) {
-    fleet.policy.budget = Money.units(number * step)
-    moves = best_moves(fleet, Market(fleet, last_moves), last_moves)
+  for budget in budgets {
+    fleet.policy.budget = Money.units(budget)
+    moves = if fleet.policy == plan.fleet.policy { plan.moves } else { moves_for(fleet, plan) }
     trials.push(Trial {
       budget: fleet.policy.budget,
       helped: count_helped(fleet, moves),
-      helped_without_chains: count_helped_without_chains(fleet),
+      helped_without_chains: count_helped_without_chains(fleet, bought: plan.bought),
     })
   }
 
-  trials
+  trials.sorted_by(trial => trial.budget.units)
+}
+
+fn moves_for(fleet: Fleet, plan: Plan) -> Moves {
+  best_moves(fleet, Market(fleet, plan.moves, progress: plan.progress), plan.moves)
 }
 
 // The smallest round number of cents that reaches `total` within the allowed number of steps.

@@ -16,8 +16,8 @@ pub view BudgetChart(plan: Plan) {
     restart on plan
 
     @is_trying = true
-    (team, moves) = (copy plan.fleet, copy plan.moves)
-    @trials = (await worker.run(() => try_budgets(team, moves))) else try_budgets(team, moves)
+    shown = copy plan
+    @trials = (await worker.run(() => try_budgets(shown))) else try_budgets(shown)
     @is_trying = false
   }
 
@@ -46,14 +46,16 @@ pub view BudgetChart(plan: Plan) {
 
 view Bar(plan: Plan, trial: Trial, in_need: Int) {
   currency = plan.fleet.policy.currency.code
+  is_present = trial.budget == plan.fleet.policy.budget
 
   <button
     class="plain trial"
     aria-label="{words.money(plan.fleet, trial.budget)} helps {trial.helped}"
-    aria-pressed={trial.budget == plan.fleet.policy.budget}
+    aria-pressed={is_present}
     data-tip="{trial.helped} helped, or {trial.helped_without_chains} without hand-me-downs"
     on.click={state.set_budget(trial.budget)}
   >
+    if is_present { <span class="present">"Now"</span> }
     <span class="bar is-reused" style.height="{percent(trial.helped, in_need)}%">
       <b>{trial.helped}</b>
       <span

@@ -26,6 +26,8 @@ test "what's bought keeps its price, and is no longer to buy" {
   expect tab.is_disabled("Download CSV") and tab.is_disabled("Mark as bought")
   go_to(tab, "Chains")
   expect headline(tab) == "1 new laptop helps 3 of 3 people"
+  expect tab.texts(css(".figures dd"))[..3] == ["$2,000", "$0", "$0"]
+  expect tab.texts(css(".terminus :is(b, small)"))[..2] == ["$2,000", "Bought"]
 }
 
 test "a budget below what's spent is refused, and so is removing a bought model" {
@@ -51,6 +53,11 @@ test "a bought laptop goes to someone else, and is spare if nobody gets it" {
   expect purchases(tab, "bought") == "Big|1 spare|1|$2,000|$2,000"
   go_to(tab, "Work sheets")
   expect tab.is_visible("This plan has no handovers, so there's no work to do.")
+  go_to(tab, "Laptops")
+  expect tab.texts(css(".stats dd")) == ["3", "1", "0", "3", "0", "0", "1"]
+  go_to(tab, "Chains")
+  expect headline(tab) == "1 new laptop helps 0 of 3 people"
+  expect tab.texts(css(".figures dd")) == ["$2,000", "$0", "$0"]
 }
 
 test "a model that was bought at two prices has a line for each, and a purchase can be undone" {

@@ -61,6 +61,7 @@ fn mentions(fleet: Fleet, chain: Chain, search: Str) -> Bool {
 
 view ChainCard(plan: Plan, chain: Chain, number: Int) {
   first = chain.links[0].gets
+  paid = plan.bought.first_where(laptop => laptop.person == chain.links[0].person)?.price
 
   <article class="chain" class.single={chain.links.size == 1} aria-label="Chain {number}">
     <header>
@@ -73,7 +74,8 @@ view ChainCard(plan: Plan, chain: Chain, number: Int) {
         <div class="stop terminus">
           if first is :new(_) {
             <span class="mark"><Icon name={icons.shopping_cart}/></span>
-            <b>{words.money(plan.fleet, fit.price_of(plan.fleet, first))}</b>
+            <b>{words.money(plan.fleet, paid else fit.price_of(plan.fleet, first))}</b>
+            if paid is not none { <small>"Bought"</small> }
           } else {
             <span class="mark"><Icon name={icons.archive}/></span>
             <b>"Stock"</b>

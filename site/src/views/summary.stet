@@ -1,13 +1,13 @@
 // The top of the first screen: how many people the plan helps, and the budget that decides it.
 import ../reports/outcomes { Outcome }
 import ../reports/words
-import ../rules/plan { Plan }
+import ../rules/plan { Plan, cost_of }
 import ../state
 
 pub view Summary(plan: Plan, helped_without_chains: Int) {
   live in_need = outcomes.people_in_need(plan)
   live helped = @in_need.count(((_, outcome)) => outcome is :new | :reused)
-  live bought = plan.moves.count((_, source) => source is :new(_))
+  live bought = plan.bought.size + plan.to_buy.size
 
   <section class="summary">
     <div class="stack">
@@ -72,7 +72,13 @@ view Figures(plan: Plan) {
     </div>
     <dl>
       <dt>"Spent"</dt>
-      <dd>{words.money(plan.fleet, plan.cost())}</dd>
+      if plan.bought.is_empty() {
+        <dd>{words.money(plan.fleet, plan.cost())}</dd>
+      } else {
+        <dd>{words.money(plan.fleet, plan.progress.spent())}</dd>
+        <dt>"Still to buy"</dt>
+        <dd>{words.money(plan.fleet, cost_of(plan.fleet, plan.to_buy))}</dd>
+      }
       <dt>"Left over"</dt>
       <dd>{words.money(plan.fleet, plan.fleet.policy.budget - plan.cost())}</dd>
       if @days.last() is some(last_day) {
