@@ -33,7 +33,7 @@ pub fn Document.is_planned_by(self, plan: Plan) -> Bool {
 
 // The document after an edit or an import. The next plan stays close to the one that's shown,
 // unless that one was made for another document.
-pub fn Document.with_fleet(self, fleet: Fleet, shown: Plan?) -> Document {
+pub fn Document.with_fleet(take self, fleet: Fleet, shown: Plan?) -> Document {
   if fleet == @fleet { return self }
   var progress = @so_far(), last_moves = @last_moves
   if conflict_between(fleet, progress) is some(refusal) { fail refusal }
@@ -46,7 +46,7 @@ pub fn Document.with_fleet(self, fleet: Fleet, shown: Plan?) -> Document {
 }
 
 // The document after a step of progress in this plan.
-pub fn Document.with_progress(self, progress: Progress, plan: Plan) -> Document {
+pub fn Document.with_progress(take self, progress: Progress, plan: Plan) -> Document {
   require @is_planned_by(plan)
 
   Document { ..self, last_moves: plan.moves, progress: unless_empty(progress) }

@@ -16,7 +16,7 @@ fn book_chain(edit timetable: Timetable, chain: Chain) {
   var freed_at = 0
   for link in chain.links {
     ready = match link.gets {
-      :new(_) => timetable.book(:set_up(link.person), freed_at).end
+      :new(model) => timetable.book(:set_up(link.person, model), freed_at).end
       :used(laptop) => {
         wipe = timetable.book(:wipe(laptop), freed_at)
         timetable.workshop.end_of_wipe(wipe.end)

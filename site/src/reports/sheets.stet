@@ -1,6 +1,6 @@
 // A plan's timetable as work sheets, with one for each technician on each day that they have work.
 import time { Date }
-import ../rules/ids { LaptopId, PersonId }
+import ../rules/ids { LaptopId, ModelId, PersonId }
 import ../rules/plan { Plan }
 import ../rules/timetable { Booking, Job }
 import ../rules/workshop { clock_at, day_of, minutes_per_day }
@@ -89,13 +89,13 @@ fn entry_for(plan: Plan, job: Job, booking: Booking) -> Entry {
   claim is_at(booking, result)
 
   (kind, (title, note)) = match job {
-    :set_up(person) => (Kind.set_up, describe_set_up(plan, person))
+    :set_up(person, model) => (Kind.set_up, describe_set_up(plan, person, model))
     :wipe(laptop) => (Kind.wipe, describe_wipe(plan, laptop, booking))
     :hand_over(person) => (Kind.hand_over, describe_handover(plan, person))
   }
 
   subject = match job {
-    :set_up(person) | :hand_over(person) => plan.fleet.people[person].name
+    :set_up(person, _) | :hand_over(person) => plan.fleet.people[person].name
     :wipe(laptop) => plan.fleet.laptops[laptop].tag
   }
 
@@ -103,8 +103,8 @@ fn entry_for(plan: Plan, job: Job, booking: Booking) -> Entry {
   Entry { start: booking.start - midnight, end: booking.end - midnight, kind, subject, title, note }
 }
 
-fn describe_set_up(plan: Plan, person: PersonId) -> (Text, Text) {
-  laptop = words.laptop_name(plan.fleet, plan.moves[person])
+fn describe_set_up(plan: Plan, person: PersonId, model: ModelId) -> (Text, Text) {
+  laptop = words.laptop_name(plan.fleet, :new(model))
   ("Set up {laptop}", "It's for {plan.fleet.people[person].name}.")
 }
 

@@ -2,7 +2,7 @@
 // proved to follow from the rules on Plan.
 import ./fit { is_in_need }
 import ./fleet { Fleet }
-import ./ids { LaptopId, PersonId }
+import ./ids { LaptopId, ModelId, PersonId }
 import ./plan { Plan }
 import ./specs { Hardware }
 import ./timetable { Job }
@@ -64,9 +64,10 @@ pub proof fn the_excluded_keep_their_laptops(
 }
 
 // If I can't be disturbed, no technician is sent to me, or sets anything up for me.
-pub proof fn the_excluded_get_no_visit(plan: Plan, me: PersonId) {
+pub proof fn the_excluded_get_no_visit(plan: Plan, me: PersonId, model: ModelId) {
   require plan.fleet.people.get(me) is some(person) and person.standing == :excluded
-  claim not plan.timetable.slots.has(:hand_over(me)) and not plan.timetable.slots.has(:set_up(me))
+  claim not plan.timetable.slots.has(:hand_over(me))
+    and not plan.timetable.slots.has(:set_up(me, model))
 }
 
 // If a laptop was promised to me, nobody else is ever handed it.
@@ -172,7 +173,7 @@ pub proof fn no_technician_is_short_of_time(plan: Plan, job: Job) {
   spec slot = plan.timetable.slots[job]
   spec me = plan.fleet.workshop.technicians[slot.technician]
   claim slot.end - slot.start == match job {
-    :set_up(_) => plan.fleet.workshop.timings.set_up
+    :set_up(_, _) => plan.fleet.workshop.timings.set_up
     :wipe(_) => plan.fleet.workshop.timings.wipe_start
     :hand_over(_) => plan.fleet.workshop.timings.hand_over
   }

@@ -42,7 +42,7 @@ pub type Plan {
   // A new laptop is set up before its handover, and a reused one has had its whole wiping time.
   claim every person, source in @moves {
     match source {
-      :new(_) => follows(@jobs, :set_up(person), :hand_over(person))
+      :new(model) => follows(@jobs, :set_up(person, model), :hand_over(person))
       :used(laptop) => follows(@jobs, :wipe(laptop), :hand_over(person))
     }
   }
@@ -75,7 +75,7 @@ pub type Plan {
   // There's no job but those that the moves call for.
   claim every job, _ in @timetable.slots {
     match job {
-      :set_up(person) => @moves.get(person) is some(:new(_))
+      :set_up(person, model) => @moves.get(person) == some(:new(model))
       :hand_over(person) => @moves.has(person)
       :wipe(id) => @fleet.laptops.has(id) and any person, source in @moves {
         source == :used(id) or @fleet.laptops[id].holder == person
@@ -196,7 +196,7 @@ fn is_ready(jobs: Jobs, person: PersonId, source: Source) -> Bool {
 // The job that makes a laptop ready for someone.
 pub fn preparation_of(person: PersonId, source: Source) -> Job {
   match source {
-    :new(_) => :set_up(person)
+    :new(model) => :set_up(person, model)
     :used(laptop) => :wipe(laptop)
   }
 }
@@ -219,7 +219,7 @@ fn respects(person: Person, given: Source?) -> Bool {
 
 fn is_called_for(fleet: Fleet, moves: Moves, job: Job) -> Bool {
   match job {
-    :set_up(person) => moves.get(person) is some(:new(_))
+    :set_up(person, model) => moves.get(person) == some(:new(model))
     :hand_over(person) => moves.has(person)
     :wipe(id) => {
       laptop = fleet.laptops.get(id) else return false

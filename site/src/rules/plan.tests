@@ -8,7 +8,8 @@ const sal = person_named(team, "Sal")
 const eves = laptop_tagged(team, "Eve-1")
 const anas = laptop_tagged(team, "Ana-1")
 const sals = laptop_tagged(team, "Sal-1")
-const big = Source.new(model_named(team, "Big"))
+const big_model = model_named(team, "Big")
+const big = Source.new(big_model)
 
 // Eve gets a Big, and Sal gets hers.
 const moves: Moves = Map.of_pairs([(eve, big), (sal, :used(eves))])
@@ -17,7 +18,7 @@ const moves: Moves = Map.of_pairs([(eve, big), (sal, :used(eves))])
 fn booked(wipe_at: Int = 10 * 60 + 15, second_handover_at: Int = 13 * 60 + 30) -> Timetable {
   var timetable = Timetable(team.workshop)
   _ = timetable.book(:wipe(eves), wipe_at)
-  _ = timetable.book(:set_up(eve), 0)
+  _ = timetable.book(:set_up(eve, big_model), 0)
   _ = timetable.book(:hand_over(eve), 0)
   handover = timetable.book(:hand_over(sal), second_handover_at)
   _ = timetable.book(:wipe(sals), handover.end)
@@ -89,16 +90,20 @@ test "no work can be booked for someone who is excluded" {
   var decided = team
   decided.set_standing(ana, :excluded)
   expect approve(decided, moves, booked()) succeeds
-  expect approve(decided, moves, booked_with([:set_up(ana), :hand_over(ana)])) fails :needless_job
+  expect approve(decided, moves, booked_with([
+    :set_up(ana, big_model),
+    :hand_over(ana),
+  ])) fails :needless_job
 }
 
 test "every job has to be one that a move calls for" {
   var stocked = team
   add_spare(edit stocked, "Spare", with_memory(8))
   job: Job = each(
-    :set_up(ana),
+    :set_up(ana, big_model),
     :hand_over(ana),
-    :set_up(sal),
+    :set_up(sal, big_model),
+    :set_up(eve, model_named(team, "Small")),
     :wipe(laptop_tagged(stocked, "Spare")),
     :hand_over(PersonId(99)),
     :wipe(LaptopId(99)),

@@ -1,14 +1,14 @@
 // Which technician does each job, and when. Times are minutes, as `workshop.clock_at` describes.
-import ./ids { LaptopId, PersonId }
+import ./ids { LaptopId, ModelId, PersonId }
 import ./workshop {
   JobMinutes, Name, Technician, Timings, Workshop, day_of, minute_of, minutes_per_day,
 }
 
-pub type Job = set_up(PersonId) | wipe(LaptopId) | hand_over(PersonId)
+pub type Job = set_up(PersonId, ModelId) | wipe(LaptopId) | hand_over(PersonId)
 
 pub fn Job.minutes(self, timings: Timings) -> JobMinutes {
   match self {
-    :set_up(_) => timings.set_up
+    :set_up(_, _) => timings.set_up
     :wipe(_) => timings.wipe_start
     :hand_over(_) => timings.hand_over
   }
