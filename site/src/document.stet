@@ -31,10 +31,10 @@ pub fn Document.is_planned_by(self, plan: Plan) -> Bool {
   plan.fleet == @fleet and plan.progress == @so_far()
 }
 
-// The document after an edit or an import. The next plan stays close to the one that's shown,
+// For an edit or an import. The next plan stays close to the one that's shown,
 // unless that one was made for another document.
-pub fn Document.with_fleet(take self, fleet: Fleet, shown: Plan?) -> Document {
-  if fleet == @fleet { return self }
+pub fn Document.set_fleet(edit self, fleet: Fleet, shown: Plan?) {
+  if fleet == @fleet { return }
   var progress = @so_far(), last_moves = @last_moves
   if conflict_between(fleet, progress) is some(refusal) { fail refusal }
   if shown is some(plan) and @is_planned_by(plan) {
@@ -42,14 +42,14 @@ pub fn Document.with_fleet(take self, fleet: Fleet, shown: Plan?) -> Document {
   }
 
   progress.is_settled = false
-  Document { ..self, fleet, last_moves, progress: unless_empty(progress) }
+  self = Document { ..self, fleet, last_moves, progress: unless_empty(progress) }
 }
 
-// The document after a step of progress in this plan.
-pub fn Document.with_progress(take self, progress: Progress, plan: Plan) -> Document {
+// For a step of progress in this plan.
+pub fn Document.set_progress(edit self, progress: Progress, plan: Plan) {
   require @is_planned_by(plan)
 
-  Document { ..self, last_moves: plan.moves, progress: unless_empty(progress) }
+  self = Document { ..self, last_moves: plan.moves, progress: unless_empty(progress) }
 }
 
 fn unless_empty(progress: Progress) -> Progress? {

@@ -106,7 +106,7 @@ pub fn change(make_change: fn(edit Fleet) fails Refusal) {
   change_document(saved => {
     var fleet = copy saved.fleet
     make_change(edit fleet)
-    saved = saved.with_fleet(fleet, @latest)
+    saved.set_fleet(fleet, @latest)
   })
 }
 
@@ -131,7 +131,7 @@ pub fn record(step: fn(Plan) -> Progress fails Refusal) {
   change_document(saved => {
     shown = @latest else fail Refusal.outdated
     if not saved.is_planned_by(shown) { fail Refusal.outdated }
-    saved = saved.with_progress(step(shown), shown)
+    saved.set_progress(step(shown), shown)
   })
 
   if edit @answer is :ready(proposal)

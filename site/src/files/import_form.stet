@@ -101,7 +101,7 @@ fn bring_in(rows: Str, replaces: Bool) {
     if not is_replaced { return }
   } else {
     state.change_document(saved => {
-      saved = saved.with_fleet(imported, state.latest)
+      saved.set_fleet(imported, state.latest)
       saved.leftovers_notice = saved.notice_after_import()
     })
   }

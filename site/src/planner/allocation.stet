@@ -150,7 +150,7 @@ pub fn Allocation.held_back(self, market: Market) -> List<Size> {
 }
 
 pub fn Allocation.moves(self, market: Market) -> Moves {
-  var moves: Moves = Map()
+  var moves = market.handed
   for index, taker in market.takers {
     holding = @holdings[index]
     if holding.paid is not none and taker.purchase is some(purchase) {

@@ -1,8 +1,9 @@
 // Arranges a set of moves into chains, in which each person's old laptop goes to the next.
 import ../rules/fleet { Fleet }
 import ../rules/ids { LaptopId, PersonId }
-import ../rules/plan { Moves, recipient_of }
+import ../rules/plan { Moves, preparation_of, recipient_of }
 import ../rules/records { Source }
+import ../rules/timetable { Job }
 
 pub data Link { person: PersonId, gets: Source, hands_in: LaptopId? }
 
@@ -32,6 +33,18 @@ fn follow(fleet: Fleet, moves: Moves, first: PersonId) -> Chain {
 }
 
 pub fn Chain.moves(self) -> Moves { Map.of(@links, link => (link.person, link.gets)) }
+
+// Each of these waits for the one before it.
+pub fn Chain.jobs(self) -> List<Job> {
+  var jobs = List<Job>()
+  for link in @links {
+    jobs += [preparation_of(link.person, link.gets), :hand_over(link.person)]
+  }
+
+  // The last laptop is wiped too, before it goes into stock or is retired.
+  if @links.last()?.hands_in is some(laptop) { jobs.push(:wipe(laptop)) }
+  jobs
+}
 
 fn Chain.is_urgent(self, fleet: Fleet) -> Bool {
   @links.any(link => fleet.people[link.person].is_urgent)

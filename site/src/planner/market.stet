@@ -2,7 +2,7 @@
 import ../rules/fit
 import ../rules/fleet { Fleet }
 import ../rules/ids { ModelId, PersonId }
-import ../rules/plan { Moves }
+import ../rules/plan { Moves, recipient_of }
 import ../rules/progress { Progress }
 import ../rules/records { Source, Standing }
 import ../rules/specs { Hardware, Needs }
@@ -30,21 +30,30 @@ pub data Purchase { model: ModelId, price: Int, value: Int }
 pub data Lot { source: Source, holder: Size?, offers: List<Offer> = [] }
 pub data Offer { taker: Size, value: Int }
 
-// `budget` is what's left to spend.
-pub data Market { takers: List<Taker>, lots: List<Lot>, budget: Int }
+// `budget` is what's left to spend. Whoever has been `handed` a laptop is out of the market, and so
+// is that laptop, and their old one is as good as stock.
+pub data Market { takers: List<Taker>, lots: List<Lot>, budget: Int, handed: Moves }
 
 pub fn Market.new(fleet: Fleet, last_moves: Moves, progress: Progress = Progress {}) -> Market {
-  people = fleet.people.keys().filter(id => fleet.people[id].standing != :excluded)
+  handed = progress.handed
+  people =
+    fleet.people.keys().filter(id => fleet.people[id].standing != :excluded and not handed.has(id))
   wishes = people.map(id => Wish(fleet, id, last_moves.get(id)))
   var lots = List<Lot>()
   for id, laptop in fleet.laptops {
-    if not fit.can_be_reused(fleet, laptop) { continue }
+    if not fit.can_be_reused(fleet, laptop) or recipient_of(handed, id) is not none { continue }
     var holder: Size? = none
-    if laptop.holder is some(person) { holder = people.find(person) else continue }
+    if laptop.holder is some(person) and not handed.has(person) {
+      holder = people.find(person) else continue
+    }
+
     lots.push(lot_of(fleet, :used(id), holder, wishes))
   }
 
-  for laptop in progress.bought { lots.push(lot_of(fleet, :new(laptop.model), none, wishes)) }
+  for laptop in progress.bought {
+    if laptop.person is some(person) and handed.has(person) { continue }
+    lots.push(lot_of(fleet, :new(laptop.model), none, wishes))
+  }
 
   takers = wishes.map(wish => Taker {
     id: wish.person,
@@ -52,7 +61,7 @@ pub fn Market.new(fleet: Fleet, last_moves: Moves, progress: Progress = Progress
     purchase: wish.cheapest_purchase(fleet),
   })
 
-  Market { takers, lots, budget: (fleet.policy.budget - progress.spent()).units }
+  Market { takers, lots, budget: (fleet.policy.budget - progress.spent()).units, handed }
 }
 
 fn lot_of(fleet: Fleet, source: Source, holder: Size?, wishes: [Wish]) -> Lot {

@@ -23,7 +23,10 @@ pub fn best_moves(fleet: Fleet, market: Market, last_moves: Moves) -> Moves {
   // This makes no more fresh starts than those above, so that it takes no longer than they did.
   reopened = reopen_loops(market, best, starts.size - 1)
   if reopened.value() > best.value() { best = polish(fleet, market, reopened) }
-  best.moves(market)
+
+  // Chains are numbered in the order of their people, whether or not they have begun.
+  moves = best.moves(market)
+  Map.of(fleet.people.keys().filter(id => moves.has(id)), id => (id, moves[id]))
 }
 
 fn polish(fleet: Fleet, market: Market, take best: Allocation) -> Allocation {

@@ -12,6 +12,7 @@ pub type Moves = Map<PersonId, Source>
 
 pub type Jobs = Map<Job, Booking>
 
+// `moves` and `jobs` cover the whole rollout, and `timetable` has just the jobs that aren't done.
 // `bought` says who gets each laptop that has been paid for, and `to_buy` has the other new ones.
 pub type Plan {
   pub readonly fleet: Fleet,
@@ -23,11 +24,29 @@ pub type Plan {
   pub readonly to_buy: Moves,
 }
   claim @timetable.workshop == @fleet.workshop
-  // The jobs are just those in the timetable.
-  claim every job, _ in @jobs { @timetable.slots.has(job) }
+  // Each job is either done or in the timetable, and not both.
+  claim every job, _ in @jobs { @timetable.slots.has(job) != @progress.done.has(job) }
   claim every job, _ in @timetable.slots { is_as_booked(@jobs, @timetable, job) }
+  claim every _, booking in @jobs { booking.start < booking.end <= booking.over_at }
+  // What's done stays as it was done, and whoever has had their handover keeps that laptop.
+  claim every job, booking in @progress.done { @jobs.get(job) == booking }
+  claim every person, source in @progress.handed {
+    @moves.get(person) == source and @progress.done.has(:hand_over(person))
+  }
+  // No job is done before what it waits for.
+  claim every job, _ in @progress.done {
+    if waits_for(@fleet, @moves, job) is some(first) { @progress.done.has(first) }
+  }
+  // The rest is booked from its date on, and not while its technician was doing something else.
+  claim every _, slot in @timetable.slots { slot.start >= @progress.start_of_rest(@fleet.workshop) }
+  claim every job, _ in @timetable.slots {
+    every _, done in @progress.done { not @jobs[job].clashes_with(done) }
+  }
   // Every new assignment meets that person's needs.
-  claim every person, source in @moves { suits(@fleet, source, person) }
+  claim every person, source in @moves {
+    @progress.handed.has(person) or suits(@fleet, source, person)
+  }
+  claim every person, source in @moves { @fleet.people.has(person) and @fleet.knows(source) }
   // What was paid stands, and any new laptop that it doesn't cover is still to buy.
   claim are_same_purchases(@bought, @progress.bought)
   claim every person: PersonId { @to_buy.get(person) == unpaid(@moves, @bought, person) }
@@ -53,9 +72,9 @@ pub type Plan {
     }
   }
   // Nothing that's faulty or due for retirement is passed on.
-  claim every _, source in @moves {
+  claim every person, source in @moves {
     if source is :used(id) {
-      @fleet.laptops.has(id) and can_be_reused(@fleet, @fleet.laptops[id])
+      @progress.handed.has(person) or can_be_reused(@fleet, @fleet.laptops[id])
     }
   }
   // Someone who is excluded is left alone, and a promise is never met with something else.
@@ -72,7 +91,7 @@ pub type Plan {
       every other, source in @moves { other == id or source != :used(laptop) }
     }
   }
-  // There's no job but those that the moves call for.
+  // There's no job to do but those that the moves call for.
   claim every job, _ in @timetable.slots {
     match job {
       :set_up(person, model) => @moves.get(person) == some(:new(model))
@@ -115,6 +134,9 @@ pub type Breach =
   | against_wishes
   | promised_to_another
   | needless_job
+  | redone
+  | out_of_turn
+  | bad_time
 
 pub fn approve(
   fleet: Fleet,
@@ -130,7 +152,14 @@ pub fn approve(
   }
 
   if timetable.workshop != fleet.workshop { fail Breach.wrong_workshop }
-  if not moves.all((person, source) => suits(fleet, source, person)) { fail Breach.unsuitable }
+  if not moves.all((person, source) => {
+    fleet.people.has(person)
+      and fleet.knows(source)
+      and (progress.handed.has(person) or suits(fleet, source, person))
+  }) {
+    fail Breach.unsuitable
+  }
+
   bought = progress.shared_out(moves)
   to_buy = still_to_buy(moves, bought)
   if progress.spent() + cost_of(fleet, to_buy) > fleet.policy.budget { fail Breach.over_budget }
@@ -138,14 +167,28 @@ pub fn approve(
     fail Breach.given_twice
   }
 
-  jobs = jobs_in(timetable)
+  if not keeps_what_is_done(progress, moves, timetable) { fail Breach.redone }
+  if not progress.done.all((job, _) => progress.has_done(waits_for(fleet, moves, job))) {
+    fail Breach.out_of_turn
+  }
+
+  jobs = all_jobs(progress.done, timetable)
+  if not jobs.all((_, booking) => booking.start < booking.end <= booking.over_at)
+      or not timetable.slots.all((job, _) => is_free(progress, fleet, jobs[job])) {
+    fail Breach.bad_time
+  }
+
   if not moves.all((person, source) => is_ready(jobs, person, source)) { fail Breach.not_ready }
 
   if not fleet.laptops.all((id, laptop) => is_taken_in_turn(moves, jobs, id, laptop)) {
     fail Breach.taken_early
   }
 
-  if moves.any((_, source) => source is :used(id) and not can_be_reused(fleet, fleet.laptops[id])) {
+  if moves.any((person, source) => {
+    source is :used(id)
+      and not progress.handed.has(person)
+      and not can_be_reused(fleet, fleet.laptops[id])
+  }) {
     fail Breach.worn_out
   }
 
@@ -166,8 +209,20 @@ pub fn approve(
   Plan { fleet, progress, moves, timetable, jobs, bought, to_buy }
 }
 
-fn jobs_in(timetable: Timetable) -> Jobs {
-  var jobs: Jobs = Map()
+fn keeps_what_is_done(progress: Progress, moves: Moves, timetable: Timetable) -> Bool {
+  timetable.slots.all((job, _) => not progress.done.has(job))
+    and progress.handed.all(
+      (person, source) => moves.get(person) == source and progress.done.has(:hand_over(person))
+    )
+}
+
+fn is_free(progress: Progress, fleet: Fleet, booking: Booking) -> Bool {
+  booking.start >= progress.start_of_rest(fleet.workshop)
+    and not progress.done.any((_, done) => booking.clashes_with(done))
+}
+
+fn all_jobs(done: Jobs, timetable: Timetable) -> Jobs {
+  var jobs = done
   for job, _ in timetable.slots { jobs[job] = timetable.booking(job) }
 
   jobs
@@ -198,6 +253,15 @@ pub fn preparation_of(person: PersonId, source: Source) -> Job {
   match source {
     :new(model) => :set_up(person, model)
     :used(laptop) => :wipe(laptop)
+  }
+}
+
+// A handover waits for its set-up or wipe, and a collected laptop's wipe for that collection.
+pub fn waits_for(fleet: Fleet, moves: Moves, job: Job) -> Job? {
+  match job {
+    :set_up(_, _) => none
+    :hand_over(person) => preparation_of(person, try moves.get(person))
+    :wipe(laptop) => :hand_over(try fleet.laptops.get(laptop)?.holder)
   }
 }
 
@@ -261,13 +325,15 @@ pub fn Plan.fate(self, id: LaptopId) -> Fate {
   claim every person: PersonId { (result == :owned(person)) == @ends_with(person, id) }
   claim if result == :retired { @jobs.has(:wipe(id)) }
 
-  // It's retired just when it's handed in, and is faulty or has reached the retirement age. So any
-  // other laptop that nobody ends with is in stock, and that includes unused stock of any age.
+  // It's retired just when it's handed in, hasn't been handed out again, and is faulty or has
+  // reached the retirement age. So any other laptop that nobody ends with is in stock, and that
+  // includes unused stock of any age.
   spec today = @fleet.laptops[id]
   spec is_handed_in = today.holder is some(holder) and @moves.has(holder)
+  spec is_handed_out = any _, source in @progress.handed { source == :used(id) }
   spec age = max(0, @fleet.workshop.first_day.year - today.year)
   claim (result == :retired)
-    == (is_handed_in and (today.is_faulty or age >= @fleet.policy.retire_age))
+    == (is_handed_in and not is_handed_out and (today.is_faulty or age >= @fleet.policy.retire_age))
 
   if recipient_of(@moves, id) is some(recipient) { return :owned(recipient) }
   laptop = @fleet.laptops[id]

@@ -86,6 +86,57 @@ fn booked_with(jobs: [Job]) -> Timetable {
   timetable
 }
 
+// Eve's set-up and handover are done, and so is the wipe of her laptop.
+fn begun() -> Progress {
+  jobs = approve(team, moves, booked()).jobs
+  Progress {
+    bought: [Bought { model: big_model, price: 2000, person: eve }],
+    done: jobs.filter((_, booking) => booking.start < 11 * 60),
+    handed: Map.of_pairs([(eve, big)]),
+  }
+}
+
+fn the_rest(shop: Fleet = team, handover_at: Int = 13 * 60 + 30) -> Timetable {
+  var timetable = Timetable(shop.workshop)
+  handover = timetable.book(:hand_over(sal), handover_at)
+  _ = timetable.book(:wipe(sals), handover.end)
+  timetable
+}
+
+test "a plan has the done jobs as they were, and can't book them again or take a laptop back" {
+  expect approve(team, moves, the_rest(), progress: begun()).jobs
+    == approve(team, moves, booked()).jobs
+  expect approve(team, moves, booked(), progress: begun()) fails :redone
+  expect approve(team, Map(), Timetable(team.workshop), progress: begun()) fails :redone
+}
+
+test "a done wipe keeps its finishing time, however short wipes are now" {
+  var hurried = team
+  hurried.workshop.timings.wipe_run = 0
+  expect approve(hurried, moves, the_rest(shop: hurried), progress: begun()) succeeds
+  early = the_rest(shop: hurried, handover_at: 13 * 60 + 29)
+  expect approve(hurried, moves, early, progress: begun()) fails :not_ready
+}
+
+test "a job can't be done while what it waits for isn't" {
+  var progress = begun(), timetable = the_rest()
+  progress.done.swap_remove(:set_up(eve, big_model))
+  _ = timetable.book(:set_up(eve, big_model), 0)
+  expect approve(team, moves, timetable, progress: progress) fails :out_of_turn
+}
+
+test "the rest can't be before its date, or at the same time as a done job" {
+  later = Progress { ..begun(), rest_from: team.workshop.date_of(1) }
+  expect approve(team, moves, the_rest(), progress: later) fails :bad_time
+  expect approve(team, moves, the_rest(handover_at: 24 * 60), progress: later) succeeds
+  expect approve(
+    team,
+    moves,
+    the_rest(handover_at: 10 * 60 + 29),
+    progress: begun(),
+  ) fails :bad_time
+}
+
 test "no work can be booked for someone who is excluded" {
   var decided = team
   decided.set_standing(ana, :excluded)

@@ -1,17 +1,37 @@
 // What has happened so far in a rollout. It's kept apart from the fleet, which stays as it was
 // entered, so that no edit can reach it.
 import ./ids { ModelId, PersonId }
-import ./plan { Moves }
+import ./plan { Jobs, Moves, preparation_of }
 import ./records { Money, Price, Source }
+import ./timetable { Job }
+import ./workshop { StartDate, Workshop, minutes_per_day }
 
 // A laptop that has been paid for. `person` is who it's meant for, or none if it's spare.
 pub data Bought { model: ModelId, price: Price, person: PersonId? = none }
 
-// `is_settled` is true from a step of progress until the next edit. Meanwhile the last plan's moves
-// stand, since a new search might find others.
-pub data Progress { bought: List<Bought> = [], is_settled: Bool = false }
+pub data Progress {
+  bought: List<Bought> = [],
+  done: Jobs = Map(),
+  // The laptop that each done handover gave.
+  handed: Moves = Map(),
+  // This is none until a day after the first is chosen.
+  rest_from: StartDate? = none,
+  // This is true from a step of progress until the next edit. Meanwhile the last plan's moves
+  // stand, since a new search might find others.
+  is_settled: Bool = false,
+}
 
-pub fn Progress.is_empty(self) -> Bool { @bought.is_empty() }
+pub fn Progress.is_empty(self) -> Bool {
+  @bought.is_empty() and @done.is_empty() and @rest_from is none
+}
+
+// This is true of no job at all.
+pub fn Progress.has_done(self, job: Job?) -> Bool { @done.has(job else return true) }
+
+// The first minute at which an undone job may be booked.
+pub fn Progress.start_of_rest(self, workshop: Workshop) -> Int {
+  ((@rest_from else return 0).day_number() - workshop.first_day.day_number()) * minutes_per_day
+}
 
 pub fn Progress.spent(self) -> Money { Money.units(@bought.sum(laptop => laptop.price.units)) }
 
@@ -27,7 +47,8 @@ pub fn has_one_for(bought: [Bought], person: PersonId, source: Source) -> Bool {
 }
 
 // The bought laptops, each with whoever gets it under these moves. If there are too few of a model,
-// those whom they were meant for keep them.
+// they go to those who have had one, then to those whose set-up is done, and then to those whom
+// they were meant for.
 pub fn Progress.shared_out(self, moves: Moves) -> List<Bought> {
   claim are_same_purchases(result, @bought)
 
@@ -54,7 +75,15 @@ fn Progress.first_in_line(self, moves: Moves) -> Map<PersonId, ModelId> {
   var left = Map<ModelId, Int>(), chosen = Map<PersonId, ModelId>()
   for laptop in @bought { left.increment(laptop.model) }
 
-  for person in moves.keys().sorted_by(id => not has_one_for(@bought, id, moves[id])) {
+  line = moves.keys().sorted_by(
+    id => (
+      not @handed.has(id),
+      not @done.has(preparation_of(id, moves[id])),
+      not has_one_for(@bought, id, moves[id]),
+    )
+  )
+
+  for person in line {
     if moves[person] is :new(model) and (left.get(model) else 0) > 0 {
       left[model] -= 1
       chosen[person] = model

@@ -19,10 +19,17 @@ pub data Slot { technician: Size, start: Int, end: Int }
 
 pub fn Slot.day(self) -> Int { day_of(@start) }
 
+// The limit is some 1,900 years, which keeps a saved time on the calendar.
+pub type Minute = Int where 0 <= it <= 1_000_000_000
+
 // A job as it's written on a sheet. `over_at` is its end, or for a wipe, when that has run.
-pub data Booking { technician: Name, start: Int, end: Int, over_at: Int }
+pub data Booking { technician: Name, start: Minute, end: Minute, over_at: Minute }
 
 pub fn Booking.day(self) -> Int { day_of(@start) }
+
+pub fn Booking.clashes_with(self, other: Booking) -> Bool {
+  @start < other.end and other.start < @end and @technician == other.technician
+}
 
 fn Slot.clashes_with(self, other: Slot) -> Bool {
   @technician == other.technician and @start < other.end and other.start < @end
@@ -33,7 +40,13 @@ spec fn is_within_hours(start: Int, end: Int, technician: Technician) -> Bool {
   midnight + minute_of(technician.from) <= start and end <= midnight + minute_of(technician.to)
 }
 
-pub type Timetable { pub readonly workshop: Workshop, pub readonly slots: Map<Job, Slot> }
+// The jobs that are still to do. None is booked before `from`, or in a slot that's `taken`.
+pub type Timetable {
+  pub readonly workshop: Workshop,
+  pub readonly slots: Map<Job, Slot>,
+  from: Int,
+  taken: List<Slot>,
+}
   // No technician has two jobs at once.
   claim every job, slot in @slots {
     every other_job, other in @slots { job == other_job or not slot.clashes_with(other) }
@@ -50,7 +63,9 @@ pub type Timetable { pub readonly workshop: Workshop, pub readonly slots: Map<Jo
 // No technician's day has room for a job of this length.
 pub data NoTime { minutes: Int }
 
-pub fn Timetable.new(workshop: Workshop) -> Timetable { Timetable { workshop, slots: Map() } }
+pub fn Timetable.new(workshop: Workshop, from: Int = 0, taken: List<Slot> = []) -> Timetable {
+  Timetable { workshop, slots: Map(), from, taken }
+}
 
 // Gives the job to whichever technician can start it soonest, at `ready` or later. Nobody works
 // before the first day.
@@ -77,7 +92,7 @@ fn Timetable.first_gap(self, technician: Size, ready: Int, minutes: JobMinutes) 
   require technician < @workshop.technicians.size
   require @workshop.technicians[technician].shift_minutes() >= minutes
 
-  var earliest = max(ready, 0)
+  var earliest = max(max(ready, @from), 0)
   loop {
     start = next_start(@workshop, @workshop.technicians[technician], earliest, minutes)
     slot = Slot { technician, start, end: start + minutes }
@@ -90,7 +105,7 @@ fn Timetable.end_of_clash(self, wanted: Slot) -> Int? {
     if slot.clashes_with(wanted) { return slot.end }
   }
 
-  none
+  @taken.first_where(slot => slot.clashes_with(wanted))?.end
 }
 
 // The first minute from `earliest` on at which a job would begin and end within someone's hours.
