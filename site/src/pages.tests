@@ -2,6 +2,7 @@
 import json
 import test_tabs { BrowserTab, becomes_true, css, in_row, open_blank_tab }
 import ./document { Document }
+import ./rules/fixtures { march_office }
 import ./rules/fleet { Fleet }
 
 pub fn open_with(team: Fleet) -> BrowserTab {
@@ -54,6 +55,38 @@ pub fn change_field(tab: BrowserTab, screen: Str, name: Str, field: Str, value: 
 pub fn purchases(tab: BrowserTab, part: Str) -> Text {
   go_to(tab, "Purchases")
   tab.texts(css(".{part} :is(td b, td + td)")).join("|")
+}
+
+pub const first_three = [
+  "Done: Set up a new Big for Eve",
+  "Done: Give Eve a new Big",
+  "Done: Wipe E1 (Old 16)",
+]
+
+// The office with Monday morning's three jobs ticked, as the ticket's case 1 leaves it.
+pub fn open_begun(team: Fleet = march_office()) -> BrowserTab {
+  tab = open_with(team)
+  go_to(tab, "Work sheets")
+  for box in first_three { tab.click(box) }
+
+  wait_for_plan(tab)
+  tab
+}
+
+// Each line of the work sheets' download, without its heading.
+pub fn downloaded_jobs(tab: BrowserTab) -> List<Text> {
+  go_to(tab, "Work sheets")
+  tab.click("Download CSV")
+  file = tab.downloads().last() else panic("nothing was downloaded")
+  file.text().lines()[1..].map(line => "{line}")
+}
+
+// The undone jobs, each with its day of the month, its technician and its start.
+pub fn jobs_left(tab: BrowserTab) -> List<Text> {
+  downloaded_jobs(tab).filter(line => line.ends_with(",no")).map(line => {
+    row = line.split(',').list()
+    "{row[0][8..]} {row[1]} {row[2]} {row[4]}"
+  })
 }
 
 pub fn saved_text(tab: BrowserTab) -> Text? { tab.stored(:local, "hand-me-downs") }

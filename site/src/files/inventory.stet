@@ -2,7 +2,7 @@
 // and their laptop.
 import csv
 import unicode
-import ../reports/spreadsheet
+import ../reports/spreadsheet { yes_or_no }
 import ../rules/decisions { keeps_decisions, with_decisions_of }
 import ../rules/fleet { Fleet, Refusal, is_same_name }
 import ../rules/ids { PersonId }
@@ -49,10 +49,6 @@ fn laptop_cells(laptop: Laptop) -> List<Text> {
     yes_or_no(has.is_light),
     yes_or_no(laptop.is_faulty),
   ]
-}
-
-fn yes_or_no(is_so: Bool) -> Text {
-  if is_so { "yes" } else { "no" }
 }
 
 pub data Unreadable { message: Text }

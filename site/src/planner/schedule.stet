@@ -1,31 +1,97 @@
 // Orders the work of each chain around the technicians' time.
 import ../rules/fleet { is_same_name }
+import ../rules/plan { Jobs }
 import ../rules/progress { Progress }
-import ../rules/timetable { Slot, Timetable }
+import ../rules/timetable { Job, Slot, Timetable }
 import ../rules/workshop { Workshop }
 import ./chains { Chain }
 
-// Earlier chains get the first pick of the time, and later ones fill the gaps that their wipes
-// leave.
+// Two appointments can each make the other late, and then drafts would never agree. So one that has
+// been released this often is held for good, which at worst leaves its time unused.
+const max_releases = 10
+
+// `technician` is a position in the workshop's list.
+data Appointment { technician: Size, start: Int }
+type Appointments = Map<Job, Appointment>
+
+// `ready` has the jobs whose appointment isn't before the end of what they wait for.
+data Draft { timetable: Timetable, ready: Set<Job> }
+
+// Appointments are held while the other jobs are fitted round them, and only then is it known which
+// ones are ready in time. So this drafts the timetable again, holding just those, until they agree.
 pub fn schedule(
   workshop: Workshop,
   chains: [Chain],
   progress: Progress = Progress {},
 ) -> Timetable {
-  var timetable = Timetable(
+  blank = Timetable(
     workshop,
     from: progress.start_of_rest(workshop),
     taken: used_time(workshop, progress),
   )
+  wanted = appointments_in(workshop, chains, progress)
+  var held = Set.of(wanted.keys()), releases = Map<Job, Int>()
+  loop {
+    found = draft(copy blank, chains, progress.done, wanted, held)
+    for job in held {
+      if not found.ready.has(job) { releases.increment(job) }
+    }
+
+    next = Set.of(
+      wanted.keys().filter(job => found.ready.has(job) or (releases.get(job) else 0) > max_releases)
+    )
+    if next == held { return found.timetable }
+    held = next
+  }
+}
+
+// Earlier chains get the first pick of the time, and later ones fill the gaps that their wipes
+// leave.
+fn draft(
+  take timetable: Timetable,
+  chains: [Chain],
+  done: Jobs,
+  wanted: Appointments,
+  held: Set<Job>,
+) -> Draft {
+  for job, it in wanted {
+    if held.has(job) { timetable.book_at(job, it.technician, it.start) }
+  }
+
+  var ready = Set<Job>()
   for chain in chains {
-    var ready = 0
+    var ready_at = 0
     for job in chain.jobs() {
-      if not progress.done.has(job) { _ = timetable.book(job, ready) }
-      ready = progress.done.get(job)?.over_at else timetable.booking(job).over_at
+      if done.get(job) is some(booking) {
+        ready_at = booking.over_at
+        continue
+      }
+
+      timetable.cancel(job)
+      if wanted.get(job) is some(it) and it.start >= ready_at {
+        ready.add(job)
+        timetable.book_at(job, it.technician, it.start)
+      }
+
+      if not timetable.slots.has(job) { _ = timetable.book(job, ready_at) }
+      ready_at = timetable.booking(job).over_at
     }
   }
 
-  timetable
+  Draft { timetable, ready }
+}
+
+// The earliest come first, since they're the ones to keep if longer jobs now overlap.
+fn appointments_in(workshop: Workshop, chains: [Chain], progress: Progress) -> Appointments {
+  var found = List<(Job, Appointment)>()
+  for job in chains.flat_map(chain => chain.jobs()) {
+    if progress.done.has(job) { continue }
+    booking = progress.appointment_for(job) else continue
+    technician = workshop.technicians.find_where(it => it.name == booking.technician) else continue
+    found.push((job, Appointment { technician, start: booking.start }))
+  }
+
+  Map.of_pairs(found.sorted_by(((_, it)) => it.start))
 }
 
 // The time that today's technicians spent on the jobs that are done.

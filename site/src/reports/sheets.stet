@@ -15,7 +15,17 @@ pub table Kind | label: Str {
 }
 
 // `start` and `end` are minutes since that day's midnight. `subject` is a name or a tag.
-pub data Entry { start: Int, end: Int, kind: Kind, subject: Text, title: Text, note: Text }
+pub data Entry {
+  job: Job,
+  is_done: Bool,
+  start: Int,
+  end: Int,
+  kind: Kind,
+  subject: Text,
+  title: Text,
+  note: Text,
+}
+
 pub data Sheet { technician: Text, entries: List<Entry> }
 pub data Workday { number: Int, date: Date, sheets: List<Sheet> }
 
@@ -100,7 +110,16 @@ fn entry_for(plan: Plan, job: Job, booking: Booking) -> Entry {
   }
 
   midnight = booking.day() * minutes_per_day
-  Entry { start: booking.start - midnight, end: booking.end - midnight, kind, subject, title, note }
+  Entry {
+    job,
+    is_done: plan.progress.done.has(job),
+    start: booking.start - midnight,
+    end: booking.end - midnight,
+    kind,
+    subject,
+    title,
+    note,
+  }
 }
 
 fn describe_set_up(plan: Plan, person: PersonId, model: ModelId) -> (Text, Text) {
@@ -137,10 +156,18 @@ pub fn to_csv(days: [Workday]) -> Text {
     for sheet in day.sheets {
       for entry in sheet.entries {
         (start, end) = (clock(entry.start), clock(entry.end))
-        rows.push(["{day.date}", sheet.technician, start, end, entry.title, entry.note])
+        rows.push([
+          "{day.date}",
+          sheet.technician,
+          start,
+          end,
+          entry.title,
+          entry.note,
+          spreadsheet.yes_or_no(entry.is_done),
+        ])
       }
     }
   }
 
-  spreadsheet.write(["Date", "Technician", "Start", "End", "Job", "Note"], rows)
+  spreadsheet.write(["Date", "Technician", "Start", "End", "Job", "Note", "Done"], rows)
 }

@@ -11,3 +11,7 @@ pub fn write(header: List<Text>, rows: List<List<Text>>) -> Text {
 
   "{byte_order_mark}{writer.take_text()}"
 }
+
+pub fn yes_or_no(is_so: Bool) -> Text {
+  if is_so { "yes" } else { "no" }
+}

@@ -156,6 +156,8 @@ pub type Refusal =
   | outdated
   | below_spent(Money, Currency)
   | model_bought
+  | out_of_turn
+  | before_first_day
 
 pub fn Refusal.message(self) -> Text {
   match self {
@@ -167,6 +169,8 @@ pub fn Refusal.message(self) -> Text {
     :below_spent(spent, currency) =>
       "The budget can't be less than the {currency.write(spent)} that's already spent."
     :model_bought => "Laptops of this model have been bought, so it can't be removed."
+    :out_of_turn => "A job is ticked after what it waits for, and unticked before it."
+    :before_first_day => "The rest can't be planned from before the first day."
   }
 }
 

@@ -3,7 +3,7 @@
 import ./ids { ModelId, PersonId }
 import ./plan { Jobs, Moves, preparation_of }
 import ./records { Money, Price, Source }
-import ./timetable { Job }
+import ./timetable { Booking, Job }
 import ./workshop { StartDate, Workshop, minutes_per_day }
 
 // A laptop that has been paid for. `person` is who it's meant for, or none if it's spare.
@@ -14,6 +14,8 @@ pub data Progress {
   done: Jobs = Map(),
   // The laptop that each done handover gave.
   handed: Moves = Map(),
+  // When each undone job was last booked. There are none unless a job is done.
+  appointments: Jobs = Map(),
   // This is none until a day after the first is chosen.
   rest_from: StartDate? = none,
   // This is true from a step of progress until the next edit. Meanwhile the last plan's moves
@@ -27,6 +29,17 @@ pub fn Progress.is_empty(self) -> Bool {
 
 // This is true of no job at all.
 pub fn Progress.has_done(self, job: Job?) -> Bool { @done.has(job else return true) }
+
+// Someone's set-up keeps its time even if it's now of another model.
+pub fn Progress.appointment_for(self, job: Job) -> Booking? {
+  if @appointments.get(job) is some(booking) { return booking }
+  :set_up(person, _) = job else return none
+  for other, booking in @appointments {
+    if other is :set_up(theirs, _) and theirs == person { return booking }
+  }
+
+  none
+}
 
 // The first minute at which an undone job may be booked.
 pub fn Progress.start_of_rest(self, workshop: Workshop) -> Int {

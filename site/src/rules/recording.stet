@@ -1,12 +1,20 @@
 // The steps by which progress is recorded. Each starts from the plan that's shown.
 import ./fit { price_of }
+import ./fleet { Refusal }
 import ./ids { PersonId }
-import ./plan { Plan }
+import ./plan { Jobs, Plan, waits_for }
 import ./progress { Bought, Progress }
+import ./timetable { Job }
+import ./workshop { StartDate }
 
 // The progress so far, with what the next plan has to remember of this one.
 pub fn carried_forward(plan: Plan) -> Progress {
-  Progress { ..plan.progress, bought: plan.bought, is_settled: true }
+  appointments = appointments_in(plan, plan.progress.done)
+  Progress { ..plan.progress, bought: plan.bought, appointments, is_settled: true }
+}
+
+fn appointments_in(plan: Plan, done: Jobs) -> Jobs {
+  if done.is_empty() { Map() } else { plan.jobs.filter((job, _) => not done.has(job)) }
 }
 
 pub fn mark_as_bought(plan: Plan) -> Progress {
@@ -20,4 +28,60 @@ fn buy_for(edit bought: List<Bought>, plan: Plan, person: PersonId) {
   if plan.to_buy.get(person) is some(:new(model)) {
     bought.push(Bought { model, price: price_of(plan.fleet, :new(model)), person })
   }
+}
+
+// The jobs that can be ticked now, and those that can be unticked.
+pub fn tickable(plan: Plan) -> Set<Job> {
+  awaited =
+    Set.of(plan.progress.done.filter_map((job, _) => waits_for(plan.fleet, plan.moves, job)))
+  Set.of(plan.jobs.keys().filter(job => if plan.progress.done.has(job) {
+    not awaited.has(job)
+  } else {
+    can_tick(plan, job)
+  }))
+}
+
+fn can_tick(plan: Plan, job: Job) -> Bool {
+  plan.timetable.slots.has(job) and plan.progress.has_done(waits_for(plan.fleet, plan.moves, job))
+}
+
+fn can_untick(plan: Plan, job: Job) -> Bool {
+  plan.progress.done.has(job)
+    and not plan.progress.done.any((later, _) => waits_for(plan.fleet, plan.moves, later) == job)
+}
+
+pub fn tick(plan: Plan, job: Job) -> Progress {
+  if not can_tick(plan, job) { fail Refusal.out_of_turn }
+  var next = carried_forward(plan)
+  next.done[job] = plan.jobs[job]
+  next.appointments = appointments_in(plan, next.done)
+  if job is :hand_over(person) { next.handed[person] = plan.moves[person] }
+
+  // A handover buys its laptop only if the one that was set up has since gone to someone else.
+  if job is :set_up(person, _) | :hand_over(person) { buy_for(edit next.bought, plan, person) }
+  next
+}
+
+pub fn untick(plan: Plan, job: Job) -> Progress {
+  if not can_untick(plan, job) { fail Refusal.out_of_turn }
+  var next = carried_forward(plan)
+  next.done.swap_remove(job)
+  next.appointments = appointments_in(plan, next.done)
+  if job is :hand_over(person) {
+    // That laptop is free again, and may no longer be the one for them.
+    next.handed.swap_remove(person)
+    next.is_settled = false
+  }
+
+  next
+}
+
+pub fn plan_rest_from(plan: Plan, day: StartDate) -> Progress {
+  first_day = plan.fleet.workshop.first_day
+  if day < first_day { fail Refusal.before_first_day }
+  Progress { ..carried_forward(plan), rest_from: if day == first_day { none } else { day } }
+}
+
+pub fn rebook_rest(plan: Plan) -> Progress {
+  Progress { ..carried_forward(plan), appointments: Map() }
 }

@@ -88,6 +88,24 @@ pub fn Timetable.book(edit self, job: Job, ready: Int) -> Slot {
   booked
 }
 
+// Books the job with this technician at just this time, unless that doesn't fit their day.
+pub fn Timetable.book_at(edit self, job: Job, technician: Size, start: Int) -> ignorable Bool {
+  require technician < @workshop.technicians.size
+
+  minutes = job.minutes(@workshop.timings)
+  who = @workshop.technicians[technician]
+  slot = Slot { technician, start, end: start + minutes }
+  if start < max(@from, 0) or who.shift_minutes() < minutes { return false }
+  if next_start(@workshop, who, start, minutes) != start or @end_of_clash(slot) is not none {
+    return false
+  }
+
+  @slots[job] = slot
+  true
+}
+
+pub fn Timetable.cancel(edit self, job: Job) { @slots.swap_remove(job) }
+
 fn Timetable.first_gap(self, technician: Size, ready: Int, minutes: JobMinutes) -> Slot {
   require technician < @workshop.technicians.size
   require @workshop.technicians[technician].shift_minutes() >= minutes

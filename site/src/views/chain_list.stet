@@ -126,6 +126,9 @@ view Handover(plan: Plan, link: Link) {
       if outcomes.handover_date(plan, link.person) is some(day) {
         <small>{words.short_date(day)}</small>
       }
+      if plan.progress.handed.has(link.person) {
+        <span class="badge success done"><Icon name={icons.check}/>"Done"</span>
+      }
       <span class="flags">
         if person.standing.is_promise() {
           <span class="badge primary" data-tip="Promised"><Icon name={icons.pin}/></span>

@@ -63,7 +63,8 @@ pub view PersonDetails(id: PersonId) {
 fn verdict(plan: Plan, id: PersonId) -> Text {
   standing = plan.fleet.people[id].standing
   if plan.moves.get(id) is some(source) and outcomes.handover_date(plan, id) is some(day) {
-    "Gets {words.laptop_and_origin(plan.fleet, source)} on {words.short_date(day)}."
+    verb = if plan.progress.handed.has(id) { "Got" } else { "Gets" }
+    "{verb} {words.laptop_and_origin(plan.fleet, source)} on {words.short_date(day)}."
   } else if standing == :excluded {
     "Can't be disturbed, so the plan leaves them as they are."
   } else if standing.is_promise() {

@@ -18,6 +18,7 @@ pub view Summary(plan: Plan, helped_without_chains: Int) {
             "Without passing old laptops along, the same budget would help {helped_without_chains}."
           </p>
         }
+        if not plan.jobs.is_empty() { <p class="jobs-done">{jobs_done(plan)}</p> }
       </hgroup>
       <div class="crowd" aria-hidden="true">
         for (id, outcome) in @in_need key id {
@@ -53,6 +54,11 @@ fn headline(bought: Int, helped: Int, in_need: Int) -> Text {
     1 => "1 new laptop helps {share}"
     else => "{bought} new laptops help {share}"
   }
+}
+
+fn jobs_done(plan: Plan) -> Text {
+  done = plan.progress.done.size
+  "{done} of {plan.jobs.size.with_noun("job", "jobs")} {if done == 1 { "is" } else { "are" }} done."
 }
 
 view Figures(plan: Plan) {

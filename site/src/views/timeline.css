@@ -30,6 +30,8 @@ small { color: var(--muted-foreground) }
   container-type: inline-size;
 }
 
+.block.done { opacity: 0.45 }
+
 /* A word that doesn't fit wraps out of sight, which leaves the first name. */
 .block span {
   display: block;

@@ -40,7 +40,7 @@ pub view Timeline(days: List<Workday>, chosen: Int?, on.choose: Int?) {
         for sheet in day.sheets key sheet.technician {
           <small>{sheet.technician}</small>
           <span class="lane">
-            for entry in sheet.entries key entry.start { <Block entry={entry} hours={@hours}/> }
+            for entry in sheet.entries key entry.job { <Block entry={entry} hours={@hours}/> }
           </span>
         }
       </button>
@@ -54,6 +54,7 @@ pub view Timeline(days: List<Workday>, chosen: Int?, on.choose: Int?) {
 view Block(entry: Entry, hours: Hours) {
   <span
     class="block job-{entry.kind.name}"
+    class.done={entry.is_done}
     style.left="{hours.percent(entry.start - 60 * hours.first)}%"
     style.width="{hours.percent(entry.end - entry.start)}%"
     data-tip="{clock(entry.start)} {entry.title}"

@@ -1,8 +1,11 @@
 import browser
 import locale
-import ../reports/sheets { Sheet, Workday, clock }
+import ../reports/sheets { Entry, Sheet, Workday, clock }
 import ../reports/words
 import ../rules/plan { Plan }
+import ../rules/recording
+import ../rules/timetable { Job }
+import ../state
 import ./export_buttons { ExportButtons }
 import ./timeline { Timeline }
 
@@ -12,6 +15,7 @@ pub view WorkSheets(plan: Plan) {
   live days = sheets.workdays_of(plan)
   live only: Int? = if @chosen is some(number) and number <= @days.size { number } else { none }
   live shown = @days.filter(day => @only is none or @only == day.number)
+  live tickable = recording.tickable(plan)
 
   fn download() {
     Files.download(File([sheets.to_csv(@shown)], "work-sheets.csv"))
@@ -31,11 +35,14 @@ pub view WorkSheets(plan: Plan) {
     <p class="empty">"This plan has no handovers, so there's no work to do."</p>
   } else {
     <Timeline days={@days} chosen={@only} on.choose={@chosen = value}/>
+    <p class="muted hint screen-only">
+      "Tick each job when it's done. A job can be ticked once what it waits for is ticked."
+    </p>
   }
   for day in @shown key day.number {
     <div class="sheets">
       for sheet in day.sheets key sheet.technician {
-        <WorkSheet day={day} day_count={@days.size} sheet={sheet}/>
+        <WorkSheet day={day} day_count={@days.size} sheet={sheet} tickable={@tickable}/>
       }
       if day.sheets.is_empty() {
         <p class="empty screen-only">
@@ -46,7 +53,7 @@ pub view WorkSheets(plan: Plan) {
   }
 }
 
-view WorkSheet(day: Workday, day_count: Int, sheet: Sheet) {
+view WorkSheet(day: Workday, day_count: Int, sheet: Sheet, tickable: Set<Job>) {
   <article class="card work-sheet">
     <header>
       <h2>"{locale.date(day.date, :full)} · {sheet.technician}"</h2>
@@ -55,13 +62,34 @@ view WorkSheet(day: Workday, day_count: Int, sheet: Sheet) {
       </span>
     </header>
     <ol>
-      for entry in sheet.entries key entry.start {
-        <li class="job-{entry.kind.name}">
-          <span class="tick"></span>
+      for entry in sheet.entries key entry.job {
+        <li class="job-{entry.kind.name}" class.done={entry.is_done}>
+          <DoneBox entry={entry} is_in_turn={tickable.has(entry.job)}/>
+          <span class="stripe"></span>
           <time>"{clock(entry.start)}–{clock(entry.end)}"</time>
           <div class="two-lines"><b>{entry.title}</b><small>{entry.note}</small></div>
         </li>
       }
     </ol>
   </article>
+}
+
+view DoneBox(entry: Entry, is_in_turn: Bool) {
+  whose = if entry.kind == :set_up { " for {entry.subject}" } else { "" }
+
+  <input
+    type="checkbox"
+    aria-label="Done: {entry.title}{whose}"
+    checked={entry.is_done}
+    disabled={not is_in_turn or state.is_outdated}
+    on.change={set_done(entry.job, checked)}
+  />
+}
+
+fn set_done(job: Job, is_done: Bool) {
+  state.record(plan => if is_done {
+    recording.tick(plan, job)
+  } else {
+    recording.untick(plan, job)
+  })
 }

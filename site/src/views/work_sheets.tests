@@ -80,9 +80,9 @@ test "one day can be chosen, to print or download" {
   expect tab.texts(css(".work-sheet header .muted")) == ["Day 2 of 2, 2 jobs"]
   tab.click("Download CSV")
   expect tab.downloads()[0].text().lines() == [
-    "Date,Technician,Start,End,Job,Note",
-    "2027-01-12,Sam,09:00,09:30,Give Sal Ana-1 (Old 8),Then collect Sal-1 (Old 4).",
-    "2027-01-12,Sam,09:30,09:45,Wipe Sal-1 (Old 4),It runs until 12:45. Then retire it.",
+    "Date,Technician,Start,End,Job,Note,Done",
+    "2027-01-12,Sam,09:00,09:30,Give Sal Ana-1 (Old 8),Then collect Sal-1 (Old 4).,no",
+    "2027-01-12,Sam,09:30,09:45,Wipe Sal-1 (Old 4),It runs until 12:45. Then retire it.,no",
   ]
 }
 
