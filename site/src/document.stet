@@ -2,7 +2,7 @@
 // plan.
 import json { Json }
 import unicode
-import ./rules/conflicts { conflict_between }
+import ./rules/conflicts { objection_to }
 import ./rules/fleet { Fleet, SavedFleet }
 import ./rules/plan { Moves, Plan }
 import ./rules/progress { Progress }
@@ -36,7 +36,7 @@ pub fn Document.is_planned_by(self, plan: Plan) -> Bool {
 pub fn Document.set_fleet(edit self, fleet: Fleet, shown: Plan?) {
   if fleet == @fleet { return }
   var progress = @so_far(), last_moves = @last_moves
-  if conflict_between(fleet, progress) is some(refusal) { fail refusal }
+  if objection_to(@fleet, fleet, progress) is some(refusal) { fail refusal }
   if shown is some(plan) and @is_planned_by(plan) {
     (progress, last_moves) = (carried_forward(plan), plan.moves)
   }

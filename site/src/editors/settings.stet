@@ -38,7 +38,11 @@ view Calendar() {
           value={state.current.workshop.first_day}
           on.change={change(fleet => fleet.workshop.first_day = value)}
         />
-        <small>"The new laptops have arrived by then."</small>
+        if state.whole.so_far().done.is_empty() {
+          <small>"The new laptops have arrived by then."</small>
+        } else {
+          <small>"This can't change while a job is ticked."</small>
+        }
       </label>
       <form
         class="day-off"

@@ -156,6 +156,12 @@ pub type Refusal =
   | outdated
   | below_spent(Money, Currency)
   | model_bought
+  | first_day_fixed
+  | in_done_job(name: Text)
+  | laptop_fixed(person: Text)
+  | holder_fixed(tag: Text)
+  | already_served(person: Text)
+  | already_given(tag: Text, to: Text)
   | out_of_turn
   | before_first_day
 
@@ -169,6 +175,15 @@ pub fn Refusal.message(self) -> Text {
     :below_spent(spent, currency) =>
       "The budget can't be less than the {currency.write(spent)} that's already spent."
     :model_bought => "Laptops of this model have been bought, so it can't be removed."
+    :first_day_fixed => "The first day can't change while a job is ticked. On Work sheets, choose a day to plan the rest from."
+    :in_done_job(name) => "A job that's done names {name}, so {name} can't be removed."
+    :laptop_fixed(person) =>
+      "A job that's done names {person}, so the laptop that they held at the start can't change."
+    :holder_fixed(tag) => "A job that's done names {tag}, so who held it at the start can't change."
+    :already_served(person) =>
+      "{person}'s handover is done, so they can't be excluded or promised another laptop."
+    :already_given(tag, person) =>
+      "{tag} has been handed to {person}, so it can't be promised to anyone else."
     :out_of_turn => "A job is ticked after what it waits for, and unticked before it."
     :before_first_day => "The rest can't be planned from before the first day."
   }

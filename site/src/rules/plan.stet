@@ -272,7 +272,7 @@ fn is_taken_in_turn(moves: Moves, jobs: Jobs, id: LaptopId, laptop: Laptop) -> B
   moves.has(holder) and replacement.over_at <= wipe.start
 }
 
-fn respects(person: Person, given: Source?) -> Bool {
+pub fn respects(person: Person, given: Source?) -> Bool {
   source = given else return true
   match person.standing {
     :excluded => false
