@@ -72,47 +72,61 @@ fn import_rows(rows: Str, replaces: Bool) {
   }
 }
 
-fn bring_in(rows: Str, replaces: Bool) {
-  here = state.newest().fleet
-  var imported = if replaces {
-    inventory.with_only_rows(here, rows)
-  } else {
-    inventory.with_rows(here, rows)
+fn after_import(saved: Document, rows: Str, replaces: Bool) -> Document fails inventory.Unreadable {
+  leftovers_notice = saved.notice_after_import()
+  if replaces and saved.progress is none {
+    return Document {
+      fleet: inventory.with_only_rows(saved.fleet, rows),
+      leftovers_notice,
+      progress: none,
+    }
   }
 
+  fleet = if replaces {
+    inventory.with_only_rows(saved.fleet, rows, keeps_ids: true)
+  } else {
+    inventory.with_rows(saved.fleet, rows)
+  }
+
+  var next = Document { ..saved, is_example: saved.is_example and not replaces, leftovers_notice }
+  next.set_fleet(fleet, state.latest) catch refusal {
+    fail inventory.Unreadable { message: refusal.message() }
+  }
+
+  next
+}
+
+fn bring_in(rows: Str, replaces: Bool) {
+  here = state.newest()
+  var imported = after_import(here, rows, replaces)
   unread = inventory.unread_headings(rows)
 
   if replaces {
     is_replaced = await state.switch_to(
       saved => {
-        if saved.fleet != here { imported = inventory.with_only_rows(saved.fleet, rows) }
-        Document {
-          fleet: imported,
-          leftovers_notice: saved.notice_after_import(),
-          progress: saved.progress,
-        }
+        if saved != here { imported = after_import(saved, rows, replaces) }
+        copy imported
       },
       question: "Replace the people and laptops that are here?",
       detail: "Anyone who is in the new rows keeps their promise or exclusion. "
         + "If a promised laptop's tag is gone, they're promised any suitable laptop. "
         + "Everyone else goes, with their promises and exclusions. "
+        + (if here.progress is none { "" } else { "The ticks and purchases stay. " })
         + "Undo can bring them back, but only until this tab is closed or reloaded.",
     )
     if not is_replaced { return }
   } else {
-    state.change_document(saved => {
-      saved.set_fleet(imported, state.latest)
-      saved.leftovers_notice = saved.notice_after_import()
-    })
+    state.change_document(saved => saved = copy imported)
   }
 
   dialogs.close()
 
-  (people, laptops) = (imported.people.size, imported.laptops.size)
+  (people, laptops) = (imported.fleet.people.size, imported.fleet.laptops.size)
   toasts.show(
     "The fleet has {people.with_noun("person", "people")} and {laptops.with_noun("laptop", "laptops")}."
   )
-  new_roles = imported.roles.filter((id, _) => not here.roles.has(id)).map((_, role) => role.name)
+  new_roles =
+    imported.fleet.roles.filter((id, _) => not here.fleet.roles.has(id)).map((_, role) => role.name)
   if not new_roles.is_empty() {
     warn("Under Roles, enter the needs of {locale.list(new_roles)}.")
   }

@@ -304,6 +304,26 @@ pub fn Fleet.laptop_tagged(self, tag: Str) -> LaptopId? {
   none
 }
 
+// This fleet, with each person and laptop under the id that `earlier` has for that name or tag. The
+// others get ids that `earlier` doesn't use. Nobody may have been promised a certain laptop yet.
+pub fn Fleet.with_ids_of(self, earlier: Fleet) -> Fleet {
+  free_person = unused_number(earlier.people.map((id, _) => Int(id)))
+  free_laptop = unused_number(earlier.laptops.map((id, _) => Int(id)))
+  var person_ids = Map<PersonId, PersonId>()
+  var saved = SavedFleet { ..@stand_in(), people: Map(), laptops: Map() }
+  for id, person in @people {
+    person_ids[id] = earlier.person_named(person.name) else PersonId(free_person + Int(id))
+    saved.people[person_ids[id]] = person
+  }
+
+  for id, laptop in @laptops {
+    known = earlier.laptop_tagged(laptop.tag) else LaptopId(free_laptop + Int(id))
+    saved.laptops[known] = Laptop { ..laptop, holder: laptop.holder.map(it => person_ids[it]) }
+  }
+
+  Fleet.from_stand_in(saved) else panic("new ids broke one of a fleet's rules")
+}
+
 pub fn Fleet.laptop_of(self, person: PersonId) -> LaptopId? {
   claim every id: LaptopId {
     (result == id) == (@laptops.get(id) is some(laptop) and laptop.holder == person)
