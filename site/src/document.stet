@@ -42,6 +42,10 @@ pub fn Document.set_fleet(edit self, fleet: Fleet, shown: Plan?) {
   }
 
   progress.is_settled = false
+  if progress.rest_from is some(day) and day <= fleet.workshop.first_day {
+    progress.rest_from = none
+  }
+
   self = Document { ..self, fleet, last_moves, progress: unless_empty(progress) }
 }
 
@@ -50,6 +54,11 @@ pub fn Document.set_progress(edit self, progress: Progress, plan: Plan) {
   require @is_planned_by(plan)
 
   self = Document { ..self, last_moves: plan.moves, progress: unless_empty(progress) }
+}
+
+pub fn Document.clear_progress(edit self, shown: Plan?) {
+  if shown is some(plan) and @is_planned_by(plan) { @last_moves = plan.moves }
+  @progress = none
 }
 
 fn unless_empty(progress: Progress) -> Progress? {

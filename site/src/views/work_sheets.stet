@@ -7,6 +7,7 @@ import ../rules/recording
 import ../rules/timetable { Job }
 import ../state
 import ./export_buttons { ExportButtons }
+import ./progress_controls { ProgressControls }
 import ./timeline { Timeline }
 
 pub view WorkSheets(plan: Plan) {
@@ -31,6 +32,7 @@ pub view WorkSheets(plan: Plan) {
     </select>
     <ExportButtons is_empty={@days.is_empty()} on.download={download()}/>
   </header>
+  <ProgressControls plan={plan}/>
   if @days.is_empty() {
     <p class="empty">"This plan has no handovers, so there's no work to do."</p>
   } else {
