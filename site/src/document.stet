@@ -6,7 +6,7 @@ import ./rules/conflicts { objection_to }
 import ./rules/fleet { Fleet, SavedFleet }
 import ./rules/plan { Moves, Plan }
 import ./rules/progress { Progress }
-import ./rules/recording { carried_forward }
+import ./rules/recording { after_edit, carried_forward }
 import ./rules/workshop { Name, Workshop }
 
 // The notice that the roles, models, budget and technicians came from the example.
@@ -41,11 +41,7 @@ pub fn Document.set_fleet(edit self, fleet: Fleet, shown: Plan?) {
     (progress, last_moves) = (carried_forward(plan), plan.moves)
   }
 
-  progress.is_settled = false
-  if progress.rest_from is some(day) and day <= fleet.workshop.first_day {
-    progress.rest_from = none
-  }
-
+  progress = after_edit(progress, @fleet, fleet)
   self = Document { ..self, fleet, last_moves, progress: unless_empty(progress) }
 }
 

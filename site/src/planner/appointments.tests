@@ -1,12 +1,13 @@
 // Which undone jobs keep their time once a job is ticked, and where the others go.
 import ../example { example_fleet }
 import ../reports/sheets { clock }
-import ../rollouts { Rollout, begin, jobs_by_time }
-import ../rules/fixtures { add_model, march_office, model_named, monday, person_named }
+import ../rollouts { Rollout, begin, jobs_by_time, plan_of }
+import ../rules/fixtures { add_model, add_person, march_office, model_named, monday, person_named }
 import ../rules/plan { Plan, waits_for }
 import ../rules/recording
+import ../rules/specs { Needs }
 import ../rules/timetable { Booking, Job }
-import ../rules/workshop { minute_of }
+import ../rules/workshop { Technician, minute_of }
 import ./random_fleets { random_fleet, varied_fleet }
 
 fn office_with_ticks(count: Size) -> Rollout {
@@ -62,6 +63,41 @@ test "a set-up of another model is booked, though one is done for that person" {
 
   jobs = jobs_by_time(office.plan).filter(job => job is :set_up(person, _) and person == eve)
   expect jobs.map(job => office.plan.progress.done.has(job)) == [true, false]
+}
+
+test "a technician who is renamed keeps their appointments, and isn't booked over what they did" {
+  var company = begin(example_fleet(monday))
+  company.tick_first(10)
+  before = copy company.plan
+  for (was, now) in [("Sam", "Samuel"), ("Samuel", "Sammy")] {
+    company.change(fleet => {
+      fleet.save_technician(was, Technician { ..fleet.workshop.technicians[0], name: now })
+    })
+  }
+
+  company.record(recording.untick(company.plan, jobs_by_time(before)[9]))
+  for _ in 0..2 {
+    for job, was in before.jobs {
+      is_renamed = was.technician == "Sam" and not company.plan.progress.done.has(job)
+      expect company.plan.jobs[job]
+        == if is_renamed { Booking { ..was, technician: "Sammy" } } else { was }
+    }
+
+    company.record(recording.rebook_rest(company.plan))
+  }
+}
+
+test "a newcomer doesn't inherit an appointment, even before the last edit has been planned" {
+  var office = office_with_ticks(3)
+  var team = copy office.saved.fleet
+  for name in ["Ana", "Sal"] { team.remove_person(person_named(team, name)) }
+  office.saved.set_fleet(team, office.plan)
+  for name in ["Kit", "Lou"] {
+    add_person(edit team, name, Needs { memory: if name == "Kit" { 64 } else { 16 } }, none)
+  }
+
+  office.saved.set_fleet(team, office.plan)
+  expect times(plan_of(office.saved)) == "8 13:30"
 }
 
 fn ready_at(plan: Plan, job: Job) -> Int {

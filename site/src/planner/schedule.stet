@@ -98,8 +98,10 @@ fn appointments_in(workshop: Workshop, chains: [Chain], progress: Progress) -> A
 fn used_time(workshop: Workshop, progress: Progress) -> List<Slot> {
   var slots = List<Slot>()
   for technician, it in workshop.technicians {
-    for _, done in progress.done {
-      if done.technician == it.name or is_same_name(done.technician, it.name) {
+    for job, done in progress.done {
+      if done.technician == it.name
+          or progress.renamed.get(job) == it.name
+          or is_same_name(done.technician, it.name) {
         slots.push(Slot { technician, start: done.start, end: done.end })
       }
     }

@@ -4,7 +4,7 @@ import ./ids { ModelId, PersonId }
 import ./plan { Jobs, Moves, preparation_of }
 import ./records { Money, Price, Source }
 import ./timetable { Booking, Job }
-import ./workshop { StartDate, Workshop, minutes_per_day }
+import ./workshop { Name, StartDate, Workshop, minutes_per_day }
 
 // A laptop that has been paid for. `person` is who it's meant for, or none if it's spare.
 pub data Bought { model: ModelId, price: Price, person: PersonId? = none }
@@ -14,6 +14,9 @@ pub data Progress {
   done: Jobs = Map(),
   // The laptop that each done handover gave.
   handed: Moves = Map(),
+  // A done job stays under the name that its technician had. This has their present one, if it
+  // differs.
+  renamed: Map<Job, Name> = Map(),
   // When each undone job was last booked. There are none unless a job is done.
   appointments: Jobs = Map(),
   // This is none until a day after the first is chosen.

@@ -1,11 +1,11 @@
 // The steps by which progress is recorded. Each starts from the plan that's shown.
 import ./fit { price_of }
-import ./fleet { Refusal }
+import ./fleet { Fleet, Refusal }
 import ./ids { PersonId }
 import ./plan { Jobs, Plan, waits_for }
 import ./progress { Bought, Progress }
 import ./timetable { Job }
-import ./workshop { StartDate }
+import ./workshop { Name, StartDate }
 
 // The progress so far, with what the next plan has to remember of this one.
 pub fn carried_forward(plan: Plan) -> Progress {
@@ -15,6 +15,41 @@ pub fn carried_forward(plan: Plan) -> Progress {
 
 fn appointments_in(plan: Plan, done: Jobs) -> Jobs {
   if done.is_empty() { Map() } else { plan.jobs.filter((job, _) => not done.has(job)) }
+}
+
+// The progress once the fleet has been edited. Only what it remembers for the next plan changes.
+pub fn after_edit(take progress: Progress, before: Fleet, after: Fleet) -> Progress {
+  progress.is_settled = false
+  if progress.rest_from is some(day) and day <= after.workshop.first_day {
+    progress.rest_from = none
+  }
+
+  // The id of someone who has gone may be used again, and their appointment mustn't go with it.
+  progress.appointments.retain((job, _) => match job {
+    :set_up(person, _) | :hand_over(person) => after.people.has(person)
+    :wipe(laptop) => after.laptops.has(laptop)
+  })
+
+  // An edit adds, removes or changes one technician, and a change leaves them where they were.
+  (team, new_team) = (before.workshop.technicians, after.workshop.technicians)
+  if team.size != new_team.size { return progress }
+  for position, technician in team {
+    if new_team[position].name != technician.name {
+      rename(edit progress, technician.name, new_team[position].name)
+    }
+  }
+
+  progress
+}
+
+fn rename(edit progress: Progress, was: Name, now: Name) {
+  for _, edit booking in progress.appointments {
+    if booking.technician == was { booking.technician = now }
+  }
+
+  for job, booking in progress.done {
+    if (progress.renamed.get(job) else booking.technician) == was { progress.renamed[job] = now }
+  }
 }
 
 pub fn mark_as_bought(plan: Plan) -> Progress {
@@ -67,6 +102,11 @@ pub fn untick(plan: Plan, job: Job) -> Progress {
   var next = carried_forward(plan)
   next.done.swap_remove(job)
   next.appointments = appointments_in(plan, next.done)
+  if next.renamed.swap_remove(job) is some(name)
+      and edit next.appointments.get(job) is some(booking) {
+    booking.technician = name
+  }
+
   if job is :hand_over(person) {
     // That laptop is free again, and may no longer be the one for them.
     next.handed.swap_remove(person)
