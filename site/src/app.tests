@@ -1,7 +1,7 @@
 import test_tabs { css, open_tab }
 import ./rules/fixtures { office }
 import ./views/screens { Screen }
-import ./pages { headline, open_with, wait_for_plan }
+import ./pages { headline, open_begun, open_with, saved_text, wait_for_plan }
 
 with test_tabs
 
@@ -44,8 +44,17 @@ test "the page says so if what was saved can't be read" {
   expect tab.has_text(css(".alert.warning"), "can't be read")
 }
 
+test "the page says so if the saved progress doesn't fit its fleet" {
+  tab = open_begun()
+  damaged = (saved_text(tab) else "").replace(`"budget":2000.00`, `"budget":5.00`)
+  tab.store(:local, "hand-me-downs", damaged)
+  tab.reload()
+  wait_for_plan(tab)
+  expect tab.has_text(css(".alert.warning"), "can't be read")
+}
+
 test "every screen fits a phone" {
-  tab = open_with(office(2000))
+  tab = if each(false, true) { open_begun() } else { open_with(office(2000)) }
   tab.resize(360, 800)
   for screen in Screen.all {
     tab.click(screen.label)
@@ -57,5 +66,12 @@ test "no run of clicks and typing breaks a screen" {
   set_time_limit(5m)
   tab = open_with(office(2000))
   tab.click(each(Screen.all).label)
+  tab.run_random_steps(25)
+}
+
+test "nor does it once the rollout has begun" {
+  set_time_limit(5m)
+  tab = open_begun()
+  tab.click(each("Work sheets", "Chains", "Purchases"))
   tab.run_random_steps(25)
 }

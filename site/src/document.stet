@@ -2,7 +2,7 @@
 // plan.
 import json { Json }
 import unicode
-import ./rules/conflicts { objection_to }
+import ./rules/conflicts { could_have_happened, objection_to }
 import ./rules/fleet { Fleet, SavedFleet }
 import ./rules/plan { Moves, Plan }
 import ./rules/progress { Progress }
@@ -21,7 +21,7 @@ pub data Document {
   is_example: Bool = false,
   leftovers_notice: Notice? = none,
   progress: Progress? = none,
-}
+} where progress is not some(made) or could_have_happened(fleet, made)
 
 pub Document is Json
 

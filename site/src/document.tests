@@ -1,6 +1,7 @@
 import ./planner/planner { make_plan }
 import ./planner/random_fleets { each_fleet }
-import ./rules/fixtures { laptop_tagged, monday, office, person_named }
+import ./rollouts { begin, plan_of }
+import ./rules/fixtures { laptop_tagged, march_office, monday, office, person_named }
 import ./rules/workshop { Technician, on_the_hour }
 
 // Ana is promised laptop 2, which is Eve's, and Sal is promised laptop 3, which is Ana's.
@@ -57,6 +58,43 @@ test repeat_after_replacing {
   `"Lee"`, `"sam"`               => "sam"
   `"Lee"`, `"Eve"`               => none
   `"holder":3`, `"holder":9`     => none
+}
+
+// Eve has the Big, Ana has E1, and A1 is still to be wiped.
+fn begun_copy() -> Text {
+  var rollout = begin(march_office())
+  rollout.tick_first(4)
+  json.encode(rollout.saved)
+}
+
+fn begun_opens_after_replacing(before: Str, after: Str) -> Bool {
+  expect begun_copy().contains(before)
+  _ = plan_of(read_copy(begun_copy().replace(before, after)) else return false)
+  true
+}
+
+test begun_opens_after_replacing {
+  `"budget":2000.00`, `"budget":2000.01`                 => true
+  `"budget":2000.00`, `"budget":1999.99`                 => false
+  `"model":1,`, `"model":2,`                             => false
+  `"person":1`, `"person":2`                             => false
+  `"over_at":810`, `"over_at":809`                       => true
+  `"over_at":810`, `"over_at":811`                       => false
+  `"over_at":810`, `"over_at":629`                       => false
+  `"start":540`, `"start":0`                             => true
+  `"start":540`, `"start":-1`                            => false
+  `"start":540`, `"start":585`                           => false
+  `"end":840,"over_at":840`, `"end":1439,"over_at":1439` => true
+  `"end":840,"over_at":840`, `"end":1440,"over_at":1440` => false
+  `{"set_up":[1,1]}`, `{"set_up":[2,1]}`                 => false
+  `{"wipe":1}`, `{"wipe":9}`                             => false
+  `{"wipe":2}`, `{"wipe":9}`                             => true
+  `"handed":[[1,{"new":1}],[2,{"used":1}]]`, `"handed":[[1,{"new":1}]]` => false
+  `[2,{"used":1}]]`, `[2,{"used":1}],[3,{"used":1}]]`    => false
+  `[3,{"used":2}]`, `[3,{"used":9}]`                     => true
+  `"holder":1`, `"holder":null`                          => true
+  `"standing":"open"`, `"standing":"promised_any"`       => true
+  `"standing":"open"`, `"standing":"excluded"`           => false
 }
 
 // This has every field, as the page's first version wrote it.

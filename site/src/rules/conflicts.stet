@@ -1,9 +1,11 @@
 // What a fleet can't be changed to, once a rollout has begun.
 import ./fleet { Fleet, Refusal }
 import ./ids { LaptopId, PersonId }
-import ./plan { respects }
-import ./progress { Progress }
+import ./plan { recipient_of, respects, waits_for }
+import ./progress { Progress, has_one_for }
 import ./records { Source }
+import ./timetable { Booking, Job }
+import ./workshop { day_of }
 
 // Why one fleet can't be edited into the other, if it can't. An id means the same in both.
 pub fn objection_to(before: Fleet, after: Fleet, progress: Progress) -> Refusal? {
@@ -43,7 +45,7 @@ fn names_laptop(progress: Progress, fleet: Fleet, id: LaptopId) -> Bool {
 }
 
 // Why this fleet can't be the one in which that progress was made, if it can't.
-pub fn conflict_between(fleet: Fleet, progress: Progress) -> Refusal? {
+fn conflict_between(fleet: Fleet, progress: Progress) -> Refusal? {
   if progress.spent() > fleet.policy.budget {
     return :below_spent(progress.spent(), fleet.policy.currency)
   }
@@ -63,4 +65,35 @@ fn conflict_with_handover(fleet: Fleet, id: PersonId, source: Source) -> Refusal
   :used(laptop) = source else return none
   is_promised = fleet.people.any((other, it) => other != id and it.standing == :promised(source))
   if is_promised { :already_given(fleet.laptops[laptop].tag, person.name) } else { none }
+}
+
+// Whether ticks and purchases could have led to this. Saved work may have been changed by hand.
+pub fn could_have_happened(fleet: Fleet, progress: Progress) -> Bool {
+  conflict_between(fleet, progress) is none
+    and progress.done.all((job, booking) => could_be_done(fleet, progress, job, booking))
+    and progress.handed.all((person, source) => could_be_handed(progress, person, source))
+}
+
+fn could_be_done(fleet: Fleet, progress: Progress, job: Job, booking: Booking) -> Bool {
+  is_known = match job {
+    :set_up(person, model) =>
+      fleet.people.has(person) and progress.bought.any(it => it.model == model)
+    :hand_over(person) => progress.handed.has(person)
+    :wipe(laptop) => fleet.laptops.has(laptop)
+  }
+
+  is_in_turn = waits_for(fleet, progress.handed, job) is not some(first)
+    or (progress.done.get(first) is some(earlier) and earlier.over_at <= booking.start)
+  is_known
+    and is_in_turn
+    and booking.start < booking.end <= booking.over_at
+    and day_of(booking.end) == booking.day()
+    and not progress.done.any((other, theirs) => booking.clashes_with(theirs) and other != job)
+}
+
+fn could_be_handed(progress: Progress, person: PersonId, source: Source) -> Bool {
+  progress.done.has(:hand_over(person)) and match source {
+    :new(_) => has_one_for(progress.bought, person, source)
+    :used(laptop) => recipient_of(progress.handed, laptop) == person
+  }
 }
