@@ -27,6 +27,8 @@ pub Document is Json
 
 pub fn Document.so_far(self) -> Progress { @progress else Progress {} }
 
+pub fn Document.has_progress(self) -> Bool { @progress is some(made) and not made.is_empty() }
+
 pub fn Document.is_planned_by(self, plan: Plan) -> Bool {
   plan.fleet == @fleet and plan.progress == @so_far()
 }
@@ -42,23 +44,25 @@ pub fn Document.set_fleet(edit self, fleet: Fleet, shown: Plan?) {
   }
 
   progress = after_edit(progress, @fleet, fleet)
-  self = Document { ..self, fleet, last_moves, progress: unless_empty(progress) }
+  self = Document {
+    ..self,
+    fleet,
+    last_moves,
+    progress: if progress.is_empty() { none } else { progress },
+  }
 }
 
 // For a step of progress in this plan.
 pub fn Document.set_progress(edit self, progress: Progress, plan: Plan) {
   require @is_planned_by(plan)
 
-  self = Document { ..self, last_moves: plan.moves, progress: unless_empty(progress) }
+  if progress.is_empty() and not @has_progress() { return }
+  self = Document { ..self, last_moves: plan.moves, progress }
 }
 
 pub fn Document.clear_progress(edit self, shown: Plan?) {
   if shown is some(plan) and @is_planned_by(plan) { @last_moves = plan.moves }
   @progress = none
-}
-
-fn unless_empty(progress: Progress) -> Progress? {
-  if progress.is_empty() { none } else { progress }
 }
 
 pub fn Document.notice_after_import(self) -> Notice? {

@@ -74,7 +74,7 @@ fn import_rows(rows: Str, replaces: Bool) {
 
 fn after_import(saved: Document, rows: Str, replaces: Bool) -> Document fails inventory.Unreadable {
   leftovers_notice = saved.notice_after_import()
-  if replaces and saved.progress is none {
+  if replaces and not saved.has_progress() {
     return Document {
       fleet: inventory.with_only_rows(saved.fleet, rows),
       leftovers_notice,
@@ -111,7 +111,7 @@ fn bring_in(rows: Str, replaces: Bool) {
       detail: "Anyone who is in the new rows keeps their promise or exclusion. "
         + "If a promised laptop's tag is gone, they're promised any suitable laptop. "
         + "Everyone else goes, with their promises and exclusions. "
-        + (if here.progress is none { "" } else { "The ticks and purchases stay. " })
+        + (if here.has_progress() { "The ticks and purchases stay. " } else { "" })
         + "Undo can bring them back, but only until this tab is closed or reloaded.",
     )
     if not is_replaced { return }

@@ -6,8 +6,11 @@ import ../rules/timetable { Job, Slot, Timetable }
 import ../rules/workshop { Workshop }
 import ./chains { Chain }
 
-// Two appointments can each make the other late, and then drafts would never agree. So one that has
-// been released this often is held for good, which at worst leaves its time unused.
+// Holding an appointment can be just what makes it late, and then drafts would never agree. So once
+// one has been released this often, its chain gets the first pick of the time.
+const releases_before_first_pick = 5
+
+// If that isn't enough, it's held for good, which at worst leaves its time unused.
 const max_releases = 10
 
 // `technician` is a position in the workshop's list.
@@ -32,7 +35,11 @@ pub fn schedule(
   wanted = appointments_in(workshop, chains, progress)
   var held = Set.of(wanted.keys()), releases = Map<Job, Int>()
   loop {
-    found = draft(copy blank, chains, progress.done, wanted, held)
+    in_order = chains.sorted_by(chain => {
+      not chain.jobs().any(job => (releases.get(job) else 0) > releases_before_first_pick)
+    })
+
+    found = draft(copy blank, in_order, progress.done, wanted, held)
     for job in held {
       if not found.ready.has(job) { releases.increment(job) }
     }

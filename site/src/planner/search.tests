@@ -1,7 +1,9 @@
+import ../histories { after_history }
 import ../rules/fit
 import ../rules/fixtures { empty_fleet, with_everyone_promised }
 import ../rules/ids { LaptopId, ModelId, PersonId }
 import ../rules/plan { Plan, cost_of }
+import ../rules/progress { Bought, Progress }
 import ../rules/records { Money, Source }
 import ../rules/specs { System }
 import ./looped_fleets { add_crossed_team, ringed_fleet }
@@ -55,8 +57,25 @@ fn score(team: Fleet, moves: Moves) -> (Int, Int, Int) {
   (kept, helped.count(person => team.people[person].is_urgent), helped.size)
 }
 
-fn best_score(team: Fleet, undecided: [PersonId], moves: Moves) -> (Int, Int, Int) {
-  if cost_of(team, moves) > team.policy.budget { return (0, 0, 0) }
+// What was paid, and the present price of each new laptop beyond those.
+fn bill(team: Fleet, moves: Moves, bought: [Bought]) -> Money {
+  var unpaid = copy moves
+  for laptop in bought {
+    unpaid.swap_remove(
+      unpaid.keys().first_where(id => unpaid[id] == :new(laptop.model)) else continue
+    )
+  }
+
+  bought.sum(laptop => laptop.price) + cost_of(team, unpaid)
+}
+
+fn best_score(
+  team: Fleet,
+  undecided: [PersonId],
+  moves: Moves,
+  bought: [Bought] = [],
+) -> (Int, Int, Int) {
+  if bill(team, moves, bought) > team.policy.budget { return (0, 0, 0) }
   person = undecided.first() else {
     return if moves.all((id, _) => has_a_start(team, moves, id)) {
       score(team, moves)
@@ -65,7 +84,7 @@ fn best_score(team: Fleet, undecided: [PersonId], moves: Moves) -> (Int, Int, In
     }
   }
 
-  var best = best_score(team, undecided[1..], moves)
+  var best = best_score(team, undecided[1..], moves, bought: bought)
   for source in all_sources(team) {
     if not may_have(team, person, source) or (source is :used(_) and moves.values().has(source)) {
       continue
@@ -73,7 +92,7 @@ fn best_score(team: Fleet, undecided: [PersonId], moves: Moves) -> (Int, Int, In
 
     var more = moves
     more[person] = source
-    best = max(best, best_score(team, undecided[1..], more))
+    best = max(best, best_score(team, undecided[1..], more, bought: bought))
   }
 
   best
@@ -94,6 +113,22 @@ test "on these small fleets the search does as well as trying everything" {
 test "on these small, varied fleets the search does as well as trying everything" {
   set_time_limit(120s)
   for seed in u32(0)..3000 { expect people_missed(varied_fleet(seed, 6)) == 0 }
+}
+
+test "once a rollout has begun, the search does as well with the rest as trying everything" {
+  set_time_limit(5m)
+  var missed = List<u32>()
+  for seed in u32(0)..1000 {
+    saved = after_history(seed, 6, 12).saved
+    (team, progress) = (saved.fleet, Progress { ..saved.so_far(), is_settled: false })
+    moves = make_plan(team, last_moves: saved.last_moves, progress: progress).moves
+    undecided = team.people.keys().filter(id => not progress.handed.has(id))
+    if score(team, moves) != best_score(team, undecided, progress.handed, bought: progress.bought) {
+      missed.push(seed)
+    }
+  }
+
+  expect missed == []
 }
 
 fn count_waiting(team: Fleet, moves: Moves) -> Int {

@@ -1,6 +1,7 @@
 // Carries out the downloaded purchase list and work sheets, as a support group would, and expects
 // the README's rules at each step. It reads only those files and what was entered, and uses none of
-// the rules' code, so that it can't share their mistakes.
+// the rules' code, so that it can't share their mistakes. A job that's done is carried out too, but
+// isn't held to the needs, hours and job times of today.
 import csv
 import time { Date }
 import ../example { example_fleet }
@@ -9,14 +10,22 @@ import ../planner/random_fleets { each_fleet }
 import ../rules/fixtures { monday }
 import ../rules/fleet { Fleet }
 import ../rules/ids { LaptopId, PersonId }
-import ../rules/plan { Fate }
+import ../rules/plan { Fate, Plan }
 import ../rules/records { Money, Source }
 import ../rules/specs { Specs }
 import ./purchases
 import ./sheets { workdays_of }
 
 // `start` and `end` are minutes on the real calendar.
-data Line { date: Date, technician: Text, start: Int, end: Int, job: Text, note: Text }
+data Line {
+  date: Date,
+  technician: Text,
+  start: Int,
+  end: Int,
+  job: Text,
+  note: Text,
+  is_done: Bool,
+}
 
 type Place = held(PersonId) | shelved | collected | wiped(done: Int, next: Fate)
 
@@ -24,8 +33,9 @@ data Office {
   entered: Fleet,
   places: Map<LaptopId, Place>,
   boxed: Map<PersonId, Source> = Map(),
-  set_up: Map<PersonId, (Source, Int)> = Map(),
+  set_up: Map<(PersonId, Source), Line> = Map(),
   served_at: Map<PersonId, Int> = Map(),
+  already_served: Set<PersonId> = Set(),
   busy_until: Map<Text, Int> = Map(),
 }
 
@@ -40,14 +50,17 @@ test "the sheets for a few people can be carried out" (seed: u32, people: u8) {
   rehearse(each_fleet(seed, people % 13))
 }
 
-fn rehearse(entered: Fleet) {
-  made = make_plan(entered)
+fn rehearse(entered: Fleet) { carry_out(make_plan(entered)) }
+
+pub fn carry_out(made: Plan) {
+  entered = made.fleet
   var office = Office { entered, places: Map() }
   for id, laptop in entered.laptops {
     office.places[id] = if laptop.holder is some(holder) { :held(holder) } else { :shelved }
   }
 
-  office.buy(rows_of(purchases.to_csv(made)))
+  paid = office.unpack(purchases.receipts_of(made))
+  office.buy(rows_of(purchases.to_csv(made)), paid)
   for line in rows_of(sheets.to_csv(workdays_of(made)))
       .map(row => line_of(row))
       .sorted_by(it => it.start) {
@@ -55,7 +68,7 @@ fn rehearse(entered: Fleet) {
   }
 
   // Nothing is left half done, and each laptop is where the page says that it ends up.
-  expect office.boxed.is_empty() and office.set_up.is_empty()
+  expect office.boxed.is_empty() and office.set_up.all((_, line) => line.is_done)
   expect office.served_at.keys().sorted() == made.moves.keys().sorted()
   for id, place in office.places {
     found: Fate? = match place {
@@ -67,7 +80,7 @@ fn rehearse(entered: Fleet) {
 
     expect found == made.fate(id)
     if entered.laptops[id].holder is some(holder) and made.moves.get(holder) is some(source) {
-      office.expect_a_fair_move(holder, source, id)
+      if not office.already_served.has(holder) { office.expect_a_fair_move(holder, source, id) }
     }
   }
 }
@@ -89,6 +102,7 @@ fn line_of(row: [Text]) -> Line {
     end: at(date, row[3]),
     job: row[4],
     note: row[5],
+    is_done: row[6] == "yes",
   }
 }
 
@@ -125,8 +139,29 @@ fn Office.is_worn_out(self, id: LaptopId) -> Bool {
   @entered.laptops[id].is_faulty or @age(id) >= @entered.policy.retire_age
 }
 
-fn Office.buy(edit self, rows: [List<Text>]) {
-  var spent: Money = 0
+// Returns what was paid for the laptops that are already bought.
+fn Office.unpack(edit self, receipts: [purchases.Order]) -> Money {
+  for line in receipts {
+    id = @entered.models.keys().first_where(it => @entered.models[it].name == line.model)
+      else panic("that isn't for sale")
+    var count = 0
+    for name in line.recipients.split_text(", ") {
+      if name.strip_suffix(" spare")?.to_int() is some(spares) {
+        count += spares
+      } else {
+        expect @boxed.put(@person(name), :new(id)) is none
+        count += 1
+      }
+    }
+
+    expect count == line.quantity and line.total == line.price * count
+  }
+
+  receipts.sum(line => line.total)
+}
+
+fn Office.buy(edit self, rows: [List<Text>], paid: Money) {
+  var spent = paid
   for row in rows {
     id = @entered.models.keys().first_where(it => @entered.models[it].name == row[0])
       else panic("that isn't for sale")
@@ -149,8 +184,8 @@ fn Office.work(edit self, line: Line) {
   if line.job.starts_with("Set up ") {
     @occupy(line, timings.set_up)
     person = @person(line.note["It's for ".size..line.note.size - 1])
-    expect @boxed.swap_remove(person) == source
-    @set_up[person] = (source, line.end)
+    expect line.is_done or @boxed.get(person) == source
+    expect @set_up.put((person, source), line) is none
   } else if line.job.starts_with("Wipe ") and source is :used(id) {
     @occupy(line, timings.wipe_start)
     @wipe(line, id)
@@ -164,6 +199,10 @@ fn Office.work(edit self, line: Line) {
 
 // The job has its full time, on a working day, with a technician who is there and free.
 fn Office.occupy(edit self, line: Line, minutes: Int) {
+  expect (@busy_until.get(line.technician) else 0) <= line.start
+  @busy_until[line.technician] = line.end
+  if line.is_done { return }
+
   shop = @entered.workshop
   technician =
     shop.technicians.first_where(it => it.name == line.technician) else panic("no such technician")
@@ -173,32 +212,42 @@ fn Office.occupy(edit self, line: Line, minutes: Int) {
     and not shop.days_off.has(line.date)
   expect at(line.date, "{technician.from}") <= line.start
     and line.end <= at(line.date, "{technician.to}")
-  expect (@busy_until.get(line.technician) else 0) <= line.start
-  @busy_until[line.technician] = line.end
 }
 
 fn Office.wipe(edit self, line: Line, id: LaptopId) {
   expect @places[id] is :shelved | :collected
-  if @entered.laptops[id].holder is some(holder) { expect @served_at[holder] <= line.start }
+  if @entered.laptops[id].holder is some(holder) {
+    expect @served_at[holder] <= line.start and (@already_served.has(holder) or not line.is_done)
+  }
 
-  done = line.end + @entered.workshop.timings.wipe_run
   (until, some(then)) = line.note["It runs until ".size..line.note.size - 1].cut_text(". Then ")
     else panic("the note doesn't say what comes next")
-  expect at(line.date, until) + (if until.ends_with(" the next day") { 24 * 60 } else { 0 }) == done
+  done = at(line.date, until) + (if until.ends_with(" the next day") { 24 * 60 } else { 0 })
+  expect line.is_done or done == line.end + @entered.workshop.timings.wipe_run
   next: Fate = match then {
     "retire it" => :retired
     "put it in stock" => :in_stock
     else => :owned(@person(then["it goes to ".size..]))
   }
 
-  expect (next == :retired) == @is_worn_out(id)
-  expect @places[id] == :collected or next is :owned(_)
+  // A worn-out laptop may have been handed out before it was known to be, which its handover
+  // checks.
+  if next is not :owned(_) {
+    expect (next == :retired) == (@is_worn_out(id) and @places[id] == :collected)
+  }
+
+  expect @places[id] == :collected or next is :owned(_) or line.is_done
   @places[id] = :wiped(done, next)
 }
 
 fn Office.hand_over(edit self, line: Line, person: PersonId, source: Source) {
   expect not @served_at.has(person)
-  expect @is_enough_for(person, source)
+  if line.is_done {
+    @already_served.add(person)
+  } else {
+    expect @is_enough_for(person, source) and (source is not :used(id) or not @is_worn_out(id))
+  }
+
   @expect_to_be_allowed(person, source)
   if @places.keys().first_where(id => @places[id] == :held(person)) is some(own) {
     expect line.note == "Then collect {@label(:used(own))}."
@@ -211,9 +260,10 @@ fn Office.hand_over(edit self, line: Line, person: PersonId, source: Source) {
     expect @places[id] is :wiped(done, next) and done <= line.start and next == :owned(person)
     @places[id] = :held(person)
   } else {
-    expect @set_up.swap_remove(person) is some((model, done))
-      and model == source
-      and done <= line.start
+    expect @boxed.swap_remove(person) == source
+    expect @set_up.swap_remove((person, source)) is some(set_up)
+      and set_up.end <= line.start
+      and (set_up.is_done or not line.is_done)
   }
 
   @served_at[person] = line.end

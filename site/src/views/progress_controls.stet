@@ -18,7 +18,7 @@ pub view ProgressControls(plan: Plan) {
     </button>
     <button
       class="ghost danger"
-      disabled={state.whole.progress is none}
+      disabled={not state.whole.has_progress()}
       on.click={await clear_progress()}
     >
       "Clear progress"
