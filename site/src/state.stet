@@ -62,8 +62,10 @@ pub fn next_monday() -> StartDate {
 task replan {
   restart on @store.value
 
-  @is_planning = true
   saved = copy @store.value
+
+  // After a step of progress the plan is already up, and only the comparison is still to work out.
+  @is_planning = @is_outdated or not saved.so_far().is_settled or @latest?.moves != saved.last_moves
   if @latest is some(last) and mixes_up_people(last.fleet, saved.fleet) { @answer = :pending }
   fresh = (await worker.run(() => propose(saved))) else propose(saved)
   if @latest is some(before) and fresh is :ready(after) {

@@ -45,7 +45,8 @@ pub type Timetable {
   pub readonly workshop: Workshop,
   pub readonly slots: Map<Job, Slot>,
   from: Int,
-  taken: List<Slot>,
+  // The taken slots and the booked ones, in order of time, so that a gap is found in one pass.
+  busy: List<Slot>,
 }
   // No technician has two jobs at once.
   claim every job, slot in @slots {
@@ -64,7 +65,7 @@ pub type Timetable {
 pub data NoTime { minutes: Int }
 
 pub fn Timetable.new(workshop: Workshop, from: Int = 0, taken: List<Slot> = []) -> Timetable {
-  Timetable { workshop, slots: Map(), from, taken }
+  Timetable { workshop, slots: Map(), from, busy: taken.sorted_by(slot => slot.start) }
 }
 
 // Gives the job to whichever technician can start it soonest, at `ready` or later. Nobody works
@@ -84,7 +85,7 @@ pub fn Timetable.book(edit self, job: Job, ready: Int) -> Slot {
   }
 
   booked = soonest else fail NoTime { minutes }
-  @slots[job] = booked
+  @fill(job, booked)
   booked
 }
 
@@ -96,25 +97,40 @@ pub fn Timetable.book_at(edit self, job: Job, technician: Size, start: Int) -> i
   who = @workshop.technicians[technician]
   slot = Slot { technician, start, end: start + minutes }
   if start < max(@from, 0) or who.shift_minutes() < minutes { return false }
-  if next_start(@workshop, who, start, minutes) != start or @end_of_clash(slot) is not none {
-    return false
-  }
-
-  @slots[job] = slot
+  if next_start(@workshop, who, start, minutes) != start { return false }
+  if @busy.any(it => it.clashes_with(slot)) or @end_of_clash(slot) is not none { return false }
+  @fill(job, slot)
   true
 }
 
-pub fn Timetable.cancel(edit self, job: Job) { @slots.swap_remove(job) }
+fn Timetable.fill(edit self, job: Job, slot: Slot) {
+  @cancel(job)
+  @slots[job] = slot
+  @busy.insert(@busy.partition_point(it => it.start < slot.start), slot)
+}
+
+pub fn Timetable.cancel(edit self, job: Job) {
+  slot = @slots.swap_remove(job) else return
+  @busy.remove(@busy.find(slot) else panic("a booked slot is busy"))
+}
 
 fn Timetable.first_gap(self, technician: Size, ready: Int, minutes: JobMinutes) -> Slot {
   require technician < @workshop.technicians.size
   require @workshop.technicians[technician].shift_minutes() >= minutes
 
-  var earliest = max(max(ready, @from), 0)
+  who = @workshop.technicians[technician]
+  var start = next_start(@workshop, who, max(max(ready, @from), 0), minutes)
+  for slot in @busy {
+    if slot.start >= start + minutes { break }
+    if slot.technician == technician and slot.end > start {
+      start = next_start(@workshop, who, slot.end, minutes)
+    }
+  }
+
+  // That pass is the quick way there. This one is what the claims rest on.
   loop {
-    start = next_start(@workshop, @workshop.technicians[technician], earliest, minutes)
     slot = Slot { technician, start, end: start + minutes }
-    earliest = @end_of_clash(slot) else return slot
+    start = next_start(@workshop, who, @end_of_clash(slot) else return slot, minutes)
   }
 }
 
@@ -123,7 +139,7 @@ fn Timetable.end_of_clash(self, wanted: Slot) -> Int? {
     if slot.clashes_with(wanted) { return slot.end }
   }
 
-  @taken.first_where(slot => slot.clashes_with(wanted))?.end
+  none
 }
 
 // The first minute from `earliest` on at which a job would begin and end within someone's hours.
