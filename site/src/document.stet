@@ -36,6 +36,9 @@ pub fn Document.is_planned_by(self, plan: Plan) -> Bool {
 // For an edit or an import. The next plan stays close to the one that's shown,
 // unless that one was made for another document.
 pub fn Document.set_fleet(edit self, fleet: Fleet, shown: Plan?) {
+  claim @so_far().has_the_history_of((old self).so_far())
+  claim if fails { self == old self } else { @fleet == fleet }
+
   if fleet == @fleet { return }
   var progress = @so_far(), last_moves = @last_moves
   if objection_to(@fleet, fleet, progress) is some(refusal) { fail refusal }

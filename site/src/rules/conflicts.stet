@@ -9,6 +9,41 @@ import ./workshop { day_of }
 
 // Why one fleet can't be edited into the other, if it can't. An id means the same in both.
 pub fn objection_to(before: Fleet, after: Fleet, progress: Progress) -> Refusal? {
+  claim if result is none {
+    progress.bought.sum(laptop => laptop.price.units) <= after.policy.budget.units
+      and every laptop in progress.bought { after.models.has(laptop.model) }
+  }
+
+  // Whoever a done job names is still there, and held what they did. So is any laptop that it
+  // names.
+  claim if result is none {
+    every job, _ in progress.done {
+      after.workshop.first_day == before.workshop.first_day and match job {
+        :set_up(person, _) | :hand_over(person) => not before.people.has(person)
+          or (after.people.has(person) and after.laptop_of(person) == before.laptop_of(person))
+        :wipe(id) => before.laptops.get(id) is not some(was)
+          or (after.laptops.get(id) is some(now) and now.holder == was.holder)
+      }
+    }
+  }
+
+  // Nothing is decided about anyone that a done handover has ruled out.
+  claim if result is none {
+    every served, source in progress.handed {
+      every id, person in after.people {
+        match person.standing {
+          :excluded => id != served
+          :promised(promised) => if id == served {
+            promised == source
+          } else {
+            promised != source or source is :new(_)
+          }
+          :open | :promised_any => true
+        }
+      }
+    }
+  }
+
   if not progress.done.is_empty() and after.workshop.first_day != before.workshop.first_day {
     return :first_day_fixed
   }

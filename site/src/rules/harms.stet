@@ -4,23 +4,22 @@ import ./fit { is_in_need }
 import ./fleet { Fleet }
 import ./ids { LaptopId, ModelId, PersonId }
 import ./plan { Plan }
+import ./records { Source }
 import ./specs { Hardware }
 import ./timetable { Job }
 
 spec fn has_been_handed(plan: Plan, person: PersonId, minute: Int) -> Bool {
-  plan.moves.has(person)
-    and plan.timetable.slots.get(:hand_over(person)) is some(slot)
-    and slot.end <= minute
+  plan.moves.has(person) and plan.jobs.get(:hand_over(person)) is some(job) and job.end <= minute
 }
 
 spec fn is_being_used_by(plan: Plan, laptop: LaptopId, recipient: PersonId, minute: Int) -> Bool {
   plan.moves.get(recipient) == some(:used(laptop))
-    and plan.timetable.slots.get(:hand_over(recipient)) is some(slot)
-    and slot.start <= minute
+    and plan.jobs.get(:hand_over(recipient)) is some(job)
+    and job.start <= minute
 }
 
 spec fn wipe_has_begun(plan: Plan, laptop: LaptopId, minute: Int) -> Bool {
-  plan.timetable.slots.get(:wipe(laptop)) is some(slot) and slot.start <= minute
+  plan.jobs.get(:wipe(laptop)) is some(job) and job.start <= minute
 }
 
 // If my laptop is being erased, or someone else has it, then I already have another.
@@ -37,7 +36,8 @@ pub proof fn nobody_is_left_without(
   }
 }
 
-// Nobody gets a laptop while its last user's files may still be on it.
+// Nobody gets a laptop while its last user's files may still be on it. A done wipe takes as long as
+// it did, and any other as long as wipes take now.
 pub proof fn no_files_are_passed_on(
   plan: Plan,
   laptop: LaptopId,
@@ -46,7 +46,11 @@ pub proof fn no_files_are_passed_on(
 ) {
   claim if is_being_used_by(plan, laptop, recipient, minute) {
     timings = plan.fleet.workshop.timings
-    wipe_has_begun(plan, laptop, minute - timings.wipe_start - timings.wipe_run)
+    if plan.progress.done.get(:wipe(laptop)) is some(done) {
+      done.over_at <= minute
+    } else {
+      wipe_has_begun(plan, laptop, minute - timings.wipe_start - timings.wipe_run)
+    }
   }
 }
 
@@ -82,9 +86,10 @@ pub proof fn a_promised_laptop_is_kept_for_me(
   claim other == me or not is_being_used_by(plan, laptop, other, minute)
 }
 
-// What I'm handed is judged by my own role, and by that very laptop's specs, age and condition.
+// What I'm still to be handed is judged by my own role, and by that very laptop's specs, age and
+// condition.
 pub proof fn nobody_gets_too_little(plan: Plan, me: PersonId) {
-  require plan.fleet.people.has(me)
+  require plan.fleet.people.has(me) and not plan.progress.handed.has(me)
 
   spec needs = plan.fleet.roles[plan.fleet.people[me].role].needs
   claim match plan.moves.get(me) {
@@ -115,7 +120,7 @@ pub proof fn need_is_judged_fairly(fleet: Fleet, me: PersonId) {
 pub proof fn my_laptop_stays_or_is_erased(plan: Plan, me: PersonId, mine: LaptopId) {
   require plan.fleet.laptops.get(mine) is some(laptop) and laptop.holder == me
   claim (plan.fate(mine) == :owned(me)) == not plan.moves.has(me)
-  claim (plan.fate(mine) == :owned(me)) == not plan.timetable.slots.has(:wipe(mine))
+  claim (plan.fate(mine) == :owned(me)) == not plan.jobs.has(:wipe(mine))
 }
 
 // If I end with one of today's laptops, then I end with no other, whether used or new.
@@ -126,9 +131,9 @@ pub proof fn nobody_ends_with_two(plan: Plan, me: PersonId, one: LaptopId, other
   claim plan.moves.get(me) is not some(:new(_))
 }
 
-// I'm never handed a laptop that's faulty, or that should have been retired.
+// I'm never booked to get a laptop that's faulty, or that should have been retired.
 pub proof fn nobody_gets_a_worn_out_laptop(plan: Plan, me: PersonId, id: LaptopId) {
-  require plan.moves.get(me) == some(:used(id))
+  require plan.moves.get(me) == some(:used(id)) and not plan.progress.handed.has(me)
   claim plan.fleet.laptops.get(id) is some(laptop)
     and not laptop.is_faulty
     and plan.fleet.workshop.first_day.year < laptop.year + plan.fleet.policy.retire_age
@@ -180,4 +185,28 @@ pub proof fn no_technician_is_short_of_time(plan: Plan, job: Job) {
 
   claim (slot.day() * 24 + me.from.hour) * 60 + me.from.minute <= slot.start
   claim slot.end <= (slot.day() * 24 + me.to.hour) * 60 + me.to.minute
+}
+
+// Nor am I sent anywhere at a time when I was doing a job that's now ticked.
+pub proof fn no_job_is_booked_over_a_done_one(plan: Plan, job: Job, other: Job, minute: Int) {
+  require plan.jobs.get(job) is some(booking) and booking.start <= minute < booking.end
+  require plan.progress.done.get(other) is some(done) and done.start <= minute < done.end
+  claim job == other or plan.jobs[job].technician != plan.progress.done[other].technician
+}
+
+// Once I have my new laptop, nobody comes to hand me another, or takes it for someone else.
+pub proof fn what_i_was_handed_stays_mine(plan: Plan, me: PersonId, source: Source) {
+  require plan.progress.handed.get(me) == source
+  claim plan.moves.get(me) == source and not plan.timetable.slots.has(:hand_over(me))
+  claim if source is :used(id) {
+    plan.fate(id) == :owned(me) and not plan.timetable.slots.has(:wipe(id))
+  }
+}
+
+// If the sheets say that my laptop has been erased, they also say that I was handed another first.
+pub proof fn no_wipe_is_ticked_before_my_handover(plan: Plan, me: PersonId, mine: LaptopId) {
+  require plan.fleet.laptops.get(mine) is some(laptop) and laptop.holder == me
+  claim if plan.progress.done.get(:wipe(mine)) is some(wipe) {
+    plan.progress.done.get(:hand_over(me)) is some(handover) and handover.end <= wipe.start
+  }
 }

@@ -37,10 +37,10 @@ pub type Plan {
   claim every job, _ in @progress.done {
     if waits_for(@fleet, @moves, job) is some(first) { @progress.done.has(first) }
   }
-  // The rest is booked from its date on, and not while its technician was doing something else.
+  // The rest is booked from its date on, and no job is at the time of one that its technician did.
   claim every _, slot in @timetable.slots { slot.start >= @progress.start_of_rest(@fleet.workshop) }
-  claim every job, _ in @timetable.slots {
-    every _, done in @progress.done { not @jobs[job].clashes_with(done) }
+  claim every job, booking in @jobs {
+    every other, done in @progress.done { job == other or not booking.clashes_with(done) }
   }
   // Every new assignment meets that person's needs.
   claim every person, source in @moves {
@@ -173,8 +173,8 @@ pub fn approve(
   }
 
   jobs = all_jobs(progress.done, timetable)
-  if not jobs.all((_, booking) => booking.start < booking.end <= booking.over_at)
-      or not timetable.slots.all((job, _) => is_free(progress, fleet, jobs[job])) {
+  if not jobs.all((job, booking) => has_its_time(progress, job, booking))
+      or timetable.slots.any((_, slot) => slot.start < progress.start_of_rest(fleet.workshop)) {
     fail Breach.bad_time
   }
 
@@ -216,14 +216,28 @@ fn keeps_what_is_done(progress: Progress, moves: Moves, timetable: Timetable) ->
     )
 }
 
-fn is_free(progress: Progress, fleet: Fleet, booking: Booking) -> Bool {
-  booking.start >= progress.start_of_rest(fleet.workshop)
-    and not progress.done.any((_, done) => booking.clashes_with(done))
+fn has_its_time(progress: Progress, job: Job, booking: Booking) -> Bool {
+  booking.start < booking.end <= booking.over_at
+    and not progress.done.any((other, done) => booking.clashes_with(done) and other != job)
+}
+
+spec fn lists(jobs: Jobs, done: Jobs, timetable: Timetable, job: Job, is_booked: Bool) -> Bool {
+  if is_booked { is_as_booked(jobs, timetable, job) } else { jobs.get(job) == done.get(job) }
 }
 
 fn all_jobs(done: Jobs, timetable: Timetable) -> Jobs {
+  claim every job: Job {
+    lists(result, done, timetable, job, timetable.slots.has(job))
+  }
+
   var jobs = done
-  for job, _ in timetable.slots { jobs[job] = timetable.booking(job) }
+  for job, _ in timetable.slots {
+    invariant every other: Job {
+      lists(jobs, done, timetable, other, timetable.slots.has(other) and not _rest.has(other))
+    }
+
+    jobs[job] = timetable.booking(job)
+  }
 
   jobs
 }

@@ -58,6 +58,11 @@ pub spec fn are_same_purchases(these: [Bought], those: [Bought]) -> Bool {
   }
 }
 
+// The same jobs are done, in the same way, and the same was paid.
+pub spec fn Progress.has_the_history_of(self, other: Progress) -> Bool {
+  @done == other.done and @handed == other.handed and are_same_purchases(@bought, other.bought)
+}
+
 pub fn has_one_for(bought: [Bought], person: PersonId, source: Source) -> Bool {
   bought.any(laptop => laptop.person == person and source == :new(laptop.model))
 }

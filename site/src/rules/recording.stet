@@ -3,7 +3,7 @@ import ./fit { price_of }
 import ./fleet { Fleet, Refusal }
 import ./ids { PersonId }
 import ./plan { Jobs, Plan, waits_for }
-import ./progress { Bought, Progress }
+import ./progress { Bought, Progress, are_same_purchases }
 import ./timetable { Job }
 import ./workshop { Name, StartDate }
 
@@ -19,6 +19,9 @@ fn appointments_in(plan: Plan, done: Jobs) -> Jobs {
 
 // The progress once the fleet has been edited. Only what it remembers for the next plan changes.
 pub fn after_edit(take progress: Progress, before: Fleet, after: Fleet) -> Progress {
+  claim result.done == (old progress).done and result.handed == (old progress).handed
+  claim result.bought == (old progress).bought
+
   progress.is_settled = false
   if progress.rest_from is some(day) and day <= after.workshop.first_day {
     progress.rest_from = none
@@ -52,7 +55,17 @@ fn rename(edit progress: Progress, was: Name, now: Name) {
   }
 }
 
+// What was paid before still stands, though more may have been bought since.
+spec fn keeps_purchases(earlier: Progress, later: Progress) -> Bool {
+  later.bought.size >= earlier.bought.size and every index in 0..earlier.bought.size {
+    later.bought[index].model == earlier.bought[index].model
+      and later.bought[index].price == earlier.bought[index].price
+  }
+}
+
 pub fn mark_as_bought(plan: Plan) -> Progress {
+  claim keeps_purchases(plan.progress, result) and result.done == plan.progress.done
+
   var next = carried_forward(plan)
   for person, _ in plan.to_buy { buy_for(edit next.bought, plan, person) }
 
@@ -85,7 +98,22 @@ fn can_untick(plan: Plan, job: Job) -> Bool {
     and not plan.progress.done.any((later, _) => waits_for(plan.fleet, plan.moves, later) == job)
 }
 
+// A tick records the job as it's booked, and leaves every other as it was.
 pub fn tick(plan: Plan, job: Job) -> Progress {
+  claim succeeds
+    == (plan.timetable.slots.has(job) and every first: Job {
+      if waits_for(plan.fleet, plan.moves, job) == first { plan.progress.done.has(first) }
+    })
+
+  claim if succeeds {
+    every other: Job {
+      result.done.get(other)
+        == if other == job { plan.jobs.get(job) } else { plan.progress.done.get(other) }
+    }
+  }
+
+  claim if succeeds { keeps_purchases(plan.progress, result) }
+
   if not can_tick(plan, job) { fail Refusal.out_of_turn }
   var next = carried_forward(plan)
   next.done[job] = plan.jobs[job]
@@ -98,6 +126,16 @@ pub fn tick(plan: Plan, job: Job) -> Progress {
 }
 
 pub fn untick(plan: Plan, job: Job) -> Progress {
+  claim succeeds
+    == (plan.progress.done.has(job)
+      and every later, _ in plan.progress.done { waits_for(plan.fleet, plan.moves, later) != job })
+
+  claim if succeeds {
+    are_same_purchases(result.bought, plan.progress.bought) and every other: Job {
+      result.done.get(other) == if other == job { none } else { plan.progress.done.get(other) }
+    }
+  }
+
   if not can_untick(plan, job) { fail Refusal.out_of_turn }
   var next = carried_forward(plan)
   next.done.swap_remove(job)
@@ -117,11 +155,15 @@ pub fn untick(plan: Plan, job: Job) -> Progress {
 }
 
 pub fn plan_rest_from(plan: Plan, day: StartDate) -> Progress {
+  claim if succeeds { result.has_the_history_of(plan.progress) }
+
   first_day = plan.fleet.workshop.first_day
   if day < first_day { fail Refusal.before_first_day }
   Progress { ..carried_forward(plan), rest_from: if day == first_day { none } else { day } }
 }
 
 pub fn rebook_rest(plan: Plan) -> Progress {
+  claim result.has_the_history_of(plan.progress)
+
   Progress { ..carried_forward(plan), appointments: Map() }
 }

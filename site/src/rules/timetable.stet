@@ -40,6 +40,10 @@ spec fn is_within_hours(start: Int, end: Int, technician: Technician) -> Bool {
   midnight + minute_of(technician.from) <= start and end <= midnight + minute_of(technician.to)
 }
 
+spec fn is_workable(workshop: Workshop, technician: Technician, start: Int, minutes: Int) -> Bool {
+  is_within_hours(start, start + minutes, technician) and workshop.is_open_on(day_of(start))
+}
+
 // The jobs that are still to do. None is booked before `from`, or in a slot that's `taken`.
 pub type Timetable {
   pub readonly workshop: Workshop,
@@ -85,7 +89,8 @@ pub fn Timetable.book(edit self, job: Job, ready: Int) -> Slot {
   }
 
   booked = soonest else fail NoTime { minutes }
-  @fill(job, booked)
+  @slots[job] = booked
+  insert_in_order(edit @busy, booked)
   booked
 }
 
@@ -99,14 +104,13 @@ pub fn Timetable.book_at(edit self, job: Job, technician: Size, start: Int) -> i
   if start < max(@from, 0) or who.shift_minutes() < minutes { return false }
   if next_start(@workshop, who, start, minutes) != start { return false }
   if @busy.any(it => it.clashes_with(slot)) or @end_of_clash(slot) is not none { return false }
-  @fill(job, slot)
+  @slots[job] = slot
+  insert_in_order(edit @busy, slot)
   true
 }
 
-fn Timetable.fill(edit self, job: Job, slot: Slot) {
-  @cancel(job)
-  @slots[job] = slot
-  @busy.insert(@busy.partition_point(it => it.start < slot.start), slot)
+fn insert_in_order(edit slots: List<Slot>, slot: Slot) {
+  slots.insert(slots.partition_point(it => it.start < slot.start), slot)
 }
 
 pub fn Timetable.cancel(edit self, job: Job) {
@@ -117,10 +121,16 @@ pub fn Timetable.cancel(edit self, job: Job) {
 fn Timetable.first_gap(self, technician: Size, ready: Int, minutes: JobMinutes) -> Slot {
   require technician < @workshop.technicians.size
   require @workshop.technicians[technician].shift_minutes() >= minutes
+  claim result.technician == technician and result.end == result.start + minutes
+  claim is_workable(@workshop, @workshop.technicians[technician], result.start, minutes)
+  claim result.start >= max(ready, 0)
+  claim every _, slot in @slots { not slot.clashes_with(result) }
 
   who = @workshop.technicians[technician]
   var start = next_start(@workshop, who, max(max(ready, @from), 0), minutes)
   for slot in @busy {
+    invariant start >= max(ready, 0) and is_workable(@workshop, who, start, minutes)
+
     if slot.start >= start + minutes { break }
     if slot.technician == technician and slot.end > start {
       start = next_start(@workshop, who, slot.end, minutes)
@@ -129,6 +139,8 @@ fn Timetable.first_gap(self, technician: Size, ready: Int, minutes: JobMinutes) 
 
   // That pass is the quick way there. This one is what the claims rest on.
   loop {
+    invariant start >= max(ready, 0) and is_workable(@workshop, who, start, minutes)
+
     slot = Slot { technician, start, end: start + minutes }
     start = next_start(@workshop, who, @end_of_clash(slot) else return slot, minutes)
   }
@@ -149,6 +161,9 @@ fn next_start(
   earliest: Int,
   minutes: JobMinutes,
 ) -> Int {
+  require technician.shift_minutes() >= minutes
+  claim result >= earliest and is_workable(workshop, technician, result, minutes)
+
   today = day_of(earliest)
   is_too_late = earliest + minutes > today * minutes_per_day + minute_of(technician.to)
   day = workshop.first_open_from(if is_too_late { today + 1 } else { today })
