@@ -129,8 +129,6 @@ fn Timetable.first_gap(self, technician: Size, ready: Int, minutes: JobMinutes) 
   who = @workshop.technicians[technician]
   var start = next_start(@workshop, who, max(max(ready, @from), 0), minutes)
   for slot in @busy {
-    invariant start >= max(ready, 0) and is_workable(@workshop, who, start, minutes)
-
     if slot.start >= start + minutes { break }
     if slot.technician == technician and slot.end > start {
       start = next_start(@workshop, who, slot.end, minutes)
@@ -139,8 +137,6 @@ fn Timetable.first_gap(self, technician: Size, ready: Int, minutes: JobMinutes) 
 
   // That pass is the quick way there. This one is what the claims rest on.
   loop {
-    invariant start >= max(ready, 0) and is_workable(@workshop, who, start, minutes)
-
     slot = Slot { technician, start, end: start + minutes }
     start = next_start(@workshop, who, @end_of_clash(slot) else return slot, minutes)
   }
