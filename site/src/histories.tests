@@ -1,11 +1,13 @@
 // Takes random fleets through random ticks, purchases and edits, and checks the rules for a rollout
 // that has begun after each step.
 import json
+import messages
 import random
 import ./document { read_copy }
 import ./files/inventory
 import ./planner/appointments { later_than_need_be, moved_for_nothing }
 import ./planner/random_fleets { random_fleet, varied_fleet }
+import ./reports/reasons { unkept_promises, why_nothing_for }
 import ./reports/rehearsal { carry_out }
 import ./reports/sheets { workdays_of }
 import ./rollouts { Rollout, begin, jobs_by_time, plan_of }
@@ -39,6 +41,13 @@ const steps = [
 test "no history changes what's done or paid, or breaks a rule" (seed: u32) {
   set_time_limit(5m)
   _ = after_history(seed, 3 + seed % 12, 40)
+}
+
+test "after any history, each unkept promise has a reason" (seed: u32)
+    with Intl = messages.English {} {
+  set_time_limit(5m)
+  plan = after_history(seed, 10, 20).plan
+  for id in unkept_promises(plan) { expect not why_nothing_for(plan, id).is_empty() }
 }
 
 // In this one, holding a wipe's time pushed another chain's job onto the only time at which the

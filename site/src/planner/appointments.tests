@@ -1,5 +1,6 @@
 // Which undone jobs keep their time once a job is ticked, and where the others go.
 import ../example { example_fleet }
+import ../files/inventory
 import ../reports/sheets { clock }
 import ../rollouts { Rollout, begin, jobs_by_time, plan_of }
 import ../rules/fixtures { add_model, add_person, march_office, model_named, monday, person_named }
@@ -63,6 +64,51 @@ test "a set-up of another model is booked, though one is done for that person" {
 
   jobs = jobs_by_time(office.plan).filter(job => job is :set_up(person, _) and person == eve)
   expect jobs.map(job => office.plan.progress.done.has(job)) == [true, false]
+}
+
+test "a set-up keeps its time when its model changes" {
+  var company = begin(example_fleet(monday))
+  company.tick_first(1)
+  before = copy company.plan
+  grace = person_named(before.fleet, "Grace Okafor")
+  (swift, forge) = (model_named(before.fleet, "Swift 14"), model_named(before.fleet, "Forge 16"))
+  company.change(fleet => fleet.set_standing(grace, :promised(:new(forge))))
+  expect company.plan.jobs[:set_up(grace, forge)] == before.jobs[:set_up(grace, swift)]
+}
+
+test "a handover buys its laptop if the one that was set up has gone to someone else" {
+  var office = office_with_ticks(1)
+  (eve, ana) = (person_named(office.plan.fleet, "Eve"), person_named(office.plan.fleet, "Ana"))
+  office.change(fleet => fleet.set_standing(eve, :excluded))
+  for job in [Job.set_up(ana, model_named(office.plan.fleet, "Big")), :hand_over(ana)] {
+    office.record(recording.tick(office.plan, job))
+  }
+
+  office.change(fleet => {
+    fleet.set_standing(eve, :open)
+    fleet.policy.budget = 4000
+  })
+
+  expect office.plan.to_buy.keys() == [eve] and office.plan.progress.spent() == 2000
+  office.record(recording.tick(office.plan, :hand_over(eve)))
+  expect office.plan.to_buy.is_empty() and office.plan.progress.spent() == 4000
+}
+
+test "in the example, neither unticking nor importing everyone in reverse changes a job" {
+  var company = begin(example_fleet(monday))
+  before = copy company.plan
+  company.tick_first(51)
+  for job in reverse jobs_by_time(before)[25..51] {
+    company.record(recording.untick(company.plan, job))
+    expect company.plan.jobs == before.jobs
+  }
+
+  lines = inventory.to_csv(before.fleet).lines().map(line => "{line.replace("Mei", "MEI")}")
+  rows = ([lines[0]] + lines[1..].reversed()).join("\n")
+  imported = inventory.with_only_rows(before.fleet, rows, keeps_ids: true)
+  company.change(fleet => fleet = copy imported)
+  expect company.plan.fleet != before.fleet
+  expect company.plan.jobs == before.jobs and company.plan.moves == before.moves
 }
 
 test "a technician who is renamed keeps their appointments, and isn't booked over what they did" {
