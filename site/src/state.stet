@@ -137,7 +137,7 @@ pub fn record(step: fn(Plan) -> Progress fails Refusal) {
   })
 
   if edit @answer is :ready(proposal)
-      and planner.carry_on(@current, @whole.last_moves, @whole.so_far()) is some(next) {
+      and planner.carry_on(@current, proposal.plan.moves, @whole.so_far()) is some(next) {
     proposal.plan = next
   }
 }

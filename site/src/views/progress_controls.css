@@ -3,6 +3,7 @@ label { display: flex; align-items: center; gap: 0.6rem; margin: 0; white-space:
 input { width: auto }
 button:not(.ghost, :hover) { background: var(--card); box-shadow: inset 0 0 0 1px var(--border) }
 .danger { margin-inline-start: auto }
+small { order: 1; flex-basis: 100%; color: var(--destructive) }
 
 @media print {
   .controls { display: none }

@@ -1,5 +1,6 @@
 // The controls for a rollout that has begun: when the rest starts, rebooking it, and starting over.
 import widgets/dialog
+import ../rules/fleet { Refusal }
 import ../rules/plan { Plan }
 import ../rules/recording
 import ../rules/workshop { StartDate }
@@ -30,6 +31,7 @@ view RestFrom() {
   // The field reports each date that's passed on the way to another, as April 28 is between March
   // 28 and April 2. Jobs would stay where that one put them, so each starts from the same plan.
   var before_choosing: Plan? = none
+  var is_too_early = false
   live first_day = state.current.workshop.first_day
 
   fn press(key: KeyEvent) {
@@ -41,6 +43,9 @@ view RestFrom() {
   }
 
   fn choose(day: StartDate) {
+    // A date that's half typed is often too early, so this is said only until the next one comes.
+    @is_too_early = day < @first_day
+    if @is_too_early { return }
     earlier = @before_choosing
     state.record(shown => {
       var next = recording.plan_rest_from(shown, day)
@@ -66,6 +71,9 @@ view RestFrom() {
       on.change={choose(value)}
     />
   </label>
+  if @is_too_early {
+    <small role="alert">{Refusal.before_first_day.message()}</small>
+  }
 }
 
 fn clear_progress() {

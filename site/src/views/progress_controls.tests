@@ -69,6 +69,17 @@ test "a day before the first is refused" {
     and saved_text(tab) == before
 }
 
+test "choosing the first day, with no progress, leaves the plan as it was" {
+  tab = open_with(march_office())
+  (before, jobs) = (saved_text(tab), jobs_left(tab))
+  for day in ["2027-03-05", "2027-03-08"] {
+    plan_from(tab, day)
+    expect tab.count(css(".controls [role=alert]")) == if day == "2027-03-05" { 1 } else { 0 }
+  }
+
+  expect saved_text(tab) == before and jobs_left(tab) == jobs and jobs.size == 7
+}
+
 test "with nothing ticked, the whole plan starts on that day, until the first day passes it" {
   tab = open_with(march_office())
   plan_from(tab, "2027-03-10")
