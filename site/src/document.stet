@@ -6,8 +6,8 @@ import ./rules/conflicts { could_have_happened, objection_to }
 import ./rules/fleet { Fleet, SavedFleet }
 import ./rules/plan { Moves, Plan }
 import ./rules/progress { Progress }
-import ./rules/recording { after_edit, carried_forward }
-import ./rules/workshop { Name, Workshop }
+import ./rules/recording { after_edit, carried_forward, with_rest_from }
+import ./rules/workshop { Name, StartDate, Workshop }
 
 // The notice that the roles, models, budget and technicians came from the example.
 pub type Notice = shown | dismissed
@@ -61,6 +61,14 @@ pub fn Document.set_progress(edit self, progress: Progress, plan: Plan) {
 
   if progress.is_empty() and not @has_progress() { return }
   self = Document { ..self, last_moves: plan.moves, progress }
+}
+
+// For a date that's chosen while a plan is still being made, which then starts from it.
+pub fn Document.set_rest_from(edit self, day: StartDate) {
+  claim @so_far().has_the_history_of((old self).so_far())
+
+  progress = with_rest_from(@so_far(), @fleet, day)
+  if progress != @so_far() { @progress = progress }
 }
 
 pub fn Document.clear_progress(edit self, shown: Plan?) {

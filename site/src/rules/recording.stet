@@ -157,9 +157,14 @@ pub fn untick(plan: Plan, job: Job) -> Progress {
 pub fn plan_rest_from(plan: Plan, day: StartDate) -> Progress {
   claim if succeeds { result.has_the_history_of(plan.progress) }
 
-  first_day = plan.fleet.workshop.first_day
+  with_rest_from(carried_forward(plan), plan.fleet, day)
+}
+
+pub fn with_rest_from(take progress: Progress, fleet: Fleet, day: StartDate) -> Progress {
+  first_day = fleet.workshop.first_day
   if day < first_day { fail Refusal.before_first_day }
-  Progress { ..carried_forward(plan), rest_from: if day == first_day { none } else { day } }
+  progress.rest_from = if day == first_day { none } else { day }
+  progress
 }
 
 pub fn rebook_rest(plan: Plan) -> Progress {

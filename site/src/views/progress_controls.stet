@@ -46,6 +46,10 @@ view RestFrom() {
     // A date that's half typed is often too early, so this is said only until the next one comes.
     @is_too_early = day < @first_day
     if @is_too_early { return }
+    if state.is_outdated {
+      return state.change_document(saved => saved.set_rest_from(day))
+    }
+
     earlier = @before_choosing
     state.record(shown => {
       var next = recording.plan_rest_from(shown, day)

@@ -61,6 +61,15 @@ test "a date that's only passed on the way to another moves nothing" {
   expect downloaded_jobs(tab)[3].starts_with("2027-04-08")
 }
 
+test "a date can be chosen while the plan for an edit is still being made" {
+  tab = open_begun()
+  for button in ["Chains", "Open Sal", "Exclude", "Work sheets"] { tab.click(button) }
+
+  expect tab.is_disabled("Rebook the rest") and tab.is_disabled("Done: Give Ana E1 (Old 16)")
+  tab.type("Plan the rest from", "2027-03-09")
+  expect jobs_left(tab) == the_last_four_on("09")[..2]
+}
+
 test "a day before the first is refused" {
   tab = open_begun()
   before = saved_text(tab)
