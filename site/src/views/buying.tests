@@ -1,4 +1,5 @@
 import test_tabs { BrowserTab, css }
+import ../example { example_fleet }
 import ../pages {
   change_field, exclude, go_to, headline, open_with, purchases, saved_text, set_budget,
   wait_for_plan,
@@ -21,8 +22,8 @@ test "what's bought keeps its price, and is no longer to buy" {
   tab = after_a_price_rise()
   if each(false, true) { tab.reload() }
   expect purchases(tab, "bought") == "Big|Eve|1|$2,000|$2,000" and purchases(tab, "to-buy") == ""
-  expect tab.texts(css(".grand-total"))
-    == ["0 laptops for $0, out of $0 left", "1 laptop bought, with $2,000 spent out of $2,000"]
+  expect tab.texts(css(".to-buy")) == ["There's nothing left to buy."]
+  expect tab.texts(css(".grand-total")) == ["1 laptop bought, with $2,000 spent out of $2,000"]
   expect tab.is_disabled("Download CSV") and tab.is_disabled("Mark as bought")
   go_to(tab, "Chains")
   expect headline(tab) == "1 new laptop helps 3 of 3 people"
@@ -69,9 +70,24 @@ test "a model that was bought at two prices has a line for each, and a purchase 
   change_field(tab, "Models", "Big", "Price (USD)", "2500")
   set_budget(tab, "4500")
   expect purchases(tab, "to-buy") == "Big|Newt|1|$2,500|$2,500"
+  expect tab.texts(css(".to-buy .grand-total")) == ["1 laptop for $2,500, out of $2,500 left"]
   tab.click("Mark as bought")
   expect purchases(tab, "bought") == "Big|Newt|1|$2,500|$2,500|Big|Eve|1|$2,000|$2,000"
   tab.click("Undo")
   wait_for_plan(tab)
   expect purchases(tab, "bought") == "Big|Eve|1|$2,000|$2,000"
+}
+
+test "once everything is bought, it can be printed, and comes straight after one line" {
+  set_time_limit(120s)
+  tab = open_with(example_fleet(march_office().workshop.first_day))
+  go_to(tab, "Purchases")
+  tab.click("Mark as bought")
+  wait_for_plan(tab)
+  expect not tab.is_disabled("Print") and tab.is_disabled("Download CSV")
+  expect tab.bounding_box(css(".to-buy")).height < 70.0
+
+  tab.set_printing(true)
+  expect tab.texts(css("td:nth-child(3)")).sum(it => it.to_int() else panic("not a quantity")) == 20
+  expect tab.is_visible("20 laptops bought, with $38,380 spent out of $39,000")
 }

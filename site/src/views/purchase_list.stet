@@ -24,24 +24,24 @@ pub view PurchaseList(plan: Plan) {
         <Icon name={icons.check}/>"Mark as bought"
       </button>
       <ExportButtons
-        is_empty={@orders.is_empty()}
+        can_download={not @orders.is_empty()}
+        can_print={not @orders.is_empty() or @has_bought}
         on.download={Files.download(File([purchases.to_csv(plan)], "purchase-list.csv"))}
       />
     </header>
     <div class="card to-buy">
-      if @has_bought { <h2>"Still to buy"</h2> }
-      <Orders
-        fleet={plan.fleet}
-        orders={@orders}
-        label="Purchase list"
-        empty={if @has_bought { "There's nothing left to buy." } else { "This plan buys nothing." }}
-      />
-      <p class="grand-total">
-        "{plan.to_buy.size.with_noun("laptop", "laptops")} for "
-        <b>{words.money(plan.fleet, cost_of(plan.fleet, plan.to_buy))}</b>
-        ", out of {words.money(plan.fleet, @left)}"
-        if @has_bought { " left" }
-      </p>
+      if @orders.is_empty() {
+        if @has_bought { "There's nothing left to buy." } else { "This plan buys nothing." }
+      } else {
+        if @has_bought { <h2>"Still to buy"</h2> }
+        <Orders fleet={plan.fleet} orders={@orders} label="Purchase list"/>
+        <p class="grand-total">
+          "{plan.to_buy.size.with_noun("laptop", "laptops")} for "
+          <b>{words.money(plan.fleet, cost_of(plan.fleet, plan.to_buy))}</b>
+          ", out of {words.money(plan.fleet, @left)}"
+          if @has_bought { " left" }
+        </p>
+      }
     </div>
     if @has_bought { <Receipts plan={plan}/> }
   </section>
@@ -50,7 +50,7 @@ pub view PurchaseList(plan: Plan) {
 view Receipts(plan: Plan) {
   <div class="card bought">
     <h2>"Bought"</h2>
-    <Orders fleet={plan.fleet} orders={purchases.receipts_of(plan)} label="Bought" empty=""/>
+    <Orders fleet={plan.fleet} orders={purchases.receipts_of(plan)} label="Bought"/>
     <p class="grand-total">
       "{plan.bought.size.with_noun("laptop", "laptops")} bought, with "
       <b>{words.money(plan.fleet, plan.progress.spent())}</b>
@@ -59,7 +59,7 @@ view Receipts(plan: Plan) {
   </div>
 }
 
-view Orders(fleet: Fleet, orders: List<Order>, label: Str, empty: Str) {
+view Orders(fleet: Fleet, orders: List<Order>, label: Str) {
   // There's only one page, since another wouldn't be printed. A table with no pages won't do, as it
   // draws only the rows that are in view.
   var query = data_table.Query { page_size: 1_000_000 }
@@ -79,7 +79,7 @@ view Orders(fleet: Fleet, orders: List<Order>, label: Str, empty: Str) {
     on.query: @query = value,
   )
 
-  <data_table.Table table={@table} label={label} empty={empty}>
+  <data_table.Table table={@table} label={label}>
     view cell(order, field) {
       match field {
         "model" => <div class="two-lines"><b>{order.model}</b><small>{order.specs}</small></div>

@@ -21,6 +21,7 @@ test "the purchase list has a line for each model that's bought" {
   expect tab.texts(css("td + td"))
     == ["Eve", "1", "$2,000", "$2,000", "Kit, Lou", "2", "$499.95", "$999.90"]
   expect tab.texts(css(".grand-total")) == ["3 laptops for $2,999.90, out of $4,000"]
+  expect not tab.is_disabled("Print")
 }
 
 test "the purchase list can be downloaded" {
@@ -38,6 +39,7 @@ test "with no budget there's nothing to buy" {
   tab = open_with(office(0))
   tab.click("Purchases")
   expect tab.is_visible("This plan buys nothing.") and tab.is_disabled("Download CSV")
+  expect tab.is_disabled("Print")
 }
 
 test "the printed list has every line, however many models are bought" {

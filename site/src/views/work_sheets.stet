@@ -30,7 +30,11 @@ pub view WorkSheets(plan: Plan) {
         <option value="{day.number}">{words.short_date(day.date)}</option>
       }
     </select>
-    <ExportButtons is_empty={@days.is_empty()} on.download={download()}/>
+    <ExportButtons
+      can_download={not @days.is_empty()}
+      can_print={not @days.is_empty()}
+      on.download={download()}
+    />
   </header>
   <ProgressControls plan={plan}/>
   if @days.is_empty() {
