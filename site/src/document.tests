@@ -1,7 +1,9 @@
 import ./planner/planner { make_plan }
 import ./planner/random_fleets { each_fleet }
 import ./rollouts { begin, plan_of }
-import ./rules/fixtures { laptop_tagged, march_office, monday, office, person_named }
+import ./rules/fixtures {
+  cupboard, laptop_tagged, march_office, monday, office, person_named, set_wiped,
+}
 import ./rules/workshop { Technician, on_the_hour }
 
 // Ana is promised laptop 2, which is Eve's, and Sal is promised laptop 3, which is Ana's.
@@ -21,29 +23,31 @@ fn opens_after_replacing(before: Str, after: Str) -> Bool {
 
 // Each edit that's refused follows one like it that's harmless.
 test opens_after_replacing {
-  `"Ana"`, `"Ann"`               => true
-  `"Ana"`, `"Eve"`               => false
-  `"Ana"`, `" EVE "`             => false
-  `"Ana-1"`, `"Ana-2"`           => true
-  `"Ana-1"`, `"Eve-1"`           => false
-  `"Ana-1"`, `"eve-1"`           => false
-  `"Small"`, `"Tiny"`            => true
-  `"Small"`, `"big"`             => false
-  `"Ana's role"`, `"Sales"`      => true
-  `"Ana's role"`, `"Eve's Role"` => false
-  `"used":3`, `"used":1`         => true
-  `"used":3`, `"used":2`         => false
-  `"used":3`, `"used":9`         => false
-  `"role":3`, `"role":1`         => true
-  `"role":3`, `"role":9`         => false
-  `"holder":3`, `"holder":null`  => true
-  `"holder":3`, `"holder":9`     => false
-  `"Lee"`, `"Lou"`               => true
-  `"Lee"`, `"sam"`               => false
-  `"17:00:00"`, `"09:01:00"`     => true
-  `"17:00:00"`, `"09:00:00"`     => false
-  `"2027-01-13"`, `"2027-01-14"` => true
-  `"2027-01-13"`, `"2027-01-12"` => false
+  `"Ana"`, `"Ann"`                                 => true
+  `"Ana"`, `"Eve"`                                 => false
+  `"Ana"`, `" EVE "`                               => false
+  `"Ana-1"`, `"Ana-2"`                             => true
+  `"Ana-1"`, `"Eve-1"`                             => false
+  `"Ana-1"`, `"eve-1"`                             => false
+  `"Small"`, `"Tiny"`                              => true
+  `"Small"`, `"big"`                               => false
+  `"Ana's role"`, `"Sales"`                        => true
+  `"Ana's role"`, `"Eve's Role"`                   => false
+  `"used":3`, `"used":1`                           => true
+  `"used":3`, `"used":2`                           => false
+  `"used":3`, `"used":9`                           => false
+  `"role":3`, `"role":1`                           => true
+  `"role":3`, `"role":9`                           => false
+  `"holder":3`, `"holder":null`                    => true
+  `"holder":3`, `"holder":9`                       => false
+  `"holder":3,"is_wiped":false`, `"is_wiped":true` => true
+  `"holder":3,"is_wiped":false`, `"holder":3,"is_wiped":true` => false
+  `"Lee"`, `"Lou"`                                 => true
+  `"Lee"`, `"sam"`                                 => false
+  `"17:00:00"`, `"09:01:00"`                       => true
+  `"17:00:00"`, `"09:00:00"`                       => false
+  `"2027-01-13"`, `"2027-01-14"`                   => true
+  `"2027-01-13"`, `"2027-01-12"`                   => false
 }
 
 fn repeat_after_replacing(before: Str, after: Str) -> Text? {
@@ -97,6 +101,16 @@ test begun_opens_after_replacing {
   `"standing":"open"`, `"standing":"excluded"`           => false
 }
 
+test "a copy in which a laptop was handed out with no wipe opens only if it's marked" {
+  var team = cupboard()
+  set_wiped(edit team, "K1", true)
+  var rollout = begin(team)
+  rollout.tick_first(1)
+  text = json.encode(rollout.saved)
+  expect read_copy(text) == rollout.saved
+  expect read_copy(text.replace(`"is_wiped":true`, `"is_wiped":false`)) is none
+}
+
 // This has every field, as the page's first version wrote it.
 const first_version = [
   `{"fleet":{"roles":[[4,{"name":"Sales","needs":{"system":"mac","processor":"fast","memory":8,`,
@@ -115,8 +129,9 @@ const first_version = [
   `"last_moves":[[7,{"new":1}]],"is_example":true}`,
 ].join("")
 
-test "a copy from the first version opens, and is saved again just as it was" {
-  expect read_copy(first_version).map(opened => json.encode(opened)) == first_version
+test "a copy from the first version opens, and is saved again as it was, with nothing marked" {
+  expect read_copy(first_version).map(opened => json.encode(opened))
+    == first_version.replace(`"holder":2`, `"holder":2,"is_wiped":false`)
 }
 
 test "opening a saved copy gives the same plan again" (seed: u32) {

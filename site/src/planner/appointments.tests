@@ -4,7 +4,7 @@ import ../files/inventory
 import ../reports/sheets { clock }
 import ../rollouts { Rollout, begin, jobs_by_time, plan_of }
 import ../rules/fixtures { add_model, add_person, march_office, model_named, monday, person_named }
-import ../rules/plan { Plan, waits_for }
+import ../rules/plan { Plan }
 import ../rules/recording
 import ../rules/specs { Needs }
 import ../rules/timetable { Booking, Job }
@@ -147,7 +147,7 @@ test "a newcomer doesn't inherit an appointment, even before the last edit has b
 }
 
 fn ready_at(plan: Plan, job: Job) -> Int {
-  first = waits_for(plan.fleet, plan.moves, job).map(it => plan.jobs[it].over_at)
+  first = plan.awaited_by(job).map(it => plan.jobs[it].over_at)
   max(first else 0, plan.progress.start_of_rest(plan.fleet.workshop))
 }
 

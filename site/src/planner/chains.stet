@@ -1,7 +1,7 @@
 // Arranges a set of moves into chains, in which each person's old laptop goes to the next.
 import ../rules/fleet { Fleet }
 import ../rules/ids { LaptopId, PersonId }
-import ../rules/plan { Moves, preparation_of, recipient_of }
+import ../rules/plan { Jobs, Moves, is_skipped, preparation_of, recipient_of }
 import ../rules/records { Source }
 import ../rules/timetable { Job }
 
@@ -35,7 +35,7 @@ fn follow(fleet: Fleet, moves: Moves, first: PersonId) -> Chain {
 pub fn Chain.moves(self) -> Moves { Map.of(@links, link => (link.person, link.gets)) }
 
 // Each of these waits for the one before it.
-pub fn Chain.jobs(self) -> List<Job> {
+pub fn Chain.jobs(self, fleet: Fleet, done: Jobs) -> List<Job> {
   var jobs = List<Job>()
   for link in @links {
     jobs += [preparation_of(link.person, link.gets), :hand_over(link.person)]
@@ -43,7 +43,7 @@ pub fn Chain.jobs(self) -> List<Job> {
 
   // The last laptop is wiped too, before it goes into stock or is retired.
   if @links.last()?.hands_in is some(laptop) { jobs.push(:wipe(laptop)) }
-  jobs
+  jobs.filter(job => not is_skipped(fleet, done, job))
 }
 
 fn Chain.is_urgent(self, fleet: Fleet) -> Bool {

@@ -16,7 +16,7 @@ pub fn make_plan(fleet: Fleet, last_moves: Moves = Map(), progress: Progress = P
 
   if progress.is_settled and carry_on(fleet, last_moves, progress) is some(kept) { return kept }
   moves = best_moves(fleet, Market(fleet, last_moves, progress: progress), last_moves)
-  timetable = schedule(fleet.workshop, chains_of(fleet, moves), progress: progress)
+  timetable = schedule(fleet, chains_of(fleet, moves), progress: progress)
   approve(fleet, moves, timetable, progress: progress) catch _ {
     panic("the planner proposed a plan that breaks a rule")
   }
@@ -30,9 +30,7 @@ pub fn carry_on(fleet: Fleet, moves: Moves, progress: Progress) -> Plan? {
     return none
   }
 
-  timetable = schedule(fleet.workshop, chains_of(fleet, moves), progress: progress) catch _ {
-    return none
-  }
+  timetable = schedule(fleet, chains_of(fleet, moves), progress: progress) catch _ { return none }
 
   approve(fleet, moves, timetable, progress: progress) catch _ { return none }
 }

@@ -1,5 +1,5 @@
 // Orders the work of each chain around the technicians' time.
-import ../rules/fleet { is_same_name }
+import ../rules/fleet { Fleet, is_same_name }
 import ../rules/plan { Jobs }
 import ../rules/progress { Progress }
 import ../rules/timetable { Job, Slot, Timetable }
@@ -22,21 +22,19 @@ data Draft { timetable: Timetable, ready: Set<Job> }
 
 // Appointments are held while the other jobs are fitted round them, and only then is it known which
 // ones are ready in time. So this drafts the timetable again, holding just those, until they agree.
-pub fn schedule(
-  workshop: Workshop,
-  chains: [Chain],
-  progress: Progress = Progress {},
-) -> Timetable {
+pub fn schedule(fleet: Fleet, chains: [Chain], progress: Progress = Progress {}) -> Timetable {
+  workshop = fleet.workshop
+  work = chains.map(chain => chain.jobs(fleet, progress.done))
   blank = Timetable(
     workshop,
     from: progress.start_of_rest(workshop),
     taken: used_time(workshop, progress),
   )
-  wanted = appointments_in(workshop, chains, progress)
+  wanted = appointments_in(workshop, work, progress)
   var held = Set.of(wanted.keys()), releases = Map<Job, Int>()
   loop {
-    in_order = chains.sorted_by(chain => {
-      not chain.jobs().any(job => (releases.get(job) else 0) > releases_before_first_pick)
+    in_order = work.sorted_by(jobs => {
+      not jobs.any(job => (releases.get(job) else 0) > releases_before_first_pick)
     })
 
     found = draft(copy blank, in_order, progress.done, wanted, held)
@@ -53,10 +51,10 @@ pub fn schedule(
 }
 
 // Earlier chains get the first pick of the time, and later ones fill the gaps that their wipes
-// leave.
+// leave. `work` has each chain's jobs.
 fn draft(
   take timetable: Timetable,
-  chains: [Chain],
+  work: [List<Job>],
   done: Jobs,
   wanted: Appointments,
   held: Set<Job>,
@@ -66,9 +64,9 @@ fn draft(
   }
 
   var ready = Set<Job>()
-  for chain in chains {
+  for jobs in work {
     var ready_at = 0
-    for job in chain.jobs() {
+    for job in jobs {
       if done.get(job) is some(booking) {
         ready_at = booking.over_at
         continue
@@ -89,9 +87,9 @@ fn draft(
 }
 
 // The earliest come first, since they're the ones to keep if longer jobs now overlap.
-fn appointments_in(workshop: Workshop, chains: [Chain], progress: Progress) -> Appointments {
+fn appointments_in(workshop: Workshop, work: [List<Job>], progress: Progress) -> Appointments {
   var found = List<(Job, Appointment)>()
-  for job in chains.flat_map(chain => chain.jobs()) {
+  for job in work.flatten() {
     if progress.done.has(job) { continue }
     booking = progress.appointment_for(job) else continue
     technician = workshop.technicians.find_where(it => it.name == booking.technician) else continue

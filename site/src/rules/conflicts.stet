@@ -27,6 +27,18 @@ pub fn objection_to(before: Fleet, after: Fleet, progress: Progress) -> Refusal?
     }
   }
 
+  // A laptop that has been handed out is still there, with the holder that it had. If it had no
+  // wipe, it's still marked.
+  claim if result is none {
+    every _, source in progress.handed {
+      if source is :used(id) and before.laptops.get(id) is some(was) {
+        after.laptops.get(id) is some(now)
+          and now.holder == was.holder
+          and (now.is_wiped or progress.done.has(:wipe(id)))
+      }
+    }
+  }
+
   // Nothing is decided about anyone that a done handover has ruled out.
   claim if result is none {
     every served, source in progress.handed {
@@ -73,9 +85,9 @@ fn names_person(progress: Progress, id: PersonId) -> Bool {
   progress.done.any((job, _) => job is :set_up(person, _) | :hand_over(person) and person == id)
 }
 
-// A laptop that has been handed out was wiped first, so its wipe names it too.
 fn names_laptop(progress: Progress, fleet: Fleet, id: LaptopId) -> Bool {
   progress.done.has(:wipe(id))
+    or progress.handed.any((_, source) => source == :used(id))
     or (fleet.laptops.get(id)?.holder is some(holder) and progress.done.has(:hand_over(holder)))
 }
 
@@ -87,17 +99,26 @@ fn conflict_between(fleet: Fleet, progress: Progress) -> Refusal? {
 
   if progress.bought.any(laptop => not fleet.models.has(laptop.model)) { return :model_bought }
   for id, source in progress.handed {
-    if conflict_with_handover(fleet, id, source) is some(refusal) { return refusal }
+    if conflict_with_handover(fleet, progress, id, source) is some(refusal) { return refusal }
   }
 
   none
 }
 
-fn conflict_with_handover(fleet: Fleet, id: PersonId, source: Source) -> Refusal? {
+fn conflict_with_handover(
+  fleet: Fleet,
+  progress: Progress,
+  id: PersonId,
+  source: Source,
+) -> Refusal? {
   person = fleet.people.get(id) else return :missing
   if not fleet.knows(source) { return :missing }
   if not respects(person, source) { return :already_served(person.name) }
   :used(laptop) = source else return none
+  if not fleet.laptops[laptop].is_wiped and not progress.done.has(:wipe(laptop)) {
+    return :given_as_wiped(fleet.laptops[laptop].tag, person.name)
+  }
+
   is_promised = fleet.people.any((other, it) => other != id and it.standing == :promised(source))
   if is_promised { :already_given(fleet.laptops[laptop].tag, person.name) } else { none }
 }
@@ -117,7 +138,7 @@ fn could_be_done(fleet: Fleet, progress: Progress, job: Job, booking: Booking) -
     :wipe(laptop) => fleet.laptops.has(laptop)
   }
 
-  is_in_turn = waits_for(fleet, progress.handed, job) is not some(first)
+  is_in_turn = waits_for(fleet, progress.handed, progress.done, job) is not some(first)
     or (progress.done.get(first) is some(earlier) and earlier.over_at <= booking.start)
   is_known
     and is_in_turn

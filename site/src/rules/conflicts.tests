@@ -1,5 +1,8 @@
 import ../rollouts { Rollout, begin }
-import ./fixtures { add_spare, laptop_tagged, march_office, model_named, person_named, with_memory }
+import ./fixtures {
+  add_spare, cupboard, laptop_tagged, march_office, model_named, person_named, set_wiped,
+  with_memory,
+}
 import ./records { Laptop, Standing }
 
 type Edit =
@@ -10,6 +13,7 @@ type Edit =
   | promise(name: Text, tag: Text?)
   | promise_a_big(name: Text)
   | start_later
+  | unmark(tag: Text)
 
 fn apply(edit fleet: Fleet, change: Edit) {
   match change {
@@ -20,6 +24,7 @@ fn apply(edit fleet: Fleet, change: Edit) {
       fleet.save_laptop(id, Laptop {
         ..fleet.laptops[id],
         holder: name.map(it => person_named(fleet, it)),
+        is_wiped: false,
       })
     }
     :exclude(name) => fleet.set_standing(person_named(fleet, name), :excluded)
@@ -30,6 +35,7 @@ fn apply(edit fleet: Fleet, change: Edit) {
     :promise_a_big(name) =>
       fleet.set_standing(person_named(fleet, name), :promised(:new(model_named(fleet, "Big"))))
     :start_later => fleet.workshop.first_day = fleet.workshop.date_of(1)
+    :unmark(tag) => set_wiped(edit fleet, tag, false)
   }
 }
 
@@ -37,6 +43,10 @@ fn apply(edit fleet: Fleet, change: Edit) {
 fn refusal_after(ticks: Size, change: Edit) -> Refusal? {
   var team = march_office()
   add_spare(edit team, "X1", with_memory(1))
+  refusal_in(team, ticks, change)
+}
+
+fn refusal_in(team: Fleet, ticks: Size, change: Edit) -> Refusal? {
   var office = begin(team)
   office.tick_first(ticks)
   before = copy office.saved
@@ -86,4 +96,30 @@ test "a laptop that was wiped in stock can't be given a holder" {
   var office = begin(team)
   office.tick_first(1)
   expect office.change(fleet => apply(edit fleet, :give("X1", "Sal"))) fails :holder_fixed("X1")
+}
+
+// The first job is to give Ana K1, which has no wipe.
+fn refusal_with_k1_marked(ticks: Size, change: Edit) -> Refusal? {
+  var team = cupboard()
+  set_wiped(edit team, "K1", true)
+  refusal_in(team, ticks, change)
+}
+
+test refusal_with_k1_marked {
+  0, :unmark("K1")      => none
+  1, :unmark("K1")      => :given_as_wiped("K1", "Ana")
+  0, :scrap("K1")       => none
+  1, :scrap("K1")       => :in_done_job("K1")
+  0, :give("K1", "Eve") => none
+  1, :give("K1", "Eve") => :holder_fixed("K1")
+}
+
+test "a laptop whose wipe was ticked can be marked and unmarked, even after its handover" {
+  var office = begin(cupboard())
+  office.tick_first(2)
+  before = copy office.plan.jobs
+  for is_wiped in [true, false] {
+    office.change(fleet => set_wiped(edit fleet, "K1", is_wiped))
+    expect office.plan.jobs == before
+  }
 }

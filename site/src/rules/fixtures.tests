@@ -87,6 +87,20 @@ pub fn march_office() -> Fleet {
   fleet
 }
 
+// That office with no money, and K1 in stock, which is like E1.
+pub fn cupboard() -> Fleet {
+  var fleet = march_office()
+  fleet.policy.budget = 0
+  like_e1 = Laptop { ..fleet.laptops[laptop_tagged(fleet, "E1")], tag: "K1", holder: none }
+  fleet.save_laptop(none, like_e1)
+  fleet
+}
+
+pub fn set_wiped(edit fleet: Fleet, tag: Str, is_wiped: Bool) {
+  id = laptop_tagged(fleet, tag)
+  fleet.save_laptop(id, Laptop { ..fleet.laptops[id], is_wiped })
+}
+
 // On each of two systems, engineers and sellers could use each other's laptops. A Heavy is cheaper,
 // but only a Light starts a chain that reaches the recruit too.
 pub fn crossed_fleet(copies: Int, budget: Budget) -> Fleet {

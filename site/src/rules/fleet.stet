@@ -23,6 +23,8 @@ pub type Fleet {
       id == other_id or laptop.holder is none or laptop.holder != other.holder
     }
   }
+  // A laptop that someone holds has their files on it, so it's never marked as already wiped.
+  claim every _, laptop in @laptops { laptop.holder is none or not laptop.is_wiped }
   // Whatever has been promised is in the fleet or for sale.
   claim every _, person in @people {
     match person.standing {
@@ -81,6 +83,10 @@ pub Fleet is StandIn {
 
   fn from_stand_in(take saved: SavedFleet) -> Fleet? {
     if saved.has_loose_ends() or saved.has_repeats() { return none }
+    if saved.laptops.any((_, laptop) => laptop.is_wiped and laptop.holder is not none) {
+      return none
+    }
+
     SavedFleet { roles, people, laptops, models, policy, workshop } = take saved
     Fleet { roles, people, laptops, models, policy, workshop }
   }
@@ -152,6 +158,7 @@ pub type Refusal =
   | name_taken(Text)
   | role_in_use
   | already_promised(to: Text)
+  | wiped_but_held(tag: Text, by: Text)
   | missing
   | outdated
   | below_spent(Money, Currency)
@@ -162,6 +169,7 @@ pub type Refusal =
   | holder_fixed(tag: Text)
   | already_served(person: Text)
   | already_given(tag: Text, to: Text)
+  | given_as_wiped(tag: Text, to: Text)
   | out_of_turn
   | before_first_day
 
@@ -170,6 +178,8 @@ pub fn Refusal.message(self) -> Text {
     :name_taken(name) => "“{name}” is already in the list. Add something to tell the two apart."
     :role_in_use => "Some people still have this role. Give them another first."
     :already_promised(name) => "That laptop is already promised to {name}."
+    :wiped_but_held(tag, person) =>
+      "{person} has {tag}, and only a laptop in stock can be marked as already wiped."
     :missing => "Something that this refers to has been removed."
     :outdated => "The plan was being updated, so nothing was changed. Try again with the new plan."
     :below_spent(spent, currency) =>
@@ -184,6 +194,8 @@ pub fn Refusal.message(self) -> Text {
       "{person}'s handover is done, so they can't be excluded or promised another laptop."
     :already_given(tag, person) =>
       "{tag} has been handed to {person}, so it can't be promised to anyone else."
+    :given_as_wiped(tag, person) =>
+      "{tag} has been handed to {person} with no wipe, so it has to stay marked as already wiped."
     :out_of_turn => "A job is ticked after what it waits for, and unticked before it."
     :before_first_day => "The rest can't be planned from before the first day."
   }
@@ -250,6 +262,10 @@ pub fn Fleet.save_laptop(edit self, id: LaptopId?, laptop: Laptop) -> ignorable 
 
   if laptop.holder is some(holder) {
     if not @people.has(holder) { fail Refusal.missing }
+    if laptop.is_wiped {
+      fail Refusal.wiped_but_held(laptop.tag, @people[holder].name)
+    }
+
     @take_back_from(holder)
   }
 

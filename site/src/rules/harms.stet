@@ -37,7 +37,7 @@ pub proof fn nobody_is_left_without(
 }
 
 // Nobody gets a laptop while its last user's files may still be on it. A done wipe takes as long as
-// it did, and any other as long as wipes take now.
+// it did, and any other as long as wipes take now. Only marked stock has none.
 pub proof fn no_files_are_passed_on(
   plan: Plan,
   laptop: LaptopId,
@@ -50,8 +50,15 @@ pub proof fn no_files_are_passed_on(
       done.over_at <= minute
     } else {
       wipe_has_begun(plan, laptop, minute - timings.wipe_start - timings.wipe_run)
+        or (plan.fleet.laptops[laptop].is_wiped and plan.fleet.laptops[laptop].holder is none)
     }
   }
+}
+
+// If I'm a technician, I'm never sent to wipe a laptop that's marked as already wiped.
+pub proof fn no_marked_laptop_is_wiped(plan: Plan, id: LaptopId) {
+  require plan.fleet.laptops.get(id) is some(laptop) and laptop.is_wiped
+  claim plan.jobs.get(:wipe(id)) == plan.progress.done.get(:wipe(id))
 }
 
 // If I can't be disturbed, my laptop is neither erased nor given away.

@@ -35,7 +35,7 @@ pub type Plan {
   }
   // No job is done before what it waits for.
   claim every job, _ in @progress.done {
-    if waits_for(@fleet, @moves, job) is some(first) { @progress.done.has(first) }
+    if waits_for(@fleet, @moves, @progress.done, job) is some(first) { @progress.done.has(first) }
   }
   // The rest is booked from its date on, and no job is at the time of one that its technician did.
   claim every _, slot in @timetable.slots { slot.start >= @progress.start_of_rest(@fleet.workshop) }
@@ -58,12 +58,20 @@ pub type Plan {
   claim every person, source in @moves {
     every other, theirs in @moves { person == other or source is :new(_) or source != theirs }
   }
-  // A new laptop is set up before its handover, and a reused one has had its whole wiping time.
+  // A new laptop is set up before its handover, and a reused one has had its whole wiping time,
+  // unless it's marked as already wiped and has no wipe at all.
   claim every person, source in @moves {
     match source {
       :new(model) => follows(@jobs, :set_up(person, model), :hand_over(person))
       :used(laptop) => follows(@jobs, :wipe(laptop), :hand_over(person))
+        or (@fleet.laptops[laptop].is_wiped
+          and not @jobs.has(:wipe(laptop))
+          and @jobs.has(:hand_over(person)))
     }
+  }
+  // No wipe is booked for a laptop that's marked as already wiped.
+  claim every id, laptop in @fleet.laptops {
+    if laptop.is_wiped { not @timetable.slots.has(:wipe(id)) }
   }
   // Someone's laptop is wiped if they get a replacement, and only once they have it.
   claim every id, laptop in @fleet.laptops {
@@ -168,7 +176,9 @@ pub fn approve(
   }
 
   if not keeps_what_is_done(progress, moves, timetable) { fail Breach.redone }
-  if not progress.done.all((job, _) => progress.has_done(waits_for(fleet, moves, job))) {
+  if not progress.done.all(
+    (job, _) => progress.has_done(waits_for(fleet, moves, progress.done, job))
+  ) {
     fail Breach.out_of_turn
   }
 
@@ -178,7 +188,9 @@ pub fn approve(
     fail Breach.bad_time
   }
 
-  if not moves.all((person, source) => is_ready(jobs, person, source)) { fail Breach.not_ready }
+  if not moves.all((person, source) => is_ready(fleet, jobs, person, source)) {
+    fail Breach.not_ready
+  }
 
   if not fleet.laptops.all((id, laptop) => is_taken_in_turn(moves, jobs, id, laptop)) {
     fail Breach.taken_early
@@ -256,9 +268,10 @@ fn goes_to_another(moves: Moves, person: PersonId, source: Source) -> Bool {
   source is :used(_) and moves.any((other, theirs) => other != person and theirs == source)
 }
 
-fn is_ready(jobs: Jobs, person: PersonId, source: Source) -> Bool {
+fn is_ready(fleet: Fleet, jobs: Jobs, person: PersonId, source: Source) -> Bool {
   handover = jobs.get(:hand_over(person)) else return false
-  preparation = jobs.get(preparation_of(person, source)) else return false
+  preparation = jobs.get(preparation_of(person, source))
+    else return source is :used(id) and fleet.laptops[id].is_wiped
   preparation.over_at <= handover.start
 }
 
@@ -270,11 +283,21 @@ pub fn preparation_of(person: PersonId, source: Source) -> Job {
   }
 }
 
-// A handover waits for its set-up or wipe, and a collected laptop's wipe for that collection.
-pub fn waits_for(fleet: Fleet, moves: Moves, job: Job) -> Job? {
+// A laptop that's marked as already wiped needs no wipe. But one that was ticked before it was
+// marked has been started, and has to run its time.
+pub fn is_skipped(fleet: Fleet, done: Jobs, job: Job) -> Bool {
+  job is :wipe(id) and fleet.laptops.get(id)?.is_wiped == true and not done.has(job)
+}
+
+// A handover waits for its set-up or wipe, if it has one, and a collected laptop's wipe for that
+// collection.
+pub fn waits_for(fleet: Fleet, moves: Moves, done: Jobs, job: Job) -> Job? {
   match job {
     :set_up(_, _) => none
-    :hand_over(person) => preparation_of(person, try moves.get(person))
+    :hand_over(person) => {
+      preparation = preparation_of(person, try moves.get(person))
+      if is_skipped(fleet, done, preparation) { none } else { preparation }
+    }
     :wipe(laptop) => :hand_over(try fleet.laptops.get(laptop)?.holder)
   }
 }
@@ -301,10 +324,13 @@ fn is_called_for(fleet: Fleet, moves: Moves, job: Job) -> Bool {
     :hand_over(person) => moves.has(person)
     :wipe(id) => {
       laptop = fleet.laptops.get(id) else return false
+      if laptop.is_wiped { return false }
       moves.has(laptop.holder else return recipient_of(moves, id) is not none)
     }
   }
 }
+
+pub fn Plan.awaited_by(self, job: Job) -> Job? { waits_for(@fleet, @moves, @progress.done, job) }
 
 // What's spent, and what's still to spend.
 pub fn Plan.cost(self) -> Money {

@@ -1,4 +1,6 @@
-import ./fixtures { add_spare, laptop_tagged, model_named, office, person_named, with_memory }
+import ./fixtures {
+  add_spare, laptop_tagged, model_named, office, person_named, set_wiped, with_memory,
+}
 import ./records { Year }
 
 const team = office(2000)
@@ -160,6 +162,29 @@ test "every job has to be one that a move calls for" {
     :wipe(LaptopId(99)),
   )
   expect approve(stocked, moves, booked_with([job])) fails :needless_job
+}
+
+fn breach_with_spare(is_marked: Bool, has_wipe: Bool) -> Breach? {
+  var stocked = team, timetable = Timetable(team.workshop)
+  add_spare(edit stocked, "Spare", with_memory(8))
+  set_wiped(edit stocked, "Spare", is_marked) catch _ { panic("it's in stock") }
+  spare = laptop_tagged(stocked, "Spare")
+  if has_wipe { _ = timetable.book(:wipe(spare), 0) }
+  handover = timetable.book(:hand_over(sal), 13 * 60)
+  _ = timetable.book(:wipe(sals), handover.end)
+  _ = approve(stocked, Map.of_pairs([(sal, Source.used(spare))]), timetable) catch breach {
+    return breach
+  }
+
+  none
+}
+
+// A laptop from stock is wiped just when it isn't marked.
+test breach_with_spare {
+  false, true  => none
+  false, false => :not_ready
+  true, true   => :needless_job
+  true, false  => none
 }
 
 // Sal's laptop is handed in, and nobody gets it. The rollout is in 2027, and six years is too old.

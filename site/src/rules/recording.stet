@@ -2,7 +2,7 @@
 import ./fit { price_of }
 import ./fleet { Fleet, Refusal }
 import ./ids { PersonId }
-import ./plan { Jobs, Plan, waits_for }
+import ./plan { Jobs, Plan }
 import ./progress { Bought, Progress, are_same_purchases }
 import ./timetable { Job }
 import ./workshop { Name, StartDate }
@@ -80,8 +80,7 @@ fn buy_for(edit bought: List<Bought>, plan: Plan, person: PersonId) {
 
 // The jobs that can be ticked now, and those that can be unticked.
 pub fn tickable(plan: Plan) -> Set<Job> {
-  awaited =
-    Set.of(plan.progress.done.filter_map((job, _) => waits_for(plan.fleet, plan.moves, job)))
+  awaited = Set.of(plan.progress.done.filter_map((job, _) => plan.awaited_by(job)))
   Set.of(plan.jobs.keys().filter(job => if plan.progress.done.has(job) {
     not awaited.has(job)
   } else {
@@ -90,19 +89,19 @@ pub fn tickable(plan: Plan) -> Set<Job> {
 }
 
 fn can_tick(plan: Plan, job: Job) -> Bool {
-  plan.timetable.slots.has(job) and plan.progress.has_done(waits_for(plan.fleet, plan.moves, job))
+  plan.timetable.slots.has(job) and plan.progress.has_done(plan.awaited_by(job))
 }
 
 fn can_untick(plan: Plan, job: Job) -> Bool {
   plan.progress.done.has(job)
-    and not plan.progress.done.any((later, _) => waits_for(plan.fleet, plan.moves, later) == job)
+    and not plan.progress.done.any((later, _) => plan.awaited_by(later) == job)
 }
 
 // A tick records the job as it's booked, and leaves every other as it was.
 pub fn tick(plan: Plan, job: Job) -> Progress {
   claim succeeds
     == (plan.timetable.slots.has(job) and every first: Job {
-      if waits_for(plan.fleet, plan.moves, job) == first { plan.progress.done.has(first) }
+      if plan.awaited_by(job) == first { plan.progress.done.has(first) }
     })
 
   claim if succeeds {
@@ -128,7 +127,7 @@ pub fn tick(plan: Plan, job: Job) -> Progress {
 pub fn untick(plan: Plan, job: Job) -> Progress {
   claim succeeds
     == (plan.progress.done.has(job)
-      and every later, _ in plan.progress.done { waits_for(plan.fleet, plan.moves, later) != job })
+      and every later, _ in plan.progress.done { plan.awaited_by(later) != job })
 
   claim if succeeds {
     are_same_purchases(result.bought, plan.progress.bought) and every other: Job {

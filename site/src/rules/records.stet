@@ -28,7 +28,7 @@ pub fn Currency.write(self, amount: Money) -> Text {
 pub data Role { name: Name, needs: Needs }
 pub data Model { name: Name, specs: Specs, price: Price }
 
-// A laptop with no holder is in stock.
+// A laptop with no holder is in stock. `is_wiped` marks one that was wiped before the rollout.
 pub data Laptop {
   tag: Name,
   model: Name,
@@ -36,6 +36,7 @@ pub data Laptop {
   year: Year,
   is_faulty: Bool = false,
   holder: PersonId? = none,
+  is_wiped: Bool = false,
 }
 
 // Where someone's next laptop comes from.

@@ -6,5 +6,7 @@ pub view ExportButtons(can_download: Bool, can_print: Bool, on.download) {
   <button disabled={not can_download or state.is_planning} on.click={on.download()}>
     <Icon name={icons.download}/>"Download CSV"
   </button>
-  <button disabled={not can_print or state.is_planning} on.click={Window.print()}><Icon name={icons.printer}/>"Print"</button>
+  <button disabled={not can_print or state.is_planning} on.click={Window.print()}>
+    <Icon name={icons.printer}/>"Print"
+  </button>
 }

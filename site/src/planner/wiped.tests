@@ -1,0 +1,72 @@
+// Plans that hand out a laptop that's marked as already wiped.
+import ../example { example_fleet }
+import ../reports/sheets { clock, workdays_of }
+import ../rollouts { begin }
+import ../rules/fixtures { cupboard, laptop_tagged, monday, person_named, set_wiped }
+import ../rules/plan { Plan }
+import ../rules/recording
+import ../rules/timetable { Job }
+
+const give_ana = Job.hand_over(person_named(cupboard(), "Ana"))
+const wipe_k1 = Job.wipe(laptop_tagged(cupboard(), "K1"))
+
+fn monday_of(plan: Plan) -> List<Text> {
+  workdays_of(plan)[0].sheets[0].entries.map(it => "{clock(it.start)} {it.subject}")
+}
+
+test "a marked laptop's handover can be the day's first job, and waits for nothing" {
+  var office = begin(cupboard())
+  expect monday_of(office.plan) == ["09:00 K1", "12:15 Ana", "12:45 A1", "16:00 Sal", "16:30 S1"]
+  office.change(fleet => set_wiped(edit fleet, "K1", true))
+  expect monday_of(office.plan) == ["09:00 Ana", "09:30 A1", "12:45 Sal", "13:15 S1"]
+  expect recording.tickable(office.plan) == Set.of([give_ana])
+}
+
+test "a laptop that someone holds can't be marked" {
+  var team = cupboard()
+  expect set_wiped(edit team, "A1", true) fails :wiped_but_held("A1", "Ana")
+  expect team == cupboard()
+}
+
+test "a wipe that was ticked before the mark runs its time, and goes if it's unticked" {
+  var office = begin(cupboard())
+  before = copy office.plan.jobs
+  office.tick_first(1)
+  office.change(fleet => set_wiped(edit fleet, "K1", true))
+  office.record(recording.rebook_rest(office.plan))
+  expect office.plan.jobs == before
+
+  office.record(recording.tick(office.plan, give_ana))
+  expect recording.untick(office.plan, wipe_k1) fails :out_of_turn
+  for job in [give_ana, wipe_k1] { office.record(recording.untick(office.plan, job)) }
+
+  expect monday_of(office.plan) == ["09:00 Ana", "09:30 A1", "12:45 Sal", "13:15 S1"]
+}
+
+// The ticket's case 5.
+test "in the example, marking the stock saves two jobs, and everyone gets what they did" {
+  var company = begin(example_fleet(monday))
+  before = copy company.plan
+  for tag in ["LT-175", "LT-176"] { company.change(fleet => set_wiped(edit fleet, tag, true)) }
+
+  expect before.jobs.size == 129 and company.plan.jobs.size == 127
+  expect company.plan.jobs[:hand_over(person_named(before.fleet, "Ben Carter"))].start
+    < 12 * 60 + 15
+  expect company.plan.moves == before.moves and company.plan.cost() == 38_380
+}
+
+// The ticket's case 6.
+test "once a job is ticked, a mark takes away its wipe and moves no other job" {
+  var company = begin(example_fleet(monday))
+  before = copy company.plan
+  dmitri = person_named(before.fleet, "Dmitri Orlov")
+  set_up = before.awaited_by(:hand_over(dmitri)) else panic("nothing is set up for him")
+  company.record(recording.tick(before, set_up))
+  company.change(fleet => set_wiped(edit fleet, "LT-175", true))
+
+  wipe = Job.wipe(laptop_tagged(before.fleet, "LT-175"))
+  expect company.plan.jobs == before.jobs.filter((job, _) => job != wipe)
+  expect company.plan.jobs.size == 128 and company.plan.moves == before.moves
+  expect company.plan.jobs[:hand_over(person_named(before.fleet, "Ben Carter"))].start
+    == 12 * 60 + 15
+}
