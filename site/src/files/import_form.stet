@@ -27,7 +27,7 @@ pub view ImportForm() {
       <p>
         "The first row names the columns: "
         <b>"Person, Role, Tag, Model, Year, System, Processor, Memory, Storage"</b>
-        ", and if you like, Graphics, Light, Faulty and Urgent. "
+        ", and if you like, Graphics, Light, Faulty, Wiped and Urgent. "
         "Leave Person blank for a laptop in stock. "
         <button type="button" class="link" on.click={download_sample()}>"Download a sample"</button>
       </p>

@@ -16,7 +16,7 @@ const required_of_laptop: List<Text> = [
   "Tag", "Model", "Year", "System", "Processor", "Memory", "Storage",
 ]
 
-const laptop_columns: List<Text> = required_of_laptop + ["Graphics", "Light", "Faulty"]
+const laptop_columns: List<Text> = required_of_laptop + ["Graphics", "Light", "Faulty", "Wiped"]
 const all_columns: List<Text> = person_columns + laptop_columns
 
 pub fn to_csv(fleet: Fleet) -> Text {
@@ -48,6 +48,7 @@ fn laptop_cells(laptop: Laptop) -> List<Text> {
     yes_or_no(has.has_graphics),
     yes_or_no(has.is_light),
     yes_or_no(laptop.is_faulty),
+    yes_or_no(laptop.is_wiped),
   ]
 }
 
@@ -108,6 +109,9 @@ fn add_row(edit fleet: Fleet, row: Row) {
   year = Year.of(row.required("Year").to_int() else 0)
     else fail row.wrong("Year", "a year, such as 2024")
   is_faulty = row.flag("Faulty", before?.is_faulty)
+
+  // A laptop that has gone to someone since it was marked is no longer wiped.
+  is_wiped = row.flag("Wiped", holder is none and before?.is_wiped == true)
   laptop = Laptop {
     tag,
     model: row.required("Model"),
@@ -115,6 +119,7 @@ fn add_row(edit fleet: Fleet, row: Row) {
     year,
     is_faulty,
     holder,
+    is_wiped,
   }
 
   fleet.save_laptop(known, laptop)

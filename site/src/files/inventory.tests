@@ -1,7 +1,9 @@
 import random
 import ../example { example_fleet }
 import ../planner/random_fleets { varied_fleet }
-import ../rules/fixtures { empty_fleet, laptop_tagged, monday, office, person_named }
+import ../rules/fixtures {
+  cupboard, empty_fleet, laptop_tagged, monday, office, person_named, set_wiped,
+}
 
 const header = "Person,Role,Tag,Model,Year,System,Processor,Memory,Storage"
 
@@ -29,9 +31,9 @@ test "rows can be pasted from a spreadsheet, with their columns in any order" {
     "A2\tBrick\t2022\tLinux\tBasic\t8\t128",
   ].join("\n")
   expect to_csv(with_rows(empty_fleet(0), pasted)).lines()[1..] == [
-    `Zoë,Design,no,A1,"Book 14""",2025,macOS,Fast,16,1000,no,yes,no`,
-    `"'=Newt","Design","no","","","","","","","","","",""`,
-    ",,,A2,Brick,2022,Linux,Basic,8,128,no,no,no",
+    `Zoë,Design,no,A1,"Book 14""",2025,macOS,Fast,16,1000,no,yes,no,no`,
+    `"'=Newt","Design","no","","","","","","","","","","",""`,
+    ",,,A2,Brick,2022,Linux,Basic,8,128,no,no,no,no",
   ]
 }
 
@@ -81,6 +83,43 @@ test "a no-break space doesn't hide a heading, or become part of a name" {
   team = with_rows(office(0), "{header},Faulty\u{a0}\nEve\u{a0},Sales,{eves_laptop},yes")
   laptop = team.laptops[laptop_tagged(team, "Eve-1")]
   expect laptop.is_faulty and laptop.holder == person_named(team, "Eve")
+}
+
+const k1 = "K1,Old 16,2027,Windows,Standard,16,256"
+
+// Whether K1 is marked after a row for it. `cell` is none if the sheet has no Wiped column.
+fn is_wiped_after(was_wiped: Bool, person: Str, cell: Str?) -> Bool {
+  var team = cupboard()
+  set_wiped(edit team, "K1", was_wiped)
+  row = "{person},Sales,{k1}"
+  sheet = if cell is some(wiped) { "{header},Wiped\n{row},{wiped}" } else { "{header}\n{row}" }
+  with_rows(team, sheet).laptops[laptop_tagged(team, "K1")].is_wiped
+}
+
+test is_wiped_after {
+  false, "", "yes"  => true
+  false, "", "X"    => true
+  false, "", none   => false
+  true, "", none    => true
+  true, "", "no"    => false
+  true, "", ""      => false
+  true, "Kit", "no" => false
+  true, "Kit", none => false
+}
+
+test "Wiped has to be yes or no, and can't be yes for a laptop that someone has" {
+  expect problem_in("{header},Wiped\n,,{k1},maybe")
+    == "Line 2: Wiped is “maybe”, but has to be yes or no."
+  expect problem_in("{header},Wiped\n,,{k1},yes\nEve,Sales,{eves_laptop},yes")
+    == "Line 3: Eve has Eve-1, and only a laptop in stock can be marked as already wiped."
+}
+
+test "the last column says which laptops are marked, and reads back" {
+  var team = cupboard()
+  set_wiped(edit team, "K1", true)
+  expect table_of(team).map(row => "{row[3]} {row[row.size - 1]}")
+    == ["Tag Wiped", "E1 no", "A1 no", "S1 no", "K1 yes"]
+  expect with_only_rows(cupboard(), to_csv(team)) == team
 }
 
 // What may have happened to a column of someone's spreadsheet.
