@@ -16,6 +16,7 @@ data Row {
   id: Int,
   tag: Text,
   is_faulty: Bool,
+  is_wiped: Bool,
   model: Text,
   specs: Text,
   year: Text,
@@ -30,6 +31,7 @@ fn row_for(fleet: Fleet, latest: Plan?, id: LaptopId, laptop: Laptop) -> Row {
     id: Int(id),
     tag: laptop.tag,
     is_faulty: laptop.is_faulty,
+    is_wiped: laptop.is_wiped,
     model: laptop.model,
     specs: words.specs_line(laptop.specs),
     year: "{laptop.year}",
@@ -75,6 +77,7 @@ pub view LaptopsScreen() {
           "tag" => <span class="name-cell">
             <RowLink label={row.tag} subject={:laptop(LaptopId(row.id))}/>
             if row.is_faulty { <span class="badge warning">"Faulty"</span> }
+            if row.is_wiped { <span class="badge success">"Wiped"</span> }
           </span>
           "afterward" => <span class.muted={row.afterward == row.today}>{row.afterward}</span>
           else => "{@table.cell_text(row, field)}"
@@ -122,6 +125,10 @@ pub view LaptopForm(id: LaptopId?) {
       <label class="whole-row">
         <input type="checkbox" name="is_faulty" checked={@saved?.is_faulty else false}/>
         "Faulty: replace it, and don't pass it on"
+      </label>
+      <label class="whole-row">
+        <input type="checkbox" name="is_wiped" checked={@saved?.is_wiped else false}/>
+        "Already wiped"
       </label>
       <FormButtons
         can_remove={id is not none}
