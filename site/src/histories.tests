@@ -6,7 +6,7 @@ import random
 import ./document { read_copy }
 import ./files/inventory
 import ./planner/appointments { later_than_need_be, moved_for_nothing }
-import ./planner/random_fleets { random_fleet, varied_fleet }
+import ./planner/random_fleets { random_fleet, varied_fleet, with_wiped_stock }
 import ./reports/reasons { unkept_promises, why_nothing_for }
 import ./reports/rehearsal { carry_out }
 import ./reports/sheets { workdays_of }
@@ -20,7 +20,7 @@ import ./rules/specs { Needs }
 import ./rules/timetable { Job }
 import ./rules/workshop { Technician, on_the_hour }
 
-type Step = tick | untick | buy | postpone | rebook | edit_fleet | reimport
+type Step = tick | untick | buy | postpone | rebook | edit_fleet | reimport | mark
 
 const steps = [
   Step.tick,
@@ -41,6 +41,23 @@ const steps = [
 test "no history changes what's done or paid, or breaks a rule" (seed: u32) {
   set_time_limit(5m)
   _ = after_history(seed, 3 + seed % 12, 40)
+}
+
+test "nor does one in which laptops are marked as already wiped, and unmarked" (seed: u32) {
+  set_time_limit(5m)
+  _ = after_history(seed, 3 + seed % 12, 40, has_marks: true)
+}
+
+test "those histories hand out laptops with no wipe, and mark others after their wipe" {
+  set_time_limit(120s)
+  ends = List.filled_by(60, seed => after_history(u32(seed), 10, 40, has_marks: true).plan)
+  expect ends.count(plan => plan.progress.handed.any((_, source) => {
+    source is :used(id) and not plan.jobs.has(:wipe(id))
+  })) >= 10
+
+  expect ends.count(plan => plan.progress.done.any((job, _) => {
+    job is :wipe(id) and plan.fleet.laptops[id].is_wiped
+  })) >= 10
 }
 
 test "after any history, each unkept promise has a reason" (seed: u32)
@@ -69,12 +86,18 @@ test "those histories have spares, set-ups that no longer count, and technicians
   })) >= 5
 }
 
-pub fn after_history(seed: u32, people: Size, length: Int) -> Rollout {
-  var rng = random.new(seed)
-  var rollout =
-    begin(if seed % 2 == 0 { random_fleet(seed, people) } else { varied_fleet(seed, people) })
+// Marks are drawn only if they're asked for, so that the seeds above keep their histories.
+pub fn after_history(seed: u32, people: Size, length: Int, has_marks: Bool = false) -> Rollout {
+  var rng = random.new(seed), choices: List<Step> = steps
+  var fleet = if seed % 2 == 0 { random_fleet(seed, people) } else { varied_fleet(seed, people) }
+  if has_marks {
+    fleet = with_wiped_stock(edit rng, fleet)
+    choices += [Step.mark, :mark, :mark]
+  }
+
+  var rollout = begin(fleet)
   for _ in 0..length {
-    (before, step) = (copy rollout.plan, steps[rng.below(steps.size)])
+    (before, step) = (copy rollout.plan, choices[rng.below(choices.size)])
     take_step(edit rng, edit rollout, step)
     expect_to_follow(before, step, rollout.plan)
     carry_out(rollout.plan)
@@ -106,9 +129,19 @@ fn take_step(edit rng: random.Rng, edit rollout: Rollout, step: Step) {
     :postpone =>
       rollout.record(recording.plan_rest_from(plan, plan.fleet.workshop.date_of(rng.below(8))))
     :rebook => rollout.record(recording.rebook_rest(plan))
-    :edit_fleet => {
+    :edit_fleet | :mark => {
       var fleet = copy plan.fleet
-      edit_at_random(edit rng, edit fleet) catch _ { return }
+      if step == :mark {
+        stock = fleet.laptops.filter((_, laptop) => laptop.holder is none).keys()
+        id = any_of(edit rng, stock) else return
+        fleet.save_laptop(id, Laptop {
+          ..fleet.laptops[id],
+          is_wiped: not fleet.laptops[id].is_wiped,
+        })
+      } else {
+        edit_at_random(edit rng, edit fleet) catch _ { return }
+      }
+
       is_refused = {
         rollout.change(it => it = copy fleet)
         false
@@ -228,7 +261,13 @@ fn must_be_refused(plan: Plan, fleet: Fleet) -> Bool {
       :hand_over(person) => {
         people.push(person)
         laptops += held_by(plan.fleet, person)
-        if plan.moves[person] is :used(laptop) { laptops.push(laptop) }
+        if plan.moves[person] is :used(laptop) {
+          laptops.push(laptop)
+          if not plan.jobs.has(:wipe(laptop)) and fleet.laptops.get(laptop)?.is_wiped == false {
+            return true
+          }
+        }
+
         if goes_back_on(fleet, person, plan.moves[person]) { return true }
       }
     }
@@ -281,7 +320,7 @@ fn expect_to_follow(before: Plan, step: Step, after: Plan) {
     expect after.cost() == before.cost() and after.moves.keys() == before.moves.keys()
   }
 
-  if step is :postpone | :rebook { expect after.moves == before.moves }
+  if step is :postpone | :rebook | :mark { expect after.moves == before.moves }
   if step is :untick {
     expect printed(after, true).all(line => printed(before, true).has(line))
   } else if step is not :tick {

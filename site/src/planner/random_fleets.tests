@@ -3,7 +3,7 @@
 import random
 import time { Date, TimeOfDay }
 import ../rules/fit
-import ../rules/fixtures { add_person, add_spare, empty_fleet, monday }
+import ../rules/fixtures { add_person, add_spare, empty_fleet, monday, set_wiped }
 import ../rules/fleet { Fleet }
 import ../rules/records { Laptop, Model, Money, Person, Standing }
 import ../rules/specs { Aspect, Needs, Processor, Specs, System }
@@ -69,6 +69,17 @@ pub fn varied_fleet(seed: u32, people: Size) -> Fleet {
 // The test is run once with each kind.
 pub fn each_fleet(seed: u32, people: Size) -> Fleet {
   if each(false, true) { varied_fleet(seed, people) } else { random_fleet(seed, people) }
+}
+
+// The same fleet with a few more laptops in stock, of which about half are already wiped.
+pub fn with_wiped_stock(edit rng: random.Rng, take fleet: Fleet) -> Fleet {
+  for number in 0..=fleet.people.size / 3 {
+    tag = "Shelved {number}"
+    add_spare(edit fleet, tag, random_specs(edit rng, 1))
+    set_wiped(edit fleet, tag, rng.below(2) == 0)
+  }
+
+  fleet
 }
 
 fn vary_hardware(edit rng: random.Rng, edit fleet: Fleet) {

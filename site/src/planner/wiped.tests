@@ -1,11 +1,15 @@
 // Plans that hand out a laptop that's marked as already wiped.
+import random
 import ../example { example_fleet }
+import ../reports/rehearsal { carry_out }
 import ../reports/sheets { clock, workdays_of }
 import ../rollouts { begin }
 import ../rules/fixtures { cupboard, laptop_tagged, monday, person_named, set_wiped }
 import ../rules/plan { Plan }
 import ../rules/recording
 import ../rules/timetable { Job }
+import ./planner { make_plan }
+import ./random_fleets { each_fleet, with_wiped_stock }
 
 const give_ana = Job.hand_over(person_named(cupboard(), "Ana"))
 const wipe_k1 = Job.wipe(laptop_tagged(cupboard(), "K1"))
@@ -69,4 +73,18 @@ test "once a job is ticked, a mark takes away its wipe and moves no other job" {
   expect company.plan.jobs.size == 128 and company.plan.moves == before.moves
   expect company.plan.jobs[:hand_over(person_named(before.fleet, "Ben Carter"))].start
     == 12 * 60 + 15
+}
+
+test "marks take away just their own wipes, and play no part in who gets which laptop" (seed: u32) {
+  set_time_limit(120s)
+  var rng = random.new(seed)
+  marked = with_wiped_stock(edit rng, each_fleet(seed, 30))
+  var unmarked = copy marked
+  for _, laptop in marked.laptops { set_wiped(edit unmarked, laptop.tag, false) }
+
+  (with_marks, without) = (make_plan(marked), make_plan(unmarked))
+  needed =
+    without.jobs.keys().filter(job => job is not :wipe(id) or not marked.laptops[id].is_wiped)
+  expect with_marks.moves == without.moves and Set.of(with_marks.jobs.keys()) == Set.of(needed)
+  carry_out(with_marks)
 }

@@ -216,6 +216,7 @@ fn Office.occupy(edit self, line: Line, minutes: Int) {
 
 fn Office.wipe(edit self, line: Line, id: LaptopId) {
   expect @places[id] is :shelved | :collected
+  expect line.is_done or not @entered.laptops[id].is_wiped
   if @entered.laptops[id].holder is some(holder) {
     expect @served_at[holder] <= line.start and (@already_served.has(holder) or not line.is_done)
   }
@@ -257,7 +258,12 @@ fn Office.hand_over(edit self, line: Line, person: PersonId, source: Source) {
   }
 
   if source is :used(id) {
-    expect @places[id] is :wiped(done, next) and done <= line.start and next == :owned(person)
+    if @places[id] == :shelved {
+      expect @entered.laptops[id].is_wiped
+    } else {
+      expect @places[id] is :wiped(done, next) and done <= line.start and next == :owned(person)
+    }
+
     @places[id] = :held(person)
   } else {
     expect @boxed.swap_remove(person) == source
