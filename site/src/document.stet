@@ -14,7 +14,7 @@ pub type Notice = shown | dismissed
 
 // `last_moves` is the plan from before the latest change, which the next one stays close to.
 // `leftovers_notice` is none unless rows have been imported into the example, and `progress`
-// is none until some is recorded.
+// is none until some is recorded, or a mark settles the plan.
 pub data Document {
   fleet: Fleet,
   last_moves: Moves = Map(),
@@ -46,12 +46,14 @@ pub fn Document.set_fleet(edit self, fleet: Fleet, shown: Plan?) {
     (progress, last_moves) = (carried_forward(plan), plan.moves)
   }
 
-  progress = after_edit(progress, @fleet, fleet)
+  // A mark has no part in who gets which laptop, so it starts no search, which might find other
+  // moves.
+  if not fleet.differs_only_in_marks(@fleet) { progress = after_edit(progress, @fleet, fleet) }
   self = Document {
     ..self,
     fleet,
     last_moves,
-    progress: if progress.is_empty() { none } else { progress },
+    progress: if progress.is_empty() and not progress.is_settled { none } else { progress },
   }
 }
 

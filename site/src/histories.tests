@@ -73,6 +73,8 @@ test "an appointment isn't lost to the way that it was held" { _ = after_history
 
 test "choosing the first day again doesn't start a new search" { _ = after_history(101599, 22, 50) }
 
+test "nor does marking a laptop" { _ = after_history(5031, 14, 50, has_marks: true) }
+
 test "those histories have spares, set-ups that no longer count, and technicians who have gone" {
   set_time_limit(120s)
   ends = List.filled_by(60, seed => after_history(u32(seed), 10, 40).plan)

@@ -26,6 +26,14 @@ test "a marked laptop's handover can be the day's first job, and waits for nothi
   expect recording.tickable(office.plan) == Set.of([give_ana])
 }
 
+test "a mark isn't progress, and the next edit searches again" {
+  var office = begin(cupboard())
+  office.change(fleet => set_wiped(edit fleet, "K1", true))
+  expect not office.saved.has_progress() and office.plan.moves.size == 2
+  office.change(fleet => fleet.policy.budget = 2000)
+  expect office.saved.progress is none and office.plan.moves.size == 3
+}
+
 test "a laptop that someone holds can't be marked" {
   var team = cupboard()
   expect set_wiped(edit team, "A1", true) fails :wiped_but_held("A1", "Ana")

@@ -340,6 +340,17 @@ pub fn Fleet.with_ids_of(self, earlier: Fleet) -> Fleet {
   Fleet.from_stand_in(saved) else panic("new ids broke one of a fleet's rules")
 }
 
+pub fn Fleet.differs_only_in_marks(self, other: Fleet) -> Bool {
+  @without_marks() == other.without_marks()
+}
+
+fn Fleet.without_marks(self) -> SavedFleet {
+  var saved = @stand_in()
+  for _, edit laptop in saved.laptops { laptop.is_wiped = false }
+
+  saved
+}
+
 pub fn Fleet.laptop_of(self, person: PersonId) -> LaptopId? {
   claim every id: LaptopId {
     (result == id) == (@laptops.get(id) is some(laptop) and laptop.holder == person)

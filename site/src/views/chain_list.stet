@@ -79,7 +79,9 @@ view ChainCard(plan: Plan, chain: Chain, number: Int) {
           } else {
             <span class="mark"><Icon name={icons.archive}/></span>
             <b>"Stock"</b>
-            if first is :used(id) and plan.fleet.laptops[id].is_wiped { <small>"Already wiped"</small> }
+            if first is :used(id) and plan.fleet.laptops[id].is_wiped {
+              <small>"Already wiped"</small>
+            }
           }
         </div>
       </li>
