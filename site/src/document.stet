@@ -49,6 +49,7 @@ pub fn Document.set_fleet(edit self, fleet: Fleet, shown: Plan?) {
   // A mark has no part in who gets which laptop, so it starts no search, which might find other
   // moves.
   if not fleet.differs_only_in_marks(@fleet) { progress = after_edit(progress, @fleet, fleet) }
+  prove progress.has_the_history_of(@so_far())
   self = Document {
     ..self,
     fleet,
