@@ -1,7 +1,14 @@
-// Dates that are typed a key at a time, in Chromium and in US English.
+// Dates that are typed a key at a time, or picked, in Chromium and in US English.
+import json
+import random
 import test_tabs { BrowserTab, css }
+import time { Date }
+import ../document { Document, read_copy }
 import ../pages { first_three, go_to, jobs_left, open_with, saved_text, wait_for_plan }
+import ../rollouts { begin }
 import ../rules/fixtures { march_office }
+import ../rules/recording
+import ../rules/workshop { StartDate }
 
 with test_tabs
 
@@ -84,4 +91,49 @@ test "a first day that's only passed on the way to another doesn't erase the dat
   type_date(tab, first_day, "0301")
   expect tab.value(first_day) == "2027-03-01"
   expect jobs_left(tab)[0] == "08 Sam 09:00 Set up a new Big"
+}
+
+fn saved_in(tab: BrowserTab) -> Document? { read_copy(try saved_text(tab)) }
+
+const keys = ["0", "0", "1", "1", "2", "3", "7", "8", "up", "down", "left", "right", "backspace"]
+
+// A picker reports each date that's passed, and a blank if it's cleared.
+const picks = ["2027-03-01", "2027-03-08", "2027-03-09", "2027-03-22", "2027-12-15", ""]
+
+test "however a date is reached, only the last one counts, as one step for Undo" {
+  set_time_limit(5m)
+  (field, seed) = (each(rest_from, first_day), each(0..12))
+  var rng = random.new(u32(seed)), office = begin(march_office())
+  if field == rest_from { office.tick_first(1) }
+  office.record(recording.plan_rest_from(office.plan, office.plan.fleet.workshop.date_of(7)))
+  before = copy office.saved
+  tab = open_with(before.fleet)
+  tab.store(:local, "hand-me-downs", json.encode(before))
+  go_to(tab, if field == rest_from { "Work sheets" } else { "Time and settings" })
+  var in_force = tab.value(field)
+
+  click_month(tab, field)
+  for _ in 0..seed % 3 * 2 { tab.type(field, picks[rng.below(picks.size)]) }
+
+  picked = saved_text(tab)
+  for _ in 0..seed / 3 * 2 {
+    tab.press(keys[rng.below(keys.size)])
+    expect saved_text(tab) == picked
+  }
+
+  last = tab.value(field)
+  click_elsewhere(tab)
+  if last != in_force and Date.parse(last) is some(date) and StartDate.of(date) is some(day) {
+    if field == first_day {
+      office.change(fleet => fleet.workshop.first_day = day)
+      in_force = last
+    } else if day >= before.fleet.workshop.first_day {
+      office.record(recording.plan_rest_from(office.plan, day))
+      in_force = last
+    }
+  }
+
+  expect saved_in(tab) == office.saved and tab.value(field) == in_force
+  if office.saved != before { tab.click("Undo") }
+  expect saved_in(tab) == before and tab.is_disabled("Undo")
 }
