@@ -6,7 +6,7 @@ import ./rules/conflicts { could_have_happened, objection_to }
 import ./rules/fleet { Fleet, SavedFleet }
 import ./rules/plan { Moves, Plan }
 import ./rules/progress { Progress }
-import ./rules/recording { after_edit, carried_forward, with_rest_from }
+import ./rules/recording { after_edit, carried_forward, plan_rest_from, with_rest_from }
 import ./rules/workshop { Name, StartDate, Workshop }
 
 // The notice that the roles, models, budget and technicians came from the example.
@@ -66,12 +66,18 @@ pub fn Document.set_progress(edit self, progress: Progress, plan: Plan) {
   self = Document { ..self, last_moves: plan.moves, progress }
 }
 
-// For a date that's chosen while a plan is still being made, which then starts from it.
-pub fn Document.set_rest_from(edit self, day: StartDate) {
+// If a plan is still being made, it starts from this date.
+pub fn Document.set_rest_from(edit self, day: StartDate, shown: Plan?) {
   claim @so_far().has_the_history_of((old self).so_far())
+  claim if fails { self == old self }
 
   progress = with_rest_from(@so_far(), @fleet, day)
-  if progress != @so_far() { @progress = progress }
+  if progress == @so_far() { return }
+  if shown is some(plan) and @is_planned_by(plan) {
+    @set_progress(plan_rest_from(plan, day), plan)
+  } else {
+    @progress = progress
+  }
 }
 
 pub fn Document.clear_progress(edit self, shown: Plan?) {

@@ -11,7 +11,7 @@ import ./example { example_fleet }
 import ./planner/planner
 import ./reports/difference { describe_difference }
 import ./rules/fleet { Fleet, Refusal }
-import ./rules/plan { Plan }
+import ./rules/plan { Moves, Plan }
 import ./rules/progress { Progress }
 import ./rules/records { Budget }
 import ./rules/workshop { StartDate }
@@ -24,8 +24,11 @@ pub type Answer = pending | ready(Proposal) | no_time(minutes: Int)
 var first_visit = Document { fleet: example_fleet(next_monday()), is_example: true }
 var history = History<Document>.new(max_steps: 100)
 
+// What was saved and shown before a date that's still being chosen. It isn't in the history yet.
+var before_choosing: (Document, Plan?)? = none
+
 // Undo would erase what another tab has done, so that tab's change ends the history.
-live store = storage.slot(storage_key, @first_visit, on.outside_change: @history.clear())
+live store = storage.slot(storage_key, @first_visit, on.outside_change: end_history())
 
 // The slot moves a text that it can't read to this key, when it next saves.
 live set_aside = storage.slot("{storage_key}.unread", "", from_text: as_text, to_text: as_saved)
@@ -36,7 +39,7 @@ pub live has_unread_work = @store.is_unreadable or @set_aside.found is not none
 pub live current = @store.value.fleet
 pub live is_example = @store.value.is_example
 pub live has_unchecked_leftovers = @store.value.leftovers_notice == :shown
-pub live can_undo = @history.can_undo()
+pub live can_undo = @history.can_undo() or @before_choosing is not none
 pub live can_redo = @history.can_redo()
 
 // While a new plan is being made, this is still the last one, with the fleet that it was made for.
@@ -45,6 +48,11 @@ pub var is_planning = true
 
 pub live latest: Plan? = if @answer is :ready(proposal) { proposal.plan } else { none }
 pub live is_outdated = @latest is not some(plan) or not @whole.is_planned_by(plan)
+
+fn end_history() {
+  @history.clear()
+  @before_choosing = none
+}
 
 fn as_text(saved: Str) -> Text? { saved }
 
@@ -136,10 +144,35 @@ pub fn record(step: fn(Plan) -> Progress fails Refusal) {
     saved.set_progress(step(shown), shown)
   })
 
+  show_at_once(@latest?.moves else return)
+}
+
+fn show_at_once(moves: Moves) {
   if edit @answer is :ready(proposal)
-      and planner.carry_on(@current, proposal.plan.moves, @whole.so_far()) is some(next) {
+      and planner.carry_on(@current, moves, @whole.so_far()) is some(next) {
     proposal.plan = next
   }
+}
+
+// Until `finish_choosing`, each of these starts again from what was saved and shown before the
+// first. So only the last one counts, and if it's refused, none does.
+pub fn choose(make_change: fn(edit Document, Plan?) fails Refusal) {
+  here = newest()
+  (before, shown) = @before_choosing.take() else (here, @latest)
+  var chosen = copy before
+  make_change(edit chosen, shown) catch refusal {
+    if before != here { @store.set(before) }
+    fail calls.invalid(refusal.message())
+  }
+
+  if chosen != before { @before_choosing = (before, shown) }
+  if chosen == here { return }
+  @store.set(chosen)
+  if chosen.so_far().is_settled { show_at_once(chosen.last_moves) }
+}
+
+pub fn finish_choosing() {
+  if @before_choosing.take() is some((before, _)) { @history.record(before) }
 }
 
 pub fn set_budget(budget: Budget) { change(fleet => fleet.policy.budget = budget) }
@@ -176,16 +209,19 @@ pub fn switch_to<Failure>(
 }
 
 fn save(next: Document) {
+  finish_choosing()
   @history.record(@store.value)
   @store.set(next)
 }
 
 pub fn go_back() {
+  finish_choosing()
   var saved = newest()
   if @history.undo(edit saved) { @store.set(saved) }
 }
 
 pub fn go_forward() {
+  finish_choosing()
   var saved = newest()
   if @history.redo(edit saved) { @store.set(saved) }
 }

@@ -3,8 +3,9 @@ import icons { Icon }
 import locale
 import time { Date }
 import ../rules/records { Currency }
-import ../rules/workshop { JobMinutes }
+import ../rules/workshop { JobMinutes, StartDate }
 import ../state { change }
+import ../views/date_field { DateField }
 import ./parts { Heading }
 import ./technicians { Technicians }
 
@@ -33,10 +34,10 @@ view Calendar() {
     <div class="fields">
       <label>
         "First day"
-        <input
-          type="date"
-          value={state.current.workshop.first_day}
-          on.change={change(fleet => fleet.workshop.first_day = value)}
+        <DateField
+          id="first-day"
+          day={state.current.workshop.first_day}
+          on.choose={choose_first_day(value)}
         />
         if state.whole.so_far().done.is_empty() {
           <small>"The new laptops have arrived by then."</small>
@@ -68,6 +69,14 @@ view Calendar() {
       }
     </div>
   </section>
+}
+
+fn choose_first_day(chosen: StartDate?) {
+  state.choose((saved, shown) => if chosen is some(day) {
+    var fleet = copy saved.fleet
+    fleet.workshop.first_day = day
+    saved.set_fleet(fleet, shown)
+  })
 }
 
 view JobTimes() {

@@ -41,6 +41,12 @@ fn type_date(tab: BrowserTab, field: Str, digits: Str) {
   click_elsewhere(tab)
 }
 
+// A picker changes the field with no key having been pressed in it.
+fn pick(tab: BrowserTab, field: Str, day: Str) {
+  tab.type(field, day)
+  for event in ["pointerdown", "change"] { tab.fire_event(field, event) }
+}
+
 // The ticket's case 1.
 test "a date that's refused leaves every job where it was, and is no step for Undo" {
   set_time_limit(120s)
@@ -93,11 +99,52 @@ test "a first day that's only passed on the way to another doesn't erase the dat
   expect jobs_left(tab)[0] == "08 Sam 09:00 Set up a new Big"
 }
 
+test "a year that's too far off is refused with the reason" {
+  set_time_limit(120s)
+  (screen, field) = each<(Str, Str)>(("Work sheets", rest_from), ("Time and settings", first_day))
+  tab = open_with(march_office())
+  before = saved_text(tab)
+  go_to(tab, screen)
+  type_date(tab, field, each("12151926", "12153026"))
+  expect tab.has_text(css("body"), "Choose a year from 1990 to 2999.")
+  expect saved_text(tab) == before and tab.value(field) == "2027-03-08"
+}
+
+test "Enter takes a typed date, and a date that's left incomplete goes back to that one" {
+  set_time_limit(120s)
+  tab = open_with_a_set_up()
+  click_month(tab, rest_from)
+  for key in ["0", "3", "0", "9", "enter"] { tab.press(key) }
+
+  taken = saved_text(tab)
+  expect saved_in(tab)?.progress?.rest_from == Date.parse("2027-03-09")
+  tab.press("backspace")
+  expect tab.value(rest_from) == ""
+  click_elsewhere(tab)
+  expect saved_text(tab) == taken and tab.value(rest_from) == "2027-03-09"
+}
+
+test "a picked date is taken at once, and picking again doesn't erase another tab's change" {
+  tab = open_with_a_set_up()
+  pick(tab, rest_from, "2027-03-10")
+  expect saved_in(tab)?.progress?.rest_from == Date.parse("2027-03-10")
+  var team = march_office()
+  team.policy.budget = 2001
+  tab.store(
+    :local,
+    "hand-me-downs",
+    json.encode(Document { fleet: team }),
+    is_heard: each(true, false),
+  )
+  pick(tab, rest_from, "2027-03-09")
+  expect saved_in(tab)?.fleet == team and jobs_left(tab)[0] == "09 Sam 09:00 Set up a new Big"
+}
+
 fn saved_in(tab: BrowserTab) -> Document? { read_copy(try saved_text(tab)) }
 
 const keys = ["0", "0", "1", "1", "2", "3", "7", "8", "up", "down", "left", "right", "backspace"]
 
-// A picker reports each date that's passed, and a blank if it's cleared.
+// A picker gives a blank if it's cleared.
 const picks = ["2027-03-01", "2027-03-08", "2027-03-09", "2027-03-22", "2027-12-15", ""]
 
 test "however a date is reached, only the last one counts, as one step for Undo" {
@@ -113,7 +160,7 @@ test "however a date is reached, only the last one counts, as one step for Undo"
   var in_force = tab.value(field)
 
   click_month(tab, field)
-  for _ in 0..seed % 3 * 2 { tab.type(field, picks[rng.below(picks.size)]) }
+  for _ in 0..seed % 3 * 2 { pick(tab, field, picks[rng.below(picks.size)]) }
 
   picked = saved_text(tab)
   for _ in 0..seed / 3 * 2 {

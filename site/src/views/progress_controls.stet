@@ -5,6 +5,7 @@ import ../rules/plan { Plan }
 import ../rules/recording
 import ../rules/workshop { StartDate }
 import ../state
+import ./date_field { DateField }
 
 pub view ProgressControls(plan: Plan) {
   has_appointments = not plan.progress.done.is_empty() and not plan.timetable.slots.is_empty()
@@ -28,51 +29,22 @@ pub view ProgressControls(plan: Plan) {
 }
 
 view RestFrom() {
-  // The field reports each date that's passed on the way to another, as April 28 is between March
-  // 28 and April 2. Jobs would stay where that one put them, so each starts from the same plan.
-  var before_choosing: Plan? = none
   var is_too_early = false
   live first_day = state.current.workshop.first_day
 
-  fn press(key: KeyEvent) {
-    if key.key == "Enter" {
-      @before_choosing = none
-    } else if @before_choosing is none {
-      @before_choosing = state.latest
-    }
-  }
-
-  fn choose(day: StartDate) {
-    // A date that's half typed is often too early, so this is said only until the next one comes.
-    @is_too_early = day < @first_day
-    if @is_too_early { return }
-    if state.is_outdated {
-      return state.change_document(saved => saved.set_rest_from(day))
-    }
-
-    earlier = @before_choosing
-    state.record(shown => {
-      var next = recording.plan_rest_from(shown, day)
-      if earlier is some(it)
-          and it.fleet == shown.fleet
-          and it.progress.done == shown.progress.done {
-        next.appointments = recording.carried_forward(it).appointments
-      }
-
-      next
-    })
+  fn choose(chosen: StartDate?) {
+    @is_too_early = chosen is some(day) and day < @first_day
+    taken: StartDate? = if @is_too_early { none } else { chosen }
+    state.choose((saved, shown) => if taken is some(day) { saved.set_rest_from(day, shown) })
   }
 
   <label>
     "Plan the rest from"
-    <input
-      type="date"
+    <DateField
+      id="rest-from"
       min="{@first_day}"
-      value={state.whole.progress?.rest_from else @first_day}
-      on.pointerdown={@before_choosing = state.latest}
-      on.keydown={press(event)}
-      on.blur={@before_choosing = none}
-      on.change={choose(value)}
+      day={state.whole.progress?.rest_from else @first_day}
+      on.choose={choose(value)}
     />
   </label>
   if @is_too_early {

@@ -11,6 +11,7 @@ with test_tabs
 fn plan_from(tab: BrowserTab, day: Str) {
   go_to(tab, "Work sheets")
   tab.type("Plan the rest from", day)
+  tab.press("enter")
   wait_for_plan(tab)
 }
 

@@ -31,6 +31,7 @@ test "an edit that would undo a done job is refused with the reason, and changes
     :start_later => {
       go_to(tab, "Time and settings")
       tab.type(css("input[type=date]:not([name])"), "2027-03-09")
+      tab.press("enter")
       expect tab.is_visible("This can't change while a job is ticked.")
       "The first day can't change while a job is ticked."
     }
