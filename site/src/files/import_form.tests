@@ -1,8 +1,10 @@
 import json
 import test_tabs { BrowserTab, css, open_tab }
-import ../pages { cells, decisions, headline, import_people, open_with, wait_for_plan }
+import ../document { read_copy }
+import ../pages { cells, decisions, headline, import_people, open_with, saved_text, wait_for_plan }
 import ../rules/fixtures { laptop_tagged, office, person_named, plain_office }
 import ../rules/fleet { Fleet }
+import ../rules/records { Laptop }
 
 with test_tabs
 
@@ -129,4 +131,56 @@ test "what another tab decides while the page is asking is kept too" {
   tab.store(:local, "hand-me-downs", theirs, is_heard: each(true, false))
   tab.click("Replace")
   expect decisions(tab) == ["SAL Excluded", "ana Promised e1 (Old)"]
+}
+
+fn import_sheet(tab: BrowserTab, sheet: Str) {
+  tab.click("People")
+  tab.click("Import")
+  tab.paste("Rows", sheet)
+  tab.click("Import the rows")
+}
+
+// The ticket's case 3.
+test "a row that says something about a laptop, but has no tag, is refused" {
+  tab = open_with(plain_office())
+  before = saved_text(tab)
+  import_sheet(
+    tab,
+    each("Person,Role,Faulty\nEve,Engineer,yes", "Person,Role,Wiped\nEve,Engineer,maybe"),
+  )
+  expect tab.is_visible("Line 2: Tag is missing.") and saved_text(tab) == before
+}
+
+test "a no or a blank in such a row changes nothing" {
+  var team = plain_office()
+  e1 = laptop_tagged(team, "E1")
+  team.save_laptop(e1, Laptop { ..team.laptops[e1], is_faulty: each(false, true) })
+  tab = open_with(team)
+  import_sheet(tab, "Person,Role,Faulty\nEve,Engineer,no\nUla,Sales,")
+  expect cells(tab, "Ula").starts_with("Ula|Sales||No laptop|")
+  expect read_copy(saved_text(tab) else "")?.fleet.laptops == team.laptops
+}
+
+test "a cell under a blank heading is refused" {
+  tab = open_with(plain_office())
+  import_sheet(tab, "Person,Role,\nEve,Eve's role,faulty")
+  expect tab.has_text(css("dialog"), "Line 2: “faulty” has no heading.")
+}
+
+test "the page says that a role or an urgency was left out of a row with no person" {
+  tab = open_with(plain_office())
+  laptop = "Old,2027,Windows,Standard,4,256"
+  import_sheet(
+    tab,
+    [
+      "Person,Role,Urgent,Tag,Model,Year,System,Processor,Memory,Storage",
+      ",Sales,,K1,{laptop}",
+      ",,no,K2,{laptop}",
+      ",,yes,K3,{laptop}",
+    ].join("\n"),
+  )
+  expect tab.is_visible("The fleet has 3 people and 6 laptops.")
+  expect tab.is_visible(
+    "A row with no Person is stock, so Role and Urgent were left out of lines 2 and 4."
+  )
 }
