@@ -232,3 +232,58 @@ test "no import takes a promise or an exclusion from someone who stays" (
   expected["newt"] = ""
   expect decided_in(imported) == expected
 }
+
+// A cell for each kind of column. None of them says what the office has already.
+const news: List<(Text, Text)> = [
+  ("Person", "Eve"),
+  ("Role", "Pilot"),
+  ("Tag", "X9"),
+  ("Model", "Brick"),
+  ("Year", "2022"),
+  ("System", "Linux"),
+  ("Processor", "Top"),
+  ("Memory", "12"),
+  ("Storage", "64"),
+  ("Urgent", "yes"),
+  ("Graphics", "yes"),
+  ("Light", "yes"),
+  ("Faulty", "yes"),
+  ("Wiped", "yes"),
+  ("", "broken"),
+  ("Desk", "4"),
+  ("", "lost"),
+]
+
+fn sheet_with(filled: Set<Int>) -> Text {
+  row = List.filled_by(news.size, at => if filled.has(at) { news[at].1 } else { "" })
+  "{news.map(((heading, _)) => heading).join(",")}\n{row.join(",")}\nSal,Sal's role"
+}
+
+fn imported(sheet: Str, replaces: Bool) -> Fleet? {
+  team = office(0)
+  (if replaces { with_only_rows(team, sheet) } else { with_rows(team, sheet) }) catch _ {
+    return none
+  }
+}
+
+test "every cell that's filled in makes a difference, or is refused, or is named in a warning" (
+  has_person: Bool,
+  has_laptop: Bool,
+  others: [u8],
+  replaces: Bool,
+) {
+  expect all_columns.all(column => news.any(((heading, _)) => heading == column))
+  var filled = Set.of(others[..min(others.size, 2)].map(at => Int(at) % news.size))
+  for at in 0..9 {
+    if (if at < 2 { has_person } else { has_laptop }) { filled.add(at) }
+  }
+
+  result = imported(sheet_with(filled), replaces) else return
+  warned = unread_headings(sheet_with(filled)).join(" ")
+  for at in filled {
+    var fewer = copy filled
+    fewer.swap_remove(at)
+    expect imported(sheet_with(fewer), replaces) != result
+      or (news[at].0 != "" and warned.contains(news[at].0))
+  }
+}
