@@ -99,7 +99,7 @@ fn after_import(saved: Document, rows: Str, replaces: Bool) -> Document fails in
 fn bring_in(rows: Str, replaces: Bool) {
   here = state.newest()
   var imported = after_import(here, rows, replaces)
-  unread = inventory.unread_headings(rows)
+  warnings = inventory.warnings(rows)
 
   if replaces {
     is_replaced = await state.switch_to(
@@ -131,10 +131,7 @@ fn bring_in(rows: Str, replaces: Bool) {
     warn("Under Roles, enter the needs of {locale.list(new_roles)}.")
   }
 
-  if not unread.is_empty() {
-    quoted = locale.list(unread.map(heading => "“{heading}”"))
-    warn("These headings aren't known, so their cells were left out: {quoted}.")
-  }
+  for warning in warnings { warn(warning) }
 }
 
 // This stays until it's dismissed.

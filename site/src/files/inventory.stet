@@ -1,8 +1,10 @@
 // The people and laptops as a spreadsheet. A row has a person, a laptop in stock, or both a person
 // and their laptop.
 import csv
+import locale
 import unicode
 import ../reports/spreadsheet { yes_or_no }
+import ../reports/words
 import ../rules/decisions { keeps_decisions, with_decisions_of }
 import ../rules/fleet { Fleet, Refusal, is_same_name }
 import ../rules/ids { PersonId }
@@ -16,7 +18,8 @@ const required_of_laptop: List<Text> = [
   "Tag", "Model", "Year", "System", "Processor", "Memory", "Storage",
 ]
 
-const laptop_columns: List<Text> = required_of_laptop + ["Graphics", "Light", "Faulty", "Wiped"]
+const laptop_flags: List<Text> = ["Graphics", "Light", "Faulty", "Wiped"]
+const laptop_columns: List<Text> = required_of_laptop + laptop_flags
 const all_columns: List<Text> = person_columns + laptop_columns
 
 pub fn to_csv(fleet: Fleet) -> Text {
@@ -92,16 +95,31 @@ fn without_inventory(take fleet: Fleet) -> Fleet {
   fleet
 }
 
-// The headings whose cells `with_rows` passes over. One may be a column that was meant to be read.
-pub fn unread_headings(text: Str) -> List<Text> fails Unreadable {
-  read_sheet(text).headings.filter(it => not it.is_empty() and column_named(it) is none)
+// What `with_rows` passes over, in words. It may have been meant to be read.
+pub fn warnings(text: Str) -> List<Text> fails Unreadable {
+  sheet = read_sheet(text)
+  var found = List<Text>()
+  unknown = sheet.headings.filter(it => not it.is_empty() and column_named(it) is none)
+  if not unknown.is_empty() {
+    quoted = locale.list(unknown.map(heading => "“{heading}”"))
+    found.push("These headings aren't known, so their cells were left out: {quoted}.")
+  }
+
+  nameless = sheet.rows.filter(row => not row.fills(["Person"]) and row.fills(person_columns))
+  if not nameless.is_empty() {
+    lines = words.some_of(nameless.map(row => "{row.line}"))
+    noun = if nameless.size == 1 { "line" } else { "lines" }
+    found.push("A row with no Person is stock, so Role and Urgent were left out of {noun} {lines}.")
+  }
+
+  found
 }
 
 fn add_row(edit fleet: Fleet, row: Row) {
   claim every id, person in (old fleet).people { fleet.people.get(id)?.standing == person.standing }
 
   holder: PersonId? = if row.cell("Person").is_empty() { none } else { add_person(edit fleet, row) }
-  if holder is not none and required_of_laptop.all(column => row.cell(column).is_empty()) { return }
+  if holder is not none and not row.fills(laptop_columns) { return }
 
   tag = row.required("Tag")
   known = fleet.laptop_tagged(tag)
@@ -163,7 +181,19 @@ fn read_sheet(text: Str) -> Sheet fails Unreadable {
       )
     }
 
-    if cells.any(cell => not cell.is_empty()) { rows.push(row) }
+    var is_filled = false
+    for index, cell in cells {
+      if cell.is_empty() { continue }
+      if headings[index].is_empty() {
+        fail row.problem(
+          "“{cell}” has no heading. Give its column one, or put quotes round a cell that has a comma in it."
+        )
+      }
+
+      if says_something(columns[index] else "", cell) { is_filled = true }
+    }
+
+    if is_filled { rows.push(row) }
   }
 
   Sheet { headings, rows }
@@ -204,6 +234,27 @@ fn Row.wrong(self, column: Str, wanted: Str) -> Unreadable {
 
 fn Row.cell(self, column: Str) -> Text { @cells.get(column) else "" }
 
+fn Row.fills(self, columns: [Text]) -> Bool {
+  columns.any(column => says_something(column, @cell(column)))
+}
+
+// Sheets are often filled down, so a "no" in a yes-or-no column is as good as a blank.
+fn says_something(column: Str, cell: Str) -> Bool {
+  if column == "Urgent" or laptop_flags.has(column) {
+    read_flag(cell) != false
+  } else {
+    not cell.is_empty()
+  }
+}
+
+fn read_flag(cell: Str) -> Bool? {
+  match cell.lower_ascii() {
+    "yes" | "y" | "true" | "1" | "x" => true
+    "no" | "n" | "false" | "0" | "" => false
+    else => none
+  }
+}
+
 fn Row.required(self, column: Str) -> Name {
   Name.of(@cell(column)) else fail @problem("{column} is missing.")
 }
@@ -218,11 +269,7 @@ fn Row.check_unrepeated(self, column: Str, edit seen: Set<Text>) {
 // If the sheet has no such column, then what was known before still stands.
 fn Row.flag(self, column: Str, before: Bool?) -> Bool {
   cell = @cells.get(column) else return before == true
-  match cell.lower_ascii() {
-    "yes" | "y" | "true" | "1" | "x" => true
-    "no" | "n" | "false" | "0" | "" => false
-    else => fail @wrong(column, "yes or no")
-  }
+  read_flag(cell) else fail @wrong(column, "yes or no")
 }
 
 fn Row.gigabytes(self, column: Str) -> Gigabytes {

@@ -1,3 +1,4 @@
+import messages
 import random
 import ../example { example_fleet }
 import ../planner/random_fleets { varied_fleet }
@@ -77,6 +78,15 @@ test "a name isn't cut short at a comma" {
   expect problem_in("Person,Role\nLou,Sales\nSmith, Jo,Sales")
     == "Line 3: There are more cells than headings. Put quotes round a cell that has a comma in it."
   expect problem_in("Person,Role\nLou,Sales,,") == "none"
+  expect problem_in("Person,Role,\nSmith, Jo,Sales").starts_with("Line 2: “Sales” has no heading.")
+}
+
+test "a row that has only been filled down with no is as good as a blank one" {
+  expect with_rows(office(0), "Person,Role,Urgent,Faulty\nEve,Eve's role,no,N\n,,no,false")
+    == office(0)
+  expect problem_in("Person,Faulty\n,no") == "There are no rows under the headings."
+  expect problem_in("Person,Faulty\n,yes") == "Line 2: Tag is missing."
+  expect problem_in("Person,Role,Model\nEve,Sales,no") == "Line 2: Tag is missing."
 }
 
 test "a no-break space doesn't hide a heading, or become part of a name" {
@@ -271,7 +281,7 @@ test "every cell that's filled in makes a difference, or is refused, or is named
   has_laptop: Bool,
   others: [u8],
   replaces: Bool,
-) {
+) with Intl = messages.English {} {
   expect all_columns.all(column => news.any(((heading, _)) => heading == column))
   var filled = Set.of(others[..min(others.size, 2)].map(at => Int(at) % news.size))
   for at in 0..9 {
@@ -279,7 +289,7 @@ test "every cell that's filled in makes a difference, or is refused, or is named
   }
 
   result = imported(sheet_with(filled), replaces) else return
-  warned = unread_headings(sheet_with(filled)).join(" ")
+  warned = warnings(sheet_with(filled)).join(" ")
   for at in filled {
     var fewer = copy filled
     fewer.swap_remove(at)

@@ -1,11 +1,8 @@
 // Says what a change did to the plan, since that may be far down the page.
-import locale
 import ../planner/planner { count_helped }
 import ../rules/plan { Plan }
 import ./outcomes { outcome_of }
 import ./words
-
-const max_names = 3
 
 // This is none if the same people are helped for the same money.
 pub fn describe_difference(before: Plan, after: Plan) -> Text? {
@@ -16,8 +13,8 @@ pub fn describe_difference(before: Plan, after: Plan) -> Text? {
   if has_same_totals and dropped.is_empty() and added.is_empty() { return none }
 
   var text = "The plan now helps {helped} for {words.money(after.fleet, after.cost())}."
-  if not added.is_empty() { text += " No longer waiting: {some_of(added)}." }
-  if not dropped.is_empty() { text += " Now waiting: {some_of(dropped)}." }
+  if not added.is_empty() { text += " No longer waiting: {words.some_of(added)}." }
+  if not dropped.is_empty() { text += " Now waiting: {words.some_of(dropped)}." }
   text
 }
 
@@ -27,9 +24,4 @@ fn waiting_only_in(plan: Plan, other: Plan) -> List<Text> {
   plan.fleet.people.filter_map((id, person) => {
     if outcome_of(plan, id) == :waiting and served.has(person.name) { person.name } else { none }
   })
-}
-
-fn some_of(names: [Text]) -> Text {
-  if names.size <= max_names { return locale.list(names) }
-  locale.list(names[..max_names] + ["{names.size - max_names} more"])
 }

@@ -5,7 +5,14 @@ import ../rules/fleet { Fleet }
 import ../rules/records { Money, Source, Standing }
 import ../rules/specs { Aspect, Hardware, Needs, Specs }
 
+const max_names = 3
+
 pub fn money(fleet: Fleet, amount: Money) -> Text { fleet.policy.currency.write(amount) }
+
+pub fn some_of(names: [Text]) -> Text {
+  if names.size <= max_names { return locale.list(names) }
+  locale.list(names[..max_names] + ["{names.size - max_names} more"])
+}
 
 pub fn short_date(day: Date) -> Text {
   "{locale.date(day, :short_weekday)}, {locale.date(day, :month_and_day)}"
