@@ -6,6 +6,7 @@ import uploads
 import widgets/toasts
 import ../document { Document }
 import ../example { example_fleet }
+import ../rules/plan { Plan }
 import ../state
 import ../views/dialogs
 import ../views/modal { FormModal }
@@ -72,7 +73,7 @@ fn import_rows(rows: Str, replaces: Bool) {
   }
 }
 
-fn after_import(saved: Document, rows: Str, replaces: Bool) -> Document fails inventory.Unreadable {
+pub fn after_import(saved: Document, shown: Plan?, rows: Str, replaces: Bool) -> Document fails inventory.Unreadable {
   leftovers_notice = saved.notice_after_import()
   if replaces and not saved.has_progress() {
     return Document {
@@ -89,7 +90,7 @@ fn after_import(saved: Document, rows: Str, replaces: Bool) -> Document fails in
   }
 
   var next = Document { ..saved, is_example: saved.is_example and not replaces, leftovers_notice }
-  next.set_fleet(fleet, state.latest) catch refusal {
+  next.set_fleet(fleet, shown) catch refusal {
     fail inventory.Unreadable { message: refusal.message() }
   }
 
@@ -98,13 +99,13 @@ fn after_import(saved: Document, rows: Str, replaces: Bool) -> Document fails in
 
 fn bring_in(rows: Str, replaces: Bool) {
   here = state.newest()
-  var imported = after_import(here, rows, replaces)
+  var imported = after_import(here, state.latest, rows, replaces)
   warnings = inventory.warnings(rows)
 
   if replaces {
     is_replaced = await state.switch_to(
       saved => {
-        if saved != here { imported = after_import(saved, rows, replaces) }
+        if saved != here { imported = after_import(saved, state.latest, rows, replaces) }
         copy imported
       },
       question: "Replace the people and laptops that are here?",

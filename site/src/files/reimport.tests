@@ -1,8 +1,17 @@
 // Importing one's own inventory again, in place of everyone.
+import random
 import test_tabs { BrowserTab }
 import ../example { example_fleet }
+import ../histories { after_history }
 import ../pages { downloaded_jobs, exclude, go_to, headline, open_with, purchases, set_budget }
+import ../planner/random_fleets { each_fleet }
+import ../reports/words
+import ../rollouts { Rollout, begin, plan_of }
 import ../rules/fixtures { monday }
+import ../rules/plan { Plan }
+import ../rules/records { Person }
+import ./import_form { after_import }
+import ./inventory
 
 fn downloaded_inventory(tab: BrowserTab) -> List<Text> {
   for button in ["More", "Download the inventory as CSV"] { tab.click(button) }
@@ -52,4 +61,62 @@ test "reversed rows with a mark leave everyone their laptop, and save that wipe"
   expect tasks_in(tab) == expected and expected.size == before.size - 1
   tab.reload()
   expect tasks_in(tab) == expected
+}
+
+// Who gets which laptop, by names and tags in lower case.
+fn handed_out(plan: Plan) -> List<Text> {
+  plan.moves
+    .map(
+      (
+        id,
+        source,
+      ) => "{plan.fleet.people[id].name}: {words.laptop_name(plan.fleet, source)}".lower_ascii()
+    )
+    .sorted()
+}
+
+fn Rollout.plan_after_import(self, rows: Str) -> Plan {
+  plan_of(after_import(@saved, @plan, rows, true))
+}
+
+test "whatever came before, no order of rows, mark or case changes who gets which laptop" (
+  seed: u32,
+) {
+  set_time_limit(5m)
+  var rng = random.new(seed), rollout = after_history(seed, 20, 6, has_marks: true)
+  if seed % 3 > 0 {
+    rollout.saved.clear_progress(rollout.plan)
+    rollout.plan = plan_of(rollout.saved)
+  }
+
+  lines = inventory.to_csv(rollout.saved.fleet).lines()
+  var rows = List<Text>()
+  for line in lines[1..] {
+    var cells = line.split(',').list().map(cell => "{cell}")
+    if cells[0] == "" and rng.below(2) == 0 { cells[cells.size - 1] = "yes" }
+    if seed % 2 == 0 {
+      (cells[0], cells[3]) = (cells[0].lower_ascii(), cells[3].upper_ascii())
+    }
+
+    rows.push(cells.join(","))
+  }
+
+  rng.shuffle(edit rows)
+  expect handed_out(rollout.plan_after_import("{lines[0]}\n{rows.join("\n")}"))
+    == handed_out(rollout.plan)
+}
+
+test "an import that changes someone gives the plan that the same edit does" (seed: u32) {
+  set_time_limit(5m)
+  var rollout = begin(each_fleet(seed, 20))
+  rollout.change(fleet => fleet.policy.budget += 1000)
+  var edited = copy rollout
+  id = rollout.saved.fleet.people.key_at(seed % 20)
+  edited.change(fleet => fleet.save_person(id, Person {
+    ..fleet.people[id],
+    is_urgent: not fleet.people[id].is_urgent,
+  }))
+
+  expect handed_out(rollout.plan_after_import(inventory.to_csv(edited.saved.fleet)))
+    == handed_out(edited.plan)
 }
