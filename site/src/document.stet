@@ -46,9 +46,9 @@ pub fn Document.set_fleet(edit self, fleet: Fleet, shown: Plan?) {
     (progress, last_moves) = (carried_forward(plan), plan.moves)
   }
 
-  // A mark has no part in who gets which laptop, so it starts no search, which might find other
+  // These have no part in who gets which laptop, so they start no search, which might find other
   // moves.
-  if not fleet.differs_only_in_marks(@fleet) { progress = after_edit(progress, @fleet, fleet) }
+  if not fleet.differs_only_in_marks_or_case(@fleet) { progress = after_edit(progress, @fleet, fleet) }
   prove progress.has_the_history_of(@so_far())
   self = Document {
     ..self,

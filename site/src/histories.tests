@@ -157,7 +157,7 @@ fn take_step(edit rng: random.Rng, edit rollout: Rollout, step: Step) {
       lines = inventory.to_csv(plan.fleet).lines().map(line => "{line}")
       if lines.size == 1 { return }
       rows = ([lines[0]] + lines[1..].reversed()).join("\n")
-      imported = inventory.with_only_rows(plan.fleet, rows, keeps_ids: true)
+      imported = inventory.with_only_rows(plan.fleet, rows)
       expect imported == plan.fleet
     }
   }

@@ -73,22 +73,15 @@ fn import_rows(rows: Str, replaces: Bool) {
   }
 }
 
-pub fn after_import(saved: Document, shown: Plan?, rows: Str, replaces: Bool) -> Document fails inventory.Unreadable {
-  leftovers_notice = saved.notice_after_import()
-  if replaces and not saved.has_progress() {
-    return Document {
-      fleet: inventory.with_only_rows(saved.fleet, rows),
-      leftovers_notice,
-      progress: none,
-    }
-  }
-
+pub fn after_import(saved: Document, shown: Plan?, rows: Str, replaces: Bool) -> Document
+    fails inventory.Unreadable {
   fleet = if replaces {
-    inventory.with_only_rows(saved.fleet, rows, keeps_ids: true)
+    inventory.with_only_rows(saved.fleet, rows)
   } else {
     inventory.with_rows(saved.fleet, rows)
   }
 
+  leftovers_notice = saved.notice_after_import()
   var next = Document { ..saved, is_example: saved.is_example and not replaces, leftovers_notice }
   next.set_fleet(fleet, shown) catch refusal {
     fail inventory.Unreadable { message: refusal.message() }
@@ -99,13 +92,18 @@ pub fn after_import(saved: Document, shown: Plan?, rows: Str, replaces: Bool) ->
 
 fn bring_in(rows: Str, replaces: Bool) {
   here = state.newest()
+  had_plan = not state.is_outdated
   var imported = after_import(here, state.latest, rows, replaces)
   warnings = inventory.warnings(rows)
 
   if replaces {
     is_replaced = await state.switch_to(
       saved => {
-        if saved != here { imported = after_import(saved, state.latest, rows, replaces) }
+        // Another tab may have saved, or the plan may have arrived, while the question was up.
+        if saved != here or not had_plan {
+          imported = after_import(saved, state.latest, rows, replaces)
+        }
+
         copy imported
       },
       question: "Replace the people and laptops that are here?",

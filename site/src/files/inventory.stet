@@ -79,13 +79,13 @@ pub fn with_rows(take fleet: Fleet, text: Str) -> Fleet fails Unreadable {
   fleet
 }
 
-// Returns the fleet with these rows in place of its people and laptops. With `keeps_ids`, a name or
-// a tag that it had keeps its id, so that whatever refers to those still holds.
-pub fn with_only_rows(fleet: Fleet, text: Str, keeps_ids: Bool = false) -> Fleet fails Unreadable {
+// Returns the fleet with these rows in place of its people and laptops. A name or a tag that it had
+// keeps its id, so that the last plan and the progress still refer to the same ones.
+pub fn with_only_rows(fleet: Fleet, text: Str) -> Fleet fails Unreadable {
   claim if succeeds { keeps_decisions(fleet, result) }
 
   entered = with_rows(without_inventory(fleet), text)
-  with_decisions_of(fleet, if keeps_ids { entered.with_ids_of(fleet) } else { entered })
+  with_decisions_of(fleet, entered.with_ids_of(fleet))
 }
 
 fn without_inventory(take fleet: Fleet) -> Fleet {

@@ -105,7 +105,7 @@ test "in the example, neither unticking nor importing everyone in reverse change
 
   lines = inventory.to_csv(before.fleet).lines().map(line => "{line.replace("Mei", "MEI")}")
   rows = ([lines[0]] + lines[1..].reversed()).join("\n")
-  imported = inventory.with_only_rows(before.fleet, rows, keeps_ids: true)
+  imported = inventory.with_only_rows(before.fleet, rows)
   company.change(fleet => fleet = copy imported)
   expect company.plan.fleet != before.fleet
   expect company.plan.jobs == before.jobs and company.plan.moves == before.moves

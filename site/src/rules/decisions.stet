@@ -24,8 +24,8 @@ spec fn means_the_same(earlier: Fleet, was: Standing, later: Fleet, now: Standin
     }
 }
 
-// `later` has the same models, but people and laptops that were entered afresh. So their ids mean
-// nothing in `earlier`, and nothing has been decided about them yet.
+// `later` has the same models, but people and laptops that were entered afresh, so nothing has been
+// decided about them yet.
 pub fn with_decisions_of(earlier: Fleet, later: Fleet) -> Fleet {
   claim keeps_decisions(earlier, result)
 

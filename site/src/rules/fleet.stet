@@ -340,15 +340,21 @@ pub fn Fleet.with_ids_of(self, earlier: Fleet) -> Fleet {
   Fleet.from_stand_in(saved) else panic("new ids broke one of a fleet's rules")
 }
 
-pub fn Fleet.differs_only_in_marks(self, other: Fleet) -> Bool {
-  @without_marks() == other.without_marks()
-}
-
-fn Fleet.without_marks(self) -> SavedFleet {
+// Whether they're the same, but for their order, wiped marks and the case of names and tags.
+pub fn Fleet.differs_only_in_marks_or_case(self, other: Fleet) -> Bool {
   var saved = @stand_in()
-  for _, edit laptop in saved.laptops { laptop.is_wiped = false }
+  for id, edit person in saved.people {
+    theirs = other.people.get(id) else return false
+    if is_same_name(person.name, theirs.name) { person.name = theirs.name }
+  }
 
-  saved
+  for id, edit laptop in saved.laptops {
+    theirs = other.laptops.get(id) else return false
+    if is_same_name(laptop.tag, theirs.tag) { laptop.tag = theirs.tag }
+    laptop.is_wiped = theirs.is_wiped
+  }
+
+  saved == other.stand_in()
 }
 
 pub fn Fleet.laptop_of(self, person: PersonId) -> LaptopId? {

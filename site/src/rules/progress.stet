@@ -21,7 +21,7 @@ pub data Progress {
   appointments: Jobs = Map(),
   // This is none until a day after the first is chosen.
   rest_from: StartDate? = none,
-  // This is true from a step of progress, or a change to just the wiped marks, until any other
+  // This is true from a step of progress, or a change to just marks or case, until any other
   // edit. Meanwhile the last plan's moves stand, since a new search might find others.
   is_settled: Bool = false,
 }
