@@ -1,6 +1,12 @@
-import test_tabs { css }
-import ../pages { open_with, wait_for_plan }
-import ../rules/fixtures { add_person, office, with_memory }
+import test_tabs { BrowserTab, becomes_true, css }
+import ../example { example_fleet }
+import ../pages { exclude, go_to, open_with, wait_for_plan }
+import ../planner/planner { make_plan }
+import ../rules/decisions
+import ../rules/fixtures {
+  add_person, march_office, model_named, monday, office, person_named, with_memory,
+}
+import ../rules/records { Budget }
 import ../rules/specs { Needs }
 
 with test_tabs
@@ -42,4 +48,56 @@ test "a budget can be typed with a comma" {
   tab.press("enter")
   wait_for_plan(tab)
   expect tab.texts(css("h1")) == ["1 new laptop helps 3 of 3 people"]
+}
+
+// The figure for doing without hand-me-downs, if the page claims a gain.
+fn figure(tab: BrowserTab) -> Text? {
+  go_to(tab, "Chains")
+  tab.texts(css(".summary p"))
+    .filter_map(line => {
+      "{try line.strip_prefix("Without passing old laptops along, the same budget would help ")}"
+    })
+    .first()
+}
+
+fn present_bar(tab: BrowserTab) -> Text? {
+  go_to(tab, "Purchases")
+  expect becomes_true(
+    10s,
+    () => tab.count(css(".trial")) > 0 and not tab.is_visible("Trying budgets…"),
+  )
+  tab.attribute(css(".trial[aria-pressed=true]"), "data-tip")
+}
+
+// The ticket's case 7.
+test "pinning doesn't change the figure for doing without hand-me-downs" {
+  (budget, shown, helped) = each<(Budget, Text?, Int)>((6000, none, 3), (4000, "2.", 2))
+  var team = march_office()
+  team.policy.budget = budget
+  tab = open_with(team)
+  for is_pinned in [false, true] {
+    expect present_bar(tab) == "3 helped, or {helped} without hand-me-downs"
+      and figure(tab) == shown
+    tab.click(if is_pinned { "Unpin chain 1" } else { "Pin chain 1" })
+  }
+}
+
+test "an exclusion still counts in that figure" {
+  tab = open_with(march_office())
+  exclude(tab, "Sal")
+  expect pages.headline(tab) == "1 new laptop helps 2 of 3 people" and figure(tab) == "1."
+}
+
+test "the example's figure is the same with every chain pinned" {
+  var company = example_fleet(monday)
+  decisions.pin(edit company, make_plan(company).moves)
+  expect figure(open_with(company)) == "34."
+}
+
+test "no gain is claimed if a promise makes the plan help fewer than that figure" {
+  var team = office(2000)
+  add_person(edit team, "Cy", Needs { memory: 8 }, none)
+  team.set_standing(person_named(team, "Cy"), :promised(:new(model_named(team, "Big"))))
+  tab = open_with(team)
+  expect figure(tab) is none and present_bar(tab) == "1 helped, or 2 without hand-me-downs"
 }
