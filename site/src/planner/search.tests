@@ -1,4 +1,5 @@
 import ../histories { after_history }
+import ../rules/decisions
 import ../rules/fit
 import ../rules/fixtures { empty_fleet, with_everyone_promised }
 import ../rules/ids { LaptopId, ModelId, PersonId }
@@ -6,8 +7,9 @@ import ../rules/plan { Plan, cost_of }
 import ../rules/progress { Bought, Progress }
 import ../rules/records { Money, Source }
 import ../rules/specs { System }
+import ./budgets { try_budgets }
 import ./looped_fleets { add_crossed_team, ringed_fleet }
-import ./planner { make_plan }
+import ./planner { count_helped_without_chains, make_plan }
 import ./random_fleets { each_fleet, random_fleet, varied_fleet }
 
 // A slow, plain planner to compare with, which tries every way of handing out the laptops.
@@ -129,6 +131,62 @@ test "once a rollout has begun, the search does as well with the rest as trying 
   }
 
   expect missed == []
+}
+
+// The most urgent people, and then people, whom new laptops and stock alone could help. It never
+// looks at a promise.
+fn best_without_chains(
+  team: Fleet,
+  undecided: [PersonId],
+  moves: Moves,
+  bought: [Bought],
+) -> (Int, Int) {
+  if bill(team, moves, bought) > team.policy.budget { return (0, 0) }
+  person =
+    undecided.first() else return (moves.count((id, _) => team.people[id].is_urgent), moves.size)
+  var best = best_without_chains(team, undecided[1..], moves, bought)
+  if team.people[person].standing == :excluded or not fit.is_in_need(team, person) { return best }
+  for source in all_sources(team) {
+    is_free = source is not :used(id)
+      or (team.laptops[id].holder is none
+        and fit.can_be_reused(team, team.laptops[id])
+        and not moves.values().has(source))
+    if not is_free or not fit.suits(team, source, person) { continue }
+    var more = moves
+    more[person] = source
+    best = max(best, best_without_chains(team, undecided[1..], more, bought))
+  }
+
+  best
+}
+
+test "the figure for doing without hand-me-downs is what trying everything gives, pinned or not" {
+  set_time_limit(5m)
+  var missed = List<u32>()
+  for seed in u32(0)..500 {
+    made = after_history(seed, 6, 6).plan
+    var team = copy made.fleet
+    if seed % 3 > 0 { decisions.pin(edit team, made.moves) }
+    best = best_without_chains(team, team.people.keys(), Map(), made.bought)
+    if count_helped_without_chains(team, bought: made.bought) != best.1 { missed.push(seed) }
+  }
+
+  expect missed == []
+}
+
+test "no promise changes that figure, at any budget in the chart" (seed: u32) {
+  set_time_limit(5m)
+  var team = each_fleet(seed, 12)
+  decisions.pin(edit team, make_plan(team).moves)
+  var released = copy team
+  for id, person in team.people {
+    if person.standing != :excluded { released.set_standing(id, :open) }
+  }
+
+  for trial in try_budgets(make_plan(team)) {
+    released.policy.budget = trial.budget
+    expect trial.helped_without_chains == count_helped_without_chains(released)
+  }
 }
 
 fn count_waiting(team: Fleet, moves: Moves) -> Int {
