@@ -41,8 +41,8 @@ pub fn count_helped(fleet: Fleet, moves: Moves) -> Int {
 }
 
 // How many people the same money, purchases and stock would help if nobody's old laptop were passed
-// on.
+// on. Promises are left out, since one of a hand-me-down would bar its person from anything else.
 pub fn count_helped_without_chains(fleet: Fleet, bought: [Bought] = []) -> Int {
-  market = Market(fleet, Map(), progress: Progress { bought })
+  market = Market(fleet.without_promises(), Map(), progress: Progress { bought })
   count_helped(fleet, best_moves(fleet, market.without_hand_me_downs(), Map()))
 }

@@ -298,6 +298,14 @@ pub fn Fleet.set_standing(edit self, id: PersonId, standing: Standing) {
   @save_person(id, person.with_standing(standing))
 }
 
+pub fn Fleet.without_promises(take self) -> Fleet {
+  for _, edit person in @people {
+    if person.standing.is_promise() { person = person.with_standing(:open) }
+  }
+
+  self
+}
+
 pub fn Fleet.person_named(self, name: Str) -> PersonId? {
   claim every id, person in @people { (result == id) == is_same_name(person.name, name) }
   claim if result is some(id) { @people.has(id) }
