@@ -4,7 +4,8 @@ import ../pages { exclude, go_to, open_with, wait_for_plan }
 import ../planner/planner { make_plan }
 import ../rules/decisions
 import ../rules/fixtures {
-  add_person, march_office, model_named, monday, office, person_named, with_memory,
+  add_person, add_spare, empty_fleet, set_wiped, march_office, model_named, monday, office,
+  person_named, with_memory,
 }
 import ../rules/records { Budget }
 import ../rules/specs { Needs }
@@ -100,4 +101,12 @@ test "no gain is claimed if a promise makes the plan help fewer than that figure
   team.set_standing(person_named(team, "Cy"), :promised(:new(model_named(team, "Big"))))
   tab = open_with(team)
   expect figure(tab) is none and present_bar(tab) == "1 helped, or 2 without hand-me-downs"
+}
+
+test "one job is spoken of in the singular" {
+  var team = empty_fleet(0)
+  add_person(edit team, "Newt", Needs {}, none)
+  add_spare(edit team, "K1", with_memory(8))
+  set_wiped(edit team, "K1", true)
+  expect open_with(team).texts(css(".jobs-done")) == ["0 of 1 job is done."]
 }
