@@ -58,7 +58,8 @@ fn headline(bought: Int, helped: Int, in_need: Int) -> Text {
 
 fn jobs_done(plan: Plan) -> Text {
   done = plan.progress.done.size
-  "{done} of {plan.jobs.size.with_noun("job", "jobs")} {if done == 1 { "is" } else { "are" }} done."
+  verb = if done == 1 or plan.jobs.size == 1 { "is" } else { "are" }
+  "{done} of {plan.jobs.size.with_noun("job", "jobs")} {verb} done."
 }
 
 view Figures(plan: Plan) {
