@@ -20,7 +20,17 @@ import ./rules/specs { Needs }
 import ./rules/timetable { Job }
 import ./rules/workshop { Technician, on_the_hour }
 
-type Step = tick | untick | buy | postpone | rebook | edit_fleet | reimport | mark
+type Step =
+  | tick
+  | untick
+  | buy
+  | postpone
+  | rebook
+  | edit_fleet
+  | reimport
+  | mark
+  | set_up
+  | exclude_or_include
 
 const steps = [
   Step.tick,
@@ -88,8 +98,22 @@ test "those histories have spares, set-ups that no longer count, and technicians
   })) >= 5
 }
 
-// Marks are drawn only if they're asked for, so that the seeds above keep their histories.
-pub fn after_history(seed: u32, people: Size, length: Int, has_marks: Bool = false) -> Rollout {
+test "nor does one in which people keep dropping out after their set-up, and coming back" (
+  seed: u32,
+) {
+  set_time_limit(5m)
+  _ = after_history(seed, 3 + seed % 8, 60, has_dropouts: true)
+}
+
+// Marks and dropouts are drawn only if they're asked for, so that the seeds above keep their
+// histories.
+pub fn after_history(
+  seed: u32,
+  people: Size,
+  length: Int,
+  has_marks: Bool = false,
+  has_dropouts: Bool = false,
+) -> Rollout {
   var rng = random.new(seed), choices: List<Step> = steps
   var fleet = if seed % 2 == 0 { random_fleet(seed, people) } else { varied_fleet(seed, people) }
   if has_marks {
@@ -97,11 +121,16 @@ pub fn after_history(seed: u32, people: Size, length: Int, has_marks: Bool = fal
     choices += [Step.mark, :mark, :mark]
   }
 
-  var rollout = begin(fleet)
+  if has_dropouts {
+    choices += List.filled(4, Step.set_up) + List.filled(7, Step.exclude_or_include)
+  }
+
+  var rollout = begin(fleet), bench = Bench {}
   for _ in 0..length {
     (before, step) = (copy rollout.plan, choices[rng.below(choices.size)])
     take_step(edit rng, edit rollout, step)
-    expect_to_follow(before, step, rollout.plan)
+    expect_to_follow(before, if step == :set_up { :tick } else { step }, rollout.plan)
+    bench.follow(before, rollout.plan)
     carry_out(rollout.plan)
   }
 
@@ -123,6 +152,22 @@ fn take_step(edit rng: random.Rng, edit rollout: Rollout, step: Step) {
       )
       expect rollout.plan.progress.done.has(job) == (step == :tick)
       if job is :set_up(person, _) and step == :tick { expect not rollout.plan.to_buy.has(person) }
+    }
+    :set_up => {
+      job = any_of(edit rng, plan.timetable.slots.keys().filter(it => it is :set_up(_, _)))
+        else return
+      rollout.record(recording.tick(plan, job))
+    }
+    :exclude_or_include => {
+      people = plan.fleet.people.filter((id, it) => {
+        it.standing == :excluded
+          or (plan.moves.get(id) is some(:new(_)) and not plan.progress.handed.has(id))
+      })
+
+      id = any_of(edit rng, people.keys()) else return
+      rollout.change(
+        it => it.set_standing(id, if people[id].standing == :excluded { :open } else { :excluded })
+      )
     }
     :buy => {
       rollout.record(recording.mark_as_bought(plan))
@@ -230,6 +275,41 @@ fn edit_workshop(edit rng: random.Rng, edit fleet: Fleet, name: Text) {
 }
 
 // What follows is written from the ticket's words, and shares no code with the rules.
+
+// Each ticked set-up, in order, with its person and the position of the laptop that they had then.
+data Bench { set_ups: List<(Job, PersonId, Size)> = [] }
+
+fn Bench.latest_person(self, laptop: Size) -> PersonId? {
+  (try @set_ups.last_where(((_, _, used)) => used == laptop)).1
+}
+
+// Someone who gets a new laptop has an undone set-up, or else its latest one was for them. Nor is
+// one booked for nothing, or on a laptop that's ready for someone else while another is untouched.
+fn Bench.follow(edit self, before: Plan, after: Plan) {
+  @set_ups.retain(((job, _, _)) => after.progress.done.has(job))
+  for job, _ in after.progress.done {
+    if job is :set_up(person, _) and not before.progress.done.has(job) {
+      at = after.bought.find_where(it => it.person == person) else panic("it wasn't bought")
+      expect before.bought.find_where(it => it.person == person) == at or at == before.bought.size
+      @set_ups.push((job, person, at))
+    }
+  }
+
+  for person, source in after.moves {
+    :new(model) = source else continue
+    undone = after.timetable.slots.count((job, _) => job is :set_up(theirs, _) and theirs == person)
+    own = after.bought.find_where(it => it.person == person)
+    is_ready = own is some(at) and @latest_person(at) == person
+    expect undone == if is_ready { 0 } else { 1 }
+    for at, laptop in after.bought {
+      if is_ready or laptop.model != model { continue }
+      expect @latest_person(at) != person
+      if laptop.person is none and @latest_person(at) is none {
+        expect own is some(used) and @latest_person(used) is none
+      }
+    }
+  }
+}
 
 fn needs_first(plan: Plan, job: Job, first: Job) -> Bool {
   match (job, first) {

@@ -55,6 +55,12 @@ pub proof fn no_files_are_passed_on(
   }
 }
 
+// If my new laptop is still to buy, someone is still to set it up for me.
+pub proof fn what_is_still_to_buy_is_still_to_set_up(plan: Plan, me: PersonId, model: ModelId) {
+  require plan.to_buy.get(me) == some(:new(model))
+  claim plan.timetable.slots.has(:set_up(me, model))
+}
+
 // If I'm a technician, I'm never sent to wipe a laptop that's marked as already wiped.
 pub proof fn no_marked_laptop_is_wiped(plan: Plan, id: LaptopId) {
   require plan.fleet.laptops.get(id) is some(laptop) and laptop.is_wiped
