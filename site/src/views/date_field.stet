@@ -10,7 +10,8 @@ import ../state
 // at once, and until the field is left, any later date takes its place.
 type Stage = at_rest | typed | picked
 
-// `on.choose` hears none for a date that's incomplete or too far off, and has to save by `state.choose`.
+// `on.choose` hears none for a date that's incomplete or too far off, and has to save by
+// `state.choose`.
 pub view DateField(id: Literal, day: StartDate, on.choose: StartDate?, ...input) {
   var entry: Date? = day
   var stage = Stage.at_rest
@@ -36,7 +37,10 @@ pub view DateField(id: Literal, day: StartDate, on.choose: StartDate?, ...input)
 
   fn report() {
     chosen = StartDate.of(@entry else return on.choose(none))
-    if chosen is none { toasts.show("Choose a year from 1990 to 2999.", kind: :error) }
+    if chosen is none {
+      toasts.show("Choose a year from 1990 to 2999.", kind: :error)
+    }
+
     on.choose(chosen)
   }
 
