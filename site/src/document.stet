@@ -23,7 +23,7 @@ pub data Document {
   progress: Progress? = none,
 } where progress is not some(made) or could_have_happened(fleet, made)
 
-pub Document is Json
+pub Document is Json { is_saved = true }
 
 pub fn Document.so_far(self) -> Progress { @progress else Progress {} }
 
@@ -48,7 +48,10 @@ pub fn Document.set_fleet(edit self, fleet: Fleet, shown: Plan?) {
 
   // These have no part in who gets which laptop, so they start no search, which might find other
   // moves.
-  if not fleet.differs_only_in_marks_or_case(@fleet) { progress = after_edit(progress, @fleet, fleet) }
+  if not fleet.differs_only_in_marks_or_case(@fleet) {
+    progress = after_edit(progress, @fleet, fleet)
+  }
+
   prove progress.has_the_history_of(@so_far())
   self = Document {
     ..self,

@@ -90,7 +90,7 @@ test "those histories have spares, set-ups that no longer count, and technicians
   ends = List.filled_by(60, seed => after_history(u32(seed), 10, 40).plan)
   expect ends.count(plan => plan.bought.any(laptop => laptop.person is none)) >= 5
   expect ends.count(plan => plan.progress.done.any((job, _) => {
-    job is :set_up(person, model) and plan.moves.get(person) != some(:new(model))
+    job.set_up_of() is some((person, model)) and plan.moves.get(person) != some(:new(model))
   })) >= 3
 
   expect ends.count(plan => plan.progress.done.any((_, done) => {
@@ -103,6 +103,17 @@ test "nor does one in which people keep dropping out after their set-up, and com
 ) {
   set_time_limit(5m)
   _ = after_history(seed, 3 + seed % 8, 60, has_dropouts: true)
+}
+
+test "a fresh set-up keeps its time under another number, and may be over before the first is" {
+  _ = after_history(1900546, 5, 60, has_dropouts: true)
+  _ = after_history(3340, 3, 80, has_marks: true, has_dropouts: true)
+}
+
+test "those histories set laptops up again for the same person" {
+  set_time_limit(120s)
+  ends = List.filled_by(60, seed => after_history(u32(seed), 6, 60, has_dropouts: true).plan)
+  expect ends.count(plan => plan.progress.done.any((job, _) => job is :set_up_again(_, _, _))) >= 5
 }
 
 // Marks and dropouts are drawn only if they're asked for, so that the seeds above keep their
@@ -128,7 +139,7 @@ pub fn after_history(
   var rollout = begin(fleet), bench = Bench {}
   for _ in 0..length {
     (before, step) = (copy rollout.plan, choices[rng.below(choices.size)])
-    take_step(edit rng, edit rollout, step)
+    take_step(edit rng, edit rollout, bench, step)
     expect_to_follow(before, if step == :set_up { :tick } else { step }, rollout.plan)
     bench.follow(before, rollout.plan)
     carry_out(rollout.plan)
@@ -138,23 +149,25 @@ pub fn after_history(
   rollout
 }
 
-fn take_step(edit rng: random.Rng, edit rollout: Rollout, step: Step) {
+fn take_step(edit rng: random.Rng, edit rollout: Rollout, bench: Bench, step: Step) {
   plan = copy rollout.plan
   match step {
     :tick | :untick => {
       tickable = recording.tickable(plan)
       jobs = jobs_by_time(plan).filter(job => plan.progress.done.has(job) == (step == :untick))
-      for job in jobs { expect tickable.has(job) == is_in_turn(plan, job) }
+      for job in jobs { expect tickable.has(job) == is_in_turn(plan, bench, job) }
 
       job = any_of(edit rng, jobs.filter(it => tickable.has(it))) else return
       rollout.record(
         if step == :tick { recording.tick(plan, job) } else { recording.untick(plan, job) }
       )
       expect rollout.plan.progress.done.has(job) == (step == :tick)
-      if job is :set_up(person, _) and step == :tick { expect not rollout.plan.to_buy.has(person) }
+      if job.set_up_of() is some((person, _)) and step == :tick {
+        expect not rollout.plan.to_buy.has(person)
+      }
     }
     :set_up => {
-      job = any_of(edit rng, plan.timetable.slots.keys().filter(it => it is :set_up(_, _)))
+      job = any_of(edit rng, plan.timetable.slots.keys().filter(it => it.set_up_of() is not none))
         else return
       rollout.record(recording.tick(plan, job))
     }
@@ -288,7 +301,7 @@ fn Bench.latest_person(self, laptop: Size) -> PersonId? {
 fn Bench.follow(edit self, before: Plan, after: Plan) {
   @set_ups.retain(((job, _, _)) => after.progress.done.has(job))
   for job, _ in after.progress.done {
-    if job is :set_up(person, _) and not before.progress.done.has(job) {
+    if job.set_up_of() is some((person, _)) and not before.progress.done.has(job) {
       at = after.bought.find_where(it => it.person == person) else panic("it wasn't bought")
       expect before.bought.find_where(it => it.person == person) == at or at == before.bought.size
       @set_ups.push((job, person, at))
@@ -297,7 +310,7 @@ fn Bench.follow(edit self, before: Plan, after: Plan) {
 
   for person, source in after.moves {
     :new(model) = source else continue
-    undone = after.timetable.slots.count((job, _) => job is :set_up(theirs, _) and theirs == person)
+    undone = after.timetable.slots.count((job, _) => job.is_set_up_for(person))
     own = after.bought.find_where(it => it.person == person)
     is_ready = own is some(at) and @latest_person(at) == person
     expect undone == if is_ready { 0 } else { 1 }
@@ -311,23 +324,28 @@ fn Bench.follow(edit self, before: Plan, after: Plan) {
   }
 }
 
-fn needs_first(plan: Plan, job: Job, first: Job) -> Bool {
+fn needs_first(plan: Plan, bench: Bench, job: Job, first: Job) -> Bool {
   match (job, first) {
-    (:hand_over(person), :set_up(theirs, model)) =>
-      person == theirs and plan.moves[person] == :new(model)
+    (:hand_over(person), :set_up(theirs, model) | :set_up_again(theirs, model, _)) => {
+      own = plan.bought.find_where(it => it.person == person)
+      is_latest = bench.set_ups.last_where(((_, _, used)) => own == used)?.0 == first
+      person == theirs
+        and plan.moves[person] == :new(model)
+        and (is_latest or not plan.progress.done.has(first))
+    }
     (:hand_over(person), :wipe(laptop)) => plan.moves[person] == :used(laptop)
     (:wipe(laptop), :hand_over(person)) => plan.fleet.laptops[laptop].holder == person
     else => false
   }
 }
 
-fn is_in_turn(plan: Plan, job: Job) -> Bool {
+fn is_in_turn(plan: Plan, bench: Bench, job: Job) -> Bool {
   done = plan.progress.done
   if done.has(job) {
-    return not done.any((later, _) => needs_first(plan, later, job))
+    return not done.any((later, _) => needs_first(plan, bench, later, job))
   }
 
-  plan.jobs.all((first, _) => done.has(first) or not needs_first(plan, job, first))
+  plan.jobs.all((first, _) => done.has(first) or not needs_first(plan, bench, job, first))
 }
 
 fn held_by(fleet: Fleet, person: PersonId) -> List<LaptopId> {
@@ -338,7 +356,7 @@ fn must_be_refused(plan: Plan, fleet: Fleet) -> Bool {
   var people = List<PersonId>(), laptops = List<LaptopId>()
   for job, _ in plan.progress.done {
     match job {
-      :set_up(person, _) => people.push(person)
+      :set_up(person, _) | :set_up_again(person, _, _) => people.push(person)
       :wipe(laptop) => laptops.push(laptop)
       :hand_over(person) => {
         people.push(person)

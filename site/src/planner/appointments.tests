@@ -76,24 +76,6 @@ test "a set-up keeps its time when its model changes" {
   expect company.plan.jobs[:set_up(grace, forge)] == before.jobs[:set_up(grace, swift)]
 }
 
-test "a handover buys its laptop if the one that was set up has gone to someone else" {
-  var office = office_with_ticks(1)
-  (eve, ana) = (person_named(office.plan.fleet, "Eve"), person_named(office.plan.fleet, "Ana"))
-  office.change(fleet => fleet.set_standing(eve, :excluded))
-  for job in [Job.set_up(ana, model_named(office.plan.fleet, "Big")), :hand_over(ana)] {
-    office.record(recording.tick(office.plan, job))
-  }
-
-  office.change(fleet => {
-    fleet.set_standing(eve, :open)
-    fleet.policy.budget = 4000
-  })
-
-  expect office.plan.to_buy.keys() == [eve] and office.plan.progress.spent() == 2000
-  office.record(recording.tick(office.plan, :hand_over(eve)))
-  expect office.plan.to_buy.is_empty() and office.plan.progress.spent() == 4000
-}
-
 test "in the example, neither unticking nor importing everyone in reverse changes a job" {
   var company = begin(example_fleet(monday))
   before = copy company.plan
@@ -162,8 +144,16 @@ fn fits(plan: Plan, job: Job, name: Str, start: Int, others: [Booking]) -> Bool 
     and not others.any(it => it.technician == name and it.start < end and start < it.end)
 }
 
+// An undone set-up is the same job under another number, as after an earlier one is unticked.
+fn booking_before(before: Plan, after: Plan, job: Job) -> Booking? {
+  if job.set_up_of() is none or after.progress.done.has(job) { return before.jobs.get(job) }
+  before.jobs.get(
+    before.timetable.slots.keys().first_where(it => it.set_up_of() == job.set_up_of()) else job
+  )
+}
+
 fn has_moved(before: Plan, after: Plan, job: Job) -> Bool {
-  (was, now) = (before.jobs.get(job) else return true, after.jobs[job])
+  (was, now) = (booking_before(before, after, job) else return true, after.jobs[job])
   was.start != now.start or was.technician != now.technician
 }
 
@@ -173,7 +163,7 @@ pub fn moved_for_nothing(before: Plan, after: Plan) -> List<Job> {
     .filter((job, _) => not has_moved(before, after, job) or keeps_a_set_up(before, after, job))
     .values()
   after.timetable.slots.keys().filter(job => {
-    was = before.jobs.get(job) else return false
+    was = booking_before(before, after, job) else return false
     has_moved(before, after, job)
       and was.start >= ready_at(after, job)
       and fits(after, job, was.technician, was.start, fixed)
@@ -181,9 +171,9 @@ pub fn moved_for_nothing(before: Plan, after: Plan) -> List<Job> {
 }
 
 fn keeps_a_set_up(before: Plan, after: Plan, job: Job) -> Bool {
-  :set_up(person, _) = job else return false
+  (person, _) = job.set_up_of() else return false
   before.jobs.any((other, was) => {
-    other is :set_up(theirs, _) and theirs == person and was.start == after.jobs[job].start
+    other.is_set_up_for(person) and was.start == after.jobs[job].start
   })
 }
 

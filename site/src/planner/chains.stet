@@ -1,7 +1,8 @@
 // Arranges a set of moves into chains, in which each person's old laptop goes to the next.
 import ../rules/fleet { Fleet }
 import ../rules/ids { LaptopId, PersonId }
-import ../rules/plan { Jobs, Moves, is_skipped, preparation_of, recipient_of }
+import ../rules/plan { Moves, is_skipped, recipient_of }
+import ../rules/progress { Progress }
 import ../rules/records { Source }
 import ../rules/timetable { Job }
 
@@ -35,15 +36,15 @@ fn follow(fleet: Fleet, moves: Moves, first: PersonId) -> Chain {
 pub fn Chain.moves(self) -> Moves { Map.of(@links, link => (link.person, link.gets)) }
 
 // Each of these waits for the one before it.
-pub fn Chain.jobs(self, fleet: Fleet, done: Jobs) -> List<Job> {
+pub fn Chain.jobs(self, fleet: Fleet, progress: Progress) -> List<Job> {
   var jobs = List<Job>()
   for link in @links {
-    jobs += [preparation_of(link.person, link.gets), :hand_over(link.person)]
+    jobs += [progress.preparation_of(link.person, link.gets), :hand_over(link.person)]
   }
 
   // The last laptop is wiped too, before it goes into stock or is retired.
   if @links.last()?.hands_in is some(laptop) { jobs.push(:wipe(laptop)) }
-  jobs.filter(job => not is_skipped(fleet, done, job))
+  jobs.filter(job => not is_skipped(fleet, progress.done, job))
 }
 
 fn Chain.is_urgent(self, fleet: Fleet) -> Bool {

@@ -24,7 +24,7 @@ data Draft { timetable: Timetable, ready: Set<Job> }
 // ones are ready in time. So this drafts the timetable again, holding just those, until they agree.
 pub fn schedule(fleet: Fleet, chains: [Chain], progress: Progress = Progress {}) -> Timetable {
   workshop = fleet.workshop
-  work = chains.map(chain => chain.jobs(fleet, progress.done))
+  work = chains.map(chain => chain.jobs(fleet, progress))
   blank = Timetable(
     workshop,
     from: progress.start_of_rest(workshop),

@@ -185,7 +185,15 @@ fn Office.work(edit self, line: Line) {
     @occupy(line, timings.set_up)
     person = @person(line.note["It's for ".size..line.note.size - 1])
     expect line.is_done or @boxed.get(person) == source
-    expect @set_up.put((person, source), line) is none
+
+    // The handover waits for the one that's still to do. If all are done, the sheets don't say
+    // which counts, so one has to be over.
+    if @set_up.get((person, source)) is some(earlier) {
+      expect line.is_done or earlier.is_done
+      if line.is_done and (not earlier.is_done or earlier.end <= line.end) { return }
+    }
+
+    @set_up[(person, source)] = line
   } else if line.job.starts_with("Wipe ") and source is :used(id) {
     @occupy(line, timings.wipe_start)
     @wipe(line, id)

@@ -2,7 +2,7 @@
 import ./fleet { Fleet, Refusal }
 import ./ids { LaptopId, PersonId }
 import ./plan { recipient_of, respects, waits_for }
-import ./progress { Progress, has_one_for }
+import ./progress { Progress }
 import ./records { Source }
 import ./timetable { Booking, Job }
 import ./workshop { day_of }
@@ -19,8 +19,9 @@ pub fn objection_to(before: Fleet, after: Fleet, progress: Progress) -> Refusal?
   claim if result is none {
     every job, _ in progress.done {
       after.workshop.first_day == before.workshop.first_day and match job {
-        :set_up(person, _) | :hand_over(person) => not before.people.has(person)
-          or (after.people.has(person) and after.laptop_of(person) == before.laptop_of(person))
+        :set_up(person, _) | :set_up_again(person, _, _) | :hand_over(person) =>
+          not before.people.has(person)
+            or (after.people.has(person) and after.laptop_of(person) == before.laptop_of(person))
         :wipe(id) => before.laptops.get(id) is not some(was)
           or (after.laptops.get(id) is some(now) and now.holder == was.holder)
       }
@@ -82,7 +83,7 @@ pub fn objection_to(before: Fleet, after: Fleet, progress: Progress) -> Refusal?
 }
 
 fn names_person(progress: Progress, id: PersonId) -> Bool {
-  progress.done.any((job, _) => job is :set_up(person, _) | :hand_over(person) and person == id)
+  progress.done.any((job, _) => job.is_set_up_for(id) or job == :hand_over(id))
 }
 
 fn names_laptop(progress: Progress, fleet: Fleet, id: LaptopId) -> Bool {
@@ -128,17 +129,22 @@ pub fn could_have_happened(fleet: Fleet, progress: Progress) -> Bool {
   conflict_between(fleet, progress) is none
     and progress.done.all((job, booking) => could_be_done(fleet, progress, job, booking))
     and progress.handed.all((person, source) => could_be_handed(progress, person, source))
+    and progress.bought.all(
+      laptop => laptop.set_ups.all(
+        job => progress.done.has(job) and job.set_up_of()?.1 == laptop.model
+      )
+    )
 }
 
 fn could_be_done(fleet: Fleet, progress: Progress, job: Job, booking: Booking) -> Bool {
   is_known = match job {
-    :set_up(person, model) =>
+    :set_up(person, model) | :set_up_again(person, model, _) =>
       fleet.people.has(person) and progress.bought.any(it => it.model == model)
     :hand_over(person) => progress.handed.has(person)
     :wipe(laptop) => fleet.laptops.has(laptop)
   }
 
-  is_in_turn = waits_for(fleet, progress.handed, progress.done, job) is not some(first)
+  is_in_turn = waits_for(fleet, progress.handed, progress, job) is not some(first)
     or (progress.done.get(first) is some(earlier) and earlier.over_at <= booking.start)
   is_known
     and is_in_turn
@@ -149,7 +155,9 @@ fn could_be_done(fleet: Fleet, progress: Progress, job: Job, booking: Booking) -
 
 fn could_be_handed(progress: Progress, person: PersonId, source: Source) -> Bool {
   progress.done.has(:hand_over(person)) and match source {
-    :new(_) => has_one_for(progress.bought, person, source)
+    :new(model) => progress.bought.any(
+      it => it.person == person and it.model == model and it.is_ready_for(person)
+    )
     :used(laptop) => recipient_of(progress.handed, laptop) == person
   }
 }

@@ -58,7 +58,33 @@ pub proof fn no_files_are_passed_on(
 // If my new laptop is still to buy, someone is still to set it up for me.
 pub proof fn what_is_still_to_buy_is_still_to_set_up(plan: Plan, me: PersonId, model: ModelId) {
   require plan.to_buy.get(me) == some(:new(model))
-  claim plan.timetable.slots.has(:set_up(me, model))
+  claim is_still_to_set_up(plan, me, model)
+
+  prove plan.moves.get(me) == some(:new(model))
+  proof nobody_gets_a_laptop_set_up_for_another(plan, me, model)
+}
+
+spec fn is_still_to_set_up(plan: Plan, me: PersonId, model: ModelId) -> Bool {
+  any job, slot in plan.timetable.slots {
+    job.set_up_of() == (me, model) and slot.end <= plan.jobs[:hand_over(me)].start
+  }
+}
+
+// The latest set-up of my new laptop was for me, or one for me is still to come before my handover.
+// Once I have it, it's the first of those.
+pub proof fn nobody_gets_a_laptop_set_up_for_another(plan: Plan, me: PersonId, model: ModelId) {
+  require plan.moves.get(me) == some(:new(model))
+
+  spec is_ready = any laptop in plan.bought {
+    laptop.person == me
+      and laptop.model == model
+      and laptop.set_ups.last() is some(latest)
+      and latest.set_up_of() == (me, model)
+      and plan.progress.done.has(latest)
+  }
+
+  claim is_ready
+    or (is_still_to_set_up(plan, me, model) and not plan.progress.done.has(:hand_over(me)))
 }
 
 // If I'm a technician, I'm never sent to wipe a laptop that's marked as already wiped.
@@ -81,10 +107,10 @@ pub proof fn the_excluded_keep_their_laptops(
 }
 
 // If I can't be disturbed, no technician is sent to me, or sets anything up for me.
-pub proof fn the_excluded_get_no_visit(plan: Plan, me: PersonId, model: ModelId) {
+pub proof fn the_excluded_get_no_visit(plan: Plan, me: PersonId) {
   require plan.fleet.people.get(me) is some(person) and person.standing == :excluded
   claim not plan.timetable.slots.has(:hand_over(me))
-    and not plan.timetable.slots.has(:set_up(me, model))
+    and every job, _ in plan.timetable.slots { not job.is_set_up_for(me) }
 }
 
 // If a laptop was promised to me, nobody else is ever handed it.
@@ -191,7 +217,7 @@ pub proof fn no_technician_is_short_of_time(plan: Plan, job: Job) {
   spec slot = plan.timetable.slots[job]
   spec me = plan.fleet.workshop.technicians[slot.technician]
   claim slot.end - slot.start == match job {
-    :set_up(_, _) => plan.fleet.workshop.timings.set_up
+    :set_up(_, _) | :set_up_again(_, _, _) => plan.fleet.workshop.timings.set_up
     :wipe(_) => plan.fleet.workshop.timings.wipe_start
     :hand_over(_) => plan.fleet.workshop.timings.hand_over
   }

@@ -2,7 +2,7 @@
 // one way to turn a proposal into a Plan, and a Plan is all that the page shows or exports.
 import ./fit { can_be_reused, price_of, suits }
 import ./fleet { Fleet }
-import ./ids { LaptopId, PersonId }
+import ./ids { LaptopId, ModelId, PersonId }
 import ./progress { Bought, Progress, are_same_purchases, has_one_for }
 import ./records { Laptop, Money, Person, Source }
 import ./timetable { Booking, Job, Timetable }
@@ -35,7 +35,7 @@ pub type Plan {
   }
   // No job is done before what it waits for.
   claim every job, _ in @progress.done {
-    if waits_for(@fleet, @moves, @progress.done, job) is some(first) { @progress.done.has(first) }
+    if waits_for(@fleet, @moves, @progress, job) is some(first) { @progress.done.has(first) }
   }
   // The rest is booked from its date on, and no job is at the time of one that its technician did.
   claim every _, slot in @timetable.slots { slot.start >= @progress.start_of_rest(@fleet.workshop) }
@@ -49,6 +49,7 @@ pub type Plan {
   claim every person, source in @moves { @fleet.people.has(person) and @fleet.knows(source) }
   // What was paid stands, and any new laptop that it doesn't cover is still to buy.
   claim are_same_purchases(@bought, @progress.bought)
+  claim every at in 0..@bought.size { @bought[at].set_ups == @progress.bought[at].set_ups }
   claim every person: PersonId { @to_buy.get(person) == unpaid(@moves, @bought, person) }
   // Purchases stay within the budget.
   claim @progress.bought.sum(laptop => laptop.price.units)
@@ -62,12 +63,17 @@ pub type Plan {
   // unless it's marked as already wiped and has no wipe at all.
   claim every person, source in @moves {
     match source {
-      :new(model) => follows(@jobs, :set_up(person, model), :hand_over(person))
+      :new(_) => follows(@jobs, @progress.preparation_of(person, source), :hand_over(person))
       :used(laptop) => follows(@jobs, :wipe(laptop), :hand_over(person))
         or (@fleet.laptops[laptop].is_wiped
           and not @jobs.has(:wipe(laptop))
           and @jobs.has(:hand_over(person)))
     }
+  }
+  // That set-up is of their model, for them. If it's done, it's the latest one of the very laptop
+  // that they get.
+  claim every person, source in @moves {
+    if source is :new(model) { set_up_counts(@progress, @bought, person, model) }
   }
   // No wipe is booked for a laptop that's marked as already wiped.
   claim every id, laptop in @fleet.laptops {
@@ -102,7 +108,9 @@ pub type Plan {
   // There's no job to do but those that the moves call for.
   claim every job, _ in @timetable.slots {
     match job {
-      :set_up(person, model) => @moves.get(person) == some(:new(model))
+      :set_up(person, model) | :set_up_again(person, model, _) => @moves.get(person)
+          == some(:new(model))
+        and job == @progress.preparation_of(person, :new(model))
       :hand_over(person) => @moves.has(person)
       :wipe(id) => @fleet.laptops.has(id) and any person, source in @moves {
         source == :used(id) or @fleet.laptops[id].holder == person
@@ -176,9 +184,7 @@ pub fn approve(
   }
 
   if not keeps_what_is_done(progress, moves, timetable) { fail Breach.redone }
-  if not progress.done.all(
-    (job, _) => progress.has_done(waits_for(fleet, moves, progress.done, job))
-  ) {
+  if not progress.done.all((job, _) => progress.has_done(waits_for(fleet, moves, progress, job))) {
     fail Breach.out_of_turn
   }
 
@@ -188,7 +194,13 @@ pub fn approve(
     fail Breach.bad_time
   }
 
-  if not moves.all((person, source) => is_ready(fleet, jobs, person, source)) {
+  if not moves.all((person, source) => is_ready(fleet, progress, jobs, person, source)) {
+    fail Breach.not_ready
+  }
+
+  if moves.any(
+    (person, source) => source is :new(model) and not set_up_counts(progress, bought, person, model)
+  ) {
     fail Breach.not_ready
   }
 
@@ -214,7 +226,7 @@ pub fn approve(
     fail Breach.promised_to_another
   }
 
-  if not timetable.slots.all((job, _) => is_called_for(fleet, moves, job)) {
+  if not timetable.slots.all((job, _) => is_called_for(fleet, moves, progress, job)) {
     fail Breach.needless_job
   }
 
@@ -268,19 +280,24 @@ fn goes_to_another(moves: Moves, person: PersonId, source: Source) -> Bool {
   source is :used(_) and moves.any((other, theirs) => other != person and theirs == source)
 }
 
-fn is_ready(fleet: Fleet, jobs: Jobs, person: PersonId, source: Source) -> Bool {
+fn is_ready(
+  fleet: Fleet,
+  progress: Progress,
+  jobs: Jobs,
+  person: PersonId,
+  source: Source,
+) -> Bool {
   handover = jobs.get(:hand_over(person)) else return false
-  preparation = jobs.get(preparation_of(person, source))
+  preparation = jobs.get(progress.preparation_of(person, source))
     else return source is :used(id) and fleet.laptops[id].is_wiped
   preparation.over_at <= handover.start
 }
 
-// The job that makes a laptop ready for someone.
-pub fn preparation_of(person: PersonId, source: Source) -> Job {
-  match source {
-    :new(model) => :set_up(person, model)
-    :used(laptop) => :wipe(laptop)
-  }
+fn set_up_counts(progress: Progress, bought: [Bought], person: PersonId, model: ModelId) -> Bool {
+  job = progress.preparation_of(person, :new(model))
+  job.set_up_of() == (person, model)
+    and (not progress.done.has(job)
+      or bought.any(it => it.person == person and it.model == model and it.set_ups.last() == job))
 }
 
 // A laptop that's marked as already wiped needs no wipe. But one that was ticked before it was
@@ -291,12 +308,12 @@ pub fn is_skipped(fleet: Fleet, done: Jobs, job: Job) -> Bool {
 
 // A handover waits for its set-up or wipe, if it has one, and a collected laptop's wipe for that
 // collection.
-pub fn waits_for(fleet: Fleet, moves: Moves, done: Jobs, job: Job) -> Job? {
+pub fn waits_for(fleet: Fleet, moves: Moves, progress: Progress, job: Job) -> Job? {
   match job {
-    :set_up(_, _) => none
+    :set_up(_, _) | :set_up_again(_, _, _) => none
     :hand_over(person) => {
-      preparation = preparation_of(person, try moves.get(person))
-      if is_skipped(fleet, done, preparation) { none } else { preparation }
+      preparation = progress.preparation_of(person, try moves.get(person))
+      if is_skipped(fleet, progress.done, preparation) { none } else { preparation }
     }
     :wipe(laptop) => :hand_over(try fleet.laptops.get(laptop)?.holder)
   }
@@ -318,9 +335,10 @@ pub fn respects(person: Person, given: Source?) -> Bool {
   }
 }
 
-fn is_called_for(fleet: Fleet, moves: Moves, job: Job) -> Bool {
+fn is_called_for(fleet: Fleet, moves: Moves, progress: Progress, job: Job) -> Bool {
   match job {
-    :set_up(person, model) => moves.get(person) == some(:new(model))
+    :set_up(person, model) | :set_up_again(person, model, _) =>
+      moves.get(person) == some(:new(model)) and job == progress.preparation_of(person, :new(model))
     :hand_over(person) => moves.has(person)
     :wipe(id) => {
       laptop = fleet.laptops.get(id) else return false
@@ -330,7 +348,7 @@ fn is_called_for(fleet: Fleet, moves: Moves, job: Job) -> Bool {
   }
 }
 
-pub fn Plan.awaited_by(self, job: Job) -> Job? { waits_for(@fleet, @moves, @progress.done, job) }
+pub fn Plan.awaited_by(self, job: Job) -> Job? { waits_for(@fleet, @moves, @progress, job) }
 
 // What's spent, and what's still to spend.
 pub fn Plan.cost(self) -> Money {

@@ -92,7 +92,9 @@ fn booked_with(jobs: [Job]) -> Timetable {
 fn begun() -> Progress {
   jobs = approve(team, moves, booked()).jobs
   Progress {
-    bought: [Bought { model: big_model, price: 2000, person: eve }],
+    bought: [
+      Bought { model: big_model, price: 2000, person: eve, set_ups: [:set_up(eve, big_model)] },
+    ],
     done: jobs.filter((_, booking) => booking.start < 11 * 60),
     handed: Map.of_pairs([(eve, big)]),
   }
@@ -127,6 +129,19 @@ test "a job can't be done while what it waits for isn't" {
   expect approve(team, moves, timetable, progress: progress) fails :out_of_turn
 }
 
+test "a handover can't rest on a set-up whose laptop has been set up for someone else since" {
+  var progress = begun()
+  progress.bought[0].set_ups.push(:set_up(ana, big_model))
+  progress.done[:set_up(ana, big_model)] = Booking {
+    technician: "Lee",
+    start: 0,
+    end: 1,
+    over_at: 1,
+  }
+
+  expect approve(team, moves, the_rest(), progress: progress) fails :out_of_turn
+}
+
 test "the rest can't be before its date, or at the same time as a done job" {
   later = Progress { ..begun(), rest_from: team.workshop.date_of(1) }
   expect approve(team, moves, the_rest(), progress: later) fails :bad_time
@@ -156,6 +171,7 @@ test "every job has to be one that a move calls for" {
     :set_up(ana, big_model),
     :hand_over(ana),
     :set_up(sal, big_model),
+    :set_up_again(eve, big_model, 2),
     :set_up(eve, model_named(team, "Small")),
     :wipe(laptop_tagged(stocked, "Spare")),
     :hand_over(PersonId(99)),

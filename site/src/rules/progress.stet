@@ -1,13 +1,21 @@
 // What has happened so far in a rollout. It's kept apart from the fleet, which stays as it was
 // entered, so that no edit can reach it.
+import json { Json }
+import ./earlier_progress { ProgressV1, upgraded }
 import ./ids { ModelId, PersonId }
-import ./plan { Jobs, Moves, preparation_of }
+import ./plan { Jobs, Moves }
 import ./records { Money, Price, Source }
 import ./timetable { Booking, Job }
 import ./workshop { Name, StartDate, Workshop, minutes_per_day }
 
 // A laptop that has been paid for. `person` is who it's meant for, or none if it's spare.
-pub data Bought { model: ModelId, price: Price, person: PersonId? = none }
+// `set_ups` has those that were done on it, in the order in which they were ticked.
+pub data Bought { model: ModelId, price: Price, person: PersonId? = none, set_ups: List<Job> = [] }
+
+// Only its latest set-up counts.
+pub fn Bought.is_ready_for(self, person: PersonId) -> Bool {
+  @set_ups.last() is some(latest) and latest.is_set_up_for(person)
+}
 
 pub data Progress {
   bought: List<Bought> = [],
@@ -26,6 +34,11 @@ pub data Progress {
   is_settled: Bool = false,
 }
 
+pub Progress is Json {
+  version = 2
+  fn upgrade(take earlier: ProgressV1) -> Progress { upgraded(earlier) }
+}
+
 pub fn Progress.is_empty(self) -> Bool {
   @bought.is_empty() and @done.is_empty() and @rest_from is none
 }
@@ -36,12 +49,38 @@ pub fn Progress.has_done(self, job: Job?) -> Bool { @done.has(job else return tr
 // Someone's set-up keeps its time even if it's now of another model.
 pub fn Progress.appointment_for(self, job: Job) -> Booking? {
   if @appointments.get(job) is some(booking) { return booking }
-  :set_up(person, _) = job else return none
+  (person, _) = try job.set_up_of()
   for other, booking in @appointments {
-    if other is :set_up(theirs, _) and theirs == person { return booking }
+    if other.is_set_up_for(person) { return booking }
   }
 
   none
+}
+
+// The job that makes a laptop ready for someone. For a new one, that's a done set-up that still
+// counts, or else a fresh one.
+pub fn Progress.preparation_of(self, person: PersonId, source: Source) -> Job {
+  match source {
+    :new(model) => @standing_set_up(person, model) else @fresh_set_up(person, model)
+    :used(laptop) => :wipe(laptop)
+  }
+}
+
+// An untick can leave two laptops ready for one person, who then keeps the one that's theirs.
+fn Progress.standing_set_up(self, person: PersonId, model: ModelId) -> Job? {
+  ready = @bought.filter(it => it.model == model and it.is_ready_for(person))
+  (try ready.min_by(it => it.person != person)).set_ups.last()
+}
+
+fn Progress.fresh_set_up(self, person: PersonId, model: ModelId) -> Job {
+  if not @done.has(:set_up(person, model)) { return :set_up(person, model) }
+  for number in 2..=@done.size {
+    if not @done.has(:set_up_again(person, model, number)) {
+      return :set_up_again(person, model, number)
+    }
+  }
+
+  :set_up_again(person, model, @done.size + 1)
 }
 
 // The first minute at which an undone job may be booked.
@@ -67,49 +106,45 @@ pub fn has_one_for(bought: [Bought], person: PersonId, source: Source) -> Bool {
   bought.any(laptop => laptop.person == person and source == :new(laptop.model))
 }
 
-// The bought laptops, each with whoever gets it under these moves. If there are too few of a model,
-// they go to those who have had one, then to those whose set-up is done, and then to those whom
-// they were meant for.
+// The bought laptops, each with whoever gets it under these moves. One that's ready for someone
+// goes to them. If there are too few of a model, the rest go first to those whom they were meant
+// for. Nobody undoes another's set-up while a laptop that has had none is spare.
 pub fn Progress.shared_out(self, moves: Moves) -> List<Bought> {
   claim are_same_purchases(result, @bought)
+  claim every at in 0..result.size { result[at].set_ups == @bought[at].set_ups }
 
-  var owed = @first_in_line(moves), shared = @bought
-  for edit laptop in shared {
-    if laptop.person is some(person) and owed.get(person) == laptop.model {
-      owed.swap_remove(person)
-    } else {
-      laptop.person = none
-    }
-  }
+  var shared = @bought
+  for edit laptop in shared { laptop.person = none }
 
-  for person, model in owed {
-    spare = shared.find_where(laptop => laptop.person is none and laptop.model == model)
-      else panic("there's a laptop for everyone in line")
-    shared[spare].person = person
+  for (person, model) in @line_for_laptops(moves) {
+    free =
+      positions_of(shared).filter(at => shared[at].person is none and shared[at].model == model)
+    chosen = free.min_by(at => {
+      laptop = @bought[at]
+      (not laptop.is_ready_for(person), not laptop.set_ups.is_empty(), laptop.person != person)
+    })
+
+    shared[chosen else continue].person = person
   }
 
   shared
 }
 
-// As many of each model's recipients as there are bought laptops of it.
-fn Progress.first_in_line(self, moves: Moves) -> Map<PersonId, ModelId> {
-  var left = Map<ModelId, Int>(), chosen = Map<PersonId, ModelId>()
-  for laptop in @bought { left.increment(laptop.model) }
+fn positions_of(bought: [Bought]) -> List<Size> { List<Size>.filled_by(bought.size, at => at) }
 
-  line = moves.keys().sorted_by(
-    id => (
-      not @handed.has(id),
-      not @done.has(preparation_of(id, moves[id])),
-      not has_one_for(@bought, id, moves[id]),
+// Everyone who gets a new laptop, in the order in which they choose from those that are bought.
+fn Progress.line_for_laptops(self, moves: Moves) -> List<(PersonId, ModelId)> {
+  line = moves.filter_map((person, source) => if source is :new(model) {
+    some((person, model))
+  } else {
+    none
+  })
+
+  line.sorted_by(((person, model)) => {
+    (
+      @standing_set_up(person, model) is none,
+      not has_one_for(@bought, person, :new(model)),
+      not @bought.any(it => it.person == person and it.model == model and it.set_ups.is_empty()),
     )
-  )
-
-  for person in line {
-    if moves[person] is :new(model) and (left.get(model) else 0) > 0 {
-      left[model] -= 1
-      chosen[person] = model
-    }
-  }
-
-  chosen
+  })
 }

@@ -29,7 +29,8 @@ pub fn after_edit(take progress: Progress, before: Fleet, after: Fleet) -> Progr
 
   // The id of someone who has gone may be used again, and their appointment mustn't go with it.
   progress.appointments.retain((job, _) => match job {
-    :set_up(person, _) | :hand_over(person) => after.people.has(person)
+    :set_up(person, _) | :set_up_again(person, _, _) | :hand_over(person) =>
+      after.people.has(person)
     :wipe(laptop) => after.laptops.has(laptop)
   })
 
@@ -113,14 +114,22 @@ pub fn tick(plan: Plan, job: Job) -> Progress {
 
   claim if succeeds { keeps_purchases(plan.progress, result) }
 
+  // A set-up becomes the latest one of a bought laptop that's meant for its person.
+  claim if succeeds and job.set_up_of() is some((person, _)) {
+    any laptop in result.bought { laptop.person == person and laptop.set_ups.last() == job }
+  }
+
   if not can_tick(plan, job) { fail Refusal.out_of_turn }
   var next = carried_forward(plan)
   next.done[job] = plan.jobs[job]
   next.appointments = appointments_in(plan, next.done)
   if job is :hand_over(person) { next.handed[person] = plan.moves[person] }
+  if job.set_up_of() is some((person, _)) {
+    buy_for(edit next.bought, plan, person)
+    own = next.bought.find_where(it => it.person == person) else panic("their laptop is bought")
+    next.bought[own].set_ups.push(job)
+  }
 
-  // A handover buys its laptop only if the one that was set up has since gone to someone else.
-  if job is :set_up(person, _) | :hand_over(person) { buy_for(edit next.bought, plan, person) }
   next
 }
 
@@ -142,6 +151,13 @@ pub fn untick(plan: Plan, job: Job) -> Progress {
   if next.renamed.swap_remove(job) is some(name)
       and edit next.appointments.get(job) is some(booking) {
     booking.technician = name
+  }
+
+  for edit laptop in next.bought { laptop.set_ups.retain(other => other != job) }
+
+  // A set-up that no longer counted just goes, and any fresh one keeps its own time.
+  if job.set_up_of() is some((person, _)) and plan.awaited_by(:hand_over(person)) != job {
+    next.appointments.swap_remove(job)
   }
 
   if job is :hand_over(person) {

@@ -4,11 +4,26 @@ import ./workshop {
   JobMinutes, Name, Technician, Timings, Workshop, day_of, minute_of, minutes_per_day,
 }
 
-pub type Job = set_up(PersonId, ModelId) | wipe(LaptopId) | hand_over(PersonId)
+// Someone may need several set-ups of one model, and the later ones are numbered from 2.
+pub type Job =
+  | set_up(PersonId, ModelId)
+  | wipe(LaptopId)
+  | hand_over(PersonId)
+  | set_up_again(PersonId, ModelId, Int)
+
+// This is none unless it's a set-up, whether a first one or not.
+pub fn Job.set_up_of(self) -> (PersonId, ModelId)? {
+  match self {
+    :set_up(person, model) | :set_up_again(person, model, _) => (person, model)
+    :wipe(_) | :hand_over(_) => none
+  }
+}
+
+pub fn Job.is_set_up_for(self, person: PersonId) -> Bool { @set_up_of()?.0 == person }
 
 pub fn Job.minutes(self, timings: Timings) -> JobMinutes {
   match self {
-    :set_up(_, _) => timings.set_up
+    :set_up(_, _) | :set_up_again(_, _, _) => timings.set_up
     :wipe(_) => timings.wipe_start
     :hand_over(_) => timings.hand_over
   }
