@@ -1,5 +1,7 @@
 # Reviews
 
+Bugs 1 to 6 below have since been mended, and so has the new laptop that could be handed over without being set up. The other points for the owner stay, and are under Limits in README.md.
+
 ## 8 January 2027, of 2276cae
 
 I drove the built page in Chromium with real clicks and keys. I tried imports of both kinds, odd names and prices, dates typed key by key, double clicks, two tabs, full storage, a copy that was cut short, replacing work and getting it back, a wipe over a weekend, the printed purchases, and fleets of 300 and 600. At 600, an edit took 5 to 8 seconds and the budget chart 34.
