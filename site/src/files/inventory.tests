@@ -297,3 +297,20 @@ test "every cell that's filled in makes a difference, or is refused, or is named
       or (news[at].0 != "" and warned.contains(news[at].0))
   }
 }
+
+test "rows that ditto marks swallow get a warning, whichever column they're in"
+    with Intl = messages.English {} {
+  at = each(0..3)
+  var rows: List<List<Text>> = [
+    ["Person", "Role"],
+    ["Kit", "Sales"],
+    ["Lou", "Sales"],
+    ["Max", "Sales"],
+  ]
+  for line, edit row in rows { row.insert(at, ["Team", "North", "\"", "\""][line]) }
+
+  sheet = rows.map(row => row.join("\t")).join("\n")
+  expect with_rows(office(0), sheet).people.size == 3 + 2
+  expect warnings(sheet)
+    .any(it => it.starts_with("Quotes on line 3 made one cell of several lines"))
+}
