@@ -107,12 +107,21 @@ pub fn warnings(text: Str) -> List<Text> fails Unreadable {
 
   nameless = sheet.rows.filter(row => not row.fills(["Person"]) and row.fills(person_columns))
   if not nameless.is_empty() {
-    lines = words.some_of(nameless.map(row => "{row.line}"))
-    noun = if nameless.size == 1 { "line" } else { "lines" }
-    found.push("A row with no Person is stock, so Role and Urgent were left out of {noun} {lines}.")
+    lines = name_lines(nameless.map(row => row.line))
+    found.push("A row with no Person is stock, so Role and Urgent were left out of {lines}.")
+  }
+
+  if not sheet.run_on_lines.is_empty() {
+    found.push(
+      "Quotes on {name_lines(sheet.run_on_lines)} made one cell of several lines. If they're ditto marks, some rows were left out."
+    )
   }
 
   found
+}
+
+fn name_lines(numbers: [Int]) -> Text {
+  "{if numbers.size == 1 { "line" } else { "lines" }} {words.some_of(numbers.map(it => "{it}"))}"
 }
 
 fn add_row(edit fleet: Fleet, row: Row) {
@@ -155,7 +164,10 @@ fn add_person(edit fleet: Fleet, row: Row) -> PersonId {
 
 // The cells are trimmed, and are listed under their names in `all_columns`.
 data Row { line: Int, cells: Map<Text, Text> }
-data Sheet { headings: List<Text>, rows: List<Row> }
+data Sheet { headings: List<Text>, rows: List<Row>, run_on_lines: List<Int> }
+
+// `runs_on` is true if a quoted cell has a line break in it.
+data Line { number: Int, cells: List<Text>, runs_on: Bool }
 
 fn column_named(heading: Str) -> Text? {
   all_columns.first_where(column => column.equals_no_case_ascii(heading))
@@ -166,13 +178,14 @@ fn read_sheet(text: Str) -> Sheet fails Unreadable {
     fail Unreadable { message: "That can't be read as a table: {error}." }
   }
 
-  (_, headings) = lines.first() else fail Unreadable { message: "There are no headings." }
+  headings = lines.first()?.cells else fail Unreadable { message: "There are no headings." }
   columns = headings.map(heading => column_named(heading))
   check_columns(columns)
 
   var rows = List<Row>()
-  for (line, cells) in lines[1..] {
-    var row = Row { line, cells: Map() }
+  for line in lines[1..] {
+    cells = line.cells
+    var row = Row { line: line.number, cells: Map() }
     for index, column in columns { row.cells[column else continue] = cells.get(index) else "" }
 
     if cells[min(cells.size, columns.size)..].any(cell => not cell.is_empty()) {
@@ -196,16 +209,19 @@ fn read_sheet(text: Str) -> Sheet fails Unreadable {
     if is_filled { rows.push(row) }
   }
 
-  Sheet { headings, rows }
+  Sheet { headings, rows, run_on_lines: lines.filter(it => it.runs_on).map(it => it.number) }
 }
 
-// Each line's number, and its cells.
-fn read_lines(text: Str) -> List<(Int, List<Text>)> {
+fn read_lines(text: Str) -> List<Line> {
   separator = csv.guess_separator(text)
   repaired = csv.repair(text, separator, leniency: csv.Leniency { quotes: :allow_bare })
-  var reader = csv.reader(repaired, separator), lines = List<(Int, List<Text>)>()
+  var reader = csv.reader(repaired, separator), lines = List<Line>()
   while reader.next() {
-    lines.push((reader.line, reader.row.map(cell => "{unicode.trim(csv.unescape_formula(cell))}")))
+    lines.push(Line {
+      number: reader.line,
+      cells: reader.row.map(cell => "{unicode.trim(csv.unescape_formula(cell))}"),
+      runs_on: reader.row.any(cell => cell.has('\n')),
+    })
   }
 
   lines
