@@ -1,5 +1,5 @@
 import test_tabs { css, open_tab }
-import ./rules/fixtures { office }
+import ./rules/fixtures { two_model_office }
 import ./views/screens { Screen }
 import ./pages { headline, open_begun, open_with, saved_text, wait_for_plan }
 
@@ -54,7 +54,7 @@ test "the page says so if the saved progress doesn't fit its fleet" {
 }
 
 test "every screen fits a phone" {
-  tab = if each(false, true) { open_begun() } else { open_with(office(2000)) }
+  tab = if each(false, true) { open_begun() } else { open_with(two_model_office(2000)) }
   tab.resize(360, 800)
   for screen in Screen.all {
     tab.click(screen.label)
@@ -64,7 +64,7 @@ test "every screen fits a phone" {
 
 test "no run of clicks and typing breaks a screen" {
   set_time_limit(5m)
-  tab = open_with(office(2000))
+  tab = open_with(two_model_office(2000))
   tab.click(each(Screen.all).label)
   tab.run_random_steps(25)
 }

@@ -2,13 +2,13 @@ import ./planner/planner { make_plan }
 import ./planner/random_fleets { each_fleet }
 import ./rollouts { begin, plan_of }
 import ./rules/fixtures {
-  cupboard, laptop_tagged, march_office, monday, office, person_named, set_wiped,
+  cupboard, laptop_tagged, monday, one_model_office, person_named, set_wiped, two_model_office,
 }
 import ./rules/workshop { Technician, on_the_hour }
 
 // Ana is promised laptop 2, which is Eve's, and Sal is promised laptop 3, which is Ana's.
 fn good_copy() -> Text {
-  var team = office(2000)
+  var team = two_model_office(2000)
   team.set_standing(person_named(team, "Ana"), :promised(:used(laptop_tagged(team, "Eve-1"))))
   team.set_standing(person_named(team, "Sal"), :promised(:used(laptop_tagged(team, "Ana-1"))))
   team.save_technician(none, Technician { name: "Lee", from: on_the_hour(9), to: on_the_hour(13) })
@@ -66,7 +66,7 @@ test repeat_after_replacing {
 
 // Eve has the Big, Ana has E1, and A1 is still to be wiped.
 fn begun_copy() -> Text {
-  var rollout = begin(march_office())
+  var rollout = begin(one_model_office())
   rollout.tick_first(4)
   json.encode(rollout.saved)
 }

@@ -2,7 +2,7 @@
 import json
 import test_tabs { BrowserTab, becomes_true, css, in_row, open_blank_tab }
 import ./document { Document }
-import ./rules/fixtures { march_office }
+import ./rules/fixtures { one_model_office }
 import ./rules/fleet { Fleet }
 
 pub fn open_with(team: Fleet) -> BrowserTab {
@@ -64,7 +64,7 @@ pub const first_three = [
 ]
 
 // The office with Monday morning's three jobs ticked, as the ticket's case 1 leaves it.
-pub fn open_begun(team: Fleet = march_office()) -> BrowserTab {
+pub fn open_begun(team: Fleet = one_model_office()) -> BrowserTab {
   tab = open_with(team)
   go_to(tab, "Work sheets")
   for box in first_three { tab.click(box) }

@@ -1,14 +1,14 @@
 import json
 import test_tabs { BrowserTab, css, open_tab }
 import ./pages { headline, open_with, wait_for_plan }
-import ./rules/fixtures { add_person, laptop_tagged, office, person_named }
+import ./rules/fixtures { add_person, laptop_tagged, person_named, two_model_office }
 import ./rules/records { Laptop }
 import ./rules/specs { Needs }
 
 with test_tabs
 
 test "a change says who gained or lost, and can be undone and redone" {
-  tab = open_with(office(2000))
+  tab = open_with(two_model_office(2000))
   expect tab.is_disabled("Undo")
   tab.type("Budget", "900")
   tab.press("enter")
@@ -24,7 +24,7 @@ test "a change says who gained or lost, and can be undone and redone" {
 }
 
 test "the keyboard undoes and redoes" {
-  tab = open_with(office(2000))
+  tab = open_with(two_model_office(2000))
   tab.click("Pin chain 1")
   tab.press("ctrl+z")
   expect tab.count(css(".decision")) == 0
@@ -33,7 +33,7 @@ test "the keyboard undoes and redoes" {
 }
 
 test "of two quick changes, the plan follows the later" {
-  tab = open_with(office(2000))
+  tab = open_with(two_model_office(2000))
   for budget in ["0", "900"] {
     tab.type("Budget", budget)
     tab.press("enter")
@@ -43,7 +43,7 @@ test "of two quick changes, the plan follows the later" {
 }
 
 test "two tabs keep each other's changes, and neither can undo the other's" {
-  first = open_with(office(2000))
+  first = open_with(two_model_office(2000))
   second = open_tab("/")
   wait_for_plan(second)
   first.click("Open Ana")
@@ -56,7 +56,7 @@ test "two tabs keep each other's changes, and neither can undo the other's" {
 }
 
 test "undoing a switch of fleets never shows the other fleet's chains" {
-  tab = open_with(office(2000))
+  tab = open_with(two_model_office(2000))
   tab.click("More")
   tab.click("Load the example")
   tab.click("Replace")
@@ -71,7 +71,7 @@ test "undoing a switch of fleets never shows the other fleet's chains" {
 
 // Eve's laptop goes to Ana in a chain, and the promise to Mo can't be kept.
 fn office_with_promises(is_pinned: Bool) -> Fleet {
-  var team = office(2000)
+  var team = two_model_office(2000)
   add_person(edit team, "Mo", Needs { system: :mac }, none)
   team.set_standing(person_named(team, "Mo"), :promised_any)
   if is_pinned {
@@ -113,7 +113,7 @@ test "nothing that an outdated plan offers can change the fleet" {
 
 // A tab that's frozen, or in the browser's back/forward cache, isn't told of another tab's save.
 test "a tab that missed another's change doesn't erase it" {
-  tab = open_with(office(2000))
+  tab = open_with(two_model_office(2000))
   for budget in ["1000", "900"] {
     tab.type("Budget", budget)
     tab.press("enter")
@@ -131,7 +131,7 @@ test "a tab that missed another's change doesn't erase it" {
     tab.type("Role", "Eve's role")
   }
 
-  var theirs = office(1000)
+  var theirs = two_model_office(1000)
   add_person(edit theirs, "Newt", Needs {}, none)
   tab.store(:local, "hand-me-downs", json.encode(Document { fleet: theirs }), is_heard: false)
   tab.click(last_click)
@@ -153,7 +153,7 @@ fn ask_for(tab: BrowserTab, way: Replacement) {
       tab.add_file(
         "plan.json",
         "application/json",
-        json.encode(Document { fleet: office(0) }).bytes,
+        json.encode(Document { fleet: two_model_office(0) }).bytes,
       )
       tab.type(css("input[type=file]"), "plan.json")
     }
@@ -170,7 +170,7 @@ fn ask_for(tab: BrowserTab, way: Replacement) {
 
 test "saved work is replaced only if someone agrees, whichever way that's asked for" {
   set_time_limit(120s)
-  saved = json.encode(Document { fleet: office(2000), is_example: each(false, true) })
+  saved = json.encode(Document { fleet: two_model_office(2000), is_example: each(false, true) })
   tab = open_tab("/")
   tab.store(:local, "hand-me-downs", saved)
   wait_for_plan(tab)

@@ -1,11 +1,11 @@
 import test_tabs { css }
 import ../pages { cells, open_with }
-import ../rules/fixtures { add_spare, office, with_memory }
+import ../rules/fixtures { add_spare, two_model_office, with_memory }
 
 with test_tabs
 
 test "each laptop's row says where it is and where it ends up, and the totals agree" {
-  var team = office(2000)
+  var team = two_model_office(2000)
   for tag in ["X-1", "X-2"] { add_spare(edit team, tag, with_memory(2)) }
   tab = open_with(team)
   tab.click("Laptops")
@@ -16,7 +16,7 @@ test "each laptop's row says where it is and where it ends up, and the totals ag
 }
 
 test "a laptop that's added for someone frees the one that they had" {
-  tab = open_with(office(0))
+  tab = open_with(two_model_office(0))
   tab.click("Laptops")
   tab.click("Add a laptop")
   tab.type("Asset tag", "Eve-2")
@@ -30,7 +30,7 @@ test "a laptop that's added for someone frees the one that they had" {
 }
 
 test "a laptop that's marked faulty is retired, and not passed on" {
-  tab = open_with(office(9000))
+  tab = open_with(two_model_office(9000))
   tab.click("Laptops")
   tab.click("Eve-1")
   tab.click("Faulty: replace it, and don't pass it on")

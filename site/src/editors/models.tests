@@ -1,11 +1,11 @@
 import test_tabs { css }
 import ../pages { cells, headline, open_with }
-import ../rules/fixtures { office }
+import ../rules/fixtures { two_model_office }
 
 with test_tabs
 
 test "a cheaper model that's added is the one that's bought" {
-  tab = open_with(office(1500))
+  tab = open_with(two_model_office(1500))
   tab.click("Models")
   tab.click("Add a model")
   tab.type("Name", " Bargain ")
@@ -22,7 +22,7 @@ test "a cheaper model that's added is the one that's bought" {
 }
 
 test "a form with a mistake stays open and says what's wrong" {
-  tab = open_with(office(1500))
+  tab = open_with(two_model_office(1500))
   tab.click("Models")
   tab.click("Add a model")
   tab.type("Price (USD)", "-1")
@@ -38,7 +38,7 @@ test "a form with a mistake stays open and says what's wrong" {
 }
 
 test "a model can be saved as it is, or removed" {
-  tab = open_with(office(2000))
+  tab = open_with(two_model_office(2000))
   tab.click("Models")
   tab.click("Big")
   tab.click("Save")

@@ -1,18 +1,18 @@
 import test_tabs { css }
 import ../pages { cells, open_with }
-import ../rules/fixtures { office, person_named }
+import ../rules/fixtures { person_named, two_model_office }
 
 with test_tabs
 
 test "each person's row says what they have, what's wrong and what they get" {
-  tab = open_with(office(800))
+  tab = open_with(two_model_office(800))
   tab.click("People")
   expect cells(tab, "Sal") == "Sal|Sal's role|Sal-1 (Old 4)|Low memory|New laptop|a new Small"
   expect cells(tab, "Eve") == "Eve|Eve's role|Eve-1 (Old 16)|Low memory|Still waiting|"
 }
 
 test "a new starter needs a role, and comes first if they're urgent" {
-  tab = open_with(office(2000))
+  tab = open_with(two_model_office(2000))
   tab.click("People")
   tab.click("Add a person")
   tab.type("Name", "Newt")
@@ -25,7 +25,7 @@ test "a new starter needs a role, and comes first if they're urgent" {
 }
 
 test "renaming someone keeps them excluded" {
-  var team = office(2000)
+  var team = two_model_office(2000)
   team.set_standing(person_named(team, "Ana"), :excluded)
   tab = open_with(team)
   tab.click("People")
@@ -37,7 +37,7 @@ test "renaming someone keeps them excluded" {
 }
 
 test "when someone leaves, their laptop goes to the next person from stock" {
-  tab = open_with(office(0))
+  tab = open_with(two_model_office(0))
   tab.click("People")
   tab.click("Eve")
   tab.click("Edit")

@@ -1,11 +1,11 @@
 import test_tabs
 import ../pages { cells, open_with }
-import ../rules/fixtures { office }
+import ../rules/fixtures { two_model_office }
 
 with test_tabs
 
 test "every need of a new role is saved, and is there when it's opened again" {
-  tab = open_with(office(0))
+  tab = open_with(two_model_office(0))
   tab.click("Roles")
   tab.click("Add a role")
   tab.type("Name", "Artist")
@@ -22,7 +22,7 @@ test "every need of a new role is saved, and is there when it's opened again" {
 }
 
 test "lowering a role's needs means that its people no longer need anything" {
-  tab = open_with(office(0))
+  tab = open_with(two_model_office(0))
   tab.click("Roles")
   expect cells(tab, "Eve's role") == "Eve's role|32 GB memory|1|1"
   tab.click("Eve's role")
@@ -32,7 +32,7 @@ test "lowering a role's needs means that its people no longer need anything" {
 }
 
 test "a role that someone has can't be removed" {
-  tab = open_with(office(0))
+  tab = open_with(two_model_office(0))
   tab.click("Roles")
   tab.click("Eve's role")
   tab.click("Remove")

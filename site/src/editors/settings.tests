@@ -1,11 +1,11 @@
 import test_tabs { BrowserTab, css }
 import ../pages { cells, headline, open_with, wait_for_plan }
-import ../rules/fixtures { office }
+import ../rules/fixtures { two_model_office }
 
 with test_tabs
 
 fn open_settings() -> BrowserTab {
-  tab = open_with(office(2000))
+  tab = open_with(two_model_office(2000))
   tab.click("Time and settings")
   tab
 }

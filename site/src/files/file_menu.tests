@@ -1,6 +1,6 @@
 import test_tabs { BrowserTab, css, open_blank_tab }
 import ../pages { headline, open_with, wait_for_plan }
-import ../rules/fixtures { office }
+import ../rules/fixtures { two_model_office }
 
 with test_tabs
 
@@ -10,7 +10,7 @@ fn open_file(tab: BrowserTab, text: Str) {
 }
 
 test "a saved copy brings back the fleet and its promises" {
-  tab = open_with(office(2000))
+  tab = open_with(two_model_office(2000))
   tab.click("Pin chain 1")
   tab.click("Save a copy")
   tab.click("More")
@@ -24,16 +24,16 @@ test "a saved copy brings back the fleet and its promises" {
 }
 
 test "a file in which someone holds two laptops, or that isn't JSON, is refused" {
-  tab = open_with(office(2000))
-  good = json.encode(Document { fleet: office(0) })
+  tab = open_with(two_model_office(2000))
+  good = json.encode(Document { fleet: two_model_office(0) })
   open_file(tab, each("hello", good.replace(`"holder":2`, `"holder":1`)))
   expect tab.is_visible("That isn't a copy that this page saved, or it has been damaged.")
   expect tab.is_disabled("Undo")
 }
 
 test "a file in which two laptops have one tag is refused, and the plan stays" {
-  tab = open_with(office(2000))
-  open_file(tab, json.encode(Document { fleet: office(0) }).replace("Ana-1", "Eve-1"))
+  tab = open_with(two_model_office(2000))
+  open_file(tab, json.encode(Document { fleet: two_model_office(0) }).replace("Ana-1", "Eve-1"))
   expect tab.is_visible(
     "That copy has “Eve-1” twice. Change one in a text editor, and open it again."
   )
@@ -41,13 +41,13 @@ test "a file in which two laptops have one tag is refused, and the plan stays" {
 }
 
 test "a file in which a technician's hours run backward is refused" {
-  tab = open_with(office(2000))
-  open_file(tab, json.encode(Document { fleet: office(0) }).replace("17:00", "08:00"))
+  tab = open_with(two_model_office(2000))
+  open_file(tab, json.encode(Document { fleet: two_model_office(0) }).replace("17:00", "08:00"))
   expect tab.is_visible("That isn't a copy that this page saved, or it has been damaged.")
 }
 
 test "starting again asks first" {
-  tab = open_with(office(2000))
+  tab = open_with(two_model_office(2000))
   tab.click("More")
   tab.click("Start with an empty fleet")
   tab.click("Cancel")
@@ -55,15 +55,15 @@ test "starting again asks first" {
 }
 
 test "opening a copy of what's already here keeps its plan" {
-  tab = open_with(office(2000))
-  open_file(tab, json.encode(Document { fleet: office(2000) }))
+  tab = open_with(two_model_office(2000))
+  open_file(tab, json.encode(Document { fleet: two_model_office(2000) }))
   tab.click("Replace")
   expect headline(tab) == "1 new laptop helps 3 of 3 people"
 }
 
 // The page's first version would have opened this, and kept it in the browser.
 fn with_a_tag_twice() -> Text {
-  json.encode(Document { fleet: office(0) }).replace("Ana-1", "Eve-1")
+  json.encode(Document { fleet: two_model_office(0) }).replace("Ana-1", "Eve-1")
 }
 
 fn open_on(saved: Str) -> BrowserTab {
@@ -103,7 +103,7 @@ test "whatever couldn't be read can still be downloaded, whatever is done next" 
 }
 
 test "that download isn't offered if everything could be read" {
-  tab = open_with(office(0))
+  tab = open_with(two_model_office(0))
   tab.click("More")
   expect tab.is_visible("Load the example")
   expect not tab.is_visible("Download the work that couldn't be read")

@@ -2,14 +2,14 @@ import json
 import test_tabs { BrowserTab, css, open_tab }
 import ../document { read_copy }
 import ../pages { cells, decisions, headline, import_people, open_with, saved_text, wait_for_plan }
-import ../rules/fixtures { laptop_tagged, office, person_named, plain_office }
+import ../rules/fixtures { laptop_tagged, one_model_office, person_named, two_model_office }
 import ../rules/fleet { Fleet }
 import ../rules/records { Laptop }
 
 with test_tabs
 
 fn open_import() -> BrowserTab {
-  tab = open_with(office(0))
+  tab = open_with(two_model_office(0))
   tab.click("People")
   tab.click("Import")
   tab
@@ -96,7 +96,7 @@ test "the pasted rows are still there if a replacement is declined" {
 const respelled_office = ["SAL,Sal's role,S1,4", "ana,Ana's role,A1,8", "Eve,Eve's role,e1,16"]
 
 fn office_with_decisions() -> Fleet {
-  var team = plain_office()
+  var team = one_model_office()
   team.set_standing(person_named(team, "Sal"), :excluded)
   team.set_standing(person_named(team, "Ana"), :promised(:used(laptop_tagged(team, "E1"))))
   team
@@ -125,7 +125,7 @@ test "a promise outlasts its laptop's tag, an exclusion goes with its person, an
 }
 
 test "what another tab decides while the page is asking is kept too" {
-  tab = open_with(plain_office())
+  tab = open_with(one_model_office())
   import_people(tab, respelled_office, replaces: true)
   theirs = json.encode(Document { fleet: office_with_decisions() })
   tab.store(:local, "hand-me-downs", theirs, is_heard: each(true, false))
@@ -142,7 +142,7 @@ fn import_sheet(tab: BrowserTab, sheet: Str) {
 
 // The ticket's case 3.
 test "a row that says something about a laptop, but has no tag, is refused" {
-  tab = open_with(plain_office())
+  tab = open_with(one_model_office())
   before = saved_text(tab)
   import_sheet(
     tab,
@@ -152,7 +152,7 @@ test "a row that says something about a laptop, but has no tag, is refused" {
 }
 
 test "a no or a blank in such a row changes nothing" {
-  var team = plain_office()
+  var team = one_model_office()
   e1 = laptop_tagged(team, "E1")
   team.save_laptop(e1, Laptop { ..team.laptops[e1], is_faulty: each(false, true) })
   tab = open_with(team)
@@ -162,13 +162,13 @@ test "a no or a blank in such a row changes nothing" {
 }
 
 test "a cell under a blank heading is refused" {
-  tab = open_with(plain_office())
+  tab = open_with(one_model_office())
   import_sheet(tab, "Person,Role,\nEve,Eve's role,faulty")
   expect tab.has_text(css("dialog"), "Line 2: “faulty” has no heading.")
 }
 
 test "the page says that a role or an urgency was left out of a row with no person" {
-  tab = open_with(plain_office())
+  tab = open_with(one_model_office())
   laptop = "Old,2027,Windows,Standard,4,256"
   import_sheet(
     tab,

@@ -3,13 +3,13 @@ import random
 import ../example { example_fleet }
 import ../planner/random_fleets { varied_fleet }
 import ../rules/fixtures {
-  cupboard, empty_fleet, laptop_tagged, monday, office, person_named, set_wiped,
+  cupboard, empty_fleet, laptop_tagged, monday, person_named, set_wiped, two_model_office,
 }
 
 const header = "Person,Role,Tag,Model,Year,System,Processor,Memory,Storage"
 
 fn problem_in(sheet: Str) -> Text {
-  team = office(0)
+  team = two_model_office(0)
   _ = with_rows(team, sheet) catch problem { return problem.message }
   "none"
 }
@@ -39,7 +39,7 @@ test "rows can be pasted from a spreadsheet, with their columns in any order" {
 }
 
 test "someone who is known keeps what the sheet doesn't mention" {
-  var team = office(0)
+  var team = two_model_office(0)
   eve = person_named(team, "Eve")
   team.save_person(eve, Person { ..team.people[eve], is_urgent: true, standing: :promised_any })
   updated = with_rows(team, "{header}\nEve,Eve's role,Eve-1,Old 16,2024,Windows,Standard,32,256")
@@ -82,15 +82,17 @@ test "a name isn't cut short at a comma" {
 }
 
 test "a row that has only been filled down with no is as good as a blank one" {
-  expect with_rows(office(0), "Person,Role,Urgent,Faulty\nEve,Eve's role,no,N\n,,no,false")
-    == office(0)
+  expect with_rows(
+    two_model_office(0),
+    "Person,Role,Urgent,Faulty\nEve,Eve's role,no,N\n,,no,false",
+  ) == two_model_office(0)
   expect problem_in("Person,Faulty\n,no") == "There are no rows under the headings."
   expect problem_in("Person,Faulty\n,yes") == "Line 2: Tag is missing."
   expect problem_in("Person,Role,Model\nEve,Sales,no") == "Line 2: Tag is missing."
 }
 
 test "a no-break space doesn't hide a heading, or become part of a name" {
-  team = with_rows(office(0), "{header},Faulty\u{a0}\nEve\u{a0},Sales,{eves_laptop},yes")
+  team = with_rows(two_model_office(0), "{header},Faulty\u{a0}\nEve\u{a0},Sales,{eves_laptop},yes")
   laptop = team.laptops[laptop_tagged(team, "Eve-1")]
   expect laptop.is_faulty and laptop.holder == person_named(team, "Eve")
 }
@@ -270,7 +272,7 @@ fn sheet_with(filled: Set<Int>) -> Text {
 }
 
 fn imported(sheet: Str, replaces: Bool) -> Fleet? {
-  team = office(0)
+  team = two_model_office(0)
   (if replaces { with_only_rows(team, sheet) } else { with_rows(team, sheet) }) catch _ {
     return none
   }
@@ -310,7 +312,7 @@ test "rows that ditto marks swallow get a warning, whichever column they're in"
   for line, edit row in rows { row.insert(at, ["Team", "North", "\"", "\""][line]) }
 
   sheet = rows.map(row => row.join("\t")).join("\n")
-  expect with_rows(office(0), sheet).people.size == 3 + 2
+  expect with_rows(two_model_office(0), sheet).people.size == 3 + 2
   expect warnings(sheet)
     .any(it => it.starts_with("Quotes on line 3 made one cell of several lines"))
 }

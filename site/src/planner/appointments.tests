@@ -3,7 +3,9 @@ import ../example { example_fleet }
 import ../files/inventory
 import ../reports/sheets { clock }
 import ../rollouts { Rollout, begin, jobs_by_time, plan_of }
-import ../rules/fixtures { add_model, add_person, march_office, model_named, monday, person_named }
+import ../rules/fixtures {
+  add_model, add_person, model_named, monday, one_model_office, person_named,
+}
 import ../rules/plan { Plan }
 import ../rules/recording
 import ../rules/specs { Needs }
@@ -12,7 +14,7 @@ import ../rules/workshop { Technician, minute_of }
 import ./random_fleets { random_fleet, varied_fleet }
 
 fn office_with_ticks(count: Size) -> Rollout {
-  var office = begin(march_office())
+  var office = begin(one_model_office())
   office.tick_first(count)
   office
 }

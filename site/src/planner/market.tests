@@ -1,5 +1,5 @@
 import ../rules/fixtures {
-  add_person, add_spare, laptop_tagged, model_named, office, person_named, with_memory,
+  add_person, add_spare, laptop_tagged, model_named, person_named, two_model_office, with_memory,
 }
 
 // Each lot's tag, and who it's offered to besides its holder.
@@ -14,24 +14,24 @@ fn offers_in(team: Fleet) -> List<Text> {
 }
 
 test "a laptop is offered to everyone it suits, unless it's due for retirement" {
-  expect offers_in(office(0)) == ["Eve-1: Sal Ana", "Ana-1: Sal"]
+  expect offers_in(two_model_office(0)) == ["Eve-1: Sal Ana", "Ana-1: Sal"]
 }
 
 test "someone who is excluded neither gives nor takes" {
-  var team = office(0)
+  var team = two_model_office(0)
   team.set_standing(person_named(team, "Ana"), :excluded)
   expect offers_in(team) == ["Eve-1: Sal"]
 }
 
 test "a promised laptop is offered to one person, who is offered nothing else" {
-  var team = office(0)
+  var team = two_model_office(0)
   team.set_standing(person_named(team, "Sal"), :promised(:used(laptop_tagged(team, "Eve-1"))))
   expect offers_in(team) == ["Eve-1: Sal", "Ana-1: "]
   expect cheapest_model_for(team, person_named(team, "Sal")) is none
 }
 
 test "someone whose laptop is fine is only offered better ones" {
-  var team = office(0)
+  var team = two_model_office(0)
   add_person(edit team, "Cy", Needs { memory: 4 }, with_memory(16))
   add_spare(edit team, "Spare", with_memory(24))
   expect offers_in(team) == ["Eve-1: Sal Ana", "Ana-1: Sal", "Cy-1: Sal Ana", "Spare: Sal Ana Cy"]

@@ -1,6 +1,6 @@
 import ../rules/fixtures {
-  add_model, add_person, add_spare, crossed_fleet, empty_fleet, laptop_tagged, model_named, office,
-  person_named, with_everyone_promised, with_memory,
+  add_model, add_person, add_spare, crossed_fleet, empty_fleet, laptop_tagged, model_named,
+  person_named, two_model_office, with_everyone_promised, with_memory,
 }
 import ../rules/records { Budget, Person }
 import ../rules/specs { Needs, Specs }
@@ -18,30 +18,30 @@ fn outline(team: Fleet) -> List<Text> {
 }
 
 test "one purchase helps three people, and no more is bought than is needed" {
-  expect outline(office(each(2000, 9000))) == ["Big: Eve Ana Sal"]
-  expect count_helped_without_chains(office(2000)) == 1
+  expect outline(two_model_office(each(2000, 9000))) == ["Big: Eve Ana Sal"]
+  expect count_helped_without_chains(two_model_office(2000)) == 1
 }
 
 test "a smaller budget buys what it can" {
-  expect outline(office(1999.99)) == ["Small: Sal"]
-  expect outline(office(799.99)) == []
+  expect outline(two_model_office(1999.99)) == ["Small: Sal"]
+  expect outline(two_model_office(799.99)) == []
   expect outline(empty_fleet(5000)) == []
 }
 
 test "a laptop in stock starts a chain for nothing" {
-  var team = office(0)
+  var team = two_model_office(0)
   add_spare(edit team, "Spare", with_memory(16))
   expect outline(team) == ["Spare: Ana Sal"]
 }
 
 test "a chain goes round someone who is excluded" {
-  var team = office(2000)
+  var team = two_model_office(2000)
   team.set_standing(person_named(team, "Ana"), :excluded)
   expect outline(team) == ["Big: Eve Sal"]
 }
 
 test "a promise is kept even if fewer people are helped" {
-  var team = office(2000)
+  var team = two_model_office(2000)
   team.set_standing(person_named(team, "Sal"), :promised(:new(model_named(team, "Big"))))
   expect outline(team) == ["Big: Sal"]
   team.set_standing(person_named(team, "Sal"), :promised(:used(laptop_tagged(team, "Eve-1"))))
@@ -49,7 +49,7 @@ test "a promise is kept even if fewer people are helped" {
 }
 
 test "one urgent person comes before three others" {
-  var team = office(2000)
+  var team = two_model_office(2000)
   add_person(edit team, "Newt", Needs { memory: 32 }, none)
   newt = person_named(team, "Newt")
   expect outline(team) == ["Big: Eve Ana Sal"]
@@ -93,7 +93,7 @@ test "someone whose laptop is fine is moved up only if that frees it for someone
 }
 
 test "with no technicians there's no plan" {
-  var team = office(2000)
+  var team = two_model_office(2000)
   team.workshop.technicians = []
   expect make_plan(team) fails NoTime { minutes: 45 }
 }

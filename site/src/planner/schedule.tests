@@ -1,11 +1,11 @@
-import ../rules/fixtures { laptop_tagged, model_named, office, person_named }
+import ../rules/fixtures { laptop_tagged, model_named, person_named, two_model_office }
 import ../rules/plan { Moves, approve }
 import ../rules/records { Person, Source }
 import ../rules/timetable { Job }
 import ../rules/workshop { clock_at }
 import ./chains { chains_of }
 
-const team = office(5000)
+const team = two_model_office(5000)
 const eve = person_named(team, "Eve")
 const ana = person_named(team, "Ana")
 const sal = person_named(team, "Sal")

@@ -1,15 +1,15 @@
 // Which done set-ups still count, once laptops have changed hands.
 import ../reports/sheets { clock }
 import ../rollouts { Rollout, begin, jobs_by_time }
-import ../rules/fixtures { march_office, model_named, person_named }
+import ../rules/fixtures { model_named, one_model_office, person_named }
 import ../rules/ids { PersonId }
 import ../rules/plan { Plan }
 import ../rules/recording
 import ../rules/records { Standing }
 
-const eve = person_named(march_office(), "Eve")
-const ana = person_named(march_office(), "Ana")
-const big = model_named(march_office(), "Big")
+const eve = person_named(one_model_office(), "Eve")
+const ana = person_named(one_model_office(), "Ana")
+const big = model_named(one_model_office(), "Big")
 
 // Each set-up's time and person, with an x if it's done.
 pub fn set_ups_in(plan: Plan) -> Text {
@@ -33,7 +33,7 @@ fn Rollout.decide_for_eve(edit self, standing: Standing) {
 
 // The one Big has been set up for Eve and then for Ana, and is to go to Eve.
 fn back_with_eve() -> Rollout {
-  var office = begin(march_office())
+  var office = begin(one_model_office())
   office.set_up(eve)
   office.decide_for_eve(:excluded)
   office.set_up(ana)
@@ -77,7 +77,7 @@ test "a set-up that no longer counts goes if it's unticked, and the fresh one st
 }
 
 test "a laptop that has had no set-up is used before one that's ready for someone else" {
-  var team = march_office()
+  var team = one_model_office()
   team.policy.budget = 4000
   team.set_standing(ana, :promised(:new(big)))
   var office = begin(team)

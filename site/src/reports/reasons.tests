@@ -2,7 +2,7 @@ import messages
 import ../planner/planner { make_plan }
 import ../planner/random_fleets { each_fleet }
 import ../rules/fixtures {
-  add_person, laptop_tagged, model_named, office, person_named, with_memory,
+  add_person, laptop_tagged, model_named, person_named, two_model_office, with_memory,
 }
 import ../rules/records { Standing }
 import ../rules/specs { Needs }
@@ -20,7 +20,7 @@ fn why(take team: Fleet, name: Str, promise: Standing) -> Text {
 }
 
 test "a new laptop may be unsuitable or too expensive" {
-  team = office(1000)
+  team = two_model_office(1000)
   (small, big) = (model_named(team, "Small"), model_named(team, "Big"))
   expect why(team, "Eve", :promised(:new(small))) == "It doesn't meet their needs: low memory."
   expect why(team, "Eve", :promised(:new(big)))
@@ -28,7 +28,7 @@ test "a new laptop may be unsuitable or too expensive" {
 }
 
 test "a hand-me-down may not be free to give" {
-  var team = office(1000)
+  var team = two_model_office(1000)
   eves = Standing.promised(:used(laptop_tagged(team, "Eve-1")))
   expect why(team, "Ana", eves) == "Eve has it, and would need a replacement first.{caveat}"
   team.set_standing(person_named(team, "Eve"), :excluded)
@@ -38,7 +38,7 @@ test "a hand-me-down may not be free to give" {
 }
 
 test "there may be nothing to buy" {
-  var team = office(9000)
+  var team = two_model_office(9000)
   add_person(edit team, "Mo", Needs { system: :mac }, none)
   add_person(edit team, "Cy", Needs {}, with_memory(64))
   expect why(team, "Mo", :promised_any).starts_with("No model for sale meets their needs")

@@ -1,6 +1,6 @@
 import ../rollouts { Rollout, begin }
 import ./fixtures {
-  add_spare, cupboard, laptop_tagged, march_office, model_named, person_named, set_wiped,
+  add_spare, cupboard, laptop_tagged, model_named, one_model_office, person_named, set_wiped,
   with_memory,
 }
 import ./records { Laptop, Standing }
@@ -41,7 +41,7 @@ fn apply(edit fleet: Fleet, change: Edit) {
 
 // The jobs are Eve's set-up, her handover, E1's wipe, Ana's handover and so on. Nobody can use X1.
 fn refusal_after(ticks: Size, change: Edit) -> Refusal? {
-  var team = march_office()
+  var team = one_model_office()
   add_spare(edit team, "X1", with_memory(1))
   refusal_in(team, ticks, change)
 }
@@ -90,7 +90,7 @@ test refusal_after {
 }
 
 test "a laptop that was wiped in stock can't be given a holder" {
-  var team = march_office()
+  var team = one_model_office()
   team.policy.budget = 0
   add_spare(edit team, "X1", with_memory(16))
   var office = begin(team)

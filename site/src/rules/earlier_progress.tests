@@ -5,7 +5,7 @@ import ../pages { jobs_left }
 import ../planner/set_ups { set_ups_in }
 import ../rollouts { plan_of }
 import ./conflicts { could_have_happened }
-import ./fixtures { march_office }
+import ./fixtures { one_model_office }
 import ./records { Budget }
 
 fn done_at(job: Str, start: Int, end: Int) -> Text {
@@ -18,7 +18,7 @@ fn done_at(job: Str, start: Int, end: Int) -> Text {
 // The office as the last version saved it, with a Big set up for Eve, who is 1, and then for Ana,
 // who is 2. `meant_for` has each bought Big's person, and `served` those whose handover is done.
 fn earlier_save(budget: Budget, meant_for: [Int], served: [Int]) -> Text {
-  var team = march_office()
+  var team = one_model_office()
   team.policy.budget = budget
   done = [done_at(`"set_up":[1,1]`, 540, 585), done_at(`"set_up":[2,1]`, 585, 630)]
     + served.map(id => done_at(`"hand_over":` + "{id}", 450 + 180 * id, 480 + 180 * id))

@@ -43,7 +43,8 @@ pub fn add_spare(edit fleet: Fleet, tag: Str, specs: Specs) {
 }
 
 // One Big can help all three: Eve's laptop suits Ana, and Ana's suits Sal, whose own is worn out.
-pub fn office(budget: Budget) -> Fleet {
+// A Small costs less, but suits only Sal. The first day is `monday`.
+pub fn two_model_office(budget: Budget) -> Fleet {
   var fleet = empty_fleet(budget)
   add_model(edit fleet, "Small", 8, 800)
   add_model(edit fleet, "Big", 32, 2000)
@@ -67,9 +68,11 @@ pub fn model_named(fleet: Fleet, name: Str) -> ModelId {
   fleet.models.keys().first_where(id => fleet.models[id].name == name) else panic("no such model")
 }
 
-// The office with only the one model, money for one of it, and laptops from this year.
-pub fn plain_office() -> Fleet {
+// Eve, Ana and Sal hold E1, A1 and S1, which are from this year. There's money for one Big, which
+// is the only model, and the first day is Monday 8 March 2027.
+pub fn one_model_office() -> Fleet {
   var fleet = empty_fleet(2000)
+  fleet.workshop.first_day = Date { year: 2027, month: 3, day: 8 }
   add_model(edit fleet, "Big", 32, 2000)
   for (name, tag, needed) in [("Eve", "E1", 32), ("Ana", "A1", 16), ("Sal", "S1", 8)] {
     add_person(edit fleet, name, Needs { memory: needed }, with_memory(needed / 2), year: 2027)
@@ -80,16 +83,9 @@ pub fn plain_office() -> Fleet {
   fleet
 }
 
-// The plain office, as the ticket about carrying on has it.
-pub fn march_office() -> Fleet {
-  var fleet = plain_office()
-  fleet.workshop.first_day = Date { year: 2027, month: 3, day: 8 }
-  fleet
-}
-
-// That office with no money, and K1 in stock, which is like E1.
+// The one-model office with no money, and K1 in stock, which is like E1.
 pub fn cupboard() -> Fleet {
-  var fleet = march_office()
+  var fleet = one_model_office()
   fleet.policy.budget = 0
   like_e1 = Laptop { ..fleet.laptops[laptop_tagged(fleet, "E1")], tag: "K1", holder: none }
   fleet.save_laptop(none, like_e1)

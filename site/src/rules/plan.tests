@@ -1,9 +1,9 @@
 import ./fixtures {
-  add_spare, laptop_tagged, model_named, office, person_named, set_wiped, with_memory,
+  add_spare, laptop_tagged, model_named, person_named, set_wiped, two_model_office, with_memory,
 }
 import ./records { Year }
 
-const team = office(2000)
+const team = two_model_office(2000)
 const eve = person_named(team, "Eve")
 const ana = person_named(team, "Ana")
 const sal = person_named(team, "Sal")
@@ -48,7 +48,7 @@ test "a laptop can't be wiped before its holder has another" {
 }
 
 test "the budget can't be a cent short" {
-  expect approve(office(1999.99), moves, booked()) fails :over_budget
+  expect approve(two_model_office(1999.99), moves, booked()) fails :over_budget
 }
 
 test "a laptop has to suit its recipient, and can have only one" {

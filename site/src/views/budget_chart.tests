@@ -1,9 +1,9 @@
 import test_tabs { BrowserTab, becomes_true, css }
 import ../pages { go_to, open_with, set_budget, wait_for_plan }
-import ../rules/fixtures { office }
+import ../rules/fixtures { two_model_office }
 
 test "each bar shows what its budget would do, and choosing one plans with it" with test_tabs {
-  tab = open_with(office(2000))
+  tab = open_with(two_model_office(2000))
   tab.click("Purchases")
   expect becomes_true(10s, () => tab.count(css(".trial")) > 0)
   expect tab.texts(css(".trial small"))
@@ -31,7 +31,7 @@ fn bars(tab: BrowserTab) -> Text {
 }
 
 test "the chart starts at what's spent, and marks the present budget" with test_tabs {
-  tab = open_with(office(900))
+  tab = open_with(two_model_office(900))
   expect bars(tab).starts_with("0 $0 0 $200 0 $400 0 $600 1 $800 Now 1 $900 1 $1K ")
   tab.click("Mark as bought")
   expect bars(tab).starts_with("1 $800 Now 1 $900 1 $1K ")

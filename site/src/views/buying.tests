@@ -4,14 +4,14 @@ import ../pages {
   change_field, exclude, go_to, headline, open_with, purchases, saved_text, set_budget,
   wait_for_plan,
 }
-import ../rules/fixtures { add_person, march_office }
+import ../rules/fixtures { add_person, one_model_office }
 import ../rules/specs { Needs }
 
 with test_tabs
 
 // The ticket's case 4 starts here.
 fn after_a_price_rise() -> BrowserTab {
-  tab = open_with(march_office())
+  tab = open_with(one_model_office())
   go_to(tab, "Purchases")
   tab.click("Mark as bought")
   change_field(tab, "Models", "Big", "Price (USD)", "2500")
@@ -62,7 +62,7 @@ test "a bought laptop goes to someone else, and is spare if nobody gets it" {
 }
 
 test "a model that was bought at two prices has a line for each, and a purchase can be undone" {
-  var team = march_office()
+  var team = one_model_office()
   add_person(edit team, "Newt", Needs { memory: 32 }, none)
   tab = open_with(team)
   go_to(tab, "Purchases")
@@ -80,7 +80,7 @@ test "a model that was bought at two prices has a line for each, and a purchase 
 
 test "once everything is bought, it can be printed, and comes straight after one line" {
   set_time_limit(120s)
-  tab = open_with(example_fleet(march_office().workshop.first_day))
+  tab = open_with(example_fleet(one_model_office().workshop.first_day))
   go_to(tab, "Purchases")
   tab.click("Mark as bought")
   wait_for_plan(tab)

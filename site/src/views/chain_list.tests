@@ -1,7 +1,7 @@
 import test_tabs { BrowserTab, css }
 import ../example { example_fleet }
 import ../pages { open_with }
-import ../rules/fixtures { add_spare, monday, office, person_named, with_memory }
+import ../rules/fixtures { add_spare, monday, person_named, two_model_office, with_memory }
 
 with test_tabs
 
@@ -10,7 +10,7 @@ fn drawn(tab: BrowserTab) -> Text {
 }
 
 test "a chain shows each laptop, who gets it and when" {
-  expect drawn(open_with(office(2000)))
+  expect drawn(open_with(two_model_office(2000)))
     == "$2,000"
       + "|Big|new|Eve|Eve's role|Mon, Jan 11"
       + "|Old 16|Eve-1|Ana|Ana's role|Mon, Jan 11"
@@ -19,7 +19,7 @@ test "a chain shows each laptop, who gets it and when" {
 }
 
 test "a chain can start and end in stock" {
-  var team = office(0)
+  var team = two_model_office(0)
   add_spare(edit team, "Spare", with_memory(16))
   team.set_standing(person_named(team, "Sal"), :excluded)
   expect drawn(open_with(team))
@@ -27,7 +27,7 @@ test "a chain can start and end in stock" {
 }
 
 test "the search finds a chain by a name or a tag" {
-  tab = open_with(office(2000))
+  tab = open_with(two_model_office(2000))
   tab.type("Find in the chains", each("ana ", "sal-1"))
   expect tab.count(css(".chain")) == 1
   tab.type("Find in the chains", "Zed")

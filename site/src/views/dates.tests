@@ -6,7 +6,7 @@ import time { Date }
 import ../document { Document, read_copy }
 import ../pages { first_three, go_to, jobs_left, open_with, saved_text, wait_for_plan }
 import ../rollouts { begin }
-import ../rules/fixtures { march_office }
+import ../rules/fixtures { one_model_office }
 import ../rules/recording
 import ../rules/workshop { StartDate }
 
@@ -16,7 +16,7 @@ const rest_from = "Plan the rest from"
 const first_day = "First day The new laptops have arrived by then."
 
 fn open_with_a_set_up() -> BrowserTab {
-  tab = open_with(march_office())
+  tab = open_with(one_model_office())
   go_to(tab, "Work sheets")
   tab.click(first_three[0])
   wait_for_plan(tab)
@@ -88,7 +88,7 @@ test "the date that's typed next is taken, as one step for Undo" {
 
 test "a first day that's only passed on the way to another doesn't erase the date for the rest" {
   set_time_limit(120s)
-  var team = march_office()
+  var team = one_model_office()
   team.workshop.first_day = team.workshop.date_of(-14)
   tab = open_with(team)
   go_to(tab, "Work sheets")
@@ -102,7 +102,7 @@ test "a first day that's only passed on the way to another doesn't erase the dat
 test "a year that's too far off is refused with the reason" {
   set_time_limit(120s)
   (screen, field) = each<(Str, Str)>(("Work sheets", rest_from), ("Time and settings", first_day))
-  tab = open_with(march_office())
+  tab = open_with(one_model_office())
   before = saved_text(tab)
   go_to(tab, screen)
   type_date(tab, field, each("12151926", "12153026"))
@@ -128,7 +128,7 @@ test "a picked date is taken at once, and picking again doesn't erase another ta
   tab = open_with_a_set_up()
   pick(tab, rest_from, "2027-03-10")
   expect saved_in(tab)?.progress?.rest_from == Date.parse("2027-03-10")
-  var team = march_office()
+  var team = one_model_office()
   team.policy.budget = 2001
   tab.store(
     :local,
@@ -150,7 +150,7 @@ const picks = ["2027-03-01", "2027-03-08", "2027-03-09", "2027-03-22", "2027-12-
 test "however a date is reached, only the last one counts, as one step for Undo" {
   set_time_limit(5m)
   (field, seed) = (each(rest_from, first_day), each(0..12))
-  var rng = random.new(u32(seed)), office = begin(march_office())
+  var rng = random.new(u32(seed)), office = begin(one_model_office())
   if field == rest_from { office.tick_first(1) }
   office.record(recording.plan_rest_from(office.plan, office.plan.fleet.workshop.date_of(7)))
   before = copy office.saved

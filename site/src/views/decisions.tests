@@ -1,13 +1,14 @@
 import test_tabs { BrowserTab, css, role }
 import ../pages { decisions, headline, open_with, wait_for_plan }
 import ../rules/fixtures {
-  crossed_fleet, laptop_tagged, office, person_named, plain_office, with_everyone_promised,
+  crossed_fleet, laptop_tagged, one_model_office, person_named, two_model_office,
+  with_everyone_promised,
 }
 
 with test_tabs
 
 test "a chain is pinned and unpinned as a whole" {
-  tab = open_with(office(2000))
+  tab = open_with(two_model_office(2000))
   tab.click("Pin chain 1")
   wait_for_plan(tab)
   expect tab.texts(css(".decision b")) == ["Sal", "Eve", "Ana"]
@@ -18,7 +19,7 @@ test "a chain is pinned and unpinned as a whole" {
 }
 
 test "a promise that the budget no longer covers is flagged until it's released" {
-  var team = office(1000)
+  var team = two_model_office(1000)
   team.set_standing(person_named(team, "Eve"), :promised_any)
   tab = open_with(team)
   expect tab.texts(css(".alert.danger p")) == [
@@ -51,7 +52,7 @@ test "wherever an unkept promise is explained, the page says that it doesn't try
 }
 
 test "it doesn't say so if the promised laptop is ruled out" {
-  var team = plain_office()
+  var team = one_model_office()
   team.set_standing(person_named(team, "Ana"), :promised(:used(laptop_tagged(team, "E1"))))
   team.set_standing(person_named(team, "Eve"), :excluded)
   expect open_with(team).texts(css(".alert.danger p"))
@@ -59,7 +60,7 @@ test "it doesn't say so if the promised laptop is ruled out" {
 }
 
 test "clearing an exclusion brings someone back" {
-  var team = office(2000)
+  var team = two_model_office(2000)
   team.set_standing(person_named(team, "Eve"), :excluded)
   tab = open_with(team)
   expect tab.texts(css(".legend li")) == ["New laptop 1", "Hand-me-down 1", "Excluded 1"]
@@ -68,7 +69,7 @@ test "clearing an exclusion brings someone back" {
 }
 
 test "pinning a chain of the last plan doesn't undo an exclusion that was just made" {
-  tab = open_with(office(2000))
+  tab = open_with(two_model_office(2000))
   tab.click("Open Ana")
   tab.click("Exclude")
   tab.click("Pin chain 1")
@@ -123,7 +124,7 @@ fn go_through(tab: BrowserTab, interlude: Interlude) {
 
 test "Unpin leaves the promises that were made before Pin" {
   set_time_limit(120s)
-  var team = plain_office()
+  var team = one_model_office()
   team.set_standing(person_named(team, "Sal"), :promised_any)
   team.set_standing(person_named(team, "Ana"), :promised(:used(laptop_tagged(team, "E1"))))
   tab = open_with(team)
@@ -134,7 +135,7 @@ test "Unpin leaves the promises that were made before Pin" {
 }
 
 test "Unpin leaves a promise that was changed after Pin" {
-  tab = open_with(plain_office())
+  tab = open_with(one_model_office())
   tab.click("Pin chain 1")
   promise(tab, "Sal", "any suitable laptop")
   promise(tab, "Sal", "A1 (Old 8) from Ana")
@@ -143,7 +144,7 @@ test "Unpin leaves a promise that was changed after Pin" {
 }
 
 test "Unpin releases a whole chain that was promised one by one" {
-  tab = open_with(plain_office())
+  tab = open_with(one_model_office())
   promise(tab, "Eve", "a new Big")
   promise(tab, "Ana", "E1 (Old 16) from Eve")
   promise(tab, "Sal", "A1 (Old 8) from Ana")

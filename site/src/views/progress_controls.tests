@@ -4,7 +4,7 @@ import ../pages {
   change_field, downloaded_jobs, exclude, go_to, headline, jobs_left, open_begun, open_with,
   purchases, saved_text, set_budget, wait_for_plan,
 }
-import ../rules/fixtures { march_office }
+import ../rules/fixtures { one_model_office }
 
 with test_tabs
 
@@ -80,7 +80,7 @@ test "a day before the first is refused" {
 }
 
 test "choosing the first day, with no progress, leaves the plan as it was" {
-  tab = open_with(march_office())
+  tab = open_with(one_model_office())
   (before, jobs) = (saved_text(tab), jobs_left(tab))
   for day in ["2027-03-05", "2027-03-08"] {
     plan_from(tab, day)
@@ -91,7 +91,7 @@ test "choosing the first day, with no progress, leaves the plan as it was" {
 }
 
 test "with nothing ticked, the whole plan starts on that day, until the first day passes it" {
-  tab = open_with(march_office())
+  tab = open_with(one_model_office())
   plan_from(tab, "2027-03-10")
   expect jobs_left(tab)[0] == "10 Sam 09:00 Set up a new Big"
   go_to(tab, "Time and settings")
@@ -156,7 +156,7 @@ test "clearing asks first and forgets everything, and one Undo brings it back" {
 // The ticket's case 6.
 test "a done wipe keeps its finishing time, and a done job its technician" {
   set_time_limit(120s)
-  var team = march_office()
+  var team = one_model_office()
   team.workshop.timings.wipe_run = 1440
   tab = open_begun(team: team)
   go_to(tab, "Time and settings")
@@ -186,7 +186,7 @@ test "a done wipe keeps its finishing time, and a done job its technician" {
 // The ticket's case 8.
 test "in the example, fifty-one quick ticks all count, and outlast an exclusion" {
   set_time_limit(5m)
-  tab = open_with(example_fleet(march_office().workshop.first_day))
+  tab = open_with(example_fleet(one_model_office().workshop.first_day))
   planned = downloaded_jobs(tab)
   go_to(tab, "Purchases")
   tab.click("Mark as bought")

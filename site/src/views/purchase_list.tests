@@ -1,13 +1,13 @@
 import test_tabs { BrowserTab, css }
 import ../pages { open_with }
-import ../rules/fixtures { add_model, add_person, empty_fleet, office }
+import ../rules/fixtures { add_model, add_person, empty_fleet, two_model_office }
 import ../rules/records { Money }
 import ../rules/specs { Needs }
 
 with test_tabs
 
 fn open_purchases() -> BrowserTab {
-  var team = office(4000)
+  var team = two_model_office(4000)
   add_model(edit team, "Tiny", 4, 499.95)
   for name in ["Kit", "Lou"] { add_person(edit team, name, Needs {}, none) }
   tab = open_with(team)
@@ -36,7 +36,7 @@ test "the purchase list can be downloaded" {
 }
 
 test "with no budget there's nothing to buy" {
-  tab = open_with(office(0))
+  tab = open_with(two_model_office(0))
   tab.click("Purchases")
   expect tab.is_visible("This plan buys nothing.") and tab.is_disabled("Download CSV")
   expect tab.is_disabled("Print")

@@ -4,7 +4,7 @@ import ../pages {
   downloaded_jobs, exclude, go_to, headline, jobs_left, open_with, purchases, set_budget,
   wait_for_plan,
 }
-import ../rules/fixtures { march_office }
+import ../rules/fixtures { one_model_office }
 
 with test_tabs
 
@@ -13,7 +13,7 @@ const anas_jobs: List<Str> = ["Done: Set up a new Big for Ana", "Done: Give Ana 
 
 // The Big is set up for Eve, and these are ticked while she's excluded.
 fn open_after(ticks: [Str]) -> BrowserTab {
-  tab = open_with(march_office())
+  tab = open_with(one_model_office())
   go_to(tab, "Work sheets")
   tab.click("Done: Set up a new Big for Eve")
   exclude(tab, "Eve")

@@ -4,8 +4,8 @@ import ../pages { exclude, go_to, open_with, wait_for_plan }
 import ../planner/planner { make_plan }
 import ../rules/decisions
 import ../rules/fixtures {
-  add_person, add_spare, empty_fleet, set_wiped, march_office, model_named, monday, office,
-  person_named, with_memory,
+  add_person, add_spare, empty_fleet, model_named, monday, one_model_office, person_named,
+  set_wiped, two_model_office, with_memory,
 }
 import ../rules/records { Budget }
 import ../rules/specs { Needs }
@@ -13,7 +13,7 @@ import ../rules/specs { Needs }
 with test_tabs
 
 test "the summary counts only the people who need something" {
-  var team = office(2500.50)
+  var team = two_model_office(2500.50)
   add_person(edit team, "Cy", Needs {}, with_memory(4))
   add_person(edit team, "Newt", Needs { memory: 32 }, none)
   tab = open_with(team)
@@ -25,7 +25,7 @@ test "the summary counts only the people who need something" {
 }
 
 test "a new budget makes a new plan, which outlasts a reload" {
-  tab = open_with(office(2000))
+  tab = open_with(two_model_office(2000))
   tab.type("Budget", "900")
   tab.press("enter")
   wait_for_plan(tab)
@@ -36,7 +36,7 @@ test "a new budget makes a new plan, which outlasts a reload" {
 }
 
 test "a budget that isn't an amount changes nothing" {
-  tab = open_with(office(2000))
+  tab = open_with(two_model_office(2000))
   tab.type("Budget", each("", "-5", "lots"))
   tab.press("enter")
   wait_for_plan(tab)
@@ -44,7 +44,7 @@ test "a budget that isn't an amount changes nothing" {
 }
 
 test "a budget can be typed with a comma" {
-  tab = open_with(office(0))
+  tab = open_with(two_model_office(0))
   tab.type("Budget", "2,000")
   tab.press("enter")
   wait_for_plan(tab)
@@ -73,7 +73,7 @@ fn present_bar(tab: BrowserTab) -> Text? {
 // The ticket's case 7.
 test "pinning doesn't change the figure for doing without hand-me-downs" {
   (budget, shown, helped) = each<(Budget, Text?, Int)>((6000, none, 3), (4000, "2.", 2))
-  var team = march_office()
+  var team = one_model_office()
   team.policy.budget = budget
   tab = open_with(team)
   for is_pinned in [false, true] {
@@ -84,7 +84,7 @@ test "pinning doesn't change the figure for doing without hand-me-downs" {
 }
 
 test "an exclusion still counts in that figure" {
-  tab = open_with(march_office())
+  tab = open_with(one_model_office())
   exclude(tab, "Sal")
   expect pages.headline(tab) == "1 new laptop helps 2 of 3 people" and figure(tab) == "1."
 }
@@ -96,7 +96,7 @@ test "the example's figure is the same with every chain pinned" {
 }
 
 test "no gain is claimed if a promise makes the plan help fewer than that figure" {
-  var team = office(2000)
+  var team = two_model_office(2000)
   add_person(edit team, "Cy", Needs { memory: 8 }, none)
   team.set_standing(person_named(team, "Cy"), :promised(:new(model_named(team, "Big"))))
   tab = open_with(team)

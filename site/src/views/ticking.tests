@@ -5,7 +5,7 @@ import ../pages {
   downloaded_jobs, first_three, go_to, headline, open_begun, open_with, purchases, saved_text,
   wait_for_plan,
 }
-import ../rules/fixtures { march_office }
+import ../rules/fixtures { one_model_office }
 
 with test_tabs
 
@@ -41,7 +41,7 @@ const afterward: List<Str> = [
 ]
 
 test "only the set-up can be ticked at first" {
-  tab = open_with(march_office())
+  tab = open_with(one_model_office())
   expect drawn(tab) == "Ooooooo"
   expect downloaded_jobs(tab) == (monday_morning + afterward).map(line => "{line},no")
 }
@@ -103,7 +103,7 @@ test "two tabs keep each other's ticks" {
 }
 
 test "a tick on a plan that another tab has outdated is refused" {
-  var team = march_office()
+  var team = one_model_office()
   tab = open_with(team)
   go_to(tab, "Work sheets")
   team.policy.budget = 2001

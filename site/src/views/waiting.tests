@@ -1,10 +1,10 @@
 import test_tabs { css }
 import ../pages { open_with }
-import ../rules/fixtures { add_person, office, person_named }
+import ../rules/fixtures { add_person, person_named, two_model_office }
 import ../rules/specs { Needs }
 
 test "those who wait are listed with the reason, and the excluded aren't" with test_tabs {
-  var team = office(1000)
+  var team = two_model_office(1000)
   add_person(edit team, "Mo", Needs { system: :mac }, none)
   team.set_standing(person_named(team, "Ana"), :excluded)
   tab = open_with(team)

@@ -2,7 +2,7 @@ import json
 import test_tabs { BrowserTab, css, open_blank_tab, open_tab }
 import ../document { Document }
 import ../pages { import_people, wait_for_plan }
-import ../rules/fixtures { plain_office }
+import ../rules/fixtures { one_model_office }
 
 with test_tabs
 
@@ -81,7 +81,7 @@ test "after any import into the example, the notice stays just until it's dismis
   // A small fleet stands in for the example, since it's planned at every step.
   tab = open_blank_tab()
   tab.store(:local, "hand-me-downs", json.encode(Document {
-    fleet: plain_office(),
+    fleet: one_model_office(),
     is_example: true,
   }))
 

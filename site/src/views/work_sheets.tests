@@ -3,7 +3,7 @@ import ../example { example_fleet }
 import ../pages { open_with }
 import ../planner/planner { make_plan }
 import ../planner/random_fleets { varied_fleet }
-import ../rules/fixtures { monday, office }
+import ../rules/fixtures { monday, two_model_office }
 import ../rules/fleet { Fleet }
 import ../rules/workshop { Technician, on_the_hour }
 
@@ -20,7 +20,7 @@ fn open_sheets(take team: Fleet) -> BrowserTab {
 }
 
 test "each technician has a sheet for each day that they have work" {
-  tab = open_sheets(office(2000))
+  tab = open_sheets(two_model_office(2000))
   expect tab.texts(css(".work-sheet :is(h2, time, b, small)")) == [
     "Monday, January 11, 2027 · Sam",
     "09:00–09:45",
@@ -75,7 +75,7 @@ test "with sixty people, the page draws and downloads every job" {
 }
 
 test "one day can be chosen, to print or download" {
-  tab = open_sheets(office(2000))
+  tab = open_sheets(two_model_office(2000))
   tab.type("Day", "Tue, Jan 12")
   expect tab.texts(css(".work-sheet header .muted")) == ["Day 2 of 2, 2 jobs"]
   tab.click("Download CSV")
@@ -87,18 +87,18 @@ test "one day can be chosen, to print or download" {
 }
 
 test "a wipe that runs overnight says so" {
-  var team = office(2000)
+  var team = two_model_office(2000)
   team.workshop.timings.wipe_run = 20 * 60
   expect open_sheets(team).is_visible("It runs until 06:30 the next day. Then it goes to Ana.")
 }
 
 test "a plan with no handovers has no sheets" {
-  tab = open_sheets(office(0))
+  tab = open_sheets(two_model_office(0))
   expect tab.count(css(".work-sheet")) == 0 and tab.is_disabled("Print")
 }
 
 test "the timeline puts each job at its time, and chooses a day" {
-  tab = open_sheets(office(2000))
+  tab = open_sheets(two_model_office(2000))
   lane = tab.bounding_boxes(css(".lane"))[0]
 
   // The last job ends at 14:15, so the lanes run from 9:00 to 15:00.
