@@ -1,17 +1,20 @@
-// Opens the page on a fleet that a test has made.
+// The steps that page tests share: opening the page, using it, and reading back what it shows.
 import json
-import test_tabs { BrowserTab, becomes_true, css, in_row, open_blank_tab }
+import test_tabs { BrowserTab, becomes_true, css, in_row, open_blank_tab, open_tab }
 import ./document { Document }
 import ./rules/fixtures { one_model_office }
 import ./rules/fleet { Fleet }
 
-pub fn open_with(team: Fleet) -> BrowserTab {
+// `saved` is the text that the browser has kept.
+pub fn open_on(saved: Str) -> BrowserTab {
   tab = open_blank_tab()
-  tab.store(:local, "hand-me-downs", json.encode(Document { fleet: team }))
+  tab.store(:local, "hand-me-downs", saved)
   tab.visit("/")
   wait_for_plan(tab)
   tab
 }
+
+pub fn open_with(team: Fleet) -> BrowserTab { open_on(json.encode(Document { fleet: team })) }
 
 // Plans are made in a worker, so one arrives a moment after the change that asked for it.
 pub fn wait_for_plan(tab: BrowserTab) {
@@ -77,8 +80,40 @@ pub fn open_begun(team: Fleet = one_model_office()) -> BrowserTab {
 pub fn downloaded_jobs(tab: BrowserTab) -> List<Text> {
   go_to(tab, "Work sheets")
   tab.click("Download CSV")
-  file = tab.downloads().last() else panic("nothing was downloaded")
-  file.text().lines()[1..].map(line => "{line}")
+  last_download(tab).lines()[1..].map(line => "{line}")
+}
+
+fn last_download(tab: BrowserTab) -> Text {
+  tab.downloads().last()?.text() else panic("nothing was downloaded")
+}
+
+pub fn downloaded_inventory(tab: BrowserTab) -> Text {
+  for button in ["More", "Download the inventory as CSV"] { tab.click(button) }
+
+  last_download(tab)
+}
+
+pub fn save_copy(tab: BrowserTab) -> Text {
+  tab.click("Save a copy")
+  last_download(tab)
+}
+
+// If there's saved work, the page then asks whether to replace it.
+pub fn open_copy(tab: BrowserTab, text: Str) {
+  tab.add_file("plan.json", "application/json", text.bytes)
+  tab.type(css("input[type=file]"), "plan.json")
+}
+
+pub type WayBack = same_tab | reloaded | copy_in_another_browser
+
+// Returns the tab in which the work goes on.
+pub fn come_back(tab: BrowserTab, way: WayBack) -> BrowserTab {
+  if way == :reloaded { tab.reload() }
+  if way != :copy_in_another_browser { return tab }
+  text = save_copy(tab)
+  other = open_tab("/", browser: "another")
+  open_copy(other, text)
+  other
 }
 
 // The undone jobs, each with its day of the month, its technician and its start.
@@ -97,15 +132,25 @@ pub fn cells(tab: BrowserTab, name: Str) -> Text {
   tab.texts(in_row(name, css("td"))).join("|")
 }
 
-// Each of `people` is a name, a role, a tag and that laptop's memory.
-pub fn import_people(tab: BrowserTab, people: [Str], replaces: Bool) {
-  rows = people.map(person => "\n{person},Old,2027,Windows,Standard,256")
-  tab.click("People")
-  tab.click("Import")
-  tab.paste("Rows", "Person,Role,Tag,Memory,Model,Year,System,Processor,Storage{rows.join("")}")
-  tick = "Replace the people and laptops that are here"
-  if tab.is_checked(tick) != replaces { tab.click(tick) }
+pub const replace_box = "Replace the people and laptops that are here"
+
+pub fn open_import(tab: BrowserTab, screen: Str = "People") {
+  for button in [screen, "Import"] { tab.click(button) }
+}
+
+// Unless `replaces` is given, that box is left as the form offers it. If there's saved work to
+// replace, the page then asks.
+pub fn import_sheet(tab: BrowserTab, sheet: Str, replaces: Bool? = none, screen: Str = "People") {
+  open_import(tab, screen: screen)
+  tab.paste("Rows", sheet)
+  if replaces is some(wanted) and tab.is_checked(replace_box) != wanted { tab.click(replace_box) }
   tab.click("Import the rows")
+}
+
+// Each of `people` is a name, a role, a tag and that laptop's memory.
+pub fn sheet_of(people: [Str]) -> Text {
+  rows = people.map(person => "\n{person},Old,2027,Windows,Standard,256")
+  "Person,Role,Tag,Memory,Model,Year,System,Processor,Storage{rows.join("")}"
 }
 
 // Each promise and exclusion, as the Chains screen lists it.

@@ -1,6 +1,6 @@
 import json
 import test_tabs { BrowserTab, css, open_tab }
-import ./pages { headline, open_with, wait_for_plan }
+import ./pages { headline, import_sheet, open_copy, open_import, open_with, wait_for_plan }
 import ./rules/fixtures { add_person, laptop_tagged, person_named, two_model_office }
 import ./rules/records { Laptop }
 import ./rules/specs { Needs }
@@ -10,9 +10,7 @@ with test_tabs
 test "a change says who gained or lost, and can be undone and redone" {
   tab = open_with(two_model_office(2000))
   expect tab.is_disabled("Undo")
-  tab.type("Budget", "900")
-  tab.press("enter")
-  wait_for_plan(tab)
+  pages.set_budget(tab, "900")
   expect tab.is_visible("The plan now helps 1 for $800. Now waiting: Eve and Ana.")
 
   tab.click("Undo")
@@ -123,7 +121,7 @@ test "a tab that missed another's change doesn't erase it" {
   last_click = each("Undo", "Redo", "Import the rows", "Save")
   tab.click("People")
   if last_click == "Import the rows" {
-    tab.click("Import")
+    open_import(tab)
     tab.paste("Rows", "Person,Role\nKit,Sales")
   } else if last_click == "Save" {
     tab.click("Add a person")
@@ -149,22 +147,8 @@ fn ask_for(tab: BrowserTab, way: Replacement) {
       tab.click("More")
       tab.click(if way == :blank { "Start with an empty fleet" } else { "Load the example" })
     }
-    :saved_copy => {
-      tab.add_file(
-        "plan.json",
-        "application/json",
-        json.encode(Document { fleet: two_model_office(0) }).bytes,
-      )
-      tab.type(css("input[type=file]"), "plan.json")
-    }
-    :imported => {
-      tab.click("People")
-      tab.click("Import")
-      tab.paste("Rows", "Person,Role\nKit,Sales")
-      tick = "Replace the people and laptops that are here"
-      if not tab.is_checked(tick) { tab.click(tick) }
-      tab.click("Import the rows")
-    }
+    :saved_copy => open_copy(tab, json.encode(Document { fleet: two_model_office(0) }))
+    :imported => import_sheet(tab, "Person,Role\nKit,Sales", replaces: true)
   }
 }
 

@@ -1,24 +1,19 @@
-import test_tabs { BrowserTab, css, open_blank_tab }
-import ../pages { headline, open_with, wait_for_plan }
+import test_tabs { css }
+import ../pages { headline, open_copy, open_on, open_with }
 import ../rules/fixtures { two_model_office }
 
 with test_tabs
 
-fn open_file(tab: BrowserTab, text: Str) {
-  tab.add_file("plan.json", "application/json", text.bytes)
-  tab.type(css("input[type=file]"), "plan.json")
-}
-
 test "a saved copy brings back the fleet and its promises" {
   tab = open_with(two_model_office(2000))
   tab.click("Pin chain 1")
-  tab.click("Save a copy")
+  saved = pages.save_copy(tab)
   tab.click("More")
   tab.click("Load the example")
   tab.click("Replace")
   expect headline(tab) == "20 new laptops help 54 of 60 people"
 
-  open_file(tab, tab.downloads()[0].text())
+  open_copy(tab, saved)
   tab.click("Replace")
   expect headline(tab) == "1 new laptop helps 3 of 3 people" and tab.count(css(".decision")) == 3
 }
@@ -26,14 +21,14 @@ test "a saved copy brings back the fleet and its promises" {
 test "a file in which someone holds two laptops, or that isn't JSON, is refused" {
   tab = open_with(two_model_office(2000))
   good = json.encode(Document { fleet: two_model_office(0) })
-  open_file(tab, each("hello", good.replace(`"holder":2`, `"holder":1`)))
+  open_copy(tab, each("hello", good.replace(`"holder":2`, `"holder":1`)))
   expect tab.is_visible("That isn't a copy that this page saved, or it has been damaged.")
   expect tab.is_disabled("Undo")
 }
 
 test "a file in which two laptops have one tag is refused, and the plan stays" {
   tab = open_with(two_model_office(2000))
-  open_file(tab, json.encode(Document { fleet: two_model_office(0) }).replace("Ana-1", "Eve-1"))
+  open_copy(tab, json.encode(Document { fleet: two_model_office(0) }).replace("Ana-1", "Eve-1"))
   expect tab.is_visible(
     "That copy has “Eve-1” twice. Change one in a text editor, and open it again."
   )
@@ -42,7 +37,7 @@ test "a file in which two laptops have one tag is refused, and the plan stays" {
 
 test "a file in which a technician's hours run backward is refused" {
   tab = open_with(two_model_office(2000))
-  open_file(tab, json.encode(Document { fleet: two_model_office(0) }).replace("17:00", "08:00"))
+  open_copy(tab, json.encode(Document { fleet: two_model_office(0) }).replace("17:00", "08:00"))
   expect tab.is_visible("That isn't a copy that this page saved, or it has been damaged.")
 }
 
@@ -56,7 +51,7 @@ test "starting again asks first" {
 
 test "opening a copy of what's already here keeps its plan" {
   tab = open_with(two_model_office(2000))
-  open_file(tab, json.encode(Document { fleet: two_model_office(2000) }))
+  open_copy(tab, json.encode(Document { fleet: two_model_office(2000) }))
   tab.click("Replace")
   expect headline(tab) == "1 new laptop helps 3 of 3 people"
 }
@@ -66,25 +61,17 @@ fn with_a_tag_twice() -> Text {
   json.encode(Document { fleet: two_model_office(0) }).replace("Ana-1", "Eve-1")
 }
 
-fn open_on(saved: Str) -> BrowserTab {
-  tab = open_blank_tab()
-  tab.store(:local, "hand-me-downs", saved)
-  tab.visit("/")
-  wait_for_plan(tab)
-  tab
-}
-
 test "saved work that can't be read can be downloaded, mended and opened" {
   tab = open_on(with_a_tag_twice())
   tab.click("Download what was saved")
   rescued = tab.downloads()[0].text()
-  open_file(tab, rescued)
+  open_copy(tab, rescued)
   expect tab.is_visible(
     "That copy has “Eve-1” twice. Change one in a text editor, and open it again."
   )
 
   (before, some(after)) = rescued.cut_text("Eve-1") else panic("the tag is gone")
-  open_file(tab, "{before}Eve-2{after}")
+  open_copy(tab, "{before}Eve-2{after}")
   expect headline(tab) == "Buying nothing helps 0 of 3 people"
 }
 

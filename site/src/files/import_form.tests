@@ -1,34 +1,30 @@
 import json
 import test_tabs { BrowserTab, css, open_tab }
 import ../document { read_copy }
-import ../pages { cells, decisions, headline, import_people, open_with, saved_text, wait_for_plan }
+import ../pages {
+  cells, decisions, headline, import_sheet, open_import, open_with, replace_box, saved_text,
+  sheet_of, wait_for_plan,
+}
 import ../rules/fixtures { laptop_tagged, one_model_office, person_named, two_model_office }
 import ../rules/fleet { Fleet }
 import ../rules/records { Laptop }
 
 with test_tabs
 
-fn open_import() -> BrowserTab {
-  tab = open_with(two_model_office(0))
-  tab.click("People")
-  tab.click("Import")
-  tab
-}
-
 test "pasted rows are added, with a reminder about a new role" {
-  tab = open_import()
-  tab.paste("Rows", "Person\tRole\nKit\tSales")
-  tab.click("Import the rows")
+  tab = open_with(two_model_office(0))
+  import_sheet(tab, "Person\tRole\nKit\tSales")
   expect cells(tab, "Kit") == "Kit|Sales||No laptop|Still waiting|"
   expect tab.is_visible("The fleet has 4 people and 3 laptops.")
   expect tab.is_visible("Under Roles, enter the needs of Sales.")
 }
 
 test "a dropped file can replace everyone, as one step to undo" {
-  tab = open_import()
+  tab = open_with(two_model_office(0))
+  open_import(tab)
   tab.add_file("staff.csv", "text/csv", "Person,Role\nKit,Sales".bytes)
   tab.drop_files(css(".drop-zone"), ["staff.csv"])
-  tab.click("Replace the people and laptops that are here")
+  tab.click(replace_box)
   tab.click("Import the rows")
   tab.click("Replace")
   expect tab.texts(css(".row-link")) == ["Kit"]
@@ -37,18 +33,16 @@ test "a dropped file can replace everyone, as one step to undo" {
 }
 
 test "one bad row stops the whole import" {
-  tab = open_import()
-  tab.paste("Rows", "Person,Role\nKit,Sales\nLou,")
-  tab.click("Import the rows")
+  tab = open_with(two_model_office(0))
+  import_sheet(tab, "Person,Role\nKit,Sales\nLou,")
   expect tab.is_visible("Line 3: Role is missing.")
   tab.click("Cancel")
   expect tab.texts(css(".row-link")) == ["Ana", "Eve", "Sal"]
 }
 
 test "the page names each column that it didn't read" {
-  tab = open_import()
-  tab.paste("Rows", "Person,Role,Urgent?,Desk,\nKit,Sales,yes,4,")
-  tab.click("Import the rows")
+  tab = open_with(two_model_office(0))
+  import_sheet(tab, "Person,Role,Urgent?,Desk,\nKit,Sales,yes,4,")
   expect tab.is_visible(
     "These headings aren't known, so their cells were left out: “Urgent?” and “Desk”."
   )
@@ -62,9 +56,7 @@ test "an import doesn't erase someone who was added to the example, without aski
   tab.type("Name", "Aaron")
   tab.type("Role", "Sales")
   tab.click("Save")
-  tab.click("Import")
-  tab.paste("Rows", "Person,Role\nKit,Sales")
-  tab.click("Import the rows")
+  import_sheet(tab, "Person,Role\nKit,Sales")
   expect tab.is_visible("Aaron")
   expect tab.has_text(
     css("body"),
@@ -75,20 +67,15 @@ test "an import doesn't erase someone who was added to the example, without aski
 
 test "the untouched example is replaced with no question" {
   tab = open_tab("/")
-  tab.click("People")
-  tab.click("Import")
-  tab.paste("Rows", "Person,Role\nKit,Sales")
-  tab.click("Import the rows")
+  import_sheet(tab, "Person,Role\nKit,Sales")
   expect tab.texts(css(".row-link")) == ["Kit"]
 }
 
 test "the pasted rows are still there if a replacement is declined" {
-  tab = open_import()
-  tab.paste("Rows", "Person,Role\nKit,Sales")
-  tab.click("Replace the people and laptops that are here")
-  tab.click("Import the rows")
+  tab = open_with(two_model_office(0))
+  import_sheet(tab, "Person,Role\nKit,Sales", replaces: true)
   tab.press("escape")
-  tab.click("Replace the people and laptops that are here")
+  tab.click(replace_box)
   tab.click("Import the rows")
   expect tab.texts(css(".row-link")) == ["Ana", "Eve", "Kit", "Sal"]
 }
@@ -104,7 +91,7 @@ fn office_with_decisions() -> Fleet {
 
 test "replacing everyone keeps an exclusion by name, and a promised laptop by its tag" {
   tab = open_with(office_with_decisions())
-  import_people(tab, respelled_office, replaces: true)
+  import_sheet(tab, sheet_of(respelled_office), replaces: true)
   tab.click("Replace")
   expect decisions(tab) == ["SAL Excluded", "ana Promised e1 (Old)"]
   expect headline(tab) == "1 new laptop helps 2 of 3 people"
@@ -115,7 +102,7 @@ test "replacing everyone keeps an exclusion by name, and a promised laptop by it
 
 test "a promise outlasts its laptop's tag, an exclusion goes with its person, and Undo has both" {
   tab = open_with(office_with_decisions())
-  import_people(tab, ["ana,Ana's role,A1,8", "Eve,Eve's role,E2,16"], replaces: true)
+  import_sheet(tab, sheet_of(["ana,Ana's role,A1,8", "Eve,Eve's role,E2,16"]), replaces: true)
   tab.click("Replace")
   expect decisions(tab) == ["ana Promised any suitable laptop"]
   tab.click("People")
@@ -126,18 +113,11 @@ test "a promise outlasts its laptop's tag, an exclusion goes with its person, an
 
 test "what another tab decides while the page is asking is kept too" {
   tab = open_with(one_model_office())
-  import_people(tab, respelled_office, replaces: true)
+  import_sheet(tab, sheet_of(respelled_office), replaces: true)
   theirs = json.encode(Document { fleet: office_with_decisions() })
   tab.store(:local, "hand-me-downs", theirs, is_heard: each(true, false))
   tab.click("Replace")
   expect decisions(tab) == ["SAL Excluded", "ana Promised e1 (Old)"]
-}
-
-fn import_sheet(tab: BrowserTab, sheet: Str) {
-  tab.click("People")
-  tab.click("Import")
-  tab.paste("Rows", sheet)
-  tab.click("Import the rows")
 }
 
 // The ticket's case 3.

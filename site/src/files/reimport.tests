@@ -3,7 +3,10 @@ import random
 import test_tabs { BrowserTab }
 import ../example { example_fleet }
 import ../histories { after_history }
-import ../pages { downloaded_jobs, exclude, go_to, headline, open_with, purchases, set_budget }
+import ../pages {
+  downloaded_inventory, downloaded_jobs, exclude, go_to, headline, import_sheet, open_with,
+  purchases, set_budget,
+}
 import ../planner/random_fleets { each_fleet }
 import ../reports/words
 import ../rollouts { Rollout, begin, plan_of }
@@ -13,22 +16,6 @@ import ../rules/records { Person }
 import ./import_form { after_import }
 import ./inventory
 
-fn downloaded_inventory(tab: BrowserTab) -> List<Text> {
-  for button in ["More", "Download the inventory as CSV"] { tab.click(button) }
-
-  file = tab.downloads().last() else panic("nothing was downloaded")
-  file.text().lines().map(line => "{line}")
-}
-
-fn replace_everyone(tab: BrowserTab, lines: [Text]) {
-  for button in ["People", "Import"] { tab.click(button) }
-
-  tab.paste("Rows", lines.join("\n"))
-  for button in ["Replace the people and laptops that are here", "Import the rows", "Replace"] {
-    tab.click(button)
-  }
-}
-
 // The ticket's case 4.
 test "an unchanged inventory leaves the work sheets and the purchase list as they were"
     with test_tabs {
@@ -36,7 +23,8 @@ test "an unchanged inventory leaves the work sheets and the purchase list as the
   tab = open_with(example_fleet(monday))
   exclude(tab, "Mei Tanaka")
   (jobs, to_buy) = (downloaded_jobs(tab), purchases(tab, "to-buy"))
-  replace_everyone(tab, downloaded_inventory(tab))
+  import_sheet(tab, downloaded_inventory(tab), replaces: true)
+  tab.click("Replace")
   go_to(tab, "Chains")
   expect headline(tab) == "20 new laptops help 53 of 60 people"
   expect downloaded_jobs(tab) == jobs and purchases(tab, "to-buy") == to_buy
@@ -54,9 +42,11 @@ test "reversed rows with a mark leave everyone their laptop, and save that wipe"
 
   before = tasks_in(tab)
   lines = downloaded_inventory(tab)
-    .map(line => if line.contains("LT-175") { "{line.cut_last(',').0},yes" } else { line })
+    .lines()
+    .map(line => if line.contains("LT-175") { "{line.cut_last(',').0},yes" } else { "{line}" })
 
-  replace_everyone(tab, lines[..1] + lines[1..].reversed())
+  import_sheet(tab, (lines[..1] + lines[1..].reversed()).join("\n"), replaces: true)
+  tab.click("Replace")
   expected = before.filter(job => not job.starts_with("Wipe LT-175"))
   expect tasks_in(tab) == expected and expected.size == before.size - 1
   tab.reload()

@@ -1,7 +1,7 @@
-import test_tabs { open_blank_tab }
+import test_tabs
 import ../document { read_copy }
 import ../histories { after_history }
-import ../pages { jobs_left }
+import ../pages { jobs_left, open_on }
 import ../planner/set_ups { set_ups_in }
 import ../rollouts { plan_of }
 import ./conflicts { could_have_happened }
@@ -51,9 +51,7 @@ test set_ups_on_opening {
 }
 
 test "the browser's own earlier work opens, with the set-up that it lacked" with test_tabs {
-  tab = open_blank_tab()
-  tab.store(:local, "hand-me-downs", earlier_save(4000, [2], [2]))
-  tab.visit("/")
+  tab = open_on(earlier_save(4000, [2], [2]))
   expect jobs_left(tab)[..2] == ["08 Sam 10:30 Set up a new Big", "08 Sam 11:15 Give Eve a new Big"]
 }
 

@@ -1,5 +1,8 @@
 import test_tabs { BrowserTab, css, role }
-import ../pages { decisions, headline, open_with, wait_for_plan }
+import ../pages {
+  decisions, downloaded_inventory, headline, import_sheet, open_copy, open_with, save_copy,
+  wait_for_plan,
+}
 import ../rules/fixtures {
   crossed_fleet, laptop_tagged, one_model_office, person_named, two_model_office,
   with_everyone_promised,
@@ -96,10 +99,9 @@ fn go_through(tab: BrowserTab, interlude: Interlude) {
   match interlude {
     :reload => tab.reload()
     :saved_copy => {
-      tab.click("Save a copy")
+      saved = save_copy(tab)
       tab.click("Clear all")
-      tab.add_file("plan.json", "application/json", tab.downloads()[0].text().bytes)
-      tab.type(css("input[type=file]"), "plan.json")
+      open_copy(tab, saved)
       tab.click("Replace")
     }
     :edited => {
@@ -109,13 +111,7 @@ fn go_through(tab: BrowserTab, interlude: Interlude) {
       tab.click("Save")
     }
     :imported | :replaced => {
-      tab.click("More")
-      tab.click("Download the inventory as CSV")
-      tab.click("People")
-      tab.click("Import")
-      tab.paste("Rows", tab.downloads()[0].text())
-      if interlude == :replaced { tab.click("Replace the people and laptops that are here") }
-      tab.click("Import the rows")
+      import_sheet(tab, downloaded_inventory(tab), replaces: interlude == :replaced)
       if interlude == :replaced { tab.click("Replace") }
       tab.click("Chains")
     }

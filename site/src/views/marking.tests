@@ -1,6 +1,9 @@
 // The cases of the ticket about laptops that are already wiped.
-import test_tabs { BrowserTab, css, open_tab }
-import ../pages { cells, go_to, headline, jobs_left, open_with, saved_text, wait_for_plan }
+import test_tabs { BrowserTab, css }
+import ../pages {
+  WayBack, cells, come_back, go_to, headline, import_sheet, jobs_left, open_with, saved_text,
+  wait_for_plan,
+}
 import ../rules/fixtures { cupboard }
 
 with test_tabs
@@ -74,16 +77,7 @@ test "its handover can be ticked at once, which lasts through a reload and in a 
   var tab = open_marked()
   expect clickable(tab) == [true, false, false, false]
   tab.click("Done: Give Ana K1 (Old 16)")
-  way = each("stay", "reload", "copy")
-  if way == "reload" { tab.reload() }
-  if way == "copy" {
-    tab.click("Save a copy")
-    file = tab.downloads()[0].text()
-    tab = open_tab("/", browser: "another")
-    tab.add_file("plan.json", "application/json", file.bytes)
-    tab.type(css("input[type=file]"), "plan.json")
-  }
-
+  tab = come_back(tab, each(WayBack.all))
   expect clickable(tab) == [true, true, false, false] and jobs_left(tab) == four_jobs[1..]
   expect tags(tab) == "A1 E1 K1 Wiped S1"
   go_to(tab, "Chains")
@@ -101,26 +95,20 @@ test "a marked laptop that's faulty stays in stock" {
   expect headline(tab) == "Buying nothing helps 0 of 3 people"
 }
 
-fn import_k1(tab: BrowserTab, wiped: Str) {
-  go_to(tab, "Laptops")
-  tab.click("Import")
-  tab.paste(
-    "Rows",
-    "Person,Tag,Model,Year,System,Processor,Memory,Storage,Wiped\n,K1,Old 16,2027,Windows,Standard,16,256,{wiped}",
-  )
-  tab.click("Import the rows")
+fn sheet_for_k1(wiped: Str) -> Text {
+  "Person,Tag,Model,Year,System,Processor,Memory,Storage,Wiped\n,K1,Old 16,2027,Windows,Standard,16,256,{wiped}"
 }
 
 // Case 4. The other cells that it lists are in inventory.tests.
 test "an import can mark a laptop, and both downloads end in a Wiped column" {
   tab = open_with(cupboard())
   before = saved_text(tab)
-  import_k1(tab, "maybe")
+  import_sheet(tab, sheet_for_k1("maybe"), screen: "Laptops")
   expect tab.is_visible("Line 2: Wiped is “maybe”, but has to be yes or no.")
   expect saved_text(tab) == before
   for button in ["Download a sample", "Cancel"] { tab.click(button) }
 
-  import_k1(tab, "yes")
+  import_sheet(tab, sheet_for_k1("yes"), screen: "Laptops")
   for button in ["More", "Download the inventory as CSV"] { tab.click(button) }
 
   [sample, inventory] = tab.downloads()
@@ -147,7 +135,12 @@ test "neither the form nor an import can unmark a laptop that was handed out wit
   go_to(tab, "Work sheets")
   tab.click("Done: Give Ana K1 (Old 16)")
   before = saved_text(tab)
-  if each(false, true) { toggle(tab, "K1") } else { import_k1(tab, "no") }
+  if each(false, true) {
+    toggle(tab, "K1")
+  } else {
+    import_sheet(tab, sheet_for_k1("no"), screen: "Laptops")
+  }
+
   expect tab.is_visible(
     "K1 has been handed to Ana with no wipe, so it has to stay marked as already wiped."
   )

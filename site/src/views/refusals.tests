@@ -1,8 +1,8 @@
 // The ticket's case 7.
 import test_tabs { css, open_tab }
 import ../pages {
-  change_field, downloaded_jobs, exclude, go_to, import_people, jobs_left, open_begun, saved_text,
-  wait_for_plan,
+  change_field, downloaded_jobs, exclude, go_to, import_sheet, jobs_left, open_begun, saved_text,
+  sheet_of, wait_for_plan,
 }
 
 with test_tabs
@@ -65,14 +65,14 @@ test "an import that would undo a done job is refused with the reason, and chang
     ),
     (["Sal,Sal's role,e1,16"], false, "names Eve, so the laptop that they held"),
   )
-  import_people(tab, people, replaces)
+  import_sheet(tab, sheet_of(people), replaces: replaces)
   expect tab.has_text(css("dialog"), reason) and saved_text(tab) == before
 }
 
 test "a replacing import goes by names and tags, and keeps the ticks and every time" {
   tab = open_begun()
   before = downloaded_jobs(tab)
-  import_people(tab, [sal, ana, "EVE,Eve's role,e1,16"], true)
+  import_sheet(tab, sheet_of([sal, ana, "EVE,Eve's role,e1,16"]), replaces: true)
   tab.click("Replace")
   respelled = before.map(line => {
     line
@@ -88,14 +88,14 @@ test "a replacing import goes by names and tags, and keeps the ticks and every t
 
 test "a newcomer in a replacing import doesn't get the appointment of someone who has gone" {
   tab = open_begun()
-  import_people(tab, [eve, "Kit,Sal's role,K1,4"], true)
+  import_sheet(tab, sheet_of([eve, "Kit,Sal's role,K1,4"]), replaces: true)
   tab.click("Replace")
   expect jobs_left(tab) == ["08 Sam 13:30 Give Kit E1 (Old)", "08 Sam 14:00 Wipe K1 (Old)"]
 }
 
 test "a replacing import is checked against what another tab ticks while it's asking" {
   tab = open_begun()
-  import_people(tab, [eve, sal], true)
+  import_sheet(tab, sheet_of([eve, sal]), replaces: true)
   other = open_tab("/")
   go_to(other, "Work sheets")
   other.click("Done: Give Ana E1 (Old 16)")

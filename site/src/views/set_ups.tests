@@ -1,8 +1,8 @@
 // A set-up whose laptop has since been set up for someone else.
-import test_tabs { BrowserTab, css, open_tab }
+import test_tabs { BrowserTab, css }
 import ../pages {
-  downloaded_jobs, exclude, go_to, headline, jobs_left, open_with, purchases, set_budget,
-  wait_for_plan,
+  WayBack, come_back, downloaded_jobs, exclude, go_to, headline, jobs_left, open_with, purchases,
+  set_budget, wait_for_plan,
 }
 import ../rules/fixtures { one_model_office }
 
@@ -31,16 +31,7 @@ test "a second laptop is set up before it's handed over" {
   set_time_limit(120s)
   var tab = open_after(anas_jobs)
   set_budget(tab, "4000")
-  way = each("stay", "reload", "copy")
-  if way == "reload" { tab.reload() }
-  if way == "copy" {
-    tab.click("Save a copy")
-    file = tab.downloads()[0].text()
-    tab = open_tab("/", browser: "another")
-    tab.add_file("plan.json", "application/json", file.bytes)
-    tab.type(css("input[type=file]"), "plan.json")
-  }
-
+  tab = come_back(tab, each(WayBack.all))
   go_to(tab, "Chains")
   expect tab.is_visible("3 of 9 jobs are done.")
   expect purchases(tab, "bought") == "Big|Ana|1|$2,000|$2,000"

@@ -1,6 +1,6 @@
 import test_tabs { BrowserTab, becomes_true, css }
 import ../example { example_fleet }
-import ../pages { exclude, go_to, open_with, wait_for_plan }
+import ../pages { exclude, go_to, open_with, set_budget, wait_for_plan }
 import ../planner/planner { make_plan }
 import ../rules/decisions
 import ../rules/fixtures {
@@ -26,9 +26,7 @@ test "the summary counts only the people who need something" {
 
 test "a new budget makes a new plan, which outlasts a reload" {
   tab = open_with(two_model_office(2000))
-  tab.type("Budget", "900")
-  tab.press("enter")
-  wait_for_plan(tab)
+  set_budget(tab, "900")
   expect tab.texts(css("h1")) == ["1 new laptop helps 1 of 3 people"]
   tab.reload()
   wait_for_plan(tab)
@@ -37,17 +35,13 @@ test "a new budget makes a new plan, which outlasts a reload" {
 
 test "a budget that isn't an amount changes nothing" {
   tab = open_with(two_model_office(2000))
-  tab.type("Budget", each("", "-5", "lots"))
-  tab.press("enter")
-  wait_for_plan(tab)
+  set_budget(tab, each("", "-5", "lots"))
   expect tab.texts(css("h1")) == ["1 new laptop helps 3 of 3 people"]
 }
 
 test "a budget can be typed with a comma" {
   tab = open_with(two_model_office(0))
-  tab.type("Budget", "2,000")
-  tab.press("enter")
-  wait_for_plan(tab)
+  set_budget(tab, "2,000")
   expect tab.texts(css("h1")) == ["1 new laptop helps 3 of 3 people"]
 }
 

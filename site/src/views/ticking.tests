@@ -2,8 +2,8 @@ import json
 import test_tabs { BrowserTab, css, open_tab }
 import ../document { Document }
 import ../pages {
-  downloaded_jobs, first_three, go_to, headline, open_begun, open_with, purchases, saved_text,
-  wait_for_plan,
+  WayBack, come_back, downloaded_jobs, first_three, go_to, headline, open_begun, open_with,
+  purchases, saved_text, wait_for_plan,
 }
 import ../rules/fixtures { one_model_office }
 
@@ -49,17 +49,7 @@ test "only the set-up can be ticked at first" {
 // The ticket's case 1.
 test "ticks change no job, and last through a reload and in a saved copy" {
   set_time_limit(120s)
-  var tab = open_begun()
-  way = each("stay", "reload", "copy")
-  if way == "reload" { tab.reload() }
-  if way == "copy" {
-    tab.click("Save a copy")
-    file = tab.downloads()[0].text()
-    tab = open_tab("/", browser: "another")
-    tab.add_file("plan.json", "application/json", file.bytes)
-    tab.type(css("input[type=file]"), "plan.json")
-  }
-
+  tab = come_back(open_begun(), each(WayBack.all))
   expect drawn(tab) == "xxXOooo"
   expect downloaded_jobs(tab)
     == monday_morning.map(line => "{line},yes") + afterward.map(line => "{line},no")

@@ -1,7 +1,7 @@
 import json
-import test_tabs { BrowserTab, css, open_blank_tab, open_tab }
+import test_tabs { BrowserTab, open_tab }
 import ../document { Document }
-import ../pages { import_people, wait_for_plan }
+import ../pages { import_sheet, open_copy, open_on, save_copy, set_budget, sheet_of, wait_for_plan }
 import ../rules/fixtures { one_model_office }
 
 with test_tabs
@@ -22,14 +22,9 @@ fn screens_with_notice(tab: BrowserTab) -> Int {
   })
 }
 
-fn set_budget(tab: BrowserTab, budget: Str) {
-  tab.type("Budget", budget)
-  tab.press("enter")
-}
-
 test "what an import leaves of the example has a notice, until that's dismissed" {
   tab = open_tab("/")
-  import_people(tab, own_people, replaces: true)
+  import_sheet(tab, sheet_of(own_people), replaces: true)
   expect screens_with_notice(tab) == 3
   set_budget(tab, "2000")
   tab.reload()
@@ -44,7 +39,7 @@ test "a fleet that began empty has no such notice" {
   tab = open_tab("/")
   wait_for_plan(tab)
   tab.click("Plan for your own fleet")
-  import_people(tab, own_people, replaces: true)
+  import_sheet(tab, sheet_of(own_people), replaces: true)
   tab.click("Replace")
   expect screens_with_notice(tab) == 0
   tab.click("People")
@@ -55,15 +50,13 @@ type Deed = replace_rows | add_rows | change_budget | reopen_copy | dismiss_noti
 
 fn carry_out(tab: BrowserTab, deed: Deed) {
   match deed {
-    :replace_rows => import_people(tab, own_people, replaces: true)
-    :add_rows => import_people(tab, own_people, replaces: false)
+    :replace_rows => import_sheet(tab, sheet_of(own_people), replaces: true)
+    :add_rows => import_sheet(tab, sheet_of(own_people), replaces: false)
     :change_budget => if tab.is_visible("Budget") { set_budget(tab, "900") }
     :reopen_copy => {
-      tab.click("Save a copy")
-      saved = tab.downloads().last() else panic("nothing was saved")
+      saved = save_copy(tab)
       carry_out(tab, :start_empty)
-      tab.add_file("plan.json", "application/json", saved.text().bytes)
-      tab.type(css("input[type=file]"), "plan.json")
+      open_copy(tab, saved)
     }
     :dismiss_notice => if tab.is_visible(dismiss) { tab.click(dismiss) }
     :start_empty => {
@@ -79,13 +72,7 @@ test "after any import into the example, the notice stays just until it's dismis
   set_time_limit(5m)
 
   // A small fleet stands in for the example, since it's planned at every step.
-  tab = open_blank_tab()
-  tab.store(:local, "hand-me-downs", json.encode(Document {
-    fleet: one_model_office(),
-    is_example: true,
-  }))
-
-  tab.visit("/")
+  tab = open_on(json.encode(Document { fleet: one_model_office(), is_example: true }))
 
   var is_unchecked = true
   for deed in [
@@ -101,7 +88,7 @@ test "after any import into the example, the notice stays just until it's dismis
 
 test "the notice is printed with the purchase list, without its button" {
   tab = open_tab("/")
-  import_people(tab, own_people, replaces: true)
+  import_sheet(tab, sheet_of(own_people), replaces: true)
   tab.click("Purchases")
   wait_for_plan(tab)
   tab.set_printing(true)
