@@ -287,7 +287,7 @@ fn edit_workshop(edit rng: random.Rng, edit fleet: Fleet, name: Text) {
   }
 }
 
-// What follows is written from the ticket's words, and shares no code with the rules.
+// What follows is written from README.md's rules, and shares no code with the rules.
 
 // Each ticked set-up, in order, with its person and the position of the laptop that they had then.
 data Bench { set_ups: List<(Job, PersonId, Size)> = [] }

@@ -66,7 +66,7 @@ pub const first_three = [
   "Done: Wipe E1 (Old 16)",
 ]
 
-// The office with Monday morning's three jobs ticked, as the ticket's case 1 leaves it.
+// Monday morning's three jobs are ticked, so Eve has the Big and E1 is wiped.
 pub fn open_begun(team: Fleet = one_model_office()) -> BrowserTab {
   tab = open_with(team)
   go_to(tab, "Work sheets")

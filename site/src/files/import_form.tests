@@ -120,7 +120,6 @@ test "what another tab decides while the page is asking is kept too" {
   expect decisions(tab) == ["SAL Excluded", "ana Promised e1 (Old)"]
 }
 
-// The ticket's case 3.
 test "a row that says something about a laptop, but has no tag, is refused" {
   tab = open_with(one_model_office())
   before = saved_text(tab)

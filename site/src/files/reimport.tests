@@ -16,7 +16,6 @@ import ../rules/records { Person }
 import ./import_form { after_import }
 import ./inventory
 
-// The ticket's case 4.
 test "an unchanged inventory leaves the work sheets and the purchase list as they were"
     with test_tabs {
   set_time_limit(120s)

@@ -55,7 +55,6 @@ test "a wipe that was ticked before the mark runs its time, and goes if it's unt
   expect monday_of(office.plan) == ["09:00 Ana", "09:30 A1", "12:45 Sal", "13:15 S1"]
 }
 
-// The ticket's case 5.
 test "in the example, marking the stock saves two jobs, and everyone gets what they did" {
   var company = begin(example_fleet(monday))
   before = copy company.plan
@@ -67,7 +66,6 @@ test "in the example, marking the stock saves two jobs, and everyone gets what t
   expect company.plan.moves == before.moves and company.plan.cost() == 38_380
 }
 
-// The ticket's case 6.
 test "once a job is ticked, a mark takes away its wipe and moves no other job" {
   var company = begin(example_fleet(monday))
   before = copy company.plan

@@ -9,7 +9,7 @@ import ../rules/specs { Needs }
 
 with test_tabs
 
-// The ticket's case 4 starts here.
+// A Big was bought for $2,000, and now costs $2,500.
 fn after_a_price_rise() -> BrowserTab {
   tab = open_with(one_model_office())
   go_to(tab, "Purchases")

@@ -47,7 +47,6 @@ fn pick(tab: BrowserTab, field: Str, day: Str) {
   for event in ["pointerdown", "change"] { tab.fire_event(field, event) }
 }
 
-// The ticket's case 1.
 test "a date that's refused leaves every job where it was, and is no step for Undo" {
   set_time_limit(120s)
   tab = open_with_a_set_up()
@@ -65,7 +64,6 @@ test "a date that's refused leaves every job where it was, and is no step for Un
   }
 }
 
-// The ticket's case 2.
 test "the date that's typed next is taken, as one step for Undo" {
   set_time_limit(120s)
   tab = open_with_a_set_up()

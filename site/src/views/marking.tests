@@ -1,4 +1,4 @@
-// The cases of the ticket about laptops that are already wiped.
+// Marking a laptop in stock as already wiped.
 import test_tabs { BrowserTab, css }
 import ../pages {
   WayBack, cells, come_back, go_to, headline, import_sheet, jobs_left, open_with, saved_text,
@@ -53,7 +53,6 @@ fn clickable(tab: BrowserTab) -> List<Bool> {
   four_jobs.map(job => not tab.is_disabled("Done: {job["08 Sam 09:00 ".size..]}"))
 }
 
-// Case 1.
 test "marking a laptop takes away its wipe, and Undo or unticking brings it back" {
   tab = open_marked()
   expect jobs_left(tab) == four_jobs and tags(tab) == "A1 E1 K1 Wiped S1"
@@ -71,7 +70,6 @@ test "a new laptop's box starts unticked" {
   expect not tab.is_checked("Already wiped")
 }
 
-// Case 2.
 test "its handover can be ticked at once, which lasts through a reload and in a saved copy" {
   set_time_limit(120s)
   var tab = open_marked()
@@ -84,7 +82,6 @@ test "its handover can be ticked at once, which lasts through a reload and in a 
   expect tab.is_visible("1 of 4 jobs is done.")
 }
 
-// Case 3.
 test "a marked laptop that's faulty stays in stock" {
   tab = open_marked()
   toggle(tab, "K1", box: "Faulty: replace it, and don't pass it on")
@@ -99,7 +96,6 @@ fn sheet_for_k1(wiped: Str) -> Text {
   "Person,Tag,Model,Year,System,Processor,Memory,Storage,Wiped\n,K1,Old 16,2027,Windows,Standard,16,256,{wiped}"
 }
 
-// Case 4. The other cells that it lists are in inventory.tests.
 test "an import can mark a laptop, and both downloads end in a Wiped column" {
   tab = open_with(cupboard())
   before = saved_text(tab)

@@ -29,7 +29,6 @@ fn the_last_four_on(day: Str) -> List<Text> {
   ]
 }
 
-// The ticket's case 2.
 test "the rest is planned from a later day, and Monday keeps its done jobs" {
   tab = open_begun()
   expect tab.value("Plan the rest from") == "2027-03-08"
@@ -100,7 +99,6 @@ test "with nothing ticked, the whole plan starts on that day, until the first da
   expect tab.value("Plan the rest from") == "2027-03-11" and tab.is_disabled("Clear progress")
 }
 
-// The ticket's case 3.
 test "a handover keeps its time when its laptop changes, until the rest is rebooked" {
   tab = open_begun()
   exclude(tab, "Ana")
@@ -110,7 +108,6 @@ test "a handover keeps its time when its laptop changes, until the rest is reboo
   expect jobs_left(tab) == ["08 Sam 13:30 Give Sal E1 (Old 16)", "08 Sam 14:00 Wipe S1 (Old 4)"]
 }
 
-// The ticket's case 5.
 test "a wiped laptop that's faulty is retired, and more money buys another" {
   set_time_limit(120s)
   tab = open_begun()
@@ -137,7 +134,6 @@ test "a wiped laptop that's faulty is retired, and more money buys another" {
   ]
 }
 
-// The end of the ticket's case 7.
 test "clearing asks first and forgets everything, and one Undo brings it back" {
   tab = open_begun()
   plan_from(tab, "2027-03-09")
@@ -153,7 +149,6 @@ test "clearing asks first and forgets everything, and one Undo brings it back" {
   expect saved_text(tab) == before and downloaded_jobs(tab) == jobs
 }
 
-// The ticket's case 6.
 test "a done wipe keeps its finishing time, and a done job its technician" {
   set_time_limit(120s)
   var team = one_model_office()
@@ -183,7 +178,6 @@ test "a done wipe keeps its finishing time, and a done job its technician" {
     == ["Monday, March 8, 2027 · Sam", "Tuesday, March 9, 2027 · Kim"]
 }
 
-// The ticket's case 8.
 test "in the example, fifty-one quick ticks all count, and outlast an exclusion" {
   set_time_limit(5m)
   tab = open_with(example_fleet(one_model_office().workshop.first_day))

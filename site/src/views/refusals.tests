@@ -1,4 +1,4 @@
-// The ticket's case 7.
+// Edits and imports once a rollout has begun, which mustn't undo a job that's done.
 import test_tabs { css, open_tab }
 import ../pages {
   change_field, downloaded_jobs, exclude, go_to, import_sheet, jobs_left, open_begun, saved_text,

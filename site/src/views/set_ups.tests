@@ -26,7 +26,6 @@ fn open_after(ticks: [Str]) -> BrowserTab {
   tab
 }
 
-// The ticket's case 5.
 test "a second laptop is set up before it's handed over" {
   set_time_limit(120s)
   var tab = open_after(anas_jobs)
@@ -52,7 +51,6 @@ test "a second laptop is set up before it's handed over" {
   expect tab.texts(css(".figures dd"))[..2] == ["$4,000", "$0"]
 }
 
-// The ticket's case 6.
 test "a laptop that comes back to someone is set up for them again" {
   tab = open_after(anas_jobs[..1])
   expect headline(tab) == "1 new laptop helps 3 of 3 people" and purchases(tab, "to-buy") == ""

@@ -64,7 +64,6 @@ fn present_bar(tab: BrowserTab) -> Text? {
   tab.attribute(css(".trial[aria-pressed=true]"), "data-tip")
 }
 
-// The ticket's case 7.
 test "pinning doesn't change the figure for doing without hand-me-downs" {
   (budget, shown, helped) = each<(Budget, Text?, Int)>((6000, none, 3), (4000, "2.", 2))
   var team = one_model_office()

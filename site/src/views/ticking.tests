@@ -46,7 +46,6 @@ test "only the set-up can be ticked at first" {
   expect downloaded_jobs(tab) == (monday_morning + afterward).map(line => "{line},no")
 }
 
-// The ticket's case 1.
 test "ticks change no job, and last through a reload and in a saved copy" {
   set_time_limit(120s)
   tab = come_back(open_begun(), each(WayBack.all))
