@@ -1,7 +1,9 @@
 import json
 import test_tabs { BrowserTab, css, open_tab }
 import ./pages { headline, import_sheet, open_copy, open_import, open_with, wait_for_plan }
-import ./rules/fixtures { add_person, laptop_tagged, person_named, two_model_office }
+import ./rules/fixtures {
+  add_person, laptop_tagged, one_model_office, person_named, two_model_office,
+}
 import ./rules/records { Laptop }
 import ./rules/specs { Needs }
 
@@ -19,6 +21,16 @@ test "a change says who gained or lost, and can be undone and redone" {
   expect tab.is_disabled("Undo")
   tab.click("Redo")
   expect headline(tab) == "1 new laptop helps 1 of 3 people"
+}
+
+test "a change that leaves many waiting names three, and counts the others" {
+  var team = one_model_office()
+  team.policy.budget = 6000
+  for name in ["Kit", "Lou"] { add_person(edit team, name, Needs { memory: 8 }, none) }
+
+  tab = open_with(team)
+  pages.set_budget(tab, "0")
+  expect tab.is_visible("The plan now helps 0 for $0. Now waiting: Eve, Ana, Sal, and 2 more.")
 }
 
 test "the keyboard undoes and redoes" {

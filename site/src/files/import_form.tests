@@ -163,3 +163,21 @@ test "the page says that a role or an urgency was left out of a row with no pers
     "A row with no Person is stock, so Role and Urgent were left out of lines 2 and 4."
   )
 }
+
+test "a quote that's never closed is refused, with its line" {
+  tab = open_with(one_model_office())
+  before = saved_text(tab)
+  import_sheet(tab, "Person,Role\n\"Kit,Sales")
+  expect tab.is_visible("That can't be read as a table: a quote isn't closed, on line 2.")
+  expect saved_text(tab) == before
+}
+
+test "a file that isn't UTF-8 is refused, and leaves nothing to import" {
+  tab = open_with(one_model_office())
+  before = saved_text(tab)
+  open_import(tab)
+  tab.add_file("staff.csv", "text/csv", concat(["Person,Role\nZo", [u8(0xEB)], ",Sales"]))
+  tab.drop_files(css(".drop-zone"), ["staff.csv"])
+  expect tab.is_visible("That file isn't UTF-8 text.") and tab.is_disabled("Import the rows")
+  expect saved_text(tab) == before
+}

@@ -84,6 +84,19 @@ test "the date that's typed next is taken, as one step for Undo" {
   expect tab.value(rest_from) == "2027-03-08"
 }
 
+test "a date that's refused after Undo doesn't take away Redo" {
+  set_time_limit(120s)
+  tab = open_with_a_set_up()
+  type_date(tab, rest_from, "03092027")
+  tab.click("Undo")
+  wait_for_plan(tab)
+  type_date(tab, rest_from, "12152026")
+  expect tab.is_visible("The rest can't be planned from before the first day.")
+  tab.click("Redo")
+  expect jobs_left(tab)[0] == "09 Sam 09:00 Give Eve a new Big" and tab.is_checked(first_three[0])
+  expect tab.value(rest_from) == "2027-03-09"
+}
+
 test "a first day that's only passed on the way to another doesn't erase the date for the rest" {
   set_time_limit(120s)
   var team = one_model_office()

@@ -1,7 +1,7 @@
 import test_tabs { BrowserTab, css, role }
 import ../pages {
-  decisions, downloaded_inventory, headline, import_sheet, open_copy, open_with, save_copy,
-  wait_for_plan,
+  decisions, downloaded_inventory, go_to, headline, import_sheet, jobs_left, open_copy, open_with,
+  save_copy, wait_for_plan,
 }
 import ../rules/fixtures {
   crossed_fleet, laptop_tagged, one_model_office, person_named, two_model_office,
@@ -60,6 +60,21 @@ test "it doesn't say so if the promised laptop is ruled out" {
   team.set_standing(person_named(team, "Eve"), :excluded)
   expect open_with(team).texts(css(".alert.danger p"))
     == ["The promise to Ana isn't kept. Promised E1 (Old 16). Eve has it, and is excluded."]
+}
+
+test "a promise of the laptop that someone now holds is flagged as certain not to be kept" {
+  tab = open_with(one_model_office())
+  promise(tab, "Ana", "E1 (Old 16) from Eve")
+  for button in ["Laptops", "E1"] { press(tab, button) }
+
+  tab.type(css("[name=holder]"), "Ana")
+  tab.click("Save")
+  go_to(tab, "Chains")
+  expect tab.texts(css(".alert.danger p"))
+    == ["The promise to Ana isn't kept. Promised E1 (Old 16). They have it already."]
+  expect headline(tab) == "1 new laptop helps 2 of 2 people"
+  expect jobs_left(tab).filter_map(job => job.cut_text(" Give ").1.map(it => "{it}"))
+    == ["Eve a new Big", "Sal A1 (Old 8)"]
 }
 
 test "clearing an exclusion brings someone back" {

@@ -178,6 +178,30 @@ test "a done wipe keeps its finishing time, and a done job its technician" {
     == ["Monday, March 8, 2027 · Sam", "Tuesday, March 9, 2027 · Kim"]
 }
 
+test "progress outlasts a time with no technician, and so with no plan" {
+  set_time_limit(120s)
+  tab = open_begun()
+  done = downloaded_jobs(tab)[..3].list()
+  for button in ["Time and settings", "Sam", "Remove"] { tab.click(button) }
+
+  go_to(tab, "Chains")
+  expect tab.is_visible(
+    "There's no plan, because no technician's day has room for a 30-minute job."
+  )
+  tab.reload()
+  change_field(tab, "Time and settings", "Add a technician", "Name", "Kim")
+  expect downloaded_jobs(tab).filter(job => job.ends_with(",yes")) == done
+  expect done.all(job => job.contains(",Sam,"))
+  expect jobs_left(tab) == [
+    "08 Kim 13:30 Give Ana E1 (Old 16)",
+    "08 Kim 14:00 Wipe A1 (Old 8)",
+    "09 Kim 09:00 Give Sal A1 (Old 8)",
+    "09 Kim 09:30 Wipe S1 (Old 4)",
+  ]
+  go_to(tab, "Chains")
+  expect tab.is_visible("3 of 7 jobs are done.") and tab.texts(css(".figures dd"))[0] == "$2,000"
+}
+
 test "in the example, fifty-one quick ticks all count, and outlast an exclusion" {
   set_time_limit(5m)
   tab = open_with(example_fleet(one_model_office().workshop.first_day))

@@ -1,11 +1,11 @@
 import test_tabs { BrowserTab, css }
 import ../example { example_fleet }
-import ../pages { open_with }
+import ../pages { go_to, jobs_left, open_with }
 import ../planner/planner { make_plan }
 import ../planner/random_fleets { varied_fleet }
-import ../rules/fixtures { monday, two_model_office }
+import ../rules/fixtures { monday, one_model_office, two_model_office }
 import ../rules/fleet { Fleet }
-import ../rules/workshop { Technician, on_the_hour }
+import ../rules/workshop { Technician, clock_at, on_the_hour }
 
 with test_tabs
 
@@ -114,4 +114,25 @@ test "the timeline puts each job at its time, and chooses a day" {
   expect tab.count(css(".work-sheet")) == 2
   tab.click("Show only Mon, Jan 11")
   expect tab.count(css(".work-sheet")) == 3
+}
+
+test "a day with only a wipe to wait for says so, and counts as a working day" {
+  var team = one_model_office()
+  team.workshop.timings.wipe_run = 1440
+  team.workshop.technicians[0].to = clock_at(10 * 60 + 45)
+  tab = open_with(team)
+  expect jobs_left(tab) == [
+    "08 Sam 09:00 Set up a new Big",
+    "08 Sam 09:45 Give Eve a new Big",
+    "08 Sam 10:15 Wipe E1 (Old 16)",
+    "10 Sam 09:00 Give Ana E1 (Old 16)",
+    "10 Sam 09:30 Wipe A1 (Old 8)",
+    "11 Sam 09:45 Give Sal A1 (Old 8)",
+    "11 Sam 10:15 Wipe S1 (Old 4)",
+  ]
+  expect tab.is_visible("On Tue, Mar 9, there's only a wipe to wait for.")
+  expect tab.texts(css(".work-sheet header .muted"))
+    == ["Day 1 of 4, 3 jobs", "Day 3 of 4, 2 jobs", "Day 4 of 4, 2 jobs"]
+  go_to(tab, "Chains")
+  expect tab.texts(css(".figures dd"))[2..] == ["4", "Thu, Mar 11"]
 }
