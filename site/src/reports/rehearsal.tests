@@ -3,15 +3,17 @@
 // the rules' code, so that it can't share their mistakes. A job that's done is carried out too, but
 // isn't held to the needs, hours and job times of today.
 import csv
+import test_tabs
 import time { Date }
 import ../example { example_fleet }
+import ../pages { downloaded_jobs, headline, open_with }
 import ../planner/planner { make_plan }
 import ../planner/random_fleets { each_fleet }
-import ../rules/fixtures { monday }
+import ../rules/fixtures { monday, one_model_office, person_named }
 import ../rules/fleet { Fleet }
 import ../rules/ids { LaptopId, PersonId }
 import ../rules/plan { Fate, Plan }
-import ../rules/records { Money, Source }
+import ../rules/records { Laptop, Money, Person, Source }
 import ../rules/specs { Specs }
 import ./purchases
 import ./sheets { workdays_of }
@@ -48,6 +50,22 @@ test "the sheets for sixty people can be carried out" (seed: u32) {
 
 test "the sheets for a few people can be carried out" (seed: u32, people: u8) {
   rehearse(each_fleet(seed, people % 13))
+}
+
+test "a laptop from next year is of age 0, and so is retired if that's the retirement age"
+    with test_tabs {
+  var team = one_model_office()
+  team.policy.retire_age = 0
+  for id, laptop in copy team.laptops { team.save_laptop(id, Laptop { ..laptop, year: 2028 }) }
+
+  eve = person_named(team, "Eve")
+  team.save_person(eve, Person { ..team.people[eve], is_urgent: true })
+  tab = open_with(team)
+  expect headline(tab) == "1 new laptop helps 1 of 3 people"
+  jobs = downloaded_jobs(tab)
+  expect jobs.size == 3
+    and jobs[2].ends_with(",Wipe E1 (Old 16),It runs until 13:30. Then retire it.,no")
+  rehearse(team)
 }
 
 fn rehearse(entered: Fleet) { carry_out(make_plan(entered)) }
@@ -131,8 +149,9 @@ fn Office.laptop_in(self, job: Str) -> Source {
     else panic("the job names no laptop")
 }
 
+// A laptop from a later year than the first day's is as new as one from that year.
 fn Office.age(self, id: LaptopId) -> Int {
-  @entered.workshop.first_day.year - @entered.laptops[id].year
+  max(0, @entered.workshop.first_day.year - @entered.laptops[id].year)
 }
 
 fn Office.is_worn_out(self, id: LaptopId) -> Bool {
@@ -286,7 +305,7 @@ fn Office.hand_over(edit self, line: Line, person: PersonId, source: Source) {
 fn Office.specs_and_age(self, source: Source) -> (Specs, Int) {
   match source {
     :new(id) => (@entered.models[id].specs, 0)
-    :used(id) => (@entered.laptops[id].specs, max(0, @age(id)))
+    :used(id) => (@entered.laptops[id].specs, @age(id))
   }
 }
 
