@@ -69,7 +69,7 @@ test "no run of clicks and typing breaks a screen" {
   tab.run_random_steps(25)
 }
 
-test "nor does it once the rollout has begun" {
+test "no run of clicks and typing breaks a screen once the rollout has begun" {
   set_time_limit(5m)
   tab = open_begun()
   tab.click(each("Work sheets", "Chains", "Purchases"))

@@ -1,5 +1,6 @@
 // A document and its plan, taken through the same steps as on the page.
 import ./document { Document }
+import ./files/import_form { after_import }
 import ./planner/planner { make_plan }
 import ./rules/fleet { Fleet, Refusal }
 import ./rules/plan { Plan }
@@ -29,6 +30,11 @@ pub fn Rollout.change(edit self, make_change: fn(edit Fleet) fails Refusal) {
 
 pub fn Rollout.record(edit self, progress: Progress) {
   @saved.set_progress(progress, @plan)
+  @plan = plan_of(@saved)
+}
+
+pub fn Rollout.replace_everyone(edit self, sheet: Str) {
+  @saved = after_import(@saved, @plan, sheet, true)
   @plan = plan_of(@saved)
 }
 

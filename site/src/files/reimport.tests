@@ -9,11 +9,10 @@ import ../pages {
 }
 import ../planner/random_fleets { each_fleet }
 import ../reports/words
-import ../rollouts { Rollout, begin, plan_of }
+import ../rollouts { begin, plan_of }
 import ../rules/fixtures { monday }
 import ../rules/plan { Plan }
 import ../rules/records { Person }
-import ./import_form { after_import }
 import ./inventory
 
 test "an unchanged inventory leaves the work sheets and the purchase list as they were"
@@ -64,10 +63,6 @@ fn handed_out(plan: Plan) -> List<Text> {
     .sorted()
 }
 
-fn Rollout.plan_after_import(self, rows: Str) -> Plan {
-  plan_of(after_import(@saved, @plan, rows, true))
-}
-
 test "whatever came before, no order of rows, mark or case changes who gets which laptop" (
   seed: u32,
 ) {
@@ -91,8 +86,9 @@ test "whatever came before, no order of rows, mark or case changes who gets whic
   }
 
   rng.shuffle(edit rows)
-  expect handed_out(rollout.plan_after_import("{lines[0]}\n{rows.join("\n")}"))
-    == handed_out(rollout.plan)
+  before = handed_out(rollout.plan)
+  rollout.replace_everyone("{lines[0]}\n{rows.join("\n")}")
+  expect handed_out(rollout.plan) == before
 }
 
 test "an import that changes someone gives the plan that the same edit does" (seed: u32) {
@@ -106,6 +102,6 @@ test "an import that changes someone gives the plan that the same edit does" (se
     is_urgent: not fleet.people[id].is_urgent,
   }))
 
-  expect handed_out(rollout.plan_after_import(inventory.to_csv(edited.saved.fleet)))
-    == handed_out(edited.plan)
+  rollout.replace_everyone(inventory.to_csv(edited.saved.fleet))
+  expect handed_out(rollout.plan) == handed_out(edited.plan)
 }
