@@ -2,12 +2,11 @@
 // plan.
 import json { Json }
 import unicode
-import ./rules/conflicts { could_have_happened, objection_to }
+import ./rules/conflicts { could_have_happened }
 import ./rules/fleet { Fleet, SavedFleet }
 import ./rules/plan { Moves, Plan }
 import ./rules/progress { Progress }
-import ./rules/recording { after_edit, carried_forward, plan_rest_from, with_rest_from }
-import ./rules/workshop { Name, StartDate, Workshop }
+import ./rules/workshop { Name, Workshop }
 
 // The notice that the roles, models, budget and technicians came from the example.
 pub type Notice = shown | dismissed
@@ -31,61 +30,6 @@ pub fn Document.has_progress(self) -> Bool { @progress is some(made) and not mad
 
 pub fn Document.is_planned_by(self, plan: Plan) -> Bool {
   plan.fleet == @fleet and plan.progress == @so_far()
-}
-
-// For an edit or an import. The next plan stays close to the one that's shown,
-// unless that one was made for another document.
-pub fn Document.set_fleet(edit self, fleet: Fleet, shown: Plan?) {
-  claim @so_far().has_the_history_of((old self).so_far())
-  claim if fails { self == old self } else { @fleet == fleet }
-
-  if fleet == @fleet { return }
-  var progress = @so_far(), last_moves = @last_moves
-  if objection_to(@fleet, fleet, progress) is some(refusal) { fail refusal }
-  if shown is some(plan) and @is_planned_by(plan) {
-    (progress, last_moves) = (carried_forward(plan), plan.moves)
-  }
-
-  // These have no part in who gets which laptop, so they start no search, which might find other
-  // moves.
-  if not fleet.differs_only_in_marks_or_case(@fleet) {
-    progress = after_edit(progress, @fleet, fleet)
-  }
-
-  prove progress.has_the_history_of(@so_far())
-  self = Document {
-    ..self,
-    fleet,
-    last_moves,
-    progress: if progress.is_empty() and not progress.is_settled { none } else { progress },
-  }
-}
-
-// For a step of progress in this plan.
-pub fn Document.set_progress(edit self, progress: Progress, plan: Plan) {
-  require @is_planned_by(plan)
-
-  if progress.is_empty() and not @has_progress() { return }
-  self = Document { ..self, last_moves: plan.moves, progress }
-}
-
-// If a plan is still being made, it starts from this date.
-pub fn Document.set_rest_from(edit self, day: StartDate, shown: Plan?) {
-  claim @so_far().has_the_history_of((old self).so_far())
-  claim if fails { self == old self }
-
-  progress = with_rest_from(@so_far(), @fleet, day)
-  if progress == @so_far() { return }
-  if shown is some(plan) and @is_planned_by(plan) {
-    @set_progress(plan_rest_from(plan, day), plan)
-  } else {
-    @progress = progress
-  }
-}
-
-pub fn Document.clear_progress(edit self, shown: Plan?) {
-  if shown is some(plan) and @is_planned_by(plan) { @last_moves = plan.moves }
-  @progress = none
 }
 
 pub fn Document.notice_after_import(self) -> Notice? {

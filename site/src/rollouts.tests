@@ -7,6 +7,7 @@ import ./rules/plan { Plan }
 import ./rules/progress { Progress }
 import ./rules/recording
 import ./rules/timetable { Job }
+import ./snapshot { Snapshot }
 
 pub data Rollout { saved: Document, plan: Plan }
 
@@ -21,21 +22,20 @@ pub fn plan_of(saved: Document) -> Plan {
   }
 }
 
-pub fn Rollout.change(edit self, make_change: fn(edit Fleet) fails Refusal) {
-  var fleet = copy @saved.fleet
-  make_change(edit fleet)
-  @saved.set_fleet(fleet, @plan)
-  @plan = plan_of(@saved)
+pub fn Rollout.snapshot(self) -> Snapshot { Snapshot(@saved, @plan) }
+
+pub fn Rollout.save(edit self, take next: Document) {
+  self = Rollout { plan: plan_of(next), saved: next }
 }
 
-pub fn Rollout.record(edit self, progress: Progress) {
-  @saved.set_progress(progress, @plan)
-  @plan = plan_of(@saved)
+pub fn Rollout.change(edit self, make_edit: fn(edit Fleet) fails Refusal) {
+  @save(@snapshot().with_edit(make_edit))
 }
+
+pub fn Rollout.record(edit self, progress: Progress) { @save(@snapshot().with_step(_ => progress)) }
 
 pub fn Rollout.replace_everyone(edit self, sheet: Str) {
-  @saved = after_import(@saved, @plan, sheet, true)
-  @plan = plan_of(@saved)
+  @save(after_import(@snapshot(), sheet, true))
 }
 
 pub fn Rollout.tick_first(edit self, count: Size) {

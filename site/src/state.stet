@@ -15,6 +15,7 @@ import ./rules/plan { Moves, Plan }
 import ./rules/progress { Progress }
 import ./rules/records { Budget }
 import ./rules/workshop { StartDate }
+import ./snapshot { Snapshot }
 
 const storage_key = "hand-me-downs"
 
@@ -25,7 +26,7 @@ var first_visit = Document { fleet: example_fleet(next_monday()), is_example: tr
 var history = History<Document>.new(max_steps: 100)
 
 // What was saved and shown before a date that's still being chosen. It isn't in the history yet.
-var before_choosing: (Document, Plan?)? = none
+var before_choosing: Snapshot? = none
 
 // Undo would erase what another tab has done, so that tab's change ends the history.
 live store = storage.slot(storage_key, @first_visit, on.outside_change: end_history())
@@ -106,44 +107,35 @@ fn propose(saved: Document) -> Answer {
 }
 
 // Whatever is saved has to start from this, since a tab may have missed another's change.
-pub fn newest() -> Document {
+fn newest() -> Document {
   @store.read_again()
   @store.value
 }
 
+pub fn snapshot() -> Snapshot { Snapshot(newest(), @latest) }
+
 // If the change is refused, nothing is saved, and the form that asked for it shows why.
-pub fn change(make_change: fn(edit Fleet) fails Refusal) {
-  change_document(saved => {
-    var fleet = copy saved.fleet
-    make_change(edit fleet)
-    saved.set_fleet(fleet, @latest)
-  })
+pub fn change_document(make_next: fn(Snapshot) -> Document fails Refusal) {
+  next = make_next(snapshot()) catch refusal { fail calls.invalid(refusal.message()) }
+  if next != @store.value { save(next) }
 }
 
-pub fn change_document(make_change: fn(edit Document) fails Refusal) {
-  var changed = newest()
-  make_change(edit changed) catch refusal { fail calls.invalid(refusal.message()) }
-  if changed == @store.value { return }
-  save(changed)
+pub fn change(make_edit: fn(edit Fleet) fails Refusal) {
+  change_document(now => now.with_edit(make_edit))
 }
 
 // For a change that a plan offers. The last plan stays up while the next is made, and acting on it
 // could undo an exclusion, or promise a laptop whose id now means another.
-pub fn change_if_current(offered_by: Plan, make_change: fn(edit Fleet) fails Refusal) {
-  change(fleet => {
-    if not @whole.is_planned_by(offered_by) { fail Refusal.outdated }
-    make_change(edit fleet)
+pub fn change_if_current(offered_by: Plan, make_edit: fn(edit Fleet) fails Refusal) {
+  change_document(now => {
+    if now.plan != offered_by { fail Refusal.outdated }
+    now.with_edit(make_edit)
   })
 }
 
 // A step of progress needs no search, so its plan is shown at once, and the next step needn't wait.
 pub fn record(step: fn(Plan) -> Progress fails Refusal) {
-  change_document(saved => {
-    shown = @latest else fail Refusal.outdated
-    if not saved.is_planned_by(shown) { fail Refusal.outdated }
-    saved.set_progress(step(shown), shown)
-  })
-
+  change_document(now => now.with_step(step))
   show_at_once(@latest?.moves else return)
 }
 
@@ -156,38 +148,38 @@ fn show_at_once(moves: Moves) {
 
 // Until `finish_choosing`, each of these starts again from what was saved and shown before the
 // first. So only the last one counts, and if it's refused, none does.
-pub fn choose(make_change: fn(edit Document, Plan?) fails Refusal) {
-  here = newest()
-  (before, shown) = @before_choosing.take() else (here, @latest)
-  var chosen = copy before
-  make_change(edit chosen, shown) catch refusal {
-    if before != here { @store.set(before) }
-    fail calls.invalid(refusal.message())
+pub fn choose(chosen: StartDate?, make_next: fn(Snapshot, StartDate) -> Document fails Refusal) {
+  now = snapshot()
+  before = @before_choosing.take() else now
+  day = chosen else return put_in_force(before.document)
+  next = make_next(before, day) catch refusal {
+    put_in_force(before.document)
+    fail refusal
   }
 
-  if chosen != before { @before_choosing = (before, shown) }
-  if chosen == here { return }
-  @store.set(chosen)
-  if chosen.so_far().is_settled { show_at_once(chosen.last_moves) }
+  if next != before.document { @before_choosing = before }
+  put_in_force(next)
+}
+
+fn put_in_force(next: Document) {
+  if next == @store.value { return }
+  @store.set(next)
+  if next.so_far().is_settled { show_at_once(next.last_moves) }
 }
 
 pub fn finish_choosing() {
-  if @before_choosing.take() is some((before, _)) { @history.record(before) }
+  if @before_choosing.take() is some(before) { @history.record(before.document) }
 }
 
 pub fn set_budget(budget: Budget) { change(fleet => fleet.policy.budget = budget) }
 
-pub fn dismiss_leftovers_notice() {
-  change_document(saved => if saved.leftovers_notice == :shown {
-    saved.leftovers_notice = :dismissed
-  })
-}
+pub fn dismiss_leftovers_notice() { change_document(now => now.with_notice_dismissed()) }
 
 // The one way to bring in another document. If that would replace someone's work, it asks first,
 // and returns false if they decline. `make_next` is given what's saved once they have answered,
 // since another tab may have changed it meanwhile.
 pub fn switch_to<Failure>(
-  make_next: fn(Document) -> Document fails Failure,
+  make_next: fn(Snapshot) -> Document fails Failure,
   question: Str = "Replace the fleet that's here?",
   detail: Str = "Undo can bring it back, but only until this tab is closed or reloaded.",
 ) -> Bool {
@@ -198,7 +190,7 @@ pub fn switch_to<Failure>(
     if not is_sure { return false }
   }
 
-  next = make_next(newest())
+  next = make_next(snapshot())
   if next != @store.value {
     // The last plan goes at once, since its ids mean other people in another document.
     @answer = :pending

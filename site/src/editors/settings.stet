@@ -1,4 +1,5 @@
 // Who does the work, when, how long it takes, and when a laptop is too old to pass on.
+import calls
 import icons { Icon }
 import locale
 import time { Date }
@@ -72,11 +73,12 @@ view Calendar() {
 }
 
 fn choose_first_day(chosen: StartDate?) {
-  state.choose((saved, shown) => if chosen is some(day) {
-    var fleet = copy saved.fleet
-    fleet.workshop.first_day = day
-    saved.set_fleet(fleet, shown)
-  })
+  state.choose(
+    chosen,
+    (before, day) => before.with_edit(fleet => fleet.workshop.first_day = day),
+  ) catch refusal {
+    fail calls.invalid(refusal.message())
+  }
 }
 
 view JobTimes() {

@@ -6,7 +6,7 @@ import uploads
 import widgets/toasts
 import ../document { Document }
 import ../example { example_fleet }
-import ../rules/plan { Plan }
+import ../snapshot { Snapshot }
 import ../state
 import ../views/dialogs
 import ../views/modal { FormModal }
@@ -73,35 +73,35 @@ fn import_rows(rows: Str, replaces: Bool) {
   }
 }
 
-pub fn after_import(saved: Document, shown: Plan?, rows: Str, replaces: Bool) -> Document
+pub fn after_import(before: Snapshot, rows: Str, replaces: Bool) -> Document
     fails inventory.Unreadable {
+  saved = before.document
   fleet = if replaces {
     inventory.with_only_rows(saved.fleet, rows)
   } else {
     inventory.with_rows(saved.fleet, rows)
   }
 
-  leftovers_notice = saved.notice_after_import()
-  var next = Document { ..saved, is_example: saved.is_example and not replaces, leftovers_notice }
-  next.set_fleet(fleet, shown) catch refusal {
+  next = before.with_fleet(fleet) catch refusal {
     fail inventory.Unreadable { message: refusal.message() }
   }
 
-  next
+  leftovers_notice = saved.notice_after_import()
+  Document { ..next, is_example: saved.is_example and not replaces, leftovers_notice }
 }
 
 fn bring_in(rows: Str, replaces: Bool) {
-  here = state.newest()
-  had_plan = not state.is_outdated
-  var imported = after_import(here, state.latest, rows, replaces)
+  before = state.snapshot()
+  here = before.document
+  var imported = after_import(before, rows, replaces)
   warnings = inventory.warnings(rows)
 
   if replaces {
     is_replaced = await state.switch_to(
-      saved => {
+      now => {
         // Another tab may have saved, or the plan may have arrived, while the question was up.
-        if saved != here or not had_plan {
-          imported = after_import(saved, state.latest, rows, replaces)
+        if now.document != here or before.plan is none {
+          imported = after_import(now, rows, replaces)
         }
 
         copy imported
@@ -115,7 +115,7 @@ fn bring_in(rows: Str, replaces: Bool) {
     )
     if not is_replaced { return }
   } else {
-    state.change_document(saved => saved = copy imported)
+    state.change_document(_ => imported)
   }
 
   dialogs.close()

@@ -9,7 +9,7 @@ import ../pages {
 }
 import ../planner/random_fleets { each_fleet }
 import ../reports/words
-import ../rollouts { begin, plan_of }
+import ../rollouts { begin }
 import ../rules/fixtures { monday }
 import ../rules/plan { Plan }
 import ../rules/records { Person }
@@ -68,10 +68,7 @@ test "whatever came before, no order of rows, mark or case changes who gets whic
 ) {
   set_time_limit(5m)
   var rng = random.new(seed), rollout = after_history(seed, 20, 6, has_marks: true)
-  if seed % 3 > 0 {
-    rollout.saved.clear_progress(rollout.plan)
-    rollout.plan = plan_of(rollout.saved)
-  }
+  if seed % 3 > 0 { rollout.save(rollout.snapshot().without_progress()) }
 
   lines = inventory.to_csv(rollout.saved.fleet).lines()
   var rows = List<Text>()

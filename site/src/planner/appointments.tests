@@ -121,12 +121,12 @@ test "a newcomer doesn't inherit an appointment, even before the last edit has b
   var office = office_with_ticks(3)
   var team = copy office.saved.fleet
   for name in ["Ana", "Sal"] { team.remove_person(person_named(team, name)) }
-  office.saved.set_fleet(team, office.plan)
+  office.saved = office.snapshot().with_fleet(team)
   for name in ["Kit", "Lou"] {
     add_person(edit team, name, Needs { memory: if name == "Kit" { 64 } else { 16 } }, none)
   }
 
-  office.saved.set_fleet(team, office.plan)
+  office.saved = office.snapshot().with_fleet(team)
   expect times(plan_of(office.saved)) == "8 13:30"
 }
 

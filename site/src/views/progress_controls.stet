@@ -29,13 +29,14 @@ pub view ProgressControls(plan: Plan) {
 }
 
 view RestFrom() {
-  var is_too_early = false
+  var refusal: Refusal? = none
   live first_day = state.current.workshop.first_day
 
   fn choose(chosen: StartDate?) {
-    @is_too_early = chosen is some(day) and day < @first_day
-    taken: StartDate? = if @is_too_early { none } else { chosen }
-    state.choose((saved, shown) => if taken is some(day) { saved.set_rest_from(day, shown) })
+    @refusal = none
+    state.choose(chosen, (before, day) => before.with_rest_from(day)) catch reason {
+      @refusal = reason
+    }
   }
 
   <label>
@@ -47,9 +48,7 @@ view RestFrom() {
       on.choose={choose(value)}
     />
   </label>
-  if @is_too_early {
-    <small role="alert">{Refusal.before_first_day.message()}</small>
-  }
+  if @refusal is some(refusal) { <small role="alert">{refusal.message()}</small> }
 }
 
 fn clear_progress() {
@@ -60,7 +59,5 @@ fn clear_progress() {
     accept: "Clear",
     is_destructive: true,
   )
-  if is_sure {
-    state.change_document(saved => saved.clear_progress(state.latest))
-  }
+  if is_sure { state.change_document(now => now.without_progress()) }
 }
