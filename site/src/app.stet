@@ -5,7 +5,8 @@ import widgets/shortcuts
 import widgets/toasts
 import widgets/tooltips
 import ./files/file_menu { FileMenu }
-import ./state
+import ./state/history
+import ./state/planning
 import ./views/dialogs { OpenDialog }
 import ./views/screens { ScreenTabs, ShownScreen }
 
@@ -23,23 +24,23 @@ view Page() {
 
   fn press(key: KeyEvent) {
     match @listener.press(key, commands) else return {
-      :undo => state.go_back()
-      :redo => state.go_forward()
+      :undo => history.go_back()
+      :redo => history.go_forward()
     }
   }
 
   <div class="app" on.keydown={press(event)}>
     <header class="top">
       <div class="name"><Icon name={icons.laptop}/>"Hand-Me-Down Chains"</div>
-      if state.is_planning {
+      if planning.is_planning {
         <span class="planning muted"><span class="spinner"></span>"Planning…"</span>
       }
       <button
         class="ghost icon"
         aria-label="Undo"
         data-tip="Undo"
-        disabled={not state.can_undo}
-        on.click={state.go_back()}
+        disabled={not history.can_undo}
+        on.click={history.go_back()}
       >
         <Icon name={icons.undo_2}/>
       </button>
@@ -47,15 +48,15 @@ view Page() {
         class="ghost icon"
         aria-label="Redo"
         data-tip="Redo"
-        disabled={not state.can_redo}
-        on.click={state.go_forward()}
+        disabled={not history.can_redo}
+        on.click={history.go_forward()}
       >
         <Icon name={icons.redo_2}/>
       </button>
       <FileMenu/>
       <ScreenTabs/>
     </header>
-    <main aria-busy={state.is_planning}><ShownScreen/></main>
+    <main aria-busy={planning.is_planning}><ShownScreen/></main>
     <OpenDialog/>
     <dialog.ConfirmDialog/>
     <toasts.ToastList/>

@@ -1,5 +1,6 @@
 // The company that a first visit shows. Sixty of its people need something better, and there's
 // money for about twenty laptops. Everyone and everything in it is made up.
+import locale
 import ./rules/fleet { Fleet }
 import ./rules/ids { PersonId }
 import ./rules/records { Laptop, Model, Person, Price, Role }
@@ -71,6 +72,12 @@ const groups: List<(Team, Make?, Str)> = [
 
 const urgent = ["Noor Rahman", "Dmitri Orlov", "Ben Carter"]
 const with_faulty_laptops = ["Dmitri Orlov", "Dana Weiss"]
+
+// The first day of a fleet that the page starts by itself.
+pub fn next_monday() -> StartDate {
+  monday = locale.local_date(Clock.now())?.monday().plus_days(7) else panic("the clock is wrong")
+  StartDate(monday)
+}
 
 pub fn blank_fleet(first_day: StartDate) -> Fleet {
   technician = Technician { name: "Technician", from: on_the_hour(9), to: on_the_hour(17) }

@@ -7,7 +7,8 @@ import ../rules/fleet { Fleet }
 import ../rules/ids { LaptopId, PersonId }
 import ../rules/plan { Plan }
 import ../rules/records { Laptop }
-import ../state
+import ../state/planning
+import ../state/stored
 import ../views/dialogs
 import ../views/modal { FormModal }
 import ./parts { AddButton, FormButtons, Heading, ImportButton, RowLink, SpecsFields }
@@ -54,7 +55,7 @@ fn fate_of(plan: Plan, id: LaptopId) -> Text {
 
 pub view LaptopsScreen() {
   live rows =
-    state.current.laptops.map((id, laptop) => row_for(state.current, state.latest, id, laptop))
+    stored.fleet.laptops.map((id, laptop) => row_for(stored.fleet, planning.shown_plan, id, laptop))
   live columns = [
     column("tag", "Tag"),
     column("model", "Laptop"),
@@ -69,7 +70,7 @@ pub view LaptopsScreen() {
     <ImportButton/>
     <AddButton label="Add a laptop" on.click={dialogs.open(:laptop(none))}/>
   </Heading>
-  if state.latest is some(made) { <Totals plan={made}/> }
+  if planning.shown_plan is some(made) { <Totals plan={made}/> }
   <div class="card">
     <DataTable table={@table} label="All the laptops" empty="There are no laptops yet.">
       view cell(row, field) {
@@ -108,7 +109,7 @@ view Totals(plan: Plan) {
 }
 
 pub view LaptopForm(id: LaptopId?) {
-  live saved: Laptop? = if id is some(known) { state.current.laptops.get(known) } else { none }
+  live saved: Laptop? = if id is some(known) { stored.fleet.laptops.get(known) } else { none }
 
   fn save(laptop: Laptop) {
     trimmed = Laptop { ..laptop, tag: laptop.tag.trim(), model: laptop.model.trim() }
@@ -120,7 +121,7 @@ pub view LaptopForm(id: LaptopId?) {
       <label>"Asset tag" <input name="tag" autofocus value={@saved?.tag else ""}/></label>
       <label>"Model" <input name="model" value={@saved?.model else ""}/></label>
       <label>"Year bought" <input name="year" inputmode="numeric" value={@saved?.year}/></label>
-      <HolderField fleet={state.current} initial={@saved?.holder}/>
+      <HolderField fleet={stored.fleet} initial={@saved?.holder}/>
       <SpecsFields initial={@saved?.specs else parts.usual_specs}/>
       <label class="whole-row">
         <input type="checkbox" name="is_faulty" checked={@saved?.is_faulty else false}/>

@@ -6,7 +6,7 @@ import ../rules/fleet { Fleet }
 import ../rules/ids { ModelId }
 import ../rules/records { Model, Money }
 import ../rules/specs { Hardware }
-import ../state
+import ../state/stored
 import ../views/dialogs
 import ../views/modal { FormModal }
 import ./parts { AddButton, FormButtons, Heading, RowLink, SpecsFields }
@@ -35,7 +35,7 @@ pub view ModelsScreen() {
     column("suits", "Meets the needs of", sortable: false, cell_class: "wrap"),
     column("price", "Price"),
   ]
-  live table = data_table.table(rows_of(state.current), row => "{row.id}", @columns)
+  live table = data_table.table(rows_of(stored.fleet), row => "{row.id}", @columns)
 
   <Heading
     title="Models for sale"
@@ -48,7 +48,7 @@ pub view ModelsScreen() {
       view cell(row, field) {
         match field {
           "name" => <RowLink label={row.name} subject={:model(ModelId(row.id))}/>
-          "price" => "{words.money(state.current, row.price)}"
+          "price" => "{words.money(stored.fleet, row.price)}"
           else => "{@table.cell_text(row, field)}"
         }
       }
@@ -57,7 +57,7 @@ pub view ModelsScreen() {
 }
 
 pub view ModelForm(id: ModelId?) {
-  live saved: Model? = if id is some(known) { state.current.models.get(known) } else { none }
+  live saved: Model? = if id is some(known) { stored.fleet.models.get(known) } else { none }
 
   fn save(model: Model) {
     dialogs.finish(fleet => fleet.save_model(id, Model { ..model, name: model.name.trim() }))
@@ -67,7 +67,7 @@ pub view ModelForm(id: ModelId?) {
     <form class="fields" on.submit={save(form)}>
       <label>"Name" <input name="name" autofocus value={@saved?.name else ""}/></label>
       <label>
-        "Price ({state.current.policy.currency.code})"
+        "Price ({stored.fleet.policy.currency.code})"
         <input name="price" inputmode="decimal" value={@saved?.price}/>
       </label>
       <SpecsFields initial={@saved?.specs else parts.usual_specs}/>

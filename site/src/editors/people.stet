@@ -10,7 +10,8 @@ import ../rules/ids { PersonId, RoleId }
 import ../rules/plan { Plan }
 import ../rules/records { Person }
 import ../rules/workshop { Name }
-import ../state
+import ../state/planning
+import ../state/stored
 import ../views/dialogs
 import ../views/modal { FormModal }
 import ./parts { AddButton, FormButtons, Heading, ImportButton, RowLink }
@@ -53,7 +54,7 @@ const outcome_options =
 
 pub view PeopleScreen() {
   live rows =
-    state.current.people.map((id, person) => row_for(state.current, state.latest, id, person))
+    stored.fleet.people.map((id, person) => row_for(stored.fleet, planning.shown_plan, id, person))
   live columns = [
     column("name", "Person"),
     column("role", "Works as", filter: true),
@@ -69,7 +70,7 @@ pub view PeopleScreen() {
     about="Choose someone to edit them, promise them a laptop or exclude them."
   >
     <ImportButton/>
-    if state.current.roles.is_empty() {
+    if stored.fleet.roles.is_empty() {
       <AddButton label="Add a role first" on.click={dialogs.open(:role(none))}/>
     } else {
       <AddButton label="Add a person" on.click={dialogs.open(:person(none))}/>
@@ -98,7 +99,7 @@ pub view PeopleScreen() {
 }
 
 pub view PersonForm(id: PersonId?) {
-  live saved: Person? = if id is some(known) { state.current.people.get(known) } else { none }
+  live saved: Person? = if id is some(known) { stored.fleet.people.get(known) } else { none }
 
   fn save(name: Name, role: RoleId, is_urgent: Bool) {
     before = @saved else Person { name, role }
@@ -113,7 +114,7 @@ pub view PersonForm(id: PersonId?) {
         "Role"
         <select name="role" value={@saved?.role}>
           <option value="">"Choose a role"</option>
-          for role_id, role in state.current.roles key role_id {
+          for role_id, role in stored.fleet.roles key role_id {
             <option value="{Int(role_id)}">{role.name}</option>
           }
         </select>

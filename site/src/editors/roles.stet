@@ -7,7 +7,7 @@ import ../rules/fleet { Fleet }
 import ../rules/ids { RoleId }
 import ../rules/records { Role }
 import ../rules/specs { Aspect, Needs }
-import ../state
+import ../state/stored
 import ../views/dialogs
 import ../views/modal { FormModal }
 import ./parts { AddButton, FormButtons, Heading, ProcessorOptions, RowLink, SystemOptions }
@@ -50,7 +50,7 @@ pub view RolesScreen() {
     column("people", "Headcount"),
     column("in_need", "In need"),
   ]
-  live table = data_table.table(rows_of(state.current), row => "{row.id}", @columns)
+  live table = data_table.table(rows_of(stored.fleet), row => "{row.id}", @columns)
 
   <Heading
     title="Roles and their needs"
@@ -71,7 +71,7 @@ pub view RolesScreen() {
 }
 
 pub view RoleForm(id: RoleId?) {
-  live saved: Role? = if id is some(known) { state.current.roles.get(known) } else { none }
+  live saved: Role? = if id is some(known) { stored.fleet.roles.get(known) } else { none }
 
   fn save(role: Role) {
     dialogs.finish(fleet => fleet.save_role(id, Role { ..role, name: role.name.trim() }))

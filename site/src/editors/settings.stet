@@ -5,7 +5,8 @@ import locale
 import time { Date }
 import ../rules/records { Currency }
 import ../rules/workshop { JobMinutes, StartDate }
-import ../state { change }
+import ../state/saving
+import ../state/stored
 import ../views/date_field { DateField }
 import ./parts { Heading }
 import ./technicians { Technicians }
@@ -24,10 +25,12 @@ pub view SettingsScreen() {
 }
 
 view Calendar() {
-  live days_off = state.current.workshop.days_off
+  live days_off = stored.fleet.workshop.days_off
 
   fn add_day_off(day: Date) {
-    if not @days_off.has(day) { change(fleet => fleet.workshop.days_off.push(day)) }
+    if not @days_off.has(day) {
+      saving.edit_fleet(fleet => fleet.workshop.days_off.push(day))
+    }
   }
 
   <section class="card stack">
@@ -37,10 +40,10 @@ view Calendar() {
         "First day"
         <DateField
           id="first-day"
-          day={state.current.workshop.first_day}
+          day={stored.fleet.workshop.first_day}
           on.choose={choose_first_day(value)}
         />
-        if state.whole.so_far().done.is_empty() {
+        if stored.document.so_far().done.is_empty() {
           <small>"The new laptops have arrived by then."</small>
         } else {
           <small>"This can't change while a job is ticked."</small>
@@ -62,7 +65,9 @@ view Calendar() {
         <button
           class="small"
           aria-label="Remove {locale.date(day)}"
-          on.click={change(fleet => fleet.workshop.days_off.retain(other => other != day))}
+          on.click={saving.edit_fleet(
+            fleet => fleet.workshop.days_off.retain(other => other != day)
+          )}
         >
           "Off on {locale.date(day)}"
           <Icon name={icons.x}/>
@@ -73,7 +78,7 @@ view Calendar() {
 }
 
 fn choose_first_day(chosen: StartDate?) {
-  state.choose(
+  saving.save_date(
     chosen,
     (before, day) => before.with_edit(fleet => fleet.workshop.first_day = day),
   ) catch refusal {
@@ -82,7 +87,7 @@ fn choose_first_day(chosen: StartDate?) {
 }
 
 view JobTimes() {
-  live timings = state.current.workshop.timings
+  live timings = stored.fleet.workshop.timings
 
   <section class="card stack">
     <h2>"Minutes for each job"</h2>
@@ -90,24 +95,24 @@ view JobTimes() {
       <MinutesField
         label="Setting up a new laptop"
         minutes={@timings.set_up}
-        on.change={change(fleet => fleet.workshop.timings.set_up = value)}
+        on.change={saving.edit_fleet(fleet => fleet.workshop.timings.set_up = value)}
       />
       <MinutesField
         label="Handing over, and moving files"
         minutes={@timings.hand_over}
-        on.change={change(fleet => fleet.workshop.timings.hand_over = value)}
+        on.change={saving.edit_fleet(fleet => fleet.workshop.timings.hand_over = value)}
       />
       <MinutesField
         label="Starting a wipe"
         minutes={@timings.wipe_start}
-        on.change={change(fleet => fleet.workshop.timings.wipe_start = value)}
+        on.change={saving.edit_fleet(fleet => fleet.workshop.timings.wipe_start = value)}
       />
       <label>
         "The wipe, which runs by itself"
         <input
           inputmode="numeric"
           value={@timings.wipe_run}
-          on.change={change(fleet => fleet.workshop.timings.wipe_run = value)}
+          on.change={saving.edit_fleet(fleet => fleet.workshop.timings.wipe_run = value)}
         />
       </label>
     </div>
@@ -119,7 +124,7 @@ view MinutesField(label: Str, minutes: JobMinutes, on.change: JobMinutes) {
 }
 
 view FleetPolicy() {
-  live policy = state.current.policy
+  live policy = stored.fleet.policy
 
   <section class="card stack">
     <h2>"Policy"</h2>
@@ -129,13 +134,16 @@ view FleetPolicy() {
         <input
           inputmode="numeric"
           value={@policy.retire_age}
-          on.change={change(fleet => fleet.policy.retire_age = value)}
+          on.change={saving.edit_fleet(fleet => fleet.policy.retire_age = value)}
         />
         <small>"A laptop this old isn't passed on."</small>
       </label>
       <label>
         "Currency"
-        <select value={@policy.currency} on.change={change(fleet => fleet.policy.currency = value)}>
+        <select
+          value={@policy.currency}
+          on.change={saving.edit_fleet(fleet => fleet.policy.currency = value)}
+        >
           for currency in Currency.all { <option value={currency.name}>{currency.code}</option> }
         </select>
         <small>"Prices aren't converted."</small>

@@ -4,7 +4,7 @@ import fields
 import extra/data_table { column }
 import ../reports/sheets { clock }
 import ../rules/workshop { Technician, minute_of, on_the_hour }
-import ../state
+import ../state/stored
 import ../views/dialogs
 import ../views/modal { FormModal }
 import ./parts { AddButton, FormButtons, RowLink }
@@ -18,7 +18,7 @@ fn row_for(technician: Technician) -> Row {
 }
 
 pub view Technicians() {
-  live rows = state.current.workshop.technicians.map(row_for)
+  live rows = stored.fleet.workshop.technicians.map(row_for)
   live columns = [column("name", "Who"), column("hours", "Free for this work")]
   live table = data_table.table(@rows, row => row.name, @columns)
 
@@ -40,7 +40,7 @@ pub view Technicians() {
 }
 
 pub view TechnicianForm(name: Text?) {
-  live saved: Technician? = state.current.workshop.technicians.first_where(it => name == it.name)
+  live saved: Technician? = stored.fleet.workshop.technicians.first_where(it => name == it.name)
 
   fn save(technician: Technician) {
     if technician.shift_minutes() <= 0 {

@@ -6,8 +6,9 @@ import uploads
 import widgets/menus { MenuItem }
 import widgets/toasts
 import ../document { Document, read_copy, repeated_name_in }
-import ../example { blank_fleet, example_fleet }
-import ../state
+import ../example { blank_fleet, example_fleet, next_monday }
+import ../state/saving
+import ../state/stored
 import ./inventory
 
 pub view FileMenu() {
@@ -28,7 +29,7 @@ pub view FileMenu() {
   <menus.Menu class="ghost icon" aria-label="More">
     view label() { <Icon name={icons.ellipsis}/> }
     <MenuItem on.click={download_inventory()}>"Download the inventory as CSV"</MenuItem>
-    if state.has_unread_work {
+    if stored.has_unread_work {
       <MenuItem on.click={download_unread_work()}>
         "Download the work that couldn't be read"
       </MenuItem>
@@ -39,15 +40,15 @@ pub view FileMenu() {
 }
 
 fn save_copy() {
-  Files.download(File([json.encode(state.whole)], "laptop-plan.json"))
+  Files.download(File([json.encode(stored.document)], "laptop-plan.json"))
 }
 
 fn download_inventory() {
-  Files.download(File([inventory.to_csv(state.current)], "inventory.csv"))
+  Files.download(File([inventory.to_csv(stored.fleet)], "inventory.csv"))
 }
 
 pub fn download_unread_work() {
-  Files.download(File([state.unread_work() else return], "unread-laptop-plan.json"))
+  Files.download(File([stored.unread_work() else return], "unread-laptop-plan.json"))
 }
 
 action open_copy(file: File) {
@@ -66,16 +67,14 @@ action open_copy(file: File) {
   }
 }
 
-pub fn start_afresh() {
-  replace_with(Document { fleet: blank_fleet(state.next_monday()) })
-}
+pub fn start_afresh() { replace_with(Document { fleet: blank_fleet(next_monday()) }) }
 
 fn load_example() {
-  replace_with(Document { fleet: example_fleet(state.next_monday()), is_example: true })
+  replace_with(Document { fleet: example_fleet(next_monday()), is_example: true })
 }
 
 action replace_with(next: Document) {
   skip if running
 
-  _ = await state.switch_to(_ => next)
+  _ = await saving.replace_after_asking(_ => next)
 }

@@ -5,16 +5,17 @@ import locale
 import uploads
 import widgets/toasts
 import ../document { Document }
-import ../example { example_fleet }
+import ../example { example_fleet, next_monday }
 import ../snapshot { Snapshot }
-import ../state
+import ../state/saving
+import ../state/stored
 import ../views/dialogs
 import ../views/modal { FormModal }
 import ./inventory
 
 pub view ImportForm() {
   var rows = ""
-  var replaces = state.is_example
+  var replaces = stored.is_example
 
   action load(file: File) {
     restart if running
@@ -64,7 +65,7 @@ pub view ImportForm() {
 }
 
 fn download_sample() {
-  Files.download(File([inventory.to_csv(example_fleet(state.next_monday()))], "sample.csv"))
+  Files.download(File([inventory.to_csv(example_fleet(next_monday()))], "sample.csv"))
 }
 
 fn import_rows(rows: Str, replaces: Bool) {
@@ -91,13 +92,13 @@ pub fn after_import(before: Snapshot, rows: Str, replaces: Bool) -> Document
 }
 
 fn bring_in(rows: Str, replaces: Bool) {
-  before = state.snapshot()
+  before = saving.take_snapshot()
   here = before.document
   var imported = after_import(before, rows, replaces)
   warnings = inventory.warnings(rows)
 
   if replaces {
-    is_replaced = await state.switch_to(
+    is_replaced = await saving.replace_after_asking(
       now => {
         // Another tab may have saved, or the plan may have arrived, while the question was up.
         if now.document != here or before.plan is none {
@@ -115,7 +116,7 @@ fn bring_in(rows: Str, replaces: Bool) {
     )
     if not is_replaced { return }
   } else {
-    state.change_document(_ => imported)
+    saving.save(_ => imported)
   }
 
   dialogs.close()

@@ -5,7 +5,7 @@ import ../planner/budgets { Trial, try_budgets }
 import ../reports/outcomes
 import ../reports/words
 import ../rules/plan { Plan }
-import ../state
+import ../state/saving
 
 pub view BudgetChart(plan: Plan) {
   var trials = List<Trial>()
@@ -53,7 +53,7 @@ view Bar(plan: Plan, trial: Trial, in_need: Int) {
     aria-label="{words.money(plan.fleet, trial.budget)} helps {trial.helped}"
     aria-pressed={is_present}
     data-tip="{trial.helped} helped, or {trial.helped_without_chains} without hand-me-downs"
-    on.click={state.set_budget(trial.budget)}
+    on.click={saving.edit_fleet(fleet => fleet.policy.budget = trial.budget)}
   >
     if is_present { <span class="present">"Now"</span> }
     <span class="bar is-reused" style.height="{percent(trial.helped, in_need)}%">

@@ -11,7 +11,7 @@ import ../rules/fleet { Fleet }
 import ../rules/ids { LaptopId }
 import ../rules/plan { Plan }
 import ../rules/records { Source }
-import ../state
+import ../state/saving
 import ./dialogs
 
 pub view ChainList(plan: Plan) {
@@ -106,7 +106,7 @@ view PinButton(plan: Plan, chain: Chain, number: Int) {
 }
 
 fn set_pinned(plan: Plan, chain: Chain, is_pinned: Bool) {
-  state.change_if_current(plan, fleet => if is_pinned {
+  saving.edit_fleet_as_offered(plan, fleet => if is_pinned {
     decisions.pin(edit fleet, chain.moves())
   } else {
     decisions.unpin(edit fleet, chain.moves())

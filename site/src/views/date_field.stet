@@ -4,14 +4,14 @@ import page { Window }
 import time { Date }
 import widgets/toasts
 import ../rules/workshop { StartDate }
-import ../state
+import ../state/history
 
 // A typed date is reported once Enter is pressed or the field is left. A picked one is reported
 // at once, and until the field is left, any later date takes its place.
 type Stage = at_rest | typed | picked
 
 // `on.choose` hears none for a date that's incomplete or too far off, and has to save by
-// `state.choose`.
+// `saving.save_date`.
 pub view DateField(id: Literal, day: StartDate, on.choose: StartDate?, ...input) {
   var entry: Date? = day
   var stage = Stage.at_rest
@@ -53,7 +53,7 @@ pub view DateField(id: Literal, day: StartDate, on.choose: StartDate?, ...input)
     was_typed = @stage == :typed
     (@stage, @is_typing) = (:at_rest, false)
     if was_typed { report() }
-    state.finish_choosing()
+    history.close_step()
   }
 
   <input

@@ -4,10 +4,11 @@ import ../reports/reasons
 import ../reports/words
 import ../rules/ids { PersonId }
 import ../rules/plan { Plan }
-import ../state
+import ../state/saving
+import ../state/stored
 
 fn release(people: [PersonId]) {
-  state.change(fleet => for id in people { fleet.set_standing(id, :open) })
+  saving.edit_fleet(fleet => for id in people { fleet.set_standing(id, :open) })
 }
 
 pub view UnkeptPromises(plan: Plan) {
@@ -21,7 +22,7 @@ pub view UnkeptPromises(plan: Plan) {
       <button
         class="small"
         aria-label="Release the promise to {person.name}"
-        on.click={state.change_if_current(plan, fleet => fleet.set_standing(id, :open))}
+        on.click={saving.edit_fleet_as_offered(plan, fleet => fleet.set_standing(id, :open))}
       >
         "Release"
       </button>
@@ -30,7 +31,7 @@ pub view UnkeptPromises(plan: Plan) {
 }
 
 pub view Decisions() {
-  live decided = state.current.people.filter((_, person) => person.standing != :open)
+  live decided = stored.fleet.people.filter((_, person) => person.standing != :open)
 
   if @decided.is_empty() { return }
   <section class="decisions" aria-label="Promises and exclusions" tabindex="-1">
@@ -38,7 +39,7 @@ pub view Decisions() {
       <span class="decision">
         <Icon name={if person.standing == :excluded { icons.bell_off } else { icons.pin }}/>
         <b>{person.name}</b>
-        <span class="muted">{words.standing(state.current, person.standing)}</span>
+        <span class="muted">{words.standing(stored.fleet, person.standing)}</span>
         <button
           class="ghost icon small"
           aria-label="Clear for {person.name}"

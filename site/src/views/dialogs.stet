@@ -7,7 +7,8 @@ import ../editors/technicians { TechnicianForm }
 import ../files/import_form { ImportForm }
 import ../rules/fleet { Fleet, Refusal }
 import ../rules/ids { LaptopId, ModelId, PersonId, RoleId }
-import ../state
+import ../state/saving
+import ../state/stored
 import ./person_details { PersonDetails }
 
 // A form with no id adds a record.
@@ -28,7 +29,7 @@ pub fn close() { @opened = none }
 
 // Makes the change that a dialog was for. If that's refused, the dialog stays open.
 pub fn finish(make_change: fn(edit Fleet) fails Refusal) {
-  state.change(make_change)
+  saving.edit_fleet(make_change)
   close()
 }
 
@@ -36,7 +37,7 @@ pub view OpenDialog() {
   subject = @opened else return
 
   match subject {
-    :details(id) => if state.current.people.has(id) { <PersonDetails key={id} id={id}/> }
+    :details(id) => if stored.fleet.people.has(id) { <PersonDetails key={id} id={id}/> }
     :person(id) => <PersonForm id={id}/>
     :laptop(id) => <LaptopForm id={id}/>
     :role(id) => <RoleForm id={id}/>

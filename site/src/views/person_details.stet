@@ -10,7 +10,9 @@ import ../rules/fleet { Fleet }
 import ../rules/ids { PersonId }
 import ../rules/plan { Plan }
 import ../rules/records { Source, Standing }
-import ../state
+import ../state/planning
+import ../state/saving
+import ../state/stored
 import ./comparison { Comparison }
 import ./dialogs
 import ./modal { Modal }
@@ -22,29 +24,29 @@ fn decide(id: PersonId, standing: Standing) {
 }
 
 fn pin(plan: Plan, id: PersonId) {
-  state.change_if_current(plan, fleet => fleet.set_standing(id, :promised(plan.moves[id])))
+  saving.edit_fleet_as_offered(plan, fleet => fleet.set_standing(id, :promised(plan.moves[id])))
   dialogs.close()
 }
 
 pub view PersonDetails(id: PersonId) {
-  live planned: Source? = state.latest?.moves.get(id)
+  live planned: Source? = planning.shown_plan?.moves.get(id)
 
-  person = state.current.people.get(id) else return
+  person = stored.fleet.people.get(id) else return
 
   <Modal title={person.name}>
-    if state.latest is some(latest) and latest.fleet.people.has(id) {
-      <p class="verdict">{verdict(latest, id)}</p>
+    if planning.shown_plan is some(plan) and plan.fleet.people.has(id) {
+      <p class="verdict">{verdict(plan, id)}</p>
     }
-    <Comparison fleet={state.current} person={id} planned={@planned}/>
+    <Comparison fleet={stored.fleet} person={id} planned={@planned}/>
     if person.standing != :excluded { <PromisePicker id={id}/> }
     <div class="row">
       if person.standing.is_promise() {
         <span class="badge primary">
-          <Icon name={icons.pin}/>{words.standing(state.current, person.standing)}
+          <Icon name={icons.pin}/>{words.standing(stored.fleet, person.standing)}
         </span>
         <button on.click={decide(id, :open)}>"Release the promise"</button>
-      } else if state.latest is some(latest) and latest.moves.has(id) {
-        <button class="primary" on.click={pin(latest, id)}>
+      } else if planning.shown_plan is some(plan) and plan.moves.has(id) {
+        <button class="primary" on.click={pin(plan, id)}>
           <Icon name={icons.pin}/>"Pin this laptop"
         </button>
       }
@@ -80,7 +82,7 @@ data Choice { label: Text, standing: Standing }
 
 view PromisePicker(id: PersonId) {
   var typed = ""
-  live matches = choices_for(state.current, id, @typed)
+  live matches = choices_for(stored.fleet, id, @typed)
 
   <label>
     "Promise them a laptop"

@@ -4,7 +4,9 @@ import ../rules/fleet { Refusal }
 import ../rules/plan { Plan }
 import ../rules/recording
 import ../rules/workshop { StartDate }
-import ../state
+import ../state/planning
+import ../state/saving
+import ../state/stored
 import ./date_field { DateField }
 
 pub view ProgressControls(plan: Plan) {
@@ -13,14 +15,14 @@ pub view ProgressControls(plan: Plan) {
   <div class="controls">
     <RestFrom/>
     <button
-      disabled={not has_appointments or state.is_outdated}
-      on.click={state.record(recording.rebook_rest)}
+      disabled={not has_appointments or planning.is_outdated}
+      on.click={saving.record_progress(recording.rebook_rest)}
     >
       "Rebook the rest"
     </button>
     <button
       class="ghost danger"
-      disabled={not state.whole.has_progress()}
+      disabled={not stored.document.has_progress()}
       on.click={await clear_progress()}
     >
       "Clear progress"
@@ -30,11 +32,11 @@ pub view ProgressControls(plan: Plan) {
 
 view RestFrom() {
   var refusal: Refusal? = none
-  live first_day = state.current.workshop.first_day
+  live first_day = stored.fleet.workshop.first_day
 
   fn choose(chosen: StartDate?) {
     @refusal = none
-    state.choose(chosen, (before, day) => before.with_rest_from(day)) catch reason {
+    saving.save_date(chosen, (before, day) => before.with_rest_from(day)) catch reason {
       @refusal = reason
     }
   }
@@ -44,7 +46,7 @@ view RestFrom() {
     <DateField
       id="rest-from"
       min="{@first_day}"
-      day={state.whole.progress?.rest_from else @first_day}
+      day={stored.document.progress?.rest_from else @first_day}
       on.choose={choose(value)}
     />
   </label>
@@ -59,5 +61,5 @@ fn clear_progress() {
     accept: "Clear",
     is_destructive: true,
   )
-  if is_sure { state.change_document(now => now.without_progress()) }
+  if is_sure { saving.save(now => now.without_progress()) }
 }

@@ -6,7 +6,8 @@ import ../reports/words
 import ../rules/fleet { Fleet }
 import ../rules/plan { Plan, cost_of }
 import ../rules/recording
-import ../state
+import ../state/planning
+import ../state/saving
 import ./export_buttons { ExportButtons }
 
 pub view PurchaseList(plan: Plan) {
@@ -18,8 +19,8 @@ pub view PurchaseList(plan: Plan) {
     <header class="heading">
       <h1>"Purchase list"</h1>
       <button
-        disabled={@orders.is_empty() or state.is_outdated}
-        on.click={state.record(recording.mark_as_bought)}
+        disabled={@orders.is_empty() or planning.is_outdated}
+        on.click={saving.record_progress(recording.mark_as_bought)}
       >
         <Icon name={icons.check}/>"Mark as bought"
       </button>

@@ -5,7 +5,7 @@ import ../editors/models { ModelsScreen }
 import ../editors/people { PeopleScreen }
 import ../editors/roles { RolesScreen }
 import ../editors/settings { SettingsScreen }
-import ../state { Proposal }
+import ../state/planning { Proposal }
 import ./budget_chart { BudgetChart }
 import ./chain_list { ChainList }
 import ./decisions { Decisions, UnkeptPromises }
@@ -59,7 +59,7 @@ pub view ShownScreen() {
 
 view WithPlan(content: view(Proposal)) {
   <LeftoversNotice/>
-  match state.answer {
+  match planning.answer {
     :pending => <p class="empty">"Working out a plan…"</p>
     :no_time(minutes) => <div class="alert danger notice" role="alert">
       <p>"There's no plan, because no technician's day has room for a {minutes}-minute job."</p>

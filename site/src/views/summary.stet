@@ -2,7 +2,8 @@
 import ../reports/outcomes { Outcome }
 import ../reports/words
 import ../rules/plan { Plan, cost_of }
-import ../state
+import ../state/saving
+import ../state/stored
 
 pub view Summary(plan: Plan, helped_without_chains: Int) {
   live in_need = outcomes.people_in_need(plan)
@@ -72,10 +73,10 @@ view Figures(plan: Plan) {
         id="budget"
         inputmode="decimal"
         required
-        value={state.current.policy.budget}
-        on.change={state.set_budget(value)}
+        value={stored.fleet.policy.budget}
+        on.change={saving.edit_fleet(fleet => fleet.policy.budget = value)}
       />
-      <span>{state.current.policy.currency.code}</span>
+      <span>{stored.fleet.policy.currency.code}</span>
     </div>
     <dl>
       <dt>"Spent"</dt>

@@ -2,11 +2,12 @@
 import icons { Icon }
 import ../files/file_menu
 import ../rules/fleet { Fleet }
-import ../state
+import ../state/saving
+import ../state/stored
 import ./screens { Screen }
 
 pub view ExampleNotice() {
-  if state.is_unreadable {
+  if stored.is_unreadable {
     <div class="alert warning notice" role="alert">
       <p>"What this browser had saved can't be read. Open a saved copy if you have one."</p>
       <button class="small" on.click={file_menu.download_unread_work()}>
@@ -14,7 +15,7 @@ pub view ExampleNotice() {
       </button>
     </div>
   }
-  if state.is_example {
+  if stored.is_example {
     <div class="alert primary notice screen-only">
       <p>
         "This is a made-up company. Try another budget, promise someone a laptop, or exclude them."
@@ -28,7 +29,7 @@ pub view ExampleNotice() {
 
 // This is printed too, so that a purchase list with made-up prices says so.
 pub view LeftoversNotice() {
-  if not state.has_unchecked_leftovers { return }
+  if not stored.has_unchecked_leftovers { return }
   <div class="alert warning notice" role="status">
     <p>
       "The roles, models, budget and technicians came from the made-up example, and need checking."
@@ -36,7 +37,7 @@ pub view LeftoversNotice() {
     <button
       class="small"
       aria-label="Dismiss the notice about the example"
-      on.click={state.dismiss_leftovers_notice()}
+      on.click={saving.save(now => now.with_notice_dismissed())}
     >
       "Dismiss"
     </button>
@@ -69,7 +70,7 @@ pub view FirstSteps() {
       for step in Step.all {
         <button class="plain step" aria-label={step.title} on.click={screens.show(step.screen)}>
           <span class="ordinal">
-            if step.is_begun(state.current) {
+            if step.is_begun(stored.fleet) {
               <Icon name={icons.check}/>
             } else {
               "{Int(step) + 1}"

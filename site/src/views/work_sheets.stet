@@ -5,7 +5,8 @@ import ../reports/words
 import ../rules/plan { Plan }
 import ../rules/recording
 import ../rules/timetable { Job }
-import ../state
+import ../state/planning
+import ../state/saving
 import ./export_buttons { ExportButtons }
 import ./progress_controls { ProgressControls }
 import ./timeline { Timeline }
@@ -87,13 +88,13 @@ view DoneBox(entry: Entry, is_in_turn: Bool) {
     type="checkbox"
     aria-label="Done: {entry.title}{whose}"
     checked={entry.is_done}
-    disabled={not is_in_turn or state.is_outdated}
+    disabled={not is_in_turn or planning.is_outdated}
     on.change={set_done(entry.job, checked)}
   />
 }
 
 fn set_done(job: Job, is_done: Bool) {
-  state.record(plan => if is_done {
+  saving.record_progress(plan => if is_done {
     recording.tick(plan, job)
   } else {
     recording.untick(plan, job)

@@ -1,18 +1,21 @@
 import json
 import test_tabs { BrowserTab, css, open_tab }
-import ./pages { headline, import_sheet, open_copy, open_import, open_with, wait_for_plan }
-import ./rules/fixtures {
+import ../pages {
+  headline, import_sheet, open_copy, open_import, open_with, set_budget, wait_for_plan,
+}
+import ../planner/planner
+import ../rules/fixtures {
   add_person, laptop_tagged, one_model_office, person_named, two_model_office,
 }
-import ./rules/records { Laptop }
-import ./rules/specs { Needs }
+import ../rules/records { Laptop }
+import ../rules/specs { Needs }
 
 with test_tabs
 
 test "a change says who gained or lost, and can be undone and redone" {
   tab = open_with(two_model_office(2000))
   expect tab.is_disabled("Undo")
-  pages.set_budget(tab, "900")
+  set_budget(tab, "900")
   expect tab.is_visible("The plan now helps 1 for $800. Now waiting: Eve and Ana.")
 
   tab.click("Undo")
@@ -29,7 +32,7 @@ test "a change that leaves many waiting names three, and counts the others" {
   for name in ["Kit", "Lou"] { add_person(edit team, name, Needs { memory: 8 }, none) }
 
   tab = open_with(team)
-  pages.set_budget(tab, "0")
+  set_budget(tab, "0")
   expect tab.is_visible("The plan now helps 0 for $0. Now waiting: Eve, Ana, Sal, and 2 more.")
 }
 
