@@ -103,6 +103,19 @@ test "a tick on a plan that another tab has outdated is refused" {
   expect drawn(tab) == "Ooooooo" and saved_text(tab) == newest
 }
 
+test "nothing can be ticked during the search that follows an edit, even one that's put back" {
+  tab = open_begun()
+  go_to(tab, "Chains")
+  for budget in ["4000", "2000"] {
+    tab.type("Budget", budget)
+    tab.press("enter")
+  }
+
+  tab.click("Work sheets")
+  expect tab.is_disabled(boxes[3])
+  expect drawn(tab) == "xxXOooo"
+}
+
 test "a done job is ticked in print" {
   tab = open_begun()
   tab.set_printing(true)
