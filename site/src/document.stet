@@ -2,35 +2,38 @@
 // plan.
 import json { Json }
 import unicode
+import ./earlier_versions { DocumentV1, upgraded_document }
 import ./rules/conflicts { could_have_happened }
 import ./rules/fleet { Fleet, SavedFleet }
-import ./rules/plan { Moves, Plan }
+import ./rules/plan { Moves }
 import ./rules/progress { Progress }
 import ./rules/workshop { Name, Workshop }
 
 // The notice that the roles, models, budget and technicians came from the example.
 pub type Notice = shown | dismissed
 
-// `last_moves` is the plan from before the latest change, which the next one stays close to.
-// `leftovers_notice` is none unless rows have been imported into the example, and `progress`
-// is none until some is recorded, or a mark settles the plan.
 pub data Document {
   fleet: Fleet,
+  // The plan from before the latest change, which the next one stays close to.
   last_moves: Moves = Map(),
+  // This is true from a step of progress, or a change to just marks or case, until any other edit.
+  // Meanwhile there's no search, since that might find other moves.
+  keeps_last_moves: Bool = false,
   is_example: Bool = false,
+  // This is none unless rows have been imported into the example.
   leftovers_notice: Notice? = none,
   progress: Progress? = none,
 } where progress is not some(made) or could_have_happened(fleet, made)
 
-pub Document is Json { is_saved = true }
+pub Document is Json {
+  is_saved = true
+  version = 2
+  fn upgrade(take earlier: DocumentV1) -> Document { upgraded_document(earlier) }
+}
 
 pub fn Document.so_far(self) -> Progress { @progress else Progress {} }
 
 pub fn Document.has_progress(self) -> Bool { @progress is some(made) and not made.is_empty() }
-
-pub fn Document.is_planned_by(self, plan: Plan) -> Bool {
-  plan.fleet == @fleet and plan.progress == @so_far()
-}
 
 pub fn Document.notice_after_import(self) -> Notice? {
   if @is_example and @leftovers_notice is none { :shown } else { @leftovers_notice }
@@ -50,8 +53,9 @@ fn could_be_entered(shop: Workshop) -> Bool {
     and Set.of(shop.days_off).size == shop.days_off.size
 }
 
+// A copy's fleet is the same in every version, so this skips the number that says which it is.
 data UncheckedCopy { fleet: SavedFleet }
-UncheckedCopy is Json
+UncheckedCopy is Json { removed = ["stet_version"] }
 
 // A name or tag that a copy has twice, so that someone can mend it.
 pub fn repeated_name_in(text: Str) -> Text? {

@@ -131,9 +131,16 @@ const first_version = [
   `"last_moves":[[7,{"new":1}]],"is_example":true}`,
 ].join("")
 
-test "a copy from the first version opens, and is saved again as it was, with nothing marked" {
+test "a copy from the first version opens, and is saved again with all that it had" {
   expect read_copy(first_version).map(opened => json.encode(opened))
-    == first_version.replace(`"holder":2`, `"holder":2,"is_wiped":false`)
+    == first_version
+      .replace(`{"fleet"`, `{"stet_version":2,"fleet"`)
+      .replace(`"holder":2`, `"holder":2,"is_wiped":false`)
+      .replace(`"is_example"`, `"keeps_last_moves":false,"is_example"`)
+}
+
+test "a repeated name is found in a copy from the first version too" {
+  expect repeated_name_in(first_version.replace(`"Sal"`, `"eve"`)) == "Eve"
 }
 
 test "opening a saved copy gives the same plan again" (seed: u32) {

@@ -1,7 +1,7 @@
 // A document and its plan, taken through the same steps as on the page.
 import ./document { Document }
 import ./files/import_form { after_import }
-import ./planner/planner { make_plan }
+import ./proposal { Proposal, plan_for }
 import ./rules/fleet { Fleet, Refusal }
 import ./rules/plan { Plan }
 import ./rules/progress { Progress }
@@ -17,12 +17,18 @@ pub fn begin(fleet: Fleet) -> Rollout {
 }
 
 pub fn plan_of(saved: Document) -> Plan {
-  make_plan(saved.fleet, last_moves: saved.last_moves, progress: saved.so_far()) catch _ {
-    panic("no technician has time")
-  }
+  plan_for(saved) catch _ { panic("no technician has time") }
 }
 
-pub fn Rollout.snapshot(self) -> Snapshot { Snapshot(@saved, @plan) }
+pub fn Rollout.snapshot(self) -> Snapshot {
+  shown = Proposal {
+    plan: @plan,
+    keeps_last_moves: @saved.keeps_last_moves,
+    helped_without_chains: 0,
+  }
+
+  Snapshot(@saved, shown)
+}
 
 pub fn Rollout.save(edit self, take next: Document) {
   self = Rollout { plan: plan_of(next), saved: next }

@@ -1,9 +1,10 @@
 // Every way in which one document follows from another. A change starts from the plan that's shown,
 // so that the next plan stays close to it, but only if that plan was made for this document.
 import ./document { Document }
+import ./proposal { Proposal }
 import ./rules/conflicts { objection_to }
 import ./rules/fleet { Fleet, Refusal }
-import ./rules/plan { Plan }
+import ./rules/plan { Moves, Plan }
 import ./rules/progress { Progress }
 import ./rules/recording { after_edit, carried_forward, plan_rest_from }
 import ./rules/workshop { StartDate }
@@ -14,9 +15,9 @@ pub type Snapshot { pub readonly document: Document, pub readonly plan: Plan? }
     plan.fleet == @document.fleet and plan.progress == @document.so_far()
   }
 
-pub fn Snapshot.new(take document: Document, shown: Plan?) -> Snapshot {
-  is_own = shown is some(plan) and document.is_planned_by(plan)
-  Snapshot { document, plan: if is_own { shown } else { none } }
+pub fn Snapshot.new(take document: Document, shown: Proposal?) -> Snapshot {
+  plan: Plan? = if shown is some(it) and it.is_for(document) { it.plan } else { none }
+  Snapshot { document, plan }
 }
 
 pub fn Snapshot.with_edit(self, make_edit: fn(edit Fleet) fails Refusal) -> Document {
@@ -32,31 +33,40 @@ pub fn Snapshot.with_fleet(self, fleet: Fleet) -> Document {
 
   before = @document.fleet
   if fleet == before { return @document }
-  var progress = @document.so_far(), last_moves = @document.last_moves
+  var progress = @document.so_far()
   if objection_to(before, fleet, progress) is some(refusal) { fail refusal }
-  if @plan is some(plan) { (progress, last_moves) = (carried_forward(plan), plan.moves) }
+  if @plan is some(plan) { progress = carried_forward(plan) }
 
-  // These have no part in who gets which laptop, so they start no search, which might find other
-  // moves.
-  if not fleet.differs_only_in_marks_or_case(before) {
-    progress = after_edit(progress, before, fleet)
-  }
+  // Marks and case have no part in who gets which laptop.
+  needs_search = not fleet.differs_only_in_marks_or_case(before)
+  if needs_search { progress = after_edit(progress, before, fleet) }
 
   prove progress.has_the_history_of(@document.so_far())
   Document {
     ..@document,
     fleet,
-    last_moves,
-    progress: if progress.is_empty() and not progress.is_settled { none } else { progress },
+    last_moves: @latest_moves(),
+    keeps_last_moves: not needs_search and (@plan is not none or @document.keeps_last_moves),
+    progress: progress.unless_empty(),
   }
 }
+
+fn Snapshot.latest_moves(self) -> Moves { @plan?.moves else @document.last_moves }
 
 // `step` is one of those in rules/recording.stet.
 pub fn Snapshot.with_step(self, step: fn(Plan) -> Progress fails Refusal) -> Document {
   plan = @plan else fail Refusal.outdated
   progress = step(plan)
   if progress.is_empty() and not @document.has_progress() { return @document }
-  Document { ..@document, last_moves: plan.moves, progress }
+
+  // Unticking a handover frees its laptop, which may no longer be the one for that person.
+  needs_search = progress.handed.size < plan.progress.handed.size
+  Document {
+    ..@document,
+    last_moves: plan.moves,
+    keeps_last_moves: not needs_search,
+    progress: progress.unless_empty(),
+  }
 }
 
 // Unlike the other steps, this needn't wait for a plan. One that's being made starts from this
@@ -66,12 +76,15 @@ pub fn Snapshot.with_rest_from(self, day: StartDate) -> Document {
 
   progress = recording.with_rest_from(@document.so_far(), @document.fleet, day)
   if progress == @document.so_far() { return @document }
-  if @plan is none { return Document { ..@document, progress } }
+  if @plan is none {
+    return Document { ..@document, progress: progress.unless_empty() }
+  }
+
   @with_step(plan => plan_rest_from(plan, day))
 }
 
 pub fn Snapshot.without_progress(self) -> Document {
-  Document { ..@document, last_moves: @plan?.moves else @document.last_moves, progress: none }
+  Document { ..@document, last_moves: @latest_moves(), keeps_last_moves: false, progress: none }
 }
 
 pub fn Snapshot.with_notice_dismissed(self) -> Document {

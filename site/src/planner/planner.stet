@@ -14,7 +14,6 @@ pub fn make_plan(fleet: Fleet, last_moves: Moves = Map(), progress: Progress = P
     fails NoTime {
   claim if succeeds { result.fleet == fleet and result.progress == progress }
 
-  if progress.is_settled and carry_on(fleet, last_moves, progress) is some(kept) { return kept }
   moves = best_moves(fleet, Market(fleet, last_moves, progress: progress), last_moves)
   timetable = schedule(fleet, chains_of(fleet, moves), progress: progress)
   approve(fleet, moves, timetable, progress: progress) catch _ {

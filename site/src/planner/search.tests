@@ -122,7 +122,7 @@ test "once a rollout has begun, the search does as well with the rest as trying 
   var missed = List<u32>()
   for seed in u32(0)..1000 {
     saved = after_history(seed, 6, 12).saved
-    (team, progress) = (saved.fleet, Progress { ..saved.so_far(), is_settled: false })
+    (team, progress) = (saved.fleet, saved.so_far())
     moves = make_plan(team, last_moves: saved.last_moves, progress: progress).moves
     undecided = team.people.keys().filter(id => not progress.handed.has(id))
     if score(team, moves) != best_score(team, undecided, progress.handed, bought: progress.bought) {

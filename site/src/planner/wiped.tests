@@ -29,7 +29,7 @@ test "a marked laptop's handover can be the day's first job, and waits for nothi
 test "a mark isn't progress, and the next edit searches again" {
   var office = begin(cupboard())
   office.change(fleet => set_wiped(edit fleet, "K1", true))
-  expect not office.saved.has_progress() and office.plan.moves.size == 2
+  expect office.saved.progress is none and office.plan.moves.size == 2
   office.change(fleet => fleet.policy.budget = 2000)
   expect office.saved.progress is none and office.plan.moves.size == 3
 }

@@ -1,7 +1,5 @@
 // What has happened so far in a rollout. It's kept apart from the fleet, which stays as it was
 // entered, so that no edit can reach it.
-import json { Json }
-import ./earlier_progress { ProgressV1, upgraded }
 import ./ids { ModelId, PersonId }
 import ./plan { Jobs, Moves }
 import ./records { Money, Price, Source }
@@ -29,18 +27,15 @@ pub data Progress {
   appointments: Jobs = Map(),
   // This is none until a day after the first is chosen.
   rest_from: StartDate? = none,
-  // This is true from a step of progress, or a change to just marks or case, until any other
-  // edit. Meanwhile the last plan's moves stand, since a new search might find others.
-  is_settled: Bool = false,
-}
-
-pub Progress is Json {
-  version = 2
-  fn upgrade(take earlier: ProgressV1) -> Progress { upgraded(earlier) }
 }
 
 pub fn Progress.is_empty(self) -> Bool {
   @bought.is_empty() and @done.is_empty() and @rest_from is none
+}
+
+// A document has no progress in place of an empty one.
+pub fn Progress.unless_empty(take self) -> Progress? {
+  if @is_empty() { none } else { self }
 }
 
 // This is true of no job at all.

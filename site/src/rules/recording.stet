@@ -10,7 +10,7 @@ import ./workshop { Name, StartDate }
 // The progress so far, with what the next plan has to remember of this one.
 pub fn carried_forward(plan: Plan) -> Progress {
   appointments = appointments_in(plan, plan.progress.done)
-  Progress { ..plan.progress, bought: plan.bought, appointments, is_settled: true }
+  Progress { ..plan.progress, bought: plan.bought, appointments }
 }
 
 fn appointments_in(plan: Plan, done: Jobs) -> Jobs {
@@ -22,7 +22,6 @@ pub fn after_edit(take progress: Progress, before: Fleet, after: Fleet) -> Progr
   claim result.done == (old progress).done and result.handed == (old progress).handed
   claim result.bought == (old progress).bought
 
-  progress.is_settled = false
   if progress.rest_from is some(day) and day <= after.workshop.first_day {
     progress.rest_from = none
   }
@@ -160,12 +159,7 @@ pub fn untick(plan: Plan, job: Job) -> Progress {
     next.appointments.swap_remove(job)
   }
 
-  if job is :hand_over(person) {
-    // That laptop is free again, and may no longer be the one for them.
-    next.handed.swap_remove(person)
-    next.is_settled = false
-  }
-
+  if job is :hand_over(person) { next.handed.swap_remove(person) }
   next
 }
 

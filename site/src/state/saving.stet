@@ -15,7 +15,7 @@ import ./history
 import ./planning
 import ./stored
 
-pub fn take_snapshot() -> Snapshot { Snapshot(stored.read_again(), planning.shown_plan) }
+pub fn take_snapshot() -> Snapshot { Snapshot(stored.read_again(), planning.shown_proposal()) }
 
 // If the change is refused, nothing is saved, and the form that asked for it shows why.
 pub fn save(make_next: fn(Snapshot) -> Document fails Refusal) {
@@ -86,5 +86,5 @@ fn write_as_step(next: Document) {
 fn write_without_step(next: Document) {
   if next == stored.document { return }
   stored.write(next)
-  if next.so_far().is_settled { planning.show_at_once(next.last_moves) }
+  if next.keeps_last_moves { planning.show_at_once(next.last_moves) }
 }

@@ -5,7 +5,8 @@ import ../editors/models { ModelsScreen }
 import ../editors/people { PeopleScreen }
 import ../editors/roles { RolesScreen }
 import ../editors/settings { SettingsScreen }
-import ../state/planning { Proposal }
+import ../proposal { Proposal }
+import ../state/planning
 import ./budget_chart { BudgetChart }
 import ./chain_list { ChainList }
 import ./decisions { Decisions, UnkeptPromises }

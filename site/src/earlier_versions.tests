@@ -1,12 +1,11 @@
 import test_tabs
-import ../document { read_copy }
-import ../histories { after_history }
-import ../pages { jobs_left, open_on }
-import ../planner/set_ups { set_ups_in }
-import ../rollouts { plan_of }
-import ./conflicts { could_have_happened }
-import ./fixtures { one_model_office }
-import ./records { Budget }
+import ./document { read_copy }
+import ./histories { after_history }
+import ./pages { jobs_left, open_on }
+import ./planner/set_ups { set_ups_in }
+import ./rollouts { plan_of }
+import ./rules/fixtures { cupboard, one_model_office, set_wiped }
+import ./rules/records { Budget }
 
 fn done_at(job: Str, start: Int, end: Int) -> Text {
   `[{JOB},{"technician":"Sam","start":START,"end":END,"over_at":END}]`
@@ -15,8 +14,9 @@ fn done_at(job: Str, start: Int, end: Int) -> Text {
     .replace("END", "{end}")
 }
 
-// The office as the last version saved it, with a Big set up for Eve, who is 1, and then for Ana,
-// who is 2. `meant_for` has each bought Big's person, and `served` those whose handover is done.
+// The office as it was saved before laptops had lists of set-ups, with a Big set up for Eve, who is
+// 1, and then for Ana, who is 2. `meant_for` has each bought Big's person, and `served` those whose
+// handover is done.
 fn earlier_save(budget: Budget, meant_for: [Int], served: [Int]) -> Text {
   var team = one_model_office()
   team.policy.budget = budget
@@ -55,7 +55,7 @@ test "the browser's own earlier work opens, with the set-up that it lacked" with
   expect jobs_left(tab)[..2] == ["08 Sam 10:30 Set up a new Big", "08 Sam 11:15 Give Eve a new Big"]
 }
 
-test "any progress that the last version could have saved opens, as it was done and paid" (
+test "any progress that was saved with no lists of set-ups opens, as it was done and paid" (
   seed: u32,
 ) {
   set_time_limit(5m)
@@ -63,11 +63,27 @@ test "any progress that the last version could have saved opens, as it was done 
   now = saved.so_far()
   if now.done.any((job, _) => job is :set_up_again(_, _, _)) { return }
   bought = now.bought.map(laptop => Bought { ..laptop, set_ups: [] })
-  opened = upgraded(ProgressV1 { bought, done: now.done, handed: now.handed })
+  opened =
+    as_progress(with_lists_of_set_ups(ProgressV1 { bought, done: now.done, handed: now.handed }))
   expect could_have_happened(saved.fleet, opened) and opened.done == now.done
   expect opened.bought.map(laptop => Bought { ..laptop, set_ups: [] }) == bought
   expect opened.bought.sum(laptop => laptop.set_ups.size)
     == now.bought.sum(laptop => laptop.set_ups.size)
   saved.progress = opened
   _ = plan_of(saved)
+}
+
+test "an empty progress that only kept the last moves opens as no progress, with those moves" {
+  is_settled = each(false, true)
+  var team = cupboard()
+  set_wiped(edit team, "K1", true)
+
+  // Sal is to get K1, though a search would give it to Ana and help them both.
+  text =
+    `{"fleet":FLEET,"last_moves":[[3,{"used":4}]],"progress":{"stet_version":2,"is_settled":FLAG}}`
+      .replace("FLEET", json.encode(team))
+      .replace("FLAG", "{is_settled}")
+  opened = read_copy(text) else panic("the copy was refused")
+  expect opened.progress is none and plan_of(opened).moves.size == if is_settled { 1 } else { 2 }
+  expect read_copy(json.encode(opened)) == opened
 }

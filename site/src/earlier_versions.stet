@@ -1,10 +1,62 @@
-// Progress as it was saved before a bought laptop had a list of its set-ups.
+// What earlier versions of the page saved, and how that's read now.
 import json { Json }
-import ./plan { Jobs, Moves }
-import ./progress { Bought, Progress }
-import ./timetable { Job }
-import ./workshop { Name, StartDate }
+import ./document { Document, Notice }
+import ./rules/conflicts { could_have_happened }
+import ./rules/fleet { Fleet }
+import ./rules/plan { Jobs, Moves }
+import ./rules/progress { Bought, Progress }
+import ./rules/timetable { Job }
+import ./rules/workshop { Name, StartDate }
 
+// This had no `keeps_last_moves`, which its progress held as `is_settled`.
+pub data DocumentV1 {
+  fleet: Fleet,
+  last_moves: Moves = Map(),
+  is_example: Bool = false,
+  leftovers_notice: Notice? = none,
+  progress: ProgressV2? = none,
+} where progress is not some(made) or could_have_happened(fleet, as_progress(made))
+
+pub DocumentV1 is Json
+
+pub fn upgraded_document(earlier: DocumentV1) -> Document {
+  Document {
+    fleet: earlier.fleet,
+    last_moves: earlier.last_moves,
+    keeps_last_moves: earlier.progress?.is_settled == true,
+    is_example: earlier.is_example,
+    leftovers_notice: earlier.leftovers_notice,
+    progress: if earlier.progress is some(made) { as_progress(made).unless_empty() } else { none },
+  }
+}
+
+pub data ProgressV2 {
+  bought: List<Bought> = [],
+  done: Jobs = Map(),
+  handed: Moves = Map(),
+  renamed: Map<Job, Name> = Map(),
+  appointments: Jobs = Map(),
+  rest_from: StartDate? = none,
+  is_settled: Bool = false,
+}
+
+pub ProgressV2 is Json {
+  version = 2
+  fn upgrade(take earlier: ProgressV1) -> ProgressV2 { with_lists_of_set_ups(earlier) }
+}
+
+fn as_progress(earlier: ProgressV2) -> Progress {
+  Progress {
+    bought: earlier.bought,
+    done: earlier.done,
+    handed: earlier.handed,
+    renamed: earlier.renamed,
+    appointments: earlier.appointments,
+    rest_from: earlier.rest_from,
+  }
+}
+
+// In this, a bought laptop had no list of its set-ups.
 pub data ProgressV1 {
   bought: List<Bought> = [],
   done: Jobs = Map(),
@@ -18,7 +70,7 @@ pub data ProgressV1 {
 pub ProgressV1 is Json
 
 // A set-up was of the laptop that's meant for its person, if there is one.
-pub fn upgraded(earlier: ProgressV1) -> Progress {
+fn with_lists_of_set_ups(earlier: ProgressV1) -> ProgressV2 {
   var bought = earlier.bought, strays = List<Job>()
   for job, _ in earlier.done {
     :set_up(person, model) = job else continue
@@ -31,7 +83,7 @@ pub fn upgraded(earlier: ProgressV1) -> Progress {
 
   for job in strays { place_stray(edit bought, job, earlier) }
 
-  Progress {
+  ProgressV2 {
     bought,
     done: earlier.done,
     handed: earlier.handed,
