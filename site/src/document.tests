@@ -90,9 +90,9 @@ test begun_opens_after_replacing {
   `"start":540`, `"start":585`                           => false
   `"end":840,"over_at":840`, `"end":1439,"over_at":1439` => true
   `"end":840,"over_at":840`, `"end":1440,"over_at":1440` => false
-  `{"set_up":[1,1]}`, `{"set_up":[2,1]}`                 => false
-  `"set_ups":[{"set_up":[1,1]}]`, `"set_ups":[]`         => false
-  `"set_ups":[`, `"set_ups":[{"set_up":[2,1]},`          => false
+  `{"set_up":[1,1,1]}`, `{"set_up":[2,1,1]}`             => false
+  `"set_ups":[{"set_up":[1,1,1]}]`, `"set_ups":[]`       => false
+  `"set_ups":[`, `"set_ups":[{"set_up":[2,1,1]},`        => false
   `{"wipe":1}`, `{"wipe":9}`                             => false
   `{"wipe":2}`, `{"wipe":9}`                             => true
   `"handed":[[1,{"new":1}],[2,{"used":1}]]`, `"handed":[[1,{"new":1}]]` => false

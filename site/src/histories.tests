@@ -102,7 +102,7 @@ test "histories have spares, set-ups that no longer count, and technicians who h
   ends = List.filled_by(60, seed => after_history(u32(seed), 10, 40).plan)
   expect ends.count(plan => plan.bought.any(laptop => laptop.person is none)) >= 5
   expect ends.count(plan => plan.progress.done.any((job, _) => {
-    job.set_up_of() is some((person, model)) and plan.moves.get(person) != some(:new(model))
+    job is :set_up(person, model, _) and plan.moves.get(person) != some(:new(model))
   })) >= 3
 
   expect ends.count(plan => plan.progress.done.any((_, done) => {
@@ -125,5 +125,5 @@ test "a fresh set-up keeps its time under another number, and may be over before
 test "histories with dropouts set laptops up again for the same person" {
   set_time_limit(120s)
   ends = List.filled_by(60, seed => after_history(u32(seed), 6, 60, has_dropouts: true).plan)
-  expect ends.count(plan => plan.progress.done.any((job, _) => job is :set_up_again(_, _, _))) >= 5
+  expect ends.count(plan => plan.progress.done.any((job, _) => job is :set_up(_, _, 2))) >= 5
 }

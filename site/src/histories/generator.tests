@@ -71,7 +71,7 @@ fn step_of(edit rng: random.Rng, kind: Kind, plan: Plan) -> Step? {
     :tick => :tick(try any_of(edit rng, clickable_jobs(plan, is_done: false)))
     :untick => :untick(try any_of(edit rng, clickable_jobs(plan, is_done: true)))
     :tick_a_set_up => {
-      set_ups = plan.timetable.slots.keys().filter(job => job.set_up_of() is not none)
+      set_ups = plan.timetable.slots.keys().filter(job => job is :set_up(_, _, _))
       :tick(try any_of(edit rng, set_ups))
     }
     :buy => :buy

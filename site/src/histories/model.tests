@@ -21,7 +21,7 @@ fn Bench.latest_person(self, laptop: Size) -> PersonId? {
 pub fn Bench.follow(edit self, before: Plan, after: Plan) {
   @set_ups.retain(((job, _, _)) => after.progress.done.has(job))
   for job, _ in after.progress.done {
-    if job.set_up_of() is some((person, _)) and not before.progress.done.has(job) {
+    if job is :set_up(person, _, _) and not before.progress.done.has(job) {
       at = after.bought.find_where(it => it.person == person) else panic("it wasn't bought")
       expect before.bought.find_where(it => it.person == person) == at or at == before.bought.size
       @set_ups.push((job, person, at))
@@ -46,7 +46,7 @@ pub fn Bench.follow(edit self, before: Plan, after: Plan) {
 
 fn needs_first(plan: Plan, bench: Bench, job: Job, first: Job) -> Bool {
   match (job, first) {
-    (:hand_over(person), :set_up(theirs, model) | :set_up_again(theirs, model, _)) => {
+    (:hand_over(person), :set_up(theirs, model, _)) => {
       own = plan.bought.find_where(it => it.person == person)
       is_latest = bench.set_ups.last_where(((_, _, used)) => own == used)?.0 == first
       person == theirs
@@ -76,7 +76,7 @@ pub fn must_be_refused(plan: Plan, fleet: Fleet) -> Bool {
   var people = List<PersonId>(), laptops = List<LaptopId>()
   for job, _ in plan.progress.done {
     match job {
-      :set_up(person, _) | :set_up_again(person, _, _) => people.push(person)
+      :set_up(person, _, _) => people.push(person)
       :wipe(laptop) => laptops.push(laptop)
       :hand_over(person) => {
         people.push(person)
@@ -135,7 +135,7 @@ fn expect_to_have_happened(before: Plan, step: Step, after: Plan) {
   match step {
     :tick(job) => {
       expect after.progress.done.has(job)
-      if job.set_up_of() is some((person, _)) { expect not after.to_buy.has(person) }
+      if job is :set_up(person, _, _) { expect not after.to_buy.has(person) }
     }
     :untick(job) => expect not after.progress.done.has(job)
     :buy => expect after.to_buy.is_empty() and after.progress.spent() == after.cost()

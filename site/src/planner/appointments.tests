@@ -64,7 +64,7 @@ test "a set-up of another model is booked, though one is done for that person" {
     fleet.set_standing(eve, :promised(:new(model_named(fleet, "Huge"))))
   })
 
-  jobs = jobs_by_time(office.plan).filter(job => job is :set_up(person, _) and person == eve)
+  jobs = jobs_by_time(office.plan).filter(job => job.is_set_up_for(eve))
   expect jobs.map(job => office.plan.progress.done.has(job)) == [true, false]
 }
 
@@ -75,7 +75,7 @@ test "a set-up keeps its time when its model changes" {
   grace = person_named(before.fleet, "Grace Okafor")
   (swift, forge) = (model_named(before.fleet, "Swift 14"), model_named(before.fleet, "Forge 16"))
   company.change(fleet => fleet.set_standing(grace, :promised(:new(forge))))
-  expect company.plan.jobs[:set_up(grace, forge)] == before.jobs[:set_up(grace, swift)]
+  expect company.plan.jobs[:set_up(grace, forge, 1)] == before.jobs[:set_up(grace, swift, 1)]
 }
 
 test "in the example, neither unticking nor importing everyone in reverse changes a job" {
@@ -148,9 +148,11 @@ fn fits(plan: Plan, job: Job, name: Str, start: Int, others: [Booking]) -> Bool 
 
 // An undone set-up is the same job under another number, as after an earlier one is unticked.
 fn booking_before(before: Plan, after: Plan, job: Job) -> Booking? {
-  if job.set_up_of() is none or after.progress.done.has(job) { return before.jobs.get(job) }
+  :set_up(person, model, _) = job else return before.jobs.get(job)
+  if after.progress.done.has(job) { return before.jobs.get(job) }
+  undone = before.timetable.slots.keys()
   before.jobs.get(
-    before.timetable.slots.keys().first_where(it => it.set_up_of() == job.set_up_of()) else job
+    undone.first_where(it => it.is_set_up_for(person) and it.is_set_up_of(model)) else job
   )
 }
 
@@ -173,7 +175,7 @@ pub fn moved_for_nothing(before: Plan, after: Plan) -> List<Job> {
 }
 
 fn keeps_a_set_up(before: Plan, after: Plan, job: Job) -> Bool {
-  (person, _) = job.set_up_of() else return false
+  :set_up(person, _, _) = job else return false
   before.jobs.any((other, was) => {
     other.is_set_up_for(person) and was.start == after.jobs[job].start
   })

@@ -11,7 +11,7 @@ import ./planner { make_plan }
 fn planned(team: Fleet) -> Plan {
   (eve, big) = (person_named(team, "Eve"), model_named(team, "Big"))
   make_plan(team, progress: Progress {
-    bought: [Bought { model: big, price: 2000, person: eve, set_ups: [:set_up(eve, big)] }],
+    bought: [Bought { model: big, price: 2000, person: eve, set_ups: [:set_up(eve, big, 1)] }],
     done: make_plan(one_model_office()).jobs.filter((_, booking) => booking.start < 11 * 60),
     handed: Map.of_pairs([(eve, :new(big))]),
   })

@@ -22,7 +22,7 @@ fn start_of(timetable: Timetable, job: Job) -> Text {
 test "a chain waits for each wipe, and carries on the next morning" {
   moves: Moves = Map.of_pairs([(sal, Source.used(anas)), (eve, big), (ana, :used(eves))])
   timetable = schedule(team, chains_of(team, moves))
-  expect start_of(timetable, :set_up(eve, big_model)) == "day 0 9:00"
+  expect start_of(timetable, :set_up(eve, big_model, 1)) == "day 0 9:00"
   expect start_of(timetable, :hand_over(eve)) == "day 0 9:45"
   expect start_of(timetable, :wipe(eves)) == "day 0 10:15"
   expect start_of(timetable, :hand_over(ana)) == "day 0 13:30"

@@ -15,7 +15,8 @@ const big = model_named(one_model_office(), "Big")
 pub fn set_ups_in(plan: Plan) -> Text {
   jobs_by_time(plan)
     .filter_map(job => {
-      name = plan.fleet.people[(try job.set_up_of()).0].name
+      :set_up(person, _, _) = job else return none
+      name = plan.fleet.people[person].name
       "{clock(plan.jobs[job].start)} {name}{if plan.progress.done.has(job) { " x" } else { "" }}"
     })
     .join(", ")
@@ -65,14 +66,14 @@ test "buying a second laptop doesn't make the first set-up count again" {
 
 test "unticking the other person's set-up makes the first count again" {
   var office = back_with_eve()
-  office.record(recording.untick(office.plan, :set_up(ana, big)))
+  office.record(recording.untick(office.plan, :set_up(ana, big, 1)))
   expect set_ups_in(office.plan) == "09:00 Eve x"
   expect recording.tickable(office.plan).has(:hand_over(eve))
 }
 
 test "a set-up that no longer counts goes if it's unticked, and the fresh one stays put" {
   var office = back_with_eve()
-  office.record(recording.untick(office.plan, :set_up(eve, big)))
+  office.record(recording.untick(office.plan, :set_up(eve, big, 1)))
   expect set_ups_in(office.plan) == "09:45 Ana x, 10:30 Eve"
 }
 

@@ -99,15 +99,13 @@ fn entry_for(plan: Plan, job: Job, booking: Booking) -> Entry {
   claim is_at(booking, result)
 
   (kind, (title, note)) = match job {
-    :set_up(person, model) | :set_up_again(person, model, _) =>
-      (Kind.set_up, describe_set_up(plan, person, model))
+    :set_up(person, model, _) => (Kind.set_up, describe_set_up(plan, person, model))
     :wipe(laptop) => (Kind.wipe, describe_wipe(plan, laptop, booking))
     :hand_over(person) => (Kind.hand_over, describe_handover(plan, person))
   }
 
   subject = match job {
-    :set_up(person, _) | :set_up_again(person, _, _) | :hand_over(person) =>
-      plan.fleet.people[person].name
+    :set_up(person, _, _) | :hand_over(person) => plan.fleet.people[person].name
     :wipe(laptop) => plan.fleet.laptops[laptop].tag
   }
 

@@ -19,9 +19,8 @@ pub fn objection_to(before: Fleet, after: Fleet, progress: Progress) -> Refusal?
   claim if result is none {
     every job, _ in progress.done {
       after.workshop.first_day == before.workshop.first_day and match job {
-        :set_up(person, _) | :set_up_again(person, _, _) | :hand_over(person) =>
-          not before.people.has(person)
-            or (after.people.has(person) and after.laptop_of(person) == before.laptop_of(person))
+        :set_up(person, _, _) | :hand_over(person) => not before.people.has(person)
+          or (after.people.has(person) and after.laptop_of(person) == before.laptop_of(person))
         :wipe(id) => before.laptops.get(id) is not some(was)
           or (after.laptops.get(id) is some(now) and now.holder == was.holder)
       }
@@ -130,15 +129,13 @@ pub fn could_have_happened(fleet: Fleet, progress: Progress) -> Bool {
     and progress.done.all((job, booking) => could_be_done(fleet, progress, job, booking))
     and progress.handed.all((person, source) => could_be_handed(progress, person, source))
     and progress.bought.all(
-      laptop => laptop.set_ups.all(
-        job => progress.done.has(job) and job.set_up_of()?.1 == laptop.model
-      )
+      laptop => laptop.set_ups.all(job => progress.done.has(job) and job.is_set_up_of(laptop.model))
     )
 }
 
 fn could_be_done(fleet: Fleet, progress: Progress, job: Job, booking: Booking) -> Bool {
   is_known = match job {
-    :set_up(person, model) | :set_up_again(person, model, _) =>
+    :set_up(person, model, _) =>
       fleet.people.has(person) and progress.bought.any(it => it.model == model)
     :hand_over(person) => progress.handed.has(person)
     :wipe(laptop) => fleet.laptops.has(laptop)

@@ -66,7 +66,9 @@ pub proof fn what_is_still_to_buy_is_still_to_set_up(plan: Plan, me: PersonId, m
 
 spec fn is_still_to_set_up(plan: Plan, me: PersonId, model: ModelId) -> Bool {
   any job, slot in plan.timetable.slots {
-    job.set_up_of() == (me, model) and slot.end <= plan.jobs[:hand_over(me)].start
+    job.is_set_up_for(me)
+      and job.is_set_up_of(model)
+      and slot.end <= plan.jobs[:hand_over(me)].start
   }
 }
 
@@ -79,7 +81,8 @@ pub proof fn nobody_gets_a_laptop_set_up_for_another(plan: Plan, me: PersonId, m
     laptop.person == me
       and laptop.model == model
       and laptop.set_ups.last() is some(latest)
-      and latest.set_up_of() == (me, model)
+      and latest.is_set_up_for(me)
+      and latest.is_set_up_of(model)
       and plan.progress.done.has(latest)
   }
 
@@ -217,7 +220,7 @@ pub proof fn no_technician_is_short_of_time(plan: Plan, job: Job) {
   spec slot = plan.timetable.slots[job]
   spec me = plan.fleet.workshop.technicians[slot.technician]
   claim slot.end - slot.start == match job {
-    :set_up(_, _) | :set_up_again(_, _, _) => plan.fleet.workshop.timings.set_up
+    :set_up(_, _, _) => plan.fleet.workshop.timings.set_up
     :wipe(_) => plan.fleet.workshop.timings.wipe_start
     :hand_over(_) => plan.fleet.workshop.timings.hand_over
   }

@@ -108,8 +108,7 @@ pub type Plan {
   // There's no job to do but those that the moves call for.
   claim every job, _ in @timetable.slots {
     match job {
-      :set_up(person, model) | :set_up_again(person, model, _) => @moves.get(person)
-          == some(:new(model))
+      :set_up(person, model, _) => @moves.get(person) == some(:new(model))
         and job == @progress.preparation_of(person, :new(model))
       :hand_over(person) => @moves.has(person)
       :wipe(id) => @fleet.laptops.has(id) and any person, source in @moves {
@@ -295,7 +294,8 @@ fn is_ready(
 
 fn set_up_counts(progress: Progress, bought: [Bought], person: PersonId, model: ModelId) -> Bool {
   job = progress.preparation_of(person, :new(model))
-  job.set_up_of() == (person, model)
+  job.is_set_up_for(person)
+    and job.is_set_up_of(model)
     and (not progress.done.has(job)
       or bought.any(it => it.person == person and it.model == model and it.set_ups.last() == job))
 }
@@ -310,7 +310,7 @@ pub fn is_skipped(fleet: Fleet, done: Jobs, job: Job) -> Bool {
 // collection.
 pub fn waits_for(fleet: Fleet, moves: Moves, progress: Progress, job: Job) -> Job? {
   match job {
-    :set_up(_, _) | :set_up_again(_, _, _) => none
+    :set_up(_, _, _) => none
     :hand_over(person) => {
       preparation = progress.preparation_of(person, try moves.get(person))
       if is_skipped(fleet, progress.done, preparation) { none } else { preparation }
@@ -337,7 +337,7 @@ pub fn respects(person: Person, given: Source?) -> Bool {
 
 fn is_called_for(fleet: Fleet, moves: Moves, progress: Progress, job: Job) -> Bool {
   match job {
-    :set_up(person, model) | :set_up_again(person, model, _) =>
+    :set_up(person, model, _) =>
       moves.get(person) == some(:new(model)) and job == progress.preparation_of(person, :new(model))
     :hand_over(person) => moves.has(person)
     :wipe(id) => {

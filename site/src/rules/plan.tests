@@ -20,7 +20,7 @@ const moves: Moves = Map.of_pairs([(eve, big), (sal, :used(eves))])
 fn booked(wipe_at: Int = 10 * 60 + 15, second_handover_at: Int = 13 * 60 + 30) -> Timetable {
   var timetable = Timetable(team.workshop)
   _ = timetable.book(:wipe(eves), wipe_at)
-  _ = timetable.book(:set_up(eve, big_model), 0)
+  _ = timetable.book(:set_up(eve, big_model, 1), 0)
   _ = timetable.book(:hand_over(eve), 0)
   handover = timetable.book(:hand_over(sal), second_handover_at)
   _ = timetable.book(:wipe(sals), handover.end)
@@ -93,7 +93,7 @@ fn begun() -> Progress {
   jobs = approve(team, moves, booked()).jobs
   Progress {
     bought: [
-      Bought { model: big_model, price: 2000, person: eve, set_ups: [:set_up(eve, big_model)] },
+      Bought { model: big_model, price: 2000, person: eve, set_ups: [:set_up(eve, big_model, 1)] },
     ],
     done: jobs.filter((_, booking) => booking.start < 11 * 60),
     handed: Map.of_pairs([(eve, big)]),
@@ -124,15 +124,15 @@ test "a done wipe keeps its finishing time, however short wipes are now" {
 
 test "a job can't be done while what it waits for isn't" {
   var progress = begun(), timetable = the_rest()
-  progress.done.swap_remove(:set_up(eve, big_model))
-  _ = timetable.book(:set_up(eve, big_model), 0)
+  progress.done.swap_remove(:set_up(eve, big_model, 1))
+  _ = timetable.book(:set_up(eve, big_model, 1), 0)
   expect approve(team, moves, timetable, progress: progress) fails :out_of_turn
 }
 
 test "a handover can't rest on a set-up whose laptop has been set up for someone else since" {
   var progress = begun()
-  progress.bought[0].set_ups.push(:set_up(ana, big_model))
-  progress.done[:set_up(ana, big_model)] = Booking {
+  progress.bought[0].set_ups.push(:set_up(ana, big_model, 1))
+  progress.done[:set_up(ana, big_model, 1)] = Booking {
     technician: "Lee",
     start: 0,
     end: 1,
@@ -159,7 +159,7 @@ test "no work can be booked for someone who is excluded" {
   decided.set_standing(ana, :excluded)
   expect approve(decided, moves, booked()) succeeds
   expect approve(decided, moves, booked_with([
-    :set_up(ana, big_model),
+    :set_up(ana, big_model, 1),
     :hand_over(ana),
   ])) fails :needless_job
 }
@@ -168,11 +168,11 @@ test "every job has to be one that a move calls for" {
   var stocked = team
   add_spare(edit stocked, "Spare", with_memory(8))
   job: Job = each(
-    :set_up(ana, big_model),
+    :set_up(ana, big_model, 1),
     :hand_over(ana),
-    :set_up(sal, big_model),
-    :set_up_again(eve, big_model, 2),
-    :set_up(eve, model_named(team, "Small")),
+    :set_up(sal, big_model, 1),
+    :set_up(eve, big_model, 2),
+    :set_up(eve, model_named(team, "Small"), 1),
     :wipe(laptop_tagged(stocked, "Spare")),
     :hand_over(PersonId(99)),
     :wipe(LaptopId(99)),

@@ -44,7 +44,7 @@ pub fn Progress.has_done(self, job: Job?) -> Bool { @done.has(job else return tr
 // Someone's set-up keeps its time even if it's now of another model.
 pub fn Progress.appointment_for(self, job: Job) -> Booking? {
   if @appointments.get(job) is some(booking) { return booking }
-  (person, _) = try job.set_up_of()
+  :set_up(person, _, _) = job else return none
   for other, booking in @appointments {
     if other.is_set_up_for(person) { return booking }
   }
@@ -67,15 +67,12 @@ fn Progress.standing_set_up(self, person: PersonId, model: ModelId) -> Job? {
   (try ready.min_by(it => it.person != person)).set_ups.last()
 }
 
+// This has the lowest number that no done set-up has.
 fn Progress.fresh_set_up(self, person: PersonId, model: ModelId) -> Job {
-  if not @done.has(:set_up(person, model)) { return :set_up(person, model) }
-  for number in 2..=@done.size {
-    if not @done.has(:set_up_again(person, model, number)) {
-      return :set_up_again(person, model, number)
-    }
-  }
+  var number = 1
+  while @done.has(:set_up(person, model, number)) { number += 1 }
 
-  :set_up_again(person, model, @done.size + 1)
+  :set_up(person, model, number)
 }
 
 // The first minute at which an undone job may be booked.

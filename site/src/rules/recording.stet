@@ -28,8 +28,7 @@ pub fn after_edit(take progress: Progress, before: Fleet, after: Fleet) -> Progr
 
   // The id of someone who has gone may be used again, and their appointment mustn't go with it.
   progress.appointments.retain((job, _) => match job {
-    :set_up(person, _) | :set_up_again(person, _, _) | :hand_over(person) =>
-      after.people.has(person)
+    :set_up(person, _, _) | :hand_over(person) => after.people.has(person)
     :wipe(laptop) => after.laptops.has(laptop)
   })
 
@@ -114,7 +113,7 @@ pub fn tick(plan: Plan, job: Job) -> Progress {
   claim if succeeds { keeps_purchases(plan.progress, result) }
 
   // A set-up becomes the latest one of a bought laptop that's meant for its person.
-  claim if succeeds and job.set_up_of() is some((person, _)) {
+  claim if succeeds and job is :set_up(person, _, _) {
     any laptop in result.bought { laptop.person == person and laptop.set_ups.last() == job }
   }
 
@@ -123,7 +122,7 @@ pub fn tick(plan: Plan, job: Job) -> Progress {
   next.done[job] = plan.jobs[job]
   next.appointments = appointments_in(plan, next.done)
   if job is :hand_over(person) { next.handed[person] = plan.moves[person] }
-  if job.set_up_of() is some((person, _)) {
+  if job is :set_up(person, _, _) {
     buy_for(edit next.bought, plan, person)
     own = next.bought.find_where(it => it.person == person) else panic("their laptop is bought")
     next.bought[own].set_ups.push(job)
@@ -155,7 +154,7 @@ pub fn untick(plan: Plan, job: Job) -> Progress {
   for edit laptop in next.bought { laptop.set_ups.retain(other => other != job) }
 
   // A set-up that no longer counted just goes, and any fresh one keeps its own time.
-  if job.set_up_of() is some((person, _)) and plan.awaited_by(:hand_over(person)) != job {
+  if job is :set_up(person, _, _) and plan.awaited_by(:hand_over(person)) != job {
     next.appointments.swap_remove(job)
   }
 

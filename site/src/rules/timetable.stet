@@ -4,26 +4,20 @@ import ./workshop {
   JobMinutes, Name, Technician, Timings, Workshop, day_of, minute_of, minutes_per_day,
 }
 
-// Someone may need several set-ups of one model, and the later ones are numbered from 2.
-pub type Job =
-  | set_up(PersonId, ModelId)
-  | wipe(LaptopId)
-  | hand_over(PersonId)
-  | set_up_again(PersonId, ModelId, Int)
+// Someone may need several set-ups of one model, which are numbered from 1.
+pub type Job = set_up(PersonId, ModelId, number: Int) | wipe(LaptopId) | hand_over(PersonId)
 
-// This is none unless it's a set-up, whether a first one or not.
-pub fn Job.set_up_of(self) -> (PersonId, ModelId)? {
-  match self {
-    :set_up(person, model) | :set_up_again(person, model, _) => (person, model)
-    :wipe(_) | :hand_over(_) => none
-  }
+pub fn Job.is_set_up_for(self, person: PersonId) -> Bool {
+  self is :set_up(theirs, _, _) and theirs == person
 }
 
-pub fn Job.is_set_up_for(self, person: PersonId) -> Bool { @set_up_of()?.0 == person }
+pub fn Job.is_set_up_of(self, model: ModelId) -> Bool {
+  self is :set_up(_, its, _) and its == model
+}
 
 pub fn Job.minutes(self, timings: Timings) -> JobMinutes {
   match self {
-    :set_up(_, _) | :set_up_again(_, _, _) => timings.set_up
+    :set_up(_, _, _) => timings.set_up
     :wipe(_) => timings.wipe_start
     :hand_over(_) => timings.hand_over
   }

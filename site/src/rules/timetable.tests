@@ -23,7 +23,7 @@ fn days_in(timetable: Timetable) -> Set<Int> {
 
 test "a job that would run past closing waits for the next working day, and a shorter one fills the gap" {
   var timetable = with_hours([(9, 10)])
-  expect timetable.book(:set_up(PersonId(1), ModelId(1)), 0).describe()
+  expect timetable.book(:set_up(PersonId(1), ModelId(1), 1), 0).describe()
     == "day 0, 9:00, technician 0"
   expect timetable.book(:hand_over(PersonId(1)), 0).describe() == "day 3, 9:00, technician 0"
   expect timetable.book(:wipe(LaptopId(1)), 0).describe() == "day 0, 9:45, technician 0"
@@ -32,23 +32,23 @@ test "a job that would run past closing waits for the next working day, and a sh
 
 test "a job goes to whoever can start it soonest" {
   var timetable = with_hours([(13, 17), (9, 12)])
-  expect timetable.book(:set_up(PersonId(1), ModelId(1)), 0).describe()
+  expect timetable.book(:set_up(PersonId(1), ModelId(1), 1), 0).describe()
     == "day 0, 9:00, technician 1"
-  expect timetable.book(:set_up(PersonId(2), ModelId(1)), 11 * 60 + 16).describe()
+  expect timetable.book(:set_up(PersonId(2), ModelId(1), 1), 11 * 60 + 16).describe()
     == "day 0, 13:00, technician 0"
 }
 
 test "a job that's ready before the first day waits for it" {
   var timetable = with_hours([(0, 23)])
   ready = each(-1, -1440, -1_000_000)
-  expect timetable.book(:set_up(PersonId(1), ModelId(1)), ready).describe()
+  expect timetable.book(:set_up(PersonId(1), ModelId(1), 1), ready).describe()
     == "day 0, 0:00, technician 0"
   expect days_in(timetable) == Set.of([0])
 }
 
 test "a job is refused if nobody's day is long enough" {
   var nobody = with_hours([]), backward = with_hours([(17, 9)])
-  expect nobody.book(:set_up(PersonId(1), ModelId(1)), 0) fails NoTime { minutes: 45 }
+  expect nobody.book(:set_up(PersonId(1), ModelId(1), 1), 0) fails NoTime { minutes: 45 }
   expect backward.book(:wipe(LaptopId(1)), 0) fails NoTime { minutes: 15 }
 }
 
