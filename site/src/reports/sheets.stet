@@ -104,9 +104,9 @@ fn entry_for(plan: Plan, job: Job, booking: Booking) -> Entry {
     :hand_over(person) => (Kind.hand_over, describe_handover(plan, person))
   }
 
-  subject = match job {
-    :set_up(person, _, _) | :hand_over(person) => plan.fleet.people[person].name
-    :wipe(laptop) => plan.fleet.laptops[laptop].tag
+  subject = match job.subject() {
+    :person(id) => plan.fleet.people[id].name
+    :laptop(id) => plan.fleet.laptops[id].tag
   }
 
   midnight = booking.day() * minutes_per_day

@@ -82,7 +82,7 @@ pub fn objection_to(before: Fleet, after: Fleet, progress: Progress) -> Refusal?
 }
 
 fn names_person(progress: Progress, id: PersonId) -> Bool {
-  progress.done.any((job, _) => job.is_set_up_for(id) or job == :hand_over(id))
+  progress.done.any((job, _) => job.subject() == :person(id))
 }
 
 fn names_laptop(progress: Progress, fleet: Fleet, id: LaptopId) -> Bool {

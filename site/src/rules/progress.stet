@@ -98,9 +98,7 @@ pub fn has_one_for(bought: [Bought], person: PersonId, source: Source) -> Bool {
   bought.any(laptop => laptop.person == person and source == :new(laptop.model))
 }
 
-// The bought laptops, each with whoever gets it under these moves. One that's ready for someone
-// goes to them. If there are too few of a model, the rest go first to those whom they were meant
-// for. Nobody undoes another's set-up while a laptop that has had none is spare.
+// The bought laptops, each with whoever gets it under these moves. People choose in turn.
 pub fn Progress.shared_out(self, moves: Moves) -> List<Bought> {
   claim are_same_purchases(result, @bought)
   claim every at in 0..result.size { result[at].set_ups == @bought[at].set_ups }
@@ -111,15 +109,24 @@ pub fn Progress.shared_out(self, moves: Moves) -> List<Bought> {
   for (person, model) in @line_for_laptops(moves) {
     free =
       positions_of(shared).filter(at => shared[at].person is none and shared[at].model == model)
-    chosen = free.min_by(at => {
-      laptop = @bought[at]
-      (not laptop.is_ready_for(person), not laptop.set_ups.is_empty(), laptop.person != person)
-    })
-
+    chosen = free.min_by(at => @bought[at].drawbacks_for(person))
     shared[chosen else continue].person = person
   }
 
   shared
+}
+
+// Someone chooses the laptop with the least of these, the worst of which comes first. So nobody
+// undoes another's set-up while a laptop that has had none is spare.
+data Drawbacks { needs_a_set_up: Bool, has_had_a_set_up: Bool, is_not_meant_for_them: Bool }
+Drawbacks is Ordered
+
+fn Bought.drawbacks_for(self, person: PersonId) -> Drawbacks {
+  Drawbacks {
+    needs_a_set_up: not @is_ready_for(person),
+    has_had_a_set_up: not @set_ups.is_empty(),
+    is_not_meant_for_them: @person != person,
+  }
 }
 
 fn positions_of(bought: [Bought]) -> List<Size> { List<Size>.filled_by(bought.size, at => at) }
@@ -132,11 +139,20 @@ fn Progress.line_for_laptops(self, moves: Moves) -> List<(PersonId, ModelId)> {
     none
   })
 
-  line.sorted_by(((person, model)) => {
-    (
-      @standing_set_up(person, model) is none,
-      not has_one_for(@bought, person, :new(model)),
-      not @bought.any(it => it.person == person and it.model == model and it.set_ups.is_empty()),
-    )
-  })
+  line.sorted_by(((person, model)) => @place_in_line(person, model))
+}
+
+// False comes before true. So a laptop that's ready for someone goes to them, and if there are too
+// few of a model, the rest go first to those whom they were meant for.
+data PlaceInLine { has_none_ready: Bool, has_none_meant_for_them: Bool, has_none_untouched: Bool }
+PlaceInLine is Ordered
+
+fn Progress.place_in_line(self, person: PersonId, model: ModelId) -> PlaceInLine {
+  PlaceInLine {
+    has_none_ready: @standing_set_up(person, model) is none,
+    has_none_meant_for_them: not has_one_for(@bought, person, :new(model)),
+    has_none_untouched: not @bought.any(
+      it => it.person == person and it.model == model and it.set_ups.is_empty()
+    ),
+  }
 }

@@ -27,9 +27,9 @@ pub fn after_edit(take progress: Progress, before: Fleet, after: Fleet) -> Progr
   }
 
   // The id of someone who has gone may be used again, and their appointment mustn't go with it.
-  progress.appointments.retain((job, _) => match job {
-    :set_up(person, _, _) | :hand_over(person) => after.people.has(person)
-    :wipe(laptop) => after.laptops.has(laptop)
+  progress.appointments.retain((job, _) => match job.subject() {
+    :person(id) => after.people.has(id)
+    :laptop(id) => after.laptops.has(id)
   })
 
   // An edit adds, removes or changes one technician, and a change leaves them where they were.

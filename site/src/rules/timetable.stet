@@ -7,6 +7,16 @@ import ./workshop {
 // Someone may need several set-ups of one model, which are numbered from 1.
 pub type Job = set_up(PersonId, ModelId, number: Int) | wipe(LaptopId) | hand_over(PersonId)
 
+// Whom or what a job names.
+pub type Subject = person(PersonId) | laptop(LaptopId)
+
+pub fn Job.subject(self) -> Subject {
+  match self {
+    :set_up(person, _, _) | :hand_over(person) => :person(person)
+    :wipe(laptop) => :laptop(laptop)
+  }
+}
+
 pub fn Job.is_set_up_for(self, person: PersonId) -> Bool {
   self is :set_up(theirs, _, _) and theirs == person
 }
