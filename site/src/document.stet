@@ -4,9 +4,10 @@ import json { Json }
 import unicode
 import ./earlier_versions { DocumentV1, upgraded_document }
 import ./rules/conflicts { could_have_happened }
-import ./rules/fleet { Fleet, SavedFleet }
+import ./rules/fleet { Fleet }
 import ./rules/plan { Moves }
 import ./rules/progress { Progress }
+import ./rules/saved_fleet { SavedFleet }
 import ./rules/workshop { Name, Workshop }
 
 // The notice that the roles, models, budget and technicians came from the example.

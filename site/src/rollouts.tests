@@ -2,10 +2,11 @@
 import ./document { Document }
 import ./files/import_form { after_import }
 import ./proposal { Proposal, plan_for }
-import ./rules/fleet { Fleet, Refusal }
+import ./rules/fleet { Fleet }
 import ./rules/plan { Plan }
 import ./rules/progress { Progress }
 import ./rules/recording
+import ./rules/refusals { Refusal }
 import ./rules/timetable { Job }
 import ./snapshot { Snapshot }
 

@@ -3,10 +3,12 @@
 import ./document { Document }
 import ./proposal { Proposal }
 import ./rules/conflicts { objection_to }
-import ./rules/fleet { Fleet, Refusal }
+import ./rules/fleet { Fleet }
+import ./rules/matching { differ_only_in_marks_or_case }
 import ./rules/plan { Moves, Plan }
 import ./rules/progress { Progress }
 import ./rules/recording { after_edit, carried_forward, plan_rest_from }
+import ./rules/refusals { Refusal }
 import ./rules/workshop { StartDate }
 
 // A document with its own plan, which is none while that's still being made.
@@ -38,7 +40,7 @@ pub fn Snapshot.with_fleet(self, fleet: Fleet) -> Document {
   if @plan is some(plan) { progress = carried_forward(plan) }
 
   // Marks and case have no part in who gets which laptop.
-  needs_search = not fleet.differs_only_in_marks_or_case(before)
+  needs_search = not differ_only_in_marks_or_case(fleet, before)
   if needs_search { progress = after_edit(progress, before, fleet) }
 
   prove progress.has_the_history_of(@document.so_far())

@@ -6,9 +6,12 @@ import unicode
 import ../reports/spreadsheet { yes_or_no }
 import ../reports/words
 import ../rules/decisions { keeps_decisions, with_decisions_of }
-import ../rules/fleet { Fleet, Refusal, is_same_name }
+import ../rules/fleet { Fleet }
 import ../rules/ids { PersonId }
+import ../rules/matching { with_ids_of }
+import ../rules/names { is_same_name }
 import ../rules/records { Laptop, Person, Role, Year }
+import ../rules/refusals { Refusal }
 import ../rules/specs { Gigabytes, Needs, Processor, Specs, System }
 import ../rules/workshop { Name }
 
@@ -85,7 +88,7 @@ pub fn with_only_rows(fleet: Fleet, text: Str) -> Fleet fails Unreadable {
   claim if succeeds { keeps_decisions(fleet, result) }
 
   entered = with_rows(without_inventory(fleet), text)
-  with_decisions_of(fleet, entered.with_ids_of(fleet))
+  with_decisions_of(fleet, with_ids_of(fleet, entered))
 }
 
 fn without_inventory(take fleet: Fleet) -> Fleet {

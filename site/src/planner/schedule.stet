@@ -1,5 +1,6 @@
 // Orders the work of each chain around the technicians' time.
-import ../rules/fleet { Fleet, is_same_name }
+import ../rules/fleet { Fleet }
+import ../rules/names { is_same_name }
 import ../rules/plan { Jobs }
 import ../rules/progress { Progress }
 import ../rules/timetable { Job, Slot, Timetable }

@@ -4,7 +4,7 @@ import ../rules/fit
 import ../rules/fixtures { empty_fleet, with_everyone_promised }
 import ../rules/ids { LaptopId, ModelId, PersonId }
 import ../rules/plan { Plan, cost_of }
-import ../rules/progress { Bought, Progress }
+import ../rules/progress { Bought }
 import ../rules/records { Money, Source }
 import ../rules/specs { System }
 import ./budgets { try_budgets }

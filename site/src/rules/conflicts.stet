@@ -1,9 +1,10 @@
 // What a fleet can't be changed to, once a rollout has begun.
-import ./fleet { Fleet, Refusal }
+import ./fleet { Fleet }
 import ./ids { LaptopId, PersonId }
 import ./plan { recipient_of, respects, waits_for }
 import ./progress { Progress }
 import ./records { Source }
+import ./refusals { Refusal }
 import ./timetable { Booking, Job }
 import ./workshop { day_of }
 

@@ -1,4 +1,4 @@
-import ../rollouts { Rollout, begin }
+import ../rollouts { begin }
 import ./fixtures {
   add_spare, cupboard, laptop_tagged, model_named, one_model_office, person_named, set_wiped,
   with_memory,

@@ -1,7 +1,9 @@
 // How promises and exclusions last through changes that touch many people at once.
-import ./fleet { Fleet, Refusal, is_same_name }
+import ./fleet { Fleet }
+import ./names { is_same_name }
 import ./plan { Moves }
 import ./records { BeforePin, Person, Source, Standing }
+import ./refusals { Refusal }
 
 // Everyone whose name is in both fleets has the promise or exclusion that they had.
 pub spec fn keeps_decisions(earlier: Fleet, later: Fleet) -> Bool {

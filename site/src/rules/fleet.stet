@@ -1,8 +1,10 @@
 // Everything that a plan is made from, and the ways in which it can be edited.
 import json { Json }
-import unicode
-import ./ids { LaptopId, ModelId, PersonId, RoleId }
-import ./records { Currency, Laptop, Model, Money, Person, Policy, Role, Source, Standing }
+import ./ids { LaptopId, ModelId, PersonId, RoleId, unused_number }
+import ./names { is_same_name }
+import ./records { Laptop, Model, Person, Policy, Role, Source, Standing }
+import ./refusals { Refusal }
+import ./saved_fleet { SavedFleet }
 import ./workshop { Technician, Workshop }
 
 pub type Fleet {
@@ -57,18 +59,6 @@ pub type Fleet {
 
 pub Fleet is Json
 
-// A fleet as it's saved. Someone may have changed it by hand, so it may break any of those rules.
-pub data SavedFleet {
-  roles: Map<RoleId, Role> = Map(),
-  people: Map<PersonId, Person> = Map(),
-  laptops: Map<LaptopId, Laptop> = Map(),
-  models: Map<ModelId, Model> = Map(),
-  policy: Policy = Policy {},
-  workshop: Workshop,
-}
-
-// The fleet is read at every change, and testing its claims as they're written would compare every
-// pair of names. These tests take one pass each, and are proved to be enough.
 pub Fleet is StandIn {
   fn stand_in(self) -> SavedFleet {
     SavedFleet {
@@ -82,133 +72,18 @@ pub Fleet is StandIn {
   }
 
   fn from_stand_in(take saved: SavedFleet) -> Fleet? {
-    if saved.has_loose_ends() or saved.has_repeats() { return none }
-    if saved.laptops.any((_, laptop) => laptop.is_wiped and laptop.holder is not none) {
-      return none
-    }
-
+    if saved.breaks_a_rule() { return none }
     SavedFleet { roles, people, laptops, models, policy, workshop } = take saved
     Fleet { roles, people, laptops, models, policy, workshop }
   }
 }
 
-// Nor do the tests ask too much, which would lose someone's work.
+// The tests of a saved fleet don't ask too much, which would lose someone's work.
 pub proof fn every_fleet_reads_back(fleet: Fleet) {
   claim if Fleet.from_stand_in(fleet.stand_in()) returns opened { identical(opened, some(fleet)) }
 }
 
-fn SavedFleet.has_loose_ends(self) -> Bool {
-  @laptops.any((_, laptop) => laptop.holder is some(holder) and not @people.has(holder))
-    or @people.any((_, person) => not @roles.has(person.role))
-    or @people.any((_, person) => match person.standing {
-      :promised(:new(model)) => not @models.has(model)
-      :promised(:used(laptop)) => not @laptops.has(laptop)
-      else => false
-    })
-}
-
-fn SavedFleet.has_repeats(self) -> Bool {
-  repeats(@roles, role => key_of(role.name))
-    or repeats(@people, person => key_of(person.name))
-    or repeats(@laptops, laptop => key_of(laptop.tag))
-    or repeats(@models, model => key_of(model.name))
-    or repeats(@laptops, laptop => laptop.holder)
-    or repeats(@people, person => if person.standing is :promised(:used(id)) {
-      some(id)
-    } else {
-      none
-    })
-}
-
-// Whether two records have the same value. Those that have none don't count.
-fn repeats<Id: Key, Record, Value: Key + Copy>(
-  records: Map<Id, Record>,
-  value_of: fn(Record) -> Value?,
-) -> Bool {
-  claim result == any id, record in records {
-    any other_id, other in records {
-      id != other_id and value_of(record) is not none and value_of(record) == value_of(other)
-    }
-  }
-
-  var seen = Set<Value>()
-  for _, record in records {
-    invariant every value: Value {
-      seen.has(value)
-        == any id, done in records { not _rest.has(id) and value_of(done) == some(value) }
-    }
-
-    invariant every id, one in records {
-      every other_id, other in records {
-        id == other_id
-          or _rest.has(id)
-          or _rest.has(other_id)
-          or value_of(one) is none
-          or value_of(one) != value_of(other)
-      }
-    }
-
-    if value_of(record) is some(value) and not seen.add(value) { return true }
-  }
-
-  false
-}
-
-pub type Refusal =
-  | name_taken(Text)
-  | role_in_use
-  | already_promised(to: Text)
-  | wiped_but_held(tag: Text, by: Text)
-  | missing
-  | outdated
-  | below_spent(Money, Currency)
-  | model_bought
-  | first_day_fixed
-  | in_done_job(name: Text)
-  | laptop_fixed(person: Text)
-  | holder_fixed(tag: Text)
-  | already_served(person: Text)
-  | already_given(tag: Text, to: Text)
-  | given_as_wiped(tag: Text, to: Text)
-  | out_of_turn
-  | before_first_day
-
-pub fn Refusal.message(self) -> Text {
-  match self {
-    :name_taken(name) => "“{name}” is already in the list. Add something to tell the two apart."
-    :role_in_use => "Some people still have this role. Give them another first."
-    :already_promised(name) => "That laptop is already promised to {name}."
-    :wiped_but_held(tag, person) =>
-      "{person} has {tag}, and only a laptop in stock can be marked as already wiped."
-    :missing => "Something that this refers to has been removed."
-    :outdated => "The plan was being updated, so nothing was changed. Try again with the new plan."
-    :below_spent(spent, currency) =>
-      "The budget can't be less than the {currency.write(spent)} that's already spent."
-    :model_bought => "Laptops of this model have been bought, so it can't be removed."
-    :first_day_fixed => "The first day can't change while a job is ticked. On Work sheets, choose a day to plan the rest from."
-    :in_done_job(name) => "A job that's done names {name}, so {name} can't be removed."
-    :laptop_fixed(person) =>
-      "A job that's done names {person}, so the laptop that they held at the start can't change."
-    :holder_fixed(tag) => "A job that's done names {tag}, so who held it at the start can't change."
-    :already_served(person) =>
-      "{person}'s handover is done, so they can't be excluded or promised another laptop."
-    :already_given(tag, person) =>
-      "{tag} has been handed to {person}, so it can't be promised to anyone else."
-    :given_as_wiped(tag, person) =>
-      "{tag} has been handed to {person} with no wipe, so it has to stay marked as already wiped."
-    :out_of_turn => "A job is ticked after what it waits for, and unticked before it."
-    :before_first_day => "The rest can't be planned from before the first day."
-  }
-}
-
 pub fn Fleet.new(workshop: Workshop) -> Fleet { Fleet { workshop } }
-
-pub fn is_same_name(a: Str, b: Str) -> Bool { key_of(a) is some(key) and key_of(b) == key }
-
-// This is never none. It's optional so that claims can call it (`stet doc PROVE-MORE.grows`).
-fn key_of(name: Str) -> Text? { unicode.name_key(name) }
-
-fn unused_number(taken: [Int]) -> Int { (taken.max() else 0) + 1 }
 
 pub fn Fleet.knows(self, source: Source) -> Bool {
   match source {
@@ -326,43 +201,6 @@ pub fn Fleet.laptop_tagged(self, tag: Str) -> LaptopId? {
   }
 
   none
-}
-
-// This fleet, with each person and laptop under the id that `earlier` has for that name or tag. The
-// others get ids that `earlier` doesn't use. Nobody may have been promised a certain laptop yet.
-pub fn Fleet.with_ids_of(self, earlier: Fleet) -> Fleet {
-  free_person = unused_number(earlier.people.map((id, _) => Int(id)))
-  free_laptop = unused_number(earlier.laptops.map((id, _) => Int(id)))
-  var person_ids = Map<PersonId, PersonId>()
-  var saved = SavedFleet { ..@stand_in(), people: Map(), laptops: Map() }
-  for id, person in @people {
-    person_ids[id] = earlier.person_named(person.name) else PersonId(free_person + Int(id))
-    saved.people[person_ids[id]] = person
-  }
-
-  for id, laptop in @laptops {
-    known = earlier.laptop_tagged(laptop.tag) else LaptopId(free_laptop + Int(id))
-    saved.laptops[known] = Laptop { ..laptop, holder: laptop.holder.map(it => person_ids[it]) }
-  }
-
-  Fleet.from_stand_in(saved) else panic("new ids broke one of a fleet's rules")
-}
-
-// Whether they're the same, but for their order, wiped marks and the case of names and tags.
-pub fn Fleet.differs_only_in_marks_or_case(self, other: Fleet) -> Bool {
-  var saved = @stand_in()
-  for id, edit person in saved.people {
-    theirs = other.people.get(id) else return false
-    if is_same_name(person.name, theirs.name) { person.name = theirs.name }
-  }
-
-  for id, edit laptop in saved.laptops {
-    theirs = other.laptops.get(id) else return false
-    if is_same_name(laptop.tag, theirs.tag) { laptop.tag = theirs.tag }
-    laptop.is_wiped = theirs.is_wiped
-  }
-
-  saved == other.stand_in()
 }
 
 pub fn Fleet.laptop_of(self, person: PersonId) -> LaptopId? {

@@ -4,3 +4,5 @@ pub type PersonId = distinct Int
 pub type LaptopId = distinct Int
 pub type RoleId = distinct Int
 pub type ModelId = distinct Int
+
+pub fn unused_number(taken: [Int]) -> Int { (taken.max() else 0) + 1 }

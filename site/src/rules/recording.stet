@@ -1,9 +1,10 @@
 // The steps by which progress is recorded. Each starts from the plan that's shown.
 import ./fit { price_of }
-import ./fleet { Fleet, Refusal }
+import ./fleet { Fleet }
 import ./ids { PersonId }
 import ./plan { Jobs, Plan }
 import ./progress { Bought, Progress, are_same_purchases }
+import ./refusals { Refusal }
 import ./timetable { Job }
 import ./workshop { Name, StartDate }
 

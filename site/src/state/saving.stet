@@ -6,9 +6,10 @@
 import calls
 import widgets/dialog
 import ../document { Document }
-import ../rules/fleet { Fleet, Refusal }
+import ../rules/fleet { Fleet }
 import ../rules/plan { Plan }
 import ../rules/progress { Progress }
+import ../rules/refusals { Refusal }
 import ../rules/workshop { StartDate }
 import ../snapshot { Snapshot }
 import ./history

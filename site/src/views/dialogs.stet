@@ -5,8 +5,9 @@ import ../editors/people { PersonForm }
 import ../editors/roles { RoleForm }
 import ../editors/technicians { TechnicianForm }
 import ../files/import_form { ImportForm }
-import ../rules/fleet { Fleet, Refusal }
+import ../rules/fleet { Fleet }
 import ../rules/ids { LaptopId, ModelId, PersonId, RoleId }
+import ../rules/refusals { Refusal }
 import ../state/saving
 import ../state/stored
 import ./person_details { PersonDetails }

@@ -1,8 +1,8 @@
 // The controls for a rollout that has begun: when the rest starts, rebooking it, and starting over.
 import widgets/dialog
-import ../rules/fleet { Refusal }
 import ../rules/plan { Plan }
 import ../rules/recording
+import ../rules/refusals { Refusal }
 import ../rules/workshop { StartDate }
 import ../state/planning
 import ../state/saving
