@@ -79,6 +79,10 @@ pub fn objection_to(before: Fleet, after: Fleet, progress: Progress) -> Refusal?
     return :holder_fixed(before.laptops[id].tag)
   }
 
+  if progress.spent() > after.policy.budget {
+    return :below_spent(progress.spent(), after.policy.currency)
+  }
+
   conflict_between(after, progress)
 }
 
@@ -92,12 +96,8 @@ fn names_laptop(progress: Progress, fleet: Fleet, id: LaptopId) -> Bool {
     or (fleet.laptops.get(id)?.holder is some(holder) and progress.done.has(:hand_over(holder)))
 }
 
-// Why this fleet can't be the one in which that progress was made, if it can't.
+// Why this fleet's records can't be those with which that progress was made, if they can't.
 fn conflict_between(fleet: Fleet, progress: Progress) -> Refusal? {
-  if progress.spent() > fleet.policy.budget {
-    return :below_spent(progress.spent(), fleet.policy.currency)
-  }
-
   if progress.bought.any(laptop => not fleet.models.has(laptop.model)) { return :model_bought }
   for id, source in progress.handed {
     if conflict_with_handover(fleet, progress, id, source) is some(refusal) { return refusal }
@@ -126,7 +126,9 @@ fn conflict_with_handover(
 
 // Whether ticks and purchases could have led to this. Saved work may have been changed by hand.
 pub fn could_have_happened(fleet: Fleet, progress: Progress) -> Bool {
-  conflict_between(fleet, progress) is none
+  // An upgrade runs this, and has to be proved not to panic, so the sum is one that can't overflow.
+  progress.bought.sum(laptop => i128(laptop.price.units)) <= fleet.policy.budget.units
+    and conflict_between(fleet, progress) is none
     and progress.done.all((job, booking) => could_be_done(fleet, progress, job, booking))
     and progress.handed.all((person, source) => could_be_handed(progress, person, source))
     and progress.bought.all(

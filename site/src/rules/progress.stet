@@ -67,12 +67,15 @@ fn Progress.standing_set_up(self, person: PersonId, model: ModelId) -> Job? {
   (try ready.min_by(it => it.person != person)).set_ups.last()
 }
 
-// This has the lowest number that no done set-up has.
+// This has the lowest number that no done set-up has. The loop is bounded so that claims can call
+// it.
 fn Progress.fresh_set_up(self, person: PersonId, model: ModelId) -> Job {
-  var number = 1
-  while @done.has(:set_up(person, model, number)) { number += 1 }
+  for number in 1..=@done.size {
+    if not @done.has(:set_up(person, model, number)) { return :set_up(person, model, number) }
+  }
 
-  :set_up(person, model, number)
+  // Those set-ups are all the done jobs that there are, so the next number is free.
+  :set_up(person, model, @done.size + 1)
 }
 
 // The first minute at which an undone job may be booked.
