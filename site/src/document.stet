@@ -36,10 +36,6 @@ pub fn Document.so_far(self) -> Progress { @progress else Progress {} }
 
 pub fn Document.has_progress(self) -> Bool { @progress is some(made) and not made.is_empty() }
 
-pub fn Document.notice_after_import(self) -> Notice? {
-  if @is_example and @leftovers_notice is none { :shown } else { @leftovers_notice }
-}
-
 // This is none unless the text is a document that the editors could have made.
 pub fn read_copy(text: Str) -> Document? {
   opened = try json.try_decode<Document>(text)

@@ -1,6 +1,6 @@
 // A document and its plan, taken through the same steps as on the page.
 import ./document { Document }
-import ./files/import_form { after_import }
+import ./files/sheet { read_sheet }
 import ./proposal { Proposal, plan_for }
 import ./rules/fleet { Fleet }
 import ./rules/plan { Plan }
@@ -42,7 +42,7 @@ pub fn Rollout.change(edit self, make_edit: fn(edit Fleet) fails Refusal) {
 pub fn Rollout.record(edit self, progress: Progress) { @save(@snapshot().with_step(_ => progress)) }
 
 pub fn Rollout.replace_everyone(edit self, sheet: Str) {
-  @save(after_import(@snapshot(), sheet, true))
+  @save(@snapshot().with_import(read_sheet(sheet).rows, true))
 }
 
 pub fn Rollout.tick_first(edit self, count: Size) {

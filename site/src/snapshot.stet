@@ -1,6 +1,8 @@
 // Every way in which one document follows from another. A change starts from the plan that's shown,
 // so that the next plan stays close to it, but only if that plan was made for this document.
 import ./document { Document }
+import ./files/importing { with_only_rows, with_rows }
+import ./files/sheet { Row }
 import ./proposal { Proposal }
 import ./rules/conflicts { objection_to }
 import ./rules/fleet { Fleet }
@@ -50,6 +52,18 @@ pub fn Snapshot.with_fleet(self, fleet: Fleet) -> Document {
     last_moves: @latest_moves(),
     keeps_last_moves: not needs_search and (@plan is not none or @document.keeps_last_moves),
     progress: progress.unless_empty(),
+  }
+}
+
+// Rows that are imported into the example leave its roles, models, budget and technicians behind.
+pub fn Snapshot.with_import(self, rows: [Row], replaces: Bool) -> Document {
+  before = @document
+  fleet = if replaces { with_only_rows(before.fleet, rows) } else { with_rows(before.fleet, rows) }
+  needs_notice = before.is_example and before.leftovers_notice is none
+  Document {
+    ..@with_fleet(fleet),
+    is_example: before.is_example and not replaces,
+    leftovers_notice: if needs_notice { :shown } else { before.leftovers_notice },
   }
 }
 

@@ -1,17 +1,20 @@
 // Brings in people and laptops from a spreadsheet, by pasting or from a file.
 import browser
 import calls
-import locale
 import uploads
 import widgets/toasts
 import ../document { Document }
 import ../example { example_fleet, next_monday }
+import ../rules/fleet { Fleet }
+import ../rules/refusals { Refusal }
 import ../snapshot { Snapshot }
 import ../state/saving
 import ../state/stored
 import ../views/dialogs
 import ../views/modal { FormModal }
 import ./inventory
+import ./sheet { LeftOut, Row, Unreadable, read_sheet }
+import ./warnings
 
 pub view ImportForm() {
   var rows = ""
@@ -25,7 +28,7 @@ pub view ImportForm() {
   }
 
   <FormModal title="Import people and laptops">
-    <form on.submit={await import_rows(@rows, @replaces)}>
+    <form on.submit={await submit(@rows, @replaces)}>
       <p>
         "The first row names the columns: "
         <b>"Person, Role, Tag, Model, Year, System, Processor, Memory, Storage"</b>
@@ -68,70 +71,57 @@ fn download_sample() {
   Files.download(File([inventory.to_csv(example_fleet(next_monday()))], "sample.csv"))
 }
 
-fn import_rows(rows: Str, replaces: Bool) {
-  await bring_in(rows, replaces) catch inventory.Unreadable(problem) {
-    fail calls.invalid(problem.message)
+fn submit(text: Str, replaces: Bool) {
+  await bring_in(text, replaces) catch problem {
+    match problem {
+      Unreadable(it) => fail calls.invalid(it.message)
+      Refusal(it) => fail calls.invalid(it.message())
+      calls.CallError(it) => fail it
+    }
   }
 }
 
-pub fn after_import(before: Snapshot, rows: Str, replaces: Bool) -> Document
-    fails inventory.Unreadable {
-  saved = before.document
-  fleet = if replaces {
-    inventory.with_only_rows(saved.fleet, rows)
-  } else {
-    inventory.with_rows(saved.fleet, rows)
-  }
-
-  next = before.with_fleet(fleet) catch refusal {
-    fail inventory.Unreadable { message: refusal.message() }
-  }
-
-  leftovers_notice = saved.notice_after_import()
-  Document { ..next, is_example: saved.is_example and not replaces, leftovers_notice }
-}
-
-fn bring_in(rows: Str, replaces: Bool) {
+fn bring_in(text: Str, replaces: Bool) {
+  sheet = read_sheet(text)
   before = saving.take_snapshot()
-  here = before.document
-  var imported = after_import(before, rows, replaces)
-  warnings = inventory.warnings(rows)
 
-  if replaces {
-    is_replaced = await saving.replace_after_asking(
-      now => {
-        // Another tab may have saved, or the plan may have arrived, while the question was up.
-        if now.document != here or before.plan is none {
-          imported = after_import(now, rows, replaces)
-        }
-
-        copy imported
-      },
-      question: "Replace the people and laptops that are here?",
-      detail: "Anyone who is in the new rows keeps their promise or exclusion. "
-        + "If a promised laptop's tag is gone, they're promised any suitable laptop. "
-        + "Everyone else goes, with their promises and exclusions. "
-        + (if here.has_progress() { "The ticks and purchases stay. " } else { "" })
-        + "Undo can bring them back, but only until this tab is closed or reloaded.",
-    )
-    if not is_replaced { return }
+  // This comes before any question, so that nobody is asked about rows that would be refused.
+  tried = before.with_import(sheet.rows, replaces)
+  saved = if replaces {
+    (await replace_everyone(sheet.rows, before, tried)) else return
   } else {
-    saving.save(_ => imported)
+    saving.save(_ => tried)
+    tried
   }
 
   dialogs.close()
+  report(before.document.fleet, saved.fleet, sheet.left_out)
+}
 
-  (people, laptops) = (imported.fleet.people.size, imported.fleet.laptops.size)
+// `tried` is what the rows made of `before`. This returns none if the question is declined.
+fn replace_everyone(rows: [Row], before: Snapshot, tried: Document) -> Document? {
+  await saving.replace_after_asking(
+    now => {
+      // Another tab may have saved, or the plan may have arrived, while the question was up.
+      still_stands = now.document == before.document and before.plan is not none
+      if still_stands { tried } else { now.with_import(rows, true) }
+    },
+    question: "Replace the people and laptops that are here?",
+    detail: "Anyone who is in the new rows keeps their promise or exclusion. "
+      + "If a promised laptop's tag is gone, they're promised any suitable laptop. "
+      + "Everyone else goes, with their promises and exclusions. "
+      + (if before.document.has_progress() { "The ticks and purchases stay. " } else { "" })
+      + "Undo can bring them back, but only until this tab is closed or reloaded.",
+  )
+}
+
+fn report(before: Fleet, after: Fleet, left_out: LeftOut) {
+  (people, laptops) = (after.people.size, after.laptops.size)
   toasts.show(
     "The fleet has {people.with_noun("person", "people")} and {laptops.with_noun("laptop", "laptops")}."
   )
-  new_roles =
-    imported.fleet.roles.filter((id, _) => not here.fleet.roles.has(id)).map((_, role) => role.name)
-  if not new_roles.is_empty() {
-    warn("Under Roles, enter the needs of {locale.list(new_roles)}.")
-  }
-
-  for warning in warnings { warn(warning) }
+  if warnings.about_new_roles(before, after) is some(warning) { warn(warning) }
+  for warning in warnings.about_left_out(left_out) { warn(warning) }
 }
 
 // This stays until it's dismissed.

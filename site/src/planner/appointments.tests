@@ -1,6 +1,8 @@
 // Which undone jobs keep their time once a job is ticked, and where the others go.
 import ../example { example_fleet }
+import ../files/importing { with_only_rows }
 import ../files/inventory
+import ../files/sheet { read_sheet }
 import ../reports/sheets { clock }
 import ../rollouts { Rollout, begin, jobs_by_time, plan_of }
 import ../rules/fixtures {
@@ -89,7 +91,7 @@ test "in the example, neither unticking nor importing everyone in reverse change
 
   lines = inventory.to_csv(before.fleet).lines().map(line => "{line.replace("Mei", "MEI")}")
   rows = ([lines[0]] + lines[1..].reversed()).join("\n")
-  imported = inventory.with_only_rows(before.fleet, rows)
+  imported = with_only_rows(before.fleet, read_sheet(rows).rows)
   company.change(fleet => fleet = copy imported)
   expect company.plan.fleet != before.fleet
   expect company.plan.jobs == before.jobs and company.plan.moves == before.moves

@@ -1,6 +1,8 @@
 import json
 import random
+import ../files/importing
 import ../files/inventory
+import ../files/sheet { read_sheet }
 import ../planner/chains { chains_of }
 import ../planner/planner { make_plan }
 import ../planner/random_fleets { random_fleet }
@@ -53,7 +55,7 @@ test "whatever is done between Pin and Unpin, Unpin takes away only what Pin add
         team.remove_laptop(laptop)
         ledger.decide(someone, :promised_any)
       }
-      10 => team = inventory.with_rows(team, inventory.to_csv(team))
+      10 => team = importing.with_rows(team, read_sheet(inventory.to_csv(team)).rows)
       else => team = json.decode<Fleet>(json.encode(team))
     }
 

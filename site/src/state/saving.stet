@@ -56,17 +56,17 @@ pub fn save_date(chosen: StartDate?, make_next: fn(Snapshot, StartDate) -> Docum
   write_without_step(next)
 }
 
-// This asks first if there's saved work, and returns false if the answer is no. The snapshot is
+// This asks first if there's saved work, and returns none if the answer is no. The snapshot is
 // taken after the answer, since another tab may have saved meanwhile.
 pub fn replace_after_asking<Failure>(
   make_next: fn(Snapshot) -> Document fails Failure,
   question: Str = "Replace the fleet that's here?",
   detail: Str = "Undo can bring it back, but only until this tab is closed or reloaded.",
-) -> Bool {
+) -> Document? {
   if stored.has_saved_work() {
     is_sure =
       await dialog.confirm(question, detail: detail, accept: "Replace", is_destructive: true)
-    if not is_sure { return false }
+    if not is_sure { return none }
   }
 
   next = make_next(take_snapshot())
@@ -76,7 +76,7 @@ pub fn replace_after_asking<Failure>(
     write_as_step(next)
   }
 
-  true
+  next
 }
 
 fn write_as_step(next: Document) {

@@ -1,3 +1,4 @@
+import csv
 import messages
 import random
 import ../example { example_fleet }
@@ -5,12 +6,21 @@ import ../planner/random_fleets { varied_fleet }
 import ../rules/fixtures {
   cupboard, empty_fleet, laptop_tagged, monday, person_named, set_wiped, two_model_office,
 }
+import ./inventory { to_csv }
+import ./sheet { read_sheet }
+import ./warnings
 
 const header = "Person,Role,Tag,Model,Year,System,Processor,Memory,Storage"
 
+fn with_sheet(team: Fleet, text: Str) -> Fleet { with_rows(team, read_sheet(text).rows) }
+
+fn with_only_sheet(team: Fleet, text: Str) -> Fleet { with_only_rows(team, read_sheet(text).rows) }
+
+fn warnings_for(text: Str) -> List<Text> { warnings.about_left_out(read_sheet(text).left_out) }
+
 fn problem_in(sheet: Str) -> Text {
   team = two_model_office(0)
-  _ = with_rows(team, sheet) catch problem { return problem.message }
+  _ = with_sheet(team, sheet) catch problem { return problem.message }
   "none"
 }
 
@@ -19,8 +29,8 @@ fn problem_with(rows: Str) -> Text { problem_in("{header}\n{rows}") }
 test "what's written reads back the same" {
   company = example_fleet(monday)
   written = to_csv(company)
-  expect with_rows(company, written) == company
-  expect to_csv(with_rows(empty_fleet(0), written)) == written
+  expect with_sheet(company, written) == company
+  expect to_csv(with_sheet(empty_fleet(0), written)) == written
 }
 
 test "rows can be pasted from a spreadsheet, with their columns in any order" {
@@ -31,7 +41,7 @@ test "rows can be pasted from a spreadsheet, with their columns in any order" {
     "\t\t\t",
     "A2\tBrick\t2022\tLinux\tBasic\t8\t128",
   ].join("\n")
-  expect to_csv(with_rows(empty_fleet(0), pasted)).lines()[1..] == [
+  expect to_csv(with_sheet(empty_fleet(0), pasted)).lines()[1..] == [
     `Zoë,Design,no,A1,"Book 14""",2025,macOS,Fast,16,1000,no,yes,no,no`,
     `"'=Newt","Design","no","","","","","","","","","","",""`,
     ",,,A2,Brick,2022,Linux,Basic,8,128,no,no,no,no",
@@ -42,7 +52,7 @@ test "someone who is known keeps what the sheet doesn't mention" {
   var team = two_model_office(0)
   eve = person_named(team, "Eve")
   team.save_person(eve, Person { ..team.people[eve], is_urgent: true, standing: :promised_any })
-  updated = with_rows(team, "{header}\nEve,Eve's role,Eve-1,Old 16,2024,Windows,Standard,32,256")
+  updated = with_sheet(team, "{header}\nEve,Eve's role,Eve-1,Old 16,2024,Windows,Standard,32,256")
   expect updated.people == team.people and updated.laptops.size == 3
   expect updated.laptops[laptop_tagged(team, "Eve-1")].specs.memory == 32
 }
@@ -77,12 +87,13 @@ test "a laptop isn't dropped because its tag and model have other headings" {
 test "a name isn't cut short at a comma" {
   expect problem_in("Person,Role\nLou,Sales\nSmith, Jo,Sales")
     == "Line 3: There are more cells than headings. Put quotes round a cell that has a comma in it."
+  expect problem_in("Person,Role,\nSmith, Jo,Sales,yes").starts_with("Line 2: There are more cells")
   expect problem_in("Person,Role\nLou,Sales,,") == "none"
   expect problem_in("Person,Role,\nSmith, Jo,Sales").starts_with("Line 2: “Sales” has no heading.")
 }
 
 test "a row that has only been filled down with no is as good as a blank one" {
-  expect with_rows(
+  expect with_sheet(
     two_model_office(0),
     "Person,Role,Urgent,Faulty\nEve,Eve's role,no,N\n,,no,false",
   ) == two_model_office(0)
@@ -92,7 +103,7 @@ test "a row that has only been filled down with no is as good as a blank one" {
 }
 
 test "a no-break space doesn't hide a heading, or become part of a name" {
-  team = with_rows(two_model_office(0), "{header},Faulty\u{a0}\nEve\u{a0},Sales,{eves_laptop},yes")
+  team = with_sheet(two_model_office(0), "{header},Faulty\u{a0}\nEve\u{a0},Sales,{eves_laptop},yes")
   laptop = team.laptops[laptop_tagged(team, "Eve-1")]
   expect laptop.is_faulty and laptop.holder == person_named(team, "Eve")
 }
@@ -105,7 +116,7 @@ fn is_wiped_after(was_wiped: Bool, person: Str, cell: Str?) -> Bool {
   set_wiped(edit team, "K1", was_wiped)
   row = "{person},Sales,{k1}"
   sheet = if cell is some(wiped) { "{header},Wiped\n{row},{wiped}" } else { "{header}\n{row}" }
-  with_rows(team, sheet).laptops[laptop_tagged(team, "K1")].is_wiped
+  with_sheet(team, sheet).laptops[laptop_tagged(team, "K1")].is_wiped
 }
 
 test is_wiped_after {
@@ -131,7 +142,7 @@ test "the last column says which laptops are marked, and reads back" {
   set_wiped(edit team, "K1", true)
   expect table_of(team).map(row => "{row[3]} {row[row.size - 1]}")
     == ["Tag Wiped", "E1 no", "A1 no", "S1 no", "K1 yes"]
-  expect with_only_rows(cupboard(), to_csv(team)) == team
+  expect with_only_sheet(cupboard(), to_csv(team)) == team
 }
 
 // What may have happened to a column of someone's spreadsheet.
@@ -170,7 +181,7 @@ test "whatever happened to its columns, a sheet is read rightly or refused" (
   rows = with_slips(original, made)
   sheet = rows.map(row => row.join("\t")).join("\n")
   nobody = empty_fleet(0)
-  (updated, fresh) = (with_rows(team, sheet), with_rows(nobody, sheet)) catch _ {
+  (updated, fresh) = (with_sheet(team, sheet), with_sheet(nobody, sheet)) catch _ {
     expect made.any((_, slip) => slip != :padded)
     return
   }
@@ -227,7 +238,7 @@ test "no import takes a promise or an exclusion from someone who stays" (
 
   rng.shuffle(edit rows)
   sheet = (table[..1] + rows).map(row => row.join("\t")).join("\n")
-  imported = if replaces { with_only_rows(team, sheet) } else { with_rows(team, sheet) }
+  imported = if replaces { with_only_sheet(team, sheet) } else { with_sheet(team, sheet) }
 
   (names, tags) =
     (rows.map(row => row[0].lower_ascii()), rows.filter_map(row => row.get(3)?.lower_ascii()))
@@ -273,7 +284,7 @@ fn sheet_with(filled: Set<Int>) -> Text {
 
 fn imported(sheet: Str, replaces: Bool) -> Fleet? {
   team = two_model_office(0)
-  (if replaces { with_only_rows(team, sheet) } else { with_rows(team, sheet) }) catch _ {
+  (if replaces { with_only_sheet(team, sheet) } else { with_sheet(team, sheet) }) catch _ {
     return none
   }
 }
@@ -284,14 +295,14 @@ test "every cell that's filled in makes a difference, or is refused, or is named
   others: [u8],
   replaces: Bool,
 ) with Intl = messages.English {} {
-  expect all_columns.all(column => news.any(((heading, _)) => heading == column))
+  expect Column.all.all(column => news.any(((heading, _)) => heading == column.heading))
   var filled = Set.of(others[..min(others.size, 2)].map(at => Int(at) % news.size))
   for at in 0..9 {
     if (if at < 2 { has_person } else { has_laptop }) { filled.add(at) }
   }
 
   result = imported(sheet_with(filled), replaces) else return
-  warned = warnings(sheet_with(filled)).join(" ")
+  warned = warnings_for(sheet_with(filled)).join(" ")
   for at in filled {
     var fewer = copy filled
     fewer.swap_remove(at)
@@ -312,7 +323,7 @@ test "rows that ditto marks swallow get a warning, whichever column they're in"
   for line, edit row in rows { row.insert(at, ["Team", "North", "\"", "\""][line]) }
 
   sheet = rows.map(row => row.join("\t")).join("\n")
-  expect with_rows(two_model_office(0), sheet).people.size == 3 + 2
-  expect warnings(sheet)
+  expect with_sheet(two_model_office(0), sheet).people.size == 3 + 2
+  expect warnings_for(sheet)
     .any(it => it.starts_with("Quotes on line 3 made one cell of several lines"))
 }
