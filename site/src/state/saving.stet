@@ -1,5 +1,5 @@
-// How a change is saved. Each takes a snapshot of what's stored, works out the next document from
-// that, and writes it as one step for Undo. planning.stet then makes that document's plan.
+// How a change is saved. It starts from a snapshot of what's stored, from which snapshot.stet works
+// out the next document. That's written as one step for Undo, and planning.stet then plans it.
 //
 // `save` is the usual way. `save_date` is for a date that may still change, and
 // `replace_after_asking` is for a document that takes the place of someone's work.
